@@ -1,0 +1,122 @@
+// Reads charts from text, in which each character is a stitch:
+//
+//     round: Selbu cuff
+//     note: This line is ignored.
+//     .#..#.
+//     #.##.#
+//
+// A heading, `flat: NAME` or `round: NAME`, starts each chart. The first may go without, and is
+// then flat. A blank line ends a chart.
+import unicode
+import ./grid { Color, Grid }
+
+const byte_order_mark = "\u{feff}"
+
+pub type Knitting = flat | round
+
+pub data Chart {
+  name: Text,  // This is empty if the chart has none.
+  line: Size,  // Where it starts in its file.
+  knitting: Knitting,
+  palette: List<Char>,  // The symbol of each color, in order of first appearance.
+  grid: Grid,
+}
+
+pub type Problem =
+  | not_utf8
+  | not_a_stitch(Char)
+  | uneven_row(expected: Size, found: Size)
+  | missing_heading
+  | no_rows
+
+pub data Mistake { line: Size, problem: Problem }
+
+Problem is Shown {
+  fn text(self) -> Text {
+    match self {
+      :not_utf8 => "this line isn't UTF-8"
+      :not_a_stitch(' ') => "a row can't have spaces, and a heading starts with flat: or round:"
+      :not_a_stitch(symbol) => "U+{Int(symbol).hex(4).upper_ascii()} isn't a visible stitch"
+      :uneven_row(expected, found) =>
+        "this row has {found.with_noun("stitch", "stitches")}, but the one above has {expected}"
+      :missing_heading => "a chart after a blank line needs a heading, such as flat: NAME"
+      :no_rows => "this chart has no rows"
+    }
+  }
+}
+
+pub fn parse(file: [u8]) -> List<Chart> fails Mistake {
+  var charts = List<Chart>(), draft: Draft? = none
+  for index, raw_line in (file.strip_prefix(byte_order_mark) else file).lines() {
+    number = index + 1
+    line = (raw_line.utf8() else fail Mistake { line: number, problem: :not_utf8 }).trim()
+    if line.starts_with_no_case_ascii("note:") { continue }
+
+    heading = parse_heading(line)
+    if line.is_empty() or heading is not none {
+      // A blank line may also set a heading apart from its rows.
+      if line.is_empty() and draft?.height == 0 { continue }
+      if draft.take() is some(finished) { charts.push(finished.into_chart()) }
+      if heading is some((knitting, name)) { draft = Draft { name, line: number, knitting } }
+      continue
+    }
+
+    if draft is none and charts.is_empty() {
+      draft = Draft { name: "", line: number, knitting: :flat }
+    }
+
+    edit current = draft else fail Mistake { line: number, problem: :missing_heading }
+    current.add_row(line) catch problem { fail Mistake { line: number, problem } }
+  }
+
+  if draft.take() is some(finished) { charts.push(finished.into_chart()) }
+  charts
+}
+
+fn parse_heading(line: Str) -> (Knitting, Str)? {
+  (word, name) = line.cut(':')
+  (try Knitting.from_name(word.lower_ascii()), (try name).trim())
+}
+
+// A chart whose rows are still being read.
+type Draft {
+  name: Text,
+  line: Size,
+  knitting: Knitting,
+  width: Size = 0,
+  height: Size = 0,
+  colors: Map<Char, Color> = Map(),
+  stitches: List<Color> = [],
+}
+
+fn Draft.add_row(edit self, row: Str) fails Problem {
+  start = @stitches.size
+  for symbol in row.chars { @stitches.push(@color_of(symbol)) }
+
+  width = @stitches.size - start
+  if @height > 0 and width != @width { fail :uneven_row(@width, width) }
+  @width = width
+  @height += 1
+}
+
+fn Draft.color_of(edit self, symbol: Char) -> Color fails Problem {
+  if @colors.get(symbol) is some(color) { return color }
+  if symbol.is_space() or symbol.is_unsafe_to_print() or unicode.char_width(symbol) == 0 {
+    fail :not_a_stitch(symbol)
+  }
+
+  color = Color(@colors.size)
+  @colors[symbol] = color
+  color
+}
+
+fn Draft.into_chart(take self) -> Chart fails Mistake {
+  if @height == 0 { fail Mistake { line: @line, problem: :no_rows } }
+  Chart {
+    name: @name,
+    line: @line,
+    knitting: @knitting,
+    palette: @colors.keys(),
+    grid: Grid { width: @width, height: @height, stitches: @stitches },
+  }
+}

@@ -1,0 +1,49 @@
+test "a file may have several charts, and notes" {
+  [cuff, scarf] = parse(
+    "note: Aino's\nround: Selbu cuff\n.#.\nNote: thumb\n#o#\n\nFlat: Scarf\n\nab\n"
+  ) else {
+    panic("expected two charts")
+  }
+
+  expect cuff == Chart {
+    name: "Selbu cuff",
+    line: 2,
+    knitting: :round,
+    palette: ['.', '#', 'o'],
+    grid: Grid { width: 3, height: 2, stitches: [0, 1, 0, 1, 2, 1] },
+  }
+
+  expect scarf.name == "Scarf" and scarf.line == 7 and scarf.knitting == :flat
+}
+
+test "a chart with no heading is flat" {
+  chart = parse("\n##\n#.")[0]
+  expect chart.name == "" and chart.line == 2 and chart.knitting == :flat
+  expect chart.grid == Grid { width: 2, height: 2, stitches: [0, 0, 0, 1] }
+}
+
+test "a heading ends the chart above it" { expect parse("ab\nround: B\nabc").size == 2 }
+
+test "a stitch is a character, and not a byte" {
+  chart = parse("round: Tähti\nä■🟥\n")[0]
+  expect chart.name == "Tähti" and chart.palette == ['ä', '■', '🟥'] and chart.grid.width == 3
+}
+
+test "what an editor adds around the rows is ignored" {
+  expect parse("\u{feff}round: A\r\n  ab \r\n\tba\r\n") == parse("round: A\nab\nba")
+}
+
+test "any punctuation can be a stitch" { expect parse("#:\n//\n::")[0].grid.height == 3 }
+
+expect parse("") == []
+
+test "a mistake is reported with its line" {
+  expect parse("ab\nabc") fails Mistake { line: 2, problem: :uneven_row(2, 3) }
+  expect parse("ab\n\nab") fails Mistake { line: 3, problem: :missing_heading }
+  expect parse("ab\n\nflat: A\n\nflat: B\nab") fails Mistake { line: 3, problem: :no_rows }
+  expect parse("round: A") fails Mistake { line: 1, problem: :no_rows }
+  expect parse("rund: A\nab") fails Mistake { line: 1, problem: :not_a_stitch(' ') }
+  expect parse("a\u{1b}") fails Mistake { line: 1, problem: :not_a_stitch('\u{1b}') }
+  expect parse("a\u{308}") fails Mistake { line: 1, problem: :not_a_stitch('\u{308}') }
+  expect parse(['a', '\n', 0xe4]) fails Mistake { line: 2, problem: :not_utf8 }
+}
