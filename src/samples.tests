@@ -20,3 +20,42 @@ pub fn random_width(edit rng: random.Rng) -> Int {
     else => 1 + rng.below(10)
   }
 }
+
+// Cuts a piece of at most `max_size` each way from a chart, perhaps across its side edge. It gets
+// other colors, may be mirrored, and sometimes has one stitch changed, so that it nearly matches.
+pub fn random_piece(edit rng: random.Rng, chart: Grid, max_size: Int) -> Grid {
+  width = 1 + rng.below(min(chart.width, max_size))
+  height = 1 + rng.below(min(chart.height, max_size))
+  (x, y) = (rng.below(chart.width), rng.below(chart.height - height + 1))
+  var stitches = List<Color>()
+  for down in 0..height {
+    for across in 0..width {
+      stitches.push(chart.color_at((x + across) % chart.width, y + down) ^ 5)
+    }
+  }
+
+  if rng.below(2) == 0 { stitches.reverse() }
+  if rng.below(2) == 0 {
+    for row in 0..height { stitches[row * width..(row + 1) * width].reverse() }
+  }
+
+  if rng.below(4) == 0 { stitches[rng.below(stitches.size)] = Color(4 + rng.below(4)) }
+  Grid { width, height, stitches }
+}
+
+// Repeats a small tile, as real charts do, with a few stitches changed.
+pub fn random_chart(edit rng: random.Rng) -> Grid {
+  (width, height, colors) = (random_width(edit rng), 1 + rng.below(9), 1 + rng.below(5))
+  (tile_width, tile_height) = (1 + rng.below(7), 1 + rng.below(7))
+  tile = random_grid(edit rng, tile_width, tile_height, colors)
+  var stitches = List.filled_by(
+    width * height,
+    i => tile.color_at(i % width % tile_width, i / width % tile_height),
+  )
+
+  for _ in 0..rng.below(6) {
+    stitches[rng.below(stitches.size)] = Color(rng.below(colors))
+  }
+
+  Grid { width, height, stitches }
+}

@@ -1,0 +1,32 @@
+// What a match is, in the spec's words and as plainly as possible. It shares no code with the
+// search.
+import ./grid { Grid }
+
+// Returns the grid as rows of colors.
+pub fn rows_of(grid: Grid) -> List<List<u32>> {
+  List.filled_by(grid.height, y => copy grid.stitches[y * grid.width..(y + 1) * grid.width])
+}
+
+// Returns the rows as drawn, mirrored, upside down and both.
+pub fn mirror_images(rows: List<List<u32>>) -> List<List<List<u32>>> {
+  mirrored = rows.map(row => row.reversed())
+  [rows, mirrored, rows.reversed(), mirrored.reversed()]
+}
+
+// Whether the motif, with its top left corner at (x, y), lies on different stitches of the chart,
+// and pairs its colors one to one with theirs.
+pub fn is_at(motif: [List<u32>], chart: [List<u32>], is_round: Bool, x: Int, y: Int) -> Bool {
+  var pairs = List<(u32, u32)>()
+  for down, motif_row in motif {
+    chart_row = chart.get(y + down) else return false
+    if motif_row.size > chart_row.size { return false }
+    for across, color in motif_row {
+      column = if is_round { (x + across) % chart_row.size } else { x + across }
+      other = chart_row.get(column) else return false
+      if pairs.any(pair => (pair.0 == color) != (pair.1 == other)) { return false }
+      _ = pairs.push_unique((color, other))
+    }
+  }
+
+  true
+}

@@ -1,0 +1,79 @@
+// The ways that a motif can look in a chart, and the check of whether it's at a given place.
+import ./grid { Color, Grid }
+import ./packed { Packed, Run }
+
+pub table Mirror | flips_x: Bool | flips_y: Bool | description: Str {
+  as_drawn       | false         | false         | "as drawn"
+  left_right     | true          | false         | "mirrored"
+  top_bottom     | false         | true          | "upside down"
+  both           | true          | true          | "mirrored and upside down"
+}
+
+pub data Point { x: Size, y: Size }
+
+// A motif after one way of mirroring. Its colors are numbered in order of first appearance, so two
+// views have equal grids exactly if one is the other in different colors.
+pub type View {
+  pub readonly mirror: Mirror,
+  pub readonly grid: Grid,
+  anchors: List<Point>,  // The first stitch of each color.
+}
+
+// Returns the views that differ by more than their colors. No two of those can match at the same
+// place, which is why a symmetrical motif is found there once.
+pub fn views(motif: Grid) -> List<View> {
+  var distinct = List<View>()
+  for mirror in Mirror.all {
+    view = view_of(motif, mirror)
+    if not distinct.any(earlier => earlier.grid == view.grid) { distinct.push(view) }
+  }
+
+  distinct
+}
+
+fn view_of(motif: Grid, mirror: Mirror) -> View {
+  var renumbered = Map<Color, Color>(), stitches = List<Color>(), anchors = List<Point>()
+  for y in 0..motif.height {
+    for x in 0..motif.width {
+      color = motif.color_at(
+        if mirror.flips_x { motif.width - 1 - x } else { x },
+        if mirror.flips_y { motif.height - 1 - y } else { y },
+      )
+
+      stitches.push(renumbered.get_or_insert(color, Color(anchors.size)))
+      if renumbered.size > anchors.size { anchors.push(Point { x, y }) }
+    }
+  }
+
+  View { mirror, grid: Grid { width: motif.width, height: motif.height, stitches }, anchors }
+}
+
+// Checks a run of places at once. Bit i of `candidates` stands for the place whose top left corner
+// is (x + i, y), and stays set if the view's colors pair one to one with the chart's there.
+//
+// This goes on across the chart's side edge, so the caller decides which places are allowed.
+pub fn View.matches(self, chart: Packed, x: Int, y: Int, candidates: Run) -> Run {
+  require 0 <= x < chart.width, @grid.width <= chart.width
+  require 0 <= y <= chart.height - @grid.height
+
+  // No two of the motif's colors may share one of the chart's. This comes first, since it rules out
+  // plain background at once.
+  var left = candidates
+  for color, anchor in @anchors {
+    for other in @anchors[..color] {
+      left &= ~chart.same_colors(x + anchor.x, y + anchor.y, x + other.x, y + other.y)
+      if left == 0 { return 0 }
+    }
+  }
+
+  // And each of the motif's colors has to be a single one of the chart's.
+  for down in 0..@grid.height {
+    for across in 0..@grid.width {
+      anchor = @anchors[@grid.color_at(across, down)]
+      left &= chart.same_colors(x + across, y + down, x + anchor.x, y + anchor.y)
+      if left == 0 { return 0 }
+    }
+  }
+
+  left
+}
