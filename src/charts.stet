@@ -8,11 +8,29 @@
 // A heading, `flat: NAME` or `round: NAME`, starts each chart. The first may go without, and is
 // then flat. A blank line ends a chart.
 import unicode
-import ./grid { Color, Grid }
+import ./grid { Color, Extent, Grid }
 
 const byte_order_mark = "\u{feff}"
 
 pub type Knitting = flat | round
+
+// Returns how many of a chart's columns, from the left, something of this width can start in.
+pub fn Knitting.start_columns(self, chart_width: Extent, width: Extent) -> Size {
+  // A flat chart allows exactly the columns from which it doesn't cross the edge.
+  claim if self is :flat {
+    every x: Size { (x < result) == (x + width <= chart_width) }
+  }
+
+  // A round one allows every column, unless a stitch would be used twice.
+  claim if self is :round and width <= chart_width { result == chart_width }
+  claim if width > chart_width { result == 0 }
+
+  if width > chart_width { return 0 }
+  match self {
+    :flat => chart_width - width + 1
+    :round => chart_width
+  }
+}
 
 pub data Chart {
   name: Text,  // This is empty if the chart has none.
