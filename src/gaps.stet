@@ -1,0 +1,40 @@
+// Rising lists of numbers, each stored as a varint of how many numbers were skipped before it.
+// A square that comes again within 128 stitches, as in a repeating band, takes one byte.
+import leb128
+
+must not panic
+
+pub type Writer {
+  pub readonly bytes: List<u8> = [],
+  pub readonly count: Size = 0,
+  pub readonly next: Size = 0,  // The least number that may be added.
+} where count <= next
+
+pub fn Writer.new() -> Writer { Writer {} }
+
+pub inline fn Writer.add(edit self, number: Int) {
+  require @next <= number < 1 << 56
+
+  leb128.put(edit @bytes, u64(number - @next))
+  @next = number + 1
+  @count += 1
+}
+
+// Returns the numbers, or none if the bytes aren't a list of numbers below `limit`.
+pub fn decode(bytes: [u8], limit: Size) -> List<Size>? {
+  claim if result is some(numbers) {
+    (every number in numbers { number < limit })
+      and (every i in 1..numbers.size { numbers[i - 1] < numbers[i] })
+  }
+
+  var numbers = List<Size>(), at = 0, next: Size = 0
+  while at < bytes.size {
+    gap = try leb128.read(bytes, edit at)
+    if gap >= u64(limit - next) { return none }
+    number = next + Int(gap)
+    numbers.push(number)
+    next = number + 1
+  }
+
+  numbers
+}
