@@ -1,0 +1,50 @@
+import system { FakeDisk }
+
+with Fs, Disk, FileInfo, FileControl = FakeDisk.new()
+
+// Returns a file with one section and a root, and that section.
+fn sample() -> (List<u8>, Section) {
+  var file = List<u8>()
+  var writer = start(piece => file.extend(piece))
+  section = writer.add("stars", piece => file.extend(piece))
+  writer.finish("root", piece => file.extend(piece))
+  (file, section)
+}
+
+fn read_both(file: [u8], section: Section) -> List<u8> {
+  io.save("index", file)
+  reader = open("index")
+  reader.root() + reader.read(section)
+}
+
+test "sections read back" {
+  (file, section) = sample()
+  expect read_both(file, section) == "rootstars".bytes
+}
+
+test "a change to any byte is noticed" {
+  (file, section) = sample()
+  for at in 0..file.size {
+    var changed = copy file
+    changed[at] ^= 4
+    if at < signature.size {
+      expect read_both(changed, section) fails Unreadable.not_an_index
+    } else {
+      expect read_both(changed, section) fails Unreadable.damaged
+    }
+  }
+}
+
+test "a file that's cut short or has grown is refused" {
+  (file, section) = sample()
+  for size in signature.size..file.size {
+    expect read_both(file[..size], section) fails Unreadable.damaged
+  }
+
+  expect read_both(file + [0], section) fails Unreadable.damaged
+}
+
+test "a section can't be larger than the file" {
+  (file, section) = sample()
+  expect read_both(file, Section { ..section, size: 1 << 50 }) fails Unreadable.damaged
+}
