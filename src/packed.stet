@@ -3,6 +3,7 @@
 //
 // Each row is stored as bit planes: bit 0 of all its stitches' colors, then bit 1, and so on. The
 // planes and rows follow each other with no padding, lowest bit of each byte first.
+import bytes { Bytes }
 import ./grid { Color, Extent, Grid }
 
 // How many stitches are handled at once. A 64-bit load at any bit of a byte has at least this many.
@@ -22,6 +23,8 @@ pub type Packed {
   planes: Planes,
   bits: List<u8>,
 } where is_right_size(width, height, planes, bits.size)
+
+pub Packed is Bytes
 
 // The numbers may come from a file, so their product may not fit.
 fn is_right_size(width: Extent, height: Extent, planes: Planes, byte_count: Size) -> Bool {

@@ -1,7 +1,8 @@
 // Grids for the tests of every module.
 import random
-import ./charts
+import ./charts { Chart, Knitting }
 import ./grid { Color, Grid }
+import ./index { Index, IndexedChart }
 
 // Makes a grid from rows such as ".#. ###".
 pub fn drawn(rows: Str) -> Grid {
@@ -58,4 +59,14 @@ pub fn random_chart(edit rng: random.Rng) -> Grid {
   }
 
   Grid { width, height, stitches }
+}
+
+// Saves these charts on the test's disk, and opens their index.
+pub fn index_of(grids: [(Knitting, Grid)]) -> Index {
+  index.save("index", grids.map(((knitting, grid)) => {
+    chart = Chart { name: "", line: 1, knitting, palette: ['.', '#', 'o', 'x', '+'], grid }
+    IndexedChart.of(chart, "sample")
+  }))
+
+  index.open("index")
 }
