@@ -30,3 +30,19 @@ pub fn is_at(motif: [List<u32>], chart: [List<u32>], is_round: Bool, x: Int, y: 
 
   true
 }
+
+// Returns each place (x, y) that has the motif, in reading order, with the first mirror image that
+// fits there.
+pub fn places(motif: Grid, chart: Grid, is_round: Bool) -> List<(Int, Int, Int)> {
+  (images, rows) = (mirror_images(rows_of(motif)), rows_of(chart))
+  var found = List<(Int, Int, Int)>()
+  for y in 0..chart.height {
+    for x in 0..chart.width {
+      if images.find_where(image => is_at(image, rows, is_round, x, y)) is some(which) {
+        found.push((x, y, which))
+      }
+    }
+  }
+
+  found
+}

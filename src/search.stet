@@ -1,0 +1,122 @@
+// Finds a motif in an index. The index only proposes places: each is then checked in its chart.
+import ./grid { Grid }
+import ./index { Index, IndexedChart, Listing }
+import ./motif { Mirror, Point, View }
+import ./packed { Run, first_bits, run_size }
+import ./squares
+
+// A place where the motif is knitted. (x, y) is its top left corner in the chart.
+pub data Find { x: Size, y: Size, mirror: Mirror }
+
+// Calls `visit` for each chart that has the motif, with its finds in reading order. All that's
+// needed from the index is read before the first call, so a damaged one gives no partial answer.
+pub fn search<E>(index: Index, sought: Grid, visit: fn(IndexedChart, [Find]) fails E) {
+  var plans = motif.views(sought).map(view => Plan { view, places: places_to_try(index, view) })
+  var finds = List<Find>(), first_stitch = 0
+  for chart in index.charts {
+    finds.clear()
+    for edit plan in plans {
+      match edit plan.places {
+        :nowhere => {}
+        :everywhere => scan(chart, plan.view, edit finds)
+        :around(lead) => follow(edit lead, chart, first_stitch, plan.view, edit finds)
+      }
+    }
+
+    finds.sort_by_int(find => find.y * chart.stitches.width + find.x)
+    if not finds.is_empty() { visit(chart, finds) }
+    first_stitch += chart.stitches.stitch_count()
+  }
+}
+
+data Plan { view: View, places: Places }
+type Places = nowhere | everywhere | around(Lead)
+
+// One of a view's squares, and everywhere that its key occurs.
+data Lead { corner: Point, squares: List<Size>, followed: Size = 0 }
+
+fn places_to_try(index: Index, view: View) -> Places {
+  if view.grid.width < squares.side or view.grid.height < squares.side { return :everywhere }
+  (corner, listing) = rarest_square(index, view.grid) else return :nowhere
+  :around(Lead { corner, squares: index.squares(listing) })
+}
+
+// Returns none if one of the grid's squares is in no chart at all.
+fn rarest_square(index: Index, grid: Grid) -> (Point, Listing)? {
+  var rarest: (Point, Listing)? = none
+  var seen = Set<squares.Key>()
+  for y in 0..=grid.height - squares.side {
+    for x in 0..=grid.width - squares.side {
+      key = squares.key_at(grid, x, y)
+      if not seen.add(key) { continue }
+      listing = try index.look_up(key)
+      if rarest is some((_, best)) and best.square_count <= listing.square_count { continue }
+      rarest = (Point { x, y }, listing)
+    }
+  }
+
+  rarest
+}
+
+// Tries every place in a chart.
+fn scan(chart: IndexedChart, view: View, edit finds: List<Find>) {
+  columns = chart.knitting.start_columns(chart.stitches.width, view.grid.width)
+  for y in 0..=chart.stitches.height - view.grid.height {
+    for x in 0..columns by run_size {
+      check(
+        chart,
+        view,
+        Candidates { x, y, run: first_bits(min(run_size, columns - x)) },
+        edit finds,
+      )
+    }
+  }
+}
+
+// Tries the places in a chart that would put the lead's corner on one of its squares.
+fn follow(
+  edit lead: Lead,
+  chart: IndexedChart,
+  first_stitch: Int,
+  view: View,
+  edit finds: List<Find>,
+) {
+  (width, height) = (chart.stitches.width, chart.stitches.height)
+  columns = chart.knitting.start_columns(width, view.grid.width)
+
+  // Neighbors are gathered into a run, so that a common square costs little more than a scan.
+  var gathered = Candidates { x: 0, y: 0, run: 0 }
+  while lead.squares.get(lead.followed) is some(square) and square - first_stitch < width * height {
+    lead.followed += 1
+    y = (square - first_stitch) / width - lead.corner.y
+    var x = (square - first_stitch) % width - lead.corner.x
+    if x < 0 and chart.knitting is :round { x += width }
+    if not (0 <= x < columns and 0 <= y <= height - view.grid.height) { continue }
+
+    if y != gathered.y or not (0 <= x - gathered.x < run_size) {
+      check(chart, view, gathered, edit finds)
+      gathered = Candidates { x, y, run: 0 }
+    }
+
+    gathered.run |= Run(1) << (x - gathered.x)
+  }
+
+  check(chart, view, gathered, edit finds)
+}
+
+// Bit i of the run stands for the place (x + i, y).
+data Candidates { x: Size, y: Size, run: Run }
+
+fn check(chart: IndexedChart, view: View, candidates: Candidates, edit finds: List<Find>) {
+  if candidates.run == 0 { return }
+  var found = view.matches(chart.stitches, candidates.x, candidates.y, candidates.run)
+  while found != 0 {
+    finds.push(Find {
+      x: candidates.x + found.trailing_zeros(),
+      y: candidates.y,
+      mirror: view.mirror,
+    })
+
+    found &= found - 1
+  }
+}

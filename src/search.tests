@@ -1,0 +1,109 @@
+import random
+import system { FakeDisk }
+import ./charts { Knitting }
+import ./model
+import ./samples { drawn, index_of, random_chart, random_piece }
+
+with Fs, Disk, FileInfo, FileControl = FakeDisk.new()
+
+// Returns the finds in each chart that has any, as the model gives them.
+fn found(index: Index, sought: Grid) -> List<List<(Int, Int, Int)>> {
+  var all = List<List<(Int, Int, Int)>>()
+  search(
+    index,
+    sought,
+    (_, finds) => all.push(finds.map(find => (Int(find.x), Int(find.y), Int(find.mirror)))),
+  )
+  all
+}
+
+fn modeled(grids: [(Knitting, Grid)], sought: Grid) -> List<List<(Int, Int, Int)>> {
+  grids
+    .map(((knitting, chart)) => model.places(sought, chart, knitting is :round))
+    .filter(places => not places.is_empty())
+}
+
+fn found_in(knitting: Knitting, chart: Str, sought: Str) -> List<(Int, Int, Int)> {
+  found(index_of([(knitting, drawn(chart))]), drawn(sought)).flat_map(places => places)
+}
+
+const flag = "###. #.#. #... #..."
+
+test "a motif is found mirrored and in other colors" {
+  expect found_in(:flat, "oxxxo oxoxo oooxo oooxo", flag) == [(0, 0, 1)]
+  expect found_in(:flat, "oxooo oxooo oxoxo oxxxo", flag) == [(1, 0, 2)]
+}
+
+test "only a round chart lets a motif cross the side edge" {
+  expect found_in(:round, "#...## #...#. ....#. ....#.", flag) == [(4, 0, 0)]
+  expect found_in(:flat, "#...## #...#. ....#. ....#.", flag) == []
+  expect found_in(:round, "#..#", "##") == [(1, 0, 0), (3, 0, 0)]
+  expect found_in(:flat, "#..#", "##") == [(1, 0, 0)]
+}
+
+test "a motif doesn't cross the top, or use a stitch twice" {
+  expect found_in(:round, "# . #", "# #") == []
+  expect found_in(:round, "#.", "#.#") == []
+  expect found_in(:round, ".... .... .... ....", "..... ..... ..... .....") == []
+}
+
+test "a symmetrical motif is found once in each place" {
+  ring = ".##. #..# #..# .##."
+  expect found_in(:flat, ring, ring) == [(0, 0, 0)]
+  expect found_in(:flat, "#.", "#.") == [(0, 0, 0)]
+}
+
+test "squares that share a key aren't taken for each other" {
+  (two_colors, three_colors) = ("#... .... .... ...#", "#... .... .... ...o")
+  expect squares.key_at(drawn(two_colors), 0, 0) == squares.key_at(drawn(three_colors), 0, 0)
+  expect found_in(:flat, two_colors, three_colors) == []
+  expect found_in(:flat, three_colors, two_colors) == []
+}
+
+test "a search starts from the rarest square" {
+  index = index_of([(:flat, drawn("........ ........ ........ ........ .......#"))])
+  (corner, listing) = try rarest_square(index, drawn("...... ...... ...... ...... .....#"))
+  expect corner == Point { x: 2, y: 1 } and listing.square_count == 1
+  expect rarest_square(index, drawn("..... ..... ..... ...#.")) is none
+}
+
+test "every small two-color motif is found as the model finds it" {
+  var rng = random.new(3)
+  grids =
+    [Knitting.flat, :round].map(knitting => (knitting, samples.random_grid(edit rng, 7, 6, 2)))
+  index = index_of(grids)
+  for (width, height) in [
+    (1, 1),
+    (2, 1),
+    (1, 3),
+    (2, 2),
+    (3, 2),
+    (7, 1),
+    (8, 1),
+    (1, 6),
+    (1, 7),
+    (3, 3),
+  ] {
+    for bits in 0..1 << (width * height - 1) {
+      sought = Grid {
+        width,
+        height,
+        stitches: List.filled_by(width * height, i => u32((bits >> i) & 1)),
+      }
+
+      expect found(index, sought) == modeled(grids, sought)
+    }
+  }
+}
+
+test "the search agrees with the model" (seed: u64) {
+  var rng = random.new(seed)
+  grids = List.filled_by(4, _ => (Knitting.all[rng.below(2)], random_chart(edit rng)))
+  index = index_of(grids)
+  for (_, chart) in grids {
+    for max_size in [4, 8, 8, 130] {
+      sought = random_piece(edit rng, chart, max_size)
+      expect found(index, sought) == modeled(grids, sought)
+    }
+  }
+}
