@@ -32,11 +32,15 @@ pub fn Knitting.start_columns(self, chart_width: Extent, width: Extent) -> Size 
   }
 }
 
+// A character that can stand for a stitch.
+pub type Symbol = Char
+  where not it.is_space() and not it.is_unsafe_to_print() and unicode.char_width(it) > 0
+
 pub data Chart {
   name: Text,  // This is empty if the chart has none.
   line: Size,  // Where it starts in its file.
   knitting: Knitting,
-  palette: List<Char>,  // The symbol of each color, in order of first appearance.
+  palette: List<Symbol>,  // The symbol of each color, in order of first appearance.
   grid: Grid,
 }
 
@@ -103,6 +107,7 @@ type Draft {
   knitting: Knitting,
   width: Size = 0,
   height: Size = 0,
+  palette: List<Symbol> = [],
   colors: Map<Char, Color> = Map(),
   stitches: List<Color> = [],
 }
@@ -117,14 +122,11 @@ fn Draft.add_row(edit self, row: Str) fails Problem {
   @height += 1
 }
 
-fn Draft.color_of(edit self, symbol: Char) -> Color fails Problem {
-  if @colors.get(symbol) is some(color) { return color }
-  if symbol.is_space() or symbol.is_unsafe_to_print() or unicode.char_width(symbol) == 0 {
-    fail :not_a_stitch(symbol)
-  }
-
-  color = Color(@colors.size)
-  @colors[symbol] = color
+fn Draft.color_of(edit self, character: Char) -> Color fails Problem {
+  if @colors.get(character) is some(color) { return color }
+  color = Color(@palette.size)
+  @palette.push(Symbol.of(character) else fail :not_a_stitch(character))
+  @colors[character] = color
   color
 }
 
@@ -134,7 +136,7 @@ fn Draft.into_chart(take self) -> Chart fails Mistake {
     name: @name,
     line: @line,
     knitting: @knitting,
-    palette: @colors.keys(),
+    palette: @palette,
     grid: Grid { width: @width, height: @height, stitches: @stitches },
   }
 }

@@ -11,7 +11,7 @@
 // picks.
 import bytes { Bytes }
 import io
-import ./charts { Chart, Knitting }
+import ./charts { Chart, Knitting, Symbol }
 import ./gaps
 import ./packed { Packed }
 import ./sections { Section, Unreadable }
@@ -24,7 +24,7 @@ pub data IndexedChart {
   file: Text,
   line: Size,
   knitting: Knitting,
-  palette: List<Char>,
+  palette: List<Symbol>,
   stitches: Packed,
 }
 

@@ -11,6 +11,16 @@ pub table Mirror | flips_x: Bool | flips_y: Bool | description: Str {
 
 pub data Point { x: Size, y: Size }
 
+// Returns the stitch of a grid that trades places with this one.
+pub fn Mirror.apply(self, point: Point, grid: Grid) -> Point {
+  require point.x < grid.width, point.y < grid.height
+
+  Point {
+    x: if @flips_x { grid.width - 1 - point.x } else { point.x },
+    y: if @flips_y { grid.height - 1 - point.y } else { point.y },
+  }
+}
+
 // A motif after one way of mirroring. Its colors are numbered in order of first appearance, so two
 // views have equal grids exactly if one is the other in different colors.
 pub type View {
@@ -35,11 +45,8 @@ fn view_of(motif: Grid, mirror: Mirror) -> View {
   var renumbered = Map<Color, Color>(), stitches = List<Color>(), anchors = List<Point>()
   for y in 0..motif.height {
     for x in 0..motif.width {
-      color = motif.color_at(
-        if mirror.flips_x { motif.width - 1 - x } else { x },
-        if mirror.flips_y { motif.height - 1 - y } else { y },
-      )
-
+      source = mirror.apply(Point { x, y }, motif)
+      color = motif.color_at(source.x, source.y)
       stitches.push(renumbered.get_or_insert(color, Color(anchors.size)))
       if renumbered.size > anchors.size { anchors.push(Point { x, y }) }
     }

@@ -1,0 +1,75 @@
+// Describes a find, and draws it in its surroundings.
+//
+// Here rows count from 1 at the bottom and stitches from 1 at the right, as knitters read a chart.
+import printf
+import unicode
+import ./charts { Chart, Symbol }
+import ./index { IndexedChart }
+import ./motif { Point }
+import ./search { Find }
+import ./sections { Unreadable }
+
+// Returns a line such as "Cuff (mittens.chart:12): 2 finds".
+pub fn heading(chart: IndexedChart, find_count: Size) -> Text {
+  source = "{chart.file}:{chart.line}"
+  title = if chart.name.is_empty() { source } else { "{chart.name} ({source})" }
+  "{printf.replace_control_chars(title)}: {find_count.with_noun("find", "finds")}\n"
+}
+
+// Adds a line that says where and how the motif was found.
+pub fn describe(edit out: Text, chart: IndexedChart, sought: Chart, find: Find) {
+  (width, height) = (chart.stitches.width, chart.stitches.height)
+  right = find.x + sought.grid.width - 1
+  out.add("  rows {height - find.y - sought.grid.height + 1}-{height - find.y}")
+  out.add(", stitches {width - right % width}-{width - find.x}")
+  if right >= width { out.add(" across the side edge") }
+  out.add(", {find.mirror.description}")
+
+  for color, symbol in sought.palette {
+    at = sought.grid.stitches.find(u32(color)) else panic("a palette has only colors that are used")
+    drawn = Point { x: at % sought.grid.width, y: at / sought.grid.width }
+    knitted = find.mirror.apply(drawn, sought.grid)
+    out.add(", {symbol} as {symbol_at(chart, find.x + knitted.x, find.y + knitted.y)}")
+  }
+
+  out.add("\n")
+}
+
+// Adds a picture of the find in a frame, with up to `margin` stitches on each side of it.
+pub fn draw(edit out: Text, chart: IndexedChart, sought: Chart, find: Find, margin: Size) {
+  (width, height) = (chart.stitches.width, chart.stitches.height)
+  (right, bottom) = (find.x + sought.grid.width, find.y + sought.grid.height)
+
+  // A round chart goes on past its edges, until a stitch would be shown twice.
+  spare = width - sought.grid.width
+  (before, after) = match chart.knitting {
+    :flat => (min(margin, find.x), min(margin, width - right))
+    :round => (min(margin, spare / 2), min(margin, spare - spare / 2))
+  }
+
+  // Each stitch has a gap on its left, which is where the frame's sides go.
+  symbol_width = chart.palette.map(symbol => unicode.char_width(symbol)).max() else 1
+  indent = " ".repeat(2 + before * (symbol_width + 1))
+  rule = "─".repeat(sought.grid.width * (symbol_width + 1) - 1)
+
+  for y in max(find.y - margin, 0)..min(bottom + margin, height) {
+    if y == find.y { out.add("{indent}┌{rule}┐\n") }
+    out.add("  ")
+    for x in find.x - before..=right + after {
+      out.add(if find.y <= y < bottom and (x == find.x or x == right) { "│" } else { " " })
+      if x == right + after { break }
+      symbol = symbol_at(chart, x, y)
+      out.push_char(symbol)
+      if symbol_width > 1 and unicode.char_width(symbol) == 1 { out.push(' ') }
+    }
+
+    out.add(" {height - y}\n")
+    if y == bottom - 1 { out.add("{indent}└{rule}┘\n") }
+  }
+}
+
+// The column may be past either side edge.
+fn symbol_at(chart: IndexedChart, x: Int, y: Int) -> Symbol {
+  color = chart.stitches.color_at(x.floor_mod(chart.stitches.width), y)
+  chart.palette.get(color) else fail Unreadable.damaged
+}

@@ -1,0 +1,60 @@
+fn chart_of(text: Str) -> Chart { charts.parse(text)[0] }
+
+fn shown(chart: Str, sought: Str, find: Find, margin: Size) -> Text {
+  var out = ""
+  indexed = IndexedChart.of(chart_of(chart), "file")
+  describe(edit out, indexed, chart_of(sought), find)
+  draw(edit out, indexed, chart_of(sought), find, margin)
+  out
+}
+
+test "a find is framed among its neighbors, as far as a flat chart goes" {
+  expect shown(
+    "......\n......\n..#...\n.##...\n......",
+    "ab\naa",
+    Find { x: 1, y: 2, mirror: :left_right },
+    2,
+  ) == """
+      rows 2-3, stitches 4-5, mirrored, a as #, b as .
+       . . . . .  5
+       . . . . .  4
+        ┌───┐
+       .│. #│. .  3
+       .│# #│. .  2
+        └───┘
+       . . . . .  1
+
+    """
+}
+
+test "a round chart is drawn on across its edge, but no stitch twice" {
+  expect shown("round:\nabcde", "xy", Find { x: 4, y: 0, mirror: :as_drawn }, 9) == """
+      rows 1-1, stitches 5-1 across the side edge, as drawn, x as e, y as a
+        ┌───┐
+       d│e a│b c  1
+        └───┘
+
+    """
+}
+
+test "wide symbols stay in their columns" {
+  expect shown("🟥.\n.🟥", "ab\nba", Find { x: 0, y: 0, mirror: :as_drawn }, 0) == """
+      rows 1-2, stitches 1-2, as drawn, a as 🟥, b as .
+      ┌─────┐
+      │🟥 . │ 2
+      │.  🟥│ 1
+      └─────┘
+
+    """
+}
+
+test "a heading is safe to print" {
+  expect heading(IndexedChart.of(chart_of("flat: A\u{1b}[2J\n#"), "f"), 2)
+    == "A\u{fffd}[2J (f:1): 2 finds\n"
+  expect heading(IndexedChart.of(chart_of("#"), "f"), 1) == "f:1: 1 find\n"
+}
+
+test "a color that has no symbol is damage" {
+  chart = IndexedChart { ..IndexedChart.of(chart_of("ab"), "f"), palette: ['a'] }
+  expect symbol_at(chart, 1, 0) fails Unreadable.damaged
+}
