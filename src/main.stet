@@ -1,14 +1,18 @@
-// The command line. It exits with 2 for any trouble.
+// The command line. As grep does, it exits with 1 if nothing was found, and with 2 for any trouble.
 import cli
 import io
 import system
+import ./charts { Chart }
 import ./collection
 import ./index
+import ./report
+import ./search
 import ./sections
 
 // Finds a motif in colorwork charts, even when it's mirrored or knitted in other colors.
 type Command =
   | index(charts: Sources, IndexOptions)  // index chart files, and the .chart files in folders
+  | find(index: cli.File, motif: cli.FileOrDash, FindOptions)  // show each place that has the motif
 
 type Sources = List<cli.File> where it.size > 0, "needs at least one file or folder"
 
@@ -16,8 +20,14 @@ data IndexOptions {
   out: cli.File,  // where to save the index
 }
 
+data FindOptions {
+  margin: Size = 2,  // how many stitches to show around each find
+  list: Bool,        // only list the charts
+}
+
 Command is cli.Cli
 IndexOptions is cli.Cli { out as "-o --out" }
+FindOptions is cli.Cli { margin as "-m --margin N", list as "-l --list" }
 
 // A reason to stop, in words for the user.
 data Trouble { message: Text }
@@ -34,16 +44,16 @@ fn make_index(sources: [cli.File], out: cli.File) {
     fail Trouble { message: "{out.text()}: this isn't a motif index, so it won't be replaced" }
   }
 
-  collection.Collection { charts, file_count, problems } = collection.read(sources)
+  collection.Collection { charts: found, file_count, problems } = collection.read(sources)
   for problem in problems { print_error(problem) }
   if not problems.is_empty() { fail Trouble { message: "no index was written" } }
-  if charts.is_empty() {
+  if found.is_empty() {
     fail Trouble { message: "there are no charts, so no index was written" }
   }
 
-  stitch_count = charts.sum(chart => chart.stitches.stitch_count())
-  summary = "Indexed {charts.size.with_noun("chart", "charts")} with {stitch_count.with_noun("stitch", "stitches")} from {file_count.with_noun("file", "files")}."
-  index.save(out.path(), charts)
+  stitch_count = found.sum(chart => chart.stitches.stitch_count())
+  summary = "Indexed {found.size.with_noun("chart", "charts")} with {stitch_count.with_noun("stitch", "stitches")} from {file_count.with_noun("file", "files")}."
+  index.save(out.path(), found)
   Console.print(summary)
 }
 
@@ -53,11 +63,60 @@ fn may_replace(path: Path) -> Bool {
   stat.kind is :file and (stat.size == 0 or sections.has_signature(io.open(path)))
 }
 
+fn read_motif(file: cli.FileOrDash) -> Chart {
+  text = io.reader_or_stdin(file.path()).read_all()
+  found = charts.parse(text) catch e {
+    fail Trouble { message: "{file.text()}:{e.line}: {e.problem}" }
+  }
+
+  [motif] = found
+    else fail Trouble { message: "{file.text()}: expected one motif, but there are {found.size}" }
+  motif
+}
+
+// Prints the finds, and returns whether there were any.
+fn find_motif(index_file: cli.File, motif: Chart, options: FindOptions) -> Bool {
+  opened = index.open(index_file.path())
+  var chart_count = 0, find_count = 0, text = ""
+  io.with_stdout(print => {
+    search.search(opened, motif.grid, (chart, finds) => {
+      chart_count += 1
+      find_count += finds.size
+      print(report.heading(chart, finds.size))
+      if options.list { return }
+
+      for find in finds {
+        text.clear()
+        report.describe(edit text, chart, motif, find)
+        report.draw(edit text, chart, motif, find, options.margin)
+        text.add("\n")
+        print(text)
+      }
+    })
+
+    searched = opened.charts.size.with_noun("chart", "charts")
+    print("{find_count.with_noun("find", "finds")} in {chart_count} of {searched}.\n")
+  })
+
+  find_count > 0
+}
+
 fn print_error(message: Str) { io.print_error("motif: {system.unquoted_line(message)}") }
 
 fn run(command: Command) -> u8 {
   match command {
     :index(sources, options) => make_index(sources, options.out)
+    :find(index_file, motif_file, options) => {
+      has_finds = find_motif(
+        index_file,
+        read_motif(motif_file),
+        options,
+      ) catch sections.Unreadable(why) {
+        fail Trouble { message: "{index_file.text()}: {why}" }
+      }
+
+      if not has_finds { return 1 }
+    }
   }
 
   0

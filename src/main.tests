@@ -1,5 +1,8 @@
 // These tests run the real main on a simulated machine.
-import server/scenarios { CommandResult, check_all_or_nothing, read_file, run_command, write_file }
+import server/scenarios {
+  CommandResult, check_all_or_nothing, check_concurrent, read_file, read_file_bytes, run_command,
+  write_file,
+}
 
 const mittens = """
   round: Cuff
@@ -82,4 +85,106 @@ test "whatever fails, the index is the old one or the new one" with scenarios {
     expect run_command("index vee -o db").exit_code == 0
     check_all_or_nothing("index charts -o db")
   })
+}
+
+fn with_index(scene: fn()) {
+  with_tool(() => {
+    expect run_command("index charts -o db") == indexed
+    scene()
+  })
+}
+
+test "each find is shown in its surroundings" with scenarios {
+  with_index(() => {
+    expect run_command("find db vee --margin 1") == CommandResult {
+      stdout: """
+        Cuff (charts/mittens.chart:1): 1 find
+          rows 1-3, stitches 2-6, as drawn, a as #, . as .
+          ┌─────────┐
+          │# . . . #│.  3
+          │. # . # .│.  2
+          │. . # . .│.  1
+          └─────────┘
+
+        Thumb (charts/mittens.chart:6): 1 find
+          rows 2-4, stitches 2-6, upside down, a as o, . as x
+           x x x x x x x  5
+            ┌─────────┐
+           x│x x o x x│x  4
+           x│x o x o x│x  3
+           x│o x x x o│x  2
+            └─────────┘
+           x x x x x x x  1
+
+        2 finds in 2 of 3 charts.
+
+        """,
+    }
+  })
+}
+
+test "the charts can just be listed, and a motif can be typed in" with scenarios {
+  with_index(() => {
+    expect run_command("find db - --list", input: "?") == CommandResult {
+      stdout: """
+        Cuff (charts/mittens.chart:1): 18 finds
+        Thumb (charts/mittens.chart:6): 35 finds
+        charts/old/dot.CHART:1: 1 find
+        54 finds in 3 of 3 charts.
+
+        """,
+    }
+  })
+}
+
+test "finding nothing exits with 1" with scenarios {
+  with_index(() => {
+    expect run_command("find db -", input: "abc")
+      == CommandResult { exit_code: 1, stdout: "0 finds in 0 of 3 charts.\n" }
+  })
+}
+
+test "a bad motif, index or margin is refused" with scenarios {
+  with_index(() => {
+    expect run_command("find db -", input: "")
+      == trouble("motif: -: expected one motif, but there are 0\n")
+    expect run_command("find db charts/mittens.chart")
+      == trouble("motif: charts/mittens.chart: expected one motif, but there are 2\n")
+    expect run_command("find db -", input: "a b")
+      == trouble("motif: -:1: a row can't have spaces, and a heading starts with flat: or round:\n")
+    expect run_command("find db nothing") == trouble("motif: nothing: no such file or folder\n")
+    expect run_command("find nothing vee") == trouble("motif: nothing: no such file or folder\n")
+    expect run_command("find vee vee") == trouble("motif: vee: this isn't a motif index\n")
+    expect run_command("find db vee --margin -1").exit_code == 2
+  })
+}
+
+test "a damaged index gives the right answer or none" (at: u16, flipped: u8) with scenarios {
+  with_index(() => {
+    write_file("peak", "...#...\n..#.#..\n.#...#.\n.......")
+    right = run_command("find db peak")
+    expect right.exit_code == 0
+
+    var file = read_file_bytes("db") else panic("there is no index")
+    file[Int(at) % file.size] ^= flipped
+    write_file("db", file)
+    expect [
+      right,
+      trouble("motif: db: the index is damaged, so make it again\n"),
+      trouble("motif: db: this isn't a motif index\n"),
+    ].has(run_command("find db peak"))
+  })
+}
+
+table Concurrent | arguments: Str {
+  index_all      | "index charts vee -o db"
+  index_one      | "index vee -o db"
+  find           | "find db vee"
+}
+
+test "two commands at once act as if one ran after the other" (
+  first: Concurrent,
+  second: Concurrent,
+) with scenarios {
+  with_index(() => check_concurrent(first.arguments, second.arguments, reads: ["find db vee"]))
 }
