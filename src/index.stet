@@ -89,6 +89,8 @@ fn list_squares(charts: [IndexedChart]) -> List<(Key, gaps.Writer)> {
 
 pub type Index {
   pub readonly charts: List<IndexedChart>,
+  pub readonly first_stitches: List<Size>,  // The number of each chart's top left stitch.
+  stitch_count: Size,
   buckets: List<Section>,
   file: sections.Reader,
 }
@@ -97,7 +99,13 @@ pub fn open(path: Path) -> Index {
   file = sections.open(path)
   root = bytes.try_decode<Root>(file.root()) else fail Unreadable.damaged
   Root { charts, buckets } = take root
-  Index { charts, buckets, file }
+  var first_stitches = List<Size>(), stitch_count = 0
+  for chart in charts {
+    first_stitches.push(stitch_count)
+    stitch_count += chart.stitches.stitch_count()
+  }
+
+  Index { charts, first_stitches, stitch_count, buckets, file }
 }
 
 // Returns none if no chart has a square with this key.
@@ -109,6 +117,5 @@ pub fn Index.look_up(self, key: Key) -> Listing? {
 
 // Returns the numbers of a key's squares, in order.
 pub fn Index.squares(self, listing: Listing) -> List<Size> {
-  stitch_count = @charts.sum(chart => chart.stitches.stitch_count())
-  gaps.decode(@file.read(listing.squares), stitch_count) else fail Unreadable.damaged
+  gaps.decode(@file.read(listing.squares), @stitch_count) else fail Unreadable.damaged
 }

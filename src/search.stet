@@ -1,9 +1,13 @@
 // Finds a motif in an index. The index only proposes places: each is then checked in its chart.
+import parallel
 import ./grid { Grid }
 import ./index { Index, IndexedChart, Listing }
 import ./motif { Mirror, Point, View }
 import ./packed { Run, first_bits, run_size }
 import ./squares
+
+// Enough to keep every core busy, without holding all the finds of a common motif at once.
+const charts_per_batch = 128
 
 // A place where the motif is knitted. (x, y) is its top left corner in the chart.
 pub data Find { x: Size, y: Size, mirror: Mirror }
@@ -11,29 +15,38 @@ pub data Find { x: Size, y: Size, mirror: Mirror }
 // Calls `visit` for each chart that has the motif, with its finds in reading order. All that's
 // needed from the index is read before the first call, so a damaged one gives no partial answer.
 pub fn search<E>(index: Index, sought: Grid, visit: fn(IndexedChart, [Find]) fails E) {
-  var plans = motif.views(sought).map(view => Plan { view, places: places_to_try(index, view) })
-  var finds = List<Find>(), first_stitch = 0
-  for chart in index.charts {
-    finds.clear()
-    for edit plan in plans {
-      match edit plan.places {
-        :nowhere => {}
-        :everywhere => scan(chart, plan.view, edit finds)
-        :around(lead) => follow(edit lead, chart, first_stitch, plan.view, edit finds)
-      }
+  plans = motif.views(sought).map(view => Plan { view, places: places_to_try(index, view) })
+  for start in 0..index.charts.size by charts_per_batch {
+    batch = index.charts[start..min(start + charts_per_batch, index.charts.size)]
+    results = parallel.filled_by(
+      batch.size,
+      i => finds_in(batch[i], index.first_stitches[start + i], plans),
+    )
+    for i, finds in results {
+      if not finds.is_empty() { visit(batch[i], finds) }
     }
-
-    finds.sort_by_int(find => find.y * chart.stitches.width + find.x)
-    if not finds.is_empty() { visit(chart, finds) }
-    first_stitch += chart.stitches.stitch_count()
   }
+}
+
+fn finds_in(chart: IndexedChart, first_stitch: Size, plans: [Plan]) -> List<Find> {
+  var finds = List<Find>()
+  for plan in plans {
+    match plan.places {
+      :nowhere => {}
+      :everywhere => scan(chart, plan.view, edit finds)
+      :around(lead) => follow(lead, chart, first_stitch, plan.view, edit finds)
+    }
+  }
+
+  finds.sort_by_int(find => find.y * chart.stitches.width + find.x)
+  finds
 }
 
 data Plan { view: View, places: Places }
 type Places = nowhere | everywhere | around(Lead)
 
 // One of a view's squares, and everywhere that its key occurs.
-data Lead { corner: Point, squares: List<Size>, followed: Size = 0 }
+data Lead { corner: Point, squares: List<Size> }
 
 fn places_to_try(index: Index, view: View) -> Places {
   if view.grid.width < squares.side or view.grid.height < squares.side { return :everywhere }
@@ -74,22 +87,17 @@ fn scan(chart: IndexedChart, view: View, edit finds: List<Find>) {
 }
 
 // Tries the places in a chart that would put the lead's corner on one of its squares.
-fn follow(
-  edit lead: Lead,
-  chart: IndexedChart,
-  first_stitch: Int,
-  view: View,
-  edit finds: List<Find>,
-) {
+fn follow(lead: Lead, chart: IndexedChart, first_stitch: Int, view: View, edit finds: List<Find>) {
   (width, height) = (chart.stitches.width, chart.stitches.height)
   columns = chart.knitting.start_columns(width, view.grid.width)
 
   // Neighbors are gathered into a run, so that a common square costs little more than a scan.
   var gathered = Candidates { x: 0, y: 0, run: 0 }
-  while lead.squares.get(lead.followed) is some(square) and square - first_stitch < width * height {
-    lead.followed += 1
-    y = (square - first_stitch) / width - lead.corner.y
-    var x = (square - first_stitch) % width - lead.corner.x
+  for square in lead.squares[lead.squares.partition_point(each => each < first_stitch)..] {
+    stitch = square - first_stitch
+    if stitch >= width * height { break }
+    y = stitch / width - lead.corner.y
+    var x = stitch % width - lead.corner.x
     if x < 0 and chart.knitting is :round { x += width }
     if not (0 <= x < columns and 0 <= y <= height - view.grid.height) { continue }
 

@@ -107,3 +107,15 @@ test "the search agrees with the model" (seed: u64) {
     }
   }
 }
+
+test "finds stay with their charts from one batch to the next" {
+  var rng = random.new(5)
+  grids = List.filled_by(
+    2 * charts_per_batch + 3,
+    i => (Knitting.round, samples.random_grid(edit rng, 4 + i % 3, 4, 2)),
+  )
+  index = index_of(grids)
+  for i in [0, charts_per_batch - 1, charts_per_batch, grids.size - 1] {
+    expect found(index, grids[i].1) == modeled(grids, grids[i].1)
+  }
+}
