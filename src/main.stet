@@ -51,10 +51,12 @@ fn make_index(sources: [cli.File], out: cli.File) {
     fail Trouble { message: "there are no charts, so no index was written" }
   }
 
-  stitch_count = found.sum(chart => chart.stitches.stitch_count())
-  summary = "Indexed {found.size.with_noun("chart", "charts")} with {stitch_count.with_noun("stitch", "stitches")} from {file_count.with_noun("file", "files")}."
+  chart_count = found.size.with_noun("chart", "charts")
+  stitch_count = found.sum(chart => chart.stitches.stitch_count()).with_noun("stitch", "stitches")
   index.save(out.path(), found)
-  Console.print(summary)
+  Console.print(
+    "Indexed {chart_count} with {stitch_count} from {file_count.with_noun("file", "files")}."
+  )
 }
 
 // A slip such as `--out *.chart` mustn't cost anyone a chart.
@@ -95,7 +97,7 @@ fn find_motif(index_file: cli.File, motif: Chart, options: FindOptions) -> Bool 
     })
 
     searched = opened.charts.size.with_noun("chart", "charts")
-    print("{find_count.with_noun("find", "finds")} in {chart_count} of {searched}.\n")
+    print("{find_count.with_noun("find", "finds")} in {chart_count.with_commas()} of {searched}.\n")
   })
 
   find_count > 0
