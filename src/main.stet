@@ -38,7 +38,7 @@ fn make_index(sources: [cli.File], out: cli.File) {
     last collection.read returned gathered and gathered.problems.is_empty()
   }
 
-  claim before index.save(_, _) { may_replace returned true }
+  claim before index.save(path, _) { may_replace(path) returned true }
 
   if not may_replace(out.path()) {
     fail Trouble { message: "{out.text()}: this isn't a motif index, so it won't be replaced" }
@@ -106,6 +106,9 @@ fn find_motif(index_file: cli.File, motif: Chart, options: FindOptions) -> Bool 
 fn print_error(message: Str) { io.print_error("motif: {system.unquoted_line(message)}") }
 
 fn run(command: Command) -> u8 {
+  claim never uses files except [files.read, index.save]
+  claim if command is :find(_, _, _) { index.save never called }
+
   match command {
     :index(sources, options) => make_index(sources, options.out)
     :find(index_file, motif_file, options) => {

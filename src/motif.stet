@@ -32,6 +32,10 @@ pub type View {
 // Returns the views that differ by more than their colors. No two of those can match at the same
 // place, which is why a symmetrical motif is found there once.
 pub fn views(motif: Grid) -> List<View> {
+  claim every view in result {
+    view.grid.width == motif.width and view.grid.height == motif.height
+  }
+
   var distinct = List<View>()
   for mirror in Mirror.all {
     view = view_of(motif, mirror)
@@ -62,6 +66,8 @@ fn view_of(motif: Grid, mirror: Mirror) -> View {
 pub fn View.matches(self, chart: Packed, x: Int, y: Int, candidates: Run) -> Run {
   require 0 <= x < chart.width, @grid.width <= chart.width
   require 0 <= y <= chart.height - @grid.height
+
+  claim result & ~candidates == 0
 
   // No two of the motif's colors may share one of the chart's. This comes first, since it rules out
   // plain background at once.

@@ -5,8 +5,9 @@
 //   bits 12 to 23  whether a stitch matches the one below it: 3 rows of 4
 //
 // Squares with the same key can still differ, as when a third color doesn't touch the second.
+import arrays
 import ./charts { Knitting }
-import ./grid { Extent, Grid }
+import ./grid { Color, Grid }
 import ./packed { Packed, run_size }
 
 pub const side = 4
@@ -17,25 +18,35 @@ const squares_per_run = run_size - (side - 1)
 
 pub type Key = u32 where it < key_count
 
+// A square's stitches, in reading order.
+pub type Square = [Color; 16]
+
 // Returns the key of the square whose top left corner is (x, y).
 pub fn key_at(grid: Grid, x: Int, y: Int) -> Key {
   require 0 <= x <= grid.width - side, 0 <= y <= grid.height - side
 
-  var key = u32(0)
-  for down in 0..side {
-    for across in 0..side {
-      color = grid.color_at(x + across, y + down)
-      if across < side - 1 and color == grid.color_at(x + across + 1, y + down) {
-        key |= 1 << (3 * down + across)
-      }
+  key_of(arrays.filled_by(i => grid.color_at(x + i % side, y + i / side)))
+}
 
-      if down < side - 1 and color == grid.color_at(x + across, y + down + 1) {
-        key |= 1 << (12 + 4 * down + across)
-      }
+fn key_of(square: Square) -> Key {
+  var key = u32(0)
+  for row in 0..side {
+    for column in 0..side - 1 {
+      key |= u32(square[4 * row + column] == square[4 * row + column + 1]) << (3 * row + column)
     }
   }
 
+  for i in 0..12 { key |= u32(square[i] == square[i + side]) << (12 + i) }
   key
+}
+
+// Knitting a square in other colors doesn't change its key, so the index can't miss it for that.
+pub proof fn key_ignores_colors(a: Square, b: Square) {
+  require every i in 0..16 {
+    every j in 0..16 { (a[i] == a[j]) == (b[i] == b[j]) }
+  }
+
+  claim key_of(a) == key_of(b) by bits
 }
 
 // Calls `visit` with the key of each square in a chart and the number of its top left stitch, in

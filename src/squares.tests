@@ -2,9 +2,9 @@ import random
 import ./packed { pack }
 import ./samples { drawn, random_chart }
 
-fn key_of(rows: Str) -> Key { key_at(drawn(rows), 0, 0) }
+fn key_drawn(rows: Str) -> Key { key_at(drawn(rows), 0, 0) }
 
-test key_of {
+test key_drawn {
   "aaaa aaaa aaaa aaaa" => 0xff_ffff
   "abab baba abab baba" => 0
   "aaaa bbbb aaaa bbbb" => 0x00_0fff
