@@ -1,4 +1,5 @@
 // These tests run the real main on a simulated machine.
+import crc
 import server/scenarios {
   CommandResult, check_all_or_nothing, check_concurrent, read_file, read_file_bytes, run_command,
   write_file,
@@ -159,20 +160,23 @@ test "a bad motif, index or margin is refused" with scenarios {
   })
 }
 
+// Unlike the vee, this is large enough to be looked up.
+const peak = "...#...\n..#.#..\n.#...#.\n......."
+
+const damaged = trouble("motif: db: the index is damaged, so make it again\n")
+
 test "a damaged index gives the right answer or none" (at: u16, flipped: u8) with scenarios {
   with_index(() => {
-    write_file("peak", "...#...\n..#.#..\n.#...#.\n.......")
+    write_file("peak", peak)
     right = run_command("find db peak")
     expect right.exit_code == 0
 
     var file = read_file_bytes("db") else panic("there is no index")
     file[Int(at) % file.size] ^= flipped
     write_file("db", file)
-    expect [
-      right,
-      trouble("motif: db: the index is damaged, so make it again\n"),
-      trouble("motif: db: this isn't a motif index\n"),
-    ].has(run_command("find db peak"))
+    expect [right, damaged, trouble("motif: db: this isn't a motif index\n")].has(
+      run_command("find db peak")
+    )
   })
 }
 
@@ -187,4 +191,26 @@ test "two commands at once act as if one ran after the other" (
   second: Concurrent,
 ) with scenarios {
   with_index(() => check_concurrent(first.arguments, second.arguments, reads: ["find db vee"]))
+}
+
+// A checksum only catches accidents. This changes the root as a faulty writer might.
+test "a wrong root with the right checksum doesn't crash the search" with scenarios {
+  set_time_limit(120s)
+  with_index(() => {
+    write_file("peak", peak)
+    whole = read_file_bytes("db") else panic("there is no index")
+    end = whole.size - 12
+    start = end - Int(whole.load_le64(end))
+    for at in start..end {
+      var file = copy whole
+      file[at] ^= u8(1) << (at % 3)
+      file.store_le32(end + 8, crc.crc32c(0, file[start..end]))
+      write_file("db", file)
+      for motif in ["vee", "peak"] {
+        result = run_command("find db {motif}")
+        expect result.stderr == if result.exit_code == 2 { damaged.stderr } else { "" }
+        expect result.exit_code <= 2
+      }
+    }
+  })
 }
