@@ -100,7 +100,7 @@ test "each find is shown in its surroundings" with scenarios {
     expect run_command("find db vee --margin 1") == CommandResult {
       stdout: """
         Cuff (charts/mittens.chart:1): 1 find
-          rows 1-3, stitches 2-6, as drawn, a as #, . as .
+          rows 1-3, stitches 2-6, as drawn, with a . knitted as # .
           ┌─────────┐
           │# . . . #│.  3
           │. # . # .│.  2
@@ -108,7 +108,7 @@ test "each find is shown in its surroundings" with scenarios {
           └─────────┘
 
         Thumb (charts/mittens.chart:6): 1 find
-          rows 2-4, stitches 2-6, upside down, a as o, . as x
+          rows 2-4, stitches 2-6, upside down, with a . knitted as o x
            x x x x x x x  5
             ┌─────────┐
            x│x x o x x│x  4

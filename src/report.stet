@@ -20,19 +20,25 @@ pub fn heading(chart: IndexedChart, find_count: Size) -> Text {
 pub fn describe(edit out: Text, chart: IndexedChart, sought: Chart, find: Find) {
   (width, height) = (chart.stitches.width, chart.stitches.height)
   right = find.x + sought.grid.width - 1
-  out.add("  rows {height - find.y - sought.grid.height + 1}-{height - find.y}")
-  out.add(", stitches {width - right % width}-{width - find.x}")
+  out.add("  {span("row", "rows", height - find.y - sought.grid.height + 1, height - find.y)}")
+  out.add(", {span("stitch", "stitches", width - right % width, width - find.x)}")
   if right >= width { out.add(" across the side edge") }
-  out.add(", {find.mirror.description}")
+  out.add(", {find.mirror.description}, with")
+  for symbol in sought.palette { out.add(" {symbol}") }
 
-  for color, symbol in sought.palette {
+  out.add(" knitted as")
+  for color in 0..sought.palette.size {
     at = sought.grid.stitches.find(u32(color)) else panic("a palette has only colors that are used")
     drawn = Point { x: at % sought.grid.width, y: at / sought.grid.width }
     knitted = find.mirror.apply(drawn, sought.grid)
-    out.add(", {symbol} as {symbol_at(chart, find.x + knitted.x, find.y + knitted.y)}")
+    out.add(" {symbol_at(chart, find.x + knitted.x, find.y + knitted.y)}")
   }
 
   out.add("\n")
+}
+
+fn span(singular: Str, plural: Str, first: Int, last: Int) -> Text {
+  if first == last { "{singular} {first}" } else { "{plural} {first}-{last}" }
 }
 
 // Adds a picture of the find in a frame, with up to `margin` stitches on each side of it.

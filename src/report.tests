@@ -15,7 +15,7 @@ test "a find is framed among its neighbors, as far as a flat chart goes" {
     Find { x: 1, y: 2, mirror: :left_right },
     2,
   ) == """
-      rows 2-3, stitches 4-5, mirrored, a as #, b as .
+      rows 2-3, stitches 4-5, mirrored, with a b knitted as # .
        . . . . .  5
        . . . . .  4
         ┌───┐
@@ -29,7 +29,7 @@ test "a find is framed among its neighbors, as far as a flat chart goes" {
 
 test "a round chart is drawn on across its edge, but no stitch twice" {
   expect shown("round:\nabcde", "xy", Find { x: 4, y: 0, mirror: :as_drawn }, 9) == """
-      rows 1-1, stitches 5-1 across the side edge, as drawn, x as e, y as a
+      row 1, stitches 5-1 across the side edge, as drawn, with x y knitted as e a
         ┌───┐
        d│e a│b c  1
         └───┘
@@ -39,7 +39,7 @@ test "a round chart is drawn on across its edge, but no stitch twice" {
 
 test "wide symbols stay in their columns" {
   expect shown("🟥.\n.🟥", "ab\nba", Find { x: 0, y: 0, mirror: :as_drawn }, 0) == """
-      rows 1-2, stitches 1-2, as drawn, a as 🟥, b as .
+      rows 1-2, stitches 1-2, as drawn, with a b knitted as 🟥 .
       ┌─────┐
       │🟥 . │ 2
       │.  🟥│ 1
