@@ -12,3 +12,17 @@
 4. A place is reported once, however symmetrical the motif is.
 5. A damaged index is refused. It never gives a wrong answer or crashes the search.
 6. Making an index never destroys one of my files, and if it fails, the old index is still there.
+
+## Other rules
+- A place is where the motif's top left corner lies. Finds may overlap, and a motif as wide as a round chart can be found at several columns of the same rows.
+- If several mirror images fit a place, the find is named for the first of: as drawn, mirrored, upside down, both.
+- A motif that crosses the side edge stays on the same rows. The jog between rounds is ignored.
+- Charts are reported in the order they were named, a folder's by file name, and a chart's finds from the top left.
+- A picture of a round chart goes on past the side edge, but shows no stitch twice.
+- A blank line ends a chart, and all of a chart's rows have the same width. Spaces around a row are ignored. Spaces inside one are refused, as are combining marks and other invisible characters.
+- Headings, `note:` and the extension `.chart` may be in any case. A motif's heading is ignored.
+- In a folder, hidden files and folders are passed over, and links to folders aren't followed. A `.chart` link that leads out of the folder is an error.
+- A file that's reached by several names is indexed once, under the first.
+- `index` reports the first mistake in each bad file, and then writes nothing. It also writes nothing if there are no charts.
+- `--out` replaces only an index or an empty file.
+- `find` needs only the index, so it shows the charts as they were when they were indexed. It notices damage only in the parts that it reads.
