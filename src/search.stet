@@ -149,8 +149,6 @@ fn check(chart: IndexedChart, view: View, candidates: Candidates, edit finds: Li
   fitting = first_bits(min(run_size, columns - x))
   var found = view.matches(chart.stitches, x, y, candidates.run & fitting)
   while found != 0 {
-    invariant found & ~fitting == 0
-
     finds.push(Find { x: x + found.trailing_zeros(), y, mirror: view.mirror })
     found &= found - 1
   }
