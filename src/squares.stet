@@ -5,7 +5,6 @@
 //   bits 12 to 23  whether a stitch matches the one below it: 3 rows of 4
 //
 // Squares with the same key can still differ, as when a third color doesn't touch the second.
-import arrays
 import ./charts { Knitting }
 import ./grid { Color, Grid }
 import ./packed { Packed, run_size }
@@ -25,7 +24,9 @@ pub type Square = [Color; 16]
 pub fn key_at(grid: Grid, x: Int, y: Int) -> Key {
   require 0 <= x <= grid.width - side, 0 <= y <= grid.height - side
 
-  key_of(arrays.filled_by(i => grid.color_at(x + i % side, y + i / side)))
+  var square: Square = [0; 16]
+  for i in 0..16 { square[i] = grid.color_at(x + i % side, y + i / side) }
+  key_of(square)
 }
 
 fn key_of(square: Square) -> Key {
