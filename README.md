@@ -52,7 +52,7 @@ With 5,000 charts of 60 by 80 stitches, on four cores, indexing takes 0.5 to 3 s
 - Each place that the search finds in a chart lies between its top and bottom, covers no stitch twice, and crosses the side edge only if the chart is round.
 - A square's key doesn't change when it's knitted in other colors.
 - No bytes can crash the decoder of a gap-coded list, and what it returns is in order and in range.
-- The only way that the program changes files is by saving the index. `find` never does that, and `index` does so only if no chart file had a problem, and its check of the file to be replaced has passed.
+- The only way that the program changes files is by saving the index. `find` never does that, and `index` does so only if reading the charts reported no problem, and its check of the file to be replaced has passed.
 
 ## What's checked as it runs
 Each part of the index is compared with its checksum when it's read.

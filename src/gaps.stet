@@ -22,6 +22,7 @@ pub inline fn Writer.add(edit self, number: Int) {
 
 // Returns the numbers, or none if the bytes aren't a list of numbers below `limit`.
 pub fn decode(bytes: [u8], limit: Size) -> List<Size>? {
+  claim never panics
   claim if result is some(numbers) {
     (every number in numbers { number < limit })
       and (every i in 1..numbers.size { numbers[i - 1] < numbers[i] })
