@@ -13,10 +13,10 @@ pub fn random_grid(edit rng: random.Rng, width: Int, height: Int, colors: Int) -
   Grid { width, height, stitches: List.filled_by(width * height, _ => Color(rng.below(colors))) }
 }
 
-// Favors narrow charts, and those that end near the end of a run.
+// Favors narrow charts, and those that end near the end of a block.
 pub fn random_width(edit rng: random.Rng) -> Int {
   match rng.below(4) {
-    0 => 50 + rng.below(16)
+    0 => 50 + rng.below(18)
     1 => 1 + rng.below(130)
     else => 1 + rng.below(10)
   }
@@ -59,6 +59,26 @@ pub fn random_chart(edit rng: random.Rng) -> Grid {
   }
 
   Grid { width, height, stitches }
+}
+
+// Stacks bands of two colors, as stranded knitting does. Each repeats a tile, and some are plain.
+pub fn random_bands(edit rng: random.Rng) -> Grid {
+  (width, height, colors) = (random_width(edit rng), 1 + rng.below(26), 2 + rng.below(4))
+  var stitches = List<Color>()
+  while stitches.size < width * height {
+    yarns = [Color(rng.below(colors)), Color(rng.below(colors))]
+    tile = random_grid(edit rng, 1 + rng.below(7), 1 + rng.below(6), 2)
+    for y in 0..tile.height {
+      for x in 0..width { stitches.push(yarns[tile.color_at(x % tile.width, y)]) }
+    }
+  }
+
+  stitches.truncate(width * height)
+  Grid { width, height, stitches }
+}
+
+pub fn any_chart(edit rng: random.Rng) -> Grid {
+  if rng.below(2) == 0 { random_chart(edit rng) } else { random_bands(edit rng) }
 }
 
 // Saves these charts on the test's disk, and opens their index.

@@ -1,0 +1,32 @@
+// Blocks of bytes, which a `simd fn` handles as vectors.
+//
+// A loop over blocks goes past the end of its data, rather than finish it a byte at a time. So the
+// buffers that it works on end with a spare block, whose contents don't matter.
+import masks
+
+pub const block_size = 64
+
+pub type Block = [u8; 64]
+
+pub inline fn load(bytes: [u8], at: Int) -> Block {
+  part = bytes[at..at + block_size]
+  var block: Block = [0; 64]
+  for k in 0..64 { block[k] = part[k] }
+  block
+}
+
+pub inline fn store(edit bytes: [u8], at: Int, block: Block) {
+  edit part = bytes[at..at + block_size]
+  for k in 0..64 { part[k] = block[k] }
+}
+
+const ones_then_zeros: List<u8> = List.filled_by(2 * block_size, i => if i < 64 { 0xff } else { 0 })
+
+// Returns a block whose first `count` bytes are all ones, and the rest zeros.
+pub inline fn first_bytes(count: Int) -> Block {
+  require count >= 0
+
+  load(ones_then_zeros, block_size - min(count, block_size))
+}
+
+pub inline fn is_zero(block: Block) -> Bool { masks.bitmask_x64(k => block[k] != 0) == 0 }
