@@ -26,7 +26,7 @@ pub fn Mirror.apply(self, point: Point, grid: Grid) -> Point {
 pub type View {
   pub readonly mirror: Mirror,
   pub readonly grid: Grid,
-  anchors: List<Point>,  // The first stitch of each color.
+  pub readonly anchors: List<Point>,  // The first stitch of each color.
 }
 
 // Returns the views that differ by more than their colors. No two of those can match at the same
