@@ -1,12 +1,6 @@
 import random
 import ./model
-import ./samples { any_chart, drawn, random_bands, random_grid, random_piece }
-
-fn packed(grid: Grid) -> List<u8> {
-  var bytes = List<u8>()
-  strips.pack(grid, edit bytes)
-  bytes
-}
+import ./samples { any_chart, drawn, packed, random_bands, random_grid, random_piece }
 
 // Returns the finds as the model gives them, once they've been compared with their tally.
 fn Matcher.places(

@@ -3,10 +3,17 @@ import random
 import ./charts { Chart, Knitting }
 import ./grid { Color, Grid }
 import ./index { Index, IndexedChart }
+import ./strips
 
 // Makes a grid from rows such as ".#. ###".
 pub fn drawn(rows: Str) -> Grid {
   (charts.parse(rows.replace(" ", "\n")) catch e { panic("{e.problem}") })[0].grid
+}
+
+pub fn packed(grid: Grid) -> List<u8> {
+  var bytes = List<u8>()
+  strips.pack(grid, edit bytes)
+  bytes
 }
 
 pub fn random_grid(edit rng: random.Rng, width: Int, height: Int, colors: Int) -> Grid {

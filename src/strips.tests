@@ -1,11 +1,5 @@
 import random
-import ./samples { drawn, random_bands, random_grid, random_width }
-
-fn packed(grid: Grid) -> List<u8> {
-  var bytes = List<u8>()
-  pack(grid, edit bytes)
-  bytes
-}
+import ./samples { drawn, packed, random_bands, random_grid, random_width }
 
 fn without_spare(bytes: [u8]) -> [u8] { bytes[..bytes.size - block_size] }
 
