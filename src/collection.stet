@@ -3,12 +3,14 @@ import cli
 import cores
 import io
 import ./charts
-import ./index { IndexedChart }
+import ./index { Entry }
+import ./keys
+import ./records
 
 const extension = ".chart"
 
 pub data Collection {
-  charts: List<IndexedChart>,
+  charts: List<Entry>,
   file_count: Size,
   problems: List<Text>,  // A message for each file that couldn't be read.
 }
@@ -57,10 +59,11 @@ fn list_sources(named: [cli.File]) -> List<Source> {
 
 fn is_hidden(path: Str) -> Bool { path.starts_with(".") or path.contains("/.") }
 
-type Outcome = read(List<IndexedChart>) | failed(Text)
+type Outcome = read(List<Entry>) | failed(Text)
 
 fn read_source(source: Source) -> Outcome {
   text = io.reader(source.path).read_all() catch e { return :failed("{source.name}: {e.reason}") }
   found = charts.parse(text) catch e { return :failed("{source.name}:{e.line}: {e.problem}") }
-  :read(found.map(chart => IndexedChart.of(chart, source.name)))
+  var lister = keys.Lister.new()
+  :read(found.map(chart => Entry.of(records.pack(chart, source.name), edit lister)))
 }

@@ -1,5 +1,5 @@
 // Rising lists of numbers, each stored as a varint of how many numbers were skipped before it.
-// A square that comes again within 128 stitches, as in a repeating band, takes one byte.
+// A number that's within 128 of the last takes one byte.
 import leb128
 
 must not panic

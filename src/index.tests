@@ -1,42 +1,54 @@
 import random
 import system { FakeDisk }
-import ./samples { drawn, index_of, random_grid }
+import ./samples { drawn, index_of, packed, random_grid }
 
 with Fs, Disk, FileInfo, FileControl = FakeDisk.new()
 
-const plain_key = 0xff_ffff
+const plain_key = 0
 
-test "squares are numbered through all the charts" {
-  plain = drawn("..... ..... ..... .....")
+test "even rows are numbered through all the charts' strips" {
+  plain = drawn("..... ..... ..... ..... ..... ..... .....")
   index = index_of([(:flat, plain), (:flat, drawn("..")), (:round, plain)])
-  listing = try index.look_up(plain_key)
-  expect listing.square_count == 7
-  expect index.squares(listing) == [0, 1, 22, 23, 24, 25, 26]
-  expect index.look_up(0) is none
+  list = index.look_up(plain_key)
+  expect list.row_count == 4
+  expect index.rows(list) == [0, 1, 8, 9]
+
+  rarities = try index.rarities()
+  expect rarities[plain_key] == 4 and rarities.count(rarity => rarity > 0) == 1
 }
 
 test "charts that are too small for a square are kept" {
   index = index_of([(:round, drawn("#. .#"))])
-  expect index.charts.size == 1 and index.charts[0].stitches == packed.pack(drawn("#. .#"))
-  expect index.look_up(0) is none
+  var found = List<Section>()
+  index.each_on_shelf(index.shelves[0], (section, _, _) => found.push(section))
+  expect index.chart_count == 1 and found.size == 1
+  expect (index.file.read(found[0]) + List.filled(block_size, u8(0))).ends_with(
+    packed(drawn("#. .#"))
+  )
+  expect (try index.rarities()).all(rarity => rarity == 0)
 }
 
-test "every square is listed under its key, in a directory of many buckets" {
+test "every even row is listed under its keys, in a directory of many buckets" {
   var rng = random.new(7)
-  chart = random_grid(edit rng, 24, 24, 3)
+  chart = random_grid(edit rng, 32, 24, 3)
   index = index_of([(:flat, chart)])
-  expect index.buckets.size > 3
-  for y in 0..=20 {
-    for x in 0..=20 {
-      expect index.squares(try index.look_up(squares.key_at(chart, x, y))).has(y * 24 + x)
+  expect (try index.directory).buckets.size > 3
+  for y in 0..=20 by 2 {
+    for x in 0..=28 {
+      expect index.rows(index.look_up(keys.key_at(chart, x, y))).has(y / 2)
     }
   }
+}
+
+test "a rarer key never seems more common" (a: Size, b: Size) {
+  expect rarity_of(min(a, b)) <= rarity_of(max(a, b))
+  expect (rarity_of(a) == 0) == (a == 0)
 }
 
 test "a root that has the right checksum but makes no sense is refused" {
   io.save_with("index", output => {
     var writer = sections.start(output)
-    writer.finish("nonsense", output)
+    writer.finish("{each("", version_tag)}nonsense", output)
   })
 
   expect open("index") fails Unreadable.damaged

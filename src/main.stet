@@ -5,6 +5,7 @@ import system
 import ./charts { Chart }
 import ./collection
 import ./index
+import ./matcher
 import ./report
 import ./search
 import ./sections
@@ -52,8 +53,7 @@ fn make_index(sources: [cli.File], out: cli.File) {
   }
 
   chart_count = found.size.with_noun("chart", "charts")
-  stitch_count = found.sum(chart => chart.stitches.stitch_count()).with_noun("stitch", "stitches")
-  index.save(out.path(), found)
+  stitch_count = index.save(out.path(), found).with_noun("stitch", "stitches")
   Console.print(
     "Indexed {chart_count} with {stitch_count} from {file_count.with_noun("file", "files")}."
   )
@@ -79,14 +79,30 @@ fn read_motif(file: cli.FileOrDash) -> Chart {
 // Prints the finds, and returns whether there were any.
 fn find_motif(index_file: cli.File, motif: Chart, options: FindOptions) -> Bool {
   opened = index.open(index_file.path())
+  sought = matcher.Sought.new(motif.grid)
+  hits = search
+    .search(opened, sought, List<search.Candidate>(), (edit part, _, hit, _) => { part.push(hit) })
+    .flatten()
+
   var chart_count = 0, find_count = 0, text = ""
+  var buffer = List<u8>(), checker = matcher.Matcher.new(), finds = List<matcher.Find>()
   io.with_stdout(print => {
-    search.search(opened, motif.grid, (chart, finds) => {
+    search.each_record(opened, hits, edit buffer, (hit, record) => {
+      checker.list(
+        sought,
+        record.stitches,
+        record.knitting,
+        hit.strips,
+        0,
+        Size.largest(),
+        edit finds,
+      )
       chart_count += 1
       find_count += finds.size
-      print(report.heading(chart, finds.size))
+      print(report.heading(record, finds.size))
       if options.list { return }
 
+      chart = report.Drawable.of(record)
       for find in finds {
         text.clear()
         report.describe(edit text, chart, motif, find)
@@ -96,7 +112,7 @@ fn find_motif(index_file: cli.File, motif: Chart, options: FindOptions) -> Bool 
       }
     })
 
-    searched = opened.charts.size.with_noun("chart", "charts")
+    searched = opened.chart_count.with_noun("chart", "charts")
     print("{find_count.with_noun("find", "finds")} in {chart_count.with_commas()} of {searched}.\n")
   })
 

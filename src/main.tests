@@ -161,7 +161,7 @@ test "a bad motif, index or margin is refused" with scenarios {
 }
 
 // Unlike the vee, this is large enough to be looked up.
-const peak = "...#...\n..#.#..\n.#...#.\n......."
+const peak = ".......\n...#...\n..#.#..\n.#...#.\n......."
 
 const damaged = trouble("motif: db: the index is damaged, so make it again\n")
 
@@ -212,5 +212,22 @@ test "a wrong root with the right checksum doesn't crash the search" with scenar
         expect result.exit_code <= 2
       }
     }
+  })
+}
+
+// The first version of the program made this index from these charts.
+const old_charts: [u8] = embed "samples/version-1.chart"
+const old_file: [u8] = embed "samples/version-1.index"
+
+test "an index from the first version gives the same answers, and can be replaced" with scenarios {
+  with_tool(() => {
+    write_file("version-1.chart", old_charts)
+    write_file("db", old_file)
+    motifs = ["ab\ncc\nba", "..#.#..\n..###..\n###.###\n.#...#.\n###.###"]
+    before = motifs.map(motif => run_command("find db - --margin 70", input: motif))
+    expect before.all(result => result.exit_code == 0)
+
+    expect run_command("index version-1.chart -o db").exit_code == 0
+    expect motifs.map(motif => run_command("find db - --margin 70", input: motif)) == before
   })
 }

@@ -1,6 +1,5 @@
-// The ways that a motif can look in a chart, and the check of whether it's at a given place.
+// The ways that a motif can look in a chart.
 import ./grid { Color, Grid }
-import ./packed { Packed, Run }
 
 pub table Mirror | flips_x: Bool | flips_y: Bool | description: Str {
   as_drawn       | false         | false         | "as drawn"
@@ -57,36 +56,4 @@ fn view_of(motif: Grid, mirror: Mirror) -> View {
   }
 
   View { mirror, grid: Grid { width: motif.width, height: motif.height, stitches }, anchors }
-}
-
-// Checks a run of places at once. Bit i of `candidates` stands for the place whose top left corner
-// is (x + i, y), and stays set if the view's colors pair one to one with the chart's there.
-//
-// This goes on across the chart's side edge, so the caller decides which places are allowed.
-pub fn View.matches(self, chart: Packed, x: Int, y: Int, candidates: Run) -> Run {
-  require 0 <= x < chart.width, @grid.width <= chart.width
-  require 0 <= y <= chart.height - @grid.height
-
-  claim result & ~candidates == 0
-
-  // No two of the motif's colors may share one of the chart's. This comes first, since it rules out
-  // plain background at once.
-  var left = candidates
-  for color, anchor in @anchors {
-    for other in @anchors[..color] {
-      left &= ~chart.same_colors(x + anchor.x, y + anchor.y, x + other.x, y + other.y)
-      if left == 0 { return 0 }
-    }
-  }
-
-  // And each of the motif's colors has to be a single one of the chart's.
-  for down in 0..@grid.height {
-    for across in 0..@grid.width {
-      anchor = @anchors[@grid.color_at(across, down)]
-      left &= chart.same_colors(x + across, y + down, x + anchor.x, y + anchor.y)
-      if left == 0 { return 0 }
-    }
-  }
-
-  left
 }

@@ -3,21 +3,33 @@
 // Here rows count from 1 at the bottom and stitches from 1 at the right, as knitters read a chart.
 import printf
 import unicode
-import ./charts { Chart, Symbol }
-import ./index { IndexedChart }
+import ./charts { Chart, Knitting, Symbol }
+import ./matcher { Find }
 import ./motif { Point }
-import ./search { Find }
+import ./records { Record }
 import ./sections { Unreadable }
+import ./strips { Strips }
 
 // Returns a line such as "Cuff (mittens.chart:12): 2 finds".
-pub fn heading(chart: IndexedChart, find_count: Size) -> Text {
-  source = "{chart.file}:{chart.line}"
-  title = if chart.name.is_empty() { source } else { "{chart.name} ({source})" }
+pub fn heading(chart: Record, find_count: Size) -> Text {
+  title = chart.title.utf8() else fail Unreadable.damaged
   "{printf.replace_control_chars(title)}: {find_count.with_noun("find", "finds")}\n"
 }
 
+// A chart whose symbols have been checked.
+pub data Drawable { knitting: Knitting, palette: List<Symbol>, stitches: Strips }
+
+pub fn Drawable.of(chart: Record) -> Drawable {
+  var palette = List<Symbol>()
+  for character in (chart.palette.utf8() else fail Unreadable.damaged).chars {
+    palette.push(Symbol.of(character) else fail Unreadable.damaged)
+  }
+
+  Drawable { knitting: chart.knitting, palette, stitches: chart.stitches }
+}
+
 // Adds a line that says where and how the motif was found.
-pub fn describe(edit out: Text, chart: IndexedChart, sought: Chart, find: Find) {
+pub fn describe(edit out: Text, chart: Drawable, sought: Chart, find: Find) {
   (width, height) = (chart.stitches.width, chart.stitches.height)
   right = find.x + sought.grid.width - 1
   out.add("  {span("row", "rows", height - find.y - sought.grid.height + 1, height - find.y)}")
@@ -42,7 +54,7 @@ fn span(singular: Str, plural: Str, first: Int, last: Int) -> Text {
 }
 
 // Adds a picture of the find in a frame, with up to `margin` stitches on each side of it.
-pub fn draw(edit out: Text, chart: IndexedChart, sought: Chart, find: Find, margin: Size) {
+pub fn draw(edit out: Text, chart: Drawable, sought: Chart, find: Find, margin: Size) {
   (width, height) = (chart.stitches.width, chart.stitches.height)
   (right, bottom) = (find.x + sought.grid.width, find.y + sought.grid.height)
 
@@ -75,7 +87,7 @@ pub fn draw(edit out: Text, chart: IndexedChart, sought: Chart, find: Find, marg
 }
 
 // The column may be past either side edge.
-fn symbol_at(chart: IndexedChart, x: Int, y: Int) -> Symbol {
+fn symbol_at(chart: Drawable, x: Int, y: Int) -> Symbol {
   color = chart.stitches.color_at(x.floor_mod(chart.stitches.width), y)
   chart.palette.get(color) else fail Unreadable.damaged
 }

@@ -1,8 +1,11 @@
 fn chart_of(text: Str) -> Chart { charts.parse(text)[0] }
 
+fn opened(bytes: [u8]) -> Record { records.open(bytes) else panic("it was just packed") }
+
 fn shown(chart: Str, sought: Str, find: Find, margin: Size) -> Text {
   var out = ""
-  indexed = IndexedChart.of(chart_of(chart), "file")
+  bytes = records.pack(chart_of(chart), "file")
+  indexed = Drawable.of(opened(bytes))
   describe(edit out, indexed, chart_of(sought), find)
   draw(edit out, indexed, chart_of(sought), find, margin)
   out
@@ -49,12 +52,12 @@ test "wide symbols stay in their columns" {
 }
 
 test "a heading is safe to print" {
-  expect heading(IndexedChart.of(chart_of("flat: A\u{1b}[2J\n#"), "f"), 2)
+  expect heading(opened(records.pack(chart_of("flat: A\u{1b}[2J\n#"), "f")), 2)
     == "A\u{fffd}[2J (f:1): 2 finds\n"
-  expect heading(IndexedChart.of(chart_of("#"), "f"), 1) == "f:1: 1 find\n"
+  expect heading(opened(records.pack(chart_of("#"), "f")), 1) == "f:1: 1 find\n"
 }
 
 test "a color that has no symbol is damage" {
-  chart = IndexedChart { ..IndexedChart.of(chart_of("ab"), "f"), palette: ['a'] }
-  expect symbol_at(chart, 1, 0) fails Unreadable.damaged
+  bytes = records.pack(Chart { ..chart_of("ab"), palette: ['a'] }, "f")
+  expect symbol_at(Drawable.of(opened(bytes)), 1, 0) fails Unreadable.damaged
 }

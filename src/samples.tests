@@ -2,7 +2,9 @@
 import random
 import ./charts { Chart, Knitting }
 import ./grid { Color, Grid }
-import ./index { Index, IndexedChart }
+import ./index { Entry, Index }
+import ./keys
+import ./records
 import ./strips
 
 // Makes a grid from rows such as ".#. ###".
@@ -89,10 +91,11 @@ pub fn any_chart(edit rng: random.Rng) -> Grid {
 }
 
 // Saves these charts on the test's disk, and opens their index.
-pub fn index_of(grids: [(Knitting, Grid)]) -> Index {
-  index.save("index", grids.map(((knitting, grid)) => {
-    chart = Chart { name: "", line: 1, knitting, palette: ['.', '#', 'o', 'x', '+'], grid }
-    IndexedChart.of(chart, "sample")
+pub fn index_of(grids: [(Knitting, Grid)], name: Str = "") -> Index {
+  var lister = keys.Lister.new()
+  _ = index.save("index", grids.map(((knitting, grid)) => {
+    chart = Chart { name, line: 1, knitting, palette: ['.', '#', 'o', 'x', '+'], grid }
+    Entry.of(records.pack(chart, "sample"), edit lister)
   }))
 
   index.open("index")

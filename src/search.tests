@@ -1,20 +1,22 @@
 import random
 import system { FakeDisk }
 import ./charts { Knitting }
+import ./grid { Grid }
+import ./keys
 import ./model
-import ./samples { drawn, index_of, random_chart, random_piece }
+import ./samples { any_chart, drawn, index_of, random_piece }
 
 with Fs, Disk, FileInfo, FileControl = FakeDisk.new()
 
 // Returns the finds in each chart that has any, as the model gives them.
 fn found(index: Index, sought: Grid) -> List<List<(Int, Int, Int)>> {
-  var all = List<List<(Int, Int, Int)>>()
-  search(
-    index,
-    sought,
-    (_, finds) => all.push(finds.map(find => (Int(find.x), Int(find.y), Int(find.mirror)))),
-  )
-  all
+  motif = Sought.new(sought)
+  search(index, motif, List<List<(Int, Int, Int)>>(), (edit part, chart, hit, count) => {
+    var checker = Matcher.new(), finds = List<matcher.Find>()
+    checker.list(motif, chart.stitches, chart.knitting, hit.strips, 0, Size.largest(), edit finds)
+    if finds.size != count { panic("the finds were counted wrongly") }
+    part.push(finds.map(find => (Int(find.x), Int(find.y), Int(find.mirror))))
+  }).flatten()
 }
 
 fn modeled(grids: [(Knitting, Grid)], sought: Grid) -> List<List<(Int, Int, Int)>> {
@@ -54,17 +56,10 @@ test "a symmetrical motif is found once in each place" {
 }
 
 test "squares that share a key aren't taken for each other" {
-  (two_colors, three_colors) = ("#... .... .... ...#", "#... .... .... ...o")
-  expect squares.key_at(drawn(two_colors), 0, 0) == squares.key_at(drawn(three_colors), 0, 0)
+  (two_colors, three_colors) = ("#... .... .... ...# ....", "#... .... .... ...o ....")
+  expect keys.key_at(drawn(two_colors), 0, 0) == keys.key_at(drawn(three_colors), 0, 0)
   expect found_in(:flat, two_colors, three_colors) == []
   expect found_in(:flat, three_colors, two_colors) == []
-}
-
-test "a search starts from the rarest square" {
-  index = index_of([(:flat, drawn("........ ........ ........ ........ .......#"))])
-  (corner, listing) = try rarest_square(index, drawn("...... ...... ...... ...... .....#"))
-  expect corner == Point { x: 2, y: 1 } and listing.square_count == 1
-  expect rarest_square(index, drawn("..... ..... ..... ...#.")) is none
 }
 
 test "every small two-color motif is found as the model finds it" {
@@ -98,7 +93,7 @@ test "every small two-color motif is found as the model finds it" {
 
 test "the search agrees with the model" (seed: u64) {
   var rng = random.new(seed)
-  grids = List.filled_by(4, _ => (Knitting.all[rng.below(2)], random_chart(edit rng)))
+  grids = List.filled_by(4, _ => (Knitting.all[rng.below(2)], any_chart(edit rng)))
   index = index_of(grids)
   for (_, chart) in grids {
     for max_size in [4, 8, 8, 130] {
@@ -108,14 +103,33 @@ test "the search agrees with the model" (seed: u64) {
   }
 }
 
-test "finds stay with their charts from one batch to the next" {
+test "finds stay with their charts from one shelf and one job to the next" {
+  set_time_limit(120s)
   var rng = random.new(5)
   grids = List.filled_by(
-    2 * charts_per_batch + 3,
-    i => (Knitting.round, samples.random_grid(edit rng, 4 + i % 3, 4, 2)),
+    min_leads_for_cores + 3,
+    i => (Knitting.round, samples.random_grid(edit rng, 4 + i % 3, 5, 2)),
   )
-  index = index_of(grids)
-  for i in [0, charts_per_batch - 1, charts_per_batch, grids.size - 1] {
+
+  // Long names fill several shelves.
+  index = index_of(grids, name: "Mitten ".repeat(60))
+  expect index.shelves.size > 2
+  for i in [0, 130, 131, grids.size - 1] {
     expect found(index, grids[i].1) == modeled(grids, grids[i].1)
+  }
+
+  expect found(index, drawn("#.. ###")) == modeled(grids, drawn("#.. ###"))
+}
+
+test "a motif is found at every height of a tall chart, either way up" {
+  set_time_limit(120s)
+  var rng = random.new(6)
+  chart = samples.random_grid(edit rng, 5, 540, 2)
+  index = index_of([(:flat, drawn("#")), (:flat, chart)])
+  for top in [0, 1, 6, 7, 8, 63, 64, 255, 256, 511, 512, 513, 534] {
+    var stitches = copy chart.stitches[5 * top..5 * (top + 6)]
+    expect found(index, Grid { width: 5, height: 6, stitches }) == [[(0, top, 0)]]
+    stitches.reverse()
+    expect found(index, Grid { width: 5, height: 6, stitches }) == [[(0, top, 3)]]
   }
 }

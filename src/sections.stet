@@ -8,9 +8,17 @@
 // The root is the last section.
 import crc
 import io
+import ./blocks { block_size }
 
 const signature = "knitting motif index\n"
 const trailer_size = 12
+
+// Sections are fetched together if there's no more than this between them, since a call to the
+// system costs about as much as copying it.
+const max_gap = 4 * 1024
+
+// And if they end within this of the first one's start, so that they stay in the cache.
+const max_span = 96 * 1024
 
 pub data Section { at: Size, size: Size, checksum: u32 }
 
@@ -26,7 +34,7 @@ Unreadable is Shown {
 }
 
 // Where the next section goes. The bytes themselves are passed to `output`.
-pub type Writer { size: Size }
+pub type Writer { pub readonly size: Size }
 
 pub fn start(output: fn([u8]) fails io.Error) -> Writer {
   output(signature)
@@ -46,13 +54,19 @@ pub fn Writer.finish(edit self, root: [u8], output: fn([u8]) fails io.Error) {
   output(section.checksum.le_bytes())
 }
 
-pub type Reader { file: io.File, size: Size }
+pub type Reader { source: Source, pub readonly size: Size }
+type Source = file(io.File) | memory(List<u8>)
 
 pub fn open(path: Path) -> Reader {
   file = io.open(path)
   if not has_signature(file) { fail Unreadable.not_an_index }
   size = file.size()
-  Reader { file, size }
+  Reader { source: :file(file), size }
+}
+
+pub fn of_bytes(take bytes: List<u8>) -> Reader {
+  size = bytes.size
+  Reader { source: :memory(bytes), size }
 }
 
 pub fn has_signature(file: io.File) -> Bool {
@@ -61,7 +75,8 @@ pub fn has_signature(file: io.File) -> Bool {
 
 pub fn Reader.root(self) -> List<u8> {
   end = Size.of(@size - trailer_size) else fail Unreadable.damaged
-  trailer = @file.read_exact(end, trailer_size) else fail Unreadable.damaged
+  var trailer = [u8(0); trailer_size]
+  @fetch(end, edit trailer)
   size = Size.of(trailer.load_le64(0)) else fail Unreadable.damaged
   at = Size.of(end - size) else fail Unreadable.damaged
   @read(Section { at, size, checksum: trailer.load_le32(8) })
@@ -74,7 +89,50 @@ pub fn Reader.read(self, section: Section) -> List<u8> {
 
   // The size is checked first, so that a wrong one can't use up the memory.
   if section.at + section.size > @size { fail Unreadable.damaged }
-  contents = @file.read_exact(section.at, section.size) else fail Unreadable.damaged
+  var contents = List.filled(section.size, u8(0))
+  @fetch(section.at, edit contents)
   if crc.crc32c(0, contents) != section.checksum { fail Unreadable.damaged }
   contents
+}
+
+// Calls `visit` with each item and the contents of its section, which are followed by a spare
+// block. It's quickest if the sections are in order.
+pub inline fn Reader.read_each<T: Any, E>(
+  self,
+  items: [T],
+  section_of: fn(T) -> Section,
+  edit buffer: List<u8>,
+  visit: fn(T, [u8]) fails E | Unreadable | io.Error,
+) {
+  var from = 0
+  while from < items.size {
+    start = section_of(items[from]).at
+    var end = start + section_of(items[from]).size, to = from + 1
+    while items.get(to) is some(item) {
+      next = section_of(item)
+      if next.at < start or next.at - end > max_gap { break }
+      if next.at + next.size > max(end, start + max_span) { break }
+      end = max(end, next.at + next.size)
+      to += 1
+    }
+
+    if end > @size { fail Unreadable.damaged }
+    buffer.grow_to(end - start + block_size, 0)
+    @fetch(start, edit buffer[..end - start])
+    for item in items[from..to] {
+      section = section_of(item)
+      contents = buffer[section.at - start..][..section.size + block_size]
+      if crc.crc32c(0, contents[..section.size]) != section.checksum { fail Unreadable.damaged }
+      visit(item, contents)
+    }
+
+    from = to
+  }
+}
+
+fn Reader.fetch(self, at: Size, edit into: [u8]) {
+  match @source {
+    :file(file) => if file.read_at(at, edit into) < into.size { fail Unreadable.damaged }
+    :memory(bytes) => into.copy_from(bytes.slice(at, at + into.size) else fail Unreadable.damaged)
+  }
 }

@@ -1,3 +1,4 @@
+import random
 import system { FakeDisk }
 
 with Fs, Disk, FileInfo, FileControl = FakeDisk.new()
@@ -47,4 +48,27 @@ test "a file that's cut short or has grown is refused" {
 test "a section can't be larger than the file" {
   (file, section) = sample()
   expect read_both(file, Section { ..section, size: 1 << 50 }) fails Unreadable.damaged
+}
+
+test "many sections are read together, in any order, and each is checked" (seed: u64) {
+  var rng = random.new(seed), file = List<u8>()
+  var writer = start(piece => file.extend(piece))
+  all = List.filled_by(8, i => {
+    contents = List.filled([0, 3, 100, max_gap + 1, max_span / 2][rng.below(5)], u8(i))
+    (writer.add(contents, piece => file.extend(piece)), contents)
+  })
+
+  var wanted = List.filled_by(rng.below(8), _ => all[rng.below(8)])
+  if rng.below(2) == 0 { wanted.sort_by_int(item => item.0.at) }
+  var buffer = List<u8>(), contents = List<List<u8>>()
+  of_bytes(file).read_each(wanted, item => item.0, edit buffer, (_, bytes) => {
+    contents.push(bytes[..bytes.size - block_size])
+  })
+
+  expect contents == wanted.map(item => item.1)
+
+  (changed, _) = wanted.last_where(item => item.0.size > 0) else return
+  file[changed.at + rng.below(changed.size)] ^= 1
+  expect of_bytes(file)
+    .read_each(wanted, item => item.0, edit buffer, (_, _) => {}) fails Unreadable.damaged
 }
