@@ -2,12 +2,10 @@
 import cli
 import io
 import system
+import ./answer
 import ./charts { Chart }
 import ./collection
 import ./index
-import ./matcher
-import ./report
-import ./search
 import ./sections
 
 // Finds a motif in colorwork charts, even when it's mirrored or knitted in other colors.
@@ -79,44 +77,13 @@ fn read_motif(file: cli.FileOrDash) -> Chart {
 // Prints the finds, and returns whether there were any.
 fn find_motif(index_file: cli.File, motif: Chart, options: FindOptions) -> Bool {
   opened = index.open(index_file.path())
-  sought = matcher.Sought.new(motif.grid)
-  hits = search
-    .search(opened, sought, List<search.Candidate>(), (edit part, _, hit, _) => { part.push(hit) })
-    .flatten()
+  totals = if options.list {
+    answer.list(opened, motif)
+  } else {
+    answer.show(opened, motif, options.margin)
+  }
 
-  var chart_count = 0, find_count = 0, text = ""
-  var buffer = List<u8>(), checker = matcher.Matcher.new(), finds = List<matcher.Find>()
-  io.with_stdout(print => {
-    search.each_record(opened, hits, edit buffer, (hit, record) => {
-      checker.list(
-        sought,
-        record.stitches,
-        record.knitting,
-        hit.strips,
-        0,
-        Size.largest(),
-        edit finds,
-      )
-      chart_count += 1
-      find_count += finds.size
-      print(report.heading(record, finds.size))
-      if options.list { return }
-
-      chart = report.Drawable.of(record)
-      for find in finds {
-        text.clear()
-        report.describe(edit text, chart, motif, find)
-        report.draw(edit text, chart, motif, find, options.margin)
-        text.add("\n")
-        print(text)
-      }
-    })
-
-    searched = opened.chart_count.with_noun("chart", "charts")
-    print("{find_count.with_noun("find", "finds")} in {chart_count.with_commas()} of {searched}.\n")
-  })
-
-  find_count > 0
+  totals.find_count > 0
 }
 
 fn print_error(message: Str) { io.print_error("motif: {system.unquoted_line(message)}") }

@@ -5,7 +5,7 @@ import printf
 import unicode
 import ./charts { Chart, Knitting, Symbol }
 import ./matcher { Find }
-import ./motif { Point }
+import ./motif { Mirror, Point }
 import ./records { Record }
 import ./sections { Unreadable }
 import ./strips { Strips }
@@ -28,25 +28,56 @@ pub fn Drawable.of(chart: Record) -> Drawable {
   Drawable { knitting: chart.knitting, palette, stitches: chart.stitches }
 }
 
+// Adds a find's description and picture, and a blank line.
+pub fn show(edit out: Text, chart: Drawable, sought: Chart, find: Find, margin: Size) {
+  describe(edit out, chart, sought, find)
+  draw(edit out, chart, sought, find, margin)
+  out.add("\n")
+}
+
 // Adds a line that says where and how the motif was found.
-pub fn describe(edit out: Text, chart: Drawable, sought: Chart, find: Find) {
+fn describe(edit out: Text, chart: Drawable, sought: Chart, find: Find) {
   (width, height) = (chart.stitches.width, chart.stitches.height)
   right = find.x + sought.grid.width - 1
   out.add("  {span("row", "rows", height - find.y - sought.grid.height + 1, height - find.y)}")
   out.add(", {span("stitch", "stitches", width - right % width, width - find.x)}")
   if right >= width { out.add(" across the side edge") }
-  out.add(", {find.mirror.description}, with")
-  for symbol in sought.palette { out.add(" {symbol}") }
-
-  out.add(" knitted as")
-  for color in 0..sought.palette.size {
-    at = sought.grid.stitches.find(u32(color)) else panic("a palette has only colors that are used")
-    drawn = Point { x: at % sought.grid.width, y: at / sought.grid.width }
-    knitted = find.mirror.apply(drawn, sought.grid)
-    out.add(" {symbol_at(chart, find.x + knitted.x, find.y + knitted.y)}")
+  out.add(mirror_words(sought, find.mirror))
+  for anchor in anchors(sought, find.mirror) {
+    out.add(" {symbol_at(chart, find.x + anchor.x, find.y + anchor.y)}")
   }
 
   out.add("\n")
+}
+
+pub fn mirror_words(sought: Chart, mirror: Mirror) -> Text {
+  var words = ", {mirror.description}, with"
+  for symbol in sought.palette { words.add(" {symbol}") }
+  words + " knitted as"
+}
+
+// Returns a stitch of each of the motif's colors, once it has been mirrored.
+pub fn anchors(sought: Chart, mirror: Mirror) -> List<Point> {
+  List.filled_by(sought.palette.size, color => {
+    at = sought.grid.stitches.find(u32(color)) else panic("a palette has only colors that are used")
+    mirror.apply(Point { x: at % sought.grid.width, y: at / sought.grid.width }, sought.grid)
+  })
+}
+
+// Returns how many stitches to show on the left and on the right of a find at column x.
+pub inline fn margins(
+  knitting: Knitting,
+  chart_width: Int,
+  x: Int,
+  width: Int,
+  margin: Int,
+) -> (Int, Int) {
+  // A round chart goes on past its edges, until a stitch would be shown twice.
+  spare = chart_width - width
+  match knitting {
+    :flat => (min(margin, x), min(margin, spare - x))
+    :round => (min(margin, spare / 2), min(margin, spare - spare / 2))
+  }
 }
 
 fn span(singular: Str, plural: Str, first: Int, last: Int) -> Text {
@@ -54,16 +85,10 @@ fn span(singular: Str, plural: Str, first: Int, last: Int) -> Text {
 }
 
 // Adds a picture of the find in a frame, with up to `margin` stitches on each side of it.
-pub fn draw(edit out: Text, chart: Drawable, sought: Chart, find: Find, margin: Size) {
+fn draw(edit out: Text, chart: Drawable, sought: Chart, find: Find, margin: Size) {
   (width, height) = (chart.stitches.width, chart.stitches.height)
   (right, bottom) = (find.x + sought.grid.width, find.y + sought.grid.height)
-
-  // A round chart goes on past its edges, until a stitch would be shown twice.
-  spare = width - sought.grid.width
-  (before, after) = match chart.knitting {
-    :flat => (min(margin, find.x), min(margin, width - right))
-    :round => (min(margin, spare / 2), min(margin, spare - spare / 2))
-  }
+  (before, after) = margins(chart.knitting, width, find.x, sought.grid.width, margin)
 
   // Each stitch has a gap on its left, which is where the frame's sides go.
   symbol_width = chart.palette.map(symbol => unicode.char_width(symbol)).max() else 1

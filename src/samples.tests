@@ -90,13 +90,23 @@ pub fn any_chart(edit rng: random.Rng) -> Grid {
   if rng.below(2) == 0 { random_chart(edit rng) } else { random_bands(edit rng) }
 }
 
-// Saves these charts on the test's disk, and opens their index.
-pub fn index_of(grids: [(Knitting, Grid)], name: Str = "") -> Index {
-  var lister = keys.Lister.new()
-  _ = index.save("index", grids.map(((knitting, grid)) => {
-    chart = Chart { name, line: 1, knitting, palette: ['.', '#', 'o', 'x', '+'], grid }
-    Entry.of(records.pack(chart, "sample"), edit lister)
-  }))
+// Gives a grid's colors these symbols, in order of first appearance.
+pub fn charted(grid: Grid, knitting: Knitting, symbols: Str) -> Chart {
+  var numbers = Map<Color, Color>()
+  stitches = grid.stitches.map(color => numbers.get_or_insert(color, Color(numbers.size)))
+  palette = symbols.char_list()[..numbers.size].map(symbol => charts.Symbol(symbol))
+  Chart { name: "", line: 1, knitting, palette, grid: Grid { ..grid, stitches } }
+}
 
+// Saves these charts on the test's disk, and opens their index.
+pub fn index_of_charts(all: [Chart]) -> Index {
+  var lister = keys.Lister.new()
+  _ = index.save("index", all.map(chart => Entry.of(records.pack(chart, "sample"), edit lister)))
   index.open("index")
+}
+
+pub fn index_of(grids: [(Knitting, Grid)], name: Str = "") -> Index {
+  index_of_charts(grids.map(((knitting, grid)) => {
+    Chart { name, line: 1, knitting, palette: ['.', '#', 'o', 'x', '+'], grid }
+  }))
 }

@@ -34,21 +34,12 @@ pub fn search<Part: Copy + Owned>(
   cores.map(shelves.chunks(max(shelves.size.ceil_div(jobs), 1)).map(job => copy job), job => {
     var part = copy empty, checker = Matcher.new(), buffer = List<u8>()
     for shelf in job {
-      each_record(
-        index,
-        candidates_on(index, shelf, found_leads),
-        edit buffer,
-        (candidate, chart) => {
-          tally = checker.count(sought, chart.stitches, chart.knitting, candidate.strips)
-          if tally.count == 0 { return }
-          add(
-            edit part,
-            chart,
-            Candidate { section: candidate.section, strips: tally.strips },
-            tally.count,
-          )
-        },
-      )
+      candidates = candidates_on(index, shelf, found_leads)
+      each_record(index, candidates, each => each.section, edit buffer, (candidate, chart) => {
+        tally = checker.count(sought, chart.stitches, chart.knitting, candidate.strips)
+        if tally.count == 0 { return }
+        add(edit part, chart, Candidate { ..candidate, strips: tally.strips }, tally.count)
+      })
     }
 
     part
@@ -65,19 +56,15 @@ fn candidates_on(index: Index, shelf: Shelf, found_leads: Leads) -> List<Candida
   candidates
 }
 
-// Reads the candidates' charts, which have to be in the index's order.
-pub inline fn each_record<E>(
+// Calls `visit` with each item and the chart in its section.
+pub inline fn each_record<T: Any, E>(
   index: Index,
-  candidates: [Candidate],
+  items: [T],
+  section_of: fn(T) -> Section,
   edit buffer: List<u8>,
-  visit: fn(Candidate, Record) fails E | Unreadable | io.Error,
+  visit: fn(T, Record) fails E | Unreadable | io.Error,
 ) {
-  index.file.read_each(
-    candidates,
-    candidate => candidate.section,
-    edit buffer,
-    (candidate, bytes) => {
-      visit(candidate, records.open(bytes) else fail Unreadable.damaged)
-    },
-  )
+  index.file.read_each(items, section_of, edit buffer, (item, bytes) => {
+    visit(item, records.open(bytes) else fail Unreadable.damaged)
+  })
 }

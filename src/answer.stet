@@ -1,0 +1,172 @@
+// Prints a search's answer. Nothing is printed until every chart has been read and counted.
+import cores
+import io
+import ./charts { Chart }
+import ./index { Index }
+import ./matcher { Find, Matcher, Sought }
+import ./painter { Canvas, Painter, Style }
+import ./search { Candidate }
+
+// These count bytes of pictures. Only tests change them.
+pub data Sizes {
+  piece: Size = 256 * 1024,  // About how many are made and printed at a time.
+  // With fewer, one core is done before the others have started.
+  for_cores: Size = 4 * 1024 * 1024,
+}
+
+// Each piece of a chart reads all of it again, so a piece may be this many times a chart's size.
+const piece_to_chart_ratio = 16
+
+// Reading a chart again takes about as long as painting this many bytes.
+const bytes_per_chart_read = 12 * 1024
+
+pub data Totals { chart_count: Size = 0, find_count: Size = 0 }
+
+fn Totals.add(edit self, other: Totals) {
+  @chart_count += other.chart_count
+  @find_count += other.find_count
+}
+
+fn summary(index: Index, totals: Totals) -> Text {
+  finds = totals.find_count.with_noun("find", "finds")
+  searched = index.chart_count.with_noun("chart", "charts")
+  "{finds} in {totals.chart_count.with_commas()} of {searched}.\n"
+}
+
+data Headings { canvas: Canvas, totals: Totals }
+
+// Prints a line for each chart that has the motif.
+pub fn list(index: Index, motif: Chart) -> Totals {
+  empty = Headings { canvas: Canvas.new(), totals: Totals {} }
+  parts = search.search(index, Sought.new(motif.grid), empty, (edit part, chart, _, find_count) => {
+    part.canvas.add_heading(chart, find_count)
+    part.totals.add(Totals { chart_count: 1, find_count })
+  })
+
+  var totals = Totals {}
+  io.with_stdout(print => {
+    for part in parts {
+      print(part.canvas.text())
+      totals.add(part.totals)
+    }
+
+    print(summary(index, totals))
+  })
+
+  totals
+}
+
+// A chart that has finds, and about how many bytes each takes to show.
+data Hit { chart: Candidate, find_count: Size, find_size: Size }
+
+// Prints each chart that has the motif, and its finds in their surroundings.
+pub fn show(index: Index, motif: Chart, margin: Size, sizes: Sizes = Sizes {}) -> Totals {
+  (sought, style) = (Sought.new(motif.grid), Style.new(motif, margin))
+  parts = search.search(index, sought, List<Hit>(), (edit hits, record, chart, find_count) => {
+    hits.push(Hit { chart, find_count, find_size: style.find_size(record.stitches) })
+  })
+
+  var totals = Totals {}, work = 0.0
+  for hits in parts {
+    for hit in hits {
+      totals.add(Totals { chart_count: 1, find_count: hit.find_count })
+      work += F64(hit.find_count) * F64(hit.find_size) + F64(bytes_per_chart_read)
+    }
+  }
+
+  if work < F64(sizes.for_cores) {
+    var cursor = Cursor {}, easel = Easel.new()
+    while cursor.next(parts, sizes.piece) is some(piece) {
+      easel.paint(index, sought, style, parts, piece)
+      print(easel.canvas.text())
+    }
+  } else {
+    with Easels = Shelf {} {
+      _ = cores.fold_stream(
+        Cursor {},
+        (edit cursor) => cursor.next(parts, sizes.piece),
+        :in_order,
+        0,
+        piece => {
+          var easel = Easels.borrow()
+          easel.paint(index, sought, style, parts, piece)
+          easel
+        },
+        (edit _, take easel) => {
+          print(easel.canvas.text())
+          Easels.give_back(easel)
+        },
+      )
+    }
+  }
+
+  print(summary(index, totals))
+  totals
+}
+
+fn print(text: [u8]) { io.with_stdout(add => add(text)) }
+
+// Some of one part's hits. It starts at find number `from` of the first, and ends before find
+// number `to` of the last.
+data Piece { part: Size, first_hit: Size, last_hit: Size, from: Size, to: Size }
+
+// Where the next piece starts.
+data Cursor { part: Size = 0, hit: Size = 0, find: Size = 0 }
+
+fn Cursor.next(edit self, parts: [List<Hit>], size: Size) -> Piece? {
+  while @hit == (try parts.get(@part)).size { self = Cursor { part: @part + 1 } }
+
+  hits = parts[@part]
+  var piece = Piece { part: @part, first_hit: @hit, last_hit: @hit, from: @find, to: @find }
+  var room = max(size, piece_to_chart_ratio * hits[@hit].chart.section.size)
+  while room > 0 and hits.get(@hit) is some(hit) {
+    count = min(hit.find_count - @find, room.ceil_div(hit.find_size))
+    room -= count * hit.find_size
+    (piece.last_hit, piece.to) = (@hit, @find + count)
+    (@hit, @find) = if piece.to == hit.find_count { (@hit + 1, 0) } else { (@hit, piece.to) }
+  }
+
+  piece
+}
+
+// All that it takes to paint a piece.
+data Easel {
+  canvas: Canvas,
+  painter: Painter,
+  matcher: Matcher,
+  finds: List<Find> = [],
+  buffer: List<u8> = [],
+}
+
+fn Easel.new() -> Easel {
+  Easel { canvas: Canvas.new(), painter: Painter.new(), matcher: Matcher.new() }
+}
+
+fn Easel.paint(
+  edit self,
+  index: Index,
+  sought: Sought,
+  style: Style,
+  parts: [List<Hit>],
+  piece: Piece,
+) {
+  @canvas.clear()
+  hits = parts[piece.part][piece.first_hit..=piece.last_hit]
+  var done = 0
+  search.each_record(index, hits, hit => hit.chart.section, edit @buffer, (hit, chart) => {
+    from = if done == 0 { piece.from } else { 0 }
+    done += 1
+    to = if done == hits.size { piece.to } else { hit.find_count }
+    if from == 0 { @canvas.add_heading(chart, hit.find_count) }
+    @matcher.list(sought, chart.stitches, chart.knitting, hit.chart.strips, from, to, edit @finds)
+    @painter.paint(style, chart, @finds, edit @canvas)
+  })
+}
+
+// The easels that aren't in use. New memory costs more than painting it does.
+type Shelf { easels: List<Easel> = [] }
+
+fn Shelf.borrow(edit self) -> Easel { @easels.pop() else Easel.new() }
+fn Shelf.give_back(edit self, take easel: Easel) { @easels.push(easel) }
+
+locked port Easels = Shelf { borrow, give_back }

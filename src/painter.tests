@@ -1,0 +1,85 @@
+import random
+import ./charts { Knitting }
+import ./matcher { Matcher, Sought, every_strip }
+import ./samples { any_chart, charted, random_grid, random_piece }
+
+fn finds_in(chart: Record, motif: Chart) -> List<Find> {
+  var matcher = Matcher.new(), finds = List<Find>()
+  sought = Sought.new(motif.grid)
+  matcher.list(sought, chart.stitches, chart.knitting, every_strip, 0, Size.largest(), edit finds)
+  finds
+}
+
+fn Painter.agrees_with_report(edit self, chart: Record, motif: Chart, margin: Size, finds: [Find]) {
+  var canvas = Canvas.new(), expected = ""
+  style = Style.new(motif, margin)
+  @paint(style, chart, finds, edit canvas)
+  for find in finds {
+    report.show(edit expected, report.Drawable.of(chart), motif, find, margin)
+  }
+
+  expect canvas.text().utf8() == expected
+  if chart.palette.is_ascii() {
+    expect expected.size <= finds.size * style.find_size(chart.stitches)
+  }
+}
+
+test "a painter writes what the plain report does, for chart after chart" (seed: u64) {
+  var rng = random.new(seed), painter = Painter.new()
+  for _ in 0..2 {
+    symbols = [".#ox+!~*", "ä#🟥x+!~*"][rng.below(4) / 3]
+    chart = charted(any_chart(edit rng), Knitting.all[rng.below(2)], symbols)
+    motif = charted(random_piece(edit rng, chart.grid, [2, 5, 40][rng.below(3)]), :flat, "a■cdefgh")
+    bytes = records.pack(chart, "file")
+    record = try records.open(bytes)
+    var finds = finds_in(record, motif)
+    odds = finds.size / 8 + 1
+    finds.retain(_ => rng.below(odds) == 0)
+    painter.agrees_with_report(
+      record,
+      motif,
+      [0, 1, 2, 2, 3, 8, 9, 20, 1 << 56][rng.below(9)],
+      finds,
+    )
+  }
+}
+
+test "rows and stitches may be numbered past a thousand" {
+  var rng = random.new(1), painter = Painter.new()
+  (width, height) = each((1010, 2), (2, 1010))
+  bytes = records.pack(charted(random_grid(edit rng, width, height, 2), :round, ".#"), "file")
+  (record, motif) = (try records.open(bytes), charts.parse("ab\naa")[0])
+  finds = finds_in(record, motif)
+  painter.agrees_with_report(record, motif, 2, finds.first_items(12) + finds.last_items(12))
+}
+
+test "a heading is the plain report's" {
+  name = each("", "Cuff ~", "Tähti", "A\u{1b}[2J", "A\u{7f}", "Long ".repeat(40))
+  find_count = each(1, 2, 10, 999, 1000, 1_234_567)
+  bytes = records.pack(Chart { ..charts.parse("#")[0], name }, "file")
+  var canvas = Canvas.new()
+  canvas.add_heading(try records.open(bytes), find_count)
+  expect canvas.text().utf8() == report.heading(try records.open(bytes), find_count)
+}
+
+// A checksum only catches accidents. This changes a record as a faulty writer might.
+test "a wrong record can't crash a search, or print what isn't safe" {
+  set_time_limit(120s)
+  whole =
+    records.pack(charts.parse(each("round: A\nabab\nbbcb\naaaa", "flat: B\nabca\nbbab"))[0], "f")
+  for at in 0..whole.size - block_size {
+    for bit in 0..8 {
+      var bytes = copy whole, canvas = Canvas.new(), painter = Painter.new()
+      bytes[at] ^= u8(1) << bit
+      record = records.open(bytes) else continue
+      for motif in charts.parse("ab\nbb\nflat:\naa\nbb") {
+        {
+          canvas.add_heading(record, 1)
+          painter.paint(Style.new(motif, 2), record, finds_in(record, motif), edit canvas)
+        } catch Unreadable(_) {}
+      }
+
+      expect (try canvas.text().utf8()).chars.all(c => c == '\n' or not c.is_unsafe_to_print())
+    }
+  }
+}
