@@ -4,7 +4,7 @@
 // is copied as whole vectors, and the next overwrites what went too far.
 import hint
 import ./blocks { block_size, load }
-import ./charts { Chart }
+import ./charts { Chart, Knitting }
 import ./matcher { Find }
 import ./motif { Mirror, Point }
 import ./records { Record }
@@ -13,7 +13,10 @@ import ./sections { Unreadable }
 import ./strips { Strips, strip_height }
 
 // How far a copy may read or write past the end of its text.
-const spare = 2 * block_size
+const spare = 4 * block_size
+
+// With room for this many more lines than two pictures have, few rows are written out twice.
+const spare_lines = 32
 
 // Text in a buffer that's used again and again, so that it needn't be cleared.
 pub type Canvas { bytes: List<u8> = [], size: Size = 0 }
@@ -101,12 +104,10 @@ inline fn Style.window(self, chart: Strips) -> (Size, Size) {
   )
 }
 
-// A line of `Painter.lines` has the text that ends it in a picture, with its size in the last of
-// these bytes. Then it has a space and a symbol for each stitch, and goes on round the chart.
-const ending_size = 32
-
 // Working space, for one chart after another.
-pub type Painter { lines: List<u8> = [] }
+pub type Painter {
+  lines: List<u8> = [],  // For each of some rows, a space and a symbol for each stitch.
+}
 
 pub fn Painter.new() -> Painter { Painter {} }
 
@@ -134,113 +135,215 @@ simd fn Painter.paint_ascii(
   edit canvas: Canvas,
 ) {
   (width, height) = (chart.stitches.width, chart.stitches.height)
-  (motif_width, motif_height, margin) =
-    (style.motif.grid.width, style.motif.grid.height, style.margin)
-  is_round = chart.knitting is :round
+  motif_height = style.motif.grid.height
 
-  // The lines are a ring, in which a row takes the place of one that no later picture has.
+  // A round chart's lines go on with their first stitches again.
   (rows, columns) = style.window(chart.stitches)
-  ring_mask = (1 << u64(rows - 1).bit_width()) - 1
-  line_size = (ending_size + 2 * (width + columns) + spare).round_up(block_size)
-  @lines.grow_to((ring_mask + 1) * line_size, 0)
+  again = if chart.knitting is :round { columns } else { 0 }
+  line_size = 2 * (width + again) + 1
+  line_count = min(2 * rows + spare_lines, height)
+  @lines.grow_to(line_count * line_size + spare, 0)
   canvas.make_room(finds.size * style.find_size(chart.stitches))
 
-  edit out = canvas.bytes[..]
-  var at = canvas.size, next_row = 0, last_y = -1
-  var rows_words = [u8(0); 128], rows_words_size = 0
+  // The lines have the rows from `held` up to `next`.
+  var held = 0, next = 0, from = 0
+  while from < finds.size {
+    y = finds[from].y
+    (first, end) = (max(y - style.margin, 0), min(y + motif_height + style.margin, height))
+    if first >= next or end > held + line_count { (held, next) = (first, first) }
+    for row in next..end {
+      write_line(edit @lines[(row - held) * line_size..], chart, row, again)
+    }
+
+    next = end
+
+    band = Band {
+      lines: @lines[(first - held) * line_size..],
+      line_size,
+      top_number: height - first,
+      above: y - first,
+      below: end - y - motif_height,
+      width,
+      knitting: chart.knitting,
+    }
+
+    is_small = height < 1000 and style.margin <= 8
+    from += if is_small and columns < 16 {
+      canvas.add_finds<32>(style, band, finds[from..])
+    } else if is_small and columns < 32 {
+      canvas.add_finds<64>(style, band, finds[from..])
+    } else {
+      canvas.add_finds<0>(style, band, finds[from..])
+    }
+  }
+}
+
+// The rows that are shown around the finds in one row of a chart.
+data Band {
+  lines: [u8],
+  line_size: Size,
+  top_number: Size,  // The first line's row, as it's numbered in the picture.
+  above: Size,       // How many lines there are above the frame.
+  below: Size,
+  width: Size,
+  knitting: Knitting,
+}
+
+// Adds the finds that are in the first one's row, and returns how many there are. Unless it's 0,
+// `n` bytes hold all the stitches of a picture's line.
+simd fn Canvas.add_finds<n>(edit self, style: Style, band: Band, finds: [Find]) -> Size {
+  hint.no_inline()
+  (motif_width, motif_height) = (style.motif.grid.width, style.motif.grid.height)
+  edit out = @bytes[..]
+  var at = @size, count = 0
+  var rows_words = [u8(0); 128]
+  top_number = band.top_number - band.above
+  rows_size = put_rows(edit rows_words, top_number - motif_height + 1, top_number, motif_width)
   for find in finds {
-    (right, bottom) = (find.x + motif_width, find.y + motif_height)
-    (first_row, end_row) = (max(find.y - margin, 0), min(bottom + margin, height))
-    if find.y != last_y {
-      for y in max(next_row, first_row)..end_row {
-        write_line(
-          edit @lines[(y & ring_mask) * line_size..],
-          chart,
-          y,
-          if is_round { columns } else { 0 },
-        )
-      }
+    if find.y != finds[0].y { break }
+    count += 1
+    at = put(edit out, at, rows_words, 0, rows_size)
 
-      (next_row, last_y) = (end_row, find.y)
-      rows_words_size = put_rows(edit rows_words, height - bottom + 1, height - find.y, motif_width)
-    }
-
-    lines = @lines[..]
-    at = put(edit out, at, rows_words, 0, rows_words_size)
-    at = put_number(
-      edit out,
-      at,
-      if right > width { 2 * width - right + 1 } else { width - right + 1 },
-    )
+    last = band.width - find.x - motif_width + 1
+    at = put_number(edit out, at, if last < 1 { last + band.width } else { last })
     if motif_width > 1 {
-      at = put_number(edit out, put_text(edit out, at, "-"), width - find.x)
+      at = put_number(edit out, put_text(edit out, at, "-"), band.width - find.x)
     }
 
-    if right > width { at = put_text(edit out, at, " across the side edge") }
+    if last < 1 { at = put_text(edit out, at, " across the side edge") }
 
     mirror = style.mirrors[Int(find.mirror)]
     at = put(edit out, at, mirror.words.bytes, 0, mirror.words.size)
     for anchor in mirror.anchors {
-      line = ((find.y + anchor.y) & ring_mask) * line_size
-      out.store_le16(at, lines.load_le16(line + ending_size + 2 * (find.x + anchor.x)))
+      stitch = (band.above + anchor.y) * band.line_size + 2 * (find.x + anchor.x)
+      out.store_le16(at, band.lines.load_le16(stitch))
       at += 2
     }
 
     at = put_text(edit out, at, "\n  ")
-
-    (before, after) = report.margins(chart.knitting, width, find.x, motif_width, margin)
-    start = ending_size
-      + 2 * if find.x < before { find.x - before + width } else { find.x - before }
-    for y in first_row..find.y {
-      at = put_line(
-        edit out,
-        at,
-        lines[(y & ring_mask) * line_size..],
-        start,
-        before + motif_width + after,
-      )
+    at += if n == 0 {
+      put_picture(edit out[at..], style, band, find.x)
+    } else {
+      put_small_picture<n>(edit out[at..], style, band, find.x)
     }
-
-    at = put_rule(edit out, at, before, style.top_rule)
-    for y in find.y..bottom {
-      at = put_framed_line(
-        edit out,
-        at,
-        lines[(y & ring_mask) * line_size..],
-        start,
-        before,
-        motif_width,
-        after,
-      )
-    }
-
-    at = put_rule(edit out, at, before, style.bottom_rule)
-    for y in bottom..end_row {
-      at = put_line(
-        edit out,
-        at,
-        lines[(y & ring_mask) * line_size..],
-        start,
-        before + motif_width + after,
-      )
-    }
-
-    // The blank line takes the place of an indent.
-    at = put_text(edit out, at - 2, "\n")
   }
 
-  canvas.size = at
+  @size = at
+  count
+}
+
+// Writes a picture and a blank line, and returns their size. Each line ends with the next one's
+// indent, and the first has its own already.
+inline fn put_picture(edit out: [u8], style: Style, band: Band, x: Int) -> Int {
+  (width, height) = (style.motif.grid.width, style.motif.grid.height)
+  (before, after) = report.margins(band.knitting, band.width, x, width, style.margin)
+  start = 2 * (if x < before { x - before + band.width } else { x - before })
+  var at = 0
+  for row in 0..band.above + height + band.below {
+    line = band.lines[row * band.line_size + start..]
+    if row == band.above { at = put_rule(edit out, at, before, style.top_rule) }
+    if band.above <= row < band.above + height {
+      at = put_text(edit out, put(edit out, at, line, 0, 2 * before), "│")
+      at = put_text(edit out, put(edit out, at, line, 2 * before + 1, 2 * width - 1), "│")
+      at = put(edit out, at, line, 2 * (before + width) + 1, 2 * after)
+    } else {
+      at = put(edit out, at, line, 0, 2 * (before + width + after) + 1)
+    }
+
+    at = put_number(edit out, put_text(edit out, at, " "), band.top_number - row)
+    at = put_text(edit out, at, "\n  ")
+    if row == band.above + height - 1 { at = put_rule(edit out, at, before, style.bottom_rule) }
+  }
+
+  put_text(edit out, at - 2, "\n")
+}
+
+inline fn put_rule(edit out: [u8], at: Int, before: Int, rule: Padded) -> Int {
+  out[at..at + 2 * before].fill(' ')
+  put(edit out, at + 2 * before, rule.bytes, 0, rule.size)
+}
+
+// Sizes in bytes, of a small picture's margin and of what's in its frame.
+type SideSize = Int where 0 <= it <= 16
+type InsideSize = Int where 0 < it < 64
+
+// What ends the line of each row, with its size in the top byte.
+const endings: List<u64> = List.filled_by(1000, number => {
+  ending = " {number}\n  "
+  ending.bytes.load_le64_padded() | (u64(ending.size) << 56)
+})
+
+const bar = u32("│".bytes.load_le64_padded())
+
+// Does as `put_picture` does, for rows that are numbered below 1,000 and margins of up to 8. Here
+// every copy has a fixed size, and one check of the bounds covers a whole line.
+inline fn put_small_picture<n>(edit out: [u8], style: Style, band: Band, x: Int) -> Int {
+  (width, height) = (style.motif.grid.width, style.motif.grid.height)
+  (before, after) = report.margins(band.knitting, band.width, x, width, style.margin)
+  (left, inside, right) = (SideSize(2 * before), InsideSize(2 * width - 1), SideSize(2 * after))
+  (lines, line_size) = (band.lines, band.line_size)
+  var from = 2 * (if x < before { x - before + band.width } else { x - before })
+  var at = 0, number = band.top_number
+  for _ in 0..band.above {
+    at += put_open_line<n>(
+      edit out[at..at + 128],
+      lines[from..from + 128],
+      left + inside + right + 2,
+      endings[number],
+    )
+    (from, number) = (from + line_size, number - 1)
+  }
+
+  at += put_small_rule<n>(edit out[at..at + 224], left, style.top_rule)
+  for _ in 0..height {
+    (line, ending) = (lines[from..from + 128], endings[number])
+    edit text = out[at..at + 128]
+    text[..16].copy_from(line[..16])
+    text.store_le32(left, bar)
+    text[left + 3..left + 3 + n].copy_from(line[left + 1..left + 1 + n])
+    text.store_le32(left + inside + 3, bar)
+    text[left + inside + 6..left + inside + 22].copy_from(
+      line[left + inside + 2..left + inside + 18]
+    )
+    text.store_le64(left + inside + right + 6, ending)
+    at += left + inside + right + 6 + Int(ending >> 56)
+    (from, number) = (from + line_size, number - 1)
+  }
+
+  at += put_small_rule<n>(edit out[at..at + 224], left, style.bottom_rule)
+  for _ in 0..band.below {
+    at += put_open_line<n>(
+      edit out[at..at + 128],
+      lines[from..from + 128],
+      left + inside + right + 2,
+      endings[number],
+    )
+    (from, number) = (from + line_size, number - 1)
+  }
+
+  put_text(edit out, at - 2, "\n")
+}
+
+inline fn put_open_line<n>(edit out: [u8], line: [u8], size: Int, ending: u64) -> Int {
+  out[..n].copy_from(line[..n])
+  out.store_le64(size, ending)
+  size + Int(ending >> 56)
+}
+
+inline fn put_small_rule<n>(edit out: [u8], indent: SideSize, rule: Padded) -> Int {
+  out[..16].fill(' ')
+  text = rule.bytes[..3 * n]
+  out[indent..indent + n].copy_from(text[..n])
+  if rule.size > n { out[indent + n..indent + 3 * n].copy_from(text[n..]) }
+  indent + rule.size
 }
 
 // Writes a row's line, with its first `again` stitches once more at the end.
 inline fn write_line(edit line: [u8], chart: Record, y: Int, again: Int) {
-  var size = put_number(edit line, put_text(edit line, 0, " "), chart.stitches.height - y)
-  line[ending_size - 1] = u8(put_text(edit line, size, "\n  "))
-
   width = chart.stitches.width
-  write_stitches(edit line[ending_size..], chart, y, width)
-  write_stitches(edit line[ending_size + 2 * width..], chart, y, again)
-  line[ending_size + 2 * (width + again)] = ' '
+  write_stitches(edit line, chart, y, width)
+  write_stitches(edit line[2 * width..], chart, y, again)
+  line[2 * (width + again)] = ' '
 }
 
 inline fn write_stitches(edit out: [u8], chart: Record, y: Int, count: Int) {
@@ -293,38 +396,13 @@ inline fn put_rows(edit out: [u8], first: Int, last: Int, motif_width: Int) -> I
   if motif_width > 1 { put_text(edit out, at, "es ") } else { put_text(edit out, at, " ") }
 }
 
-inline fn put_line(edit out: [u8], at: Int, line: [u8], start: Int, count: Int) -> Int {
-  put_ending(edit out, put(edit out, at, line, start, 2 * count + 1), line)
-}
-
-inline fn put_framed_line(
-  edit out: [u8],
-  at: Int,
-  line: [u8],
-  start: Int,
-  before: Int,
-  inside: Int,
-  after: Int,
-) -> Int {
-  var end = put_text(edit out, put(edit out, at, line, start, 2 * before), "│")
-  end = put_text(edit out, put(edit out, end, line, start + 2 * before + 1, 2 * inside - 1), "│")
-  put_ending(edit out, put(edit out, end, line, start + 2 * (before + inside) + 1, 2 * after), line)
-}
-
-inline fn put_ending(edit out: [u8], at: Int, line: [u8]) -> Int {
-  out[at..at + ending_size].copy_from(line[..ending_size])
-  at + line[ending_size - 1]
-}
-
-inline fn put_rule(edit out: [u8], at: Int, before: Int, rule: Padded) -> Int {
-  for blank in 0..2 * before by 32 { out[at + blank..at + blank + 32].fill(' ') }
-  put(edit out, at + 2 * before, rule.bytes, 0, rule.size)
-}
-
 inline fn put(edit out: [u8], at: Int, text: [u8], from: Int, size: Int) -> Int {
-  out[at..at + 32].copy_from(text[from..from + 32])
-  for done in 32..size by 32 {
-    out[at + done..at + done + 32].copy_from(text[from + done..from + done + 32])
+  if size <= 32 {
+    out[at..at + 32].copy_from(text[from..from + 32])
+  } else if size <= 64 {
+    out[at..at + 64].copy_from(text[from..from + 64])
+  } else {
+    out[at..at + size].copy_from(text[from..from + size])
   }
 
   at + size
