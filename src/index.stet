@@ -58,19 +58,6 @@ pub fn Entry.of(take record: List<u8>, edit lister: keys.Lister) -> Entry {
 
 inline fn opened(record: [u8]) -> Record { records.open(record) else panic("it was just packed") }
 
-// Returns how many stitches the charts have.
-pub fn save(path: Path, entries: [Entry]) -> Size {
-  var stitch_count = 0
-  io.save_with(path, output => {
-    var builder = Builder.start(output)
-    for entry in entries { builder.add(entry, output) }
-    builder.finish(output)
-    stitch_count = builder.stitch_count
-  })
-
-  stitch_count
-}
-
 // Writes an index a chart at a time. Only the lists of rows stay in memory until the end.
 pub type Builder {
   pub readonly chart_count: Size = 0,

@@ -4,8 +4,8 @@ import io
 import system
 import ./answer
 import ./charts { Chart }
-import ./collection
 import ./index
+import ./indexing
 import ./sections
 
 // Finds a motif in colorwork charts, even when it's mirrored or knitted in other colors.
@@ -32,29 +32,23 @@ FindOptions is cli.Cli { margin as "-m --margin N", list as "-l --list" }
 data Trouble { message: Text }
 
 fn make_index(sources: [cli.File], out: cli.File) {
-  // An index that lacked some of the charts would silently miss their motifs.
-  claim before index.save(_, _) {
-    last collection.read returned gathered and gathered.problems.is_empty()
-  }
-
-  claim before index.save(path, _) { may_replace(path) returned true }
+  claim before indexing.save(path, _) { may_replace(path) returned true }
 
   if not may_replace(out.path()) {
     fail Trouble { message: "{out.text()}: this isn't a motif index, so it won't be replaced" }
   }
 
-  collection.Collection { charts: found, file_count, problems } = collection.read(sources)
-  for problem in problems { print_error(problem) }
-  if not problems.is_empty() { fail Trouble { message: "no index was written" } }
-  if found.is_empty() {
-    fail Trouble { message: "there are no charts, so no index was written" }
+  summary = indexing.save(out.path(), sources) catch indexing.Refusal(refusal) {
+    :bad_files(problems) = refusal
+      else fail Trouble { message: "there are no charts, so no index was written" }
+    for problem in problems { print_error(problem) }
+    fail Trouble { message: "no index was written" }
   }
 
-  chart_count = found.size.with_noun("chart", "charts")
-  stitch_count = index.save(out.path(), found).with_noun("stitch", "stitches")
-  Console.print(
-    "Indexed {chart_count} with {stitch_count} from {file_count.with_noun("file", "files")}."
-  )
+  chart_count = summary.chart_count.with_noun("chart", "charts")
+  stitch_count = summary.stitch_count.with_noun("stitch", "stitches")
+  file_count = summary.file_count.with_noun("file", "files")
+  Console.print("Indexed {chart_count} with {stitch_count} from {file_count}.")
 }
 
 // A slip such as `--out *.chart` mustn't cost anyone a chart.
@@ -89,8 +83,8 @@ fn find_motif(index_file: cli.File, motif: Chart, options: FindOptions) -> Bool 
 fn print_error(message: Str) { io.print_error("motif: {system.unquoted_line(message)}") }
 
 fn run(command: Command) -> u8 {
-  claim never uses files except [files.read, index.save]
-  claim if command is :find(_, _, _) { index.save never called }
+  claim never uses files except [files.read, indexing.save]
+  claim if command is :find(_, _, _) { indexing.save never called }
 
   match command {
     :index(sources, options) => make_index(sources, options.out)

@@ -62,6 +62,26 @@ test "every bad file is reported, and no index is written" with scenarios {
   })
 }
 
+test "bad files are reported even if the index can't be saved" with scenarios {
+  with_tool(() => {
+    expect run_command("index charts socks -o no/db")
+      == trouble("motif: socks: no such file or folder\nmotif: no index was written\n")
+    expect run_command("index charts -o no/db") == trouble("motif: no/db: no such file or folder\n")
+  })
+}
+
+test "files are in the order of their whole paths, through many batches" with scenarios {
+  with_tool(() => {
+    names =
+      ["B", "a-b/z", "a", "a.x/z", "a/b/c/z", "a/z", "a0"] + List.filled_by(200, i => "n/{100 + i}")
+    for name in reverse names { write_file("tree/{name}.chart", "#") }
+    expect run_command("index tree -o db").exit_code == 0
+    expect run_command("find db - -l", input: "#").stdout
+      == names.map(name => "tree/{name}.chart:1: 1 find\n").join("")
+        + "207 finds in 207 of 207 charts.\n"
+  })
+}
+
 test "an index needs a chart" with scenarios {
   with_tool(() => {
     write_file("empty", "")

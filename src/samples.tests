@@ -1,4 +1,5 @@
 // Grids for the tests of every module.
+import io
 import random
 import ./charts { Chart, Knitting }
 import ./grid { Color, Grid }
@@ -101,7 +102,15 @@ pub fn charted(grid: Grid, knitting: Knitting, symbols: Str) -> Chart {
 // Saves these charts on the test's disk, and opens their index.
 pub fn index_of_charts(all: [Chart]) -> Index {
   var lister = keys.Lister.new()
-  _ = index.save("index", all.map(chart => Entry.of(records.pack(chart, "sample"), edit lister)))
+  io.save_with("index", output => {
+    var builder = index.Builder.start(output)
+    for chart in all {
+      builder.add(Entry.of(records.pack(chart, "sample"), edit lister), output)
+    }
+
+    builder.finish(output)
+  })
+
   index.open("index")
 }
 

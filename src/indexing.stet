@@ -1,0 +1,130 @@
+// Reads chart files on all cores, and writes their index as they come.
+import cli
+import cores
+import file_changes { Writer }
+import io
+import ./charts
+import ./collection { Source }
+import ./index { Builder, Entry }
+import ./keys { Lister }
+import ./records
+
+// A core reads files of about this many bytes at a time. Opening one counts as `bytes_per_file`.
+const batch_size = 256 * 1024
+const bytes_per_file = 2 * 1024
+
+pub data Summary { chart_count: Size, stitch_count: Size, file_count: Size }
+
+// Why no index was written.
+pub type Refusal =
+  | bad_files(List<Text>)  // A message for each file that couldn't be read.
+  | no_charts
+
+// Replaces the file at `path` with an index, or fails and leaves it as it was.
+pub fn save(path: Path, named: [cli.File]) -> Summary {
+  sources = collection.list(named)
+  var summary: Summary? = none, has_started = false
+  file_changes.save_by_writer(path, (edit out) => {
+    has_started = true
+    summary = write(edit out, named, sources)
+  }) catch io.Error(e) {
+    // The charts' mistakes come first, even if there's nowhere to save their index.
+    if not has_started { refuse_if_bad(check(named, sources)) }
+    fail e
+  }
+
+  summary else panic("the save succeeded")
+}
+
+fn write(edit out: Writer, named: [cli.File], sources: [Source]) -> Summary {
+  // An index that lacked some of the charts would silently miss their motifs.
+  claim if succeeds { refuse_if_bad returned _ }
+
+  builder = Builder.start(bytes => out.add(bytes))
+  start = Draft { out: out.take(), builder, findings: Findings {} }
+  draft =
+    cores.fold(batches(sources), :in_order, start, batch => read(named, sources, batch), Draft.add)
+  Draft { out: written, builder: filled, findings } = take draft
+  out = written
+  refuse_if_bad(findings)
+
+  var finished = filled
+  finished.finish(bytes => out.add(bytes))
+  Summary {
+    chart_count: finished.chart_count,
+    stitch_count: finished.stitch_count,
+    file_count: sources.size,
+  }
+}
+
+// What reading the files has shown.
+data Findings { problems: List<Text> = [], has_charts: Bool = false }
+
+fn Findings.add(edit self, batch: Batch) {
+  @problems.extend(batch.problems)
+  @has_charts = @has_charts or not batch.entries.is_empty()
+}
+
+fn refuse_if_bad(findings: Findings) {
+  claim succeeds == (findings.problems.is_empty() and findings.has_charts)
+
+  if not findings.problems.is_empty() { fail Refusal.bad_files(findings.problems) }
+  if not findings.has_charts { fail Refusal.no_charts }
+}
+
+fn check(named: [cli.File], sources: [Source]) -> Findings {
+  var findings = Findings {}
+  for batch in batches(sources) { findings.add(read(named, sources, batch)) }
+  findings
+}
+
+type Draft { out: Writer, builder: Builder, findings: Findings }
+
+fn Draft.add(edit self, take batch: Batch) {
+  @findings.add(batch)
+  if not @findings.problems.is_empty() { return }
+
+  // Once a write has failed, so does each later one. So the failure is reported when the index is
+  // finished, and until then the charts can still be checked.
+  for entry in batch.entries {
+    @builder.add(entry, bytes => @out.add(bytes) catch _ {})
+  }
+}
+
+// Returns where each batch of the sources starts and ends.
+fn batches(sources: [Source]) -> List<(Size, Size)> {
+  var ranges = List<(Size, Size)>(), start = 0, size = 0
+  for number, source in sources {
+    size += source.size + bytes_per_file
+    if size >= batch_size or number == sources.size - 1 {
+      ranges.push((start, number + 1))
+      (start, size) = (number + 1, 0)
+    }
+  }
+
+  ranges
+}
+
+data Batch { entries: List<Entry> = [], problems: List<Text> = [] }
+
+fn read(named: [cli.File], sources: [Source], range: (Size, Size)) -> Batch {
+  var batch = Batch {}, lister = Lister.new()
+  for source in sources[range.0..range.1] {
+    name = source.name(named)
+    text = io.read(source.path(named)) catch e {
+      batch.problems.push("{name}: {e.reason}")
+      continue
+    }
+
+    found = charts.parse(text) catch e {
+      batch.problems.push("{name}:{e.line}: {e.problem}")
+      continue
+    }
+
+    for chart in found {
+      batch.entries.push(Entry.of(records.pack(chart, name), edit lister))
+    }
+  }
+
+  batch
+}
