@@ -10,7 +10,7 @@
 import unicode
 import ./grid { Color, Extent, Grid }
 
-const byte_order_mark = "\u{feff}"
+pub const byte_order_mark = "\u{feff}"
 
 pub type Knitting = flat | round
 
@@ -72,14 +72,17 @@ pub fn parse(file: [u8]) -> List<Chart> fails Mistake {
   for index, raw_line in (file.strip_prefix(byte_order_mark) else file).lines() {
     number = index + 1
     line = (raw_line.utf8() else fail Mistake { line: number, problem: :not_utf8 }).trim()
-    if line.starts_with_no_case_ascii("note:") { continue }
+    if is_note(line) { continue }
 
     heading = parse_heading(line)
     if line.is_empty() or heading is not none {
       // A blank line may also set a heading apart from its rows.
       if line.is_empty() and draft?.height == 0 { continue }
       if draft.take() is some(finished) { charts.push(finished.into_chart()) }
-      if heading is some((knitting, name)) { draft = Draft { name, line: number, knitting } }
+      if heading is some(Heading { knitting, name }) {
+        draft = Draft { name, line: number, knitting }
+      }
+
       continue
     }
 
@@ -95,9 +98,13 @@ pub fn parse(file: [u8]) -> List<Chart> fails Mistake {
   charts
 }
 
-fn parse_heading(line: Str) -> (Knitting, Str)? {
-  (word, name) = line.cut(':')
-  (try Knitting.from_name(word.lower_ascii()), (try name).trim())
+pub fn is_note(line: Str) -> Bool { line.starts_with_no_case_ascii("note:") }
+
+pub data Heading { knitting: Knitting, name: Str }
+
+pub fn parse_heading(line: Str) -> Heading? {
+  (word, some(name)) = line.cut(':') else return none
+  Heading { knitting: try Knitting.from_name(word.lower_ascii()), name: name.trim() }
 }
 
 // A chart whose rows are still being read.

@@ -3,11 +3,10 @@ import cli
 import cores
 import file_changes { Writer }
 import io
-import ./charts
 import ./collection { Source }
 import ./index { Builder, Entry }
 import ./keys { Lister }
-import ./records
+import ./quick_charts
 
 // A core reads files of about this many bytes at a time. Opening one counts as `bytes_per_file`.
 const batch_size = 256 * 1024
@@ -116,14 +115,12 @@ fn read(named: [cli.File], sources: [Source], range: (Size, Size)) -> Batch {
       continue
     }
 
-    found = charts.parse(text) catch e {
+    found = quick_charts.records_of(text, name) catch e {
       batch.problems.push("{name}:{e.line}: {e.problem}")
       continue
     }
 
-    for chart in found {
-      batch.entries.push(Entry.of(records.pack(chart, name), edit lister))
-    }
+    for record in take found { batch.entries.push(Entry.of(record, edit lister)) }
   }
 
   batch
