@@ -29,4 +29,37 @@ pub inline fn first_bytes(count: Int) -> Block {
   load(ones_then_zeros, block_size - min(count, block_size))
 }
 
+// The same bytes, for work on bits alone. Processors can shift and repeat words faster than bytes.
+pub type Words = [u64; 8]
+
+pub inline fn load_words(bytes: [u8], at: Int) -> Words {
+  part = bytes[at..at + block_size]
+  var words: Words = [0; 8]
+  for k in 0..8 { words[k] = part.load_le64(8 * k) }
+  words
+}
+
+pub inline fn store_words(edit bytes: [u8], at: Int, words: Words) {
+  edit part = bytes[at..at + block_size]
+  for k in 0..8 { part.store_le64(8 * k, words[k]) }
+}
+
+// Returns a word with this in every byte.
+pub inline fn repeated(byte: u8) -> u64 { u64(byte) * 0x0101_0101_0101_0101 }
+
+pub inline fn first_bytes_as_words(count: Int) -> Words {
+  require count >= 0
+
+  load_words(ones_then_zeros, block_size - min(count, block_size))
+}
+
+pub inline fn has_any_bit(words: Words) -> Bool {
+  var lanes = u32(0)
+  for k in 0..8 {
+    lanes |= if words[k] != 0 { u32(1) << k } else { 0 }
+  }
+
+  lanes != 0
+}
+
 pub inline fn is_zero(block: Block) -> Bool { masks.bitmask_x64(k => block[k] != 0) == 0 }

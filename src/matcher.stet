@@ -3,7 +3,9 @@
 // For each of the motif's rows, the strips are copied and moved up by that many rows. Whatever lies
 // under one stitch of the motif, at all those places, is then a single block at a fixed offset.
 import masks
-import ./blocks { Block, block_size, first_bytes, is_zero, load, store }
+import ./blocks {
+  Words, block_size, first_bytes_as_words, has_any_bit, load_words, repeated, store_words,
+}
 import ./charts { Knitting }
 import ./grid { Extent, Grid }
 import ./motif { Mirror, Point, View }
@@ -70,11 +72,11 @@ data Layout {
   stitches: List<Stitch>,
   anchors: List<Size>,  // The first stitch of each color.
   tops: Tops,           // For the rows that are being searched.
-  flips_x: u8,          // All ones or all zeros.
-  flips_y: u8,
+  flips_x: u64,         // All ones or all zeros.
+  flips_y: u64,
 }
 
-data Stitch { offset: Size, anchor: Size, yarn: u8 }  // `yarn` is all ones or all zeros.
+data Stitch { offset: Size, anchor: Size, yarn: u64 }  // `yarn` is all ones or all zeros.
 
 pub fn Matcher.new() -> Matcher { Matcher {} }
 
@@ -234,8 +236,8 @@ fn Matcher.lay_out(edit self, sought: Sought, stride: Int) {
   })
 }
 
-fn mask(is_set: Bool) -> u8 {
-  if is_set { 0xff } else { 0 }
+fn mask(is_set: Bool) -> u64 {
+  if is_set { ~u64(0) } else { 0 }
 }
 
 // Works out which of `count` rows could be each view's top, and returns the strips that have any.
@@ -284,14 +286,15 @@ inline fn Matcher.make_copies(
     from = unmoved + y / strip_height * stride
     to = unmoved - y * copy_size
     shift = y % strip_height
+    from_upper = repeated(0xff >> shift)
     for at in 0..count * stride by block_size {
-      var block = load(copies, from + at)
-      if shift > 0 {
-        next = load(copies, from + stride + at)
-        for k in 0..64 { block[k] = (block[k] >> shift) | (next[k] <<% (8 - shift)) }
+      var words = load_words(copies, from + at)
+      lower = load_words(copies, from + stride + at)
+      for k in 0..8 {
+        words[k] = ((words[k] >> shift) & from_upper) | ((lower[k] <<% (8 - shift)) & ~from_upper)
       }
 
-      store(edit copies, to + at, block)
+      store_words(edit copies, to + at, words)
     }
   }
 }
@@ -305,21 +308,21 @@ inline fn Matcher.check_strip(
   planes: Int,
   is_by_yarn: Bool,
 ) -> Bool {
-  var any_found: Block = [0; 64]
+  var any_found: Words = [0; 8]
   for x in 0..columns by block_size {
     copies = @copies[start + x..]
-    inside = first_bytes(columns - x)
-    var found: Block = [0; 64], flipped_x: Block = [0; 64], flipped_y: Block = [0; 64]
+    inside = first_bytes_as_words(columns - x)
+    var found: Words = [0; 8], flipped_x: Words = [0; 8], flipped_y: Words = [0; 8]
     for layout in @layouts {
-      as_is = u8.wrap(layout.tops.as_is >> (8 * strip))
-      opposite = u8.wrap(layout.tops.opposite >> (8 * strip))
+      as_is = repeated(u8.wrap(layout.tops.as_is >> (8 * strip)))
+      opposite = repeated(u8.wrap(layout.tops.opposite >> (8 * strip)))
       matches = if is_by_yarn {
         match_yarns(layout, copies, inside, as_is, opposite)
       } else {
         match_colors(layout, copies, inside, as_is, planes, @plane_size)
       }
 
-      for k in 0..64 {
+      for k in 0..8 {
         found[k] |= matches[k]
         flipped_x[k] |= matches[k] & layout.flips_x
         flipped_y[k] |= matches[k] & layout.flips_y
@@ -327,40 +330,40 @@ inline fn Matcher.check_strip(
     }
 
     edit part = @found[3 * x..3 * (x + block_size)]
-    store(edit part, 0, found)
-    store(edit part, block_size, flipped_x)
-    store(edit part, 2 * block_size, flipped_y)
-    for k in 0..64 { any_found[k] |= found[k] }
+    store_words(edit part, 0, found)
+    store_words(edit part, block_size, flipped_x)
+    store_words(edit part, 2 * block_size, flipped_y)
+    for k in 0..8 { any_found[k] |= found[k] }
   }
 
-  not is_zero(any_found)
+  has_any_bit(any_found)
 }
 
 // Returns the places whose bits are all the view's, or all the opposite, in rows that allow that.
 inline fn match_yarns(
   layout: Layout,
   copies: [u8],
-  inside: Block,
-  as_is: u8,
-  opposite: u8,
-) -> Block {
+  inside: Words,
+  as_is: u64,
+  opposite: u64,
+) -> Words {
   var same = inside, different = inside, left = inside
-  for k in 0..64 {
+  for k in 0..8 {
     same[k] &= as_is
     different[k] &= opposite
   }
 
   for stitches in layout.stitches.chunks(stitches_per_look) {
     for stitch in stitches {
-      bits = load(copies, stitch.offset)
-      for k in 0..64 {
+      bits = load_words(copies, stitch.offset)
+      for k in 0..8 {
         same[k] &= ~(bits[k] ^ stitch.yarn)
         different[k] &= bits[k] ^ stitch.yarn
       }
     }
 
-    for k in 0..64 { left[k] = same[k] | different[k] }
-    if stitches.size < stitches_per_look or is_zero(left) { break }
+    for k in 0..8 { left[k] = same[k] | different[k] }
+    if stitches.size < stitches_per_look or not has_any_bit(left) { break }
   }
 
   left
@@ -370,45 +373,45 @@ inline fn match_yarns(
 inline fn match_colors(
   layout: Layout,
   copies: [u8],
-  inside: Block,
-  tops: u8,
+  inside: Words,
+  tops: u64,
   planes: Int,
   plane_size: Int,
-) -> Block {
+) -> Words {
   var left = inside
-  for k in 0..64 { left[k] &= tops }
+  for k in 0..8 { left[k] &= tops }
 
   // No two of the motif's colors may share one of the chart's. This comes first, since it rules out
   // plain background at once.
   for color, anchor in layout.anchors {
     for other in layout.anchors[..color] {
       unlike = compare(copies, anchor, other, planes, plane_size)
-      for k in 0..64 { left[k] &= unlike[k] }
+      for k in 0..8 { left[k] &= unlike[k] }
     }
 
-    if is_zero(left) { return left }
+    if not has_any_bit(left) { return left }
   }
 
   // And each of the motif's colors has to be a single one of the chart's.
   for stitches in layout.stitches.chunks(stitches_per_look) {
     for stitch in stitches {
       unlike = compare(copies, stitch.offset, stitch.anchor, planes, plane_size)
-      for k in 0..64 { left[k] &= ~unlike[k] }
+      for k in 0..8 { left[k] &= ~unlike[k] }
     }
 
-    if is_zero(left) { break }
+    if not has_any_bit(left) { break }
   }
 
   left
 }
 
 // Returns the places where the stitches at two offsets have different colors.
-inline fn compare(copies: [u8], first: Int, second: Int, planes: Int, plane_size: Int) -> Block {
-  var unlike: Block = [0; 64]
+inline fn compare(copies: [u8], first: Int, second: Int, planes: Int, plane_size: Int) -> Words {
+  var unlike: Words = [0; 8]
   for plane in 0..planes {
-    a = load(copies, plane * plane_size + first)
-    b = load(copies, plane * plane_size + second)
-    for k in 0..64 { unlike[k] |= a[k] ^ b[k] }
+    a = load_words(copies, plane * plane_size + first)
+    b = load_words(copies, plane * plane_size + second)
+    for k in 0..8 { unlike[k] |= a[k] ^ b[k] }
   }
 
   unlike

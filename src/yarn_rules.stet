@@ -15,13 +15,11 @@ pub type YarnRules =
 
 pub type Linked {
   pub readonly second_yarns: List<Color?>,  // The color that has a 1 bit in each row, if any does.
-  comparisons: List<Comparison>,
+  color_uses: List<List<RowYarn>>,          // Where each color is used.
 }
 
 // One of the two yarns, in one of the motif's rows.
-data RowYarn { row: Size, yarn: Int }
-
-data Comparison { first: RowYarn, second: RowYarn, is_same_color: Bool }
+data RowYarn { row: Size, is_second: Bool }
 
 // The colors that a row uses, by yarn.
 type Yarns = [Color?; 2]
@@ -40,30 +38,19 @@ pub fn of(motif: Grid) -> YarnRules {
   }
 
   if not is_linked { return :unlinked }
-  :linked(Linked { second_yarns: rows.map(yarns => yarns[1]), comparisons: compare_colors(rows) })
+  :linked(Linked { second_yarns: rows.map(yarns => yarns[1]), color_uses: uses_of_colors(rows) })
 }
 
-// Each color has to be the same as where it's first used, and there unlike all the others.
-fn compare_colors(rows: [Yarns]) -> List<Comparison> {
-  var comparisons = List<Comparison>(), anchors = Map<Color, RowYarn>()
+fn uses_of_colors(rows: [Yarns]) -> List<List<RowYarn>> {
+  var by_color = Map<Color, List<RowYarn>>()
   for row, yarns in rows {
     for yarn in 0..2 {
       color = yarns[yarn] else continue
-      first = RowYarn { row, yarn }
-      if anchors.get(color) is some(second) {
-        comparisons.push(Comparison { first, second, is_same_color: true })
-        continue
-      }
-
-      for _, second in anchors {
-        comparisons.push(Comparison { first, second, is_same_color: false })
-      }
-
-      anchors[color] = first
+      by_color.get_or_insert(color, []).push(RowYarn { row, is_second: yarn == 1 })
     }
   }
 
-  comparisons
+  by_color.values()
 }
 
 // Sets of 64 rows that could be the motif's top, with the first in bit 0.
@@ -75,18 +62,35 @@ pub data Tops {
 // Returns the rows from `top` on where the chart's yarns have the right colors. The bits for rows
 // that are too low for the motif mean nothing.
 pub inline fn Linked.tops(self, chart: Strips, top: Int) -> Tops {
+  (first, second) = (chart.yarn_from(0, top), chart.yarn_from(1, top))
   var tops = Tops { as_is: ~u64(0), opposite: ~u64(0) }
-  for comparison in @comparisons {
-    flip = if comparison.is_same_color { u64(0) } else { ~u64(0) }
-    tops.as_is &= same_colors(chart, top, comparison, 0) ^ flip
-    tops.opposite &= same_colors(chart, top, comparison, 1) ^ flip
+  var as_is_strays: Block = [0; 64], opposite_strays: Block = [0; 64]
+  for color, color_uses in @color_uses {
+    // Each color has to be unlike the others where it's first used, and the same in its other rows.
+    (as_is, opposite) = colors_at(first, second, color_uses[0])
+    for others in @color_uses[..color] {
+      (other_as_is, other_opposite) = colors_at(first, second, others[0])
+      tops.as_is &= masks.bitmask_x64(k => as_is[k] != other_as_is[k])
+      tops.opposite &= masks.bitmask_x64(k => opposite[k] != other_opposite[k])
+    }
+
+    for place in color_uses[1..] {
+      (here_as_is, here_opposite) = colors_at(first, second, place)
+      for k in 0..64 {
+        as_is_strays[k] |= as_is[k] ^ here_as_is[k]
+        opposite_strays[k] |= opposite[k] ^ here_opposite[k]
+      }
+    }
   }
 
+  tops.as_is &= masks.bitmask_x64(k => as_is_strays[k] == 0)
+  tops.opposite &= masks.bitmask_x64(k => opposite_strays[k] == 0)
   tops
 }
 
-inline fn same_colors(chart: Strips, top: Int, comparison: Comparison, swap: Int) -> u64 {
-  first = load(chart.yarn_from(comparison.first.yarn ^ swap, top + comparison.first.row), 0)
-  second = load(chart.yarn_from(comparison.second.yarn ^ swap, top + comparison.second.row), 0)
-  masks.bitmask_x64(k => first[k] == second[k])
+// Returns the colors that a yarn of the motif would have for 64 tops, as it is and if it's
+// opposite.
+inline fn colors_at(first: [u8], second: [u8], place: RowYarn) -> (Block, Block) {
+  (of_first, of_second) = (load(first, place.row), load(second, place.row))
+  if place.is_second { (of_second, of_first) } else { (of_first, of_second) }
 }
