@@ -9,7 +9,7 @@ import ./search { Candidate }
 
 // These count bytes of pictures. Only tests change them.
 pub data Sizes {
-  piece: Size = 256 * 1024,  // About how many are made and printed at a time.
+  piece: Size = 128 * 1024,  // About how many are made and printed at a time.
   // With fewer, one core is done before the others have started.
   for_cores: Size = 4 * 1024 * 1024,
 }
