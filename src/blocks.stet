@@ -47,19 +47,4 @@ pub inline fn store_words(edit bytes: [u8], at: Int, words: Words) {
 // Returns a word with this in every byte.
 pub inline fn repeated(byte: u8) -> u64 { u64(byte) * 0x0101_0101_0101_0101 }
 
-pub inline fn first_bytes_as_words(count: Int) -> Words {
-  require count >= 0
-
-  load_words(ones_then_zeros, block_size - min(count, block_size))
-}
-
-pub inline fn has_any_bit(words: Words) -> Bool {
-  var lanes = u32(0)
-  for k in 0..8 {
-    lanes |= if words[k] != 0 { u32(1) << k } else { 0 }
-  }
-
-  lanes != 0
-}
-
 pub inline fn is_zero(block: Block) -> Bool { masks.bitmask_x64(k => block[k] != 0) == 0 }

@@ -1,16 +1,20 @@
-// Checks a motif's views against a packed chart, 512 places at a time: 64 columns of a strip.
+// Checks a motif's views against a packed chart, 1,024 places at a time: 128 columns of 8 rows.
 //
 // For each of the motif's rows, the strips are copied and moved up by that many rows. Whatever lies
-// under one stitch of the motif, at all those places, is then a single block at a fixed offset.
+// under one stitch of the motif, at all those places, is then at a fixed offset. Up to 8
+// neighboring strips are copied end to end, and searched as one group.
+import hint
 import masks
-import ./blocks {
-  Words, block_size, first_bytes_as_words, has_any_bit, load_words, repeated, store_words,
-}
+import ./blocks { Block, block_size, is_zero, load, load_words, repeated, store, store_words }
 import ./charts { Knitting }
 import ./grid { Extent, Grid }
 import ./motif { Mirror, Point, View }
 import ./strips { Bit, Strips, strip_height }
 import ./yarn_rules { Tops, YarnRules }
+
+// What's checked at once.
+type Pair = [Block; 2]
+const pair_size = 2 * block_size
 
 // The copies of one bit are kept to about this many bytes, so that they stay in the fastest cache.
 const copies_size = 16 * 1024
@@ -63,20 +67,34 @@ pub type Matcher {
   plane_size: Size = 0,  // The room for all the copies of one bit.
   copies: List<u8> = [],
   layouts: List<Layout> = [],  // One for each view.
-  // For each block of a strip: the finds, and which are flipped in x and in y.
+
+  // These have a byte for each of a group's.
+  owners: List<u8> = [],  // Which of its strips it's in, or `no_strip` if no find can start there.
   found: List<u8> = [],
+  flipped_x: List<u8> = [],  // The finds that are mirrored.
+  flipped_y: List<u8> = [],  // And those that are upside down.
+
+  runs: List<Run> = [],
 }
+
+const no_strip: u8 = 8
 
 // Where a view's stitches are in the copies.
 data Layout {
   stitches: List<Stitch>,
   anchors: List<Size>,  // The first stitch of each color.
-  tops: Tops,           // For the rows that are being searched.
-  flips_x: u64,         // All ones or all zeros.
-  flips_y: u64,
+  tops: Tops,           // For the 64 rows that the group is among.
+  flips_x: u8,          // All ones or all zeros.
+  flips_y: u8,
 }
 
-data Stitch { offset: Size, anchor: Size, yarn: u64 }  // `yarn` is all ones or all zeros.
+data Stitch { offset: Size, anchor: Size, yarn: u8 }  // `yarn` is all ones or all zeros.
+
+// Neighboring strips, one every `stride` bytes, in whose first `columns` a find can start.
+data Group { first: Size, count: Size, stride: Size, columns: Size }
+
+// The finds among 64 columns of a row, with the one at (x, y) in bit 0.
+data Run { x: Size, y: Size, finds: u64 }
 
 pub fn Matcher.new() -> Matcher { Matcher {} }
 
@@ -91,9 +109,9 @@ pub simd fn Matcher.count(
   strips: StripSet,
 ) -> Tally {
   var tally = Tally {}
-  @each_strip(sought, chart, knitting, strips, (strip, found) => {
-    tally.count += count_finds(found)
-    tally.strips |= u64(1) << (strip % 64)
+  @each_group(sought, chart, knitting, strips, (edit matcher, group, with_finds) => {
+    tally.count += count_bits(matcher.found, group.count * group.stride)
+    tally.strips |= u64(with_finds) << (group.first % 64)
   })
 
   tally
@@ -114,28 +132,26 @@ pub simd fn Matcher.list(
 
   finds.clear()
   var number = 0
-  @each_strip(sought, chart, knitting, strips, (strip, found) => {
+  @each_group(sought, chart, knitting, strips, (edit matcher, group, _) => {
     if number >= to { return }
-    if number < from and number + count_finds(found) <= from {
-      number += count_finds(found)
-      return
-    }
+    run_count = matcher.gather_runs(group)
+    for run in matcher.runs[..run_count] {
+      var columns = run.finds
+      first_number = number
+      number += columns.count_ones()
+      if number <= from or first_number >= to { continue }
+      for _ in first_number..from { columns &= columns - 1 }
 
-    for row in 0..strip_height {
-      bit = u8(1) << row
-      for block in 0..found.size / (3 * block_size) {
-        part = found.chunk(block, 3 * block_size)
-        var columns = masks.bitmask_x64(k => part[k] & bit != 0)
-        while columns != 0 {
-          k = columns.trailing_zeros()
-          columns &= columns - 1
-          flips = Int(part[64 + k] & bit != 0) + 2 * Int(part[128 + k] & bit != 0)
-          if from <= number < to {
-            finds.push(Find { x: 64 * block + k, y: 8 * strip + row, mirror: Mirror.all[flips] })
-          }
-
-          number += 1
-        }
+      start = (run.y / strip_height - group.first) * group.stride + run.x
+      (flipped_x, flipped_y) = (load(matcher.flipped_x, start), load(matcher.flipped_y, start))
+      bit = u8(1) << (run.y % strip_height)
+      mirrored = masks.bitmask_x64(k => flipped_x[k] & bit != 0)
+      upside_down = masks.bitmask_x64(k => flipped_y[k] & bit != 0)
+      for _ in max(first_number, from)..min(number, to) {
+        k = columns.trailing_zeros()
+        columns &= columns - 1
+        mirror = Mirror.all[((mirrored >> k) & 1) + 2 * ((upside_down >> k) & 1)]
+        finds.push(Find { x: run.x + k, y: run.y, mirror })
       }
     }
   })
@@ -152,24 +168,49 @@ spec fn all_fit(finds: [Find], chart: Strips, knitting: Knitting, sought: Sought
   }
 }
 
-inline fn count_finds(found: [u8]) -> Size {
+// Counts through the end of the block that has the last of `size` bytes.
+inline fn count_bits(bytes: [u8], size: Int) -> Size {
+  var counts = [u64(0); 8]
+  for at in 0..size by block_size {
+    words = load_words(bytes, at)
+    for k in 0..8 { counts[k] +%= u64(words[k].count_ones()) }
+  }
+
+  Size(counts.sum())
+}
+
+// Fills `@runs` with those that have finds, in reading order, and returns how many there are.
+inline fn Matcher.gather_runs(edit self, group: Group) -> Size {
+  blocks_across = group.columns.ceil_div(block_size)
+  @runs.grow_to(group.count * strip_height * blocks_across + 1, Run { x: 0, y: 0, finds: 0 })
   var count = 0
-  for at in 0..found.size by 3 * block_size {
-    block = found[at..at + block_size]
-    for word in 0..8 { count += block.load_le64(8 * word).count_ones() }
+  for strip in 0..group.count {
+    for row in 0..strip_height {
+      (y, bit) = ((group.first + strip) * strip_height + row, u8(1) << row)
+      for x in 0..group.columns by block_size {
+        found = load(@found, strip * group.stride + x)
+        inside = ~u64(0) >> max(block_size - (group.columns - x), 0)
+        finds = masks.bitmask_x64(k => found[k] & bit != 0) & inside
+
+        // Which rows have finds is too hard to predict for a branch.
+        @runs[count] = Run { x, y, finds }
+        count += Int(finds != 0)
+      }
+    }
   }
 
   count
 }
 
-// Calls `visit` with each strip that has a find, in order, and with what `@found` has for it.
-inline fn Matcher.each_strip(
+// Calls `visit` with each group that has a find, in order, and a bit for each of its strips that
+// does. The finds are then in `@found`.
+inline fn Matcher.each_group(
   edit self,
   sought: Sought,
   chart: Strips,
   knitting: Knitting,
   strips: StripSet,
-  visit: fn(Int, [u8]),
+  visit: fn(edit Matcher, Group, u8),
 ) {
   columns = knitting.start_columns(chart.width, sought.width)
   top_count = chart.height - sought.height + 1
@@ -179,10 +220,8 @@ inline fn Matcher.each_strip(
   is_by_yarn = chart.layout is :yarns and rules is :linked(_)
   planes = if is_by_yarn { 1 } else { chart.color_bits }
   stride = columns + sought.width - 1
-  found_size = 3 * columns.round_up(block_size)
-  if stride + block_size > @copy_size { @lay_out(sought, stride) }
+  if stride + pair_size > @copy_size { @lay_out(sought, stride) }
   @copies.grow_to(planes * @plane_size, 0)
-  @found.grow_to(found_size, 0)
 
   for top in 0..top_count by 64 {
     first = top / strip_height
@@ -190,30 +229,31 @@ inline fn Matcher.each_strip(
     if wanted == 0 { continue }
     wanted &= @choose_tops(sought, chart, top, min(top_count - top, 64), is_by_yarn)
 
-    // Neighboring strips are copied together.
     while wanted != 0 {
       skipped = wanted.trailing_zeros()
       var count = (~(wanted >> skipped)).trailing_zeros()
-      while count * stride + block_size > @copy_size { count -= 1 }
+      while count * stride + pair_size > @copy_size { count -= 1 }
       wanted &= ~u64(0) <<% (skipped + count)
 
+      group = Group { first: first + skipped, count, stride, columns }
+      @mark_owners(group)
       for plane in 0..planes {
-        bit: Bit = if is_by_yarn { :yarn } else { :color(plane) }
-        @make_copies(sought, chart, bit, plane, first + skipped, count, stride)
+        @make_copies(sought, chart, if is_by_yarn { :yarn } else { :color(plane) }, plane, group)
       }
 
-      for i in 0..count {
-        if @check_strip(i * stride, columns, skipped + i, planes, is_by_yarn) {
-          visit(first + skipped + i, @found[..found_size])
-        }
-      }
+      with_finds = @check(group, planes, is_by_yarn)
+      if with_finds != 0 { visit(edit self, group, with_finds) }
     }
   }
 }
 
 // Makes room for strips of this size, and works out where that puts the motif's stitches.
 fn Matcher.lay_out(edit self, sought: Sought, stride: Int) {
-  @copy_size = max(copies_size / sought.height, 2 * stride + block_size).round_up(block_size)
+  @copy_size = max(copies_size / sought.height, 2 * stride + pair_size).round_up(block_size)
+  @owners.grow_to(@copy_size + pair_size, 0)
+  @found.grow_to(@copy_size, 0)
+  @flipped_x.grow_to(@copy_size, 0)
+  @flipped_y.grow_to(@copy_size, 0)
 
   // The copy that isn't moved comes last, since it has the strips below as well.
   @plane_size = (sought.height + sought.height / strip_height + 1) * @copy_size
@@ -236,8 +276,8 @@ fn Matcher.lay_out(edit self, sought: Sought, stride: Int) {
   })
 }
 
-fn mask(is_set: Bool) -> u64 {
-  if is_set { ~u64(0) } else { 0 }
+fn mask(is_set: Bool) -> u8 {
+  if is_set { 0xff } else { 0 }
 }
 
 // Works out which of `count` rows could be each view's top, and returns the strips that have any.
@@ -273,10 +313,9 @@ inline fn Matcher.make_copies(
   chart: Strips,
   bit: Bit,
   plane: Int,
-  first: Int,
-  count: Int,
-  stride: Int,
+  group: Group,
 ) {
+  Group { first, count, stride, .. } = group
   (height, copy_size) = (sought.height, @copy_size)
   edit copies = @copies.chunk(plane, @plane_size)
   unmoved = (height - 1) * copy_size
@@ -299,119 +338,170 @@ inline fn Matcher.make_copies(
   }
 }
 
-// Fills `@found` for the strip at `start` in the copies, and returns whether it has any finds.
-inline fn Matcher.check_strip(
-  edit self,
-  start: Int,
-  columns: Int,
-  strip: Int,
-  planes: Int,
-  is_by_yarn: Bool,
-) -> Bool {
-  var any_found: Words = [0; 8]
-  for x in 0..columns by block_size {
-    copies = @copies[start + x..]
-    inside = first_bytes_as_words(columns - x)
-    var found: Words = [0; 8], flipped_x: Words = [0; 8], flipped_y: Words = [0; 8]
-    for layout in @layouts {
-      as_is = repeated(u8.wrap(layout.tops.as_is >> (8 * strip)))
-      opposite = repeated(u8.wrap(layout.tops.opposite >> (8 * strip)))
-      matches = if is_by_yarn {
-        match_yarns(layout, copies, inside, as_is, opposite)
-      } else {
-        match_colors(layout, copies, inside, as_is, planes, @plane_size)
-      }
-
-      for k in 0..8 {
-        found[k] |= matches[k]
-        flipped_x[k] |= matches[k] & layout.flips_x
-        flipped_y[k] |= matches[k] & layout.flips_y
-      }
+inline fn Matcher.mark_owners(edit self, group: Group) {
+  edit owners = @owners[..]
+  for strip in 0..group.count {
+    start = strip * group.stride
+    for x in 0..group.columns by block_size { store(edit owners, start + x, [u8(strip); 64]) }
+    for x in group.columns..group.stride by block_size {
+      store(edit owners, start + x, [no_strip; 64])
     }
-
-    edit part = @found[3 * x..3 * (x + block_size)]
-    store_words(edit part, 0, found)
-    store_words(edit part, block_size, flipped_x)
-    store_words(edit part, 2 * block_size, flipped_y)
-    for k in 0..8 { any_found[k] |= found[k] }
   }
 
-  has_any_bit(any_found)
+  for half in 0..2 {
+    store(edit owners, group.count * group.stride + half * block_size, [no_strip; 64])
+  }
 }
 
-// Returns the places whose bits are all the view's, or all the opposite, in rows that allow that.
-inline fn match_yarns(
-  layout: Layout,
-  copies: [u8],
-  inside: Words,
-  as_is: u64,
-  opposite: u64,
-) -> Words {
-  var same = inside, different = inside, left = inside
-  for k in 0..8 {
-    same[k] &= as_is
-    different[k] &= opposite
+// Fills `@found` and the flips, and returns a bit for each of the group's strips that has finds.
+simd fn Matcher.check(edit self, group: Group, planes: Int, is_by_yarn: Bool) -> u8 {
+  hint.no_inline()
+  size = group.count * group.stride
+  for number, layout in @layouts {
+    (as_is, opposite) = (by_strip(layout.tops.as_is, group), by_strip(layout.tops.opposite, group))
+    earlier = mask(number > 0)
+    for at in 0..size by pair_size {
+      (copies, owners) = (@copies[at..], load_pair(@owners, at))
+      matches = if is_by_yarn {
+        match_yarns(layout, copies, look_up(as_is, owners), look_up(opposite, owners))
+      } else {
+        match_colors(layout, copies, look_up(as_is, owners), planes, @plane_size)
+      }
+
+      merge(edit @found[at..at + pair_size], earlier, matches, 0xff)
+      merge(edit @flipped_x[at..at + pair_size], earlier, matches, layout.flips_x)
+      merge(edit @flipped_y[at..at + pair_size], earlier, matches, layout.flips_y)
+    }
   }
 
+  var with_finds: Block = [0; 64]
+  bits: ByStrip = [1, 2, 4, 8, 16, 32, 64, 128, 0, 0, 0, 0, 0, 0, 0, 0]
+  for at in 0..size by block_size {
+    (found, owners) = (load(@found, at), load(@owners, at))
+    for k in 0..64 {
+      with_finds[k] |= if found[k] != 0 { bits[owners[k] & 15] } else { 0 }
+    }
+  }
+
+  var strips = u8(0)
+  for k in 0..64 { strips |= with_finds[k] }
+  strips
+}
+
+// A byte for each strip of a group, and zeros from `no_strip` on.
+type ByStrip = [u8; 16]
+
+inline fn by_strip(tops: u64, group: Group) -> ByStrip {
+  var bytes: ByStrip = [0; 16]
+  bytes.store_le64(0, tops >> (8 * (group.first % 8)))
+  bytes
+}
+
+inline fn look_up(bytes: ByStrip, owners: Pair) -> Pair {
+  var pair = owners
+  for half in 0..2 {
+    for k in 0..64 { pair[half][k] = bytes[owners[half][k] & 15] }
+  }
+
+  pair
+}
+
+inline fn load_pair(bytes: [u8], at: Int) -> Pair {
+  part = bytes[at..at + pair_size]
+  [load(part, 0), load(part, block_size)]
+}
+
+// Keeps the bits of `bytes` that are in `kept`, and adds those of `pair` that are in `added`.
+inline fn merge(edit bytes: [u8], kept: u8, pair: Pair, added: u8) {
+  for half in 0..2 {
+    var block = load(bytes, half * block_size)
+    for k in 0..64 { block[k] = (block[k] & kept) | (pair[half][k] & added) }
+    store(edit bytes, half * block_size, block)
+  }
+}
+
+inline fn is_empty(pair: Pair) -> Bool {
+  var either = pair[0]
+  for k in 0..64 { either[k] |= pair[1][k] }
+  is_zero(either)
+}
+
+// Returns the places in `as_is` whose bits are all the view's, and those in `opposite` where none
+// is.
+inline fn match_yarns(layout: Layout, copies: [u8], as_is: Pair, opposite: Pair) -> Pair {
+  var same = as_is, different = opposite, left = as_is
   for stitches in layout.stitches.chunks(stitches_per_look) {
     for stitch in stitches {
-      bits = load_words(copies, stitch.offset)
-      for k in 0..8 {
-        same[k] &= ~(bits[k] ^ stitch.yarn)
-        different[k] &= bits[k] ^ stitch.yarn
+      bits = load_pair(copies, stitch.offset)
+      for half in 0..2 {
+        for k in 0..64 {
+          same[half][k] &= ~(bits[half][k] ^ stitch.yarn)
+          different[half][k] &= bits[half][k] ^ stitch.yarn
+        }
       }
     }
 
-    for k in 0..8 { left[k] = same[k] | different[k] }
-    if stitches.size < stitches_per_look or not has_any_bit(left) { break }
+    for half in 0..2 {
+      for k in 0..64 { left[half][k] = same[half][k] | different[half][k] }
+    }
+
+    if stitches.size < stitches_per_look or is_empty(left) { break }
   }
 
   left
 }
 
-// Returns the places in the rows `tops` where the view's colors pair one to one with the chart's.
+// Returns those of the places where the view's colors pair one to one with the chart's.
 inline fn match_colors(
   layout: Layout,
   copies: [u8],
-  inside: Words,
-  tops: u64,
+  places: Pair,
   planes: Int,
   plane_size: Int,
-) -> Words {
-  var left = inside
-  for k in 0..8 { left[k] &= tops }
-
+) -> Pair {
   // No two of the motif's colors may share one of the chart's. This comes first, since it rules out
   // plain background at once.
-  for color, anchor in layout.anchors {
+  var left = places
+  for color in 1..layout.anchors.size {
     for other in layout.anchors[..color] {
-      unlike = compare(copies, anchor, other, planes, plane_size)
-      for k in 0..8 { left[k] &= unlike[k] }
+      unlike = compare(copies, layout.anchors[color], other, planes, plane_size)
+      for half in 0..2 {
+        for k in 0..64 { left[half][k] &= unlike[half][k] }
+      }
     }
 
-    if not has_any_bit(left) { return left }
+    if is_empty(left) { return left }
   }
 
-  // And each of the motif's colors has to be a single one of the chart's.
-  for stitches in layout.stitches.chunks(stitches_per_look) {
-    for stitch in stitches {
-      unlike = compare(copies, stitch.offset, stitch.anchor, planes, plane_size)
-      for k in 0..8 { left[k] &= ~unlike[k] }
-    }
+  // And each of the motif's colors has to be a single one of the chart's, in every bit.
+  for plane in 0..planes {
+    bits = copies[plane * plane_size..]
+    for stitches in layout.stitches.chunks(stitches_per_look) {
+      for stitch in stitches {
+        (a, b) = (load_pair(bits, stitch.offset), load_pair(bits, stitch.anchor))
+        for half in 0..2 {
+          for k in 0..64 { left[half][k] &= ~(a[half][k] ^ b[half][k]) }
+        }
+      }
 
-    if not has_any_bit(left) { break }
+      if is_empty(left) { return left }
+    }
   }
 
   left
 }
 
 // Returns the places where the stitches at two offsets have different colors.
-inline fn compare(copies: [u8], first: Int, second: Int, planes: Int, plane_size: Int) -> Words {
-  var unlike: Words = [0; 8]
+inline fn compare(copies: [u8], first: Int, second: Int, planes: Int, plane_size: Int) -> Pair {
+  var unlike: Pair = [[0; 64]; 2]
   for plane in 0..planes {
-    a = load_words(copies, plane * plane_size + first)
-    b = load_words(copies, plane * plane_size + second)
-    for k in 0..8 { unlike[k] |= a[k] ^ b[k] }
+    (a, b) = (
+      load_pair(copies, plane * plane_size + first),
+      load_pair(copies, plane * plane_size + second),
+    )
+    for half in 0..2 {
+      for k in 0..64 { unlike[half][k] |= a[half][k] ^ b[half][k] }
+    }
   }
 
   unlike
