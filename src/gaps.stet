@@ -20,6 +20,9 @@ pub inline fn Writer.add(edit self, number: Int) {
   @count += 1
 }
 
+// Makes room, once the bytes have been written out. The list goes on from where it was.
+pub fn Writer.forget_bytes(edit self) { @bytes.clear() }
+
 // Returns the numbers, or none if the bytes aren't a list of numbers below `limit`.
 pub fn decode(bytes: [u8], limit: Size) -> List<Size>? {
   claim never panics

@@ -4,26 +4,25 @@
 // plus half its row in the strip. The file's sections are:
 //
 //   shelves, each of some charts' records and then a table of them
-//   a gap-coded list of rows for each key that occurs
-//   the buckets of a directory, which says where each list is
-//   a byte for each key, which says how rare it is
-//   the root, which says where the tables, the buckets and those bytes are
+//   between and after the shelves, the lists of rows and their directory (row_lists.stet)
+//   the root, which says where the tables and the directory are
 //
-// So a search reads the root, the rarities, the few lists that it picks, and the charts they name.
+// So a search reads the root, the directory, the few lists that it picks, and the charts they name.
 import bytes { Bytes }
 import io
 import leb128
 import ./blocks { block_size }
-import ./gaps
-import ./keys { ChartKeys, Key, key_count }
+import ./keys { ChartKeys }
 import ./old_index
 import ./records { Record }
+import ./row_lists { Directory }
 import ./sections { Section, Unreadable }
 
 // The root starts with this. The first version's doesn't.
 const version_tag = "version 2\n"
 
-const keys_per_bucket = 64
+// The lists are written out once they've gained this many rows.
+const rows_per_installment = 1 << 20
 
 // A shelf is closed once its records have this many bytes.
 const shelf_size = 64 * 1024
@@ -34,18 +33,10 @@ pub const rows_per_strip = 4
 // record's checksum.
 pub data Shelf { first_strip: Size, strip_count: Size, records_at: Size, table: Section }
 
-pub data RowList { key: Key, row_count: Size, rows: Section }
-
-data KeyBucket { lists: List<RowList> }
-data Directory { rarities: Section, buckets: List<Section> } where buckets.size > 0
-
 // Only an index that was converted from the first version has no directory.
-data Contents { chart_count: Size, shelves: List<Shelf>, directory: Directory? }
+data Contents { chart_count: Size, shelves: List<Shelf>, directory: Section? }
 
-KeyBucket is Bytes { is_saved = true }
 Contents is Bytes { is_saved = true }
-
-fn bucket_of(key: Key, bucket_count: Size) -> Size { Int(key) % bucket_count }
 
 // A chart that's ready to be added to an index.
 pub data Entry { record: List<u8>, keys: ChartKeys }
@@ -58,7 +49,7 @@ pub fn Entry.of(take record: List<u8>, edit lister: keys.Lister) -> Entry {
 
 inline fn opened(record: [u8]) -> Record { records.open(record) else panic("it was just packed") }
 
-// Writes an index a chart at a time. Only the lists of rows stay in memory until the end.
+// Writes an index a chart at a time.
 pub type Builder {
   pub readonly chart_count: Size = 0,
   pub readonly stitch_count: Size = 0,
@@ -66,7 +57,7 @@ pub type Builder {
   shelves: List<Shelf> = [],
   shelf: Shelf,  // The one that's being filled.
   table: List<u8> = [],
-  lists: List<gaps.Writer> = [],  // One for each key, once there's a chart with keys.
+  lists: row_lists.Builder? = none,  // Once a chart has come with its keys.
 }
 
 pub fn Builder.start(output: fn([u8]) fails io.Error) -> Builder {
@@ -79,9 +70,9 @@ fn empty_shelf(first_strip: Size, records_at: Size) -> Shelf {
 }
 
 pub fn Builder.add(edit self, entry: Entry, output: fn([u8]) fails io.Error) {
-  @lists.grow_to(key_count, gaps.Writer.new())
-  first_row = (@shelf.first_strip + @shelf.strip_count) * rows_per_strip
-  entry.keys.each((key, half_row) => @lists[key].add(first_row + half_row))
+  if @lists is none { @lists = row_lists.Builder.new() }
+  edit lists = @lists else panic("they were just made")
+  lists.add(entry.keys, (@shelf.first_strip + @shelf.strip_count) * rows_per_strip)
   @shelve(entry.record, output)
 }
 
@@ -101,38 +92,24 @@ fn Builder.close_shelf(edit self, output: fn([u8]) fails io.Error) {
   if @table.is_empty() { return }
   @shelf.table = @writer.add(@table, output)
   @shelves.push(@shelf)
+  if edit @lists is some(lists) and lists.held_rows >= rows_per_installment {
+    lists.write_installment(edit @writer, output)
+  }
+
   @shelf = empty_shelf(@shelf.first_strip + @shelf.strip_count, @writer.size)
   @table.clear()
 }
 
 pub fn Builder.finish(edit self, output: fn([u8]) fails io.Error) {
   @close_shelf(output)
-  directory = if @lists.is_empty() { none } else { some(@write_lists(output)) }
+  directory = if edit @lists is some(lists) {
+    some(lists.finish(edit @writer, output))
+  } else {
+    none
+  }
+
   contents = Contents { chart_count: @chart_count, shelves: @shelves, directory }
   @writer.finish(concat([version_tag, bytes.encode(contents)]), output)
-}
-
-fn Builder.write_lists(edit self, output: fn([u8]) fails io.Error) -> Directory {
-  // With an odd number of buckets, every bit of a key has a say in which it goes to.
-  bucket_count = (@lists.count(list => list.count > 0) / keys_per_bucket) | 1
-  var buckets = List.filled(bucket_count, KeyBucket { lists: [] })
-  for number, list in @lists {
-    if list.count == 0 { continue }
-    (key, rows) = (Key(number), @writer.add(list.bytes, output))
-    buckets[bucket_of(key, bucket_count)].lists.push(RowList { key, row_count: list.count, rows })
-  }
-
-  Directory {
-    buckets: buckets.map(bucket => @writer.add(bytes.encode(bucket), output)),
-    rarities: @writer.add(@lists.map(list => rarity_of(list.count)), output),
-  }
-}
-
-// Returns a number that rises with the count, in 8 steps each time that it doubles. It's 0 only if
-// the count is.
-fn rarity_of(row_count: Size) -> u8 {
-  dropped_bits = max(u64(row_count).bit_width() - 4, 0)
-  u8(min(8 * dropped_bits + (row_count >> dropped_bits), 255))
 }
 
 pub type Index {
@@ -140,7 +117,7 @@ pub type Index {
   pub readonly shelves: List<Shelf>,
   pub readonly strip_count: Size,
   pub readonly file: sections.Reader,
-  directory: Directory?,
+  directory: Section?,
 }
 
 pub fn open(path: Path) -> Index {
@@ -174,26 +151,10 @@ fn rebuild(take charts: List<List<u8>>) -> List<u8> {
   file
 }
 
-// Returns a byte for each key, which is lower for a rarer one and 0 for one that's in no chart.
 // Returns none if the index has no lists.
-pub fn Index.rarities(self) -> List<u8>? {
-  rarities = @file.read(try @directory?.rarities)
-  if rarities.size != key_count { fail Unreadable.damaged }
-  rarities
-}
-
-// Looks up a key whose rarity isn't 0.
-pub fn Index.look_up(self, key: Key) -> RowList {
-  directory = @directory else panic("there are rarities only if there's a directory")
-  section = directory.buckets[bucket_of(key, directory.buckets.size)]
-  bucket = bytes.try_decode<KeyBucket>(@file.read(section)) else fail Unreadable.damaged
-  bucket.lists.first_where(list => list.key == key) else fail Unreadable.damaged
-}
-
-// Returns the numbers of a key's rows, in order.
-pub fn Index.rows(self, list: RowList) -> List<Size> {
-  limit = Size.of(@strip_count * rows_per_strip) else fail Unreadable.damaged
-  gaps.decode(@file.read(list.rows), limit) else fail Unreadable.damaged
+pub fn Index.lists(self) -> Directory? {
+  row_count = Size.of(@strip_count * rows_per_strip) else fail Unreadable.damaged
+  row_lists.open(@file, try @directory, row_count)
 }
 
 // Calls `visit` with each record's section, the number of its first strip, and how many it has.

@@ -9,12 +9,9 @@ const plain_key = 0
 test "even rows are numbered through all the charts' strips" {
   plain = drawn("..... ..... ..... ..... ..... ..... .....")
   index = index_of([(:flat, plain), (:flat, drawn("..")), (:round, plain)])
-  list = index.look_up(plain_key)
-  expect list.row_count == 4
-  expect index.rows(list) == [0, 1, 8, 9]
-
-  rarities = try index.rarities()
-  expect rarities[plain_key] == 4 and rarities.count(rarity => rarity > 0) == 1
+  lists = try index.lists()
+  expect lists.rows(plain_key) == [0, 1, 8, 9] and lists.rough_count(plain_key) == 4
+  expect lists.rows(0x7fff) == [] and lists.rarity(0x7fff) == 0
 }
 
 test "charts that are too small for a square are kept" {
@@ -25,24 +22,17 @@ test "charts that are too small for a square are kept" {
   expect (index.file.read(found[0]) + List.filled(block_size, u8(0))).ends_with(
     packed(drawn("#. .#"))
   )
-  expect (try index.rarities()).all(rarity => rarity == 0)
+  expect (try index.lists()).rows(0x7fff) == []
 }
 
 test "every even row is listed under its keys, in a directory of many buckets" {
   var rng = random.new(7)
   chart = random_grid(edit rng, 32, 24, 3)
   index = index_of([(:flat, chart)])
-  expect (try index.directory).buckets.size > 3
+  lists = try index.lists()
   for y in 0..=20 by 2 {
-    for x in 0..=28 {
-      expect index.rows(index.look_up(keys.key_at(chart, x, y))).has(y / 2)
-    }
+    for x in 0..=28 { expect lists.rows(keys.key_at(chart, x, y)).has(y / 2) }
   }
-}
-
-test "a rarer key never seems more common" (a: Size, b: Size) {
-  expect rarity_of(min(a, b)) <= rarity_of(max(a, b))
-  expect (rarity_of(a) == 0) == (a == 0)
 }
 
 test "a root that has the right checksum but makes no sense is refused" {

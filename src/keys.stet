@@ -80,6 +80,8 @@ pub type ChartKeys { marked: List<u16> }  // The top bit marks the first key of 
 
 const row_mark: u16 = 1 << 15
 
+pub fn ChartKeys.count(self) -> Size { @marked.size }
+
 // Calls `visit` with each key and half the number of its row, from the top down.
 pub inline fn ChartKeys.each(self, visit: fn(Key, Int)) {
   var half_row = -1

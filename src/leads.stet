@@ -6,6 +6,7 @@ import ./grid { Grid }
 import ./index { Index, rows_per_strip }
 import ./keys { Key }
 import ./matcher { Sought, StripSet, every_strip }
+import ./row_lists { Directory }
 
 // After the rarest square, up to this many more are used to thin out its rows.
 const max_filters = 3
@@ -22,14 +23,14 @@ pub type Leads {
 pub fn find(index: Index, sought: Sought) -> Leads {
   everywhere = Leads { count: index.strip_count, bits: none }
   if sought.width < keys.side or sought.height <= keys.side { return everywhere }
-  rarities = index.rarities() else return everywhere
+  lists = index.lists() else return everywhere
 
   var bits = List.filled(index.strip_count / 8 + 9, u8(0)), count = 0
   for is_upside_down in [false, true] {
     // Keys ignore mirroring from left to right, so one view stands for its mirror image.
     view = sought.views.first_where(each => each.mirror.flips_y == is_upside_down) else continue
     for parity in 0..2 {
-      for row in top_rows(index, rarest_squares(view.grid, parity, rarities)) {
+      for row in top_rows(lists, rarest_squares(view.grid, parity, lists)) {
         strip = row / rows_per_strip
         count += Int((bits[strip / 8] >> (strip % 8)) & 1 == 0)
         bits[strip / 8] |= u8(1) << (strip % 8)
@@ -44,12 +45,12 @@ pub fn find(index: Index, sought: Sought) -> Leads {
 data Square { rarity: u8, key: Key, down: Size }
 
 // Returns the rarest few squares in the motif's even or odd rows, with the rarest first.
-fn rarest_squares(grid: Grid, parity: Int, rarities: [u8]) -> List<Square> {
+fn rarest_squares(grid: Grid, parity: Int, lists: Directory) -> List<Square> {
   var rarest = List<Square>()
   for y in parity..=grid.height - keys.side by 2 {
     for x in 0..=grid.width - keys.side {
       key = keys.key_at(grid, x, y)
-      square = Square { rarity: rarities[key], key, down: (y + parity) / 2 }
+      square = Square { rarity: lists.rarity(key), key, down: (y + parity) / 2 }
       at = rarest.partition_point(other => other.rarity <= square.rarity)
       if at > max_filters or rarest.has(square) { continue }
       rarest.insert(at, square)
@@ -62,17 +63,15 @@ fn rarest_squares(grid: Grid, parity: Int, rarities: [u8]) -> List<Square> {
 
 // Returns the indexed rows where the motif's top, or the row above it, has to be for all of these
 // squares to be in place. It may return others too.
-fn top_rows(index: Index, squares: [Square]) -> List<Size> {
+fn top_rows(lists: Directory, squares: [Square]) -> List<Size> {
   lead = squares[0]
-  if lead.rarity == 0 { return [] }
-  var tops = index.rows(index.look_up(lead.key)).filter_map(row => Size.of(row - lead.down))
+  var tops = lists.rows(lead.key).filter_map(row => Size.of(row - lead.down))
   for square in squares[1..] {
-    list = index.look_up(square.key)
-    if list.row_count / rows_per_chart_read >= tops.size { break }
+    if lists.rough_count(square.key) / rows_per_chart_read >= tops.size { break }
 
     before = tops.size
-    keep_those_above(edit tops, index.rows(list), square.down)
-    if tops.is_empty() or tops.size > before - before / 16 { break }
+    keep_those_above(edit tops, lists.rows(square.key), square.down)
+    if tops.size > before - before / 16 { break }
   }
 
   tops

@@ -9,7 +9,7 @@ const dotted = "...... ...... ...... ...... ...... ...... .....# ......"
 test "a search starts from the rarest square" {
   index = index_of([(:flat, drawn(plain)), (:flat, drawn(dotted)), (:flat, drawn(plain))])
   motif = drawn("..... ..... ..... ....# .....")
-  rarest = rarest_squares(motif, 1, try index.rarities())
+  rarest = rarest_squares(motif, 1, try index.lists())
   expect rarest[0] == Square { rarity: 1, key: keys.key_at(motif, 1, 1), down: 1 }
 
   found = find(index, Sought.new(motif))

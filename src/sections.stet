@@ -22,6 +22,9 @@ const max_span = 96 * 1024
 
 pub data Section { at: Size, size: Size, checksum: u32 }
 
+// A part of a section that's written in several places.
+pub data Piece { at: Size, size: Size }
+
 pub type Unreadable = not_an_index | damaged
 
 Unreadable is Shown {
@@ -46,6 +49,12 @@ pub fn Writer.add(edit self, contents: [u8], output: fn([u8]) fails io.Error) ->
   section = Section { at: @size, size: contents.size, checksum: crc.crc32c(0, contents) }
   @size += contents.size
   section
+}
+
+// The caller keeps the checksum of all the pieces.
+pub inline fn Writer.add_piece(edit self, contents: [u8], output: fn([u8]) fails io.Error) {
+  output(contents)
+  @size += contents.size
 }
 
 pub fn Writer.finish(edit self, root: [u8], output: fn([u8]) fails io.Error) {
@@ -87,11 +96,24 @@ pub fn Reader.read(self, section: Section) -> List<u8> {
     result.size == section.size and crc.crc32c(0, result) == section.checksum
   }
 
-  // The size is checked first, so that a wrong one can't use up the memory.
-  if section.at + section.size > @size { fail Unreadable.damaged }
-  var contents = List.filled(section.size, u8(0))
-  @fetch(section.at, edit contents)
-  if crc.crc32c(0, contents) != section.checksum { fail Unreadable.damaged }
+  @read_pieces([Piece { at: section.at, size: section.size }], section.checksum)
+}
+
+pub fn Reader.read_pieces(self, pieces: [Piece], checksum: u32) -> List<u8> {
+  claim if succeeds {
+    crc.crc32c(0, result) == checksum and (if pieces.size == 1 { result.size == pieces[0].size })
+  }
+
+  var contents = List<u8>()
+  for piece in pieces {
+    // The size is checked first, so that a wrong one can't use up the memory.
+    start = contents.size
+    if max(piece.at, start) + piece.size > @size { fail Unreadable.damaged }
+    contents.grow_by(piece.size, 0)
+    @fetch(piece.at, edit contents[start..])
+  }
+
+  if crc.crc32c(0, contents) != checksum { fail Unreadable.damaged }
   contents
 }
 

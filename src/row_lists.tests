@@ -1,0 +1,43 @@
+import random
+import ./samples { packed, random_grid }
+import ./strips
+
+test "each key has its rows, through any number of installments" (seed: u64) {
+  var rng = random.new(seed), file = List<u8>(), lister = keys.Lister.new(), builder = Builder.new()
+  var writer = sections.start(piece => file.extend(piece))
+  var expected = Map<Key, List<Size>>(), first_row = 0
+  for _ in 0..3 {
+    bytes = packed(random_grid(edit rng, 8, 4 + rng.below(9), 1 + rng.below(2)))
+    chart = lister.keys_of(try strips.open(bytes), :round)
+    chart.each((key, half_row) => expected.get_or_insert(key, []).push(first_row + half_row))
+    builder.add(chart, first_row)
+    first_row += 8 + rng.below(1000)
+    if rng.below(2) == 0 {
+      builder.write_installment(edit writer, piece => file.extend(piece))
+    }
+  }
+
+  section = builder.finish(edit writer, piece => file.extend(piece))
+  reader = sections.of_bytes(file)
+  directory = open(reader, section, first_row)
+  for key, rows in expected {
+    expect directory.rows(key) == rows and directory.rough_count(key) == rows.size
+  }
+
+  expect directory.bytes[..key_count].count(rarity => rarity > 0) == expected.size
+}
+
+test "a rarer key never seems more common" (a: Size, b: Size) {
+  expect rarity_of(min(a, b)) <= rarity_of(max(a, b))
+  expect (rarity_of(a) == 0) == (a == 0)
+}
+
+test "a bucket that makes no sense is refused, or names pieces" (tail: List<u8>, list: u8) {
+  bucket = List.filled(checksums_size, u8(0)) + tail
+  _ = locate(bucket, list % 128) catch e {
+    expect e is :damaged
+    return
+  }
+
+  expect tail.is_empty() or tail.size > keys_per_bucket
+}
