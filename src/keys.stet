@@ -6,6 +6,7 @@
 //
 // That tells all squares of two colors apart. But a square and its mirror image both go by the
 // lesser of their keys, since a symmetrical motif puts the two in the same rows anyway.
+import masks
 import ./blocks { block_size, load, store }
 import ./charts { Knitting }
 import ./grid { Color, Grid }
@@ -111,7 +112,7 @@ pub simd fn Lister.keys_of(edit self, chart: Strips, knitting: Knitting) -> Char
   stride = columns + side - 1
   @find_differences(chart, stride)
   room = columns.round_up(32)
-  @keys.grow_to(4 * room, 0)
+  @keys.grow_to(4 * room + block_size, 0)
 
   var count = 0
   for y in 0..=chart.height - side by 2 {
@@ -123,8 +124,8 @@ pub simd fn Lister.keys_of(edit self, chart: Strips, knitting: Knitting) -> Char
 
     @stamp += 1
     @distinct.grow_to(count + columns, 0)
-    row = @keys[y % strip_height / 2 * room..][..columns]
-    added = keep_distinct(row, edit @last_seen, @stamp, edit @distinct[count..])
+    row = @keys[y % strip_height / 2 * room..]
+    added = keep_distinct(row, columns, edit @last_seen, @stamp, edit @distinct[count..])
     @distinct[count] |= row_mark
     count += added
   }
@@ -181,16 +182,49 @@ inline fn tall_columns(strips: [u8], at: Int, stride: Int) -> [u16; 32] {
   columns
 }
 
-// Copies each key that doesn't have this stamp yet, and returns how many there were.
-fn keep_distinct(keys: [u16], edit last_seen: [u8], stamp: u8, edit out: [u16]) -> Size {
-  require last_seen.size == key_count, out.size >= keys.size
-
-  var count = 0
-  for key in keys {
-    out[count] = key
-    count += Int(last_seen[key] != stamp)
-    last_seen[key] = stamp
+// Copies each of the first `count` keys that doesn't have this stamp yet, and returns how many
+// there were. Most of a band repeats what's further left, so that's passed over a block at a time.
+inline fn keep_distinct(
+  keys: [u16],
+  count: Int,
+  edit last_seen: [u8],
+  stamp: u8,
+  edit out: [u16],
+) -> Size {
+  period = min(guess_period(keys), count)
+  var kept = 0
+  for key in keys[..period] { keep_if_new(key, edit last_seen, stamp, edit out, edit kept) }
+  for x in period..count by 64 {
+    var fresh = ~same_keys(keys, x, x - period) & (~u64(0) >> max(64 - (count - x), 0))
+    while fresh != 0 {
+      keep_if_new(keys[x + fresh.trailing_zeros()], edit last_seen, stamp, edit out, edit kept)
+      fresh &= fresh - 1
+    }
   }
 
-  count
+  kept
+}
+
+inline fn keep_if_new(key: u16, edit last_seen: [u8], stamp: u8, edit out: [u16], edit kept: Int) {
+  out[kept] = key
+  kept += Int(last_seen[key] != stamp)
+  last_seen[key] = stamp
+}
+
+// Returns how far on the first four keys come again, up to 33. A wrong guess only costs time.
+inline fn guess_period(keys: [u16]) -> Int {
+  window = keys[..36]
+  var again = ~u32(0)
+  for i in 0..4 {
+    again &= masks.bitmask_x32(k => window[i + 1 + k] == window[i])
+  }
+
+  again.trailing_zeros() + 1
+}
+
+// Compares the 64 keys from two places.
+inline fn same_keys(keys: [u16], first: Int, second: Int) -> u64 {
+  (a, b) = (keys[first..first + 64], keys[second..second + 64])
+  u64(masks.bitmask_x32(k => a[k] == b[k]))
+    | (u64(masks.bitmask_x32(k => a[32 + k] == b[32 + k])) << 32)
 }
