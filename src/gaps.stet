@@ -15,7 +15,17 @@ pub fn Writer.new() -> Writer { Writer {} }
 pub inline fn Writer.add(edit self, number: Int) {
   require @next <= number < 1 << 56
 
-  leb128.put(edit @bytes, u64(number - @next))
+  gap = number - @next
+  if gap < 1 << 14 {
+    // Whether it takes one byte or two is too hard to predict for a branch.
+    has_two = Int(gap >= 128)
+    end = @bytes.size + 1 + has_two
+    @bytes.put_le16(u16(gap % 128 + 128 * has_two + 256 * (gap / 128)))
+    @bytes.truncate(end)
+  } else {
+    leb128.put(edit @bytes, u64(gap))
+  }
+
   @next = number + 1
   @count += 1
 }

@@ -9,6 +9,13 @@ test "the format, worked by hand" {
   expect encoded([0, 1, 5, 133, 262]) == [0, 0, 3, 127, 0x80, 1]
 }
 
+test "a gap is the usual varint, at the edges of each size too" {
+  gap = each(127, 128, 255, 256, 16_383, 16_384, 1 << 55)
+  var expected = List<u8>()
+  leb128.put(edit expected, u64(gap))
+  expect encoded([gap]) == expected
+}
+
 test "decoding undoes encoding" (steps: List<u32>) {
   var numbers = List<Size>(), next = 0
   for step in steps {
