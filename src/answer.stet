@@ -130,13 +130,7 @@ fn Cursor.next(edit self, parts: [List<Hit>], size: Size) -> Piece? {
 }
 
 // All that it takes to paint a piece.
-data Easel {
-  canvas: Canvas,
-  painter: Painter,
-  matcher: Matcher,
-  finds: List<Find> = [],
-  buffer: List<u8> = [],
-}
+data Easel { canvas: Canvas, painter: Painter, matcher: Matcher, finds: List<Find> = [] }
 
 fn Easel.new() -> Easel {
   Easel { canvas: Canvas.new(), painter: Painter.new(), matcher: Matcher.new() }
@@ -153,14 +147,19 @@ fn Easel.paint(
   @canvas.clear()
   hits = parts[piece.part][piece.first_hit..=piece.last_hit]
   var done = 0
-  search.each_record(index, hits, hit => hit.chart.section, edit @buffer, (hit, chart) => {
-    from = if done == 0 { piece.from } else { 0 }
-    done += 1
-    to = if done == hits.size { piece.to } else { hit.find_count }
-    if from == 0 { @canvas.add_heading(chart, hit.find_count) }
-    @matcher.list(sought, chart.stitches, chart.knitting, hit.chart.strips, from, to, edit @finds)
-    @painter.paint(style, chart, @finds, edit @canvas)
-  })
+  search.each_record(
+    index,
+    hits,
+    hit => hit.chart.section,
+    (hit, chart) => {
+      from = if done == 0 { piece.from } else { 0 }
+      done += 1
+      to = if done == hits.size { piece.to } else { hit.find_count }
+      if from == 0 { @canvas.add_heading(chart, hit.find_count) }
+      @matcher.list(sought, chart.stitches, chart.knitting, hit.chart.strips, from, to, edit @finds)
+      @painter.paint(style, chart, @finds, edit @canvas)
+    },
+  )
 }
 
 // The easels that aren't in use. New memory costs more than painting it does.

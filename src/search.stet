@@ -32,14 +32,19 @@ pub fn search<Part: Copy + Owned>(
     index.shelves.filter(shelf => found_leads.among(shelf.first_strip, shelf.strip_count) != 0)
   jobs = if found_leads.count < min_leads_for_cores { 1 } else { job_count }
   cores.map(shelves.chunks(max(shelves.size.ceil_div(jobs), 1)).map(job => copy job), job => {
-    var part = copy empty, checker = Matcher.new(), buffer = List<u8>()
+    var part = copy empty, checker = Matcher.new()
     for shelf in job {
       candidates = candidates_on(index, shelf, found_leads)
-      each_record(index, candidates, each => each.section, edit buffer, (candidate, chart) => {
-        tally = checker.count(sought, chart.stitches, chart.knitting, candidate.strips)
-        if tally.count == 0 { return }
-        add(edit part, chart, Candidate { ..candidate, strips: tally.strips }, tally.count)
-      })
+      each_record(
+        index,
+        candidates,
+        each => each.section,
+        (candidate, chart) => {
+          tally = checker.count(sought, chart.stitches, chart.knitting, candidate.strips)
+          if tally.count == 0 { return }
+          add(edit part, chart, Candidate { ..candidate, strips: tally.strips }, tally.count)
+        },
+      )
     }
 
     part
@@ -61,10 +66,9 @@ pub inline fn each_record<T: Any, E>(
   index: Index,
   items: [T],
   section_of: fn(T) -> Section,
-  edit buffer: List<u8>,
   visit: fn(T, Record) fails E | Unreadable | io.Error,
 ) {
-  index.file.read_each(items, section_of, edit buffer, (item, bytes) => {
+  index.file.read_each(items, section_of, (item, bytes) => {
     visit(item, records.open(bytes) else fail Unreadable.damaged)
   })
 }

@@ -84,8 +84,7 @@ pub fn has_signature(file: io.File) -> Bool {
 
 pub fn Reader.root(self) -> List<u8> {
   end = Size.of(@size - trailer_size) else fail Unreadable.damaged
-  var trailer = [u8(0); trailer_size]
-  @fetch(end, edit trailer)
+  trailer = @fetch(end, trailer_size)
   size = Size.of(trailer.load_le64(0)) else fail Unreadable.damaged
   at = Size.of(end - size) else fail Unreadable.damaged
   @read(Section { at, size, checksum: trailer.load_le32(8) })
@@ -107,10 +106,9 @@ pub fn Reader.read_pieces(self, pieces: [Piece], checksum: u32) -> List<u8> {
   var contents = List<u8>()
   for piece in pieces {
     // The size is checked first, so that a wrong one can't use up the memory.
-    start = contents.size
-    if max(piece.at, start) + piece.size > @size { fail Unreadable.damaged }
-    contents.grow_by(piece.size, 0)
-    @fetch(piece.at, edit contents[start..])
+    if max(piece.at, contents.size) + piece.size > @size { fail Unreadable.damaged }
+    fetched = @fetch(piece.at, piece.size)
+    if contents.is_empty() { contents = fetched } else { contents.extend(fetched) }
   }
 
   if crc.crc32c(0, contents) != checksum { fail Unreadable.damaged }
@@ -123,7 +121,6 @@ pub inline fn Reader.read_each<T: Any, E>(
   self,
   items: [T],
   section_of: fn(T) -> Section,
-  edit buffer: List<u8>,
   visit: fn(T, [u8]) fails E | Unreadable | io.Error,
 ) {
   var from = 0
@@ -139,8 +136,8 @@ pub inline fn Reader.read_each<T: Any, E>(
     }
 
     if end > @size { fail Unreadable.damaged }
+    var buffer = @fetch(start, min(end + block_size, @size) - start)
     buffer.grow_to(end - start + block_size, 0)
-    @fetch(start, edit buffer[..end - start])
     for item in items[from..to] {
       section = section_of(item)
       contents = buffer[section.at - start..][..section.size + block_size]
@@ -152,9 +149,11 @@ pub inline fn Reader.read_each<T: Any, E>(
   }
 }
 
-fn Reader.fetch(self, at: Size, edit into: [u8]) {
+fn Reader.fetch(self, at: Size, size: Int) -> List<u8> {
+  claim if succeeds { result.size == size }
+
   match @source {
-    :file(file) => if file.read_at(at, edit into) < into.size { fail Unreadable.damaged }
-    :memory(bytes) => into.copy_from(bytes.slice(at, at + into.size) else fail Unreadable.damaged)
+    :file(file) => file.read_exact(at, size) else fail Unreadable.damaged
+    :memory(bytes) => copy (bytes.slice(at, at + size) else fail Unreadable.damaged)
   }
 }

@@ -60,15 +60,16 @@ test "many sections are read together, in any order, and each is checked" (seed:
 
   var wanted = List.filled_by(rng.below(8), _ => all[rng.below(8)])
   if rng.below(2) == 0 { wanted.sort_by_int(item => item.0.at) }
-  var buffer = List<u8>(), contents = List<List<u8>>()
-  of_bytes(file).read_each(wanted, item => item.0, edit buffer, (_, bytes) => {
-    contents.push(bytes[..bytes.size - block_size])
-  })
+  var contents = List<List<u8>>()
+  of_bytes(file).read_each(
+    wanted,
+    item => item.0,
+    (_, bytes) => { contents.push(bytes[..bytes.size - block_size]) },
+  )
 
   expect contents == wanted.map(item => item.1)
 
   (changed, _) = wanted.last_where(item => item.0.size > 0) else return
   file[changed.at + rng.below(changed.size)] ^= 1
-  expect of_bytes(file)
-    .read_each(wanted, item => item.0, edit buffer, (_, _) => {}) fails Unreadable.damaged
+  expect of_bytes(file).read_each(wanted, item => item.0, (_, _) => {}) fails Unreadable.damaged
 }
