@@ -15,7 +15,7 @@ pub data Sizes {
 }
 
 // Each piece of a chart reads all of it again, so a piece may be this many times a chart's size.
-const piece_to_chart_ratio = 16
+const piece_to_chart_ratio = 2
 
 // Reading a chart again takes about as long as painting this many bytes.
 const bytes_per_chart_read = 12 * 1024

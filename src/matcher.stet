@@ -112,6 +112,7 @@ pub simd fn Matcher.count(
   @each_group(sought, chart, knitting, strips, (edit matcher, group, with_finds) => {
     tally.count += count_bits(matcher.found, group.count * group.stride)
     tally.strips |= u64(with_finds) << (group.first % 64)
+    true
   })
 
   tally
@@ -133,7 +134,14 @@ pub simd fn Matcher.list(
   finds.clear()
   var number = 0
   @each_group(sought, chart, knitting, strips, (edit matcher, group, _) => {
-    if number >= to { return }
+    if number < from {
+      count = count_bits(matcher.found, group.count * group.stride)
+      if number + count <= from {
+        number += count
+        return true
+      }
+    }
+
     run_count = matcher.gather_runs(group)
     for run in matcher.runs[..run_count] {
       var columns = run.finds
@@ -154,6 +162,8 @@ pub simd fn Matcher.list(
         finds.push(Find { x: run.x + k, y: run.y, mirror })
       }
     }
+
+    number < to
   })
 }
 
@@ -203,14 +213,14 @@ inline fn Matcher.gather_runs(edit self, group: Group) -> Size {
 }
 
 // Calls `visit` with each group that has a find, in order, and a bit for each of its strips that
-// does. The finds are then in `@found`.
+// does. The finds are then in `@found`. It stops once `visit` returns false.
 inline fn Matcher.each_group(
   edit self,
   sought: Sought,
   chart: Strips,
   knitting: Knitting,
   strips: StripSet,
-  visit: fn(edit Matcher, Group, u8),
+  visit: fn(edit Matcher, Group, u8) -> Bool,
 ) {
   columns = knitting.start_columns(chart.width, sought.width)
   top_count = chart.height - sought.height + 1
@@ -242,7 +252,7 @@ inline fn Matcher.each_group(
       }
 
       with_finds = @check(group, planes, is_by_yarn)
-      if with_finds != 0 { visit(edit self, group, with_finds) }
+      if with_finds != 0 and not visit(edit self, group, with_finds) { return }
     }
   }
 }
