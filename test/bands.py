@@ -1,0 +1,95 @@
+#!/usr/bin/env python3
+# Compares all that the built program prints for charts of two-color bands with a plain model. Unlike
+# the tests in src/, this runs real vector instructions, on real cores.
+import os
+import random
+import subprocess
+
+MIRRORS = ["as drawn", "mirrored", "upside down", "mirrored and upside down"]
+rng = random.Random(1)
+tiles = [[rng.choices((0, 1), k=width) for _ in range(height)]
+         for width, height in [(4, 2), (3, 3), (7, 7), (6, 5), (13, 9)]]
+
+
+def new_chart():
+    width, height = rng.choice([(24, 20), (24, 20), (9, 70), (rng.randint(60, 140), 12)])
+    colors, rows = rng.sample(".#ox+", rng.randint(2, 4)), []
+    while len(rows) < height:
+        yarns = rng.sample(colors, 2)
+        band = rng.choice(tiles) + [[0]] * rng.randint(0, 2)
+        rows += ["".join(yarns[row[x % len(row)]] for x in range(width)) for row in band]
+    return rng.random() < 0.6, rows[:height]
+
+
+def pairing(motif, rows, x, y):
+    pairs = {}
+    for down, row in enumerate(motif):
+        for across, color in enumerate(row):
+            knitted = rows[y + down][(x + across) % len(rows[0])]
+            if pairs.setdefault(color, knitted) != knitted:
+                return None
+    return pairs if len(set(pairs.values())) == len(pairs) else None
+
+
+def picture(motif, rows, is_round, x, y, margin):
+    width, height, spare = len(motif[0]), len(motif), len(rows[0]) - len(motif[0])
+    room = (spare // 2, spare - spare // 2) if is_round else (x, spare - x)
+    before, after = (min(margin, side) for side in room)
+    rule = "  " * (before + 1) + "%s" + "─" * (2 * width - 1) + "%s\n"
+    text = ""
+    for row in range(max(y - margin, 0), min(y + height + margin, len(rows))):
+        line = [" "]
+        for column in range(x - before, x + width + after):
+            line += [rows[row][column % len(rows[0])], " "]
+        if y <= row < y + height:
+            line[2 * before] = line[2 * (before + width)] = "│"
+        text += rule % ("┌", "┐") * (row == y) + f"  {''.join(line)} {len(rows) - row}\n"
+        text += rule % ("└", "┘") * (row == y + height - 1)
+    return text
+
+
+def modeled(motif, margin):
+    """Returns what's printed with this margin, and what's printed with --list."""
+    mirrored = [row[::-1] for row in motif]
+    images = [motif, mirrored, motif[::-1], mirrored[::-1]]
+    width, height, colors = len(motif[0]), len(motif), list(dict.fromkeys("".join(motif)))
+    shown, listed, total = [], [], 0
+    for number, (is_round, rows) in enumerate(charts):
+        finds, columns = [], len(rows[0])
+        for y in range(len(rows) - height + 1 if width <= columns else 0):
+            for x in range(columns if is_round else columns - width + 1):
+                for mirror, image in zip(MIRRORS, images):
+                    if pairs := pairing(image, rows, x, y):
+                        finds.append(
+                            f"  rows {len(rows) - y - height + 1}-{len(rows) - y}, stitches "
+                            f"{columns - (x + width - 1) % columns}-{columns - x}"
+                            f"{' across the side edge' * (x + width > columns)}, {mirror}, with "
+                            f"{' '.join(colors)} knitted as {' '.join(map(pairs.get, colors))}\n"
+                            f"{picture(motif, rows, is_round, x, y, margin)}\n"
+                        )
+                        break
+        if finds:
+            listed.append(f"charts/{number:03}.chart:1: {len(finds)} find{'s' * (len(finds) > 1)}\n")
+            shown += [listed[-1], *finds]
+            total += len(finds)
+    summary = f"{total:,} finds in {len(listed)} of {len(charts)} charts.\n"
+    return "".join(shown) + summary, "".join(listed) + summary
+
+
+def run(*arguments, input=None):
+    command = [os.environ["PROGRAM"], *arguments]
+    return subprocess.run(command, input=input, capture_output=True, encoding="utf-8", check=True).stdout
+
+
+charts = [new_chart() for _ in range(300)]
+os.mkdir("charts")
+for number, (is_round, rows) in enumerate(charts):
+    with open(f"charts/{number:03}.chart", "w") as file:
+        print("round:" if is_round else "flat:", *rows, sep="\n", file=file)
+run("index", "charts", "--out", "index")
+
+motifs = [["".join("ab"[bit] for bit in row[::-1]) for row in tile] for tile in tiles]
+for motif, margin in zip(motifs + [["aaa", "bbb"], ["ab", "ac"]], [2, 0, 2, 9, 3, 1, 2]):
+    shown, listed = modeled(motif, margin)
+    assert run("find", "index", "-", "--margin", str(margin), input="\n".join(motif)) == shown, motif
+    assert run("find", "index", "-", "--list", input="\n".join(motif)) == listed, motif
