@@ -21,6 +21,9 @@ pub type Refusal =
 
 // Replaces the file at `path` with an index, or fails and leaves it as it was.
 pub fn save(path: Path, named: [cli.File]) -> Summary {
+  claim never uses files except [files.read, file_changes.save_by_writer, Writer.add]
+  claim before file_changes.save_by_writer(saved, _, _) { saved == path }
+
   sources = collection.list(named)
   var summary: Summary? = none, has_started = false
   file_changes.save_by_writer(path, (edit out) => {
