@@ -6,6 +6,7 @@ import ./motif { Mirror }
 import ./records
 import ./report
 import ./samples { any_chart, charted, index_of_charts, random_piece }
+import ./sections { Unreadable }
 
 with Fs, Disk, FileInfo, FileControl = FakeDisk.new(), Stdout, Console = FakeStdout.new()
 
@@ -43,4 +44,17 @@ test "the answer is the model's, however it's cut into pieces" (seed: u64, on_co
   _ = show(index, motif, 1, sizes)
   _ = list(index, motif)
   expect Stdout.out.utf8() == modeled(all, motif, 1) + modeled(all, motif, none)
+}
+
+test "nothing is printed if the last chart is damaged" {
+  chart = charts.parse("flat: {"Long ".repeat(5000)}\nab")[0]
+  expect index_of_charts(List.filled(6, chart) + [Chart { ..chart, name: "Last" }]).shelves.size > 1
+  var file = io.read("index")
+  file[try file.find_bytes("Last")] ^= 1
+  io.save("index", file)
+
+  opened = index.open("index")
+  expect show(opened, chart, 1, Sizes { piece: 1 }) fails Unreadable.damaged
+  expect list(opened, chart) fails Unreadable.damaged
+  expect Stdout.out.is_empty()
 }

@@ -43,3 +43,30 @@ test "a root that has the right checksum but makes no sense is refused" {
 
   expect open("index") fails Unreadable.damaged
 }
+
+test "a table that has the right checksum names only what's on its shelf" (table: List<u8>) {
+  var file = List<u8>()
+  var writer = sections.start(piece => file.extend(piece))
+  records_at = writer.size
+  _ = writer.add(List.filled(100, u8(0)), piece => file.extend(piece))
+  shelf = Shelf {
+    first_strip: 5,
+    strip_count: 50,
+    records_at,
+    table: writer.add(table, piece => file.extend(piece)),
+  }
+
+  index = Index {
+    chart_count: 1,
+    shelves: [shelf],
+    strip_count: 55,
+    file: sections.of_bytes(file),
+    directory: none,
+  }
+
+  index.each_on_shelf(shelf, (section, first_strip, strip_count) => {
+    expect section.at + section.size <= records_at + 100 and first_strip + strip_count <= 55
+  }) catch Unreadable(why) {
+    expect why is :damaged
+  }
+}

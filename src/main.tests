@@ -213,25 +213,43 @@ test "two commands at once act as if one ran after the other" (
   with_index(() => check_concurrent(first.arguments, second.arguments, reads: ["find db vee"]))
 }
 
+// Most of so small an index is its directory, so the test above seldom hits these.
+test "damage to any byte of the charts or their table is noticed" with scenarios {
+  set_time_limit(120s)
+  with_index(() => {
+    whole = read_file_bytes("db") else panic("there is no index")
+    last_chart = whole.find_bytes("dot.CHART") else panic("the index has no such title")
+    for at in "knitting motif index\n".size..last_chart + 36 {
+      var file = copy whole
+      file[at] ^= 16
+      write_file("db", file)
+      expect run_command("find db vee") == damaged
+    }
+  })
+}
+
 // A checksum only catches accidents. This changes the root as a faulty writer might.
+fn check_wrong_roots(whole: [u8], motifs: [Str]) {
+  write_file("peak", peak)
+  end = whole.size - 12
+  start = end - Int(whole.load_le64(end))
+  for at in start..end {
+    var file = copy whole
+    file[at] ^= u8(1) << (at % 3)
+    file.store_le32(end + 8, crc.crc32c(0, file[start..end]))
+    write_file("db", file)
+    for motif in motifs {
+      result = run_command("find db {motif}")
+      expect result.stderr == if result.exit_code == 2 { damaged.stderr } else { "" }
+      expect result.exit_code <= 2
+    }
+  }
+}
+
 test "a wrong root with the right checksum doesn't crash the search" with scenarios {
   set_time_limit(120s)
   with_index(() => {
-    write_file("peak", peak)
-    whole = read_file_bytes("db") else panic("there is no index")
-    end = whole.size - 12
-    start = end - Int(whole.load_le64(end))
-    for at in start..end {
-      var file = copy whole
-      file[at] ^= u8(1) << (at % 3)
-      file.store_le32(end + 8, crc.crc32c(0, file[start..end]))
-      write_file("db", file)
-      for motif in ["vee", "peak"] {
-        result = run_command("find db {motif}")
-        expect result.stderr == if result.exit_code == 2 { damaged.stderr } else { "" }
-        expect result.exit_code <= 2
-      }
-    }
+    check_wrong_roots(read_file_bytes("db") else panic("there is no index"), ["vee", "peak"])
   })
 }
 
@@ -250,4 +268,9 @@ test "an index from the first version gives the same answers, and can be replace
     expect run_command("index version-1.chart -o db").exit_code == 0
     expect motifs.map(motif => run_command("find db - --margin 70", input: motif)) == before
   })
+}
+
+test "a wrong root from the first version doesn't crash the search" with scenarios {
+  set_time_limit(120s)
+  with_tool(() => check_wrong_roots(old_file, ["vee"]))
 }
