@@ -81,7 +81,7 @@ pub fn show(index: Index, motif: Chart, margin: Size, sizes: Sizes = Sizes {}) -
       print(easel.canvas.text())
     }
   } else {
-    with Easels = Shelf {} {
+    with Easels = Rack {} {
       _ = cores.fold_stream(
         Cursor {},
         (edit cursor) => cursor.next(parts, sizes.piece),
@@ -163,9 +163,9 @@ fn Easel.paint(
 }
 
 // The easels that aren't in use. New memory costs more than painting it does.
-type Shelf { easels: List<Easel> = [] }
+type Rack { easels: List<Easel> = [] }
 
-fn Shelf.borrow(edit self) -> Easel { @easels.pop() else Easel.new() }
-fn Shelf.give_back(edit self, take easel: Easel) { @easels.push(easel) }
+fn Rack.borrow(edit self) -> Easel { @easels.pop() else Easel.new() }
+fn Rack.give_back(edit self, take easel: Easel) { @easels.push(easel) }
 
-locked port Easels = Shelf { borrow, give_back }
+locked port Easels = Rack { borrow, give_back }

@@ -36,17 +36,25 @@ fn Canvas.add(edit self, text: [u8]) {
 }
 
 pub simd fn Canvas.add_heading(edit self, chart: Record, find_count: Size) {
-  title = chart.title
-  if find_count >= 1000 or title.count(byte => byte < ' ' or byte > '~') > 0 {
+  if find_count >= 1000 or not is_safe(chart.title) {
     @add(report.heading(chart, find_count))
     return
   }
 
-  @add(title)
+  @add(chart.title)
   var at = put_text(edit @bytes, @size, ": ")
   at = put_number(edit @bytes, at, find_count)
   at = put_text(edit @bytes, at, " finds") - Int(find_count == 1)
   @size = put_text(edit @bytes, at, "\n")
+}
+
+inline fn is_safe(title: [u8]) -> Bool {
+  if title.count(byte => byte < ' ' or byte > '~') == 0 { return true }
+  for character in (title.utf8() else return false).chars {
+    if character.is_unsafe_to_print() { return false }
+  }
+
+  true
 }
 
 // Text with spare bytes after it.

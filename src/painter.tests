@@ -1,3 +1,4 @@
+import printf
 import random
 import ./charts { Knitting }
 import ./matcher { Matcher, Sought, every_strip }
@@ -60,6 +61,15 @@ test "a heading is the plain report's" {
   var canvas = Canvas.new()
   canvas.add_heading(try records.open(bytes), find_count)
   expect canvas.text().utf8() == report.heading(try records.open(bytes), find_count)
+}
+
+test "a title is printed as it is only if the plain report would leave it alone" {
+  for first in [0, 0x600, 0x2000, 0xfe00, 0x10_fe00] {
+    for code in first..first + 512 {
+      title = "a{try Char.of(u32(code))}"
+      expect is_safe(title) == (printf.replace_control_chars(title) == title)
+    }
+  }
 }
 
 // A checksum only catches accidents. This changes a record as a faulty writer might.
