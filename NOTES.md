@@ -4,6 +4,7 @@
 - **Does "mirrored" include upside down?** Taken as yes, since a mitten may be knitted from either end. A motif is sought as drawn, mirrored, upside down, and both. It isn't turned on its side, as stitches aren't square.
 - **May a motif go more than once around a round chart?** Taken as no: a chart is the whole round, and one stitch can't stand for two of the motif's. If a chart is really one repeat, a wider motif is only found once the repeat is written out.
 - **What does a chart file look like?** The spec names no format, so it's plain text with a character for each stitch (README.md).
+- **How exactly does the index say "where each key occurs"?** Taken as the row: it lists the even rows that have a key, and the check in the packed chart finds the columns. Squares are ranked by rarity to within an eighth.
 
 ## Rules that must always hold
 1. Every place where my motif is knitted is found, mirrored or in other colors, however small the motif is.
@@ -25,4 +26,4 @@
 - A file that's reached by several names is indexed once, under the first.
 - `index` reports the first mistake in each bad file, and then writes nothing. It also writes nothing if there are no charts.
 - `--out` replaces only an index or an empty file.
-- `find` needs only the index, so it shows the charts as they were when they were indexed. It notices damage only in the parts that it reads.
+- `find` needs only the index, so it shows the charts as they were when they were indexed. It notices damage only in the parts that it reads, and prints nothing until it has checked all of those.
