@@ -3,7 +3,6 @@
 // For each of the motif's rows, the strips are copied and moved up by that many rows. Whatever lies
 // under one stitch of the motif, at all those places, is then at a fixed offset. Up to 8
 // neighboring strips are copied end to end, and searched as one group.
-import hint
 import masks
 import ./blocks { Block, block_size, is_zero, load, load_words, repeated, store, store_words }
 import ./charts { Knitting }
@@ -365,7 +364,6 @@ inline fn Matcher.mark_owners(edit self, group: Group) {
 
 // Fills `@found` and the flips, and returns a bit for each of the group's strips that has finds.
 simd fn Matcher.check(edit self, group: Group, planes: Int, is_by_yarn: Bool) -> u8 {
-  hint.no_inline()
   size = group.count * group.stride
   for number, layout in @layouts {
     (as_is, opposite) = (by_strip(layout.tops.as_is, group), by_strip(layout.tops.opposite, group))

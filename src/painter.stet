@@ -2,7 +2,6 @@
 //
 // Each row that's needed is written out once, and a picture is pieced together from those. A piece
 // is copied as whole vectors, and the next overwrites what went too far.
-import hint
 import ./blocks { block_size, load }
 import ./charts { Chart, Knitting }
 import ./matcher { Find }
@@ -200,7 +199,6 @@ data Band {
 // Adds the finds that are in the first one's row, and returns how many there are. Unless it's 0,
 // `n` bytes hold all the stitches of a picture's line.
 simd fn Canvas.add_finds<n>(edit self, style: Style, band: Band, finds: [Find]) -> Size {
-  hint.no_inline()
   (motif_width, motif_height) = (style.motif.grid.width, style.motif.grid.height)
   edit out = @bytes[..]
   var at = @size, count = 0
@@ -434,7 +432,6 @@ inline fn put_number(edit out: [u8], at: Int, number: Int) -> Int {
 }
 
 fn put_large_number(edit out: [u8], at: Int, number: Int) -> Int {
-  hint.no_inline()
   end = at + u64(number).ilog10() + 1
   var rest = number
   for place in reverse at..end {
