@@ -5,6 +5,7 @@ import ./charts { Chart }
 import ./index { Index }
 import ./matcher { Find, Matcher, Sought }
 import ./painter { Canvas, Painter, Style }
+import ./records
 import ./search { Candidate }
 
 // These count bytes of pictures. Only tests change them.
@@ -37,6 +38,13 @@ data Headings { canvas: Canvas, totals: Totals }
 
 // Prints a line for each chart that has the motif.
 pub fn list(index: Index, motif: Chart) -> Totals {
+  // A chart is only ever opened from bytes that match their checksum.
+  claim never uses records.open except [search.open_record]
+
+  // Nothing is printed until the search has read all its charts.
+  claim never uses Stdout except [io.with_stdout]
+  claim before io.with_stdout(_) { search.search returned _ }
+
   empty = Headings { canvas: Canvas.new(), totals: Totals {} }
   parts = search.search(index, Sought.new(motif.grid), empty, (edit part, chart, _, find_count) => {
     part.canvas.add_heading(chart, find_count)
@@ -61,6 +69,13 @@ data Hit { chart: Candidate, find_count: Size, find_size: Size }
 
 // Prints each chart that has the motif, and its finds in their surroundings.
 pub fn show(index: Index, motif: Chart, margin: Size, sizes: Sizes = Sizes {}) -> Totals {
+  // A chart is only ever opened from bytes that match their checksum.
+  claim never uses records.open except [search.open_record]
+
+  // Nothing is printed until the search has read all its charts.
+  claim never uses Stdout except [io.with_stdout]
+  claim before io.with_stdout(_) { search.search returned _ }
+
   (sought, style) = (Sought.new(motif.grid), Style.new(motif, margin))
   parts = search.search(index, sought, List<Hit>(), (edit hits, record, chart, find_count) => {
     hits.push(Hit { chart, find_count, find_size: style.find_size(record.stitches) })

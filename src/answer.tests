@@ -3,7 +3,6 @@ import system { FakeDisk, FakeStdout }
 import ./charts { Knitting }
 import ./model
 import ./motif { Mirror }
-import ./records
 import ./report
 import ./samples { any_chart, charted, index_of_charts, random_piece }
 import ./sections { Unreadable }

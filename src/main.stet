@@ -70,6 +70,14 @@ fn read_motif(file: cli.FileOrDash) -> Chart {
 
 // Prints the finds, and returns whether there were any.
 fn find_motif(index_file: cli.File, motif: Chart, options: FindOptions) -> Bool {
+  // Past its signature, the index is only read by the functions that compare checksums.
+  claim never uses files except [
+    sections.open,
+    sections.Reader.root,
+    sections.Reader.read_pieces,
+    sections.Reader.read_each,
+  ]
+
   opened = index.open(index_file.path())
   totals = if options.list {
     answer.list(opened, motif)

@@ -5,7 +5,7 @@ import ./index { Index, Shelf }
 import ./leads { Leads }
 import ./matcher { Matcher, Sought, StripSet }
 import ./records { Record }
-import ./sections { Section, Unreadable }
+import ./sections { Checked, Section, Unreadable }
 
 // With fewer leads than this, one core is done before the others have started.
 const min_leads_for_cores = 400
@@ -65,10 +65,17 @@ fn candidates_on(index: Index, shelf: Shelf, found_leads: Leads) -> List<Candida
 pub inline fn each_record<T: Any, E>(
   index: Index,
   items: [T],
-  section_of: fn(T) -> Section,
+  section_of: readonly fn(T) -> Section,
   visit: fn(T, Record) fails E | Unreadable | io.Error,
 ) {
-  index.file.read_each(items, section_of, (item, bytes) => {
-    visit(item, records.open(bytes) else fail Unreadable.damaged)
+  index.file.read_each(items, section_of, (item, contents) => {
+    visit(item, open_record(contents, section_of(item)))
   })
+}
+
+inline fn open_record(contents: Checked, wanted: Section) -> Record {
+  // The checksum that a chart was compared with is its own.
+  proved require contents.section == wanted
+
+  records.open(contents.bytes) else fail Unreadable.damaged
 }

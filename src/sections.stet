@@ -115,13 +115,19 @@ pub fn Reader.read_pieces(self, pieces: [Piece], checksum: u32) -> List<u8> {
   contents
 }
 
-// Calls `visit` with each item and the contents of its section, which are followed by a spare
-// block. It's quickest if the sections are in order.
+// A section's contents, followed by a spare block.
+pub type Checked { pub readonly section: Section, pub readonly bytes: [u8] }
+  // They have the size and the checksum that the section was saved with.
+  claim @bytes.size == @section.size + block_size
+  claim crc.crc32c(0, @bytes[..@section.size]) == @section.checksum
+
+// Calls `visit` with each item and the contents of its section. It's quickest if the sections are
+// in order.
 pub inline fn Reader.read_each<T: Any, E>(
   self,
   items: [T],
-  section_of: fn(T) -> Section,
-  visit: fn(T, [u8]) fails E | Unreadable | io.Error,
+  section_of: readonly fn(T) -> Section,
+  visit: fn(T, Checked) fails E | Unreadable | io.Error,
 ) {
   var from = 0
   while from < items.size {
@@ -142,7 +148,7 @@ pub inline fn Reader.read_each<T: Any, E>(
       section = section_of(item)
       contents = buffer[section.at - start..][..section.size + block_size]
       if crc.crc32c(0, contents[..section.size]) != section.checksum { fail Unreadable.damaged }
-      visit(item, contents)
+      visit(item, Checked { section, bytes: contents })
     }
 
     from = to

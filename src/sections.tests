@@ -64,7 +64,7 @@ test "many sections are read together, in any order, and each is checked" (seed:
   of_bytes(file).read_each(
     wanted,
     item => item.0,
-    (_, bytes) => { contents.push(bytes[..bytes.size - block_size]) },
+    (_, checked) => { contents.push(checked.bytes[..checked.section.size]) },
   )
 
   expect contents == wanted.map(item => item.1)
