@@ -24,6 +24,10 @@ pub fn save(path: Path, named: [cli.File]) -> Summary {
   claim never uses files except [files.read, file_changes.save_by_writer, Writer.add]
   claim before file_changes.save_by_writer(saved, _, _) { saved == path }
 
+  // The new index takes the old one's place only once it has been written in full, and only if
+  // there was no problem with any file.
+  claim before Disk.publish(_, _, _) { write returned _ and has_read_well() }
+
   sources = collection.list(named)
   var summary: Summary? = none, has_started = false
   file_changes.save_by_writer(path, (edit out) => {
@@ -38,14 +42,18 @@ pub fn save(path: Path, named: [cli.File]) -> Summary {
   summary else panic("the save succeeded")
 }
 
+// No file so far was unreadable, or had a mistake in it.
+spec fn has_read_well() -> Bool {
+  io.read never failed and quick_charts.records_of never failed
+}
+
 fn write(edit out: Writer, named: [cli.File], sources: [Source]) -> Summary {
   // An index that lacked some of the charts would silently miss their motifs.
   claim if succeeds { refuse_if_bad returned _ }
+  claim if succeeds { has_read_well() }
 
   builder = Builder.start(bytes => out.add(bytes))
-  start = Draft { out: out.take(), builder, findings: Findings {} }
-  draft =
-    cores.fold(batches(sources), :in_order, start, batch => read(named, sources, batch), Draft.add)
+  draft = read_all(Draft { out: out.take(), builder, findings: Findings {} }, named, sources)
   Draft { out: written, builder: filled, findings } = take draft
   out = written
   refuse_if_bad(findings)
@@ -82,6 +90,13 @@ fn check(named: [cli.File], sources: [Source]) -> Findings {
 
 type Draft { out: Writer, builder: Builder, findings: Findings }
 
+fn read_all(take start: Draft, named: [cli.File], sources: [Source]) -> Draft {
+  // Every problem gets on the list, whichever core meets it.
+  claim if succeeds and result.findings.problems.is_empty() { has_read_well() }
+
+  cores.fold(batches(sources), :in_order, start, batch => read(named, sources, batch), Draft.add)
+}
+
 fn Draft.add(edit self, take batch: Batch) {
   @findings.add(batch)
   if not @findings.problems.is_empty() { return }
@@ -95,6 +110,12 @@ fn Draft.add(edit self, take batch: Batch) {
 
 // Returns where each batch of the sources starts and ends.
 fn batches(sources: [Source]) -> List<(Size, Size)> {
+  // No source is left out.
+  claim (result.last()?.1 else 0) == sources.size
+  claim every i, range in result {
+    range.0 == if i == 0 { 0 } else { result[i - 1].1 }
+  }
+
   var ranges = List<(Size, Size)>(), start = 0, size = 0
   for number, source in sources {
     size += source.size + bytes_per_file
@@ -110,6 +131,10 @@ fn batches(sources: [Source]) -> List<(Size, Size)> {
 data Batch { entries: List<Entry> = [], problems: List<Text> = [] }
 
 fn read(named: [cli.File], sources: [Source], range: (Size, Size)) -> Batch {
+  // Each file is read, and there's a problem exactly if one is unreadable or has a mistake.
+  claim io.read.calls.size == range.1 - range.0
+  claim result.problems.is_empty() == has_read_well()
+
   var batch = Batch {}, lister = Lister.new()
   for source in sources[range.0..range.1] {
     name = source.name(named)
