@@ -8,7 +8,16 @@ pub const block_size = 64
 
 pub type Block = [u8; 64]
 
+// For claims, which look at one bit at a time. A byte that isn't there counts as 0.
+pub spec fn byte_at(bytes: [u8], at: Int) -> u8 {
+  if 0 <= at < bytes.size { bytes[at] } else { 0 }
+}
+
+pub spec fn is_set(byte: u8, bit: Int) -> Bool { 0 <= bit < 8 and (byte >> bit) & 1 == 1 }
+
 pub inline fn load(bytes: [u8], at: Int) -> Block {
+  claim 0 <= at <= bytes.size - block_size and every k in 0..64 { result[k] == bytes[at + k] }
+
   part = bytes[at..at + block_size]
   var block: Block = [0; 64]
   for k in 0..64 { block[k] = part[k] }
@@ -16,6 +25,11 @@ pub inline fn load(bytes: [u8], at: Int) -> Block {
 }
 
 pub inline fn store(edit bytes: [u8], at: Int, block: Block) {
+  claim 0 <= at <= bytes.size - block_size and bytes.size == old bytes.size
+  claim every i in 0..bytes.size {
+    bytes[i] == if at <= i < at + block_size { block[i - at] } else { (old bytes)[i] }
+  }
+
   edit part = bytes[at..at + block_size]
   for k in 0..64 { part[k] = block[k] }
 }
@@ -25,6 +39,9 @@ const ones_then_zeros: List<u8> = List.filled_by(2 * block_size, i => if i < 64 
 // Returns a block whose first `count` bytes are all ones, and the rest zeros.
 pub inline fn first_bytes(count: Int) -> Block {
   require count >= 0
+  claim every k in 0..64 {
+    result[k] == if k < count { 0xff } else { 0 }
+  }
 
   load(ones_then_zeros, block_size - min(count, block_size))
 }
@@ -47,4 +64,8 @@ pub inline fn store_words(edit bytes: [u8], at: Int, words: Words) {
 // Returns a word with this in every byte.
 pub inline fn repeated(byte: u8) -> u64 { u64(byte) * 0x0101_0101_0101_0101 }
 
-pub inline fn is_zero(block: Block) -> Bool { masks.bitmask_x64(k => block[k] != 0) == 0 }
+pub inline fn is_zero(block: Block) -> Bool {
+  claim result == every k in 0..64 { block[k] == 0 }
+
+  masks.bitmask_x64(k => block[k] != 0) == 0
+}

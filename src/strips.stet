@@ -11,8 +11,10 @@
 // The bytes are the width, the height, how many bits a color has, and the layout, as varints. Then
 // come yarn 0's colors and yarn 1's, if there are yarns, and last the strips.
 import leb128
-import ./blocks { Block, block_size, first_bytes, is_zero, load, store }
+import ./blocks { Block, block_size, byte_at, first_bytes, is_set, is_zero, load, store }
 import ./grid { Color, Extent, Grid }
+
+part proofs/strips
 
 pub const strip_height = 8
 
@@ -27,6 +29,52 @@ pub type Strips {
   pub readonly layout: Layout,
   yarns: [u8],  // From the first yarn's color on.
   bits: [u8],   // From the first strip on.
+}
+  claim @layout is :planes or @color_bits <= 8
+
+// The bit that a plane has for a stitch.
+pub spec fn Strips.bit_at(self, plane: Int, x: Int, y: Int) -> Bool {
+  is_set(byte_at(@bits, (plane * ((@height + 7) / 8) + y / 8) * @width + x), y % 8)
+}
+
+// The color of one of a row's yarns.
+pub spec fn Strips.yarn(self, is_second: Bool, y: Int) -> u8 {
+  byte_at(@yarns, if is_second { @height + y } else { y })
+}
+
+// A stitch's color, which is what the packed bytes mean.
+pub spec fn Strips.color(self, x: Int, y: Int) -> Color {
+  if @layout is :yarns { @yarn(@bit_at(0, x, y), y) } else { @low_bits(x, y, @color_bits) }
+}
+
+spec fn Strips.low_bits(self, x: Int, y: Int, count: Int) -> Color {
+  if count <= 0 or count > 32 { return 0 }
+  @low_bits(x, y, count - 1) | (Color(@bit_at(count - 1, x, y)) <<% (count - 1))
+}
+
+// A column past the side edge is one of the first again.
+pub spec fn Strips.wrap(self, x: Int) -> Int {
+  if x < @width { x } else { x - @width }
+}
+
+// What a search relies on, and `open` doesn't check: no color has more bits than the header says,
+// and a color is the same yarn all along a row, and in the row below.
+pub spec fn Strips.is_well_packed(self) -> Bool {
+  opaque
+  @layout is :planes
+    or (every y in 0..@height {
+      every x in 0..@width { @color(x, y) < 1 << @color_bits and @keeps_yarn(x, y) }
+    })
+}
+
+pub spec fn Strips.keeps_yarn(self, x: Int, y: Int) -> Bool {
+  every other_y in y..min(y + 2, @height) {
+    every other_x in 0..@width {
+      if @color(x, y) == @color(other_x, other_y) {
+        @bit_at(0, x, y) == @bit_at(0, other_x, other_y)
+      }
+    }
+  }
 }
 
 // Reads packed stitches from all of `bytes` but a spare block, or returns none if they don't fit.
@@ -154,6 +202,7 @@ pub inline fn Strips.columns(self, plane: Int, strip: Int) -> [u8] {
 
 pub inline fn Strips.color_at(self, x: Int, y: Int) -> Color {
   require 0 <= x < @width, 0 <= y < @height
+  claim result == @color(x, y)
 
   (strip, row) = (y / strip_height, y % strip_height)
   if @layout is :yarns {
@@ -162,6 +211,8 @@ pub inline fn Strips.color_at(self, x: Int, y: Int) -> Color {
 
   var color = Color(0)
   for plane in 0..@color_bits {
+    invariant color == @low_bits(x, y, plane)
+
     color |= Color((@columns(plane, strip)[x] >> row) & 1) << plane
   }
 
@@ -171,13 +222,40 @@ pub inline fn Strips.color_at(self, x: Int, y: Int) -> Color {
 // Which bit of each stitch to read. Only a chart that has yarns can give `yarn`.
 pub type Bit = yarn | color(Int)
 
+pub spec fn Strips.has(self, bit: Bit, x: Int, y: Int) -> Bool {
+  match bit {
+    :yarn => @bit_at(0, x, y)
+    :color(n) if @layout is :planes => @bit_at(n, x, y)
+    :color(n) => is_set(@yarn(@bit_at(0, x, y), y), n)
+  }
+}
+
+// Whether a byte has that bit for a column of a strip. The column may be past the side edge.
+pub spec fn Strips.is_column(self, bit: Bit, strip: Int, x: Int, byte: u8) -> Bool {
+  opaque
+  every row in 0..8 { is_set(byte, row) == @has(bit, @wrap(x), 8 * strip + row) }
+}
+
 // Copies one bit of the stitches in strips `from..to`, with a strip every `stride` bytes. Each is
 // followed by its first columns again, so that a motif that crosses the side edge is in one piece.
 // Strips that the chart doesn't have are left as they were.
 pub inline fn Strips.unroll(self, bit: Bit, from: Int, to: Int, stride: Int, edit out: [u8]) {
   require @width <= stride <= 2 * @width
+  proved require from >= 0 and (if bit is :color(n) { 0 <= n < @color_bits })
+  claim out.size == old out.size
+  claim every strip in from..min(to, @count()) {
+    every x in 0..stride {
+      @is_column(bit, strip, x, byte_at(out, (strip - from) * stride + x))
+    }
+  }
 
   for strip in from..min(to, @count()) {
+    invariant every done in from..strip {
+      every x in 0..stride {
+        @is_column(bit, done, x, byte_at(out, (done - from) * stride + x))
+      }
+    }
+
     var plane = 0, kept = u8(0xff), flipped = u8(0)
     if bit is :color(number) {
       if @layout is :planes {
@@ -190,17 +268,44 @@ pub inline fn Strips.unroll(self, bit: Bit, from: Int, to: Int, stride: Int, edi
 
     columns = @columns(plane, strip)
     start = (strip - from) * stride
-    for x in 0..@width by block_size {
-      store(edit out, start + x, recolored(load(columns, x), kept, flipped))
+    spec before = out
+    copy_columns(edit out, start, columns, @width, kept, flipped)
+    copy_columns(edit out, start + @width, columns, stride - @width, kept, flipped)
+    prove every x in 0..stride {
+      byte_at(out, start + x) == (byte_at(columns, @wrap(x)) & kept) ^ flipped
     }
 
-    for x in 0..stride - @width by block_size {
-      store(edit out, start + @width + x, recolored(load(columns, x), kept, flipped))
+    prove every x in 0..stride { @is_column(bit, strip, x, byte_at(out, start + x)) } by {
+      column_has_bit(self, bit, strip, x, plane, kept, flipped)
+    }
+
+    prove every done in from..strip {
+      every x in 0..stride {
+        byte_at(out, (done - from) * stride + x) == byte_at(before, (done - from) * stride + x)
+      }
     }
   }
 }
 
+inline fn copy_columns(edit out: [u8], at: Int, columns: [u8], count: Int, kept: u8, flipped: u8) {
+  claim out.size == old out.size and every i in 0..at { byte_at(out, i) == byte_at(old out, i) }
+  claim every i in at..at + count {
+    byte_at(out, i) == (byte_at(columns, i - at) & kept) ^ flipped
+  }
+
+  for x in 0..count by block_size {
+    invariant every i in 0..at { byte_at(out, i) == byte_at(old out, i) }
+    invariant every i in at..at + x {
+      byte_at(out, i) == (byte_at(columns, i - at) & kept) ^ flipped
+    }
+
+    store(edit out, at + x, recolored(load(columns, x), kept, flipped))
+  }
+}
+
 inline fn recolored(block: Block, kept: u8, flipped: u8) -> Block {
+  claim every k in 0..64 { result[k] == (block[k] & kept) ^ flipped }
+
   var changed = block
   for k in 0..64 { changed[k] = (block[k] & kept) ^ flipped }
   changed
@@ -208,5 +313,8 @@ inline fn recolored(block: Block, kept: u8, flipped: u8) -> Block {
 
 // Returns one bit of each of the first 8 bytes. The product moves them all into its top byte.
 inline fn gather(bytes: [u8], bit: Int) -> u8 {
+  proved require 0 <= bit < 8
+  claim every row in 0..8 { is_set(result, row) == is_set(byte_at(bytes, row), bit) }
+
   u8((((bytes.load_le64(0) >> bit) & 0x0101_0101_0101_0101) *% 0x0102_0408_1020_4080) >> 56)
 }
