@@ -13,6 +13,13 @@ pub data Grid { width: Extent, height: Extent, stitches: List<Color> }
 
 pub fn Grid.color_at(self, x: Int, y: Int) -> Color {
   require 0 <= x < @width, 0 <= y < @height
+  claim result == @color(x, y)
 
   @stitches[y * @width + x]
+}
+
+// The same for claims. A stitch that isn't there counts as 0.
+pub spec fn Grid.color(self, x: Int, y: Int) -> Color {
+  at = y * @width + x
+  if 0 <= at < @stitches.size { @stitches[at] } else { 0 }
 }

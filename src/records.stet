@@ -19,6 +19,8 @@ pub fn title(name: Str, file: Str, line: Size) -> Text {
 
 // Returns a record that still needs its stitches.
 pub fn start(knitting: Knitting, title: Str, palette: [u8]) -> List<u8> {
+  claim result == head(knitting, title.bytes, palette)
+
   var bytes = List<u8>()
   bytes.push(u8(Int(knitting)))
   for text in [title.bytes, palette] {
@@ -29,6 +31,31 @@ pub fn start(knitting: Knitting, title: Str, palette: [u8]) -> List<u8> {
   bytes
 }
 
+pub spec fn head(knitting: Knitting, title: [u8], palette: [u8]) -> [u8] {
+  [u8(Int(knitting))]
+    + leb128.encoding(title.size)
+    + title
+    + leb128.encoding(palette.size)
+    + palette
+}
+
+pub proof fn head_reads_back(bytes: [u8], knitting: Knitting, title: [u8], palette: [u8]) {
+  spec size = head(knitting, title, palette).size
+
+  require bytes.size <= 1 << 48, head(knitting, title, palette).is_prefix_of(bytes)
+
+  claim if strips.open(bytes[size..]) is some(stitches) {
+    open(bytes) is some(record)
+      and record.knitting == knitting
+      and record.title == title
+      and record.palette == palette
+      and record.stitches == stitches
+  }
+
+  leb128.reads_back(bytes[1..], u64(title.size))
+  leb128.reads_back(bytes[1 + leb128.encoding(title.size).size + title.size..], u64(palette.size))
+}
+
 pub fn palette_text(symbols: [charts.Symbol]) -> Text {
   var text = ""
   for symbol in symbols { text.push_char(symbol) }
@@ -36,9 +63,18 @@ pub fn palette_text(symbols: [charts.Symbol]) -> Text {
 }
 
 pub fn pack(chart: Chart, file: Str) -> List<u8> {
-  var bytes =
-    start(chart.knitting, title(chart.name, file, chart.line), palette_text(chart.palette))
+  // The chart reads back, and the search can rely on the packing.
+  claim open(result) is some(record)
+    and record.knitting == chart.knitting
+    and record.title == title(chart.name, file, chart.line).bytes
+    and record.palette == palette_text(chart.palette).bytes
+    and record.stitches.shows(chart.grid)
+    and record.stitches.is_well_packed()
+
+  (heading, palette) = (title(chart.name, file, chart.line), palette_text(chart.palette))
+  var bytes = start(chart.knitting, heading, palette)
   strips.pack(chart.grid, edit bytes)
+  proof head_reads_back(bytes, chart.knitting, heading.bytes, palette.bytes)
   bytes
 }
 

@@ -52,6 +52,13 @@ spec fn Strips.low_bits(self, x: Int, y: Int, count: Int) -> Color {
   @low_bits(x, y, count - 1) | (Color(@bit_at(count - 1, x, y)) <<% (count - 1))
 }
 
+// Whether these are the grid's stitches.
+pub spec fn Strips.shows(self, grid: Grid) -> Bool {
+  @width == grid.width and @height == grid.height and every y in 0..@height {
+    every x in 0..@width { @color(x, y) == grid.color(x, y) }
+  }
+}
+
 // A column past the side edge is one of the first again.
 pub spec fn Strips.wrap(self, x: Int) -> Int {
   if x < @width { x } else { x - @width }
@@ -99,14 +106,32 @@ pub fn add_header(
   color_bits: ColorBits,
   layout: Layout,
 ) {
+  claim out == old out + header(width, height, color_bits, layout)
+
   for number in [width, height, color_bits, Int(layout)] { leb128.put(edit out, u64(number)) }
 }
 
-pub fn bits_for(highest: Color) -> ColorBits { max(highest.bit_width(), 1) }
+pub spec fn header(width: Extent, height: Extent, color_bits: ColorBits, layout: Layout) -> [u8] {
+  leb128.encoding(width)
+    + leb128.encoding(height)
+    + leb128.encoding(color_bits)
+    + leb128.encoding(Int(layout))
+}
+
+pub fn bits_for(highest: Color) -> ColorBits {
+  claim highest < 1 << result
+
+  max(highest.bit_width(), 1)
+}
 
 // Appends the packed stitches, and a spare block.
 pub fn pack(grid: Grid, edit out: List<u8>) {
+  // Every stitch reads back, and the search can rely on the packing.
+  claim (old out).is_prefix_of(out)
+  claim open(out[old out.size..]) is some(chart) and chart.shows(grid) and chart.is_well_packed()
+
   color_bits = bits_for(grid.stitches.max() else 0)
+  prove has_colors_below(grid, 1 << color_bits)
   if color_bits <= 8 {
     var bytes = grid.stitches.map(color => u8(color))
     bytes.grow_by(block_size, 0)
@@ -114,27 +139,72 @@ pub fn pack(grid: Grid, edit out: List<u8>) {
     if pack_yarns(rows) is some(packed) {
       add_header(edit out, grid.width, grid.height, color_bits, :yarns)
       out.extend(packed)
+      prove every y in 0..grid.height {
+        every x in 0..grid.width { rows.color(x, y) == grid.color(x, y) }
+      } by {
+        rows_of_grid(rows, grid, y)
+      }
+
+      proof yarns_read_back(out[old out.size..], packed, rows, color_bits)
       return
     }
   }
 
   add_header(edit out, grid.width, grid.height, color_bits, :planes)
-  for plane in 0..color_bits { add_plane(grid, plane, edit out) }
+  spec head = out
+  for plane in 0..color_bits {
+    invariant head.is_prefix_of(out) and has_planes(out[head.size..], grid, plane)
+
+    spec before = out
+    add_plane(grid, plane, edit out)
+    proof one_more_plane(before[head.size..], out[before.size..], grid, plane)
+    prove out[head.size..] == before[head.size..] + out[before.size..]
+  }
+
+  spec planes = out[head.size..]
   out.grow_by(block_size, 0)
+  proof planes_read_back(out[old out.size..], planes, grid, color_bits)
 }
 
 simd fn add_plane(grid: Grid, plane: Int, edit out: List<u8>) {
   require 0 <= plane < 32
+  claim (old out).is_prefix_of(out)
+  claim has_strips(out[old out.size..], grid, plane, (grid.height + 7) / 8)
 
-  for strip in grid.stitches.chunks(strip_height * grid.width) {
+  for strip in 0..grid.height.ceil_div(strip_height) {
+    invariant (old out).is_prefix_of(out) and has_strips(out[old out.size..], grid, plane, strip)
+
+    spec before = out
     out.grow_by(grid.width, 0)
-    edit columns = out.last_items(grid.width)
-    for y in 0..strip.size / grid.width {
-      row = strip.chunk(y, columns.size)
-      bit = u8(1) << y
-      for x in 0..columns.size {
-        columns[x] |= if (row[x] >> plane) & 1 == 1 { bit } else { 0 }
+    fill_strip(grid, plane, strip, edit out.last_items(grid.width))
+    proof one_more_strip(before[old out.size..], out[before.size..], grid, plane, strip)
+    prove out[old out.size..] == before[old out.size..] + out[before.size..]
+  }
+}
+
+inline fn fill_strip(grid: Grid, plane: Int, strip: Int, edit columns: [u8]) {
+  proved require 0 <= plane < 32, strip >= 0, columns.size == grid.width
+  proved require every byte in columns { byte == 0 }
+  claim columns.size == grid.width and is_strip(columns, grid, plane, strip)
+
+  top = strip * strip_height
+  for y in 0..min(grid.height - top, strip_height) {
+    invariant every x in 0..columns.size {
+      every r in 0..8 {
+        is_set(columns[x], r) == (r < y and has_color_bit(grid, plane, x, top + r))
       }
+    }
+
+    row = grid.stitches.chunk(top + y, columns.size)
+    bit = u8(1) << y
+    spec before = columns
+    for x in 0..columns.size {
+      invariant every i in 0..columns.size {
+        columns[i]
+          == before[i] | if i < x and has_color_bit(grid, plane, i, top + y) { bit } else { 0 }
+      }
+
+      columns[x] |= if (row[x] >> plane) & 1 == 1 { bit } else { 0 }
     }
   }
 }
@@ -142,12 +212,50 @@ simd fn add_plane(grid: Grid, plane: Int, edit out: List<u8>) {
 // A byte for each stitch, with a spare block at the end. A row starts every `pitch` bytes.
 pub data Rows { bytes: [u8], width: Extent, height: Extent, pitch: Size }
 
+pub spec fn Rows.color(self, x: Int, y: Int) -> u8 { byte_at(@bytes, y * @pitch + x) }
+
+// Whether `packed` has the first `count` rows as yarns.
+pub spec fn Rows.are_in(self, packed: [u8], count: Int) -> Bool {
+  packed.size == 2 * @height + (@height + 7) / 8 * @width + block_size and every y in 0..count {
+    every x in 0..@width {
+      @is_packed_at(packed, x, y) and (y == 0 or @keeps_yarn(packed, x, y))
+    }
+  }
+}
+
+// A stitch is in yarn 1 only if it doesn't have yarn 0's color.
+pub spec fn Rows.is_packed_at(self, packed: [u8], x: Int, y: Int) -> Bool {
+  is_second = is_set(byte_at(packed, 2 * @height + y / 8 * @width + x), y % 8)
+  is_second == (@color(x, y) != byte_at(packed, y))
+    and (not is_second or @color(x, y) == byte_at(packed, @height + y))
+}
+
+pub spec fn Rows.keeps_yarn(self, packed: [u8], x: Int, y: Int) -> Bool {
+  keeps_color(
+    @color(x, y),
+    (byte_at(packed, y - 1), byte_at(packed, @height + y - 1)),
+    byte_at(packed, y),
+  )
+}
+
+// Whether a color that was in hand stays the same yarn, when yarn 0 gets the color `first`.
+pub spec fn keeps_color(color: u8, before: (u8, u8), first: u8) -> Bool {
+  if color == before.0 or color == before.1 { (color == before.0) == (color == first) }
+}
+
 // Returns the yarns' colors, the strips and a spare block, or none if a row has three colors.
 pub simd fn pack_yarns(rows: Rows) -> List<u8>? {
+  claim if result is some(packed) { rows.are_in(packed, rows.height) }
+
   (width, height) = (rows.width, rows.height)
   var packed = List.filled(2 * height + height.ceil_div(strip_height) * width + block_size, u8(0))
   var yarns = (rows.bytes[0], rows.bytes[0])
   for y in 0..height {
+    invariant rows.are_in(packed, y)
+    invariant y == 0 or yarns == (byte_at(packed, y - 1), byte_at(packed, height + y - 1))
+
+    spec before = packed
+    spec in_hand = yarns
     row = rows.bytes[y * rows.pitch..]
     edit strip = packed[2 * height + y / strip_height * width..]
     bit = u8(1) << (y % strip_height)
@@ -158,6 +266,11 @@ pub simd fn pack_yarns(rows: Rows) -> List<u8>? {
 
     packed[y] = yarns.0
     packed[height + y] = yarns.1
+    prove every x in 0..width {
+      rows.color(x, y) == row[x] and keeps_color(row[x], in_hand, yarns.0)
+    }
+
+    proof one_more_row(rows, before, packed, y)
   }
 
   packed
@@ -165,25 +278,65 @@ pub simd fn pack_yarns(rows: Rows) -> List<u8>? {
 
 // Sets `bit` in the columns that aren't in yarn 0, and returns whether they're all in yarn 1.
 inline fn set_row(edit strip: [u8], bit: u8, row: [u8], width: Int, yarns: (u8, u8)) -> Bool {
+  proved require width > 0
+  claim strip.size == old strip.size and width <= strip.size and width <= row.size
+  claim every i in 0..strip.size { strip[i] & ~bit == (old strip)[i] & ~bit }
+  claim every i in 0..width {
+    strip[i] & bit == if row[i] != yarns.0 { bit } else { 0 }
+  }
+
+  claim result == has_only(row, width, width, yarns)
+
   var strays: Block = [0; 64]
   for x in 0..width by block_size {
-    stitches = load(row, x)
-    inside = first_bytes(width - x)
-    var columns = load(strip, x)
-    for k in 0..64 {
-      is_other: u8 = if stitches[k] != yarns.0 { inside[k] } else { 0 }
-      strays[k] |= is_other & (stitches[k] ^ yarns.1)
-      columns[k] = (columns[k] & ~bit) | (is_other & bit)
+    invariant every i in 0..strip.size { strip[i] & ~bit == (old strip)[i] & ~bit }
+    invariant x <= strip.size and x <= row.size
+    invariant every i in 0..min(x, width) {
+      strip[i] & bit == if row[i] != yarns.0 { bit } else { 0 }
     }
 
+    invariant (every k in 0..64 { strays[k] == 0 }) == has_only(row, x, width, yarns)
+
+    spec earlier = strays
+    var columns = load(strip, x)
+    set_block(edit columns, edit strays, bit, load(row, x), width - x, yarns)
     store(edit strip, x, columns)
+    proof one_more_block(row, x, width, yarns, earlier, strays)
   }
 
   is_zero(strays)
 }
 
+// Does that for the first `count` stitches of a block, and marks those that are in neither yarn.
+inline fn set_block(
+  edit columns: Block,
+  edit strays: Block,
+  bit: u8,
+  stitches: Block,
+  count: Int,
+  yarns: (u8, u8),
+) {
+  claim every k in 0..64 {
+    columns[k] & ~bit == (old columns)[k] & ~bit
+      and (k >= count or columns[k] & bit == if stitches[k] != yarns.0 { bit } else { 0 })
+      and (strays[k] == 0) == ((old strays)[k] == 0 and (k >= count or is_yarn(stitches[k], yarns)))
+  }
+
+  inside = first_bytes(count)
+  for k in 0..64 {
+    is_other: u8 = if stitches[k] != yarns.0 { inside[k] } else { 0 }
+    strays[k] |= is_other & (stitches[k] ^ yarns.1)
+    columns[k] = (columns[k] & ~bit) | (is_other & bit)
+  }
+}
+
 // Returns yarns for the first two colors of a row. One that's in hand stays where it is.
 inline fn change_yarns(yarns: (u8, u8), row: [u8]) -> (u8, u8) {
+  proved require any color in row { color != yarns.0 and color != yarns.1 }
+  claim every color in row {
+    if color == result.0 or color == result.1 { keeps_color(color, yarns, result.0) }
+  }
+
   first = row[0]
   second = row.first_where(color => color != first) else return (first, yarns.1)
   is_crossed = second == yarns.0 or (first == yarns.1 and first != yarns.0)

@@ -82,3 +82,279 @@ proof fn one_more_bit(low: Color, bit: Bool, count: Int) {
   require 0 <= count < 32, low < 1 << count
   claim low | (Color(bit) <<% count) == low + if bit { 1 << count } else { 0 } by bits
 }
+
+// Packing reads back.
+
+proof fn header_reads_back(
+  bytes: [u8],
+  width: Extent,
+  height: Extent,
+  color_bits: ColorBits,
+  layout: Layout,
+  rest: [u8],
+) {
+  require bytes.size <= 1 << 48, bytes == header(width, height, color_bits, layout) + rest
+
+  spec yarn_size = if layout is :yarns { 2 * height } else { 0 }
+  spec planes = if layout is :yarns { 1 } else { color_bits }
+
+  require layout is :planes or color_bits <= 8
+  require rest.size == yarn_size + width * ((height + 7) / 8 * planes) + block_size
+
+  claim open(bytes) is some(chart)
+    and chart.width == width
+    and chart.height == height
+    and chart.color_bits == color_bits
+    and chart.layout == layout
+    and chart.yarns == rest
+    and chart.bits == rest[yarn_size..]
+
+  second = leb128.encoding(width).size
+  third = second + leb128.encoding(height).size
+  fourth = third + leb128.encoding(color_bits).size
+  leb128.reads_back(bytes[0..], u64(width))
+  leb128.reads_back(bytes[second..], u64(height))
+  leb128.reads_back(bytes[third..], u64(color_bits))
+  leb128.reads_back(bytes[fourth..], u64(Int(layout)))
+  prove bytes[fourth + leb128.encoding(Int(layout)).size..] == rest
+}
+
+spec fn has_colors_below(grid: Grid, limit: Int) -> Bool {
+  limit > 0 and every color in grid.stitches { color < limit }
+}
+
+proof fn rows_of_grid(rows: Rows, grid: Grid, y: Int) {
+  require rows.pitch == grid.width, rows.bytes.size >= grid.stitches.size, 0 <= y < grid.height
+  require every i, color in grid.stitches { rows.bytes[i] == color }
+  claim every x in 0..grid.width { rows.color(x, y) == grid.color(x, y) }
+}
+
+proof fn one_more_row(rows: Rows, before: [u8], after: [u8], y: Int) {
+  spec start = 2 * rows.height + y / 8 * rows.width
+
+  require 0 <= y < rows.height, rows.are_in(before, y), after.size == before.size
+
+  spec bit = u8(1 << (y % 8))
+
+  require every i in 0..after.size {
+    if i >= start {
+      after[i] & ~bit == before[i] & ~bit
+    } else {
+      i == y or i == rows.height + y or after[i] == before[i]
+    }
+  }
+
+  require every x in 0..rows.width {
+    byte_at(after, start + x) & bit == (if rows.color(x, y) != byte_at(after, y) { bit } else { 0 })
+      and (rows.color(x, y) == byte_at(after, y)
+        or rows.color(x, y) == byte_at(after, rows.height + y))
+      and (y == 0 or rows.keeps_yarn(after, x, y))
+  }
+
+  claim rows.are_in(after, y + 1)
+
+  prove every x in 0..rows.width { rows.is_packed_at(after, x, y) }
+  prove every above in 0..y {
+    every x in 0..rows.width { rows.is_packed_at(after, x, above) }
+  } by {
+    row_stays(rows, before, after, y, above)
+  }
+
+  prove every above in 1..y {
+    every x in 0..rows.width { rows.keeps_yarn(after, x, above) }
+  }
+}
+
+proof fn row_stays(rows: Rows, before: [u8], after: [u8], y: Int, above: Int) {
+  spec start = 2 * rows.height + y / 8 * rows.width
+
+  require 0 <= above < y, y < rows.height, rows.are_in(before, y), after.size == before.size
+
+  spec bit = u8(1 << (y % 8))
+
+  require every i in 0..after.size {
+    if i >= start {
+      after[i] & ~bit == before[i] & ~bit
+    } else {
+      i == y or i == rows.height + y or after[i] == before[i]
+    }
+  }
+
+  claim every x in 0..rows.width { rows.is_packed_at(after, x, above) } by {
+    cases above / 8 == y / 8
+  }
+}
+
+pub proof fn yarns_read_back(bytes: [u8], packed: [u8], rows: Rows, color_bits: ColorBits) {
+  require bytes.size <= 1 << 48,
+    bytes == header(rows.width, rows.height, color_bits, :yarns) + packed
+  require color_bits <= 8, rows.are_in(packed, rows.height)
+  require every y in 0..rows.height {
+    every x in 0..rows.width { rows.color(x, y) < 1 << color_bits }
+  }
+
+  claim open(bytes) is some(chart)
+    and chart.width == rows.width
+    and chart.height == rows.height
+    and chart.is_well_packed()
+    and every y in 0..rows.height {
+      every x in 0..rows.width { chart.color(x, y) == rows.color(x, y) }
+    }
+
+  header_reads_back(bytes, rows.width, rows.height, color_bits, :yarns, packed)
+  if open(bytes) is some(chart) { yarns_show_rows(chart, packed, rows) }
+}
+
+proof fn yarns_show_rows(chart: Strips, packed: [u8], rows: Rows) {
+  require chart.layout is :yarns, chart.width == rows.width, chart.height == rows.height
+  require rows.are_in(packed, rows.height),
+    chart.yarns == packed,
+    chart.bits == packed[2 * rows.height..]
+  claim every y in 0..rows.height {
+    every x in 0..rows.width {
+      chart.color(x, y) == rows.color(x, y) and chart.keeps_yarn(x, y)
+    }
+  }
+
+  prove every y in 0..rows.height {
+    every x in 0..rows.width {
+      rows.is_packed_at(packed, x, y)
+        and chart.bit_at(0, x, y) == (rows.color(x, y) != byte_at(packed, y))
+        and chart.color(x, y) == rows.color(x, y)
+    }
+  }
+}
+
+spec fn has_color_bit(grid: Grid, plane: Int, x: Int, y: Int) -> Bool {
+  0 <= plane < 32 and (grid.color(x, y) >> plane) & 1 == 1
+}
+
+spec fn is_strip(bytes: [u8], grid: Grid, plane: Int, strip: Int) -> Bool {
+  every x in 0..grid.width {
+    every r in 0..min(grid.height - 8 * strip, 8) {
+      is_set(byte_at(bytes, x), r) == has_color_bit(grid, plane, x, 8 * strip + r)
+    }
+  }
+}
+
+spec fn has_strips(bytes: [u8], grid: Grid, plane: Int, count: Int) -> Bool {
+  opaque
+  bytes.size == count * grid.width and every y in 0..min(8 * count, grid.height) {
+    every x in 0..grid.width {
+      is_set(byte_at(bytes, y / 8 * grid.width + x), y % 8) == has_color_bit(grid, plane, x, y)
+    }
+  }
+}
+
+spec fn has_planes(bytes: [u8], grid: Grid, count: Int) -> Bool {
+  opaque
+  strips = (grid.height + 7) / 8
+  bytes.size == grid.width * (strips * count) and every plane in 0..count {
+    every y in 0..grid.height {
+      every x in 0..grid.width {
+        is_set(byte_at(bytes, (plane * strips + y / 8) * grid.width + x), y % 8)
+          == has_color_bit(grid, plane, x, y)
+      }
+    }
+  }
+}
+
+proof fn one_more_strip(earlier: [u8], bytes: [u8], grid: Grid, plane: Int, strip: Int) {
+  require strip >= 0, has_strips(earlier, grid, plane, strip)
+  require bytes.size == grid.width, is_strip(bytes, grid, plane, strip)
+  claim has_strips(earlier + bytes, grid, plane, strip + 1)
+
+  prove every y in 0..min(8 * strip + 8, grid.height) {
+    every x in 0..grid.width {
+      byte_at(earlier + bytes, y / 8 * grid.width + x)
+        == if y / 8 < strip { byte_at(earlier, y / 8 * grid.width + x) } else { byte_at(bytes, x) }
+    }
+  }
+}
+
+proof fn one_more_plane(earlier: [u8], bytes: [u8], grid: Grid, plane: Int) {
+  spec strips = (grid.height + 7) / 8
+
+  require plane >= 0, has_planes(earlier, grid, plane), has_strips(bytes, grid, plane, strips)
+
+  claim has_planes(earlier + bytes, grid, plane + 1)
+
+  prove every p in 0..plane + 1 {
+    every y in 0..grid.height {
+      every x in 0..grid.width {
+        byte_at(earlier + bytes, (p * strips + y / 8) * grid.width + x)
+          == if p < plane {
+            byte_at(earlier, (p * strips + y / 8) * grid.width + x)
+          } else {
+            byte_at(bytes, y / 8 * grid.width + x)
+          }
+      }
+    }
+  }
+}
+
+proof fn planes_read_back(bytes: [u8], planes: [u8], grid: Grid, color_bits: ColorBits) {
+  spec head = header(grid.width, grid.height, color_bits, :planes)
+
+  require bytes.size <= 1 << 48, bytes.size == head.size + planes.size + block_size
+  require (head + planes).is_prefix_of(bytes)
+  require has_planes(planes, grid, color_bits), has_colors_below(grid, 1 << color_bits)
+
+  claim open(bytes) is some(chart) and chart.shows(grid) and chart.is_well_packed()
+
+  header_reads_back(bytes, grid.width, grid.height, color_bits, :planes, bytes[head.size..])
+  if open(bytes) is some(chart) {
+    prove planes.is_prefix_of(chart.bits)
+    prove every y in 0..grid.height {
+      every x in 0..grid.width { chart.color(x, y) == grid.color(x, y) }
+    } by {
+      planes_show_stitch(chart, planes, grid, x, y, color_bits)
+      keeps_low_bits(grid.color(x, y), color_bits)
+    }
+  }
+}
+
+proof fn planes_show_stitch(chart: Strips, planes: [u8], grid: Grid, x: Int, y: Int, count: Int) {
+  require chart.width == grid.width, chart.height == grid.height, 0 <= count <= chart.color_bits
+  require planes.is_prefix_of(chart.bits), has_planes(planes, grid, chart.color_bits)
+  require 0 <= x < grid.width, 0 <= y < grid.height
+  claim chart.low_bits(x, y, count) == grid.color(x, y) & Color((1 << count) - 1)
+
+  if count > 0 {
+    planes_show_stitch(chart, planes, grid, x, y, count - 1)
+    prove ((count - 1) * ((grid.height + 7) / 8) + y / 8) * grid.width + x < planes.size
+    prove chart.bit_at(count - 1, x, y) == has_color_bit(grid, count - 1, x, y)
+  }
+}
+
+spec fn is_yarn(color: u8, yarns: (u8, u8)) -> Bool { color == yarns.0 or color == yarns.1 }
+
+spec fn has_only(row: [u8], end: Int, width: Int, yarns: (u8, u8)) -> Bool {
+  every x in 0..min(end, width) { is_yarn(byte_at(row, x), yarns) }
+}
+
+proof fn one_more_block(
+  row: [u8],
+  x: Int,
+  width: Int,
+  yarns: (u8, u8),
+  earlier: Block,
+  strays: Block,
+) {
+  require x >= 0, (every k in 0..64 { earlier[k] == 0 }) == has_only(row, x, width, yarns)
+  require every k in 0..64 {
+    (strays[k] == 0)
+      == (earlier[k] == 0 and (x + k >= width or is_yarn(byte_at(row, x + k), yarns)))
+  }
+
+  claim (every k in 0..64 { strays[k] == 0 }) == has_only(row, x + 64, width, yarns)
+
+  prove every i in x..x + 64 {
+    i >= width or strays[i - x] != 0 or is_yarn(byte_at(row, i), yarns)
+  }
+}
+
+proof fn keeps_low_bits(color: Color, count: Int) {
+  require 0 <= count <= 32, color < 1 << count
+  claim color & Color((1 << count) - 1) == color by bits
+}
