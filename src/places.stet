@@ -1,0 +1,108 @@
+// What it means for a motif to be in a chart, in the words of NOTES.md. Only claims use this.
+import ./charts { Knitting }
+import ./grid { Color, Grid }
+import ./motif { Mirror, View }
+import ./strips { Strips }
+
+// Whether some mirror image of the motif is knitted with its top left corner at (x, y).
+pub spec fn is_place(motif: Grid, chart: Strips, knitting: Knitting, x: Int, y: Int) -> Bool {
+  fits(motif, chart, knitting, x, y) and any mirror: Mirror { pairs_up(motif, mirror, chart, x, y) }
+}
+
+// Whether it stays between the top and the bottom, covers no stitch twice, and crosses the side
+// edge only if the chart is round.
+pub spec fn fits(motif: Grid, chart: Strips, knitting: Knitting, x: Int, y: Int) -> Bool {
+  0 <= y <= chart.height - motif.height
+    and 0 <= x < chart.width
+    and motif.width <= chart.width
+    and (x + motif.width <= chart.width or knitting is :round)
+}
+
+// Whether the colors pair one to one: any two of the motif's stitches have the same color exactly
+// if the two under them do.
+pub spec fn pairs_up(motif: Grid, mirror: Mirror, chart: Strips, x: Int, y: Int) -> Bool {
+  opaque
+  every dy in 0..motif.height {
+    every dx in 0..motif.width {
+      every dy2 in 0..motif.height {
+        every dx2 in 0..motif.width {
+          (mirror.color(motif, dx, dy) == mirror.color(motif, dx2, dy2))
+            == (under(chart, x, y, dx, dy) == under(chart, x, y, dx2, dy2))
+        }
+      }
+    }
+  }
+}
+
+// The chart's color under the motif's stitch (dx, dy).
+pub spec fn under(chart: Strips, x: Int, y: Int, dx: Int, dy: Int) -> Color {
+  opaque
+  chart.color(chart.wrap(x + dx), y + dy)
+}
+
+// The same as `pairs_up`, for a grid that's already mirrored.
+pub spec fn is_at(grid: Grid, chart: Strips, x: Int, y: Int) -> Bool {
+  opaque
+  every dy in 0..grid.height {
+    every dx in 0..grid.width {
+      every dy2 in 0..grid.height {
+        every dx2 in 0..grid.width {
+          (grid.color(dx, dy) == grid.color(dx2, dy2))
+            == (under(chart, x, y, dx, dy) == under(chart, x, y, dx2, dy2))
+        }
+      }
+    }
+  }
+}
+
+// A view can stand in for the mirror image that it is.
+pub proof fn view_stands_in(
+  grid: Grid,
+  motif: Grid,
+  mirror: Mirror,
+  chart: Strips,
+  x: Int,
+  y: Int,
+) {
+  require mirror.gives(grid, motif)
+  claim is_at(grid, chart, x, y) == pairs_up(motif, mirror, chart, x, y)
+}
+
+// No two different views are at the same place.
+pub proof fn one_view_at_a_place(a: View, b: View, chart: Strips, x: Int, y: Int) {
+  require a.grid.width == b.grid.width, a.grid.height == b.grid.height
+  require is_at(a.grid, chart, x, y), is_at(b.grid, chart, x, y)
+  claim a.grid == b.grid
+
+  (first, second, width) = (a.grid.stitches, b.grid.stitches, a.grid.width)
+  prove every i in 0..first.size {
+    i / width < a.grid.height
+      and first[i] == a.grid.color(i % width, i / width)
+      and second[i] == b.grid.color(i % width, i / width)
+  }
+
+  prove every i in 0..first.size {
+    every j in 0..first.size { (first[i] == first[j]) == (second[i] == second[j]) }
+  } by {
+    two_stitches(a.grid, chart, x, y, i % width, i / width, j % width, j / width)
+    two_stitches(b.grid, chart, x, y, i % width, i / width, j % width, j / width)
+  }
+
+  motif.numbering_is_unique(first, second, a.anchors.size, b.anchors.size, first.size)
+}
+
+pub proof fn two_stitches(
+  grid: Grid,
+  chart: Strips,
+  x: Int,
+  y: Int,
+  dx: Int,
+  dy: Int,
+  dx2: Int,
+  dy2: Int,
+) {
+  require is_at(grid, chart, x, y)
+  require 0 <= dx < grid.width, 0 <= dy < grid.height, 0 <= dx2 < grid.width, 0 <= dy2 < grid.height
+  claim (grid.color(dx, dy) == grid.color(dx2, dy2))
+    == (under(chart, x, y, dx, dy) == under(chart, x, y, dx2, dy2))
+}
