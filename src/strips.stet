@@ -346,7 +346,13 @@ inline fn change_yarns(yarns: (u8, u8), row: [u8]) -> (u8, u8) {
 pub inline fn Strips.count(self) -> Size { @height.ceil_div(strip_height) }
 
 // Returns a yarn's color in row y and in those below, and then at least a spare block.
-pub inline fn Strips.yarn_from(self, yarn: Int, y: Int) -> [u8] { @yarns[yarn * @height + y..] }
+pub inline fn Strips.yarn_from(self, yarn: Int, y: Int) -> [u8] {
+  claim every i in 0..result.size {
+    if 0 <= yarn <= 1 { result[i] == @yarn(yarn == 1, y + i) }
+  }
+
+  @yarns[yarn * @height + y..]
+}
 
 // Returns a strip's columns, and then at least a spare block. With yarns, the only plane is 0.
 pub inline fn Strips.columns(self, plane: Int, strip: Int) -> [u8] {

@@ -6,7 +6,10 @@
 import masks
 import ./blocks { Block, load }
 import ./grid { Color, Grid }
+import ./places { fits, is_at, under }
 import ./strips { Strips }
+
+part proofs/yarn_rules
 
 pub type YarnRules =
   | impossible  // A row has three colors.
@@ -16,6 +19,58 @@ pub type YarnRules =
 pub type Linked {
   pub readonly second_yarns: List<Color?>,  // The color that has a 1 bit in each row, if any does.
   color_uses: List<List<RowYarn>>,          // Where each color is used.
+  rows: ProofOnly<List<Yarns>>,
+}
+  claim every color_uses in @color_uses { color_uses.size > 0 }
+
+// Whether these are the motif's rules.
+pub spec fn YarnRules.are_for(self, motif: Grid) -> Bool {
+  opaque
+  match self {
+    :impossible => any y in 0..motif.height { has_three_colors(motif, y) }
+    :unlinked => true
+    :linked(linked) => linked.is_for(motif)
+  }
+}
+
+// Whether the motif's stitch is in yarn 1.
+pub spec fn Linked.is_second(self, motif: Grid, x: Int, y: Int) -> Bool {
+  0 <= y < @second_yarns.size and @second_yarns[y] == motif.color(x, y)
+}
+
+// Whether the chart has the motif's bits at (x, y), or all the opposite ones.
+pub spec fn Linked.has_bits(
+  self,
+  motif: Grid,
+  chart: Strips,
+  x: Int,
+  y: Int,
+  is_opposite: Bool,
+) -> Bool {
+  opaque
+  every dy in 0..motif.height {
+    every dx in 0..motif.width {
+      chart.bit_at(0, chart.wrap(x + dx), y + dy) == (@is_second(motif, dx, dy) != is_opposite)
+    }
+  }
+}
+
+// Whether the chart's yarns, from row y down, give each of the motif's colors one of its own.
+pub spec fn Linked.has_colors(self, chart: Strips, y: Int, is_opposite: Bool) -> Bool {
+  opaque
+  are_unlike(@color_uses, @color_uses.size, chart, y, is_opposite)
+    and are_steady(@color_uses, @color_uses.size, chart, y, is_opposite)
+}
+
+pub spec fn Linked.accepts(
+  self,
+  motif: Grid,
+  chart: Strips,
+  x: Int,
+  y: Int,
+  is_opposite: Bool,
+) -> Bool {
+  @has_colors(chart, y, is_opposite) and @has_bits(motif, chart, x, y, is_opposite)
 }
 
 // One of the two yarns, in one of the motif's rows.
@@ -25,32 +80,59 @@ data RowYarn { row: Size, is_second: Bool }
 type Yarns = [Color?; 2]
 
 pub fn of(motif: Grid) -> YarnRules {
+  claim result.are_for(motif)
+
   var rows = List<Yarns>(), above: Yarns = [none, none], is_linked = true
-  for row in motif.stitches.chunks(motif.width) {
+  for y in 0..motif.height {
+    invariant rows.size == y and (y == 0 or above == rows[y - 1])
+    invariant every i, yarns in rows { are_yarns_of(yarns, motif, i) }
+    invariant if is_linked {
+      every i in 1..rows.size { share_a_yarn(rows[i - 1], rows[i]) }
+    }
+
+    row = motif.stitches.chunk(y, motif.width)
+    prove every x in 0..motif.width { row[x] == motif.color(x, y) }
     (first, second) = (row[0], row.first_where(color => color != row[0]))
-    if row.any(color => color != first and second != color) { return :impossible }
+    if row.any(color => color != first and second != color) {
+      prove has_three_colors(motif, y)
+      return :impossible
+    }
 
     is_crossed = above[1] == first or (second is not none and above[0] == second)
     is_kept = above[0] == first or (second is not none and above[1] == second)
     if not (is_crossed or is_kept or rows.is_empty()) { is_linked = false }
     above = if is_crossed { [second, first] } else { [first, second] }
+    prove are_yarns_of(above, motif, y)
     rows.push(above)
   }
 
   if not is_linked { return :unlinked }
-  :linked(Linked { second_yarns: rows.map(yarns => yarns[1]), color_uses: uses_of_colors(rows) })
+  :linked(Linked {
+    second_yarns: rows.map(yarns => yarns[1]),
+    color_uses: uses_of_colors(rows),
+    rows: proof_only(rows),
+  })
 }
 
 fn uses_of_colors(rows: [Yarns]) -> List<List<RowYarn>> {
+  claim every color_uses in result { color_uses.size > 0 }
+  claim are_uses(result, rows)
+
   var by_color = Map<Color, List<RowYarn>>()
   for row, yarns in rows {
+    invariant lists_uses(by_color, rows, 2 * row)
+
     for yarn in 0..2 {
+      invariant lists_uses(by_color, rows, 2 * row + yarn)
+
       color = yarns[yarn] else continue
       by_color.get_or_insert(color, []).push(RowYarn { row, is_second: yarn == 1 })
     }
   }
 
-  by_color.values()
+  all = by_color.values()
+  proof values_are_uses(by_color, all, rows)
+  all
 }
 
 // Sets of 64 rows that could be the motif's top, with the first in bit 0.
@@ -62,35 +144,93 @@ pub data Tops {
 // Returns the rows from `top` on where the chart's yarns have the right colors. The bits for rows
 // that are too low for the motif mean nothing.
 pub inline fn Linked.tops(self, chart: Strips, top: Int) -> Tops {
-  (first, second) = (chart.yarn_from(0, top), chart.yarn_from(1, top))
+  proved require top >= 0
+  claim every k in 0..64 {
+    has_bit(result.as_is, k) == @has_colors(chart, top + k, false)
+      and has_bit(result.opposite, k) == @has_colors(chart, top + k, true)
+  }
+
+  spec all = @color_uses
   var tops = Tops { as_is: ~u64(0), opposite: ~u64(0) }
   var as_is_strays: Block = [0; 64], opposite_strays: Block = [0; 64]
   for color, color_uses in @color_uses {
-    // Each color has to be unlike the others where it's first used, and the same in its other rows.
-    (as_is, opposite) = colors_at(first, second, color_uses[0])
-    for others in @color_uses[..color] {
-      (other_as_is, other_opposite) = colors_at(first, second, others[0])
-      tops.as_is &= masks.bitmask_x64(k => as_is[k] != other_as_is[k])
-      tops.opposite &= masks.bitmask_x64(k => opposite[k] != other_opposite[k])
+    invariant every k in 0..64 {
+      has_bit(tops.as_is, k) == are_unlike(all, color, chart, top + k, false)
+        and has_bit(tops.opposite, k) == are_unlike(all, color, chart, top + k, true)
     }
 
-    for place in color_uses[1..] {
-      (here_as_is, here_opposite) = colors_at(first, second, place)
-      for k in 0..64 {
-        as_is_strays[k] |= as_is[k] ^ here_as_is[k]
-        opposite_strays[k] |= opposite[k] ^ here_opposite[k]
+    invariant every k in 0..64 {
+      (as_is_strays[k] == 0) == are_steady(all, color, chart, top + k, false)
+        and (opposite_strays[k] == 0) == are_steady(all, color, chart, top + k, true)
+    }
+
+    // Each color has to be unlike the others where it's first used, and the same in its other rows.
+    (as_is, opposite) = colors_at(chart, top, color_uses[0])
+    for other, others in @color_uses[..color] {
+      invariant every k in 0..64 {
+        has_bit(tops.as_is, k)
+            == (are_unlike(all, color, chart, top + k, false)
+              and is_unlike(all, color, other, chart, top + k, false))
+          and has_bit(tops.opposite, k)
+            == (are_unlike(all, color, chart, top + k, true)
+              and is_unlike(all, color, other, chart, top + k, true))
       }
+
+      (other_as_is, other_opposite) = colors_at(chart, top, others[0])
+      tops.as_is = where_unlike(tops.as_is, as_is, other_as_is)
+      tops.opposite = where_unlike(tops.opposite, opposite, other_opposite)
+    }
+
+    for done, place in color_uses[1..] {
+      invariant every k in 0..64 {
+        (as_is_strays[k] == 0)
+            == (are_steady(all, color, chart, top + k, false)
+              and is_steady(all, color, done + 1, chart, top + k, false))
+          and (opposite_strays[k] == 0)
+            == (are_steady(all, color, chart, top + k, true)
+              and is_steady(all, color, done + 1, chart, top + k, true))
+      }
+
+      (here_as_is, here_opposite) = colors_at(chart, top, place)
+      mark_unlike(edit as_is_strays, as_is, here_as_is)
+      mark_unlike(edit opposite_strays, opposite, here_opposite)
     }
   }
 
-  tops.as_is &= masks.bitmask_x64(k => as_is_strays[k] == 0)
-  tops.opposite &= masks.bitmask_x64(k => opposite_strays[k] == 0)
-  tops
+  Tops {
+    as_is: where_zero(tops.as_is, as_is_strays),
+    opposite: where_zero(tops.opposite, opposite_strays),
+  }
+}
+
+inline fn where_unlike(lanes: u64, a: Block, b: Block) -> u64 {
+  claim every k in 0..64 { has_bit(result, k) == (has_bit(lanes, k) and a[k] != b[k]) }
+
+  lanes & masks.bitmask_x64(k => a[k] != b[k])
+}
+
+inline fn where_zero(lanes: u64, block: Block) -> u64 {
+  claim every k in 0..64 { has_bit(result, k) == (has_bit(lanes, k) and block[k] == 0) }
+
+  lanes & masks.bitmask_x64(k => block[k] == 0)
+}
+
+inline fn mark_unlike(edit marks: Block, a: Block, b: Block) {
+  claim every k in 0..64 { (marks[k] == 0) == ((old marks)[k] == 0 and a[k] == b[k]) }
+
+  for k in 0..64 { marks[k] |= a[k] ^ b[k] }
 }
 
 // Returns the colors that a yarn of the motif would have for 64 tops, as it is and if it's
 // opposite.
-inline fn colors_at(first: [u8], second: [u8], place: RowYarn) -> (Block, Block) {
-  (of_first, of_second) = (load(first, place.row), load(second, place.row))
+inline fn colors_at(chart: Strips, top: Int, place: RowYarn) -> (Block, Block) {
+  proved require top >= 0
+  claim every k in 0..64 {
+    result.0[k] == place.color_in(chart, top + k, false)
+      and result.1[k] == place.color_in(chart, top + k, true)
+  }
+
+  of_first = load(chart.yarn_from(0, top), place.row)
+  of_second = load(chart.yarn_from(1, top), place.row)
   if place.is_second { (of_second, of_first) } else { (of_first, of_second) }
 }
