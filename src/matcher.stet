@@ -4,22 +4,17 @@
 // under one stitch of the motif, at all those places, is then at a fixed offset. Up to 8
 // neighboring strips are copied end to end, and searched as one group.
 import masks
-import ./blocks { Block, block_size, is_zero, load, load_words, repeated, store, store_words }
+import ./blocks { Block, block_size, load, load_words, repeated, store, store_words }
 import ./charts { Knitting }
+import ./checks { Planes, Stitch }
 import ./grid { Extent, Grid }
 import ./motif { Mirror, Point, View }
+import ./pairs { look_up, merge, pair_size }
 import ./strips { Bit, Strips, strip_height }
 import ./yarn_rules { Tops, YarnRules }
 
-// What's checked at once.
-type Pair = [Block; 2]
-const pair_size = 2 * block_size
-
 // The copies of one bit are kept to about this many bytes, so that they stay in the fastest cache.
 const copies_size = 16 * 1024
-
-// How many stitches are checked between looks at whether any place is left.
-const stitches_per_look = 16
 
 // A place where the motif is knitted. (x, y) is its top left corner in the chart.
 pub data Find { x: Size, y: Size, mirror: Mirror }
@@ -86,8 +81,6 @@ data Layout {
   flips_x: u8,          // All ones or all zeros.
   flips_y: u8,
 }
-
-data Stitch { offset: Size, anchor: Size, yarn: u8 }  // `yarn` is all ones or all zeros.
 
 // Neighboring strips, one every `stride` bytes, in whose first `columns` a find can start.
 data Group { first: Size, count: Size, stride: Size, columns: Size }
@@ -369,16 +362,28 @@ simd fn Matcher.check(edit self, group: Group, planes: Int, is_by_yarn: Bool) ->
     (as_is, opposite) = (by_strip(layout.tops.as_is, group), by_strip(layout.tops.opposite, group))
     earlier = mask(number > 0)
     for at in 0..size by pair_size {
-      (copies, owners) = (@copies[at..], load_pair(@owners, at))
+      owners = pairs.load(@owners, at)
       matches = if is_by_yarn {
-        match_yarns(layout, copies, look_up(as_is, owners), look_up(opposite, owners))
+        checks.match_yarns(
+          layout.stitches,
+          @copies,
+          at,
+          look_up(as_is, owners),
+          look_up(opposite, owners),
+        )
       } else {
-        match_colors(layout, copies, look_up(as_is, owners), planes, @plane_size)
+        // Colors are told apart first, since that rules out plain background at once.
+        copies = Planes { bytes: @copies, count: planes, size: @plane_size }
+        copies.keep_steady(
+          layout.stitches,
+          at,
+          copies.keep_apart(layout.anchors, at, look_up(as_is, owners)),
+        )
       }
 
-      merge(edit @found[at..at + pair_size], earlier, matches, 0xff)
-      merge(edit @flipped_x[at..at + pair_size], earlier, matches, layout.flips_x)
-      merge(edit @flipped_y[at..at + pair_size], earlier, matches, layout.flips_y)
+      merge(edit @found, at, earlier, matches, 0xff)
+      merge(edit @flipped_x, at, earlier, matches, layout.flips_x)
+      merge(edit @flipped_y, at, earlier, matches, layout.flips_y)
     }
   }
 
@@ -403,114 +408,4 @@ inline fn by_strip(tops: u64, group: Group) -> ByStrip {
   var bytes: ByStrip = [0; 16]
   bytes.store_le64(0, tops >> (8 * (group.first % 8)))
   bytes
-}
-
-inline fn look_up(bytes: ByStrip, owners: Pair) -> Pair {
-  var pair = owners
-  for half in 0..2 {
-    for k in 0..64 { pair[half][k] = bytes[owners[half][k] & 15] }
-  }
-
-  pair
-}
-
-inline fn load_pair(bytes: [u8], at: Int) -> Pair {
-  part = bytes[at..at + pair_size]
-  [load(part, 0), load(part, block_size)]
-}
-
-// Keeps the bits of `bytes` that are in `kept`, and adds those of `pair` that are in `added`.
-inline fn merge(edit bytes: [u8], kept: u8, pair: Pair, added: u8) {
-  for half in 0..2 {
-    var block = load(bytes, half * block_size)
-    for k in 0..64 { block[k] = (block[k] & kept) | (pair[half][k] & added) }
-    store(edit bytes, half * block_size, block)
-  }
-}
-
-inline fn is_empty(pair: Pair) -> Bool {
-  var either = pair[0]
-  for k in 0..64 { either[k] |= pair[1][k] }
-  is_zero(either)
-}
-
-// Returns the places in `as_is` whose bits are all the view's, and those in `opposite` where none
-// is.
-inline fn match_yarns(layout: Layout, copies: [u8], as_is: Pair, opposite: Pair) -> Pair {
-  var same = as_is, different = opposite, left = as_is
-  for stitches in layout.stitches.chunks(stitches_per_look) {
-    for stitch in stitches {
-      bits = load_pair(copies, stitch.offset)
-      for half in 0..2 {
-        for k in 0..64 {
-          same[half][k] &= ~(bits[half][k] ^ stitch.yarn)
-          different[half][k] &= bits[half][k] ^ stitch.yarn
-        }
-      }
-    }
-
-    for half in 0..2 {
-      for k in 0..64 { left[half][k] = same[half][k] | different[half][k] }
-    }
-
-    if stitches.size < stitches_per_look or is_empty(left) { break }
-  }
-
-  left
-}
-
-// Returns those of the places where the view's colors pair one to one with the chart's.
-inline fn match_colors(
-  layout: Layout,
-  copies: [u8],
-  places: Pair,
-  planes: Int,
-  plane_size: Int,
-) -> Pair {
-  // No two of the motif's colors may share one of the chart's. This comes first, since it rules out
-  // plain background at once.
-  var left = places
-  for color in 1..layout.anchors.size {
-    for other in layout.anchors[..color] {
-      unlike = compare(copies, layout.anchors[color], other, planes, plane_size)
-      for half in 0..2 {
-        for k in 0..64 { left[half][k] &= unlike[half][k] }
-      }
-    }
-
-    if is_empty(left) { return left }
-  }
-
-  // And each of the motif's colors has to be a single one of the chart's, in every bit.
-  for plane in 0..planes {
-    bits = copies[plane * plane_size..]
-    for stitches in layout.stitches.chunks(stitches_per_look) {
-      for stitch in stitches {
-        (a, b) = (load_pair(bits, stitch.offset), load_pair(bits, stitch.anchor))
-        for half in 0..2 {
-          for k in 0..64 { left[half][k] &= ~(a[half][k] ^ b[half][k]) }
-        }
-      }
-
-      if is_empty(left) { return left }
-    }
-  }
-
-  left
-}
-
-// Returns the places where the stitches at two offsets have different colors.
-inline fn compare(copies: [u8], first: Int, second: Int, planes: Int, plane_size: Int) -> Pair {
-  var unlike: Pair = [[0; 64]; 2]
-  for plane in 0..planes {
-    (a, b) = (
-      load_pair(copies, plane * plane_size + first),
-      load_pair(copies, plane * plane_size + second),
-    )
-    for half in 0..2 {
-      for k in 0..64 { unlike[half][k] |= a[half][k] ^ b[half][k] }
-    }
-  }
-
-  unlike
 }
