@@ -90,9 +90,9 @@ pub fn show(index: Index, motif: Chart, margin: Size, sizes: Sizes = Sizes {}) -
   }
 
   if work < F64(sizes.for_cores) {
-    var cursor = Cursor {}, easel = Easel.new()
+    var cursor = Cursor {}, easel = Easel.new(sought)
     while cursor.next(parts, sizes.piece) is some(piece) {
-      easel.paint(index, sought, style, parts, piece)
+      easel.paint(index, style, parts, piece)
       print(easel.canvas.text())
     }
   } else {
@@ -103,8 +103,8 @@ pub fn show(index: Index, motif: Chart, margin: Size, sizes: Sizes = Sizes {}) -
         :in_order,
         0,
         piece => {
-          var easel = Easels.borrow()
-          easel.paint(index, sought, style, parts, piece)
+          var easel = Easels.borrow() else Easel.new(sought)
+          easel.paint(index, style, parts, piece)
           easel
         },
         (edit _, take easel) => {
@@ -147,18 +147,11 @@ fn Cursor.next(edit self, parts: [List<Hit>], size: Size) -> Piece? {
 // All that it takes to paint a piece.
 data Easel { canvas: Canvas, painter: Painter, matcher: Matcher, finds: List<Find> = [] }
 
-fn Easel.new() -> Easel {
-  Easel { canvas: Canvas.new(), painter: Painter.new(), matcher: Matcher.new() }
+fn Easel.new(sought: Sought) -> Easel {
+  Easel { canvas: Canvas.new(), painter: Painter.new(), matcher: Matcher.new(sought) }
 }
 
-fn Easel.paint(
-  edit self,
-  index: Index,
-  sought: Sought,
-  style: Style,
-  parts: [List<Hit>],
-  piece: Piece,
-) {
+fn Easel.paint(edit self, index: Index, style: Style, parts: [List<Hit>], piece: Piece) {
   @canvas.clear()
   hits = parts[piece.part][piece.first_hit..=piece.last_hit]
   var done = 0
@@ -171,7 +164,7 @@ fn Easel.paint(
       done += 1
       to = if done == hits.size { piece.to } else { hit.find_count }
       if from == 0 { @canvas.add_heading(chart, hit.find_count) }
-      @matcher.list(sought, chart.stitches, chart.knitting, hit.chart.strips, from, to, edit @finds)
+      @matcher.list(chart.stitches, chart.knitting, hit.chart.strips, from, to, edit @finds)
       @painter.paint(style, chart, @finds, edit @canvas)
     },
   )
@@ -180,7 +173,7 @@ fn Easel.paint(
 // The easels that aren't in use. New memory costs more than painting it does.
 type Rack { easels: List<Easel> = [] }
 
-fn Rack.borrow(edit self) -> Easel { @easels.pop() else Easel.new() }
+fn Rack.borrow(edit self) -> Easel? { @easels.pop() }
 fn Rack.give_back(edit self, take easel: Easel) { @easels.push(easel) }
 
 locked port Easels = Rack { borrow, give_back }

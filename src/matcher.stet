@@ -31,6 +31,10 @@ pub type Sought {
   pub readonly height: Extent,
   pub readonly views: List<View>,
   plans: List<Plan>,  // One for each view.
+
+  // What the rules of all the views are, for a chart that has yarns.
+  is_linked: Bool,
+  is_impossible: Bool,
 }
 
 data Plan {
@@ -45,7 +49,9 @@ pub fn Sought.new(grid: Grid) -> Sought {
     rules: yarn_rules.of(view.grid),
   })
 
-  Sought { width: grid.width, height: grid.height, views, plans }
+  is_linked = plans.all(plan => plan.rules is :linked(_))
+  is_impossible = plans.all(plan => plan.rules is :impossible)
+  Sought { width: grid.width, height: grid.height, views, plans, is_linked, is_impossible }
 }
 
 fn changes_in(grid: Grid, y: Int) -> Int {
@@ -55,12 +61,16 @@ fn changes_in(grid: Grid, y: Int) -> Int {
   changes
 }
 
-// The working space of a search. It's for one motif, and any number of charts.
-pub type Matcher {
+// Looks for one motif, in any number of charts.
+pub type Matcher { pub readonly sought: Sought, space: Space }
+
+// A matcher's working space.
+type Space {
   copy_size: Size = 0,   // The room for one of the motif's rows in `copies`.
   plane_size: Size = 0,  // The room for all the copies of one bit.
   copies: List<u8> = [],
-  layouts: List<Layout> = [],  // One for each view.
+  layouts: List<Layout> = [],                             // One for each view.
+  tops: [Tops; 4] = [Tops { as_is: 0, opposite: 0 }; 4],  // Each one's, in the strips taken on.
 
   // These have a byte for each of a group's.
   owners: List<u8> = [],  // Which of its strips it's in, or `no_strip` if no find can start there.
@@ -77,35 +87,63 @@ const no_strip: u8 = 8
 data Layout {
   stitches: List<Stitch>,
   anchors: List<Size>,  // The first stitch of each color.
-  tops: Tops,           // For the 64 rows that the group is among.
-  flips_x: u8,          // All ones or all zeros.
+
+  flips_x: u8,  // All ones or all zeros.
   flips_y: u8,
 }
 
-// Neighboring strips, one every `stride` bytes, in whose first `columns` a find can start.
-data Group { first: Size, count: Size, stride: Size, columns: Size }
+// Neighboring strips, which are copied with one every `stride` bytes of the task.
+data Group { first: Size, count: Size }
 
 // The finds among 64 columns of a row, with the one at (x, y) in bit 0.
 data Run { x: Size, y: Size, finds: u64 }
 
-pub fn Matcher.new() -> Matcher { Matcher {} }
+pub fn Matcher.new(sought: Sought) -> Matcher { Matcher { sought, space: Space {} } }
+
+// What's looked for in one chart, and how.
+type Task {
+  sought: read Sought,
+  chart: Strips,
+  strips: StripSet,
+  columns: Size,    // A find can start in this many, from the left,
+  top_count: Size,  // and in this many rows, from the top.
+  stride: Size,
+  is_by_yarn: Bool,
+  planes: Size,
+}
+
+inline fn Task.new(sought: Sought, chart: Strips, knitting: Knitting, strips: StripSet) -> Task {
+  columns = knitting.start_columns(chart.width, sought.width)
+  is_ruled_out = columns == 0 or (chart.layout is :yarns and sought.is_impossible)
+  is_by_yarn = chart.layout is :yarns and sought.is_linked
+  Task {
+    sought,
+    chart,
+    strips,
+    columns,
+    top_count: if is_ruled_out { 0 } else { max(chart.height - sought.height + 1, 0) },
+    stride: columns + sought.width - 1,
+    is_by_yarn,
+    planes: if is_by_yarn { 1 } else { chart.color_bits },
+  }
+}
+
+// How far a task has got. Strips are taken on 8 at a time.
+data Progress {
+  end: Size = 0,    // The first strip that hasn't been taken on.
+  wanted: u64 = 0,  // Those of the 8 before it that are still to be searched.
+}
 
 // How many finds a chart has, and in which strips.
 pub data Tally { count: Size = 0, strips: StripSet = 0 }
 
-pub simd fn Matcher.count(
-  edit self,
-  sought: Sought,
-  chart: Strips,
-  knitting: Knitting,
-  strips: StripSet,
-) -> Tally {
-  var tally = Tally {}
-  @each_group(sought, chart, knitting, strips, (edit matcher, group, with_finds) => {
-    tally.count += count_bits(matcher.found, group.count * group.stride)
+pub simd fn Matcher.count(edit self, chart: Strips, knitting: Knitting, strips: StripSet) -> Tally {
+  task = Task.new(@sought, chart, knitting, strips)
+  var tally = Tally {}, progress = Progress {}
+  while @space.next_group(task, edit progress) is some((group, with_finds)) {
+    tally.count += count_bits(@space.found, group.count * task.stride)
     tally.strips |= u64(with_finds) << (group.first % 64)
-    true
-  })
+  }
 
   tally
 }
@@ -113,7 +151,6 @@ pub simd fn Matcher.count(
 // Replaces `finds` with the chart's finds in reading order, from number `from` up to number `to`.
 pub simd fn Matcher.list(
   edit self,
-  sought: Sought,
   chart: Strips,
   knitting: Knitting,
   strips: StripSet,
@@ -121,42 +158,59 @@ pub simd fn Matcher.list(
   to: Size,
   edit finds: List<Find>,
 ) {
-  tested claim all_fit(finds, chart, knitting, sought)
+  tested claim all_fit(finds, chart, knitting, @sought)
 
   finds.clear()
-  var number = 0
-  @each_group(sought, chart, knitting, strips, (edit matcher, group, _) => {
+  task = Task.new(@sought, chart, knitting, strips)
+  var number: Size = 0, progress = Progress {}
+  while number < to and @space.next_group(task, edit progress) is some((group, _)) {
     if number < from {
-      count = count_bits(matcher.found, group.count * group.stride)
+      count = count_bits(@space.found, group.count * task.stride)
       if number + count <= from {
         number += count
-        return true
+        continue
       }
     }
 
-    run_count = matcher.gather_runs(group)
-    for run in matcher.runs[..run_count] {
-      var columns = run.finds
+    run_count = gather_runs(@space.found, task, group, edit @space.runs)
+    for run in @space.runs[..run_count] {
       first_number = number
-      number += columns.count_ones()
+      number += run.finds.count_ones()
       if number <= from or first_number >= to { continue }
-      for _ in first_number..from { columns &= columns - 1 }
-
-      start = (run.y / strip_height - group.first) * group.stride + run.x
-      (flipped_x, flipped_y) = (load(matcher.flipped_x, start), load(matcher.flipped_y, start))
-      bit = u8(1) << (run.y % strip_height)
-      mirrored = masks.bitmask_x64(k => flipped_x[k] & bit != 0)
-      upside_down = masks.bitmask_x64(k => flipped_y[k] & bit != 0)
-      for _ in max(first_number, from)..min(number, to) {
-        k = columns.trailing_zeros()
-        columns &= columns - 1
-        mirror = Mirror.all[((mirrored >> k) & 1) + 2 * ((upside_down >> k) & 1)]
-        finds.push(Find { x: run.x + k, y: run.y, mirror })
-      }
+      @space.list_run(task, group, run, first_number, from, min(number, to), edit finds)
     }
+  }
+}
 
-    number < to
-  })
+// Adds a run's finds from number `from` up to number `to`. Its first one has this `number`.
+inline fn Space.list_run(
+  self,
+  task: Task,
+  group: Group,
+  run: Run,
+  number: Size,
+  from: Size,
+  to: Size,
+  edit finds: List<Find>,
+) {
+  var columns = run.finds
+  for _ in number..from { columns &= columns - 1 }
+
+  start = (run.y / strip_height - group.first) * task.stride + run.x
+  mirrored = row_of(@flipped_x, start, run.y % strip_height)
+  upside_down = row_of(@flipped_y, start, run.y % strip_height)
+  for _ in max(number, from)..to {
+    k = columns.trailing_zeros()
+    columns &= columns - 1
+    mirror = Mirror.all[((mirrored >> k) & 1) + 2 * ((upside_down >> k) & 1)]
+    finds.push(Find { x: run.x + k, y: run.y, mirror })
+  }
+}
+
+// Returns one bit of each byte of a block.
+inline fn row_of(bytes: [u8], at: Int, row: Int) -> u64 {
+  (block, bit) = (load(bytes, at), u8(1) << row)
+  masks.bitmask_x64(k => block[k] & bit != 0)
 }
 
 // Whether each find of this motif stays between the top and the bottom, covers no stitch twice, and
@@ -181,21 +235,20 @@ inline fn count_bits(bytes: [u8], size: Int) -> Size {
   Size(counts.sum())
 }
 
-// Fills `@runs` with those that have finds, in reading order, and returns how many there are.
-inline fn Matcher.gather_runs(edit self, group: Group) -> Size {
-  blocks_across = group.columns.ceil_div(block_size)
-  @runs.grow_to(group.count * strip_height * blocks_across + 1, Run { x: 0, y: 0, finds: 0 })
+// Fills `runs` with those that have finds, in reading order, and returns how many there are.
+inline fn gather_runs(found: [u8], task: Task, group: Group, edit runs: List<Run>) -> Size {
+  blocks_across = task.columns.ceil_div(block_size)
+  runs.grow_to(group.count * strip_height * blocks_across + 1, Run { x: 0, y: 0, finds: 0 })
   var count = 0
   for strip in 0..group.count {
     for row in 0..strip_height {
-      (y, bit) = ((group.first + strip) * strip_height + row, u8(1) << row)
-      for x in 0..group.columns by block_size {
-        found = load(@found, strip * group.stride + x)
-        inside = ~u64(0) >> max(block_size - (group.columns - x), 0)
-        finds = masks.bitmask_x64(k => found[k] & bit != 0) & inside
+      y = (group.first + strip) * strip_height + row
+      for x in 0..task.columns by block_size {
+        inside = ~u64(0) >> max(block_size - (task.columns - x), 0)
+        finds = row_of(found, strip * task.stride + x, row) & inside
 
         // Which rows have finds is too hard to predict for a branch.
-        @runs[count] = Run { x, y, finds }
+        runs[count] = Run { x, y, finds }
         count += Int(finds != 0)
       }
     }
@@ -204,176 +257,185 @@ inline fn Matcher.gather_runs(edit self, group: Group) -> Size {
   count
 }
 
-// Calls `visit` with each group that has a find, in order, and a bit for each of its strips that
-// does. The finds are then in `@found`. It stops once `visit` returns false.
-inline fn Matcher.each_group(
-  edit self,
-  sought: Sought,
-  chart: Strips,
-  knitting: Knitting,
-  strips: StripSet,
-  visit: fn(edit Matcher, Group, u8) -> Bool,
-) {
-  columns = knitting.start_columns(chart.width, sought.width)
-  top_count = chart.height - sought.height + 1
-  rules = sought.plans[0].rules  // Every view has the same kind.
-  if columns == 0 or top_count <= 0 or (chart.layout is :yarns and rules is :impossible) { return }
-
-  is_by_yarn = chart.layout is :yarns and rules is :linked(_)
-  planes = if is_by_yarn { 1 } else { chart.color_bits }
-  stride = columns + sought.width - 1
-  if stride + pair_size > @copy_size { @lay_out(sought, stride) }
-  @copies.grow_to(planes * @plane_size, 0)
-
-  for top in 0..top_count by 64 {
-    first = top / strip_height
-    var wanted = (strips >> (first % 64)) & 0xff
-    if wanted == 0 { continue }
-    wanted &= @choose_tops(sought, chart, top, min(top_count - top, 64), is_by_yarn)
-
-    while wanted != 0 {
-      skipped = wanted.trailing_zeros()
-      var count = (~(wanted >> skipped)).trailing_zeros()
-      while count * stride + pair_size > @copy_size { count -= 1 }
-      wanted &= ~u64(0) <<% (skipped + count)
-
-      group = Group { first: first + skipped, count, stride, columns }
-      @mark_owners(group)
-      for plane in 0..planes {
-        @make_copies(sought, chart, if is_by_yarn { :yarn } else { :color(plane) }, plane, group)
-      }
-
-      with_finds = @check(group, planes, is_by_yarn)
-      if with_finds != 0 and not visit(edit self, group, with_finds) { return }
+// Returns the next group that has a find, and a bit for each of its strips that does. The finds
+// are then in `@found`.
+inline fn Space.next_group(edit self, task: Task, edit progress: Progress) -> (Group, u8)? {
+  loop {
+    if progress.wanted == 0 {
+      if progress.end * strip_height >= task.top_count { return none }
+      progress = Progress { end: progress.end + 8, wanted: @take_on(task, progress.end) }
+      continue
     }
+
+    group = progress.take_group(task.stride, @copy_size)
+    with_finds = @search(task, group)
+    if with_finds != 0 { return (group, with_finds) }
   }
 }
 
+// Gets ready for 8 strips, and returns a bit for each that may have the top row of a find.
+inline fn Space.take_on(edit self, task: Task, first: Size) -> u64 {
+  wanted = (task.strips >> (first % 64)) & 0xff
+  if wanted == 0 { return 0 }
+  if task.stride + pair_size > @copy_size { @lay_out(task.sought, task.stride) }
+  @copies.grow_to(task.planes * @plane_size, 0)
+  wanted & choose_tops(task, first * strip_height, edit @tops)
+}
+
+// Takes the first of the wanted strips, with as many of its neighbors as there's room for.
+inline fn Progress.take_group(edit self, stride: Size, room: Size) -> Group {
+  skipped = @wanted.trailing_zeros()
+  var count = (~(@wanted >> skipped)).trailing_zeros()
+  while count * stride + pair_size > room { count -= 1 }
+  @wanted &= ~u64(0) <<% (skipped + count)
+  Group { first: @end - 8 + skipped, count }
+}
+
+inline fn Space.search(edit self, task: Task, group: Group) -> u8 {
+  mark_owners(task, group, edit @owners)
+  for plane in 0..task.planes {
+    make_copies(task, group, plane, @copy_size, edit @copies.chunk(plane, @plane_size))
+  }
+
+  @check(task, group)
+}
+
 // Makes room for strips of this size, and works out where that puts the motif's stitches.
-fn Matcher.lay_out(edit self, sought: Sought, stride: Int) {
-  @copy_size = max(copies_size / sought.height, 2 * stride + pair_size).round_up(block_size)
-  @owners.grow_to(@copy_size + pair_size, 0)
-  @found.grow_to(@copy_size, 0)
-  @flipped_x.grow_to(@copy_size, 0)
-  @flipped_y.grow_to(@copy_size, 0)
+fn Space.lay_out(edit self, sought: Sought, stride: Size) {
+  copy_size = max(copies_size / sought.height, 2 * stride + pair_size).round_up(block_size)
+  @copy_size = copy_size
+  @owners.grow_to(copy_size + pair_size, 0)
+  @found.grow_to(copy_size, 0)
+  @flipped_x.grow_to(copy_size, 0)
+  @flipped_y.grow_to(copy_size, 0)
 
   // The copy that isn't moved comes last, since it has the strips below as well.
-  @plane_size = (sought.height + sought.height / strip_height + 1) * @copy_size
-  (height, copy_size) = (sought.height, @copy_size)
-  @layouts = List.filled_by(sought.views.size, i => {
-    (view, plan) = (sought.views[i], sought.plans[i])
-    anchors = view.anchors.map(at => Size((height - 1 - at.y) * copy_size + at.x))
-    var stitches = List<Stitch>()
-    stitches.reserve(view.grid.stitches.size)
-    for y in plan.rows {
-      second_yarn = if plan.rules is :linked(linked) { linked.second_yarns[y] } else { none }
-      for x, color in view.grid.stitches.chunk(y, sought.width) {
-        offset = (height - 1 - y) * copy_size + x
-        stitches.push(Stitch { offset, anchor: anchors[color], yarn: mask(second_yarn == color) })
-      }
-    }
+  @plane_size = (sought.height + sought.height / strip_height + 1) * copy_size
+  @layouts =
+    List.filled_by(sought.views.size, i => layout_of(sought.views[i], sought.plans[i], copy_size))
+}
 
-    (flips_x, flips_y) = (mask(view.mirror.flips_x), mask(view.mirror.flips_y))
-    Layout { stitches, anchors, tops: Tops { as_is: 0, opposite: 0 }, flips_x, flips_y }
-  })
+fn layout_of(view: View, plan: Plan, copy_size: Size) -> Layout {
+  height = view.grid.height
+  anchors = view.anchors.map(at => Size((height - 1 - at.y) * copy_size + at.x))
+  var stitches = List<Stitch>()
+  stitches.reserve(view.grid.stitches.size)
+  for y in plan.rows {
+    second_yarn = if plan.rules is :linked(linked) { linked.second_yarns[y] } else { none }
+    for x, color in view.grid.stitches.chunk(y, view.grid.width) {
+      offset = (height - 1 - y) * copy_size + x
+      stitches.push(Stitch { offset, anchor: anchors[color], yarn: mask(second_yarn == color) })
+    }
+  }
+
+  Layout {
+    stitches,
+    anchors,
+    flips_x: mask(view.mirror.flips_x),
+    flips_y: mask(view.mirror.flips_y),
+  }
 }
 
 fn mask(is_set: Bool) -> u8 {
   if is_set { 0xff } else { 0 }
 }
 
-// Works out which of `count` rows could be each view's top, and returns the strips that have any.
-inline fn Matcher.choose_tops(
-  edit self,
-  sought: Sought,
-  chart: Strips,
-  top: Int,
-  count: Int,
-  is_by_yarn: Bool,
-) -> StripSet {
-  fitting = ~u64(0) >> (64 - count)
+// Works out which of 64 rows could be each view's top, and returns the strips that have any.
+inline fn choose_tops(task: Task, top: Size, edit chosen: [Tops; 4]) -> u64 {
+  fitting = ~u64(0) >> (64 - min(task.top_count - top, 64))
   var any_top = u64(0)
-  for i, plan in sought.plans {
+  for i, plan in task.sought.plans {
     var tops = Tops { as_is: fitting, opposite: fitting }
-    if is_by_yarn and plan.rules is :linked(linked) {
-      colored = linked.tops(chart, top)
+    if task.is_by_yarn and plan.rules is :linked(linked) {
+      colored = linked.tops(task.chart, top)
       tops = Tops { as_is: colored.as_is & fitting, opposite: colored.opposite & fitting }
     }
 
-    @layouts[i].tops = tops
+    chosen[i] = tops
     any_top |= tops.as_is | tops.opposite
   }
 
+  strips_of(any_top)
+}
+
+// Returns a bit for each of 8 strips that has one of these rows.
+inline fn strips_of(rows: u64) -> u64 {
   var strips = u64(0)
-  for strip in 0..8 { strips |= u64((any_top >> (8 * strip)) & 0xff != 0) << strip }
+  for strip in 0..8 { strips |= u64((rows >> (8 * strip)) & 0xff != 0) << strip }
   strips
 }
 
-inline fn Matcher.make_copies(
-  edit self,
-  sought: Sought,
-  chart: Strips,
-  bit: Bit,
-  plane: Int,
-  group: Group,
-) {
-  Group { first, count, stride, .. } = group
-  (height, copy_size) = (sought.height, @copy_size)
-  edit copies = @copies.chunk(plane, @plane_size)
+inline fn make_copies(task: Task, group: Group, plane: Int, copy_size: Size, edit copies: [u8]) {
+  (height, stride) = (task.sought.height, task.stride)
   unmoved = (height - 1) * copy_size
-  below = (height - 1).ceil_div(strip_height)
-  chart.unroll(bit, first, first + count + below, stride, edit copies[unmoved..])
+  end = group.first + group.count + (height - 1).ceil_div(strip_height)
+  task.chart.unroll(task.bit(plane), group.first, end, stride, edit copies[unmoved..])
   for y in 1..height {
     from = unmoved + y / strip_height * stride
-    to = unmoved - y * copy_size
-    shift = y % strip_height
-    from_upper = repeated(0xff >> shift)
-    for at in 0..count * stride by block_size {
-      var words = load_words(copies, from + at)
-      lower = load_words(copies, from + stride + at)
-      for k in 0..8 {
-        words[k] = ((words[k] >> shift) & from_upper) | ((lower[k] <<% (8 - shift)) & ~from_upper)
-      }
-
-      store_words(edit copies, to + at, words)
-    }
+    move_up(
+      edit copies,
+      unmoved - y * copy_size,
+      from,
+      stride,
+      group.count * stride,
+      y % strip_height,
+    )
   }
 }
 
-inline fn Matcher.mark_owners(edit self, group: Group) {
-  edit owners = @owners[..]
-  for strip in 0..group.count {
-    start = strip * group.stride
-    for x in 0..group.columns by block_size { store(edit owners, start + x, [u8(strip); 64]) }
-    for x in group.columns..group.stride by block_size {
-      store(edit owners, start + x, [no_strip; 64])
+inline fn Task.bit(self, plane: Int) -> Bit {
+  if @is_by_yarn { :yarn } else { :color(plane) }
+}
+
+// Copies `size` bytes of strips, moved up by fewer than 8 rows.
+inline fn move_up(edit copies: [u8], to: Int, from: Int, stride: Int, size: Int, shift: Int) {
+  from_upper = repeated(0xff >> shift)
+  for at in 0..size by block_size {
+    var words = load_words(copies, from + at)
+    lower = load_words(copies, from + stride + at)
+    for k in 0..8 {
+      words[k] = ((words[k] >> shift) & from_upper) | ((lower[k] <<% (8 - shift)) & ~from_upper)
     }
+
+    store_words(edit copies, to + at, words)
+  }
+}
+
+inline fn mark_owners(task: Task, group: Group, edit owners: [u8]) {
+  for strip in 0..group.count {
+    start = strip * task.stride
+    fill(edit owners, start, task.columns, u8(strip))
+    fill(edit owners, start + task.columns, task.stride - task.columns, no_strip)
   }
 
-  for half in 0..2 {
-    store(edit owners, group.count * group.stride + half * block_size, [no_strip; 64])
-  }
+  fill(edit owners, group.count * task.stride, pair_size, no_strip)
+}
+
+// It goes on to the end of a block.
+inline fn fill(edit bytes: [u8], at: Int, count: Int, byte: u8) {
+  for done in 0..count by block_size { store(edit bytes, at + done, [byte; 64]) }
 }
 
 // Fills `@found` and the flips, and returns a bit for each of the group's strips that has finds.
-simd fn Matcher.check(edit self, group: Group, planes: Int, is_by_yarn: Bool) -> u8 {
-  size = group.count * group.stride
+simd fn Space.check(edit self, task: Task, group: Group) -> u8 {
+  size = group.count * task.stride
+  copies = Planes { bytes: @copies, count: task.planes, size: @plane_size }
   for number, layout in @layouts {
-    (as_is, opposite) = (by_strip(layout.tops.as_is, group), by_strip(layout.tops.opposite, group))
+    as_is = by_strip(@tops[number].as_is, group)
+    opposite = by_strip(@tops[number].opposite, group)
     earlier = mask(number > 0)
     for at in 0..size by pair_size {
       owners = pairs.load(@owners, at)
-      matches = if is_by_yarn {
+      matches = if task.is_by_yarn {
         checks.match_yarns(
           layout.stitches,
-          @copies,
+          copies.bytes,
           at,
           look_up(as_is, owners),
           look_up(opposite, owners),
         )
       } else {
         // Colors are told apart first, since that rules out plain background at once.
-        copies = Planes { bytes: @copies, count: planes, size: @plane_size }
         copies.keep_steady(
           layout.stitches,
           at,
@@ -387,18 +449,22 @@ simd fn Matcher.check(edit self, group: Group, planes: Int, is_by_yarn: Bool) ->
     }
   }
 
+  strips_with_finds(@found, @owners, size)
+}
+
+inline fn strips_with_finds(found: [u8], owners: [u8], size: Int) -> u8 {
   var with_finds: Block = [0; 64]
   bits: ByStrip = [1, 2, 4, 8, 16, 32, 64, 128, 0, 0, 0, 0, 0, 0, 0, 0]
   for at in 0..size by block_size {
-    (found, owners) = (load(@found, at), load(@owners, at))
+    (finds, strips) = (load(found, at), load(owners, at))
     for k in 0..64 {
-      with_finds[k] |= if found[k] != 0 { bits[owners[k] & 15] } else { 0 }
+      with_finds[k] |= if finds[k] != 0 { bits[strips[k] & 15] } else { 0 }
     }
   }
 
-  var strips = u8(0)
-  for k in 0..64 { strips |= with_finds[k] }
-  strips
+  var all = u8(0)
+  for k in 0..64 { all |= with_finds[k] }
+  all
 }
 
 // A byte for each strip of a group, and zeros from `no_strip` on.

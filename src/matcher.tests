@@ -3,24 +3,19 @@ import ./model
 import ./samples { any_chart, drawn, packed, random_bands, random_grid, random_piece }
 
 // Returns the finds as the model gives them, once they've been compared with their tally.
-fn Matcher.places(
-  edit self,
-  sought: Sought,
-  grid: Grid,
-  knitting: Knitting,
-) -> List<(Int, Int, Int)> {
+fn Matcher.places(edit self, grid: Grid, knitting: Knitting) -> List<(Int, Int, Int)> {
   bytes = packed(grid)
   chart = strips.open(bytes) else panic("it was just packed")
-  tally = @count(sought, chart, knitting, every_strip)
+  tally = @count(chart, knitting, every_strip)
   var finds = List<Find>()
-  @list(sought, chart, knitting, tally.strips, 0, Size.largest(), edit finds)
+  @list(chart, knitting, tally.strips, 0, Size.largest(), edit finds)
   expect finds.size == tally.count
   finds.map(find => (Int(find.x), Int(find.y), Int(find.mirror)))
 }
 
 fn is_match(motif: Str, chart: Str) -> Bool {
-  var matcher = Matcher.new()
-  matcher.places(Sought.new(drawn(motif)), drawn(chart), :flat) == [(0, 0, 0)]
+  var matcher = Matcher.new(Sought.new(drawn(motif)))
+  matcher.places(drawn(chart), :flat) == [(0, 0, 0)]
 }
 
 test is_match {
@@ -37,12 +32,10 @@ test is_match {
 }
 
 fn agrees_with_model(motif: Grid, charts: [Grid]) {
-  sought = Sought.new(motif)
-  var matcher = Matcher.new()
+  var matcher = Matcher.new(Sought.new(motif))
   for chart in charts {
     for knitting in Knitting.all {
-      expect matcher.places(sought, chart, knitting)
-        == model.places(motif, chart, knitting is :round)
+      expect matcher.places(chart, knitting) == model.places(motif, chart, knitting is :round)
     }
   }
 }
@@ -96,10 +89,10 @@ test "any range of a chart's finds can be listed" (seed: u64) {
   var rng = random.new(seed)
   bytes = packed(random_bands(edit rng))
   (chart, sought) = (try strips.open(bytes), Sought.new(drawn("aab")))
-  var matcher = Matcher.new(), all = List<Find>(), some_finds = List<Find>()
-  matcher.list(sought, chart, :round, every_strip, 0, Size.largest(), edit all)
+  var matcher = Matcher.new(sought), all = List<Find>(), some_finds = List<Find>()
+  matcher.list(chart, :round, every_strip, 0, Size.largest(), edit all)
   to = rng.below(all.size + 1)
   from = rng.below(to + 1)
-  matcher.list(sought, chart, :round, every_strip, from, to, edit some_finds)
+  matcher.list(chart, :round, every_strip, from, to, edit some_finds)
   expect some_finds == all[from..to]
 }

@@ -5,9 +5,8 @@ import ./matcher { Matcher, Sought, every_strip }
 import ./samples { any_chart, charted, random_grid, random_piece }
 
 fn finds_in(chart: Record, motif: Chart) -> List<Find> {
-  var matcher = Matcher.new(), finds = List<Find>()
-  sought = Sought.new(motif.grid)
-  matcher.list(sought, chart.stitches, chart.knitting, every_strip, 0, Size.largest(), edit finds)
+  var matcher = Matcher.new(Sought.new(motif.grid)), finds = List<Find>()
+  matcher.list(chart.stitches, chart.knitting, every_strip, 0, Size.largest(), edit finds)
   finds
 }
 

@@ -32,7 +32,7 @@ pub fn search<Part: Copy + Owned>(
     index.shelves.filter(shelf => found_leads.among(shelf.first_strip, shelf.strip_count) != 0)
   jobs = if found_leads.count < min_leads_for_cores { 1 } else { job_count }
   cores.map(shelves.chunks(max(shelves.size.ceil_div(jobs), 1)).map(job => copy job), job => {
-    var part = copy empty, checker = Matcher.new()
+    var part = copy empty, checker = Matcher.new(sought)
     for shelf in job {
       candidates = candidates_on(index, shelf, found_leads)
       each_record(
@@ -40,7 +40,7 @@ pub fn search<Part: Copy + Owned>(
         candidates,
         each => each.section,
         (candidate, chart) => {
-          tally = checker.count(sought, chart.stitches, chart.knitting, candidate.strips)
+          tally = checker.count(chart.stitches, chart.knitting, candidate.strips)
           if tally.count == 0 { return }
           add(edit part, chart, Candidate { ..candidate, strips: tally.strips }, tally.count)
         },

@@ -12,8 +12,8 @@ with Fs, Disk, FileInfo, FileControl = FakeDisk.new()
 fn found(index: Index, sought: Grid) -> List<List<(Int, Int, Int)>> {
   motif = Sought.new(sought)
   search(index, motif, List<List<(Int, Int, Int)>>(), (edit part, chart, hit, count) => {
-    var checker = Matcher.new(), finds = List<matcher.Find>()
-    checker.list(motif, chart.stitches, chart.knitting, hit.strips, 0, Size.largest(), edit finds)
+    var checker = Matcher.new(motif), finds = List<matcher.Find>()
+    checker.list(chart.stitches, chart.knitting, hit.strips, 0, Size.largest(), edit finds)
     if finds.size != count { panic("the finds were counted wrongly") }
     part.push(finds.map(find => (Int(find.x), Int(find.y), Int(find.mirror))))
   }).flatten()
