@@ -49,7 +49,17 @@ pub inline fn first_bytes(count: Int) -> Block {
 // The same bytes, for work on bits alone. Processors can shift and repeat words faster than bytes.
 pub type Words = [u64; 8]
 
+pub spec fn byte_of(word: u64, i: Int) -> u8 {
+  if 0 <= i < 8 { u8.wrap(word >> (8 * i)) } else { 0 }
+}
+
+pub spec fn byte_in(words: Words, i: Int) -> u8 {
+  if 0 <= i < 64 { byte_of(words[i / 8], i % 8) } else { 0 }
+}
+
 pub inline fn load_words(bytes: [u8], at: Int) -> Words {
+  claim at >= 0 and every i in 0..64 { byte_in(result, i) == byte_at(bytes, at + i) }
+
   part = bytes[at..at + block_size]
   var words: Words = [0; 8]
   for k in 0..8 { words[k] = part.load_le64(8 * k) }
@@ -57,6 +67,11 @@ pub inline fn load_words(bytes: [u8], at: Int) -> Words {
 }
 
 pub inline fn store_words(edit bytes: [u8], at: Int, words: Words) {
+  claim 0 <= at <= bytes.size - block_size and bytes.size == old bytes.size
+  claim every i in 0..bytes.size {
+    bytes[i] == if at <= i < at + block_size { byte_in(words, i - at) } else { (old bytes)[i] }
+  }
+
   edit part = bytes[at..at + block_size]
   for k in 0..8 { part.store_le64(8 * k, words[k]) }
 }

@@ -4,7 +4,9 @@
 // under one stitch of the motif, at all those places, is then at a fixed offset. Up to 8
 // neighboring strips are copied end to end, and searched as one group.
 import masks
-import ./blocks { Block, block_size, load, load_words, repeated, store, store_words }
+import ./blocks {
+  Block, block_size, byte_at, is_set, load, load_words, repeated, store, store_words,
+}
 import ./charts { Knitting }
 import ./checks { Planes, Stitch }
 import ./grid { Extent, Grid }
@@ -12,6 +14,8 @@ import ./motif { Mirror, Point, View }
 import ./pairs { look_up, merge, pair_size }
 import ./strips { Bit, Strips, strip_height }
 import ./yarn_rules { Tops, YarnRules }
+
+part proofs/copies
 
 // The copies of one bit are kept to about this many bytes, so that they stay in the fastest cache.
 const copies_size = 16 * 1024
@@ -27,6 +31,7 @@ pub const every_strip: StripSet = ~u64(0)
 
 // A motif, as it's looked for.
 pub type Sought {
+  pub readonly motif: ProofOnly<Grid>,
   pub readonly width: Extent,
   pub readonly height: Extent,
   pub readonly views: List<View>,
@@ -36,6 +41,14 @@ pub type Sought {
   is_linked: Bool,
   is_impossible: Bool,
 }
+  claim @width == @motif.width and @height == @motif.height and motif.are_views(@views, @motif)
+  claim 0 < @views.size <= 4 and @plans.size == @views.size
+  claim every view in @views { view.grid.width == @width and view.grid.height == @height }
+  claim every i, plan in @plans { plan.is_for(@views[i].grid) }
+  claim every plan in @plans {
+    (not @is_linked or plan.rules is :linked(_))
+      and (not @is_impossible or plan.rules is :impossible)
+  }
 
 data Plan {
   rows: List<Size>,  // The busiest come first, as they rule out the most places.
@@ -43,15 +56,28 @@ data Plan {
 }
 
 pub fn Sought.new(grid: Grid) -> Sought {
-  views = motif.views(grid)
-  plans = views.map(view => Plan {
-    rows: List.filled_by(grid.height, y => Size(y)).sorted_by(y => -changes_in(view.grid, y)),
-    rules: yarn_rules.of(view.grid),
-  })
+  claim result.motif == grid
 
-  is_linked = plans.all(plan => plan.rules is :linked(_))
-  is_impossible = plans.all(plan => plan.rules is :impossible)
-  Sought { width: grid.width, height: grid.height, views, plans, is_linked, is_impossible }
+  views = motif.views(grid)
+  plans = views.map(view => Plan.of(view.grid))
+  Sought {
+    motif: proof_only(grid),
+    width: grid.width,
+    height: grid.height,
+    is_linked: plans.all(plan => plan.rules is :linked(_)),
+    is_impossible: plans.all(plan => plan.rules is :impossible),
+    views,
+    plans,
+  }
+}
+
+fn Plan.of(grid: Grid) -> Plan {
+  claim result.is_for(grid)
+
+  var rows = List.filled_by(grid.height, y => Size(y))
+  prove every y in 0..grid.height { rows[y] == y and rows.has(y) }
+  rows.sort_by(y => -changes_in(grid, y))
+  Plan { rows, rules: yarn_rules.of(grid) }
 }
 
 fn changes_in(grid: Grid, y: Int) -> Int {
@@ -111,6 +137,13 @@ type Task {
   is_by_yarn: Bool,
   planes: Size,
 }
+  claim @columns <= @chart.width and @stride == @columns + @sought.width - 1
+  claim @top_count == 0
+    or (@columns > 0
+      and @sought.width <= @chart.width
+      and @top_count == @chart.height - @sought.height + 1)
+  claim @is_by_yarn == (@chart.layout is :yarns and @sought.is_linked)
+  claim @planes == if @is_by_yarn { 1 } else { @chart.color_bits }
 
 inline fn Task.new(sought: Sought, chart: Strips, knitting: Knitting, strips: StripSet) -> Task {
   columns = knitting.start_columns(chart.width, sought.width)
@@ -244,7 +277,7 @@ inline fn gather_runs(found: [u8], task: Task, group: Group, edit runs: List<Run
     for row in 0..strip_height {
       y = (group.first + strip) * strip_height + row
       for x in 0..task.columns by block_size {
-        inside = ~u64(0) >> max(block_size - (task.columns - x), 0)
+        inside = first_bits(task.columns - x)
         finds = row_of(found, strip * task.stride + x, row) & inside
 
         // Which rows have finds is too hard to predict for a branch.
@@ -302,6 +335,8 @@ inline fn Space.search(edit self, task: Task, group: Group) -> u8 {
 
 // Makes room for strips of this size, and works out where that puts the motif's stitches.
 fn Space.lay_out(edit self, sought: Sought, stride: Size) {
+  claim @copy_size >= stride + pair_size and @is_for(sought)
+
   copy_size = max(copies_size / sought.height, 2 * stride + pair_size).round_up(block_size)
   @copy_size = copy_size
   @owners.grow_to(copy_size + pair_size, 0)
@@ -316,24 +351,39 @@ fn Space.lay_out(edit self, sought: Sought, stride: Size) {
 }
 
 fn layout_of(view: View, plan: Plan, copy_size: Size) -> Layout {
+  proved require plan.is_for(view.grid)
+  claim result.is_for(view, plan, copy_size)
+
   height = view.grid.height
   anchors = view.anchors.map(at => Size((height - 1 - at.y) * copy_size + at.x))
   var stitches = List<Stitch>()
   stitches.reserve(view.grid.stitches.size)
-  for y in plan.rows {
+  for done, y in plan.rows {
+    invariant are_of_view(stitches, view, plan, copy_size)
+    invariant every row in plan.rows[..done] {
+      has_row(stitches, view, plan, copy_size, row, view.grid.width)
+    }
+
     second_yarn = if plan.rules is :linked(linked) { linked.second_yarns[y] } else { none }
     for x, color in view.grid.stitches.chunk(y, view.grid.width) {
+      invariant are_of_view(stitches, view, plan, copy_size)
+      invariant every row in plan.rows[..done] {
+        has_row(stitches, view, plan, copy_size, row, view.grid.width)
+      }
+
+      invariant has_row(stitches, view, plan, copy_size, y, x)
+
       offset = (height - 1 - y) * copy_size + x
-      stitches.push(Stitch { offset, anchor: anchors[color], yarn: mask(second_yarn == color) })
+      stitch = Stitch { offset, anchor: anchors[color], yarn: mask(second_yarn == color) }
+      prove color == view.grid.color(x, y)
+      prove is_stitch(stitch, view, plan, copy_size, x, y)
+      proof one_more_stitch(stitches, stitch, view, plan, copy_size, x, y)
+      stitches.push(stitch)
     }
   }
 
-  Layout {
-    stitches,
-    anchors,
-    flips_x: mask(view.mirror.flips_x),
-    flips_y: mask(view.mirror.flips_y),
-  }
+  (flips_x, flips_y) = (mask(view.mirror.flips_x), mask(view.mirror.flips_y))
+  Layout { stitches, anchors, flips_x, flips_y }
 }
 
 fn mask(is_set: Bool) -> u8 {
@@ -342,15 +392,35 @@ fn mask(is_set: Bool) -> u8 {
 
 // Works out which of 64 rows could be each view's top, and returns the strips that have any.
 inline fn choose_tops(task: Task, top: Size, edit chosen: [Tops; 4]) -> u64 {
-  fitting = ~u64(0) >> (64 - min(task.top_count - top, 64))
+  proved require top < task.top_count
+  claim task.has_tops(chosen, task.sought.views.size, top)
+  claim every i in 0..task.sought.views.size {
+    every k in 0..64 {
+      if task.may_be_top(i, top + k, false) or task.may_be_top(i, top + k, true) {
+        has_bit(result, k / 8)
+      }
+    }
+  }
+
+  fitting = first_bits(task.top_count - top)
   var any_top = u64(0)
   for i, plan in task.sought.plans {
+    invariant task.has_tops(chosen, i, top)
+    invariant every done in 0..i {
+      every k in 0..64 {
+        if task.may_be_top(done, top + k, false) or task.may_be_top(done, top + k, true) {
+          has_bit(any_top, k)
+        }
+      }
+    }
+
     var tops = Tops { as_is: fitting, opposite: fitting }
     if task.is_by_yarn and plan.rules is :linked(linked) {
       colored = linked.tops(task.chart, top)
       tops = Tops { as_is: colored.as_is & fitting, opposite: colored.opposite & fitting }
     }
 
+    prove task.are_tops(tops, i, top)
     chosen[i] = tops
     any_top |= tops.as_is | tops.opposite
   }
@@ -358,28 +428,46 @@ inline fn choose_tops(task: Task, top: Size, edit chosen: [Tops; 4]) -> u64 {
   strips_of(any_top)
 }
 
+// Returns a word whose lowest `count` bits are set, or all of them.
+inline fn first_bits(count: Int) -> u64 {
+  proved require count > 0
+  claim every k in 0..64 { has_bit(result, k) == (k < count) }
+
+  ~u64(0) >> (64 - min(count, 64))
+}
+
 // Returns a bit for each of 8 strips that has one of these rows.
 inline fn strips_of(rows: u64) -> u64 {
+  claim every k in 0..64 {
+    if has_bit(rows, k) { has_bit(result, k / 8) }
+  } by bits
+
   var strips = u64(0)
   for strip in 0..8 { strips |= u64((rows >> (8 * strip)) & 0xff != 0) << strip }
   strips
 }
 
 inline fn make_copies(task: Task, group: Group, plane: Int, copy_size: Size, edit copies: [u8]) {
+  proved require 0 <= plane < task.planes, group.count * task.stride + pair_size <= copy_size
+  claim copies.size == old copies.size
+  claim task.is_copied(copies, 0, group, plane, copy_size)
+
   (height, stride) = (task.sought.height, task.stride)
   unmoved = (height - 1) * copy_size
   end = group.first + group.count + (height - 1).ceil_div(strip_height)
   task.chart.unroll(task.bit(plane), group.first, end, stride, edit copies[unmoved..])
+  spec unrolled = copies
+  proof unrolled_strips(task, group, plane, unrolled, unmoved, end)
+  proof first_copy(task, group, plane, copy_size, unrolled)
   for y in 1..height {
+    invariant every i in unmoved..copies.size { copies[i] == unrolled[i] }
+    invariant every dy in 0..y { task.has_copy(copies, 0, group, plane, copy_size, dy) }
+
+    spec before = copies
     from = unmoved + y / strip_height * stride
-    move_up(
-      edit copies,
-      unmoved - y * copy_size,
-      from,
-      stride,
-      group.count * stride,
-      y % strip_height,
-    )
+    to = unmoved - y * copy_size
+    move_up(edit copies, to, from, stride, group.count * stride, y % strip_height)
+    proof one_more_copy(task, group, plane, copy_size, unrolled, before, copies, y)
   }
 }
 
@@ -389,23 +477,71 @@ inline fn Task.bit(self, plane: Int) -> Bit {
 
 // Copies `size` bytes of strips, moved up by fewer than 8 rows.
 inline fn move_up(edit copies: [u8], to: Int, from: Int, stride: Int, size: Int, shift: Int) {
-  from_upper = repeated(0xff >> shift)
+  proved require 0 <= shift < 8, stride >= 0, size >= 0, to + size + block_size <= from
+  claim copies.size == old copies.size
+    and is_moved(copies, old copies, to, from, stride, size, shift)
+
   for at in 0..size by block_size {
-    var words = load_words(copies, from + at)
-    lower = load_words(copies, from + stride + at)
-    for k in 0..8 {
-      words[k] = ((words[k] >> shift) & from_upper) | ((lower[k] <<% (8 - shift)) & ~from_upper)
+    invariant every i in to + at..copies.size { byte_at(copies, i) == byte_at(old copies, i) }
+    invariant every i in to..to + at {
+      byte_at(copies, i) == moved(
+        byte_at(old copies, i - to + from),
+        byte_at(old copies, i - to + from + stride),
+        shift,
+      )
     }
 
-    store_words(edit copies, to + at, words)
+    move_block(edit copies, to + at, from + at, from + stride + at, shift)
   }
 }
 
+inline fn move_block(edit copies: [u8], to: Int, upper: Int, lower: Int, shift: Int) {
+  proved require 0 <= shift < 8
+  claim copies.size == old copies.size and to >= 0
+  claim every i: Int {
+    byte_at(copies, i)
+      == if to <= i < to + block_size {
+        moved(byte_at(old copies, i - to + upper), byte_at(old copies, i - to + lower), shift)
+      } else {
+        byte_at(old copies, i)
+      }
+  }
+
+  (uppers, lowers) = (load_words(copies, upper), load_words(copies, lower))
+  var words = copy uppers
+  for k in 0..8 { words[k] = move_word(uppers[k], lowers[k], shift) }
+  prove every i in 0..64 {
+    blocks.byte_in(words, i) == moved(blocks.byte_in(uppers, i), blocks.byte_in(lowers, i), shift)
+  }
+
+  store_words(edit copies, to, words)
+}
+
+inline fn move_word(upper: u64, lower: u64, shift: Int) -> u64 {
+  proved require 0 <= shift < 8
+  claim every i in 0..8 {
+    blocks.byte_of(result, i) == moved(blocks.byte_of(upper, i), blocks.byte_of(lower, i), shift)
+  } by bits
+
+  from_upper = repeated(0xff >> shift)
+  ((upper >> shift) & from_upper) | ((lower <<% (8 - shift)) & ~from_upper)
+}
+
 inline fn mark_owners(task: Task, group: Group, edit owners: [u8]) {
+  proved require task.top_count > 0, group.count <= 8
+  claim task.has_owners(owners, group, group.count * task.stride + pair_size)
+
   for strip in 0..group.count {
+    invariant task.has_owners(owners, group, strip * task.stride)
+
     start = strip * task.stride
     fill(edit owners, start, task.columns, u8(strip))
     fill(edit owners, start + task.columns, task.stride - task.columns, no_strip)
+    prove every at in start..start + task.stride {
+      byte_at(owners, at) == task.owner(group, at)
+    } by {
+      index_splits(strip, at - start, task.stride)
+    }
   }
 
   fill(edit owners, group.count * task.stride, pair_size, no_strip)
@@ -413,7 +549,17 @@ inline fn mark_owners(task: Task, group: Group, edit owners: [u8]) {
 
 // It goes on to the end of a block.
 inline fn fill(edit bytes: [u8], at: Int, count: Int, byte: u8) {
-  for done in 0..count by block_size { store(edit bytes, at + done, [byte; 64]) }
+  claim every i in 0..at + count {
+    byte_at(bytes, i) == if i < at { byte_at(old bytes, i) } else { byte }
+  }
+
+  for done in 0..count by block_size {
+    invariant every i in 0..at + done {
+      byte_at(bytes, i) == if i < at { byte_at(old bytes, i) } else { byte }
+    }
+
+    store(edit bytes, at + done, [byte; 64])
+  }
 }
 
 // Fills `@found` and the flips, and returns a bit for each of the group's strips that has finds.

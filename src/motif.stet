@@ -88,7 +88,7 @@ pub fn views(motif: Grid) -> List<View> {
     view.grid.width == motif.width and view.grid.height == motif.height
   }
 
-  claim result.size > 0 and are_views(result, motif)
+  claim 0 < result.size <= 4 and are_views(result, motif)
 
   var distinct = List<View>()
   for done, mirror in Mirror.all {
