@@ -11,11 +11,12 @@ import ./charts { Knitting }
 import ./checks { Planes, Stitch }
 import ./grid { Extent, Grid }
 import ./motif { Mirror, Point, View }
-import ./pairs { look_up, merge, pair_size }
+import ./pairs { Pair, has_place, look_up, merge, pair_size }
+import ./places
 import ./strips { Bit, Strips, strip_height }
 import ./yarn_rules { Tops, YarnRules }
 
-part proofs/copies
+part proofs/copies, proofs/groups
 
 // The copies of one bit are kept to about this many bytes, so that they stay in the fastest cache.
 const copies_size = 16 * 1024
@@ -89,6 +90,7 @@ fn changes_in(grid: Grid, y: Int) -> Int {
 
 // Looks for one motif, in any number of charts.
 pub type Matcher { pub readonly sought: Sought, space: Space }
+  claim @space.is_for(@sought)
 
 // A matcher's working space.
 type Space {
@@ -100,11 +102,16 @@ type Space {
 
   // These have a byte for each of a group's.
   owners: List<u8> = [],  // Which of its strips it's in, or `no_strip` if no find can start there.
+  marks: Marks = Marks {},
+
+  runs: List<Run> = [],
+}
+
+// A bit for each place of a group.
+data Marks {
   found: List<u8> = [],
   flipped_x: List<u8> = [],  // The finds that are mirrored.
   flipped_y: List<u8> = [],  // And those that are upside down.
-
-  runs: List<Run> = [],
 }
 
 const no_strip: u8 = 8
@@ -163,8 +170,9 @@ inline fn Task.new(sought: Sought, chart: Strips, knitting: Knitting, strips: St
 
 // How far a task has got. Strips are taken on 8 at a time.
 data Progress {
-  end: Size = 0,    // The first strip that hasn't been taken on.
-  wanted: u64 = 0,  // Those of the 8 before it that are still to be searched.
+  end: Size = 0,                          // The first strip that hasn't been taken on.
+  wanted: u64 = 0,                        // Those of the 8 before it that are still to be searched.
+  done: ProofOnly<Size> = proof_only(0),  // The strips before this have been searched.
 }
 
 // How many finds a chart has, and in which strips.
@@ -174,7 +182,7 @@ pub simd fn Matcher.count(edit self, chart: Strips, knitting: Knitting, strips: 
   task = Task.new(@sought, chart, knitting, strips)
   var tally = Tally {}, progress = Progress {}
   while @space.next_group(task, edit progress) is some((group, with_finds)) {
-    tally.count += count_bits(@space.found, group.count * task.stride)
+    tally.count += count_bits(@space.marks.found, group.count * task.stride)
     tally.strips |= u64(with_finds) << (group.first % 64)
   }
 
@@ -198,14 +206,14 @@ pub simd fn Matcher.list(
   var number: Size = 0, progress = Progress {}
   while number < to and @space.next_group(task, edit progress) is some((group, _)) {
     if number < from {
-      count = count_bits(@space.found, group.count * task.stride)
+      count = count_bits(@space.marks.found, group.count * task.stride)
       if number + count <= from {
         number += count
         continue
       }
     }
 
-    run_count = gather_runs(@space.found, task, group, edit @space.runs)
+    run_count = gather_runs(@space.marks.found, task, group, edit @space.runs)
     for run in @space.runs[..run_count] {
       first_number = number
       number += run.finds.count_ones()
@@ -230,8 +238,8 @@ inline fn Space.list_run(
   for _ in number..from { columns &= columns - 1 }
 
   start = (run.y / strip_height - group.first) * task.stride + run.x
-  mirrored = row_of(@flipped_x, start, run.y % strip_height)
-  upside_down = row_of(@flipped_y, start, run.y % strip_height)
+  mirrored = row_of(@marks.flipped_x, start, run.y % strip_height)
+  upside_down = row_of(@marks.flipped_y, start, run.y % strip_height)
   for _ in max(number, from)..to {
     k = columns.trailing_zeros()
     columns &= columns - 1
@@ -291,46 +299,154 @@ inline fn gather_runs(found: [u8], task: Task, group: Group, edit runs: List<Run
 }
 
 // Returns the next group that has a find, and a bit for each of its strips that does. The finds
-// are then in `@found`.
+// are then in `@marks`.
 inline fn Space.next_group(edit self, task: Task, edit progress: Progress) -> (Group, u8)? {
+  proved require @is_for(task.sought), @is_at(task, progress)
+  claim @is_for(task.sought) and @is_at(task, progress)
+
+  // No find is passed over.
+  claim if result is some((group, with_finds)) {
+    task.has_none(old progress.done, group.first)
+      and progress.done == group.first + group.count
+      and task.wants(group)
+      and @has_finds(task, group)
+      and task.finds_are_in(group, with_finds)
+  } else {
+    task.has_none(old progress.done, progress.end) and 8 * progress.end >= task.top_count
+  }
+
   loop {
+    invariant @is_for(task.sought) and @is_at(task, progress)
+    invariant task.has_none(old progress.done, progress.done)
+
+    spec before = progress
     if progress.wanted == 0 {
+      prove task.has_none(old progress.done, progress.end)
       if progress.end * strip_height >= task.top_count { return none }
-      progress = Progress { end: progress.end + 8, wanted: @take_on(task, progress.end) }
+      first = progress.end
+      progress = Progress { end: first + 8, wanted: @take_on(task, first), done: proof_only(first) }
       continue
     }
 
     group = progress.take_group(task.stride, @copy_size)
-    with_finds = @search(task, group)
+    proof group_is_next(task, before, progress, group)
+    with_finds = @search(task, group, proof_only(progress.end - 8))
     if with_finds != 0 { return (group, with_finds) }
+    proof empty_group(task, group, old progress.done)
   }
 }
 
 // Gets ready for 8 strips, and returns a bit for each that may have the top row of a find.
 inline fn Space.take_on(edit self, task: Task, first: Size) -> u64 {
+  proved require @is_for(task.sought), first % 8 == 0, first * strip_height < task.top_count
+  claim @is_for(task.sought) and task.leaves(first, first, result)
+  claim result == 0 or @is_ready(task, first)
+
   wanted = (task.strips >> (first % 64)) & 0xff
+  proof eight_strips(task.strips, first)
   if wanted == 0 { return 0 }
   if task.stride + pair_size > @copy_size { @lay_out(task.sought, task.stride) }
   @copies.grow_to(task.planes * @plane_size, 0)
-  wanted & choose_tops(task, first * strip_height, edit @tops)
+  possible = choose_tops(task, first * strip_height, edit @tops)
+  proof finds_have_tops(task, first, wanted, possible)
+  wanted & possible
 }
 
 // Takes the first of the wanted strips, with as many of its neighbors as there's room for.
 inline fn Progress.take_group(edit self, stride: Size, room: Size) -> Group {
+  proved require 0 < @wanted < 256, stride + pair_size <= room
+  claim @is_after(old self, result) and result.count * stride + pair_size <= room
+
   skipped = @wanted.trailing_zeros()
   var count = (~(@wanted >> skipped)).trailing_zeros()
-  while count * stride + pair_size > room { count -= 1 }
-  @wanted &= ~u64(0) <<% (skipped + count)
-  Group { first: @end - 8 + skipped, count }
-}
+  spec most = count
+  proof lowest_run(@wanted, skipped, most)
+  while count * stride + pair_size > room {
+    invariant 1 <= count <= most
 
-inline fn Space.search(edit self, task: Task, group: Group) -> u8 {
-  mark_owners(task, group, edit @owners)
-  for plane in 0..task.planes {
-    make_copies(task, group, plane, @copy_size, edit @copies.chunk(plane, @plane_size))
+    count -= 1
   }
 
-  @check(task, group)
+  proof bits_above(@wanted, skipped + count)
+  @wanted &= ~u64(0) <<% (skipped + count)
+  group = Group { first: @end - 8 + skipped, count }
+  @done = proof_only(group.first + group.count)
+  group
+}
+
+// Fills `@marks`, and returns a bit for each of the group's strips that has finds.
+inline fn Space.search(edit self, task: Task, group: Group, first: ProofOnly<Int>) -> u8 {
+  proved require @is_for(task.sought), @is_ready(task, first), group.is_among(first)
+  proved require group.count * task.stride + pair_size <= @copy_size
+  claim @is_for(task.sought) and @is_ready(task, first) and @copy_size == old @copy_size
+  claim @has_finds(task, group) and task.finds_are_in(group, result)
+
+  mark_owners(task, group, edit @owners)
+  copy_planes(task, group, @copy_size, @plane_size, edit @copies)
+  copies = Planes { bytes: @copies, count: task.planes, size: @plane_size }
+  spec views = task.sought.views.size
+  for number, layout in @layouts {
+    invariant number == 0 or @marks.are_right(task, group, number)
+
+    bench = Bench { layout, tops: @tops[number], copies, owners: @owners }
+    prove bench.is_for(task, group, number, @copy_size)
+    @marks.add_view(task, group, number, bench, proof_only(@copy_size))
+  }
+
+  with_finds = strips_with_finds(@marks.found, @owners, group.count * task.stride)
+  proof owners_of_finds(task, group, @marks.found, @owners, with_finds)
+  with_finds
+}
+
+inline fn copy_planes(
+  task: Task,
+  group: Group,
+  copy_size: Size,
+  plane_size: Size,
+  edit copies: [u8],
+) {
+  proved require group.count * task.stride + pair_size <= copy_size
+  proved require plane_size >= task.sought.height * copy_size
+  claim every plane in 0..task.planes {
+    task.is_copied(copies, plane * plane_size, group, plane, copy_size)
+  }
+
+  for plane in 0..task.planes {
+    invariant every done in 0..plane {
+      task.is_copied(copies, done * plane_size, group, done, copy_size)
+    }
+
+    spec before = copies
+    make_copies(task, group, plane, copy_size, edit copies.chunk(plane, plane_size))
+    spec start = plane * plane_size
+    proof plane_stays(
+      task,
+      group,
+      plane,
+      copy_size,
+      plane_size,
+      copies[start..start + plane_size],
+      0,
+      copies,
+      start,
+    )
+    prove every done in 0..plane {
+      task.is_copied(copies, done * plane_size, group, done, copy_size)
+    } by {
+      prove done * plane_size + plane_size <= start
+      plane_stays(
+        task,
+        group,
+        done,
+        copy_size,
+        plane_size,
+        before,
+        done * plane_size,
+        copies,
+        done * plane_size,
+      )
+    }
+  }
 }
 
 // Makes room for strips of this size, and works out where that puts the motif's stitches.
@@ -340,9 +456,9 @@ fn Space.lay_out(edit self, sought: Sought, stride: Size) {
   copy_size = max(copies_size / sought.height, 2 * stride + pair_size).round_up(block_size)
   @copy_size = copy_size
   @owners.grow_to(copy_size + pair_size, 0)
-  @found.grow_to(copy_size, 0)
-  @flipped_x.grow_to(copy_size, 0)
-  @flipped_y.grow_to(copy_size, 0)
+  @marks.found.grow_to(copy_size, 0)
+  @marks.flipped_x.grow_to(copy_size, 0)
+  @marks.flipped_y.grow_to(copy_size, 0)
 
   // The copy that isn't moved comes last, since it has the strips below as well.
   @plane_size = (sought.height + sought.height / strip_height + 1) * copy_size
@@ -562,61 +678,131 @@ inline fn fill(edit bytes: [u8], at: Int, count: Int, byte: u8) {
   }
 }
 
-// Fills `@found` and the flips, and returns a bit for each of the group's strips that has finds.
-simd fn Space.check(edit self, task: Task, group: Group) -> u8 {
-  size = group.count * task.stride
-  copies = Planes { bytes: @copies, count: task.planes, size: @plane_size }
-  for number, layout in @layouts {
-    as_is = by_strip(@tops[number].as_is, group)
-    opposite = by_strip(@tops[number].opposite, group)
-    earlier = mask(number > 0)
-    for at in 0..size by pair_size {
-      owners = pairs.load(@owners, at)
-      matches = if task.is_by_yarn {
-        checks.match_yarns(
-          layout.stitches,
-          copies.bytes,
-          at,
-          look_up(as_is, owners),
-          look_up(opposite, owners),
-        )
-      } else {
-        // Colors are told apart first, since that rules out plain background at once.
-        copies.keep_steady(
-          layout.stitches,
-          at,
-          copies.keep_apart(layout.anchors, at, look_up(as_is, owners)),
-        )
-      }
+// All that it takes to check one view against a group.
+data Bench { layout: read Layout, tops: Tops, copies: Planes, owners: [u8] }
 
-      merge(edit @found, at, earlier, matches, 0xff)
-      merge(edit @flipped_x, at, earlier, matches, layout.flips_x)
-      merge(edit @flipped_y, at, earlier, matches, layout.flips_y)
+// Marks where a view is. The first view clears the marks of the group before.
+simd fn Marks.add_view(
+  edit self,
+  task: Task,
+  group: Group,
+  view: Size,
+  bench: Bench,
+  copy_size: ProofOnly<Size>,
+) {
+  proved require bench.is_for(task, group, view, copy_size),
+    view == 0 or @are_right(task, group, view)
+  claim @are_right(task, group, view + 1)
+
+  layout = bench.layout
+  (as_is, opposite) = (by_strip(bench.tops.as_is, group), by_strip(bench.tops.opposite, group))
+  earlier = mask(view > 0)
+  proof layout_flips(task, group, view, bench, copy_size)
+  var at: Size = 0
+  while at < group.count * task.stride {
+    invariant at % pair_size == 0 and @have_view(task, group, view, at)
+
+    owners = pairs.load(bench.owners, at)
+    matches = bench.match_at(task.is_by_yarn, at, look_up(as_is, owners), look_up(opposite, owners))
+    prove every j in 0..pair_size {
+      every r in 0..8 {
+        has_place(matches, j, r) == task.is_hit(group, view, at + j, r)
+      }
+    } by {
+      lane_is_hit(task, group, view, bench, copy_size, at + j, r)
+    }
+
+    spec before = self
+    merge(edit @found, at, earlier, matches, 0xff)
+    merge(edit @flipped_x, at, earlier, matches, layout.flips_x)
+    merge(edit @flipped_y, at, earlier, matches, layout.flips_y)
+    proof one_more_pair(task, group, view, at, matches, :found, 0xff, before.found, @found)
+    proof one_more_pair(
+      task, group, view, at, matches, :flipped_x, layout.flips_x, before.flipped_x, @flipped_x,
+    )
+    proof one_more_pair(
+      task, group, view, at, matches, :flipped_y, layout.flips_y, before.flipped_y, @flipped_y,
+    )
+    at += pair_size
+  }
+}
+
+inline fn Bench.match_at(self, is_by_yarn: Bool, at: Size, as_is: Pair, opposite: Pair) -> Pair {
+  claim every j in 0..pair_size {
+    every r in 0..8 {
+      has_place(result, j, r) == @passes(
+        is_by_yarn,
+        at + j,
+        r,
+        is_set(pairs.column_of(as_is, j), r),
+        is_set(pairs.column_of(opposite, j), r),
+      )
     }
   }
 
-  strips_with_finds(@found, @owners, size)
+  if is_by_yarn {
+    return checks.match_yarns(@layout.stitches, @copies.bytes, at, as_is, opposite)
+  }
+
+  // Colors are told apart first, since that rules out plain background at once.
+  @copies.keep_steady(@layout.stitches, at, @copies.keep_apart(@layout.anchors, at, as_is))
 }
 
-inline fn strips_with_finds(found: [u8], owners: [u8], size: Int) -> u8 {
-  var with_finds: Block = [0; 64]
-  bits: ByStrip = [1, 2, 4, 8, 16, 32, 64, 128, 0, 0, 0, 0, 0, 0, 0, 0]
-  for at in 0..size by block_size {
-    (finds, strips) = (load(found, at), load(owners, at))
-    for k in 0..64 {
-      with_finds[k] |= if finds[k] != 0 { bits[strips[k] & 15] } else { 0 }
+inline fn strips_with_finds(found: [u8], owners: [u8], size: Size) -> u8 {
+  claim every strip in 0..8 {
+    is_set(result, strip) == owns_find(found, owners, strip, (size + 63) / 64 * 64)
+  }
+
+  var with_finds: Block = [0; 64], at: Size = 0
+  while at < size {
+    invariant at % 64 == 0 and at < size + 64
+    invariant every strip in 0..8 {
+      has_in_any(with_finds, 64, strip) == owns_find(found, owners, strip, at)
     }
+
+    spec before = with_finds
+    add_owners(edit with_finds, load(found, at), load(owners, at))
+    prove every strip in 0..8 {
+      has_in_any(with_finds, 64, strip) == owns_find(found, owners, strip, at + 64)
+    } by {
+      more_owners(found, owners, strip, at, before, with_finds)
+    }
+
+    at += block_size
   }
 
   var all = u8(0)
-  for k in 0..64 { all |= with_finds[k] }
+  for k in 0..64 {
+    invariant every strip in 0..8 { is_set(all, strip) == has_in_any(with_finds, k, strip) }
+
+    all |= with_finds[k]
+  }
+
   all
+}
+
+inline fn add_owners(edit with_finds: Block, found: Block, owners: Block) {
+  claim every k in 0..64 {
+    every strip in 0..8 {
+      is_set(with_finds[k], strip)
+        == (is_set((old with_finds)[k], strip) or (found[k] != 0 and owners[k] & 15 == strip))
+    }
+  }
+
+  bits: ByStrip = [1, 2, 4, 8, 16, 32, 64, 128, 0, 0, 0, 0, 0, 0, 0, 0]
+  for k in 0..64 {
+    with_finds[k] |= if found[k] != 0 { bits[owners[k] & 15] } else { 0 }
+  }
 }
 
 // A byte for each strip of a group, and zeros from `no_strip` on.
 type ByStrip = [u8; 16]
 
 inline fn by_strip(tops: u64, group: Group) -> ByStrip {
+  claim every strip in 0..16 {
+    every r in 0..8 { is_set(result[strip], r) == is_top(tops, group, strip, r) }
+  }
+
   var bytes: ByStrip = [0; 16]
   bytes.store_le64(0, tops >> (8 * (group.first % 8)))
   bytes

@@ -40,6 +40,9 @@ pub spec fn under(chart: Strips, x: Int, y: Int, dx: Int, dy: Int) -> Color {
   chart.color(chart.wrap(x + dx), y + dy)
 }
 
+// Whether a set of strips (matcher.StripSet) has this one.
+pub spec fn has_strip(strips: u64, strip: Int) -> Bool { has_bit(strips, strip % 64) }
+
 // The same as `pairs_up`, for a grid that's already mirrored.
 pub spec fn is_at(grid: Grid, chart: Strips, x: Int, y: Int) -> Bool {
   opaque
