@@ -12,11 +12,11 @@ import ./checks { Planes, Stitch }
 import ./grid { Extent, Grid }
 import ./motif { Mirror, Point, View }
 import ./pairs { Pair, has_place, look_up, merge, pair_size }
-import ./places
+import ./places { Search }
 import ./strips { Bit, Strips, strip_height }
 import ./yarn_rules { Tops, YarnRules }
 
-part proofs/copies, proofs/groups
+part proofs/copies, proofs/groups, proofs/counts, proofs/matches
 
 // The copies of one bit are kept to about this many bytes, so that they stay in the fastest cache.
 const copies_size = 16 * 1024
@@ -137,6 +137,7 @@ pub fn Matcher.new(sought: Sought) -> Matcher { Matcher { sought, space: Space {
 type Task {
   sought: read Sought,
   chart: Strips,
+  knitting: ProofOnly<Knitting>,
   strips: StripSet,
   columns: Size,    // A find can start in this many, from the left,
   top_count: Size,  // and in this many rows, from the top.
@@ -149,6 +150,11 @@ type Task {
     or (@columns > 0
       and @sought.width <= @chart.width
       and @top_count == @chart.height - @sought.height + 1)
+  claim @columns == @knitting.start_columns(@chart.width, @sought.width)
+  claim @top_count > 0
+    or @columns == 0
+    or @chart.height < @sought.height
+    or (@chart.layout is :yarns and @sought.is_impossible)
   claim @is_by_yarn == (@chart.layout is :yarns and @sought.is_linked)
   claim @planes == if @is_by_yarn { 1 } else { @chart.color_bits }
 
@@ -159,6 +165,7 @@ inline fn Task.new(sought: Sought, chart: Strips, knitting: Knitting, strips: St
   Task {
     sought,
     chart,
+    knitting: proof_only(knitting),
     strips,
     columns,
     top_count: if is_ruled_out { 0 } else { max(chart.height - sought.height + 1, 0) },
@@ -179,14 +186,39 @@ data Progress {
 pub data Tally { count: Size = 0, strips: StripSet = 0 }
 
 pub simd fn Matcher.count(edit self, chart: Strips, knitting: Knitting, strips: StripSet) -> Tally {
-  task = Task.new(@sought, chart, knitting, strips)
-  var tally = Tally {}, progress = Progress {}
-  while @space.next_group(task, edit progress) is some((group, with_finds)) {
-    tally.count += count_bits(@space.marks.found, group.count * task.stride)
-    tally.strips |= u64(with_finds) << (group.first % 64)
+  spec search = Search { motif: (old @sought).motif, chart, knitting, strips }
+
+  // Each place is counted once, and nothing else is.
+  claim if chart.is_well_packed() { result.count == search.total() }
+
+  // Searching just the tally's strips gives the same places.
+  claim if chart.is_well_packed() {
+    every y in 0..chart.height {
+      every x in 0..chart.width {
+        Search { ..search, strips: result.strips }.has(x, y) == search.has(x, y)
+      }
+    }
   }
 
-  tally
+  task = Task.new(@sought, chart, knitting, strips)
+  var tally = Tally {}, progress = Progress {}
+  loop {
+    invariant @space.is_for(task.sought) and @space.is_at(task, progress)
+    invariant tally.count == task.above(8 * progress.done)
+    invariant task.are_kept(tally.strips, progress.done)
+
+    spec done = progress.done
+    (group, with_finds) = @space.next_group(task, edit progress) else {
+      proof none_are_left(task, done, progress.end)
+      proof count_is_right(task, tally.strips, done, progress.end)
+      return tally
+    }
+
+    proof group_count(task, done, group, @space.marks.found)
+    proof one_more_group(task, tally.strips, done, group, with_finds)
+    tally.count += count_bits(@space.marks.found, group.count * task.stride)
+    tally.strips |= u64(with_finds) <<% (group.first % 64)
+  }
 }
 
 // Replaces `finds` with the chart's finds in reading order, from number `from` up to number `to`.
@@ -199,32 +231,73 @@ pub simd fn Matcher.list(
   to: Size,
   edit finds: List<Find>,
 ) {
-  tested claim all_fit(finds, chart, knitting, @sought)
+  spec search = Search { motif: (old @sought).motif, chart, knitting, strips }
+
+  // These two hold whatever bytes the chart has. The second means that no place comes twice.
+  claim all_fit(finds, chart, knitting, @sought)
+  claim are_in_order(finds)
+
+  // What's found really is the motif, and is named for the first mirror image that fits.
+  claim if chart.is_well_packed() {
+    every find in finds {
+      places.is_first_image(search.motif, find.mirror, chart, find.x, find.y)
+    }
+  }
+
+  // No place in the range is missed, and there are no others.
+  claim if chart.is_well_packed() { are_places(finds, search, from, to) }
 
   finds.clear()
   task = Task.new(@sought, chart, knitting, strips)
+  @space.list(task, from, to, edit finds)
+  proof list_fits(task, finds, from)
+  proof if chart.is_well_packed() { list_is_right(task, finds, from, to) }
+}
+
+inline fn Space.list(edit self, task: Task, from: Size, to: Size, edit finds: List<Find>) {
+  proved require @is_for(task.sought), finds.is_empty()
+  claim @is_for(task.sought) and task.are_listed(finds, from, min(to, task.total()))
+
   var number: Size = 0, progress = Progress {}
-  while number < to and @space.next_group(task, edit progress) is some((group, _)) {
+  while number < to {
+    invariant @is_for(task.sought) and @is_at(task, progress)
+    invariant number == task.above(8 * progress.done)
+      and task.are_listed(finds, from, min(to, number))
+
+    spec done = progress.done
+    (group, _) = @next_group(task, edit progress) else {
+      proof none_are_left(task, done, progress.end)
+      return
+    }
+
+    proof group_count(task, done, group, @marks.found)
     if number < from {
-      count = count_bits(@space.marks.found, group.count * task.stride)
+      count = count_bits(@marks.found, group.count * task.stride)
       if number + count <= from {
         number += count
         continue
       }
     }
 
-    run_count = gather_runs(@space.marks.found, task, group, edit @space.runs)
-    for run in @space.runs[..run_count] {
+    run_count = gather_runs(@marks.found, task, group, edit @runs)
+    spec start = number
+    for i, run in @runs[..run_count] {
+      invariant number == task.after_runs(@runs, i, start)
+        and task.are_listed(finds, from, min(to, number))
+
+      proof run_count_is_right(task, group, run)
       first_number = number
       number += run.finds.count_ones()
       if number <= from or first_number >= to { continue }
-      @space.list_run(task, group, run, first_number, from, min(number, to), edit finds)
+      @marks.list_run(task, group, run, first_number, from, min(number, to), edit finds)
     }
   }
+
+  proof above_total(task, 8 * progress.done)
 }
 
 // Adds a run's finds from number `from` up to number `to`. Its first one has this `number`.
-inline fn Space.list_run(
+inline fn Marks.list_run(
   self,
   task: Task,
   group: Group,
@@ -234,22 +307,65 @@ inline fn Space.list_run(
   to: Size,
   edit finds: List<Find>,
 ) {
+  proved require @are_right(task, group, task.sought.views.size), task.is_run(group, run)
+  proved require number == task.rank(run.x, run.y),
+    number <= to,
+    max(from, to) <= task.rank(run.x + 64, run.y)
+  proved require task.are_listed(finds, from, number)
+  claim task.are_listed(finds, from, to)
+
   var columns = run.finds
-  for _ in number..from { columns &= columns - 1 }
+  proof whole_run(task, group, run)
+  for skipped in number..from {
+    invariant task.is_rest(run, columns, max(skipped, number))
+
+    proof next_find(task, run, columns, skipped)
+    columns &= columns - 1
+  }
 
   start = (run.y / strip_height - group.first) * task.stride + run.x
-  mirrored = row_of(@marks.flipped_x, start, run.y % strip_height)
-  upside_down = row_of(@marks.flipped_y, start, run.y % strip_height)
-  for _ in max(number, from)..to {
+  mirrored = row_of(@flipped_x, start, run.y % strip_height)
+  upside_down = row_of(@flipped_y, start, run.y % strip_height)
+  for next in max(number, from)..to {
+    invariant task.is_rest(run, columns, next) and task.are_listed(finds, from, next)
+
+    proof next_find(task, run, columns, next)
     k = columns.trailing_zeros()
     columns &= columns - 1
-    mirror = Mirror.all[((mirrored >> k) & 1) + 2 * ((upside_down >> k) & 1)]
-    finds.push(Find { x: run.x + k, y: run.y, mirror })
+    proof mark_at(
+      task,
+      group,
+      :flipped_x,
+      @flipped_x,
+      run.y / 8 - group.first,
+      run.x + k,
+      run.y % 8,
+    )
+    proof mark_at(
+      task,
+      group,
+      :flipped_y,
+      @flipped_y,
+      run.y / 8 - group.first,
+      run.x + k,
+      run.y % 8,
+    )
+    find = Find { x: run.x + k, y: run.y, mirror: mirror_at(mirrored, upside_down, k) }
+    prove task.is_numbered(find, next)
+    finds.push(find)
   }
+}
+
+inline fn mirror_at(mirrored: u64, upside_down: u64, k: Int) -> Mirror {
+  claim result.flips_x == has_bit(mirrored, k) and result.flips_y == has_bit(upside_down, k)
+
+  Mirror.all[((mirrored >> k) & 1) + 2 * ((upside_down >> k) & 1)]
 }
 
 // Returns one bit of each byte of a block.
 inline fn row_of(bytes: [u8], at: Int, row: Int) -> u64 {
+  claim every k in 0..64 { has_bit(result, k) == is_set(byte_at(bytes, at + k), row) }
+
   (block, bit) = (load(bytes, at), u8(1) << row)
   masks.bitmask_x64(k => block[k] & bit != 0)
 }
@@ -265,12 +381,40 @@ spec fn all_fit(finds: [Find], chart: Strips, knitting: Knitting, sought: Sought
   }
 }
 
+spec fn are_in_order(finds: [Find]) -> Bool {
+  every j in 0..finds.size {
+    every i in 0..j {
+      finds[i].y < finds[j].y or (finds[i].y == finds[j].y and finds[i].x < finds[j].x)
+    }
+  }
+}
+
+// Whether these are the search's places from number `from` up to number `to`.
+spec fn are_places(finds: [Find], search: Search, from: Int, to: Int) -> Bool {
+  finds.size == max(min(to, search.total()) - from, 0)
+    and (every find in finds { search.has(find.x, find.y) })
+    and every y in 0..search.chart.height {
+      every x in 0..search.chart.width {
+        number = search.number(x, y)
+        if search.has(x, y) and from <= number < to {
+          finds.get(number - from) is some(find) and find.x == x and find.y == y
+        }
+      }
+    }
+}
+
 // Counts through the end of the block that has the last of `size` bytes.
-inline fn count_bits(bytes: [u8], size: Int) -> Size {
-  var counts = [u64(0); 8]
-  for at in 0..size by block_size {
+inline fn count_bits(bytes: [u8], size: Size) -> Size {
+  claim result == ones_before(bytes, (size + 63) / 64 * 64)
+
+  var counts = [u64(0); 8], at: Size = 0
+  while at < size {
+    invariant at % 64 == 0 and at < size + 64 and sum_of(counts) == ones_before(bytes, at)
+
     words = load_words(bytes, at)
+    proof block_ones(bytes, at, words)
     for k in 0..8 { counts[k] +%= u64(words[k].count_ones()) }
+    at += block_size
   }
 
   Size(counts.sum())
@@ -278,20 +422,42 @@ inline fn count_bits(bytes: [u8], size: Int) -> Size {
 
 // Fills `runs` with those that have finds, in reading order, and returns how many there are.
 inline fn gather_runs(found: [u8], task: Task, group: Group, edit runs: List<Run>) -> Size {
+  proved require task.wants(group), task.has_marks(group, :found, task.sought.views.size, 0, found)
+  claim task.are_runs(group, runs, result, task.above(8 * (group.first + group.count)))
+
   blocks_across = task.columns.ceil_div(block_size)
   runs.grow_to(group.count * strip_height * blocks_across + 1, Run { x: 0, y: 0, finds: 0 })
-  var count = 0
+  var count: Size = 0
   for strip in 0..group.count {
+    invariant task.are_runs(group, runs, count, task.above(8 * (group.first + strip)))
+
     for row in 0..strip_height {
+      invariant task.are_runs(group, runs, count, task.above(8 * (group.first + strip) + row))
+
       y = (group.first + strip) * strip_height + row
-      for x in 0..task.columns by block_size {
-        inside = first_bits(task.columns - x)
-        finds = row_of(found, strip * task.stride + x, row) & inside
+      var x: Size = 0
+      while x < task.columns {
+        invariant task.are_runs(group, runs, count, task.rank(x, y))
+
+        run = Run {
+          x,
+          y,
+          finds: row_of(found, strip * task.stride + x, row) & first_bits(task.columns - x),
+        }
+
+        prove every k in 0..64 { has_bit(run.finds, k) == task.is_find(x + k, y) } by {
+          if x + k < task.columns { mark_at(task, group, :found, found, strip, x + k, row) }
+        }
+
+        proof one_more_run(task, group, runs, count, run)
 
         // Which rows have finds is too hard to predict for a branch.
-        runs[count] = Run { x, y, finds }
-        count += Int(finds != 0)
+        runs[count] = run
+        count += Int(run.finds != 0)
+        x += block_size
       }
+
+      proof row_ends(task, y, x)
     }
   }
 

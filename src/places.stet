@@ -40,6 +40,30 @@ pub spec fn under(chart: Strips, x: Int, y: Int, dx: Int, dy: Int) -> Color {
   chart.color(chart.wrap(x + dx), y + dy)
 }
 
+// A search of a chart, for the places whose top row is in some of its strips.
+pub spec data Search { motif: Grid, chart: Strips, knitting: Knitting, strips: u64 }
+
+pub spec fn Search.has(self, x: Int, y: Int) -> Bool {
+  has_strip(@strips, y / 8) and is_place(@motif, @chart, @knitting, x, y)
+}
+
+// How many of its places come before (x, y), in reading order.
+pub spec fn Search.number(self, x: Int, y: Int) -> Int {
+  decreases (y, x)
+
+  if x > 0 { return @number(x - 1, y) + Int(@has(x - 1, y)) }
+  if y > 0 { @number(@chart.width, y - 1) } else { 0 }
+}
+
+pub spec fn Search.total(self) -> Int { @number(0, @chart.height) }
+
+// Whether this is the first mirror image that pairs up at (x, y).
+pub spec fn is_first_image(motif: Grid, mirror: Mirror, chart: Strips, x: Int, y: Int) -> Bool {
+  pairs_up(motif, mirror, chart, x, y) and every other: Mirror {
+    Int(other) >= Int(mirror) or not pairs_up(motif, other, chart, x, y)
+  }
+}
+
 // Whether a set of strips (matcher.StripSet) has this one.
 pub spec fn has_strip(strips: u64, strip: Int) -> Bool { has_bit(strips, strip % 64) }
 
