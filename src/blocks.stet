@@ -84,3 +84,23 @@ pub inline fn is_zero(block: Block) -> Bool {
 
   masks.bitmask_x64(k => block[k] != 0) == 0
 }
+
+// Returns a word whose lowest `count` bits are set, or all of them.
+pub inline fn first_bits(count: Int) -> u64 {
+  proved require count > 0
+  claim every k in 0..64 { has_bit(result, k) == (k < count) }
+
+  ~u64(0) >> (64 - min(count, 64))
+}
+
+// How a loop takes the bits of a word, lowest first.
+pub proof fn lowest_bit(word: u64) {
+  require word != 0
+
+  spec lowest = word.trailing_zeros()
+  claim has_bit(word, lowest) by bits
+  claim every k in 0..64 { k >= lowest or not has_bit(word, k) } by bits
+  claim every k in 0..64 {
+    has_bit(word & (word -% 1), k) == (has_bit(word, k) and k != lowest)
+  } by bits
+}

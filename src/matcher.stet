@@ -442,7 +442,7 @@ inline fn gather_runs(found: [u8], task: Task, group: Group, edit runs: List<Run
         run = Run {
           x,
           y,
-          finds: row_of(found, strip * task.stride + x, row) & first_bits(task.columns - x),
+          finds: row_of(found, strip * task.stride + x, row) & blocks.first_bits(task.columns - x),
         }
 
         prove every k in 0..64 { has_bit(run.finds, k) == task.is_find(x + k, y) } by {
@@ -684,7 +684,7 @@ inline fn choose_tops(task: Task, top: Size, edit chosen: [Tops; 4]) -> u64 {
     }
   }
 
-  fitting = first_bits(task.top_count - top)
+  fitting = blocks.first_bits(task.top_count - top)
   var any_top = u64(0)
   for i, plan in task.sought.plans {
     invariant task.has_tops(chosen, i, top)
@@ -708,14 +708,6 @@ inline fn choose_tops(task: Task, top: Size, edit chosen: [Tops; 4]) -> u64 {
   }
 
   strips_of(any_top)
-}
-
-// Returns a word whose lowest `count` bits are set, or all of them.
-inline fn first_bits(count: Int) -> u64 {
-  proved require count > 0
-  claim every k in 0..64 { has_bit(result, k) == (k < count) }
-
-  ~u64(0) >> (64 - min(count, 64))
 }
 
 // Returns a bit for each of 8 strips that has one of these rows.

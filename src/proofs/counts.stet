@@ -394,17 +394,6 @@ proof fn number_is_taken(task: Task, run: Run, count: Int, number: Int) {
   }
 }
 
-proof fn lowest_bit(word: u64) {
-  require word != 0
-
-  spec lowest = word.trailing_zeros()
-  claim has_bit(word, lowest) by bits
-  claim every k in 0..64 { k >= lowest or not has_bit(word, k) } by bits
-  claim every k in 0..64 {
-    has_bit(word & (word -% 1), k) == (has_bit(word, k) and k != lowest)
-  } by bits
-}
-
 proof fn next_find(task: Task, run: Run, columns: u64, number: Int) {
   require task.is_rest(run, columns, number), number < task.rank(run.x + 64, run.y)
 
@@ -415,7 +404,7 @@ proof fn next_find(task: Task, run: Run, columns: u64, number: Int) {
   unfold task.is_rest(run, columns, number)
   number_is_taken(task, run, 64, number)
   prove columns != 0
-  lowest_bit(columns)
+  blocks.lowest_bit(columns)
   prove every k in 0..64 {
     run.x + k <= x or task.rank(x, run.y) < task.rank(run.x + k, run.y)
   } by {
