@@ -10,6 +10,8 @@ import masks
 import ./blocks { Block, block_size, byte_at, is_set, load, store }
 import ./charts { Knitting }
 import ./grid { Color, Grid }
+import ./motif { Mirror, View }
+import ./places
 import ./strips { Strips, strip_height }
 
 part proofs/keys
@@ -25,7 +27,7 @@ pub type Square = [Color; 16]
 // Returns the key of the square whose top left corner is (x, y).
 pub fn key_at(grid: Grid, x: Int, y: Int) -> Key {
   require 0 <= x <= grid.width - side, 0 <= y <= grid.height - side
-  claim result == key_of(square_of(grid, x, y))
+  claim result == key_on(grid, x, y)
 
   var square: Square = [0; 16]
   for row in 0..side {
@@ -35,6 +37,11 @@ pub fn key_at(grid: Grid, x: Int, y: Int) -> Key {
 
   prove square == square_of(grid, x, y)
   key_of(square)
+}
+
+pub spec fn key_on(grid: Grid, x: Int, y: Int) -> Key {
+  opaque
+  key_of(square_of(grid, x, y))
 }
 
 spec fn square_of(grid: Grid, x: Int, y: Int) -> Square {
@@ -111,6 +118,41 @@ pub proof fn key_ignores_mirroring(a: Square, b: Square) {
   }
 
   claim key_of(a) == key_of(b) by bits
+}
+
+// So where one mirror image is knitted, the chart has the key of each square of a view that's the
+// same way up, in the same row.
+pub proof fn knitted_square_has_key(
+  view: View,
+  motif: Grid,
+  mirror: Mirror,
+  chart: Strips,
+  knitting: Knitting,
+  x: Int,
+  y: Int,
+  dx: Int,
+  dy: Int,
+) {
+  require view.mirror.gives(view.grid, motif), view.mirror.flips_y == mirror.flips_y
+  require places.fits(motif, chart, knitting, x, y), places.pairs_up(motif, mirror, chart, x, y)
+  require 0 <= dx <= motif.width - side, 0 <= dy <= motif.height - side, (y + dy) % 2 == 0
+  claim any column in 0..chart.width {
+    is_indexed(chart, knitting, column, y + dy)
+      and key_in(chart, column, y + dy) == key_on(view.grid, dx, dy)
+  }
+
+  is_same_way = view.mirror.flips_x == mirror.flips_x
+  left = if is_same_way { dx } else { motif.width - side - dx }
+  column = chart.wrap(x + left)
+  (drawn, knitted) = (image_square(motif, mirror, left, dy), square_in(chart, column, y + dy))
+  seen = image_square(motif, view.mirror, dx, dy)
+  view_square(view, motif, dx, dy)
+  knitted_square(motif, mirror, chart, x, y, left, dy)
+  key_ignores_colors(square_of(view.grid, dx, dy), seen)
+  key_ignores_colors(drawn, knitted)
+  if is_same_way { prove seen == drawn } else { key_ignores_mirroring(seen, drawn) }
+  prove is_indexed(chart, knitting, column, y + dy)
+    and key_in(chart, column, y + dy) == key_on(view.grid, dx, dy)
 }
 
 // The keys of the squares whose tops are in rows 0, 2, 4 and so on of a chart. A key is there once

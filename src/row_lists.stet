@@ -107,8 +107,16 @@ pub fn Directory.rough_count(self, key: Key) -> Size {
   if rarity < 16 { rarity } else { (8 + rarity % 8) << (rarity / 8 - 1) }
 }
 
+pub spec fn is_rising(rows: [Size]) -> Bool {
+  every j in 0..rows.size {
+    every i in 0..j { rows[i] < rows[j] }
+  }
+}
+
 // Returns the numbers of a key's rows, in order.
 pub fn Directory.rows(self, key: Key) -> List<Size> {
+  claim if succeeds { is_rising(result) }
+
   if @rarity(key) == 0 { return [] }
   entry = @bytes[key_count..].chunk(key / keys_per_bucket, section_size)
   (start, size) = (size_of(entry.load_le64(0)), size_of(entry.load_le64(8)))

@@ -524,3 +524,52 @@ proof fn one_more_row(
     prove after[before.size + j] & ~row_mark == key
   }
 }
+
+// The motif's squares.
+
+spec fn image_square(motif: Grid, mirror: Mirror, x: Int, y: Int) -> Square {
+  opaque
+
+  claim every i in 0..16 { result[i] == mirror.color(motif, x + i % 4, y + i / 4) }
+
+  var square: Square = [0; 16]
+  for i in 0..16 { square[i] = mirror.color(motif, x + i % 4, y + i / 4) }
+  square
+}
+
+spec fn are_alike(a: Square, b: Square) -> Bool {
+  every i in 0..16 {
+    every j in 0..16 { (a[i] == a[j]) == (b[i] == b[j]) }
+  }
+}
+
+proof fn view_square(view: View, motif: Grid, x: Int, y: Int) {
+  require view.mirror.gives(view.grid, motif),
+    0 <= x <= motif.width - side,
+    0 <= y <= motif.height - side
+  claim are_alike(square_of(view.grid, x, y), image_square(motif, view.mirror, x, y))
+
+  unfold view.mirror.gives(view.grid, motif)
+}
+
+proof fn knitted_square(
+  motif: Grid,
+  mirror: Mirror,
+  chart: Strips,
+  x: Int,
+  y: Int,
+  dx: Int,
+  dy: Int,
+) {
+  require places.fits(motif, chart, :round, x, y), places.pairs_up(motif, mirror, chart, x, y)
+  require 0 <= dx <= motif.width - side, 0 <= dy <= motif.height - side
+
+  spec knitted = square_in(chart, chart.wrap(x + dx), y + dy)
+  claim are_alike(image_square(motif, mirror, dx, dy), knitted)
+
+  prove every i in 0..16 {
+    knitted[i] == places.under(chart, x, y, dx + i % 4, dy + i / 4)
+  }
+
+  unfold places.pairs_up(motif, mirror, chart, x, y)
+}
