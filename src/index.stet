@@ -42,6 +42,10 @@ Contents is Bytes { is_saved = true }
 pub data Entry { record: List<u8>, keys: ChartKeys }
 
 pub fn Entry.of(take record: List<u8>, edit lister: keys.Lister) -> Entry {
+  claim result.record == old record
+  claim records.open(result.record) is some(chart)
+    and (not chart.stitches.is_well_packed() or result.keys.cover(chart.stitches, chart.knitting))
+
   chart = opened(record)
   chart_keys = lister.keys_of(chart.stitches, chart.knitting)
   Entry { record, keys: chart_keys }
@@ -70,6 +74,13 @@ fn empty_shelf(first_strip: Size, records_at: Size) -> Shelf {
 }
 
 pub fn Builder.add(edit self, entry: Entry, output: fn([u8]) fails io.Error) {
+  // A chart's keys are listed under the number that its first strip is about to get.
+  claim row_lists.Builder.add called
+  claim before row_lists.Builder.add(_, chart, first_row) {
+    chart == entry.keys
+      and first_row == rows_per_strip * (old @shelf.first_strip + old @shelf.strip_count)
+  }
+
   if @lists is none { @lists = row_lists.Builder.new() }
   edit lists = @lists else panic("they were just made")
   lists.add(entry.keys, (@shelf.first_strip + @shelf.strip_count) * rows_per_strip)

@@ -166,8 +166,8 @@ pub spec fn ChartKeys.has(self, key: Key, half_row: Int) -> Bool {
   is_among(@marked, @marked.size, key, half_row)
 }
 
-// Whether a key is among the first `count` entries, for this row.
-pub spec fn ChartKeys.has_among(self, count: Int, key: Key, half_row: Int) -> Bool {
+// The same, among those that `each` passes on first.
+pub spec fn ChartKeys.has_early(self, count: Int, key: Key, half_row: Int) -> Bool {
   is_among(@marked, count, key, half_row)
 }
 
@@ -182,14 +182,24 @@ pub spec fn ChartKeys.cover(self, chart: Strips, knitting: Knitting) -> Bool {
 
 pub fn ChartKeys.count(self) -> Size { @marked.size }
 
-// Calls `visit` with each key and half the number of its row, from the top down.
-pub inline fn ChartKeys.each(self, visit: fn(Key, Int)) {
-  var half_row = -1
-  for entry in @marked {
-    half_row += entry >> 15
-    visit(entry & ~row_mark, half_row)
+// Returns key number i. The keys have to be taken in order, with a `half_row` that starts at -1,
+// and is left as half the number of the key's row.
+pub inline fn ChartKeys.key(self, i: Size, edit half_row: Int) -> Key {
+  proved require half_row == @half_row_before(i)
+  claim half_row == @half_row_before(i + 1)
+  claim every key: Key {
+    every row: Size {
+      @has_early(i + 1, key, row)
+        == (@has_early(i, key, row) or (key == result and row == half_row))
+    }
   }
+
+  entry = @marked[i]
+  half_row += entry >> 15
+  entry & ~row_mark
 }
+
+pub spec fn ChartKeys.half_row_before(self, i: Int) -> Int { marks_in(@marked, i) - 1 }
 
 // Working space, for one chart after another.
 pub type Lister {

@@ -1,5 +1,5 @@
 import random
-import ./samples { any_chart, drawn, packed, random_grid }
+import ./samples { any_chart, drawn, listed, packed, random_grid }
 
 fn key_drawn(rows: Str) -> Key { key_at(drawn(rows), 0, 0) }
 
@@ -26,10 +26,8 @@ fn Lister.agrees_with_squares(edit self, chart: Grid, knitting: Knitting) {
   }
 
   bytes = packed(chart)
-  var visited = List<(Key, Int)>()
-  @keys_of(strips.open(bytes) else panic("it was just packed"), knitting)
-    .each((key, half_row) => visited.push((key, half_row)))
-  expect visited == expected
+
+  expect listed(@keys_of(strips.open(bytes) else panic("it was just packed"), knitting)) == expected
 }
 
 test "a chart's rows have the keys that their squares would have alone" (seed: u64) {

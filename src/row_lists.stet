@@ -33,9 +33,47 @@ pub fn Builder.new() -> Builder {
   }
 }
 
+// Whether a row has been added to a key's list.
+pub spec fn Builder.has(self, key: Key, row: Int) -> Bool {
+  @lists.get(Int(key)) is some(list) and any number in list.numbers { number == row }
+}
+
+// Whether the first `count` of a chart's keys have their rows in the lists.
+pub spec fn Builder.has_keys(self, chart: ChartKeys, count: Int, first_row: Int) -> Bool {
+  every key: Key {
+    every half_row: Size {
+      not chart.has_early(count, key, half_row) or @has(key, first_row + half_row)
+    }
+  }
+}
+
+// Whether no list has lost a row.
+pub spec fn Builder.keeps(self, before: Builder) -> Bool {
+  @lists.size == before.lists.size
+    and every key, list in before.lists { list.numbers.is_prefix_of(@lists[key].numbers) }
+}
+
 // Charts have to come in order. `first_row` is the number of this one's top row.
 pub fn Builder.add(edit self, chart: ChartKeys, first_row: Size) {
-  chart.each((key, half_row) => @lists[key].add(first_row + half_row))
+  claim @keeps(old self) and @has_keys(chart, chart.count(), first_row)
+
+  var half_row = -1
+  for i in 0..chart.count() {
+    invariant half_row == chart.half_row_before(i)
+      and @keeps(old self)
+      and @has_keys(chart, i, first_row)
+
+    key = chart.key(i, edit half_row)
+    spec before = self
+    @lists[key].add(first_row + half_row)
+    prove @keeps(before) and @has(key, first_row + half_row)
+    prove every other: Key {
+      every row: Size {
+        not before.has(other, first_row + row) or @has(other, first_row + row)
+      }
+    }
+  }
+
   @held_rows += chart.count()
 }
 

@@ -9,7 +9,10 @@ test "each key has its rows, through any number of installments" (seed: u64) {
   for _ in 0..3 {
     bytes = packed(random_grid(edit rng, 8, 4 + rng.below(9), 1 + rng.below(2)))
     chart = lister.keys_of(try strips.open(bytes), :round)
-    chart.each((key, half_row) => expected.get_or_insert(key, []).push(first_row + half_row))
+    for (key, half_row) in samples.listed(chart) {
+      expected.get_or_insert(key, []).push(first_row + half_row)
+    }
+
     builder.add(chart, first_row)
     first_row += 8 + rng.below(1000)
     if rng.below(2) == 0 {

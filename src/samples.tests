@@ -19,6 +19,17 @@ pub fn packed(grid: Grid) -> List<u8> {
   bytes
 }
 
+// Returns each key with half the number of its row.
+pub fn listed(chart: keys.ChartKeys) -> List<(keys.Key, Int)> {
+  var all = List<(keys.Key, Int)>(), half_row = -1
+  for i in 0..chart.count() {
+    key = chart.key(i, edit half_row)
+    all.push((key, half_row))
+  }
+
+  all
+}
+
 pub fn random_grid(edit rng: random.Rng, width: Int, height: Int, colors: Int) -> Grid {
   Grid { width, height, stitches: List.filled_by(width * height, _ => Color(rng.below(colors))) }
 }
