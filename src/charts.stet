@@ -9,6 +9,9 @@
 // then flat. A blank line ends a chart.
 import unicode
 import ./grid { Color, Extent, Grid }
+import ./usual { Outline, Sketch, are_charts, is_visible, palette_of, spells }
+
+part proofs/charts
 
 pub const byte_order_mark = "\u{feff}"
 
@@ -68,41 +71,80 @@ Problem is Shown {
 }
 
 pub fn parse(file: [u8]) -> List<Chart> fails Mistake {
+  claim if usual.sketches(file) is some(all) { succeeds and are_charts(all, result) }
+
+  lines = (file.strip_prefix(byte_order_mark) else file).lines()
   var charts = List<Chart>(), draft: Draft? = none
-  for index, raw_line in (file.strip_prefix(byte_order_mark) else file).lines() {
-    number = index + 1
-    line = (raw_line.utf8() else fail Mistake { line: number, problem: :not_utf8 }).trim()
-    if is_note(line) { continue }
-
-    heading = parse_heading(line)
-    if line.is_empty() or heading is not none {
-      // A blank line may also set a heading apart from its rows.
-      if line.is_empty() and draft?.height == 0 { continue }
-      if draft.take() is some(finished) { charts.push(finished.into_chart()) }
-      if heading is some(Heading { knitting, name }) {
-        draft = Draft { name, line: number, knitting }
-      }
-
-      continue
+  spec var outline = Outline {}
+  for index, raw_line in lines {
+    invariant if usual.sketches(file) is not none {
+      outline.with_lines(lines[index..], index + 1) == usual.sketches(file)
+        and follows(outline, charts, draft)
     }
 
-    if draft is none and charts.is_empty() {
-      draft = Draft { name: "", line: number, knitting: :flat }
+    spec before = outline
+    spec outline = outline.with_line(raw_line, index + 1) else outline
+    prove if usual.sketches(file) is not none {
+      before.with_line(raw_line, index + 1) == outline
+        and outline.with_lines(lines[index + 1..], index + 2) == usual.sketches(file)
     }
 
-    edit current = draft else fail Mistake { line: number, problem: :missing_heading }
-    current.add_row(line) catch problem { fail Mistake { line: number, problem } }
+    read_line(raw_line, index + 1, edit charts, edit draft, proof_only(before))
   }
 
   if draft.take() is some(finished) { charts.push(finished.into_chart()) }
   charts
 }
 
-pub fn is_note(line: Str) -> Bool { line.starts_with_no_case_ascii("note:") }
+fn read_line(
+  raw_line: [u8],
+  number: Size,
+  edit charts: List<Chart>,
+  edit draft: Draft?,
+  outline: ProofOnly<Outline>,
+) fails Mistake {
+  claim if follows(outline, old charts, old draft)
+      and outline.with_line(raw_line, number) is some(next) {
+    succeeds and follows(next, charts, draft)
+  }
+
+  line = (raw_line.utf8() else fail Mistake { line: number, problem: :not_utf8 }).trim()
+  if is_note(line) { return }
+
+  heading = parse_heading(line)
+  if line.is_empty() or heading is not none {
+    // A blank line may also set a heading apart from its rows.
+    if line.is_empty() and draft?.height == 0 { return }
+    if draft.take() is some(finished) { charts.push(finished.into_chart()) }
+    if heading is some(Heading { knitting, name }) {
+      draft = Draft { name, line: number, knitting }
+    }
+
+    return
+  }
+
+  if draft is none and charts.is_empty() {
+    draft = Draft { name: "", line: number, knitting: :flat }
+  }
+
+  edit current = draft else fail Mistake { line: number, problem: :missing_heading }
+  current.add_row(line) catch problem { fail Mistake { line: number, problem } }
+}
+
+pub fn is_note(line: Str) -> Bool {
+  claim result == usual.is_note(line.bytes)
+
+  line.starts_with_no_case_ascii("note:")
+}
 
 pub data Heading { knitting: Knitting, name: Str }
 
 pub fn parse_heading(line: Str) -> Heading? {
+  claim result?.knitting == usual.knitting_of(line.bytes)
+  claim if result is some(heading) {
+    not line.is_empty() and heading.name.bytes == usual.name_of(line.bytes)
+  }
+
   (word, some(name)) = line.cut(':') else return none
   Heading { knitting: try Knitting.from_name(word.lower_ascii()), name: name.trim() }
 }
@@ -117,16 +159,42 @@ type Draft {
   palette: List<Symbol> = [],
   colors: Map<Char, Color> = Map(),
   stitches: List<Color> = [],
+  symbols: ProofOnly<List<u8>> = proof_only([]),
 }
 
 fn Draft.add_row(edit self, row: Str) fails Problem {
-  start = @stitches.size
-  for symbol in row.chars { @stitches.push(@color_of(symbol)) }
+  spec is_usual = (old self).is_spelled() and is_visible(row.bytes)
+  claim if is_usual and (old @height == 0 or row.size == old @width) {
+    succeeds and @is_spelled() and @sketch() == (old self).sketch().with_row(row.bytes)
+  }
 
+  start = @stitches.size
+  for symbol in row.chars {
+    invariant if is_usual {
+      done = row.size - _rest.size
+      0 <= done
+        and _rest.bytes == row.bytes[done..]
+        and @has_symbols(old @symbols + row.bytes[..done])
+    }
+
+    @add_stitch(symbol)
+  }
+
+  @symbols = proof_only(@symbols + row.bytes)
   width = @stitches.size - start
   if @height > 0 and width != @width { fail :uneven_row(@width, width) }
   @width = width
   @height += 1
+}
+
+fn Draft.add_stitch(edit self, symbol: Char) fails Problem {
+  claim every symbols: List<u8> {
+    if (old self).has_symbols(symbols) and '!' <= symbol <= '~' {
+      succeeds and @has_symbols(symbols + [u8(Int(symbol))])
+    }
+  }
+
+  @stitches.push(@color_of(symbol))
 }
 
 fn Draft.color_of(edit self, character: Char) -> Color fails Problem {
@@ -138,6 +206,10 @@ fn Draft.color_of(edit self, character: Char) -> Color fails Problem {
 }
 
 fn Draft.into_chart(take self) -> Chart fails Mistake {
+  claim if (old self).is_spelled() and old @height > 0 {
+    succeeds and (old self).sketch().is_chart(result)
+  }
+
   if @height == 0 { fail Mistake { line: @line, problem: :no_rows } }
   Chart {
     name: @name,
