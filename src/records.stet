@@ -14,7 +14,15 @@ pub data Record { knitting: Knitting, title: [u8], palette: [u8], stitches: Stri
 
 // Returns a title such as "Cuff (mittens.chart:12)".
 pub fn title(name: Str, file: Str, line: Size) -> Text {
+  claim result.bytes == title_of(name.bytes, file, line)
+
   if name.is_empty() { "{file}:{line}" } else { "{name} ({file}:{line})" }
+}
+
+pub spec fn title_of(name: [u8], file: Str, line: Int) -> [u8] {
+  opaque
+  place = file.bytes + [':'] + signed_decimal(line)
+  if name.is_empty() { place } else { name + " (".bytes + place + [')'] }
 }
 
 // Returns a record that still needs its stitches.
@@ -57,19 +65,37 @@ pub proof fn head_reads_back(bytes: [u8], knitting: Knitting, title: [u8], palet
 }
 
 pub fn palette_text(symbols: [charts.Symbol]) -> Text {
+  claim result.bytes == utf8_of_all(symbols)
+
   var text = ""
-  for symbol in symbols { text.push_char(symbol) }
+  for done, symbol in symbols {
+    invariant text.bytes == utf8_of_all(symbols[..done])
+
+    text.push_char(symbol)
+  }
+
   text
 }
 
-pub fn pack(chart: Chart, file: Str) -> List<u8> {
-  // The chart reads back, and the search can rely on the packing.
-  claim open(result) is some(record)
+pub spec fn utf8_of_all(symbols: [charts.Symbol]) -> [u8] {
+  last = symbols.last() else return []
+  utf8_of_all(symbols[..symbols.size - 1]) + "{last}".bytes
+}
+
+// Whether a record reads back as this chart, and the search can rely on its packing.
+pub spec fn holds(bytes: [u8], chart: Chart, file: Str) -> Bool {
+  opaque
+  bytes.size <= 1 << 48
+    and open(bytes) is some(record)
     and record.knitting == chart.knitting
-    and record.title == title(chart.name, file, chart.line).bytes
-    and record.palette == palette_text(chart.palette).bytes
+    and record.title == title_of(chart.name.bytes, file, chart.line)
+    and record.palette == utf8_of_all(chart.palette)
     and record.stitches.shows(chart.grid)
     and record.stitches.is_well_packed()
+}
+
+pub fn pack(chart: Chart, file: Str) -> List<u8> {
+  claim holds(result, chart, file)
 
   (heading, palette) = (title(chart.name, file, chart.line), palette_text(chart.palette))
   var bytes = start(chart.knitting, heading, palette)

@@ -119,7 +119,7 @@ pub spec fn header(width: Extent, height: Extent, color_bits: ColorBits, layout:
 }
 
 pub fn bits_for(highest: Color) -> ColorBits {
-  claim highest < 1 << result
+  claim highest < 1 << result and (highest > 255 or result <= 8)
 
   max(highest.bit_width(), 1)
 }
@@ -238,6 +238,19 @@ pub spec fn Rows.keeps_yarn(self, packed: [u8], x: Int, y: Int) -> Bool {
   )
 }
 
+// Whether each of a row's yarns was in hand or is in the row, and two new ones are in its order.
+pub spec fn Rows.takes_up_yarns(self, packed: [u8], y: Int) -> Bool {
+  opaque
+  (first, second) = (byte_at(packed, y), byte_at(packed, @height + y))
+  had_first =
+    y > 0 and (first == byte_at(packed, y - 1) or first == byte_at(packed, @height + y - 1))
+  had_second =
+    y > 0 and (second == byte_at(packed, y - 1) or second == byte_at(packed, @height + y - 1))
+  (had_first or any x in 0..@width { @color(x, y) == first })
+    and (had_second or any x in 0..@width { @color(x, y) == second })
+    and (had_first or had_second or first == @color(0, y))
+}
+
 // Whether a color that was in hand stays the same yarn, when yarn 0 gets the color `first`.
 pub spec fn keeps_color(color: u8, before: (u8, u8), first: u8) -> Bool {
   if color == before.0 or color == before.1 { (color == before.0) == (color == first) }
@@ -245,13 +258,18 @@ pub spec fn keeps_color(color: u8, before: (u8, u8), first: u8) -> Bool {
 
 // Returns the yarns' colors, the strips and a spare block, or none if a row has three colors.
 pub simd fn pack_yarns(rows: Rows) -> List<u8>? {
-  claim if result is some(packed) { rows.are_in(packed, rows.height) }
+  claim if result is some(packed) {
+    rows.are_in(packed, rows.height)
+      and every y in 0..rows.height { rows.takes_up_yarns(packed, y) }
+  }
 
   (width, height) = (rows.width, rows.height)
   var packed = List.filled(2 * height + height.ceil_div(strip_height) * width + block_size, u8(0))
   var yarns = (rows.bytes[0], rows.bytes[0])
   for y in 0..height {
     invariant rows.are_in(packed, y)
+    invariant every above in 0..y { rows.takes_up_yarns(packed, above) }
+    invariant y > 0 or yarns == (rows.color(0, 0), rows.color(0, 0))
     invariant y == 0 or yarns == (byte_at(packed, y - 1), byte_at(packed, height + y - 1))
 
     spec before = packed
@@ -271,6 +289,10 @@ pub simd fn pack_yarns(rows: Rows) -> List<u8>? {
     }
 
     proof one_more_row(rows, before, packed, y)
+    prove rows.takes_up_yarns(packed, y)
+    prove every above in 0..y { rows.takes_up_yarns(packed, above) } by {
+      unfold rows.takes_up_yarns(before, above)
+    }
   }
 
   packed
@@ -336,6 +358,11 @@ inline fn change_yarns(yarns: (u8, u8), row: [u8]) -> (u8, u8) {
   claim every color in row {
     if color == result.0 or color == result.1 { keeps_color(color, yarns, result.0) }
   }
+
+  claim result == (row[0], yarns.1)
+    or (row.has(result.0)
+      and row.has(result.1)
+      and (result.0 == row[0] or result.0 == yarns.0 or result.1 == yarns.1))
 
   first = row[0]
   second = row.first_where(color => color != first) else return (first, yarns.1)
