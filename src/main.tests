@@ -108,6 +108,16 @@ test "whatever fails, the index is the old one or the new one" with scenarios {
   })
 }
 
+// These charts overflow the writer's buffer, so a write can fail while they're still being added.
+test "a write that fails early isn't forgotten" with scenarios {
+  set_time_limit(120s)
+  with_tool(() => {
+    expect run_command("index vee -o db").exit_code == 0
+    write_file("long.chart", "flat: {"Long ".repeat(20_000)}\nab\n".repeat(3))
+    check_all_or_nothing("index long.chart -o db")
+  })
+}
+
 fn with_index(scene: fn()) {
   with_tool(() => {
     expect run_command("index charts -o db") == indexed

@@ -1,5 +1,6 @@
 import printf
 import random
+import ./blocks
 import ./charts { Knitting }
 import ./matcher { Matcher, Sought, every_strip }
 import ./samples { any_chart, charted, random_grid, random_piece }
@@ -89,6 +90,36 @@ test "a wrong record can't crash a search, or print what isn't safe" {
       }
 
       expect (try canvas.text().utf8()).chars.all(c => c == '\n' or not c.is_unsafe_to_print())
+    }
+  }
+}
+
+// A checksum only catches accidents. This changes a record as a faulty writer might.
+test "a wrong record with the right checksum doesn't crash the search or its pictures" (seed: u64) {
+  var rng = random.new(seed)
+  chart =
+    charted(any_chart(edit rng), Knitting.all[rng.below(2)], [".#ox+", "ä#🟥x+"][rng.below(2)])
+  motif = charted(random_piece(edit rng, chart.grid, 3), :flat, "abcdefgh")
+  whole = records.pack(chart, "f")
+  var matcher = Matcher.new(Sought.new(motif.grid)), painter = Painter.new(), finds = List<Find>()
+  for _ in 0..20 {
+    // Half of the changes are to the header or the first yarns.
+    var bytes = copy whole
+    size = whole.size - blocks.block_size
+    bytes[rng.below([min(size, 32), size][rng.below(2)])] ^= u8(1) << rng.below(8)
+    record = records.open(bytes) else continue
+
+    tally = matcher.count(record.stitches, record.knitting, every_strip)
+    matcher.list(record.stitches, record.knitting, tally.strips, 0, tally.count + 1, edit finds)
+    expect finds.size == tally.count
+
+    var canvas = Canvas.new()
+    {
+      canvas.add_heading(record, tally.count)
+      painter.paint(Style.new(motif, 2), record, finds.first_items(5), edit canvas)
+      expect canvas.text().utf8() is not none
+    } catch why {
+      expect why is :damaged
     }
   }
 }

@@ -44,3 +44,31 @@ test "a bucket that makes no sense is refused, or names pieces" (tail: List<u8>,
 
   expect tail.is_empty() or tail.size > keys_per_bucket
 }
+
+// Returns the rows of the plain square, whose key is 0.
+fn plain_rows(file: [u8], directory: Section) -> List<Size> {
+  reader = sections.of_bytes(file)
+  open(reader, directory, 2000).rows(0)
+}
+
+test "damage to any byte of a list, its bucket or its place in the directory is noticed" {
+  var file = List<u8>(), lister = keys.Lister.new(), builder = Builder.new()
+  var writer = sections.start(piece => file.extend(piece))
+  lists_at = writer.size
+  bytes = packed(samples.drawn("aaaa aaaa aaaa aaaa aaaa aaaa"))
+  for first_row in [0, 1000] {
+    builder.add(lister.keys_of(try strips.open(bytes), :flat), first_row)
+    builder.write_installment(edit writer, piece => file.extend(piece))
+  }
+
+  section = builder.finish(edit writer, piece => file.extend(piece))
+  expect plain_rows(file, section) == [0, 1, 1000, 1001]
+
+  // No other key has a list, so every byte up to the directory is needed.
+  for at in lists_at..section.at + key_count + section_size {
+    if section.at < at < section.at + key_count { continue }
+    var changed = copy file
+    changed[at] ^= 1
+    expect plain_rows(changed, section) fails Unreadable.damaged
+  }
+}

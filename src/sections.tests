@@ -73,3 +73,12 @@ test "many sections are read together, in any order, and each is checked" (seed:
   file[changed.at + rng.below(changed.size)] ^= 1
   expect of_bytes(file).read_each(wanted, item => item.0, (_, _) => {}) fails Unreadable.damaged
 }
+
+test "a file that's cut short once it's open is refused" {
+  (file, section) = sample()
+  io.save("index", file)
+  reader = open("index")
+  io.open_to_write("index").resize(section.at + 2)
+  expect reader.read(section) fails Unreadable.damaged
+  expect reader.read_each([section], each => each, (_, _) => {}) fails Unreadable.damaged
+}
