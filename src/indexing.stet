@@ -98,6 +98,8 @@ fn read_all(take start: Draft, named: [cli.File], sources: [Source]) -> Draft {
 }
 
 fn Draft.add(edit self, take batch: Batch) {
+  claim @findings.problems == old @findings.problems + (old batch).problems
+
   @findings.add(batch)
   if not @findings.problems.is_empty() { return }
 
