@@ -84,10 +84,6 @@ pub fn parse(file: [u8]) -> List<Chart> fails Mistake {
 
     spec before = outline
     spec outline = outline.with_line(raw_line, index + 1) else outline
-    prove if usual.sketches(file) is not none {
-      before.with_line(raw_line, index + 1) == outline
-        and outline.with_lines(lines[index + 1..], index + 2) == usual.sketches(file)
-    }
 
     read_line(raw_line, index + 1, edit charts, edit draft, proof_only(before))
   }

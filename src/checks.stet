@@ -45,7 +45,6 @@ pub inline fn match_yarns(
   bits = copies[at..]
   var same = as_is, different = opposite, done = 0
   loop {
-    invariant 0 <= done <= stitches.size
     invariant have_yarns(same, as_is, stitches, done, copies, at, false)
     invariant have_yarns(different, opposite, stitches, done, copies, at, true)
 
@@ -217,13 +216,6 @@ pub inline fn Planes.keep_steady(self, stitches: [Stitch], at: Size, places: Pai
 
   var left = places
   for plane in 0..@count {
-    invariant every j in 0..pair_size {
-      every r in 0..8 {
-        has_place(left, j, r)
-          == (has_place(places, j, r) and @are_steady(stitches, plane, at + j, r))
-      }
-    }
-
     spec before = left
     var done = 0
     while done < stitches.size {

@@ -36,7 +36,6 @@ pub inline fn Writer.add(edit self, number: Int) {
   require @next <= number < 1 << 56
   claim @numbers == old @numbers + [number] and @forgotten == old @forgotten
 
-  spec before = @bytes
   gap = number - @next
   if gap < 1 << 14 {
     // Whether it takes one byte or two is too hard to predict for a branch.
@@ -44,7 +43,6 @@ pub inline fn Writer.add(edit self, number: Int) {
     end = @bytes.size + 1 + has_two
     @bytes.put_le16(u16(gap % 128 + 128 * has_two + 256 * (gap / 128)))
     @bytes.truncate(end)
-    prove @bytes == before + leb128.encoding(gap) by { unfold leb128.encoding(gap) 2 }
   } else {
     leb128.put(edit @bytes, u64(gap))
   }
@@ -128,11 +126,5 @@ proof fn next_gap(bytes: [u8], added: [Size], limit: Size, numbers: [Size], at: 
   claim leb128.first(bytes[at..]) == added[numbers.size] - next_after(numbers)
   claim has_read(numbers + [added[numbers.size]], at + leb128.end(bytes[at..], 0), added)
 
-  prove numbers.size < added.size
-
-  gap = added[numbers.size] - next_after(numbers)
-  prove added[..numbers.size + 1] == numbers + [added[numbers.size]]
-  prove coded(added[..numbers.size + 1]) == coded(numbers) + leb128.encoding(gap)
   coded_prefix(added, numbers.size + 1)
-  leb128.reads_back(bytes[at..], u64(gap))
 }

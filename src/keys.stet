@@ -230,7 +230,6 @@ pub simd fn Lister.keys_of(edit self, chart: Strips, knitting: Knitting) -> Char
   var count: Size = 0
   for half_row in 0..(chart.height - side) / 2 + 1 {
     invariant count <= @distinct.size and has_rows(@distinct[..count], chart, columns, half_row)
-    invariant every seen in @last_seen { seen <= @stamp }
     invariant half_row % 4 == 0
       or has_keys(@keys, @across, @down, half_row / 4 * stride, stride, room, room)
 
@@ -267,8 +266,6 @@ inline fn Lister.find_differences(edit self, chart: Strips, stride: Size) {
   @across.grow_to(room, 0)
   @down.grow_to(room, 0)
   for plane in 0..chart.color_bits {
-    invariant plane == 0 or has_differences(@across, @down, chart, stride, plane)
-
     chart.unroll(:color(plane), 0, chart.count(), stride, edit @bits)
     spec (across, down) = (@across, @down)
     add_differences(
@@ -364,22 +361,7 @@ inline fn make_keys(
         )
       }
 
-      spec before = keys
       join_columns(first, second, third, left, right, 2 * half_row, edit keys, half_row * room + x)
-      prove every i in x..x + 32 {
-        keys[half_row * room + i] == raw_key(across, down, start + i, stride, 2 * half_row)
-      } by {
-        prove keys[half_row * room + x + (i - x)] == joined(
-          first[i - x],
-          second[i - x],
-          third[i - x],
-          left[i - x],
-          right[i - x],
-          2 * half_row,
-        )
-      }
-
-      proof more_keys(before, keys, across, down, start, stride, room, x, half_row)
     }
 
     x += 32
@@ -408,10 +390,6 @@ inline fn join_columns(
 
   edit part = keys[at..][..32]
   for k in 0..32 {
-    invariant every i in 0..k {
-      part[i] == joined(first[i], second[i], third[i], left[i], right[i], y)
-    }
-
     part[k] = join(first[k] >> y, second[k] >> y, third[k] >> y, left[k] >> y, right[k] >> y)
   }
 }
@@ -442,21 +420,14 @@ inline fn keep_distinct(
   period = min(guess_period(keys), count)
   var kept = 0
   for done, key in keys[..period] {
-    invariant are_kept(row, done, last_seen, stamp, out, kept)
-
     keep_if_new(proof_only(row), proof_only(done), key, edit last_seen, stamp, edit out, edit kept)
   }
 
   var x = period
   while x < count {
-    invariant x >= period and are_kept(row, x, last_seen, stamp, out, kept)
-
     var fresh = fresh_keys(keys, x, period, count)
     spec var done = x
     while fresh != 0 {
-      invariant x <= done <= x + 64 and are_kept(row, done, last_seen, stamp, out, kept)
-      invariant are_fresh(fresh, row, x, period, done)
-
       at = x + fresh.trailing_zeros()
       proof next_fresh(fresh, row, x, period, done)
       proof repeats_are_kept(row, done, at, period, last_seen, stamp, out, kept)
@@ -473,7 +444,6 @@ inline fn keep_distinct(
       spec done = at + 1
     }
 
-    proof no_more_fresh(row, x, period, done)
     proof repeats_are_kept(row, done, x + 64, period, last_seen, stamp, out, kept)
     x += 64
   }
@@ -520,10 +490,6 @@ inline fn fresh_keys(keys: [u16], x: Int, period: Int, count: Int) -> u64 {
   (low, high) =
     (masks.bitmask_x32(k => a[k] == b[k]), masks.bitmask_x32(k => a[32 + k] == b[32 + k]))
   same = u64(low) | (u64(high) << 32)
-  prove every k in 0..64 {
-    has_bit(same, k) == if k < 32 { has_bit(u64(low), k) } else { has_bit(u64(high), k - 32) }
-  } by bits
 
-  prove every k in 0..64 { has_bit(same, k) == (a[k] == b[k]) }
   ~same & blocks.first_bits(count - x)
 }

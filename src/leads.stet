@@ -116,13 +116,6 @@ fn leading_rows(lists: Directory, grid: Grid, parity: Int) -> List<Size> {
   }
 
   squares = rarest_squares(grid, parity, lists)
-  prove every target: Target {
-    if target.has_squares(grid) and target.y % 2 == parity {
-      every square in squares { target.has_square(square) }
-    }
-  } by {
-    prove are_squares_of(squares, grid, parity)
-  }
 
   top_rows(lists, squares)
 }
@@ -130,15 +123,10 @@ fn leading_rows(lists: Directory, grid: Grid, parity: Int) -> List<Size> {
 fn add_rows(rows: [Size], edit bits: [u8], edit count: Size) {
   claim keeps_strips(old bits, bits) and every row in rows { has_strip(bits, row / rows_per_strip) }
 
-  for done, row in rows {
-    invariant keeps_strips(old bits, bits)
-      and every earlier in rows[..done] { has_strip(bits, earlier / rows_per_strip) }
-
+  for row in rows {
     strip = row / rows_per_strip
-    spec before = bits
     count += Int((bits[strip / 8] >> (strip % 8)) & 1 == 0)
     bits[strip / 8] |= u8(1) << (strip % 8)
-    proof one_more_strip(before, bits, strip)
   }
 }
 
@@ -155,13 +143,10 @@ fn rarest_squares(grid: Grid, parity: Int, lists: Directory) -> List<Square> {
     invariant are_squares_of(rarest, grid, parity)
 
     for x in 0..=grid.width - keys.side {
-      invariant are_squares_of(rarest, grid, parity)
-
       key = keys.key_at(grid, x, y)
       square = Square { rarity: lists.rarity(key), key, down: (y + parity) / 2 }
       at = rarest.partition_point(other => other.rarity <= square.rarity)
       if at > max_filters or rarest.has(square) { continue }
-      prove square.is_of(grid, parity)
       rarest.insert(at, square)
       rarest.truncate(1 + max_filters)
     }
@@ -182,13 +167,6 @@ fn top_rows(lists: Directory, squares: [Square]) -> List<Size> {
   lead = squares[0]
   var tops = rows_above(lists, lead)
   for square in squares[1..] {
-    invariant is_rising(tops)
-    invariant every target: Target {
-      if is_listed(target) and target.has_all(squares) {
-        any top in tops { top == target.top() }
-      }
-    }
-
     if lists.rough_count(square.key) / rows_per_chart_read >= tops.size { break }
 
     before = tops.size
@@ -221,9 +199,6 @@ fn rows_above(lists: Directory, square: Square) -> List<Size> {
   rows = rows_of(lists, square)
   first = rows.partition_point(row => row < square.down)
   tops = rows[first..].map(row => Size(row - square.down))
-  prove every i, row in rows {
-    row < square.down or (i >= first and tops[i - first] == row - square.down)
-  }
 
   tops
 }
@@ -236,14 +211,9 @@ fn keep_those_above(edit tops: List<Size>, rows: [Size], down: Size) {
   spec all = tops
   var from = 0, to = 0, at = 0
   while from < tops.size and at < rows.size {
-    invariant 0 <= to <= from <= tops.size and tops.size == all.size and 0 <= at <= rows.size
     invariant every i in from..tops.size { tops[i] == all[i] }
     invariant is_rising(tops[..to])
       and (from == tops.size or every i in 0..to { tops[i] < all[from] })
-    invariant from == tops.size or every i in 0..at { rows[i] - down < all[from] }
-    invariant every i in 0..from {
-      not is_above(all[i], rows, down) or any j in 0..to { tops[j] == all[i] }
-    }
 
     (top, wanted) = (tops[from], rows[at] - down)
     tops[to] = top
@@ -268,14 +238,7 @@ pub inline fn Leads.among(self, first: Size, count: Size) -> StripSet {
     }
 
     some_strips = strips_at(bits, first + from, min(count - from, 32))
-    proof more_strips(strips, some_strips, from % 64)
     strips |= some_strips <<% (from % 64)
-    prove every i in from..min(from + 32, count) {
-      not has_strip(bits, first + i) or places.has_strip(strips, i)
-    } by {
-      prove has_bit(some_strips, i - from) == has_strip(bits, first + i)
-        and i % 64 == from % 64 + i - from
-    }
 
     from += 32
   }
@@ -288,10 +251,8 @@ inline fn strips_at(bits: [u8], at: Size, count: Int) -> u64 {
   claim every i in 0..count { has_bit(result, i) == has_strip(bits, at + i) }
 
   word = bits.load_le64(at / 8)
-  prove every i in 0..8 { blocks.byte_of(word, i) == byte_at(bits, at / 8 + i) }
   prove every i in 0..count { has_bit(word >> (at % 8), i) == has_strip(bits, at + i) } by {
     shifted_bit(word, at % 8, i)
-    prove (at + i) / 8 == at / 8 + (at % 8 + i) / 8 and (at + i) % 8 == (at % 8 + i) % 8
   }
 
   (word >> (at % 8)) & blocks.first_bits(count)

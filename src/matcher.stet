@@ -3,6 +3,8 @@
 // For each of the motif's rows, the strips are copied and moved up by that many rows. Whatever lies
 // under one stitch of the motif, at all those places, is then at a fixed offset. Up to 8
 // neighboring strips are copied end to end, and searched as one group.
+//
+// The claims that matter are on `Matcher.count` and `Matcher.list`, in the terms of places.stet.
 import masks
 import ./blocks {
   Block, block_size, byte_at, is_set, load, load_words, repeated, store, store_words,
@@ -76,7 +78,6 @@ fn Plan.of(grid: Grid) -> Plan {
   claim result.is_for(grid)
 
   var rows = List.filled_by(grid.height, y => Size(y))
-  prove every y in 0..grid.height { rows[y] == y and rows.has(y) }
   rows.sort_by(y => -changes_in(grid, y))
   Plan { rows, rules: yarn_rules.of(grid) }
 }
@@ -120,8 +121,7 @@ const no_strip: u8 = 8
 data Layout {
   stitches: List<Stitch>,
   anchors: List<Size>,  // The first stitch of each color.
-
-  flips_x: u8,  // All ones or all zeros.
+  flips_x: u8,          // All ones or all zeros.
   flips_y: u8,
 }
 
@@ -131,7 +131,11 @@ data Group { first: Size, count: Size }
 // The finds among 64 columns of a row, with the one at (x, y) in bit 0.
 data Run { x: Size, y: Size, finds: u64 }
 
-pub fn Matcher.new(sought: Sought) -> Matcher { Matcher { sought, space: Space {} } }
+pub fn Matcher.new(sought: Sought) -> Matcher {
+  claim result.sought.motif == sought.motif
+
+  Matcher { sought, space: Space {} }
+}
 
 // What's looked for in one chart, and how.
 type Task {
@@ -203,9 +207,7 @@ pub simd fn Matcher.count(edit self, chart: Strips, knitting: Knitting, strips: 
   task = Task.new(@sought, chart, knitting, strips)
   var tally = Tally {}, progress = Progress {}
   loop {
-    invariant @space.is_for(task.sought) and @space.is_at(task, progress)
     invariant tally.count == task.above(8 * progress.done)
-    invariant task.are_kept(tally.strips, progress.done)
 
     spec done = progress.done
     (group, with_finds) = @space.next_group(task, edit progress) else {
@@ -250,6 +252,8 @@ pub simd fn Matcher.list(
   finds.clear()
   task = Task.new(@sought, chart, knitting, strips)
   @space.list(task, from, to, edit finds)
+
+  // The finds are those of the checks, in order. In a well packed chart, those are the places.
   proof list_fits(task, finds, from)
   proof if chart.is_well_packed() { list_is_right(task, finds, from, to) }
 }
@@ -260,7 +264,6 @@ inline fn Space.list(edit self, task: Task, from: Size, to: Size, edit finds: Li
 
   var number: Size = 0, progress = Progress {}
   while number < to {
-    invariant @is_for(task.sought) and @is_at(task, progress)
     invariant number == task.above(8 * progress.done)
       and task.are_listed(finds, from, min(to, number))
 
@@ -317,8 +320,6 @@ inline fn Marks.list_run(
   var columns = run.finds
   proof whole_run(task, group, run)
   for skipped in number..from {
-    invariant task.is_rest(run, columns, max(skipped, number))
-
     proof next_find(task, run, columns, skipped)
     columns &= columns - 1
   }
@@ -351,7 +352,6 @@ inline fn Marks.list_run(
       run.y % 8,
     )
     find = Find { x: run.x + k, y: run.y, mirror: mirror_at(mirrored, upside_down, k) }
-    prove task.is_numbered(find, next)
     finds.push(find)
   }
 }
@@ -429,16 +429,10 @@ inline fn gather_runs(found: [u8], task: Task, group: Group, edit runs: List<Run
   runs.grow_to(group.count * strip_height * blocks_across + 1, Run { x: 0, y: 0, finds: 0 })
   var count: Size = 0
   for strip in 0..group.count {
-    invariant task.are_runs(group, runs, count, task.above(8 * (group.first + strip)))
-
     for row in 0..strip_height {
-      invariant task.are_runs(group, runs, count, task.above(8 * (group.first + strip) + row))
-
       y = (group.first + strip) * strip_height + row
       var x: Size = 0
       while x < task.columns {
-        invariant task.are_runs(group, runs, count, task.rank(x, y))
-
         run = Run {
           x,
           y,
@@ -509,7 +503,6 @@ inline fn Space.take_on(edit self, task: Task, first: Size) -> u64 {
   claim result == 0 or @is_ready(task, first)
 
   wanted = (task.strips >> (first % 64)) & 0xff
-  proof eight_strips(task.strips, first)
   if wanted == 0 { return 0 }
   if task.stride + pair_size > @copy_size { @lay_out(task.sought, task.stride) }
   @copies.grow_to(task.planes * @plane_size, 0)
@@ -533,7 +526,6 @@ inline fn Progress.take_group(edit self, stride: Size, room: Size) -> Group {
     count -= 1
   }
 
-  proof bits_above(@wanted, skipped + count)
   @wanted &= ~u64(0) <<% (skipped + count)
   group = Group { first: @end - 8 + skipped, count }
   @done = proof_only(group.first + group.count)
@@ -552,10 +544,7 @@ inline fn Space.search(edit self, task: Task, group: Group, first: ProofOnly<Int
   copies = Planes { bytes: @copies, count: task.planes, size: @plane_size }
   spec views = task.sought.views.size
   for number, layout in @layouts {
-    invariant number == 0 or @marks.are_right(task, group, number)
-
     bench = Bench { layout, tops: @tops[number], copies, owners: @owners }
-    prove bench.is_for(task, group, number, @copy_size)
     @marks.add_view(task, group, number, bench, proof_only(@copy_size))
   }
 
@@ -578,10 +567,6 @@ inline fn copy_planes(
   }
 
   for plane in 0..task.planes {
-    invariant every done in 0..plane {
-      task.is_copied(copies, done * plane_size, group, done, copy_size)
-    }
-
     spec before = copies
     make_copies(task, group, plane, copy_size, edit copies.chunk(plane, plane_size))
     spec start = plane * plane_size
@@ -599,7 +584,6 @@ inline fn copy_planes(
     prove every done in 0..plane {
       task.is_copied(copies, done * plane_size, group, done, copy_size)
     } by {
-      prove done * plane_size + plane_size <= start
       plane_stays(
         task,
         group,
@@ -642,13 +626,9 @@ fn layout_of(view: View, plan: Plan, copy_size: Size) -> Layout {
   stitches.reserve(view.grid.stitches.size)
   for done, y in plan.rows {
     invariant are_of_view(stitches, view, plan, copy_size)
-    invariant every row in plan.rows[..done] {
-      has_row(stitches, view, plan, copy_size, row, view.grid.width)
-    }
 
     second_yarn = if plan.rules is :linked(linked) { linked.second_yarns[y] } else { none }
     for x, color in view.grid.stitches.chunk(y, view.grid.width) {
-      invariant are_of_view(stitches, view, plan, copy_size)
       invariant every row in plan.rows[..done] {
         has_row(stitches, view, plan, copy_size, row, view.grid.width)
       }
@@ -657,9 +637,7 @@ fn layout_of(view: View, plan: Plan, copy_size: Size) -> Layout {
 
       offset = (height - 1 - y) * copy_size + x
       stitch = Stitch { offset, anchor: anchors[color], yarn: mask(second_yarn == color) }
-      prove color == view.grid.color(x, y)
       prove is_stitch(stitch, view, plan, copy_size, x, y)
-      proof one_more_stitch(stitches, stitch, view, plan, copy_size, x, y)
       stitches.push(stitch)
     }
   }
@@ -687,7 +665,6 @@ inline fn choose_tops(task: Task, top: Size, edit chosen: [Tops; 4]) -> u64 {
   fitting = blocks.first_bits(task.top_count - top)
   var any_top = u64(0)
   for i, plan in task.sought.plans {
-    invariant task.has_tops(chosen, i, top)
     invariant every done in 0..i {
       every k in 0..64 {
         if task.may_be_top(done, top + k, false) or task.may_be_top(done, top + k, true) {
@@ -702,7 +679,6 @@ inline fn choose_tops(task: Task, top: Size, edit chosen: [Tops; 4]) -> u64 {
       tops = Tops { as_is: colored.as_is & fitting, opposite: colored.opposite & fitting }
     }
 
-    prove task.are_tops(tops, i, top)
     chosen[i] = tops
     any_top |= tops.as_is | tops.opposite
   }
@@ -734,9 +710,6 @@ inline fn make_copies(task: Task, group: Group, plane: Int, copy_size: Size, edi
   proof unrolled_strips(task, group, plane, unrolled, unmoved, end)
   proof first_copy(task, group, plane, copy_size, unrolled)
   for y in 1..height {
-    invariant every i in unmoved..copies.size { copies[i] == unrolled[i] }
-    invariant every dy in 0..y { task.has_copy(copies, 0, group, plane, copy_size, dy) }
-
     spec before = copies
     from = unmoved + y / strip_height * stride
     to = unmoved - y * copy_size
@@ -756,15 +729,6 @@ inline fn move_up(edit copies: [u8], to: Int, from: Int, stride: Int, size: Int,
     and is_moved(copies, old copies, to, from, stride, size, shift)
 
   for at in 0..size by block_size {
-    invariant every i in to + at..copies.size { byte_at(copies, i) == byte_at(old copies, i) }
-    invariant every i in to..to + at {
-      byte_at(copies, i) == moved(
-        byte_at(old copies, i - to + from),
-        byte_at(old copies, i - to + from + stride),
-        shift,
-      )
-    }
-
     move_block(edit copies, to + at, from + at, from + stride + at, shift)
   }
 }
@@ -811,11 +775,6 @@ inline fn mark_owners(task: Task, group: Group, edit owners: [u8]) {
     start = strip * task.stride
     fill(edit owners, start, task.columns, u8(strip))
     fill(edit owners, start + task.columns, task.stride - task.columns, no_strip)
-    prove every at in start..start + task.stride {
-      byte_at(owners, at) == task.owner(group, at)
-    } by {
-      index_splits(strip, at - start, task.stride)
-    }
   }
 
   fill(edit owners, group.count * task.stride, pair_size, no_strip)
@@ -827,13 +786,7 @@ inline fn fill(edit bytes: [u8], at: Int, count: Int, byte: u8) {
     byte_at(bytes, i) == if i < at { byte_at(old bytes, i) } else { byte }
   }
 
-  for done in 0..count by block_size {
-    invariant every i in 0..at + done {
-      byte_at(bytes, i) == if i < at { byte_at(old bytes, i) } else { byte }
-    }
-
-    store(edit bytes, at + done, [byte; 64])
-  }
+  for done in 0..count by block_size { store(edit bytes, at + done, [byte; 64]) }
 }
 
 // All that it takes to check one view against a group.

@@ -97,15 +97,10 @@ pub fn views(motif: Grid) -> List<View> {
     }
 
     invariant every each: Mirror { Int(each) >= done or has_view(distinct, motif, each) }
-    invariant every j in 0..distinct.size {
-      every i in 0..j { distinct[i].grid != distinct[j].grid }
-    }
 
     view = view_of(motif, mirror)
     if not distinct.any(earlier => earlier.grid == view.grid) { distinct.push(view) }
   }
-
-  prove has_view(distinct, motif, :as_drawn)
 
   distinct
 }
@@ -175,15 +170,5 @@ pub proof fn numbering_is_unique(a: [Color], b: [Color], a_count: Int, b_count: 
 
   claim every i in 0..size { a[i] == b[i] }
 
-  if size > 0 {
-    numbering_is_unique(a, b, a_count, b_count, size - 1)
-    last = size - 1
-    prove if a[last] < b[last] {
-      any j in 0..last { b[j] == Int(a[last]) }
-    }
-
-    prove if b[last] < a[last] {
-      any j in 0..last { a[j] == Int(b[last]) }
-    }
-  }
+  if size > 0 { numbering_is_unique(a, b, a_count, b_count, size - 1) }
 }

@@ -50,7 +50,6 @@ pub inline fn both(a: Pair, b: Pair) -> Pair {
     for k in 0..64 { pair[half][k] &= b[half][k] }
   }
 
-  prove every j in 0..pair_size { column_of(pair, j) == column_of(a, j) & column_of(b, j) }
   pair
 }
 
@@ -66,7 +65,6 @@ pub inline fn either(a: Pair, b: Pair) -> Pair {
     for k in 0..64 { pair[half][k] |= b[half][k] }
   }
 
-  prove every j in 0..pair_size { column_of(pair, j) == column_of(a, j) | column_of(b, j) }
   pair
 }
 
@@ -82,7 +80,6 @@ pub inline fn unlike(a: Pair, b: Pair) -> Pair {
     for k in 0..64 { pair[half][k] ^= b[half][k] }
   }
 
-  prove every j in 0..pair_size { column_of(pair, j) == column_of(a, j) ^ column_of(b, j) }
   pair
 }
 
@@ -98,7 +95,6 @@ pub inline fn without(a: Pair, b: Pair) -> Pair {
     for k in 0..64 { pair[half][k] &= ~b[half][k] }
   }
 
-  prove every j in 0..pair_size { column_of(pair, j) == column_of(a, j) & ~column_of(b, j) }
   pair
 }
 

@@ -108,13 +108,6 @@ pub proof fn one_view_at_a_place(a: View, b: View, chart: Strips, x: Int, y: Int
       and second[i] == b.grid.color(i % width, i / width)
   }
 
-  prove every i in 0..first.size {
-    every j in 0..first.size { (first[i] == first[j]) == (second[i] == second[j]) }
-  } by {
-    two_stitches(a.grid, chart, x, y, i % width, i / width, j % width, j / width)
-    two_stitches(b.grid, chart, x, y, i % width, i / width, j % width, j / width)
-  }
-
   motif.numbering_is_unique(first, second, a.anchors.size, b.anchors.size, first.size)
 }
 

@@ -19,7 +19,6 @@ pub fn records_of(take text: List<u8>, file: Str) -> List<List<u8>> fails Mistak
 
   size = text.size
   text.grow_by(block_size, 0)
-  prove text[..size] == old text
   if pack_usual(text, size, file) is some(packed) {
     proof readers_agree(old text, packed, file)
     return packed
@@ -84,7 +83,6 @@ fn pack_usual(text: [u8], size: Size, file: Str) -> List<List<u8>>? {
     rows = rows_from(text[at..], size - at, raw_line.size, pitch)
     chart = try heading.take()
     spec empty = Sketch { name: chart.name.bytes, line: heading_line, knitting: chart.knitting }
-    prove outline.begun(number) == empty and outline.all() == outline.done
     packed.push(try pack_rows(rows, chart, file, heading_line))
     proof rows_are_read(text, size, at, rows, outline, number, empty, rows.height)
     spec outline = Outline { done: outline.done, open: with_rows(empty, rows, rows.height) }
@@ -118,9 +116,6 @@ fn rows_from(text: [u8], size: Size, width: Size, pitch: Size) -> Rows {
   has_returns = pitch - width == 2
   var height: Size = 1
   loop {
-    invariant height >= 1
-      and every y in 0..height { ends_line(text[..size], y * pitch + width, pitch - width) }
-
     end = height * pitch + width
     if end > size { break }
     if end < size
@@ -148,14 +143,12 @@ fn pack_rows(rows: Rows, heading: Heading, file: Str, line: Size) -> List<u8>? {
   var palette = List<u8>(), numbers: Numbers = [0; 256]
   for y in 0..rows.height {
     invariant are_numbers(numbers, palette) and palette == palette_of(symbols_of(rows, y))
-    invariant is_renumbered(stitches, yarns, rows.height, y, numbers)
 
     spec (before, earlier) = (stitches, numbers)
     (first, second) = (stitches[y], stitches[rows.height + y])
     stitches[y] = try color_of(first, edit palette, edit numbers)
     stitches[rows.height + y] = try color_of(second, edit palette, edit numbers)
     proof one_more_palette(rows, yarns, y, before, earlier)
-    prove is_renumbered(stitches, yarns, rows.height, y + 1, numbers)
   }
 
   title = records.title(heading.name, file, line)

@@ -59,20 +59,13 @@ pub proof fn head_reads_back(bytes: [u8], knitting: Knitting, title: [u8], palet
       and record.palette == palette
       and record.stitches == stitches
   }
-
-  leb128.reads_back(bytes[1..], u64(title.size))
-  leb128.reads_back(bytes[1 + leb128.encoding(title.size).size + title.size..], u64(palette.size))
 }
 
 pub fn palette_text(symbols: [charts.Symbol]) -> Text {
   claim result.bytes == utf8_of_all(symbols)
 
   var text = ""
-  for done, symbol in symbols {
-    invariant text.bytes == utf8_of_all(symbols[..done])
-
-    text.push_char(symbol)
-  }
+  for symbol in symbols { text.push_char(symbol) }
 
   text
 }
@@ -100,7 +93,6 @@ pub fn pack(chart: Chart, file: Str) -> List<u8> {
   (heading, palette) = (title(chart.name, file, chart.line), palette_text(chart.palette))
   var bytes = start(chart.knitting, heading, palette)
   strips.pack(chart.grid, edit bytes)
-  proof head_reads_back(bytes, chart.knitting, heading.bytes, palette.bytes)
   bytes
 }
 

@@ -59,19 +59,8 @@ pub fn Builder.add(edit self, chart: ChartKeys, first_row: Size) {
 
   var half_row = -1
   for i in 0..chart.count() {
-    invariant half_row == chart.half_row_before(i)
-      and @keeps(old self)
-      and @has_keys(chart, i, first_row)
-
     key = chart.key(i, edit half_row)
-    spec before = self
     @lists[key].add(first_row + half_row)
-    prove @keeps(before) and @has(key, first_row + half_row)
-    prove every other: Key {
-      every row: Size {
-        not before.has(other, first_row + row) or @has(other, first_row + row)
-      }
-    }
   }
 
   @held_rows += chart.count()

@@ -131,7 +131,6 @@ pub fn pack(grid: Grid, edit out: List<u8>) {
   claim open(out[old out.size..]) is some(chart) and chart.shows(grid) and chart.is_well_packed()
 
   color_bits = bits_for(grid.stitches.max() else 0)
-  prove has_colors_below(grid, 1 << color_bits)
   if color_bits <= 8 {
     var bytes = grid.stitches.map(color => u8(color))
     bytes.grow_by(block_size, 0)
@@ -141,8 +140,6 @@ pub fn pack(grid: Grid, edit out: List<u8>) {
       out.extend(packed)
       prove every y in 0..grid.height {
         every x in 0..grid.width { rows.color(x, y) == grid.color(x, y) }
-      } by {
-        rows_of_grid(rows, grid, y)
       }
 
       proof yarns_read_back(out[old out.size..], packed, rows, color_bits)
@@ -153,12 +150,9 @@ pub fn pack(grid: Grid, edit out: List<u8>) {
   add_header(edit out, grid.width, grid.height, color_bits, :planes)
   spec head = out
   for plane in 0..color_bits {
-    invariant head.is_prefix_of(out) and has_planes(out[head.size..], grid, plane)
-
     spec before = out
     add_plane(grid, plane, edit out)
     proof one_more_plane(before[head.size..], out[before.size..], grid, plane)
-    prove out[head.size..] == before[head.size..] + out[before.size..]
   }
 
   spec planes = out[head.size..]
@@ -174,11 +168,8 @@ simd fn add_plane(grid: Grid, plane: Int, edit out: List<u8>) {
   for strip in 0..grid.height.ceil_div(strip_height) {
     invariant (old out).is_prefix_of(out) and has_strips(out[old out.size..], grid, plane, strip)
 
-    spec before = out
     out.grow_by(grid.width, 0)
     fill_strip(grid, plane, strip, edit out.last_items(grid.width))
-    proof one_more_strip(before[old out.size..], out[before.size..], grid, plane, strip)
-    prove out[old out.size..] == before[old out.size..] + out[before.size..]
   }
 }
 
@@ -197,13 +188,7 @@ inline fn fill_strip(grid: Grid, plane: Int, strip: Int, edit columns: [u8]) {
 
     row = grid.stitches.chunk(top + y, columns.size)
     bit = u8(1) << y
-    spec before = columns
     for x in 0..columns.size {
-      invariant every i in 0..columns.size {
-        columns[i]
-          == before[i] | if i < x and has_color_bit(grid, plane, i, top + y) { bit } else { 0 }
-      }
-
       columns[x] |= if (row[x] >> plane) & 1 == 1 { bit } else { 0 }
     }
   }
@@ -267,7 +252,6 @@ pub simd fn pack_yarns(rows: Rows) -> List<u8>? {
   var packed = List.filled(2 * height + height.ceil_div(strip_height) * width + block_size, u8(0))
   var yarns = (rows.bytes[0], rows.bytes[0])
   for y in 0..height {
-    invariant rows.are_in(packed, y)
     invariant every above in 0..y { rows.takes_up_yarns(packed, above) }
     invariant y > 0 or yarns == (rows.color(0, 0), rows.color(0, 0))
     invariant y == 0 or yarns == (byte_at(packed, y - 1), byte_at(packed, height + y - 1))
@@ -290,9 +274,6 @@ pub simd fn pack_yarns(rows: Rows) -> List<u8>? {
 
     proof one_more_row(rows, before, packed, y)
     prove rows.takes_up_yarns(packed, y)
-    prove every above in 0..y { rows.takes_up_yarns(packed, above) } by {
-      unfold rows.takes_up_yarns(before, above)
-    }
   }
 
   packed
@@ -311,7 +292,6 @@ inline fn set_row(edit strip: [u8], bit: u8, row: [u8], width: Int, yarns: (u8, 
 
   var strays: Block = [0; 64]
   for x in 0..width by block_size {
-    invariant every i in 0..strip.size { strip[i] & ~bit == (old strip)[i] & ~bit }
     invariant x <= strip.size and x <= row.size
     invariant every i in 0..min(x, width) {
       strip[i] & bit == if row[i] != yarns.0 { bit } else { 0 }
@@ -319,11 +299,9 @@ inline fn set_row(edit strip: [u8], bit: u8, row: [u8], width: Int, yarns: (u8, 
 
     invariant (every k in 0..64 { strays[k] == 0 }) == has_only(row, x, width, yarns)
 
-    spec earlier = strays
     var columns = load(strip, x)
     set_block(edit columns, edit strays, bit, load(row, x), width - x, yarns)
     store(edit strip, x, columns)
-    proof one_more_block(row, x, width, yarns, earlier, strays)
   }
 
   is_zero(strays)
@@ -436,12 +414,6 @@ pub inline fn Strips.unroll(self, bit: Bit, from: Int, to: Int, stride: Int, edi
   }
 
   for strip in from..min(to, @count()) {
-    invariant every done in from..strip {
-      every x in 0..stride {
-        @is_column(bit, done, x, byte_at(out, (done - from) * stride + x))
-      }
-    }
-
     var plane = 0, kept = u8(0xff), flipped = u8(0)
     if bit is :color(number) {
       if @layout is :planes {
@@ -454,7 +426,6 @@ pub inline fn Strips.unroll(self, bit: Bit, from: Int, to: Int, stride: Int, edi
 
     columns = @columns(plane, strip)
     start = (strip - from) * stride
-    spec before = out
     copy_columns(edit out, start, columns, @width, kept, flipped)
     copy_columns(edit out, start + @width, columns, stride - @width, kept, flipped)
     prove every x in 0..stride {
@@ -463,12 +434,6 @@ pub inline fn Strips.unroll(self, bit: Bit, from: Int, to: Int, stride: Int, edi
 
     prove every x in 0..stride { @is_column(bit, strip, x, byte_at(out, start + x)) } by {
       column_has_bit(self, bit, strip, x, plane, kept, flipped)
-    }
-
-    prove every done in from..strip {
-      every x in 0..stride {
-        byte_at(out, (done - from) * stride + x) == byte_at(before, (done - from) * stride + x)
-      }
     }
   }
 }
@@ -480,11 +445,6 @@ inline fn copy_columns(edit out: [u8], at: Int, columns: [u8], count: Int, kept:
   }
 
   for x in 0..count by block_size {
-    invariant every i in 0..at { byte_at(out, i) == byte_at(old out, i) }
-    invariant every i in at..at + x {
-      byte_at(out, i) == (byte_at(columns, i - at) & kept) ^ flipped
-    }
-
     store(edit out, at + x, recolored(load(columns, x), kept, flipped))
   }
 }

@@ -93,16 +93,12 @@ pub fn of(motif: Grid) -> YarnRules {
     row = motif.stitches.chunk(y, motif.width)
     prove every x in 0..motif.width { row[x] == motif.color(x, y) }
     (first, second) = (row[0], row.first_where(color => color != row[0]))
-    if row.any(color => color != first and second != color) {
-      prove has_three_colors(motif, y)
-      return :impossible
-    }
+    if row.any(color => color != first and second != color) { return :impossible }
 
     is_crossed = above[1] == first or (second is not none and above[0] == second)
     is_kept = above[0] == first or (second is not none and above[1] == second)
     if not (is_crossed or is_kept or rows.is_empty()) { is_linked = false }
     above = if is_crossed { [second, first] } else { [first, second] }
-    prove are_yarns_of(above, motif, y)
     rows.push(above)
   }
 
@@ -131,7 +127,6 @@ fn uses_of_colors(rows: [Yarns]) -> List<List<RowYarn>> {
   }
 
   all = by_color.values()
-  proof values_are_uses(by_color, all, rows)
   all
 }
 

@@ -72,30 +72,6 @@ spec fn has_row(
   }
 }
 
-proof fn one_more_stitch(
-  stitches: [Stitch],
-  stitch: Stitch,
-  view: View,
-  plan: Plan,
-  copy_size: Int,
-  x: Int,
-  y: Int,
-) {
-  spec width = view.grid.width
-
-  require 0 <= x < width, 0 <= y < view.grid.height, is_stitch(stitch, view, plan, copy_size, x, y)
-  require are_of_view(stitches, view, plan, copy_size),
-    has_row(stitches, view, plan, copy_size, y, x)
-
-  claim are_of_view(stitches + [stitch], view, plan, copy_size)
-  claim has_row(stitches + [stitch], view, plan, copy_size, y, x + 1)
-  claim every row in 0..view.grid.height {
-    if has_row(stitches, view, plan, copy_size, row, width) {
-      has_row(stitches + [stitch], view, plan, copy_size, row, width)
-    }
-  }
-}
-
 // Which rows may be a view's top.
 
 spec fn Task.may_be_top(self, view: Int, y: Int, is_opposite: Bool) -> Bool {
@@ -253,11 +229,6 @@ proof fn moved_rows(task: Task, plane: Int, x: Int, top: Int, upper: u8, lower: 
   require 0 <= shift < 8, task.has_rows(upper, plane, x, top)
   require shift == 0 or task.has_rows(lower, plane, x, top + 8)
   claim task.has_rows(moved(upper, lower, shift), plane, x, top + shift)
-
-  prove every r in 0..8 {
-    is_set(moved(upper, lower, shift), r)
-      == if r + shift < 8 { is_set(upper, r + shift) } else { is_set(lower, r + shift - 8) }
-  } by bits
 }
 
 proof fn one_more_copy(
@@ -284,12 +255,6 @@ proof fn one_more_copy(
   claim every i in unmoved..after.size { after[i] == unrolled[i] }
   claim every dy in 0..y + 1 { task.has_copy(after, 0, group, plane, copy_size, dy) }
 
-  prove every i in unmoved..after.size { byte_at(after, i) == byte_at(before, i) }
-  prove every dy in 0..y { task.has_copy(after, 0, group, plane, copy_size, dy) } by {
-    prove (task.sought.height - 1 - dy) * copy_size >= to + copy_size
-    copy_stays(task, group, plane, copy_size, dy, before, 0, after, 0)
-  }
-
   prove every strip in 0..group.count {
     every x in 0..stride {
       task.has_rows(
@@ -302,9 +267,6 @@ proof fn one_more_copy(
   } by {
     upper = unmoved + (strip + y / 8) * stride + x
     lower = unmoved + (strip + y / 8 + 1) * stride + x
-    prove 0 <= strip * stride + x < group.count * stride
-    prove byte_at(after, to + strip * stride + x)
-      == moved(byte_at(unrolled, upper), byte_at(unrolled, lower), y % 8)
     moved_rows(
       task,
       plane,
@@ -314,35 +276,5 @@ proof fn one_more_copy(
       byte_at(unrolled, lower),
       y % 8,
     )
-  }
-}
-
-proof fn copy_stays(
-  task: Task,
-  group: Group,
-  plane: Int,
-  copy_size: Size,
-  dy: Int,
-  before: [u8],
-  old_base: Int,
-  after: [u8],
-  base: Int,
-) {
-  spec start = (task.sought.height - 1 - dy) * copy_size
-
-  require task.has_copy(before, old_base, group, plane, copy_size, dy)
-  require every i in start..start + group.count * task.stride {
-    byte_at(after, base + i) == byte_at(before, old_base + i)
-  }
-
-  claim task.has_copy(after, base, group, plane, copy_size, dy)
-
-  prove every strip in 0..group.count {
-    every x in 0..task.stride {
-      byte_at(after, base + start + strip * task.stride + x)
-        == byte_at(before, old_base + start + strip * task.stride + x)
-    }
-  } by {
-    prove 0 <= strip * task.stride + x < group.count * task.stride
   }
 }

@@ -32,8 +32,6 @@ proof fn row_rises(task: Task, y: Int, from: Int, to: Int) {
 proof fn row_ends(task: Task, y: Int, x: Int) {
   require y >= 0, x >= task.columns
   claim task.rank(x, y) == task.above(y + 1)
-
-  row_rises(task, y, task.columns, x)
 }
 
 proof fn above_rises(task: Task, from: Int, to: Int) {
@@ -45,21 +43,14 @@ proof fn above_rises(task: Task, from: Int, to: Int) {
     task.above(from) == task.above(to)
   }
 
-  if from < to {
-    above_rises(task, from, to - 1)
-    row_rises(task, to - 1, 0, task.columns)
-  }
+  if from < to { above_rises(task, from, to - 1) }
 }
 
 proof fn above_total(task: Task, y: Int) {
   require y >= 0
   claim task.above(y) <= task.total() and (y < task.top_count or task.above(y) == task.total())
 
-  if y < task.top_count {
-    above_rises(task, y, task.top_count)
-  } else {
-    above_rises(task, task.top_count, y)
-  }
+  if y >= task.top_count { above_rises(task, task.top_count, y) }
 }
 
 proof fn none_are_left(task: Task, done: Size, end: Int) {
@@ -76,7 +67,6 @@ proof fn rank_rises(task: Task, x: Int, y: Int, later_x: Int, later_y: Int) {
   claim task.rank(x, y) < task.rank(later_x, later_y)
 
   row_rises(task, y, x + 1, if y == later_y { later_x } else { task.columns })
-  if y < later_y { above_rises(task, y + 1, later_y) }
 }
 
 // Counting a group's bits.
@@ -163,8 +153,6 @@ proof fn byte_ones(word: u64, i: Int) {
   prove every r in 0..8 {
     is_set(blocks.byte_of(word, i), r) == has_bit(word, 8 * i + r)
   } by bits
-
-  unfold low_ones(word, 8 * i + 8) 8
 }
 
 proof fn block_ones(bytes: [u8], at: Size, words: blocks.Words) {
@@ -183,12 +171,6 @@ proof fn block_ones(bytes: [u8], at: Size, words: blocks.Words) {
   prove every k in 0..8 {
     ones_before(bytes, at + 8 * k + 8) == ones_before(bytes, at + 8 * k) + words[k].count_ones()
   } by {
-    prove every i in 0..8 {
-      blocks.byte_of(words[k], i) == byte_at(bytes, at + 8 * k + i)
-    } by {
-      prove blocks.byte_in(words, 8 * k + i) == byte_at(bytes, at + 8 * k + i)
-    }
-
     word_ones(bytes, at + 8 * k, words[k], 8)
     ones_are_counted(words[k], 64)
   }
@@ -216,9 +198,6 @@ proof fn strip_count(task: Task, group: Group, found: [u8], strip: Int, x: Int) 
     } by {
       mark_at(task, group, :found, found, strip, x - 1, r)
     }
-
-    unfold task.in_rows(top, 8, x - 1) 9
-    prove task.in_rows(top, 8, x) == task.in_rows(top, 8, x - 1) + ones(byte)
   }
 }
 
@@ -256,7 +235,6 @@ proof fn spare_bytes_count(task: Task, group: Group, found: [u8], end: Int) {
   if end > size {
     spare_bytes_count(task, group, found, end - 1)
     prove task.is_marked(group, :found, task.sought.views.size, end - 1, byte_at(found, end - 1))
-    prove ones(byte_at(found, end - 1)) == 0
   }
 }
 
@@ -284,13 +262,6 @@ spec fn Task.are_kept(self, strips: StripSet, done: Int) -> Bool {
   }
 }
 
-proof fn add_strips(strips: u64, added: u8, shift: Int) {
-  require 0 <= shift < 64
-  claim every i in 0..64 {
-    has_bit(strips | (u64(added) <<% shift), i) == (has_bit(strips, i) or is_set(added, i - shift))
-  } by bits
-}
-
 proof fn one_more_group(task: Task, strips: StripSet, done: Int, group: Group, with_finds: u8) {
   require task.are_kept(strips, done),
     task.has_none(done, group.first),
@@ -300,7 +271,6 @@ proof fn one_more_group(task: Task, strips: StripSet, done: Int, group: Group, w
   spec more = strips | (u64(with_finds) <<% (group.first % 64))
   claim task.are_kept(more, group.first + group.count)
 
-  add_strips(strips, with_finds, group.first % 64)
   prove every i in 0..64 { not has_bit(more, i) or has_bit(task.strips, i) } by {
     strip = i - group.first % 64
     if is_set(with_finds, strip) {
@@ -310,10 +280,6 @@ proof fn one_more_group(task: Task, strips: StripSet, done: Int, group: Group, w
 
   prove every y in 8 * group.first..8 * (group.first + group.count) {
     every x in 0..task.columns { not task.is_find(x, y) or places.has_strip(more, y / 8) }
-  } by {
-    strip = y / 8 - group.first
-    prove y / 8 % 64 == group.first % 64 + strip
-    prove is_set(with_finds, strip) or task.has_none(y / 8, y / 8 + 1)
   }
 }
 
@@ -346,15 +312,12 @@ proof fn one_more_run(task: Task, group: Group, runs: [Run], count: Int, run: Ru
       task.rank(run.x + 64, run.y),
     )
   }
-
-  run_count_is_right(task, group, run)
 }
 
 proof fn run_count_is_right(task: Task, group: Group, run: Run) {
   require task.is_run(group, run)
   claim task.rank(run.x + 64, run.y) == task.rank(run.x, run.y) + run.finds.count_ones()
 
-  ones_are_counted(run.finds, 64)
   run_ones(task, group, run, 64)
 }
 
@@ -376,10 +339,6 @@ spec fn Task.is_rest(self, run: Run, columns: u64, number: Int) -> Bool {
 proof fn whole_run(task: Task, group: Group, run: Run) {
   require task.is_run(group, run)
   claim task.is_rest(run, run.finds, task.rank(run.x, run.y))
-
-  prove every k in 0..64 { task.rank(run.x + k, run.y) >= task.rank(run.x, run.y) } by {
-    row_rises(task, run.y, run.x, run.x + k)
-  }
 }
 
 // Each number in a row belongs to some find.
@@ -401,17 +360,13 @@ proof fn next_find(task: Task, run: Run, columns: u64, number: Int) {
   claim columns != 0 and task.is_find(x, run.y) and task.rank(x, run.y) == number
   claim task.is_rest(run, columns & (columns -% 1), number + 1)
 
-  unfold task.is_rest(run, columns, number)
   number_is_taken(task, run, 64, number)
-  prove columns != 0
   blocks.lowest_bit(columns)
   prove every k in 0..64 {
     run.x + k <= x or task.rank(x, run.y) < task.rank(run.x + k, run.y)
   } by {
     rank_rises(task, x, run.y, run.x + k, run.y)
   }
-
-  prove task.rank(x, run.y) == number
 }
 
 spec fn Task.is_numbered(self, find: Find, number: Int) -> Bool {
@@ -425,6 +380,7 @@ spec fn Task.are_listed(self, finds: [Find], from: Int, to: Int) -> Bool {
   finds.size == max(to - from, 0) and every i, find in finds { @is_numbered(find, from + i) }
 }
 
+// Finds are inside the task's columns and rows, and their numbers rise in reading order.
 proof fn list_fits(task: Task, finds: [Find], from: Int) {
   require every i, find in finds { task.is_numbered(find, from + i) }
   claim all_fit(finds, task.chart, task.knitting, task.sought) and are_in_order(finds)

@@ -143,8 +143,6 @@ proof fn layout_flips(task: Task, group: Group, view: Int, bench: Bench, copy_si
   claim 0 <= view < task.sought.views.size
     and bench.layout.flips_x == mask(task.sought.views[view].mirror.flips_x)
     and bench.layout.flips_y == mask(task.sought.views[view].mirror.flips_y)
-
-  prove bench.layout.is_for(task.sought.views[view], task.sought.plans[view], copy_size)
 }
 
 proof fn lane_is_hit(
@@ -169,14 +167,9 @@ proof fn lane_is_hit(
     is_top(bench.tops.opposite, group, owner, r),
   )
 
-  unfold bench.is_for(task, group, view, copy_size)
-  prove byte_at(bench.owners, at) == task.owner(group, at)
   if task.stride > 0 and at < group.count * task.stride and at % task.stride < task.columns {
     (strip, x) = (at / task.stride, at % task.stride)
     y = 8 * (group.first + strip) + r
-    prove 0 <= strip < group.count and owner == strip
-    prove is_top(bench.tops.as_is, group, owner, r) == task.may_be_top(view, y, false)
-    prove is_top(bench.tops.opposite, group, owner, r) == task.may_be_top(view, y, true)
     if y < task.top_count {
       lane_sees_chart(task, group, view, bench, copy_size, strip, x, r)
       if task.is_by_yarn {
@@ -187,10 +180,6 @@ proof fn lane_is_hit(
         lane_is_steady(task, view, bench, copy_size, at, r, x, y)
       }
     }
-
-    unfold task.accepts(view, x, y)
-  } else {
-    prove owner == 8 and not task.is_hit(group, view, at, r)
   }
 }
 
@@ -236,7 +225,6 @@ proof fn lane_sees_chart(
 
   claim bench.sees(task, view, copy_size, at, r, x, y)
 
-  unfold bench.is_for(task, group, view, copy_size)
   prove every plane in 0..task.planes {
     every dy in 0..task.sought.height {
       every dx in 0..task.sought.width {
@@ -341,8 +329,6 @@ proof fn anchor_has_color(view: View, x: Int, y: Int) {
   claim view.grid.color(x, y) < view.anchors.size and anchor == view.anchors[view.grid.color(x, y)]
   claim anchor.x < view.grid.width and anchor.y < view.grid.height
   claim view.grid.color(anchor.x, anchor.y) == view.grid.color(x, y)
-
-  prove 0 <= y * view.grid.width + x < view.grid.stitches.size
 }
 
 proof fn lane_is_steady(
@@ -409,13 +395,6 @@ proof fn plane_stays(
   require task.is_copied(before, old_base, group, plane, copy_size)
   require every i in 0..plane_size { byte_at(after, base + i) == byte_at(before, old_base + i) }
   claim task.is_copied(after, base, group, plane, copy_size)
-
-  prove every dy in 0..task.sought.height {
-    task.has_copy(after, base, group, plane, copy_size, dy)
-  } by {
-    prove 0 <= (task.sought.height - 1 - dy) * copy_size <= plane_size - copy_size
-    copy_stays(task, group, plane, copy_size, dy, before, old_base, after, base)
-  }
 }
 
 proof fn one_more_pair(
@@ -454,10 +433,6 @@ proof fn one_more_pair(
   prove every i in at..min(at + pair_size, (group.count * task.stride + 127) / 128 * 128) {
     task.is_marked(group, mark, view + 1, i, byte_at(after, i))
   } by {
-    prove every r in 0..8 {
-      has_place(matches, i - at, r) == task.is_hit(group, view, i, r)
-    }
-
     one_more_view(task, group, view, mark, i, byte_at(before, i), pairs.column_of(matches, i - at))
   }
 }
@@ -478,19 +453,6 @@ proof fn one_more_view(
   spec is_added = mark.is_for(task.sought.views[view].mirror)
   spec byte = (earlier & mask(view > 0)) | (hits & mask(is_added))
   claim task.is_marked(group, mark, view + 1, at, byte)
-
-  prove every r in 0..8 {
-    is_set(byte, r) == ((view > 0 and is_set(earlier, r)) or (is_added and is_set(hits, r)))
-  }
-
-  if task.stride > 0 {
-    (x, top) = (at % task.stride, 8 * (group.first + at / task.stride))
-    prove every r in 0..8 {
-      task.marks(mark, view + 1, x, top + r)
-        == ((view > 0 and task.marks(mark, view, x, top + r))
-          or (is_added and task.accepts(view, x, top + r)))
-    }
-  }
 }
 
 // Whether the bits are among the group's strips, and include each that has a find.
@@ -523,10 +485,6 @@ proof fn more_owners(found: [u8], owners: [u8], strip: Int, at: Size, before: Bl
   }
 
   claim has_in_any(after, 64, strip) == owns_find(found, owners, strip, at + 64)
-
-  prove every i in at..at + 64 {
-    byte_at(found, i) == 0 or byte_at(owners, i) & 15 != strip or is_set(after[i - at], strip)
-  }
 }
 
 // The byte of a strip's column has its marks.
@@ -535,11 +493,6 @@ proof fn mark_at(task: Task, group: Group, mark: Mark, bytes: [u8], strip: Int, 
   require 0 <= strip < group.count, 0 <= x < task.stride, 0 <= r < 8
   claim is_set(byte_at(bytes, strip * task.stride + x), r)
     == task.marks(mark, task.sought.views.size, x, 8 * (group.first + strip) + r)
-
-  at = strip * task.stride + x
-  index_splits(strip, x, task.stride)
-  prove at < group.count * task.stride
-  prove task.is_marked(group, mark, task.sought.views.size, at, byte_at(bytes, at))
 }
 
 proof fn finds_are_inside(task: Task, x: Int, y: Int) {
@@ -558,17 +511,12 @@ proof fn owners_of_finds(task: Task, group: Group, found: [u8], owners: [u8], st
 
   claim task.finds_are_in(group, strips)
 
-  prove every at in 0..size + pair_size {
-    byte_at(owners, at) < group.count or byte_at(owners, at) == 8
-  }
-
   prove every strip in 0..group.count {
     every y in 8 * (group.first + strip)..8 * (group.first + strip) + 8 {
       every x in 0..task.columns { not task.is_find(x, y) or is_set(strips, strip) }
     }
   } by {
     mark_at(task, group, :found, found, strip, x, y % 8)
-    index_splits(strip, x, task.stride)
     at = strip * task.stride + x
     prove at < size and byte_at(owners, at) == strip
   }
@@ -638,20 +586,6 @@ proof fn lowest_run(wanted: u64, skipped: Int, count: Int) {
   claim every i in 0..8 { i >= skipped + count or has_bit(wanted, i) == (i >= skipped) } by bits
 }
 
-proof fn bits_above(word: u64, count: Int) {
-  require 0 <= count <= 8
-  claim every i in 0..8 {
-    has_bit(word & (~u64(0) <<% count), i) == (has_bit(word, i) and i >= count)
-  } by bits
-}
-
-proof fn eight_strips(strips: u64, first: Size) {
-  require first % 8 == 0
-  claim every i in 0..8 {
-    has_bit((strips >> (first % 64)) & 0xff, i) == places.has_strip(strips, first + i)
-  }
-}
-
 proof fn finds_have_tops(task: Task, first: Size, wanted: u64, possible: u64) {
   require wanted < 256,
     every i in 0..8 {
@@ -668,21 +602,12 @@ proof fn finds_have_tops(task: Task, first: Size, wanted: u64, possible: u64) {
 
   claim task.leaves(first, first, wanted & possible)
 
-  prove every i in 0..8 {
-    has_bit(wanted & possible, i) == (has_bit(wanted, i) and has_bit(possible, i))
-  }
-
   prove every y in 8 * first..8 * first + 64 {
     every x in 0..task.columns {
       every view in 0..task.sought.views.size {
         not task.accepts(view, x, y) or has_bit(possible, y / 8 - first)
       }
     }
-  } by {
-    k = y - 8 * first
-    prove not task.accepts(view, x, y)
-      or task.may_be_top(view, 8 * first + k, false)
-      or task.may_be_top(view, 8 * first + k, true)
   }
 }
 
@@ -692,17 +617,10 @@ proof fn group_is_next(task: Task, before: Progress, after: Progress, group: Gro
   claim task.leaves(after.end - 8, after.done, after.wanted) and group.is_among(after.end - 8)
   claim task.has_none(before.done, group.first) and task.wants(group)
 
-  prove every strip in group.first..after.done { has_bit(before.wanted, strip - (after.end - 8)) }
   prove has_bit(before.wanted, group.first - (after.end - 8))
 }
 
 proof fn empty_group(task: Task, group: Group, from: Int) {
   require task.has_none(from, group.first), group.count <= 8, task.finds_are_in(group, 0)
   claim task.has_none(from, group.first + group.count)
-
-  prove every y in 8 * group.first..8 * (group.first + group.count) {
-    task.has_none(y / 8, y / 8 + 1)
-  } by {
-    prove not is_set(0, y / 8 - group.first)
-  }
 }

@@ -90,19 +90,9 @@ proof fn one_more_plane(
   prove every y in 0..chart.height {
     every x in 0..stride { has_difference(across, down, chart, stride, plane + 1, x, y) }
   } by {
-    prove 0 <= y / 8 * stride + x < count * stride
     added_bits(bits, count * stride, stride, kept, old_across, old_down, across, down, x, y)
     prove plane == 0 or has_difference(old_across, old_down, chart, stride, plane, x, y)
-    one_more_bit(chart, plane, x, y, x + 1, y)
-    one_more_bit(chart, plane, x, y, x, y + 1)
   }
-}
-
-proof fn one_more_bit(chart: Strips, plane: Int, x: Int, y: Int, x2: Int, y2: Int) {
-  require 0 <= plane < 32
-  claim differ(chart, plane + 1, x, y, x2, y2)
-    == ((plane > 0 and differ(chart, plane, x, y, x2, y2))
-      or chart.has(:color(plane), chart.wrap(x), y) != chart.has(:color(plane), chart.wrap(x2), y2))
 }
 
 proof fn added_bits(
@@ -184,54 +174,6 @@ spec fn has_keys(
   }
 }
 
-proof fn more_keys(
-  before: [u16],
-  after: [u16],
-  across: [u8],
-  down: [u8],
-  start: Int,
-  stride: Int,
-  room: Int,
-  x: Int,
-  half_row: Int,
-) {
-  spec at = half_row * room + x
-
-  require 0 <= half_row < 4, 0 <= x <= room - 32, after.size == before.size, at + 32 <= after.size
-  require every done in 0..4 {
-    has_row_keys(
-      before,
-      done * room,
-      across,
-      down,
-      start,
-      stride,
-      2 * done,
-      if done < half_row { x + 32 } else { x },
-    )
-  }
-
-  require every i in 0..after.size { at <= i < at + 32 or after[i] == before[i] }
-  require every i in x..x + 32 {
-    after[half_row * room + i] == raw_key(across, down, start + i, stride, 2 * half_row)
-  }
-
-  claim every done in 0..4 {
-    has_row_keys(
-      after,
-      done * room,
-      across,
-      down,
-      start,
-      stride,
-      2 * done,
-      if done <= half_row { x + 32 } else { x },
-    )
-  } by {
-    cases done, half_row
-  }
-}
-
 spec fn has_row(column: u16, row: Int) -> Bool { 0 <= row < 16 and (column >> row) & 1 == 1 }
 
 proof fn join_is_key(square: Square, first: u16, second: u16, third: u16, left: u16, right: u16) {
@@ -257,16 +199,6 @@ spec fn column_from(strips: [u8], stride: Int, x: Int, y: Size) -> u16 {
 proof fn column_rows(strips: [u8], stride: Int, x: Int, y: Size, r: Int) {
   require 0 <= r < 4
   claim has_row(column_from(strips, stride, x, y), r) == bit_in(strips, stride, x, y + r)
-
-  at = y / 8 * stride + x
-  tall_rows(byte_at(strips, at), byte_at(strips, at + stride), y % 8, r)
-  if y % 8 + r < 8 { prove (y + r) / 8 == y / 8 } else { prove (y + r) / 8 == y / 8 + 1 }
-}
-
-proof fn tall_rows(upper: u8, lower: u8, y: Int, r: Int) {
-  require 0 <= y < 8, 0 <= r < 4
-  claim has_row((u16(upper) | (u16(lower) << 8)) >> y, r)
-    == if y + r < 8 { is_set(upper, y + r) } else { is_set(lower, y + r - 8) } by bits
 }
 
 // What the differences say of the stitch in column c and row r of a square.
@@ -296,7 +228,6 @@ proof fn stitch_differs(
       == (square[4 * r + c] != square[4 * r + c + 4])
 
   column_rows(across, stride, x + c, y, r)
-  column_rows(down, stride, x + c, y, r)
   prove has_difference(across, down, chart, stride, chart.color_bits, x + c, y + r)
   prove square[4 * r + c] == chart.color(chart.wrap(x + c), y + r)
   if c < 3 {
@@ -366,23 +297,10 @@ proof fn row_has_keys(
   spec base = half_row % 4 * room
   claim base <= keys.size and is_row(keys[base..], chart, columns, half_row)
 
-  prove has_row_keys(
-    keys,
-    base,
-    across,
-    down,
-    half_row / 4 * stride,
-    stride,
-    2 * (half_row % 4),
-    room,
-  )
-  prove keys.get(base + columns - 1) is not none
   prove every x in 0..columns {
     keys[base + x] < key_count
       and (not chart.is_well_packed() or keys[base + x] == key_in(chart, x, 2 * half_row))
   } by {
-    prove keys.get(base + x)
-      == raw_key(across, down, half_row / 4 * stride + x, stride, 2 * (half_row % 4))
     if chart.is_well_packed() { raw_key_is_key(chart, across, down, stride, x, 2 * half_row) }
   }
 }
@@ -417,12 +335,6 @@ proof fn next_fresh(fresh: u64, row: [u16], x: Int, period: Int, done: Int) {
   claim are_fresh(fresh & (fresh -% 1), row, x, period, at + 1)
 
   blocks.lowest_bit(fresh)
-  prove every i in done..at { not has_bit(fresh, i - x) }
-}
-
-proof fn no_more_fresh(row: [u16], x: Int, period: Int, done: Int) {
-  require x <= done, are_fresh(0, row, x, period, done)
-  claim every i in done..x + 64 { not is_fresh(row, i, period) } by { prove not has_bit(0, i - x) }
 }
 
 proof fn repeats_are_kept(
@@ -441,7 +353,6 @@ proof fn repeats_are_kept(
 
   if end > done {
     repeats_are_kept(row, done, end - 1, period, last_seen, stamp, out, kept)
-    prove not is_fresh(row, end - 1, period)
   }
 }
 
@@ -505,24 +416,12 @@ proof fn one_more_row(
   claim has_rows(after, chart, columns, half_row + 1)
 
   prove kept.has(row[0]) and every key in kept { key < key_count }
-  prove every i in before.size..after.size {
-    (after[i] >= row_mark) == (i == before.size) and after[i] & ~row_mark == kept[i - before.size]
-  } by {
-    prove kept[i - before.size] < key_count
-  }
 
   prove every i in 0..after.size {
     marks_in(after, i + 1) == if i < before.size { marks_in(before, i + 1) } else { half_row + 1 }
-  } by {
-    marks_with_row(before, after, i + 1)
   }
 
   marks_with_row(before, after, after.size)
-  prove every j, key in kept {
-    key < key_count and is_among(after, after.size, key, half_row)
-  } by {
-    prove after[before.size + j] & ~row_mark == key
-  }
 }
 
 // The motif's squares.
@@ -548,8 +447,6 @@ proof fn view_square(view: View, motif: Grid, x: Int, y: Int) {
     0 <= x <= motif.width - side,
     0 <= y <= motif.height - side
   claim are_alike(square_of(view.grid, x, y), image_square(motif, view.mirror, x, y))
-
-  unfold view.mirror.gives(view.grid, motif)
 }
 
 proof fn knitted_square(
@@ -570,6 +467,4 @@ proof fn knitted_square(
   prove every i in 0..16 {
     knitted[i] == places.under(chart, x, y, dx + i % 4, dy + i / 4)
   }
-
-  unfold places.pairs_up(motif, mirror, chart, x, y)
 }

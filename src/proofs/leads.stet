@@ -78,8 +78,6 @@ proof fn place_has_view(target: Target, sought: Sought) {
     places.view_stands_in(view.grid, sought.motif, mirror, chart, x, y)
     places.view_stands_in(view.grid, sought.motif, view.mirror, chart, x, y)
   }
-
-  prove every mirror: Mirror { motif.has_view(sought.views, sought.motif, mirror) }
 }
 
 proof fn view_has_squares(target: Target, sought: Sought, view: View) {
@@ -101,19 +99,6 @@ proof fn view_has_squares(target: Target, sought: Sought, view: View) {
       view, sought.motif, other.mirror, target.chart, target.knitting, target.x, target.y, dx, dy,
     )
   }
-}
-
-proof fn one_more_strip(before: [u8], after: [u8], strip: Size) {
-  require strip / 8 < before.size,
-    after == before.with_item_at(strip / 8, before[strip / 8] | u8(1 << (strip % 8)))
-  claim keeps_strips(before, after) and has_strip(after, strip)
-}
-
-proof fn more_strips(strips: u64, added: u64, shift: Int) {
-  require shift == 0 or shift == 32
-  claim every i in 0..64 {
-    has_bit(strips | (added <<% shift), i) == (has_bit(strips, i) or has_bit(added, i - shift))
-  } by bits
 }
 
 proof fn shifted_bit(word: u64, shift: Int, i: Int) {

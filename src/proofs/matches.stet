@@ -47,7 +47,6 @@ proof fn anchors_are_enough(view: View, chart: Strips, x: Int, y: Int) {
     bits_agree(view, chart, x, y, a.x, a.y, b)
     bits_agree(view, chart, x, y, b.x, b.y, a)
     unfold are_apart(view, chart, x, y)
-    unfold are_steady(view, chart, x, y)
   }
 }
 
@@ -65,16 +64,6 @@ proof fn anchors_are_needed(view: View, chart: Strips, x: Int, y: Int) {
     }
   } by {
     bits_agree(view, chart, x, y, at.x, at.y, view.anchors[other])
-    places.two_stitches(
-      view.grid,
-      chart,
-      x,
-      y,
-      at.x,
-      at.y,
-      view.anchors[other].x,
-      view.anchors[other].y,
-    )
   }
 
   prove every plane in 0..chart.color_bits {
@@ -82,10 +71,8 @@ proof fn anchors_are_needed(view: View, chart: Strips, x: Int, y: Int) {
       every dx in 0..view.grid.width { agree(chart, plane, x, y, dx, dy, anchor_of(view, dx, dy)) }
     }
   } by {
-    anchor_has_color(view, dx, dy)
     anchor = anchor_of(view, dx, dy)
     bits_agree(view, chart, x, y, dx, dy, anchor)
-    places.two_stitches(view.grid, chart, x, y, dx, dy, anchor.x, anchor.y)
   }
 }
 
@@ -97,10 +84,7 @@ proof fn accepts_is_exact(task: Task, view: Int, x: Int, y: Int) {
   claim task.accepts(view, x, y) == (fits and places.is_at(image.grid, task.chart, x, y))
 
   (chart, rules) = (task.chart, task.sought.plans[view].rules)
-  prove rules.are_for(image.grid)
-  unfold task.accepts(view, x, y)
   if 0 <= x < task.columns and 0 <= y < task.top_count {
-    prove fits and places.fits(image.grid, chart, :round, x, y)
     if task.is_by_yarn {
       yarn_rules.linked_is_exact(rules, image.grid, chart, x, y)
     } else {
@@ -136,28 +120,13 @@ proof fn finds_are_places(task: Task, x: Int, y: Int) {
   } by {
     image_is_accepted(task, i, view.mirror, x, y)
   }
-
-  prove every mirror: Mirror {
-    every i, view in views {
-      if mirror.gives(view.grid, grid)
-          and places.fits(grid, task.chart, task.knitting, x, y)
-          and places.pairs_up(grid, mirror, task.chart, x, y) {
-        task.marks(:found, views.size, x, y)
-      }
-    }
-  } by {
-    image_is_accepted(task, i, mirror, x, y)
-  }
-
-  prove every mirror: Mirror { motif.has_view(views, grid, mirror) }
 }
 
 proof fn only_one_view(task: Task, a: Int, b: Int, x: Int, y: Int) {
   require task.chart.is_well_packed(), task.accepts(a, x, y), task.accepts(b, x, y)
   claim a == b
 
-  prove 0 <= a < task.sought.views.size and 0 <= b < task.sought.views.size
-
+  // Both views are knitted there, so they differ only in their colors.
   accepts_is_exact(task, a, x, y)
   accepts_is_exact(task, b, x, y)
   places.one_view_at_a_place(task.sought.views[a], task.sought.views[b], task.chart, x, y)
@@ -188,21 +157,7 @@ proof fn view_names_find(task: Task, find: Find, number: Int, view: Int) {
     only_one_view(task, view, other, x, y)
   }
 
-  prove task.marks(:flipped_x, views.size, x, y) == views[view].mirror.flips_x
-  prove task.marks(:flipped_y, views.size, x, y) == views[view].mirror.flips_y
-  prove find.mirror == views[view].mirror
   image_is_accepted(task, view, find.mirror, x, y)
-  prove every mirror: Mirror {
-    every i, other in views {
-      if mirror.gives(other.grid, grid) and places.pairs_up(grid, mirror, task.chart, x, y) {
-        i == view
-      }
-    }
-  } by {
-    image_is_accepted(task, i, mirror, x, y)
-  }
-
-  prove every mirror: Mirror { motif.has_view(views, grid, mirror) }
 }
 
 proof fn ranks_are_numbers(task: Task, x: Int, y: Int) {
@@ -277,7 +232,6 @@ proof fn list_is_right(task: Task, finds: [Find], from: Int, to: Int) {
       }
     }
   } by {
-    finds_are_places(task, x, y)
     ranks_are_numbers(task, x, y)
     find_is_listed(task, finds, from, to, x, y)
   }
@@ -292,8 +246,6 @@ proof fn find_is_listed(task: Task, finds: [Find], from: Int, to: Int, x: Int, y
   if task.is_find(x, y) and from <= task.rank(x, y) < to {
     rank_rises(task, x, y, 0, task.top_count)
     find = finds[task.rank(x, y) - from]
-    prove task.is_numbered(find, task.rank(x, y))
     if y < find.y or (y == find.y and x < find.x) { rank_rises(task, x, y, find.x, find.y) }
-    if find.y < y or (y == find.y and find.x < x) { rank_rises(task, find.x, find.y, x, y) }
   }
 }

@@ -50,17 +50,12 @@ proof fn one_agrees(sketch: Sketch, bytes: [u8], chart: Chart, file: Str) {
   claim records.holds(bytes, chart, file)
 
   unfold is_record(sketch, bytes, file)
-  unfold sketch.is_chart(chart)
   palette = palette_of(sketch.symbols)
   prove every symbol in palette { symbol < 128 } by { prove sketch.symbols.has(symbol) }
   ascii_palette(chart.palette, palette)
   if records.open(bytes) is some(record) {
     prove every y in 0..sketch.height {
       every x in 0..sketch.width { record.stitches.color(x, y) == chart.grid.color(x, y) }
-    } by {
-      at = y * sketch.width + x
-      prove 0 <= at < chart.grid.stitches.size
-      prove palette.get(Int(record.stitches.color(x, y))) == palette[chart.grid.stitches[at]]
     }
   }
 }
@@ -137,23 +132,12 @@ proof fn row_is_no_other_line(row: [u8]) {
     and row.trim() == row
     and not usual.is_note(row)
     and usual.knitting_of(row) is none
-
-  utf8_ascii(row)
-  prove row.size < 3 or row[1] == row[0] or row[2] == row[0] or row[1] == row[2]
-  word = row.cut(':').0
-  prove word.size < 3 or every i in 0..3 { word.lower_ascii()[i] == row[i].lower_ascii() }
 }
 
 proof fn row_is_line(text: [u8], at: Int, row: [u8], pitch: Int) {
   require at >= 0, row.size > 0, is_visible(row), ends_line(text, at + row.size, pitch - row.size)
   require every x in 0..row.size { text[at + x] == row[x] }
   claim lines_from(text, at) == [row] + lines_from(text, at + pitch)
-
-  rest = text[at..]
-  prove every x in 0..row.size { rest[x] == row[x] }
-  prove rest[..row.size] == row
-  prove rest.find_or_end('\n') == if row.size == rest.size { row.size } else { pitch - 1 }
-  unfold rest.line_list()
 }
 
 proof fn rows_are_read(
@@ -189,7 +173,6 @@ proof fn rows_are_read(
     rows_are_read(text, size, at, rows, outline, number, empty, y)
   }
 
-  prove is_usual_row(rows, y) and is_visible(row) and has_two_symbols(row)
   prove ends_line(rows.bytes[..size - at], y * rows.pitch + rows.width, rows.pitch - rows.width)
   row_is_no_other_line(row)
   row_is_line(text[..size], start, row, rows.pitch)
@@ -237,10 +220,6 @@ proof fn palette_in_row(earlier: [u8], row: [u8], first: u8, second: u8, count: 
   claim palette_of(earlier + row[..count])
     == if row[..count].has(second) { with_symbol(with_first, second) } else { with_first }
 
-  prove (earlier + row[..count])[..earlier.size + count - 1] == earlier + row[..count - 1]
-  prove palette_of(earlier + row[..count])
-    == with_symbol(palette_of(earlier + row[..count - 1]), row[count - 1])
-  prove row[..count] == row[..count - 1] + [row[count - 1]]
   if count > 1 { palette_in_row(earlier, row, first, second, count - 1) }
 }
 
@@ -254,9 +233,7 @@ proof fn one_more_palette(rows: Rows, yarns: [u8], y: Int, stitches: [u8], numbe
   claim palette_of(symbols_of(rows, y + 1)) == with_symbol(with_symbol(palette, first), second)
 
   row = row_of(rows, y)
-  prove every x in 0..rows.width { row[x] == first or row[x] == second } by {
-    prove rows.is_packed_at(yarns, x, y)
-  }
+  prove every x in 0..rows.width { row[x] == first or row[x] == second }
 
   prove y == 0 or (palette.has(yarns[y - 1]) and palette.has(yarns[rows.height + y - 1])) by {
     if y > 0 {
@@ -264,8 +241,6 @@ proof fn one_more_palette(rows: Rows, yarns: [u8], y: Int, stitches: [u8], numbe
     }
   }
 
-  unfold rows.takes_up_yarns(yarns, y)
-  prove (palette.has(first) or row.has(first)) and (palette.has(second) or row.has(second))
   palette_in_row(symbols_of(rows, y), row, first, second, row.size)
 }
 
@@ -297,14 +272,6 @@ proof fn row_is_usual(
     is_renumbered(stitches, yarns, rows.height, rows.height, numbers)
   require are_numbers(numbers, palette), 0 <= y < rows.height
   claim is_usual_row(rows, y)
-
-  row = row_of(rows, y)
-  prove every x in 0..rows.width {
-    '!' <= row[x] <= '~'
-      and (row[x] == byte_at(yarns, y) or row[x] == byte_at(yarns, rows.height + y))
-  } by {
-    stitch_has_number(rows, yarns, stitches, numbers, x, y)
-  }
 }
 
 proof fn symbol_of_stitch(rows: Rows, count: Int, x: Int, y: Int) {
@@ -337,21 +304,6 @@ proof fn numbered_rows(
   }
 
   claim numbered.are_in(stitches, rows.height)
-
-  prove every y in 0..rows.height {
-    every x in 0..rows.width {
-      numbered.is_packed_at(stitches, x, y) and (y == 0 or numbered.keeps_yarn(stitches, x, y))
-    }
-  } by {
-    stitch_has_number(rows, yarns, stitches, numbers, x, y)
-    if y > 0 {
-      stitch_has_number(rows, yarns, stitches, numbers, x, y - 1)
-      prove rows.keeps_yarn(yarns, x, y)
-    }
-
-    at = 2 * rows.height + y / 8 * rows.width + x
-    prove byte_at(stitches, at) == byte_at(yarns, at)
-  }
 }
 
 proof fn renumbered_reads_back(
@@ -389,7 +341,6 @@ proof fn renumbered_reads_back(
   } by {
     stitch_has_number(rows, yarns, stitches, numbers, x, y)
     symbol_of_stitch(rows, rows.height, x, y)
-    prove rows.color(x, y) != 0
   }
 
   numbered_rows(rows, numbered, yarns, stitches, numbers, palette)

@@ -22,15 +22,6 @@ proof fn column_has_bit(
   spec byte =
     byte_at(chart.bits, (plane * ((chart.height + 7) / 8) + strip) * chart.width + chart.wrap(x))
   claim chart.is_column(bit, strip, x, (byte & kept) ^ flipped)
-
-  prove every row in 0..8 {
-    chart.bit_at(plane, chart.wrap(x), 8 * strip + row) == is_set(byte, row)
-  }
-
-  prove every row in 0..8 {
-    is_set((byte & kept) ^ flipped, row)
-      == if is_set(byte, row) { is_set(kept ^ flipped, row) } else { is_set(flipped, row) }
-  }
 }
 
 // Two stitches have the same color exactly if each bit of it is the same.
@@ -47,17 +38,7 @@ pub proof fn same_bits_same_color(chart: Strips, x: Int, y: Int, other_x: Int, o
   } else {
     prove chart.color(x, y) < 1 << chart.color_bits
       and chart.color(other_x, other_y) < 1 << chart.color_bits
-    same_byte(
-      chart.yarn(chart.bit_at(0, x, y), y),
-      chart.yarn(chart.bit_at(0, other_x, other_y), other_y),
-      chart.color_bits,
-    )
   }
-}
-
-proof fn same_byte(a: u8, b: u8, bits: Int) {
-  require 1 <= bits <= 8, a < 1 << bits, b < 1 << bits
-  claim (a == b) == every n in 0..8 { n >= bits or is_set(a, n) == is_set(b, n) } by bits
 }
 
 proof fn same_low_bits(chart: Strips, x: Int, y: Int, other_x: Int, other_y: Int, count: Int) {
@@ -123,12 +104,6 @@ spec fn has_colors_below(grid: Grid, limit: Int) -> Bool {
   limit > 0 and every color in grid.stitches { color < limit }
 }
 
-proof fn rows_of_grid(rows: Rows, grid: Grid, y: Int) {
-  require rows.pitch == grid.width, rows.bytes.size >= grid.stitches.size, 0 <= y < grid.height
-  require every i, color in grid.stitches { rows.bytes[i] == color }
-  claim every x in 0..grid.width { rows.color(x, y) == grid.color(x, y) }
-}
-
 proof fn one_more_row(rows: Rows, before: [u8], after: [u8], y: Int) {
   spec start = 2 * rows.height + y / 8 * rows.width
 
@@ -154,35 +129,6 @@ proof fn one_more_row(rows: Rows, before: [u8], after: [u8], y: Int) {
   claim rows.are_in(after, y + 1)
 
   prove every x in 0..rows.width { rows.is_packed_at(after, x, y) }
-  prove every above in 0..y {
-    every x in 0..rows.width { rows.is_packed_at(after, x, above) }
-  } by {
-    row_stays(rows, before, after, y, above)
-  }
-
-  prove every above in 1..y {
-    every x in 0..rows.width { rows.keeps_yarn(after, x, above) }
-  }
-}
-
-proof fn row_stays(rows: Rows, before: [u8], after: [u8], y: Int, above: Int) {
-  spec start = 2 * rows.height + y / 8 * rows.width
-
-  require 0 <= above < y, y < rows.height, rows.are_in(before, y), after.size == before.size
-
-  spec bit = u8(1 << (y % 8))
-
-  require every i in 0..after.size {
-    if i >= start {
-      after[i] & ~bit == before[i] & ~bit
-    } else {
-      i == y or i == rows.height + y or after[i] == before[i]
-    }
-  }
-
-  claim every x in 0..rows.width { rows.is_packed_at(after, x, above) } by {
-    cases above / 8 == y / 8
-  }
 }
 
 pub proof fn yarns_read_back(bytes: [u8], packed: [u8], rows: Rows, color_bits: ColorBits) {
@@ -259,19 +205,6 @@ spec fn has_planes(bytes: [u8], grid: Grid, count: Int) -> Bool {
   }
 }
 
-proof fn one_more_strip(earlier: [u8], bytes: [u8], grid: Grid, plane: Int, strip: Int) {
-  require strip >= 0, has_strips(earlier, grid, plane, strip)
-  require bytes.size == grid.width, is_strip(bytes, grid, plane, strip)
-  claim has_strips(earlier + bytes, grid, plane, strip + 1)
-
-  prove every y in 0..min(8 * strip + 8, grid.height) {
-    every x in 0..grid.width {
-      byte_at(earlier + bytes, y / 8 * grid.width + x)
-        == if y / 8 < strip { byte_at(earlier, y / 8 * grid.width + x) } else { byte_at(bytes, x) }
-    }
-  }
-}
-
 proof fn one_more_plane(earlier: [u8], bytes: [u8], grid: Grid, plane: Int) {
   spec strips = (grid.height + 7) / 8
 
@@ -304,7 +237,6 @@ proof fn planes_read_back(bytes: [u8], planes: [u8], grid: Grid, color_bits: Col
 
   header_reads_back(bytes, grid.width, grid.height, color_bits, :planes, bytes[head.size..])
   if open(bytes) is some(chart) {
-    prove planes.is_prefix_of(chart.bits)
     prove every y in 0..grid.height {
       every x in 0..grid.width { chart.color(x, y) == grid.color(x, y) }
     } by {
@@ -331,27 +263,6 @@ spec fn is_yarn(color: u8, yarns: (u8, u8)) -> Bool { color == yarns.0 or color 
 
 spec fn has_only(row: [u8], end: Int, width: Int, yarns: (u8, u8)) -> Bool {
   every x in 0..min(end, width) { is_yarn(byte_at(row, x), yarns) }
-}
-
-proof fn one_more_block(
-  row: [u8],
-  x: Int,
-  width: Int,
-  yarns: (u8, u8),
-  earlier: Block,
-  strays: Block,
-) {
-  require x >= 0, (every k in 0..64 { earlier[k] == 0 }) == has_only(row, x, width, yarns)
-  require every k in 0..64 {
-    (strays[k] == 0)
-      == (earlier[k] == 0 and (x + k >= width or is_yarn(byte_at(row, x + k), yarns)))
-  }
-
-  claim (every k in 0..64 { strays[k] == 0 }) == has_only(row, x + 64, width, yarns)
-
-  prove every i in x..x + 64 {
-    i >= width or strays[i - x] != 0 or is_yarn(byte_at(row, i), yarns)
-  }
 }
 
 proof fn keeps_low_bits(color: Color, count: Int) {

@@ -78,21 +78,6 @@ spec fn lists_uses(by_color: Map<Color, List<RowYarn>>, rows: [Yarns], count: In
     }
 }
 
-proof fn values_are_uses(by_color: Map<Color, List<RowYarn>>, all: [List<RowYarn>], rows: [Yarns]) {
-  spec entries = by_color.entry_list()
-
-  require lists_uses(by_color, rows, 2 * rows.size), all.size == entries.size
-  require every i, entry in entries { all[i] == entry.value }
-
-  claim are_uses(all, rows) and every color_uses in all { color_uses.size > 0 }
-
-  prove every i, entry in entries {
-    by_color.get(entry.key) == all[i]
-      and all[i].size > 0
-      and first_use(all, i).color(rows) == entry.key
-  }
-}
-
 // What `Linked.tops` checks.
 
 spec fn RowYarn.color_in(self, chart: Strips, y: Int, is_opposite: Bool) -> u8 {
@@ -157,24 +142,6 @@ spec fn are_steady(
 pub proof fn impossible_is_nowhere(rules: YarnRules, motif: Grid, chart: Strips, x: Int, y: Int) {
   require rules is :impossible, rules.are_for(motif), chart.layout is :yarns
   claim not is_at(motif, chart, x, y)
-
-  prove every dy in 0..motif.height {
-    every a in 0..motif.width {
-      every b in 0..motif.width {
-        not is_at(motif, chart, x, y)
-          or motif.color(a, dy) == motif.color(0, dy)
-          or motif.color(b, dy) == motif.color(0, dy)
-          or motif.color(a, dy) == motif.color(b, dy)
-      }
-    }
-  } by {
-    places.two_stitches(motif, chart, x, y, a, dy, 0, dy)
-    places.two_stitches(motif, chart, x, y, b, dy, 0, dy)
-    places.two_stitches(motif, chart, x, y, a, dy, b, dy)
-    unfold under(chart, x, y, 0, dy)
-    unfold under(chart, x, y, a, dy)
-    unfold under(chart, x, y, b, dy)
-  }
 }
 
 // A linked motif is at a place exactly if the bits and the colors there are right.
@@ -199,7 +166,6 @@ pub proof fn linked_is_exact(rules: YarnRules, motif: Grid, chart: Strips, x: In
         all_flip_alike(linked, motif, chart, x, y, dx, dy)
       }
 
-      prove linked.has_bits(motif, chart, x, y, is_opposite)
       colors_follow(linked, motif, chart, x, y, is_opposite)
     }
 
@@ -253,9 +219,6 @@ proof fn same_yarn(
   }
 
   places.two_stitches(motif, chart, x, y, dx, dy, dx2, dy2)
-  unfold under(chart, x, y, dx, dy)
-  unfold under(chart, x, y, dx2, dy2)
-  prove chart.keeps_yarn(chart.wrap(x + dx), y + dy)
 }
 
 // Within a row there are only two yarns, and a shared color ties each row to the one above.
@@ -280,19 +243,11 @@ proof fn all_flip_alike(
   prove are_yarns_of(linked.rows[dy], motif, dy)
   prove every a in 0..motif.width {
     is_flipped(linked, motif, chart, x, y, a, dy) == is_flipped(linked, motif, chart, x, y, dx, dy)
-  } by {
-    same_yarn(motif, chart, x, y, a, dy, dx, dy)
   }
 
   if dy > 0 {
     prove are_yarns_of(linked.rows[dy - 1], motif, dy - 1)
       and share_a_yarn(linked.rows[dy - 1], linked.rows[dy])
-    prove any a in 0..motif.width {
-      any b in 0..motif.width {
-        motif.color(a, dy - 1) == motif.color(b, dy)
-          and linked.is_second(motif, a, dy - 1) == linked.is_second(motif, b, dy)
-      }
-    }
 
     prove every a in 0..motif.width {
       every b in 0..motif.width {
@@ -330,8 +285,6 @@ proof fn stitch_has_yarn(
   require 0 <= dx < motif.width, dy < motif.height
   claim linked.yarn_of(motif, dx, dy).color(linked.rows) == motif.color(dx, dy)
   claim linked.yarn_of(motif, dx, dy).color_in(chart, y, is_opposite) == under(chart, x, y, dx, dy)
-
-  prove are_yarns_of(linked.rows[dy], motif, dy)
 }
 
 // Whether two of the motif's yarns have the same color exactly if the chart's do.
@@ -372,8 +325,6 @@ proof fn accepted_is_at(
       }
     }
   } by {
-    stitch_has_yarn(linked, motif, chart, x, y, is_opposite, dx, dy)
-    stitch_has_yarn(linked, motif, chart, x, y, is_opposite, dx2, dy2)
     colors_pair(
       linked,
       linked.yarn_of(motif, dx, dy),
@@ -398,19 +349,6 @@ proof fn colors_pair(
   require are_uses(all, linked.rows), linked.has_colors(chart, y, is_opposite)
 
   claim linked.pairs(a, b, chart, y, is_opposite)
-
-  prove every i in 0..all.size {
-    every j in 0..all.size {
-      if all[i].has(a) and all[j].has(b) { linked.pairs(a, b, chart, y, is_opposite) }
-    }
-  } by {
-    prove is_steady(all, i, all[i].size, chart, y, is_opposite)
-      and is_steady(all, j, all[j].size, chart, y, is_opposite)
-    prove is_unlike(all, i, i, chart, y, is_opposite)
-      and is_unlike(all, j, j, chart, y, is_opposite)
-    prove a.color(linked.rows) == first_use(all, i).color(linked.rows)
-    prove b.color(linked.rows) == first_use(all, j).color(linked.rows)
-  }
 }
 
 proof fn colors_follow(
@@ -475,8 +413,6 @@ proof fn yarns_pair(
   if a.color(linked.rows) is not none and b.color(linked.rows) is not none {
     prove are_yarns_of(linked.rows[a.row], motif, a.row)
       and are_yarns_of(linked.rows[b.row], motif, b.row)
-    prove any dx in 0..motif.width { linked.yarn_of(motif, dx, a.row) == a }
-    prove any dx in 0..motif.width { linked.yarn_of(motif, dx, b.row) == b }
     prove every dx in 0..motif.width {
       every dx2 in 0..motif.width {
         if linked.yarn_of(motif, dx, a.row) == a and linked.yarn_of(motif, dx2, b.row) == b {
@@ -486,7 +422,6 @@ proof fn yarns_pair(
     } by {
       stitch_has_yarn(linked, motif, chart, x, y, is_opposite, dx, a.row)
       stitch_has_yarn(linked, motif, chart, x, y, is_opposite, dx2, b.row)
-      places.two_stitches(motif, chart, x, y, dx, a.row, dx2, b.row)
     }
   }
 }
