@@ -51,7 +51,7 @@ A search reads the list of the motif's rarest square, and thins it out with the 
 An index from the first version can still be searched, but it's converted each time, which takes about 70 ms for the library below. Run `index` again to get the speed.
 
 ## Speed
-These times are for the library in TICKET.md, 20,000 charts with 108 million stitches, on four cores and with the output thrown away. The index has 29 MB.
+These times are for the library that bench/make_load.py writes, 20,000 charts with 108 million stitches, on four cores and with the output thrown away. The index has 29 MB.
 
 | | Time | Memory |
 |-|-|-|
@@ -67,21 +67,42 @@ A million pictures are 280 MB of text, so whatever reads them usually sets the p
     python3 bench/time_load.py tmp/motif tmp/load
 
 ## What's proved
-- The columns where a find may start are exactly those where it stays inside a flat chart, or covers no stitch of a round one twice. That the search keeps to them is only tested.
+The rules are numbered as in NOTES.md. src/places.stet says what it means for a motif to be at a place, and the lemmas are in src/proofs/. A proof about a result covers the calls that return, so it doesn't rule out a crash.
+
+**Searching a chart (rules 1 to 4).** These are the claims on `Matcher.list` and `Matcher.count`, and are about the strips of a chart that they're told to search.
+- Every place where the motif is knitted is found, in any mirror image and any colors, and at any size. The count, which `--list` and each heading show, is exactly the number of those places.
+- Each find pairs the motif's colors one to one with the chart's, and is named for the first mirror image that fits.
+- A find lies between the top and the bottom, covers no stitch twice, and crosses the side edge only if the chart is round.
+- Finds come in reading order, and no place comes twice. Any range of them can be listed, and the strips that a count names have the same places that it counted.
+
+The first two, and the ranges, are for a chart that's packed as `index` packs it. The order and the edges hold whatever bytes the chart has.
+
+**Making the index.**
+- A packed chart reads back with its title, knitting, symbols and stitches, and is packed as the search expects.
+- The quick chart reader gives the same charts as the plain one, or the same mistake. For a file with no mistakes whose stitches are ASCII, the plain one gives the charts that src/usual.stet describes.
 - A square's key doesn't change when it's knitted in other colors, or mirrored from left to right.
-- No bytes can crash the decoder of a gap-coded list, and what it returns is in order and in range.
+- Each square in a chart's even rows gets the key that a motif's square would, across the side edge too, and its row is added to that key's list.
+- A gap-coded list gives back the numbers that were put in. No bytes can crash its decoder, and what that returns is in order and in range.
+
+**Narrowing a search (rule 1).** The leads have every strip in which a place starts, as long as the lists that are read have the chart's rows.
+
+**Damage (rule 5).** A search opens a chart only from bytes that match that chart's checksum, and reads the rest of the index, past its signature, only through the functions that compare checksums. It prints nothing until it has read and counted all the charts that it's going to.
+
+**Your files (rule 6).**
 - The only way that the program changes files is by saving the index. `find` never does that, and `index` does so only once its check of the file to be replaced has passed.
-- Writing the new index fails if the list of problems with the charts isn't empty. That every problem gets on that list, and that the old index then stays, is only tested.
+- The new index takes the old one's place only after writing it has succeeded, and never if a file couldn't be read or had a mistake.
 
 ## What's checked as it runs
-Each part of the index is compared with its checksum when it's read.
+Each part of the index is compared with its checksum when it's read. The proofs show that this isn't skipped, and not that a CRC-32C catches all damage.
 
 ## What's only tested
-- That every match is found, once, and that its colors pair one to one. The search is compared with a plain model on generated charts, and on every two-color motif of ten small sizes. One script plants a motif in 5,000 charts, and another compares all that's printed for 300 charts with a model.
-- That each find lies between its chart's top and bottom, and crosses the side edge only if the chart is round.
-- That the quick ways of reading a chart and of drawing a find give what the plain ones do.
-- That packing, gap coding and the index file give back what was put in, and that packed charts give the right keys.
-- That a damaged index gives the right answer or none, and that a crash or a power cut leaves the old index or the new one.
-- That an index from the first version gives the same answers as a new one.
+The proofs stop at the index file, and at the code that joins their parts. The whole search is compared with a plain model on generated charts, and on every two-color motif of ten small sizes. One script plants a motif in 5,000 charts, and another compares all that's printed for 300 charts with a model.
+- That the index file gives back the charts and the lists that were put in it, with the strips numbered as they were.
+- That a search takes every chart that has leads to the matcher, adds up its counts, and prints each find once when the pictures are made in pieces.
+- That a folder's chart files are all listed and indexed, once each.
+- That a damaged index gives the right answer or none, and never crashes the search.
+- That a failed write, a crash or a power cut leaves the old index or the new one.
 - That the check before replacing a file tells an index from other files.
-- Reading charts, and the wording, numbering and drawing of finds.
+- That an index from the first version gives the same answers as a new one.
+- Reading charts whose stitches aren't ASCII, and which mistake is reported. That the two readers' records are even the same bytes.
+- The wording, numbering and drawing of finds, and that the quick way of drawing gives what the plain one does.
