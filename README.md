@@ -75,7 +75,7 @@ The rules are numbered as in NOTES.md. src/places.stet says what it means for a 
 - A find lies between the top and the bottom, covers no stitch twice, and crosses the side edge only if the chart is round.
 - Finds come in reading order, and no place comes twice. Any range of them can be listed, and the strips that a count names have the same places that it counted.
 
-The first two, and the ranges, are for a chart that's packed as `index` packs it. The order and the edges hold whatever bytes the chart has.
+That listed finds fit their chart, are in order and don't repeat holds whatever bytes the chart has. The rest is for a chart that's packed as `index` packs it.
 
 **Making the index.**
 - A packed chart reads back with its title, knitting, symbols and stitches, and is packed as the search expects.

@@ -1,4 +1,4 @@
-"""Writes TICKET.md's library and its 300 searches: python3 bench/make_load.py FOLDER [SEED]"""
+"""Writes a library of 20,000 charts and 300 searches: python3 bench/make_load.py FOLDER [SEED]"""
 import itertools
 import os
 import random
