@@ -101,6 +101,17 @@ test "only an index is replaced" with scenarios {
   })
 }
 
+const not_replaced = trouble("motif: db: this isn't a motif index, so it won't be replaced\n")
+
+test "notes that start as an index does aren't replaced" with scenarios {
+  with_tool(() => {
+    notes = "knitting motif index\n\nstar: see the mittens\n"
+    write_file("db", notes)
+    expect run_command("index charts -o db") == not_replaced
+    expect read_file("db") == notes
+  })
+}
+
 test "whatever fails, the index is the old one or the new one" with scenarios {
   with_tool(() => {
     expect run_command("index vee -o db").exit_code == 0
