@@ -112,6 +112,35 @@ test "notes that start as an index does aren't replaced" with scenarios {
   })
 }
 
+test "no text is replaced, however much of an index's start it has" (alike: u8, rest: Text)
+    with scenarios {
+  with_index(() => {
+    whole = read_file_bytes("db") else panic("there is no index")
+    start = whole[..whole.find_where(byte => byte < '\t') else whole.size]
+    text = concat([start.first_items(1 + Int(alike)), rest.bytes.filter(byte => byte >= '\t')])
+    write_file("db", text)
+    expect run_command("index charts -o db") == not_replaced
+    expect read_file_bytes("db") == text
+  })
+}
+
+// `find` tells its user to make a damaged index again.
+test "an index that's cut short or damaged past its first line can be replaced" (
+  is_old: Bool,
+  kept: u16,
+  at: u16,
+  flipped: u8,
+) with scenarios {
+  with_index(() => {
+    var file = if is_old { copy old_file } else { read_file_bytes("db") else panic("no index") }
+    first_line = "knitting motif index\n".size
+    file.truncate(first_line + 64 + Int(kept))
+    file[first_line + Int(at) % (file.size - first_line)] ^= flipped
+    write_file("db", file)
+    expect run_command("index charts -o db") == indexed
+  })
+}
+
 test "whatever fails, the index is the old one or the new one" with scenarios {
   with_tool(() => {
     expect run_command("index vee -o db").exit_code == 0
