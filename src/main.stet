@@ -54,7 +54,7 @@ fn make_index(sources: [cli.File], out: cli.File) {
 // A slip such as `--out *.chart` mustn't cost anyone a chart.
 fn may_replace(path: Path) -> Bool {
   stat = io.stat(path) else return true
-  stat.kind is :file and (stat.size == 0 or sections.has_signature(io.open(path)))
+  stat.kind is :file and (stat.size == 0 or sections.is_index(io.open(path)))
 }
 
 fn read_motif(file: cli.FileOrDash) -> Chart {

@@ -78,7 +78,20 @@ pub fn of_bytes(take bytes: List<u8>) -> Reader {
   Reader { source: :memory(bytes), size }
 }
 
-pub fn has_signature(file: io.File) -> Bool {
+// Whether a file is an index, though perhaps a damaged one. Someone's text may start with the
+// signature too, but it has no bytes below a tab, and an index has those from its start to its end.
+pub fn is_index(file: io.File) -> Bool {
+  if not has_signature(file) { return false }
+
+  var reader = file.reader()
+  while reader.next() is some(chunk) {
+    if chunk.any(byte => byte < '\t') { return true }
+  }
+
+  false
+}
+
+fn has_signature(file: io.File) -> Bool {
   file.read_exact(0, signature.size) is some(start) and start == signature.bytes
 }
 
