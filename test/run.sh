@@ -10,6 +10,16 @@ test "$("$PROGRAM" index charts --out db)" = 'Indexed 1 chart with 18 stitches f
 test "$(printf '#.\n' | "$PROGRAM" index /dev/stdin --out piped)" = \
   'Indexed 1 chart with 2 stitches from 1 file.'
 
+# A file that's saved under the index's name while the charts are being read is kept.
+mkfifo slow
+"$PROGRAM" index slow --out late 2> err &
+{ echo 'my notes' > late; echo '#.'; } > slow
+code=0
+wait $! || code=$?
+test "$(cat late)" = 'my notes'
+test "$code" = 2
+test "$(cat err)" = "motif: late: this isn't a motif index, so it won't be replaced"
+
 printf '.#\n..\n' | "$PROGRAM" find db - > out
 grep -q 'across the side edge' out
 
