@@ -34,6 +34,11 @@ data Trouble { message: Text }
 fn make_index(sources: [cli.File], out: cli.File) {
   claim before indexing.save(path, _) { may_replace(path) returned true }
 
+  // Indexing may take a while, so what's replaced is checked once that's done.
+  claim before Disk.publish(_, _, _) {
+    after indexing.write returned _ { may_replace(out.path()) returned true }
+  }
+
   if not may_replace(out.path()) {
     fail Trouble { message: "{out.text()}: this isn't a motif index, so it won't be replaced" }
   }
