@@ -7,6 +7,7 @@ import ./collection { Source }
 import ./index { Builder, Entry }
 import ./keys { Lister }
 import ./quick_charts
+import ./sections
 
 // A core reads files of about this many bytes at a time. Opening one counts as `bytes_per_file`.
 const batch_size = 256 * 1024
@@ -18,21 +19,36 @@ pub data Summary { chart_count: Size, stitch_count: Size, file_count: Size }
 pub type Refusal =
   | bad_files(List<Text>)  // A message for each file that couldn't be read.
   | no_charts
+  | not_an_index  // Some other file has its name.
 
 // Replaces the file at `path` with an index, or fails and leaves it as it was.
 pub fn save(path: Path, named: [cli.File]) -> Summary {
-  claim never uses files except [files.read, file_changes.save_by_writer, Writer.add]
-  claim before file_changes.save_by_writer(saved, _, _) { saved == path }
+  claim never uses files except [files.read, file_changes.save_by_writer, Writer.add, Writer.sync]
+  claim before file_changes.save_by_writer(saved, _, _) {
+    saved == path and may_replace(path) returned true
+  }
 
   // The new index takes the old one's place only once it has been written in full, and only if
   // there was no problem with any file.
   claim before Disk.publish(_, _, _) { write returned _ and has_read_well() }
+
+  // Indexing may take a while, so what's replaced is checked again once that's done.
+  claim before Disk.publish(_, _, _) {
+    after write returned _ { may_replace(path) returned true }
+  }
+
+  if not may_replace(path) { fail Refusal.not_an_index }
 
   sources = collection.list(named)
   var summary: Summary? = none, has_started = false
   file_changes.save_by_writer(path, (edit out) => {
     has_started = true
     summary = write(edit out, named, sources)
+
+    // Syncing is slow, so it's done first, and little time is left between the check and the
+    // rename.
+    out.sync()
+    if not may_replace(path) { fail Refusal.not_an_index }
   }) catch io.Error(e) {
     // The charts' mistakes come first, even if there's nowhere to save their index.
     if not has_started { refuse_if_bad(check(named, sources)) }
@@ -40,6 +56,12 @@ pub fn save(path: Path, named: [cli.File]) -> Summary {
   }
 
   summary else panic("the save succeeded")
+}
+
+// A slip such as `--out *.chart` mustn't cost anyone a chart.
+fn may_replace(path: Path) -> Bool {
+  stat = io.stat(path) else return true
+  stat.kind is :file and (stat.size == 0 or sections.is_index(io.open(path)))
 }
 
 // No file so far was unreadable, or had a mistake in it.

@@ -32,34 +32,23 @@ FindOptions is cli.Cli { margin as "-m --margin N", list as "-l --list" }
 data Trouble { message: Text }
 
 fn make_index(sources: [cli.File], out: cli.File) {
-  claim before indexing.save(path, _) { may_replace(path) returned true }
-
-  // Indexing may take a while, so what's replaced is checked once that's done.
-  claim before Disk.publish(_, _, _) {
-    after indexing.write returned _ { may_replace(out.path()) returned true }
-  }
-
-  if not may_replace(out.path()) {
-    fail Trouble { message: "{out.text()}: this isn't a motif index, so it won't be replaced" }
-  }
-
   summary = indexing.save(out.path(), sources) catch indexing.Refusal(refusal) {
-    :bad_files(problems) = refusal
-      else fail Trouble { message: "there are no charts, so no index was written" }
-    for problem in problems { print_error(problem) }
-    fail Trouble { message: "no index was written" }
+    message = match refusal {
+      :not_an_index => "{out.text()}: this isn't a motif index, so it won't be replaced"
+      :no_charts => "there are no charts, so no index was written"
+      :bad_files(problems) => {
+        for problem in problems { print_error(problem) }
+        "no index was written"
+      }
+    }
+
+    fail Trouble { message }
   }
 
   chart_count = summary.chart_count.with_noun("chart", "charts")
   stitch_count = summary.stitch_count.with_noun("stitch", "stitches")
   file_count = summary.file_count.with_noun("file", "files")
   Console.print("Indexed {chart_count} with {stitch_count} from {file_count}.")
-}
-
-// A slip such as `--out *.chart` mustn't cost anyone a chart.
-fn may_replace(path: Path) -> Bool {
-  stat = io.stat(path) else return true
-  stat.kind is :file and (stat.size == 0 or sections.is_index(io.open(path)))
 }
 
 fn read_motif(file: cli.FileOrDash) -> Chart {
