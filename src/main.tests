@@ -1,5 +1,6 @@
 // These tests run the real main on a simulated machine.
 import crc
+import file_details
 import server/scenarios {
   CommandResult, check_all_or_nothing, check_concurrent, read_file, read_file_bytes, run_command,
   write_file,
@@ -59,6 +60,19 @@ test "every bad file is reported, and no index is written" with scenarios {
 
       """)
     expect read_file("db") is none
+  })
+}
+
+test "a bad link doesn't hide the other files' mistakes" with scenarios {
+  with_tool(() => {
+    write_file("charts/hat.chart", "flat: Hat\n##\n###\n")
+    file_details.make_symlink("circle.chart", "charts/circle.chart")
+    expect run_command("index charts -o db") == trouble("""
+      motif: charts/circle.chart: the path or the operation is invalid
+      motif: charts/hat.chart:3: this row has 3 stitches, but the one above has 2
+      motif: no index was written
+
+      """)
   })
 }
 
