@@ -76,6 +76,47 @@ test "a bad link doesn't hide the other files' mistakes" with scenarios {
   })
 }
 
+table Flaw      | message: Str {
+  mistake       | ":1: this chart has no rows"
+  locked_file   | ": access is denied"
+  locked_folder | ": access is denied"
+  broken_link   | ": no such file or folder"
+  looping_link  | ": the path or the operation is invalid"
+}
+
+data BadFile { flaw: Flaw, is_named: Bool }
+type BadFiles = List<BadFile> where 1 <= it.size <= 6
+
+test "each bad file is reported once, whatever is wrong with it and the others" (files: BadFiles)
+    with scenarios {
+  with_tool(() => {
+    file_details.make_symlink("loop", "loop")
+    file_details.make_symlink("loop", "charts/old/loop")
+    var command = "index -o db charts", messages = List<Text>()
+    for number, BadFile { flaw, is_named } in files {
+      name = "{number}.chart"
+      path: Path = if is_named { "./{name}" } else { "charts/old/{name}" }
+      shown = if is_named { name } else { "charts/old/{name}" }
+      match flaw {
+        :mistake => write_file(shown, "flat:")
+        :locked_file => write_file(shown, "#")
+        :locked_folder => write_file("{shown}/hat.chart", "#")
+        :broken_link => file_details.make_symlink("nothing", path)
+        :looping_link => file_details.make_symlink("loop", path)
+      }
+
+      if flaw is :locked_file | :locked_folder { file_details.chmod(path, 0) }
+      if is_named { command.add(" {name}") }
+      messages.push("motif: {shown}{flaw.message}")
+    }
+
+    result = run_command(command)
+    expect result.stderr.lines().map(line => copy line).sorted()
+      == messages.sorted() + ["motif: no index was written"]
+    expect result.exit_code == 2 and read_file("db") is none
+  })
+}
+
 test "bad files are reported even if the index can't be saved" with scenarios {
   with_tool(() => {
     expect run_command("index charts socks -o no/db")
