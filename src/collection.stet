@@ -13,33 +13,55 @@ pub data Source {
 }
 
 // For messages and reports.
-pub fn Source.name(self, named: [cli.File]) -> Text {
-  operand = named[@operand].text()
-  if @below.is_empty() { operand } else { "{operand.trim_suffix("/")}/{@below}" }
-}
+pub fn Source.name(self, named: [cli.File]) -> Text { name_below(named[@operand], @below) }
 
 pub fn Source.path(self, named: [cli.File]) -> Path { path_below(named[@operand], @below) }
+
+fn name_below(operand: cli.File, below: Str) -> Text {
+  if below.is_empty() { operand.text() } else { "{operand.text().trim_suffix("/")}/{below}" }
+}
 
 fn path_below(operand: cli.File, below: Str) -> Path {
   if below.is_empty() { return operand.path() }
   operand.path().inside(below) else panic("its names are from listings")
 }
 
-pub fn list(named: [cli.File]) -> List<Source> {
-  var sources = List<Source>(), seen = Set<(Int, Int)>()
+pub data Collection {
+  sources: List<Source> = [],
+  problems: List<Text> = [],  // A message for each file or folder that couldn't be looked at.
+}
+
+pub fn list(named: [cli.File]) -> Collection {
+  claim if succeeds and result.problems.is_empty() { has_listed_well() }
+
+  var all = Collection {}, seen = Set<(Int, Int)>()
   for number, operand in named {
-    stat = io.stat(operand.path())
-    found = if stat?.kind == :folder { list_tree(operand) } else { [Found.of("", stat)] }
-    sources.reserve(found.size)
+    stat = io.stat(operand.path()) catch e {
+      all.problems.push("{operand.text()}: {e.reason}")
+      continue
+    }
+
+    found = if stat?.kind == :folder {
+      list_tree(operand, edit all.problems)
+    } else {
+      [Found.of("", stat)]
+    }
+
+    all.sources.reserve(found.size)
     for file in take found {
       // A file that's reached by two names is read once, or its finds would be doubled. One that's
       // missing is kept, so that reading it reports that.
       if file.identity is some(identity) and not seen.add(identity) { continue }
-      sources.push(Source { operand: number, below: file.below, size: file.size })
+      all.sources.push(Source { operand: number, below: file.below, size: file.size })
     }
   }
 
-  sources
+  all
+}
+
+// So far, each file could be looked up, and each folder could be listed unless it had gone.
+pub spec fn has_listed_well() -> Bool {
+  io.stat never failed and every io.list(_) failed e { e.reason is :missing }
 }
 
 data Found { below: Text, size: Size, identity: (Int, Int)? }
@@ -50,31 +72,48 @@ fn Found.of(take below: Text, stat: io.Stat?) -> Found {
 
 // Returns the chart files below a folder, sorted by their paths. Each level of folders is listed on
 // all cores, since looking up every file takes a good part of the time that reading it does.
-fn list_tree(top: cli.File) -> List<Found> {
-  var files = List<Found>(), level: List<Text> = [""]
-  while not level.is_empty() {
-    listings = cores.map(level, below => list_folder(top, below))
-    level.clear()
-    files.reserve(listings.sum(listing => listing.files.size))
-    for listing in take listings {
-      files.append(listing.files)
-      level.append(listing.folders)
-    }
+fn list_tree(top: cli.File, edit problems: List<Text>) -> List<Found> {
+  claim if succeeds and problems.is_empty() { (old problems).is_empty() and has_listed_well() }
+
+  var files = List<Found>(), folders: List<Text> = [""]
+  while not folders.is_empty() {
+    invariant if problems.is_empty() { (old problems).is_empty() and has_listed_well() }
+
+    level = list_level(top, folders)
+    problems.append(level.problems)
+    files.append(level.files)
+    folders = level.folders
   }
 
   files.sort_with((a, b) => a.below < b.below)
   files
 }
 
-data Listing { files: List<Found> = [], folders: List<Text> = [] }
+data Listing { files: List<Found> = [], folders: List<Text> = [], problems: List<Text> = [] }
+
+fn Listing.add(edit self, take other: Listing) {
+  claim @problems == old @problems + (old other).problems
+
+  @files.append(other.files)
+  @folders.append(other.folders)
+  @problems.append(other.problems)
+}
+
+fn list_level(top: cli.File, folders: [Text]) -> Listing {
+  claim if succeeds and result.problems.is_empty() { has_listed_well() }
+
+  cores.fold(folders, :in_order, Listing {}, folder => list_folder(top, folder), Listing.add)
+}
 
 fn list_folder(top: cli.File, folder: Str) -> Listing {
+  claim if result.problems.is_empty() { has_listed_well() }
+
   var listing = Listing {}
 
   // A folder that has gone since it was listed is passed over.
   entries = io.list(path_below(top, folder)) catch e {
     if e.reason is :missing and not folder.is_empty() { return listing }
-    fail e
+    return Listing { problems: ["{name_below(top, folder)}: {e.reason}"] }
   }
 
   for entry in entries {
@@ -86,7 +125,10 @@ fn list_folder(top: cli.File, folder: Str) -> Listing {
       stat = if entry.stat.kind is :file {
         some(entry.stat)
       } else {
-        io.stat(path_below(top, below))
+        io.stat(path_below(top, below)) catch e {
+          listing.problems.push("{name_below(top, below)}: {e.reason}")
+          continue
+        }
       }
 
       listing.files.push(Found.of(below, stat))

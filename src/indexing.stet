@@ -3,7 +3,7 @@ import cli
 import cores
 import file_changes { Writer }
 import io
-import ./collection { Source }
+import ./collection { Collection, Source }
 import ./index { Builder, Entry }
 import ./keys { Lister }
 import ./quick_charts
@@ -30,7 +30,9 @@ pub fn save(path: Path, named: [cli.File]) -> Summary {
 
   // The new index takes the old one's place only once it has been written in full, and only if
   // there was no problem with any file.
-  claim before Disk.publish(_, _, _) { write returned _ and has_read_well() }
+  claim before Disk.publish(_, _, _) {
+    write returned _ and collection.has_listed_well() and has_read_well()
+  }
 
   // Indexing may take a while, so what's replaced is checked again once that's done.
   claim before Disk.publish(_, _, _) {
@@ -39,7 +41,11 @@ pub fn save(path: Path, named: [cli.File]) -> Summary {
 
   if not may_replace(path) { fail Refusal.not_an_index }
 
-  sources = collection.list(named)
+  Collection { sources, problems } = collection.list(named)
+  if not problems.is_empty() {
+    fail Refusal.bad_files(problems + check(named, sources).problems)
+  }
+
   var summary: Summary? = none, has_started = false
   file_changes.save_by_writer(path, (edit out) => {
     has_started = true
