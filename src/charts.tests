@@ -47,3 +47,8 @@ test "a mistake is reported with its line" {
   expect parse("a\u{308}") fails Mistake { line: 1, problem: :not_a_stitch('\u{308}') }
   expect parse(['a', '\n', 0xe4]) fails Mistake { line: 2, problem: :not_utf8 }
 }
+
+test "a soft hyphen, a filler or a mark that takes up room isn't a stitch" {
+  character = each('\u{ad}', '\u{3164}', '\u{93e}')
+  expect parse("a{character}b") fails Mistake { line: 1, problem: :not_a_stitch(character) }
+}
