@@ -52,3 +52,26 @@ test "a soft hyphen, a filler or a mark that takes up room isn't a stitch" {
   character = each('\u{ad}', '\u{3164}', '\u{93e}')
   expect parse("a{character}b") fails Mistake { line: 1, problem: :not_a_stitch(character) }
 }
+
+// Returns the characters that Unicode gives a category or a property.
+fn characters(property: Str) -> List<Char> {
+  var all = List<Char>()
+  for range in (unicode.property_ranges(property) else panic("no such property")).chunks(2) {
+    for code in range[0]..=range[1] { all.push(Char.of(u32(code)) else continue) }
+  }
+
+  all
+}
+
+test "no mark, space or invisible character is a stitch" {
+  property = each("Mark", "White_Space", "Control", "Default_Ignorable_Code_Point")
+  for character in characters(property).filter(it => it != '\n') {
+    expect parse("a{character}b") fails Mistake { line: 1, problem: :not_a_stitch(character) }
+  }
+}
+
+test "every symbol, number and punctuation mark is a stitch" {
+  for character in characters(each("Symbol", "Number", "Punctuation")) {
+    expect parse("{character}")[0].palette.map(symbol => Char(symbol)) == [character]
+  }
+}
