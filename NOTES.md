@@ -20,7 +20,7 @@
 - A motif that crosses the side edge stays on the same rows. The jog between rounds is ignored.
 - Charts are reported in the order they were named, a folder's by file name, and a chart's finds from the top left.
 - A picture of a round chart goes on past the side edge, but shows no stitch twice.
-- A blank line ends a chart, and all of a chart's rows have the same width. Spaces around a row are ignored. Spaces inside one are refused, as are combining marks and other invisible characters.
+- A blank line ends a chart, and all of a chart's rows have the same width. Spaces around a row are ignored. Spaces inside one are refused, as are combining marks and the characters that Unicode lists as invisible, such as a soft hyphen.
 - Headings, `note:` and the extension `.chart` may be in any case. A motif's heading is ignored.
 - In a folder, hidden files and folders are passed over, and links to folders aren't followed. A `.chart` link that leads out of the folder is an error.
 - A file that's reached by several names is indexed once, under the first.

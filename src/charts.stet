@@ -35,9 +35,17 @@ pub fn Knitting.start_columns(self, chart_width: Extent, width: Extent) -> Size 
   }
 }
 
-// A character that can stand for a stitch.
+// A character that can be drawn as a stitch. An index may have any of these, though the reader
+// also asks for `stands_alone`.
 pub type Symbol = Char
   where not it.is_space() and not it.is_unsafe_to_print() and unicode.char_width(it) > 0
+
+// Whether a character is seen by itself. Some that aren't still take up a column in a terminal.
+fn stands_alone(character: Char) -> Bool {
+  character <= '~'
+    or not (unicode.is_default_ignorable(character)
+      or unicode.category(character) is :nonspacing_mark | :spacing_mark | :enclosing_mark)
+}
 
 pub data Chart {
   name: Text,  // This is empty if the chart has none.
@@ -195,6 +203,7 @@ fn Draft.add_stitch(edit self, symbol: Char) fails Problem {
 
 fn Draft.color_of(edit self, character: Char) -> Color fails Problem {
   if @colors.get(character) is some(color) { return color }
+  if not stands_alone(character) { fail :not_a_stitch(character) }
   color = Color(@palette.size)
   @palette.push(Symbol.of(character) else fail :not_a_stitch(character))
   @colors[character] = color
