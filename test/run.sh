@@ -27,4 +27,12 @@ code=0
 printf 'abc\n' | "$PROGRAM" find db - > out || code=$?
 test "$code" = 1
 
+# Output that's lost is trouble like any other.
+for command in 'index charts --out db' 'find db charts/cuff.chart' 'find db charts/cuff.chart -l'; do
+  code=0
+  "$PROGRAM" $command > /dev/full 2> err || code=$?
+  test "$code" = 2
+  test "$(cat err)" = 'motif: standard output: the disk is full'
+done
+
 "$PROGRAM" --help | grep -q usage
