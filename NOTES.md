@@ -25,5 +25,6 @@
 - In a folder, hidden files and folders are passed over, and links to folders aren't followed. A `.chart` link that leads out of the folder is an error.
 - A file that's reached by several names is indexed once, under the first.
 - `index` reports the first mistake in each bad file, and then writes nothing. It also writes nothing if there are no charts.
+- `index` prints its summary last. If only that fails, it exits with 2, and the new index is in place.
 - `--out` replaces only an index or an empty file. A damaged index counts if its first line is whole, and a text file never does. That's checked at the start, and again just before the new index takes its place.
 - `find` needs only the index, so it shows the charts as they were when they were indexed. It notices damage only in the parts that it reads, and prints nothing until it has checked all of those.

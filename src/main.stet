@@ -48,7 +48,7 @@ fn make_index(sources: [cli.File], out: cli.File) {
   chart_count = summary.chart_count.with_noun("chart", "charts")
   stitch_count = summary.stitch_count.with_noun("stitch", "stitches")
   file_count = summary.file_count.with_noun("file", "files")
-  Console.print("Indexed {chart_count} with {stitch_count} from {file_count}.")
+  io.with_stdout(print => print("Indexed {chart_count} with {stitch_count} from {file_count}.\n"))
 }
 
 fn read_motif(file: cli.FileOrDash) -> Chart {
