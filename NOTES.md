@@ -3,6 +3,9 @@
 ## Open questions about the spec
 - **Does "mirrored" include upside down?** Taken as yes, since a mitten may be knitted from either end. A motif is sought as drawn, mirrored, upside down, and both. It isn't turned on its side, as stitches aren't square.
 - **May a motif go more than once around a round chart?** Taken as no: a chart is the whole round, and one stitch can't stand for two of the motif's. If a chart is really one repeat, a wider motif is only found once the repeat is written out.
+- **Is a motif that fills a whole round in one place, or in several?** Taken as one for each column that it can start in. So `#.#.` has four finds in the round chart `#.#.`, all on the same stitches. It could be reported once for those rows instead.
+- **Should a link to a folder be followed?** Taken as no, unless it's named on the command line. Its charts are left out with no warning, while a `.chart` link that leads out of its folder stops `index`.
+- **Is a flag, or an emoji with a skin tone, one stitch?** Taken as no: a stitch is one code point, so each of those is two stitches, with no warning.
 - **What does a chart file look like?** The spec names no format, so it's plain text with a character for each stitch (README.md).
 - **How exactly does the index say "where each key occurs"?** Taken as the row: it lists the even rows that have a key, and the check in the packed chart finds the columns. Squares are ranked by rarity to within an eighth.
 

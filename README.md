@@ -69,8 +69,8 @@ A million pictures are 280 MB of text, so whatever reads them usually sets the p
 ## What's proved
 The rules are numbered as in NOTES.md. src/places.stet says what it means for a motif to be at a place, and the lemmas are in src/proofs/. A proof about a result covers the calls that return, so it doesn't rule out a crash.
 
-**Searching a chart (rules 1 to 4).** These are the claims on `Matcher.list` and `Matcher.count`, and are about the strips of a chart that they're told to search.
-- Every place where the motif is knitted is found, in any mirror image and any colors, and at any size. The count, which `--list` and each heading show, is exactly the number of those places.
+**Searching a chart (rules 1 to 4).** These are the claims on `Matcher.list` and `Matcher.count`. They're about one chart, and the strips of it that the matcher is told to search. That `find` prints all of those finds, for every chart, is only tested.
+- Every place where the motif is knitted is found, in any mirror image and any colors, and at any size. The count is exactly the number of those places.
 - Each find pairs the motif's colors one to one with the chart's, and is named for the first mirror image that fits.
 - A find lies between the top and the bottom, covers no stitch twice, and crosses the side edge only if the chart is round.
 - Finds come in reading order, and no place comes twice. Any range of them can be listed, and the strips that a count names have the same places that it counted.
@@ -89,8 +89,9 @@ That listed finds fit their chart, are in order and don't repeat holds whatever 
 **Damage (rule 5).** A search opens a chart only from bytes that match that chart's checksum, and reads the rest of the index, past its signature, only through the functions that compare checksums. It prints nothing until it has read and counted all the charts that it's going to.
 
 **Your files (rule 6).**
-- The only way that the program changes files is by saving the index. `find` never does that, and `index` does so only once its check of the file to be replaced has passed.
-- The new index takes the old one's place only after writing it has succeeded, and never if a file couldn't be read or had a mistake.
+- The only way that the program changes files is by saving the index. `find` never does that.
+- `index` checks the file to be replaced before it starts, and again once the new index is written. It replaces that file only if both checks pass.
+- The old index stays if a file or a folder couldn't be read, if a chart had a mistake, or if the code that writes the new one reports a failure. That it reports every failed write is only tested.
 
 ## What's checked as it runs
 Each part of the index is compared with its checksum when it's read. The proofs show that this isn't skipped, and not that a CRC-32C catches all damage.
@@ -99,10 +100,10 @@ Each part of the index is compared with its checksum when it's read. The proofs 
 The proofs stop at the index file, and at the code that joins their parts. The whole search is compared with a plain model on generated charts, and on every two-color motif of ten small sizes. One script plants a motif in 5,000 charts, and another compares all that's printed for 300 charts with a model.
 - That the index file gives back the charts and the lists that were put in it, with the strips numbered as they were.
 - That a search takes every chart that has leads to the matcher, adds up its counts, and prints each find once when the pictures are made in pieces.
-- That a folder's chart files are all listed and indexed, once each.
+- That the chart files that are named, or are in a folder, are all indexed, once each, and that each bad one is reported.
 - That a damaged index gives the right answer or none, and never crashes the search.
 - That a failed write, a crash or a power cut leaves the old index or the new one.
-- That the check before replacing a file tells an index from other files.
+- That the check before replacing a file tells an index from other files. A file that's saved in the instant after the last check is still replaced.
 - That an index from the first version gives the same answers as a new one.
 - Reading charts whose stitches aren't ASCII, and which mistake is reported. That the two readers' records are even the same bytes.
 - The wording, numbering and drawing of finds, and that the quick way of drawing gives what the plain one does.
