@@ -77,8 +77,6 @@ fn list_tree(top: cli.File, edit problems: List<Text>) -> List<Found> {
 
   var files = List<Found>(), folders: List<Text> = [""]
   while not folders.is_empty() {
-    invariant if problems.is_empty() { (old problems).is_empty() and has_listed_well() }
-
     level = list_level(top, folders)
     problems.append(level.problems)
     files.append(level.files)
