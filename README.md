@@ -91,7 +91,7 @@ That listed finds fit their chart, are in order and don't repeat holds whatever 
 **Your files (rule 6).**
 - The only way that the program changes files is by saving the index. `find` never does that.
 - `index` checks the file to be replaced before it starts, and again once the new index is written. It replaces that file only if both checks pass.
-- The old index stays if a file or a folder couldn't be read, if a chart had a mistake, or if the code that writes the new one reports a failure. That it reports every failed write is only tested.
+- The old index stays if a file or a folder couldn't be read, if a chart had a mistake, or if the code that writes the new one reports a failure. That it reports every failed write is only tested. A subfolder that's removed during the run is passed over, and isn't a failure.
 
 ## What's checked as it runs
 Each part of the index is compared with its checksum when it's read. The proofs show that this isn't skipped, and not that a CRC-32C catches all damage.
