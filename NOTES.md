@@ -1,31 +1,32 @@
 # Notes
 
 ## Open questions about the spec
-- **Does "mirrored" include upside down?** Taken as yes, since a mitten may be knitted from either end. A motif is sought as drawn, mirrored, upside down, and both. It isn't turned on its side, as stitches aren't square.
-- **May a motif go more than once around a round chart?** Taken as no: a chart is the whole round, and one stitch can't stand for two of the motif's. If a chart is really one repeat, a wider motif is only found once the repeat is written out.
-- **Is a motif that fills a whole round in one place, or in several?** Taken as one for each column that it can start in. So `#.#.` has four finds in the round chart `#.#.`, all on the same stitches. It could be reported once for those rows instead.
-- **Should a link to a folder be followed?** Taken as no, unless it's named on the command line. Its charts are left out with no warning, while a `.chart` link that leads out of its folder stops `index`.
-- **Is a flag, or an emoji with a skin tone, one stitch?** Taken as no: a stitch is one code point, so each of those is two stitches, with no warning.
-- **What does a chart file look like?** The spec names no format, so it's plain text with a character for each stitch (README.md).
-- **How exactly does the index say "where each key occurs"?** Taken as the row: it lists the even rows that have a key, and the check in the packed chart finds the columns. Squares are ranked by rarity to within an eighth.
+None.
 
 ## Rules that must always hold
-1. Every place where my motif is knitted is found, mirrored or in other colors, however small the motif is.
-2. What's found really is my motif: each of its colors is one color of the chart, and no two are the same one.
+1. Every place where my motif is knitted is found, mirrored or in other colors, however small the motif is. With `--any` or `--off N`, so is every place that's within N stitches of it, whichever stitches I marked or got wrong.
+2. What's found really is my motif: each of its colors is paired with one color of the chart, and no two with the same one. Apart from those I marked, at most N stitches differ, and each color has one that's right.
 3. A motif crosses the side edge only in a chart that's knitted in the round, and never the top or the bottom.
 4. A place is reported once, however symmetrical the motif is.
 5. A damaged index is refused. It never gives a wrong answer or crashes the search.
 6. Making an index never destroys one of my files, and if it fails, the old index is still there.
+7. The stitches that are named as off are exactly those that differ, and no allowed pairing or mirror image has fewer there.
+8. A search without `--any` or `--off` is no slower for their being there, and no character is special in it.
 
 ## Other rules
-- A place is where the motif's top left corner lies. Finds may overlap, and a motif as wide as a round chart can be found at several columns of the same rows.
-- If several mirror images fit a place, the find is named for the first of: as drawn, mirrored, upside down, both.
+- A place is where the motif's top left corner lies. Finds may overlap, and a motif as wide as a round chart has a place for each column that it can start in. So `#.#.` has four finds in the round chart `#.#.`.
+- A motif is sought as drawn, mirrored, upside down, and both. It isn't turned on its side, as stitches aren't square.
+- A place is reported under the mirror image and pairing with the fewest stitches off. A tie goes to the first mirror image in that order, and then to the pairing whose "knitted as" characters come first by code point, from left to right.
+- A motif never goes more than once around a round chart. If a chart is really one repeat, a wider motif is only found once the repeat is written out.
+- `--any C` first drops the outer rows and columns that have only C. What's left must fit the chart, marked stitches and all, and gives the place, the numbers and the frame.
+- `find` exits with 2, and names the option, if C isn't one character that could be a stitch, if the motif has only C, or if N isn't 0 to 9.
+- The stitches that are off are named in reading order from the frame's top left, and the picture shows the chart as it is.
 - A motif that crosses the side edge stays on the same rows. The jog between rounds is ignored.
-- Charts are reported in the order they were named, a folder's by file name, and a chart's finds from the top left.
+- Charts are reported closest first, by the fewest stitches off in any of their finds. Otherwise they're in the order they were named, and a folder's by file name. A chart's finds come from the top left, and all the counts include near finds.
 - A picture of a round chart goes on past the side edge, but shows no stitch twice.
 - A blank line ends a chart, and all of a chart's rows have the same width. Spaces around a row are ignored. Spaces inside one are refused, as are combining marks and the characters that Unicode lists as invisible, such as a soft hyphen.
 - Headings, `note:` and the extension `.chart` may be in any case. A motif's heading is ignored.
-- In a folder, hidden files and folders are passed over, and links to folders aren't followed. A `.chart` link that leads out of the folder is an error.
+- In a folder, hidden files and folders are passed over, and so are links to folders, with no warning. A `.chart` link that leads out of the folder is an error.
 - A file that's reached by several names is indexed once, under the first.
 - `index` reports the first mistake in each bad file, and then writes nothing. It also writes nothing if there are no charts.
 - `index` prints its summary last. If only that fails, it exits with 2, and the new index is in place.

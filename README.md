@@ -28,10 +28,10 @@ Rows count from the bottom and stitches from the right, as a chart is knitted. T
 
     printf '###\n#.#\n..#\n' | tmp/motif find tmp/patterns.index - --list
 
-`index` takes files, and folders in which it looks for `.chart` files. Run it again when the charts change. `find` exits with 1 if there are no finds, and both exit with 2 for any trouble.
+`index` takes files, and folders in which it looks for `.chart` files. A link to a folder is followed only if it's named on the command line. Run `index` again when the charts change. `find` exits with 1 if there are no finds, and both exit with 2 for any trouble.
 
 ## Charts
-A chart is UTF-8 text with one character for each stitch, and any visible character can be a color.
+A chart is UTF-8 text with one character for each stitch, and any visible character can be a color. A stitch is one code point, so a flag or an emoji with a skin tone is two stitches.
 
     round: Aino's thumb
     note: A line like this is ignored.
