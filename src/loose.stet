@@ -1,0 +1,42 @@
+// A motif that's only half remembered. Some of its stitches may be marked as standing for any, and
+// some of the others may be wrong.
+import ./charts { Chart, Symbol }
+import ./grid { Extent }
+
+// A number of stitches that are off. The limit comes from the ticket.
+pub type OffCount = Int where 0 <= it <= 9, "must be 0 to 9"
+
+// `color` is a position in the palette.
+pub data Stitch { x: Size, y: Size, color: Size }
+
+pub type Loose {
+  pub readonly width: Extent,
+  pub readonly height: Extent,
+  pub readonly palette: List<Symbol>,   // In order of first appearance, and without the mark.
+  pub readonly stitches: List<Stitch>,  // Those that aren't marked.
+  pub readonly max_off: OffCount,
+}
+
+// Drops the outer rows and columns that have only the mark. Returns none if that's all there is.
+pub fn Loose.of(motif: Chart, mark: Symbol?, max_off: OffCount) -> Loose? {
+  marked = motif.palette.find_where(symbol => mark == symbol) else motif.palette.size
+  var kept = List<Stitch>()
+  for y in 0..motif.grid.height {
+    for x in 0..motif.grid.width {
+      color = Int(motif.grid.color_at(x, y))
+      if color != marked {
+        kept.push(Stitch { x, y, color: color - Int(color > marked) })
+      }
+    }
+  }
+
+  (columns, rows) = (kept.map(stitch => stitch.x), kept.map(stitch => stitch.y))
+  (left, top) = (try columns.min(), try rows.min())
+  Loose {
+    width: (try columns.max()) - left + 1,
+    height: (try rows.max()) - top + 1,
+    palette: motif.palette.filter(symbol => mark != symbol),
+    stitches: kept.map(stitch => Stitch { ..stitch, x: stitch.x - left, y: stitch.y - top }),
+    max_off,
+  }
+}
