@@ -46,3 +46,19 @@ pub fn places(motif: Grid, chart: Grid, is_round: Bool) -> List<(Int, Int, Int)>
 
   found
 }
+
+// Takes the color of each of a motif's stitches with the chart's symbol under it. Returns every
+// pairing that's one to one and keeps a stitch of each color, after how many stitches it has off.
+pub fn pairings(stitches: [(Int, Char)], color_count: Int) -> List<(Int, List<Char>)> {
+  symbols = Set.of(stitches.map(stitch => stitch.1)).keys()
+  var all: List<List<Char>> = [[]]
+  for color in 0..color_count {
+    all = all.flat_map(start => {
+      symbols
+        .filter(symbol => not start.has(symbol) and stitches.has((color, symbol)))
+        .map(symbol => start + [symbol])
+    })
+  }
+
+  all.map(pairing => (Int(stitches.count(((color, symbol)) => pairing[color] != symbol)), pairing))
+}
