@@ -2,6 +2,7 @@
 // some of the others may be wrong.
 import ./charts { Chart, Symbol }
 import ./grid { Extent }
+import ./motif { Mirror, Point }
 
 // A number of stitches that are off. The limit comes from the ticket.
 pub type OffCount = Int where 0 <= it <= 9, "must be 0 to 9"
@@ -18,12 +19,12 @@ pub type Loose {
 }
 
 // Drops the outer rows and columns that have only the mark. Returns none if that's all there is.
-pub fn Loose.of(motif: Chart, mark: Symbol?, max_off: OffCount) -> Loose? {
-  marked = motif.palette.find_where(symbol => mark == symbol) else motif.palette.size
+pub fn Loose.of(drawn: Chart, mark: Symbol?, max_off: OffCount) -> Loose? {
+  marked = drawn.palette.find_where(symbol => mark == symbol) else drawn.palette.size
   var kept = List<Stitch>()
-  for y in 0..motif.grid.height {
-    for x in 0..motif.grid.width {
-      color = Int(motif.grid.color_at(x, y))
+  for y in 0..drawn.grid.height {
+    for x in 0..drawn.grid.width {
+      color = Int(drawn.grid.color_at(x, y))
       if color != marked {
         kept.push(Stitch { x, y, color: color - Int(color > marked) })
       }
@@ -35,8 +36,16 @@ pub fn Loose.of(motif: Chart, mark: Symbol?, max_off: OffCount) -> Loose? {
   Loose {
     width: (try columns.max()) - left + 1,
     height: (try rows.max()) - top + 1,
-    palette: motif.palette.filter(symbol => mark != symbol),
+    palette: drawn.palette.filter(symbol => mark != symbol),
     stitches: kept.map(stitch => Stitch { ..stitch, x: stitch.x - left, y: stitch.y - top }),
     max_off,
+  }
+}
+
+// Returns where a stitch is once the motif has been mirrored.
+pub inline fn Loose.mirrored(self, stitch: Stitch, mirror: Mirror) -> Point {
+  Point {
+    x: if mirror.flips_x { @width - 1 - stitch.x } else { stitch.x },
+    y: if mirror.flips_y { @height - 1 - stitch.y } else { stitch.y },
   }
 }

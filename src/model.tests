@@ -1,5 +1,6 @@
 // What a match is, in the spec's words and as plainly as possible. It shares no code with the
 // search.
+import ./charts { Chart }
 import ./grid { Grid }
 
 // Returns the grid as rows of colors.
@@ -8,7 +9,7 @@ pub fn rows_of(grid: Grid) -> List<List<u32>> {
 }
 
 // Returns the rows as drawn, mirrored, upside down and both.
-pub fn mirror_images(rows: List<List<u32>>) -> List<List<List<u32>>> {
+pub fn mirror_images<T: Copy + Owned>(rows: List<List<T>>) -> List<List<List<T>>> {
   mirrored = rows.map(row => row.reversed())
   [rows, mirrored, rows.reversed(), mirrored.reversed()]
 }
@@ -61,4 +62,67 @@ pub fn pairings(stitches: [(Int, Char)], color_count: Int) -> List<(Int, List<Ch
   }
 
   all.map(pairing => (Int(stitches.count(((color, symbol)) => pairing[color] != symbol)), pairing))
+}
+
+fn symbols_of(chart: Chart) -> List<List<Char>> {
+  rows_of(chart.grid).map(row => row.map(color => Char(chart.palette[color])))
+}
+
+// Drops the outer rows and columns that have only the mark.
+fn trimmed(take rows: List<List<Char>>, mark: Char) -> List<List<Char>> {
+  while rows[0].all(symbol => symbol == mark) { _ = rows.remove(0) }
+  while rows[rows.size - 1].all(symbol => symbol == mark) { _ = rows.pop() }
+  while rows.all(row => row[0] == mark) {
+    for edit row in rows { _ = row.remove(0) }
+  }
+
+  while rows.all(row => row[row.size - 1] == mark) {
+    for edit row in rows { _ = row.pop() }
+  }
+
+  rows
+}
+
+// `off` has each stitch as (across, down) from the place.
+pub data NearPlace { x: Int, y: Int, mirror: Int, knitted_as: List<Char>, off: List<(Int, Int)> }
+
+// Returns each place that's within `max_off` stitches of the motif, in reading order.
+pub fn near_places(motif: Chart, mark: Char, max_off: Int, chart: Chart) -> List<NearPlace> {
+  (sought, rows) = (trimmed(symbols_of(motif), mark), symbols_of(chart))
+  colors = Set.of(sought.flatten().filter(symbol => symbol != mark)).keys()
+  (images, width) = (mirror_images(sought), chart.grid.width)
+  var found = List<NearPlace>()
+  for y in 0..=rows.size - sought.size {
+    for x in 0..width {
+      if sought[0].size > if chart.knitting is :round { width } else { width - x } { continue }
+
+      var ways = List<NearPlace>()
+      for mirror, image in images {
+        var points = List<(Int, Int)>(), stitches = List<(Int, Char)>()
+        for down, row in image {
+          for across, symbol in row {
+            color = colors.find(symbol) else continue
+            points.push((across, down))
+            stitches.push((color, rows[y + down][(x + across) % width]))
+          }
+        }
+
+        for (off_count, knitted_as) in pairings(stitches, colors.size) {
+          if off_count > max_off { continue }
+          var off = List<(Int, Int)>()
+          for i, (color, symbol) in stitches {
+            if knitted_as[color] != symbol { off.push(points[i]) }
+          }
+
+          ways.push(NearPlace { x, y, mirror, knitted_as, off })
+        }
+      }
+
+      if ways.min_by(way => (way.off.size, way.mirror, way.knitted_as[..])) is some(best) {
+        found.push(best)
+      }
+    }
+  }
+
+  found
 }

@@ -110,6 +110,22 @@ pub fn charted(grid: Grid, knitting: Knitting, symbols: Str) -> Chart {
   Chart { name: "", line: 1, knitting, palette, grid: Grid { ..grid, stitches } }
 }
 
+// Cuts a piece from a chart, gets up to three of its stitches wrong, and marks some with `?`.
+pub fn half_remembered(edit rng: random.Rng, chart: Grid, max_size: Int) -> Chart {
+  var piece = random_piece(edit rng, chart, max_size)
+  size = piece.stitches.size
+  for _ in 0..rng.below(4) {
+    piece.stitches[rng.below(size)] = piece.stitches[rng.below(size)]
+  }
+
+  marked = Color(99)
+  for _ in 0..rng.below(2) * rng.below(size) { piece.stitches[rng.below(size)] = marked }
+
+  var motif = charted(piece, :flat, "hgfedcbaz")
+  if piece.stitches.find(marked) is some(at) { motif.palette[motif.grid.stitches[at]] = '?' }
+  motif
+}
+
 // Saves these charts on the test's disk, and opens their index.
 pub fn index_of_charts(all: [Chart]) -> Index {
   var lister = keys.Lister.new()

@@ -1,0 +1,64 @@
+import random
+import ./charts { Chart, Knitting }
+import ./model { NearPlace }
+import ./records
+import ./samples { any_chart, charted, half_remembered }
+
+// Returns the finds as the model gives them, once they've been compared with their tally.
+fn Matcher.places(edit self, chart: Chart) -> List<NearPlace> {
+  bytes = records.pack(chart, "file")
+  record = records.open(bytes) else panic("it was just packed")
+  sheet = unpack(@motif, Drawable.of(record)) else return []
+  tally = @count(sheet) else return []
+  var places = List<NearPlace>(), finds = List<Find>()
+  for y, count in tally.counts {
+    @list_row(sheet, y, edit finds)
+    expect finds.size == count
+    for find in finds {
+      Details { knitted_as, off } = @details(sheet, find)
+      expect off.size == find.off
+      points = off.map(at => (Int(at.x), Int(at.y)))
+      places.push(NearPlace { x: find.x, y, mirror: Int(find.mirror), knitted_as, off: points })
+    }
+  }
+
+  expect places.map(place => place.off.size).min() == tally.least_off
+  places
+}
+
+fn chart_of(rows: Str) -> Chart { charts.parse(rows.replace(" ", "\n"))[0] }
+
+fn matcher_for(motif: Chart, max_off: OffCount) -> Matcher {
+  Matcher.new(Loose.of(motif, '?', max_off) else panic("it has a stitch that isn't marked"))
+}
+
+// Returns each find's column, mirror image and number of stitches off.
+fn found(motif: Str, max_off: OffCount, chart: Str) -> List<(Int, Int, Int)> {
+  var matcher = matcher_for(chart_of(motif), max_off)
+  matcher.places(chart_of(chart)).map(place => (place.x, place.mirror, Int(place.off.size)))
+}
+
+test found {
+  "#?..", 0, "xzoo"               => [(0, 0, 0)]
+  "#?..", 0, "oozx"               => [(0, 1, 0)]  // The mark is mirrored too.
+  "#?..", 0, "xooz"               => []
+  "??? ?#. ???", 0, "xo"          => [(0, 0, 0)]  // What's dropped needn't fit.
+  "#??.", 0, "round: xoo"         => []           // What's left must.
+  "#?.", 0, "round: oxoo"         => [(1, 0, 0), (3, 0, 0)]
+  "#?.", 0, "oxoo"                => [(1, 0, 0)]
+  "... .#. ...", 9, "ooo ooo ooo" => []  // Plain knitting isn't a dot.
+  "#...", 2, "ooox"               => [(0, 1, 0)]  // Fewer stitches off beat an earlier mirror image.
+  "#...", 2, "xcba"               => [(0, 0, 2)]
+  "#...", 1, "xcba"               => []
+}
+
+test "one matcher agrees with the model on chart after chart" (seed: u64) {
+  var rng = random.new(seed)
+  all = List.filled_by(2, _ => charted(any_chart(edit rng), Knitting.all[rng.below(2)], "x.ä#o"))
+  motif = half_remembered(edit rng, all[1].grid, [3, 5, 9][rng.below(3)])
+  max_off = OffCount([0, 1, 2, 3, rng.below(10)][rng.below(5)])
+  var matcher = matcher_for(motif, max_off)
+  for chart in all {
+    expect matcher.places(chart) == model.near_places(motif, '?', max_off, chart)
+  }
+}
