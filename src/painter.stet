@@ -79,7 +79,7 @@ data MirrorStyle {
 
 pub fn Style.new(motif: Chart, margin: Size) -> Style {
   mirrors = Mirror.all.map(mirror => MirrorStyle {
-    words: padded(report.mirror_words(motif, mirror)),
+    words: padded(report.mirror_words(motif.palette, mirror)),
     anchors: report.anchors(motif, mirror),
   })
 

@@ -4,17 +4,22 @@
 import printf
 import unicode
 import ./charts { Chart, Knitting, Symbol }
+import ./loose { Loose, OffCount }
 import ./matcher { Find }
 import ./motif { Mirror, Point }
+import ./near
 import ./records { Record }
 import ./sections { Unreadable }
 import ./strips { Strips }
 
-// Returns a line such as "Cuff (mittens.chart:12): 2 finds".
-pub fn heading(chart: Record, find_count: Size) -> Text {
+// Returns a line such as "Cuff (mittens.chart:12): 2 finds, at best 1 stitch off".
+pub fn heading(chart: Record, find_count: Size, least_off: OffCount = 0) -> Text {
   title = chart.title.utf8() else fail Unreadable.damaged
-  "{printf.replace_control_chars(title)}: {find_count.with_noun("find", "finds")}\n"
+  at_best = if least_off == 0 { "" } else { ", at best {stitches_off(least_off)}" }
+  "{printf.replace_control_chars(title)}: {find_count.with_noun("find", "finds")}{at_best}\n"
 }
+
+fn stitches_off(count: Size) -> Text { "{count.with_noun("stitch", "stitches")} off" }
 
 // A chart whose symbols have been checked.
 pub data Drawable { knitting: Knitting, palette: List<Symbol>, stitches: Strips }
@@ -28,21 +33,59 @@ pub fn Drawable.of(chart: Record) -> Drawable {
   Drawable { knitting: chart.knitting, palette, stitches: chart.stitches }
 }
 
+// The stitches that a find covers. (x, y) is the top left one.
+data Frame { x: Size, y: Size, width: Size, height: Size }
+
+fn Frame.of(sought: Chart, find: Find) -> Frame {
+  Frame { x: find.x, y: find.y, width: sought.grid.width, height: sought.grid.height }
+}
+
 // Adds a find's description and picture, and a blank line.
 pub fn show(edit out: Text, chart: Drawable, sought: Chart, find: Find, margin: Size) {
   describe(edit out, chart, sought, find)
-  draw(edit out, chart, sought, find, margin)
+  draw(edit out, chart, Frame.of(sought, find), margin)
   out.add("\n")
+}
+
+// The same for a loose motif, with a line for any stitches that are off.
+pub fn show_near(
+  edit out: Text,
+  chart: Drawable,
+  sought: Loose,
+  find: near.Find,
+  details: near.Details,
+  margin: Size,
+) {
+  frame = Frame { x: find.x, y: find.y, width: sought.width, height: sought.height }
+  locate(edit out, chart, frame)
+  out.add(mirror_words(sought.palette, find.mirror))
+  for symbol in details.knitted_as { out.add(" {symbol}") }
+  out.add("\n")
+
+  if not details.off.is_empty() {
+    (width, height) = (chart.stitches.width, chart.stitches.height)
+    names = details.off.map(at => {
+      "row {height - frame.y - at.y} stitch {width - (frame.x + at.x) % width}"
+    })
+
+    out.add("  {stitches_off(names.size)}: {names.join(", ")}\n")
+  }
+
+  draw(edit out, chart, frame, margin)
+  out.add("\n")
+}
+
+// Returns about how many bytes `show_near` adds.
+pub fn near_size(chart: Strips, sought: Loose, margin: Size) -> Size {
+  lines = min(sought.height + 2 * margin, chart.height) + 4
+  columns = min(sought.width + 2 * margin, chart.width) + 8
+  2 * lines * columns + 8 * sought.width + 20 * sought.max_off
 }
 
 // Adds a line that says where and how the motif was found.
 fn describe(edit out: Text, chart: Drawable, sought: Chart, find: Find) {
-  (width, height) = (chart.stitches.width, chart.stitches.height)
-  right = find.x + sought.grid.width - 1
-  out.add("  {span("row", "rows", height - find.y - sought.grid.height + 1, height - find.y)}")
-  out.add(", {span("stitch", "stitches", width - right % width, width - find.x)}")
-  if right >= width { out.add(" across the side edge") }
-  out.add(mirror_words(sought, find.mirror))
+  locate(edit out, chart, Frame.of(sought, find))
+  out.add(mirror_words(sought.palette, find.mirror))
   for anchor in anchors(sought, find.mirror) {
     out.add(" {symbol_at(chart, find.x + anchor.x, find.y + anchor.y)}")
   }
@@ -50,9 +93,17 @@ fn describe(edit out: Text, chart: Drawable, sought: Chart, find: Find) {
   out.add("\n")
 }
 
-pub fn mirror_words(sought: Chart, mirror: Mirror) -> Text {
+fn locate(edit out: Text, chart: Drawable, frame: Frame) {
+  (width, height) = (chart.stitches.width, chart.stitches.height)
+  right = frame.x + frame.width - 1
+  out.add("  {span("row", "rows", height - frame.y - frame.height + 1, height - frame.y)}")
+  out.add(", {span("stitch", "stitches", width - right % width, width - frame.x)}")
+  if right >= width { out.add(" across the side edge") }
+}
+
+pub fn mirror_words(palette: [Symbol], mirror: Mirror) -> Text {
   var words = ", {mirror.description}, with"
-  for symbol in sought.palette { words.add(" {symbol}") }
+  for symbol in palette { words.add(" {symbol}") }
   words + " knitted as"
 }
 
@@ -85,21 +136,21 @@ fn span(singular: Str, plural: Str, first: Int, last: Int) -> Text {
 }
 
 // Adds a picture of the find in a frame, with up to `margin` stitches on each side of it.
-fn draw(edit out: Text, chart: Drawable, sought: Chart, find: Find, margin: Size) {
+fn draw(edit out: Text, chart: Drawable, frame: Frame, margin: Size) {
   (width, height) = (chart.stitches.width, chart.stitches.height)
-  (right, bottom) = (find.x + sought.grid.width, find.y + sought.grid.height)
-  (before, after) = margins(chart.knitting, width, find.x, sought.grid.width, margin)
+  (right, bottom) = (frame.x + frame.width, frame.y + frame.height)
+  (before, after) = margins(chart.knitting, width, frame.x, frame.width, margin)
 
   // Each stitch has a gap on its left, which is where the frame's sides go.
   symbol_width = chart.palette.map(symbol => unicode.char_width(symbol)).max() else 1
   indent = " ".repeat(2 + before * (symbol_width + 1))
-  rule = "─".repeat(sought.grid.width * (symbol_width + 1) - 1)
+  rule = "─".repeat(frame.width * (symbol_width + 1) - 1)
 
-  for y in max(find.y - margin, 0)..min(bottom + margin, height) {
-    if y == find.y { out.add("{indent}┌{rule}┐\n") }
+  for y in max(frame.y - margin, 0)..min(bottom + margin, height) {
+    if y == frame.y { out.add("{indent}┌{rule}┐\n") }
     out.add("  ")
-    for x in find.x - before..=right + after {
-      out.add(if find.y <= y < bottom and (x == find.x or x == right) { "│" } else { " " })
+    for x in frame.x - before..=right + after {
+      out.add(if frame.y <= y < bottom and (x == frame.x or x == right) { "│" } else { " " })
       if x == right + after { break }
       symbol = symbol_at(chart, x, y)
       out.push_char(symbol)

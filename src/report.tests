@@ -7,7 +7,7 @@ fn shown(chart: Str, sought: Str, find: Find, margin: Size) -> Text {
   bytes = records.pack(chart_of(chart), "file")
   indexed = Drawable.of(opened(bytes))
   describe(edit out, indexed, chart_of(sought), find)
-  draw(edit out, indexed, chart_of(sought), find, margin)
+  draw(edit out, indexed, Frame.of(chart_of(sought), find), margin)
   out
 }
 
@@ -49,6 +49,36 @@ test "wide symbols stay in their columns" {
       └─────┘
 
     """
+}
+
+test "the stitches that are off are named in the chart's numbers, across its edge too" {
+  bytes = records.pack(chart_of("round:\n....\nx.xo\n..#o\n....\n...."), "file")
+  sought = try Loose.of(chart_of("?ba\nbba"), '?', 2)
+  details = near.Details {
+    knitted_as: ['o', 'x'],
+    off: [Point { x: 2, y: 0 }, Point { x: 0, y: 1 }],
+  }
+
+  find = near.Find { x: 2, y: 1, mirror: :both, off: 2 }
+  var out = ""
+  show_near(edit out, Drawable.of(opened(bytes)), sought, find, details, 0)
+  expect out == """
+      rows 3-4, stitches 4-2 across the side edge, mirrored and upside down, with b a knitted as o x
+      2 stitches off: row 4 stitch 4, row 3 stitch 2
+      ┌─────┐
+      │x o x│ 4
+      │# o .│ 3
+      └─────┘
+
+
+    """
+}
+
+test "a heading says how close a chart is, unless it has an exact find" {
+  bytes = records.pack(chart_of("#"), "f")
+  expect heading(opened(bytes), 2, 0) == "f:1: 2 finds\n"
+  expect heading(opened(bytes), 2, 1) == "f:1: 2 finds, at best 1 stitch off\n"
+  expect heading(opened(bytes), 1, 9) == "f:1: 1 find, at best 9 stitches off\n"
 }
 
 test "a heading is safe to print" {
