@@ -3,9 +3,12 @@ import cores
 import io
 import ./charts { Chart }
 import ./index { Index }
+import ./loose { Loose }
 import ./matcher { Find, Matcher, Sought }
+import ./near
 import ./painter { Canvas, Painter, Style }
 import ./records
+import ./report { Drawable }
 import ./search { Candidate }
 
 // These count bytes of pictures. Only tests change them.
@@ -64,8 +67,36 @@ pub fn list(index: Index, motif: Chart) -> Totals {
   totals
 }
 
+// The same for a loose motif, with the closest charts first.
+pub fn list_near(index: Index, motif: Loose) -> Totals {
+  // A chart is only ever opened from bytes that match their checksum.
+  claim never uses records.open except [search.open_record]
+
+  // Nothing is printed until the search has read all its charts.
+  claim never uses Stdout except [io.with_stdout]
+  claim before io.with_stdout(_) { search.search_near returned _ }
+
+  hits = search.search_near(index, motif, (chart, _, tally) => {
+    find_count = Size(tally.counts.sum())
+    (report.heading(chart, find_count, tally.least_off), find_count)
+  })
+
+  totals = Totals { chart_count: hits.size, find_count: hits.sum(((_, find_count)) => find_count) }
+  io.with_stdout(print => {
+    for (heading, _) in hits { print(heading) }
+    print(summary(index, totals))
+  })
+
+  totals
+}
+
 // A chart that has finds, and about how many bytes each takes to show.
-data Hit { chart: Candidate, find_count: Size, find_size: Size }
+data Hit {
+  chart: Candidate,
+  find_count: Size,
+  find_size: Size,
+  tally: near.Tally? = none,  // Only for a loose motif.
+}
 
 // Prints each chart that has the motif, and its finds in their surroundings.
 pub fn show(index: Index, motif: Chart, margin: Size, sizes: Sizes = Sizes {}) -> Totals {
@@ -81,6 +112,27 @@ pub fn show(index: Index, motif: Chart, margin: Size, sizes: Sizes = Sizes {}) -
     hits.push(Hit { chart, find_count, find_size: style.find_size(record.stitches) })
   })
 
+  print_hits(index, parts, :exact(style, Painter.new(), Matcher.new(sought), []), sizes)
+}
+
+// The same for a loose motif, with the closest charts first.
+pub fn show_near(index: Index, motif: Loose, margin: Size, sizes: Sizes = Sizes {}) -> Totals {
+  // A chart is only ever opened from bytes that match their checksum.
+  claim never uses records.open except [search.open_record]
+
+  // Nothing is printed until the search has read all its charts.
+  claim never uses Stdout except [io.with_stdout]
+  claim before io.with_stdout(_) { search.search_near returned _ }
+
+  hits = search.search_near(index, motif, (record, chart, tally) => {
+    find_size = report.near_size(record.stitches, motif, margin)
+    Hit { chart, find_count: tally.counts.sum(), find_size, tally }
+  })
+
+  print_hits(index, [hits], :near(near.Matcher.new(motif), margin), sizes)
+}
+
+fn print_hits(index: Index, parts: [List<Hit>], tools: Tools, sizes: Sizes) -> Totals {
   var totals = Totals {}, work = 0.0
   for hits in parts {
     for hit in hits {
@@ -90,9 +142,9 @@ pub fn show(index: Index, motif: Chart, margin: Size, sizes: Sizes = Sizes {}) -
   }
 
   if work < F64(sizes.for_cores) {
-    var cursor = Cursor {}, easel = Easel.new(sought)
+    var cursor = Cursor {}, easel = Easel.new(tools)
     while cursor.next(parts, sizes.piece) is some(piece) {
-      easel.paint(index, style, parts, piece)
+      easel.paint(index, parts, piece)
       print(easel.canvas.text())
     }
   } else {
@@ -103,8 +155,8 @@ pub fn show(index: Index, motif: Chart, margin: Size, sizes: Sizes = Sizes {}) -
         :in_order,
         0,
         piece => {
-          var easel = Easels.borrow() else Easel.new(sought)
-          easel.paint(index, style, parts, piece)
+          var easel = Easels.borrow() else Easel.new(tools)
+          easel.paint(index, parts, piece)
           easel
         },
         (edit _, take easel) => {
@@ -145,13 +197,13 @@ fn Cursor.next(edit self, parts: [List<Hit>], size: Size) -> Piece? {
 }
 
 // All that it takes to paint a piece.
-data Easel { canvas: Canvas, painter: Painter, matcher: Matcher, finds: List<Find> = [] }
+data Easel { canvas: Canvas, tools: Tools }
 
-fn Easel.new(sought: Sought) -> Easel {
-  Easel { canvas: Canvas.new(), painter: Painter.new(), matcher: Matcher.new(sought) }
-}
+type Tools = exact(Style, Painter, Matcher, List<Find>) | near(near.Matcher, margin: Size)
 
-fn Easel.paint(edit self, index: Index, style: Style, parts: [List<Hit>], piece: Piece) {
+fn Easel.new(tools: Tools) -> Easel { Easel { canvas: Canvas.new(), tools } }
+
+fn Easel.paint(edit self, index: Index, parts: [List<Hit>], piece: Piece) {
   @canvas.clear()
   hits = parts[piece.part][piece.first_hit..=piece.last_hit]
   var done = 0
@@ -163,11 +215,50 @@ fn Easel.paint(edit self, index: Index, style: Style, parts: [List<Hit>], piece:
       from = if done == 0 { piece.from } else { 0 }
       done += 1
       to = if done == hits.size { piece.to } else { hit.find_count }
-      if from == 0 { @canvas.add_heading(chart, hit.find_count) }
-      @matcher.list(chart.stitches, chart.knitting, hit.chart.strips, from, to, edit @finds)
-      @painter.paint(style, chart, @finds, edit @canvas)
+      match edit @tools {
+        :exact(style, painter, matcher, finds) => {
+          if from == 0 { @canvas.add_heading(chart, hit.find_count) }
+          matcher.list(chart.stitches, chart.knitting, hit.chart.strips, from, to, edit finds)
+          painter.paint(style, chart, finds, edit @canvas)
+        }
+        :near(matcher, margin) => {
+          tally = hit.tally else panic("a loose motif's hits have one")
+          if from == 0 {
+            @canvas.add(report.heading(chart, hit.find_count, tally.least_off))
+          }
+
+          paint_near(edit matcher, Drawable.of(chart), tally, from, to, margin, edit @canvas)
+        }
+      }
     },
   )
+}
+
+// Adds a chart's finds from number `from` up to number `to`. Only their rows are searched again.
+fn paint_near(
+  edit matcher: near.Matcher,
+  chart: Drawable,
+  tally: near.Tally,
+  from: Size,
+  to: Size,
+  margin: Size,
+  edit canvas: Canvas,
+) {
+  sheet = near.unpack(matcher.motif, chart) else panic("the chart has finds")
+  var above = 0, finds = List<near.Find>(), text = ""
+  for y, count in tally.counts {
+    (first, end) = (max(from - above, 0), min(to - above, count))
+    above += count
+    if first >= end { continue }
+
+    matcher.list_row(sheet, y, edit finds)
+    for find in finds[first..end] {
+      details = matcher.details(sheet, find)
+      report.show_near(edit text, chart, matcher.motif, find, details, margin)
+    }
+  }
+
+  canvas.add(text)
 }
 
 // The easels that aren't in use. New memory costs more than painting it does.

@@ -1,10 +1,10 @@
 import random
 import system { FakeDisk, FakeStdout }
 import ./charts { Knitting }
+import ./loose { OffCount }
 import ./model
-import ./motif { Mirror }
-import ./report
-import ./samples { any_chart, charted, index_of_charts, random_piece }
+import ./motif { Mirror, Point }
+import ./samples { any_chart, charted, half_remembered, index_of_charts, random_piece }
 import ./sections { Unreadable }
 
 with Fs, Disk, FileInfo, FileControl = FakeDisk.new(), Stdout, Console = FakeStdout.new()
@@ -45,6 +45,64 @@ test "the answer is the model's, however it's cut into pieces" (seed: u64, on_co
   expect Stdout.out.utf8() == modeled(all, motif, 1) + modeled(all, motif, none)
 }
 
+// The same for a loose motif.
+fn modeled_near(all: [Chart], drawn: Chart, max_off: OffCount, margin: Size?) -> Text {
+  motif = Loose.of(drawn, '?', max_off) else panic("it has a stitch that isn't marked")
+  places_in = all.map(chart => model.near_places(drawn, '?', max_off, chart))
+  var text = "", chart_count = 0, find_count = 0
+  for least_off in 0..=max_off {
+    for number, places in places_in {
+      if places.map(place => place.off.size).min() != least_off { continue }
+      chart_count += 1
+      find_count += places.size
+
+      bytes = records.pack(all[number], "sample")
+      record = records.open(bytes) else panic("it was just packed")
+      text.add(report.heading(record, places.size, least_off))
+      for place in places {
+        off = place.off.map(((x, y)) => Point { x, y })
+        find = near.Find { x: place.x, y: place.y, mirror: Mirror.all[place.mirror], off: off.size }
+        details = near.Details { knitted_as: place.knitted_as, off }
+        report.show_near(edit text, Drawable.of(record), motif, find, details, margin else break)
+      }
+    }
+  }
+
+  text + "{find_count.with_noun("find", "finds")} in {chart_count} of {all.size} charts.\n"
+}
+
+test "a loose motif's answer is the model's, however it's cut" (seed: u64, on_cores: Bool) {
+  var rng = random.new(seed)
+  all = List.filled_by(3, number => {
+    chart = charted(any_chart(edit rng), Knitting.all[rng.below(2)], "x.ä#o")
+    Chart { ..chart, name: "Chart {number}" }
+  })
+
+  (drawn, max_off) = (half_remembered(edit rng, all[rng.below(3)].grid, 5), rng.below(4))
+  (index, motif) = (index_of_charts(all), try Loose.of(drawn, '?', max_off))
+  sizes = Sizes {
+    piece: [1, 1000, 100_000][rng.below(3)],
+    for_cores: if on_cores { 0 } else { 1 << 40 },
+  }
+
+  _ = show_near(index, motif, 1, sizes)
+  _ = list_near(index, motif)
+  expect Stdout.out.utf8()
+    == modeled_near(all, drawn, max_off, 1) + modeled_near(all, drawn, max_off, none)
+}
+
+test "charts that are as close stay in order, from one shelf to the next" {
+  all = List.filled_by(12, number => {
+    rows = ["abbc", "abcd", "abbb", "aaaa"][number % 4]
+    charts.parse("flat: {number} {"Long ".repeat(5000)}\n{rows}")[0]
+  })
+
+  (index, drawn) = (index_of_charts(all), charts.parse("#...")[0])
+  expect index.shelves.size > 2
+  _ = show_near(index, try Loose.of(drawn, none, 2), 0)
+  expect Stdout.out.utf8() == modeled_near(all, drawn, 2, 0)
+}
+
 test "nothing is printed if the last chart is damaged" {
   chart = charts.parse("flat: {"Long ".repeat(5000)}\nab")[0]
   expect index_of_charts(List.filled(6, chart) + [Chart { ..chart, name: "Last" }]).shelves.size > 1
@@ -55,5 +113,9 @@ test "nothing is printed if the last chart is damaged" {
   opened = index.open("index")
   expect show(opened, chart, 1, Sizes { piece: 1 }) fails Unreadable.damaged
   expect list(opened, chart) fails Unreadable.damaged
+
+  motif = try Loose.of(chart, none, 1)
+  expect show_near(opened, motif, 1, Sizes { piece: 1 }) fails Unreadable.damaged
+  expect list_near(opened, motif) fails Unreadable.damaged
   expect Stdout.out.is_empty()
 }

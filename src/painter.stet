@@ -28,7 +28,7 @@ pub inline fn Canvas.make_room(edit self, size: Int) {
   if @size + size + spare > @bytes.size { @bytes.grow_to(@size + size + spare, 0) }
 }
 
-fn Canvas.add(edit self, text: [u8]) {
+pub fn Canvas.add(edit self, text: [u8]) {
   @make_room(text.size)
   @bytes[@size..@size + text.size].copy_from(text)
   @size += text.size

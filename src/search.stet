@@ -3,8 +3,11 @@ import cores
 import io
 import ./index { Index, Shelf }
 import ./leads { Leads }
-import ./matcher { Matcher, Sought, StripSet }
+import ./loose { Loose }
+import ./matcher { Matcher, Sought, StripSet, every_strip }
+import ./near
 import ./records { Record }
+import ./report { Drawable }
 import ./sections { Checked, Section, Unreadable }
 
 // With fewer leads than this, one core is done before the others have started.
@@ -31,7 +34,7 @@ pub fn search<Part: Copy + Owned>(
   shelves =
     index.shelves.filter(shelf => found_leads.among(shelf.first_strip, shelf.strip_count) != 0)
   jobs = if found_leads.count < min_leads_for_cores { 1 } else { job_count }
-  cores.map(shelves.chunks(max(shelves.size.ceil_div(jobs), 1)).map(job => copy job), job => {
+  cores.map(divide(shelves, jobs), job => {
     var part = copy empty, checker = Matcher.new(sought)
     for shelf in job {
       candidates = candidates_on(index, shelf, found_leads)
@@ -49,6 +52,46 @@ pub fn search<Part: Copy + Owned>(
 
     part
   })
+}
+
+// Does as `search` does for a loose motif, and returns what `describe` makes of each chart that
+// has finds. The closest come first, and they're otherwise in order.
+//
+// A stitch that's marked or wrong spoils the key of each square that it's in, and that may be all
+// of them. So this reads every chart, and none of the lists.
+pub fn search_near<Hit: Copy + Owned>(
+  index: Index,
+  motif: Loose,
+  describe: concurrent fn(Record, Candidate, near.Tally) -> Hit fails Unreadable,
+) -> List<Hit> {
+  parts = cores.map(divide(index.shelves, job_count), job => {
+    var part = List<(Int, Hit)>(), checker = near.Matcher.new(motif)
+    for shelf in job {
+      var all = List<Candidate>()
+      index.each_on_shelf(shelf, (section, _, _) => {
+        all.push(Candidate { section, strips: every_strip })
+      })
+
+      each_record(
+        index,
+        all,
+        each => each.section,
+        (candidate, chart) => {
+          sheet = near.unpack(motif, Drawable.of(chart)) else return
+          tally = checker.count(sheet) else return
+          part.push((tally.least_off, describe(chart, candidate, tally)))
+        },
+      )
+    }
+
+    part
+  })
+
+  parts.flatten().sorted_by(((least_off, _)) => least_off).map(((_, hit)) => hit)
+}
+
+fn divide(shelves: [Shelf], jobs: Int) -> List<List<Shelf>> {
+  shelves.chunks(max(shelves.size.ceil_div(jobs), 1)).map(job => copy job)
 }
 
 fn candidates_on(index: Index, shelf: Shelf, found_leads: Leads) -> List<Candidate> {
