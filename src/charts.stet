@@ -47,6 +47,12 @@ fn stands_alone(character: Char) -> Bool {
       or unicode.category(character) is :nonspacing_mark | :spacing_mark | :enclosing_mark)
 }
 
+// Returns none unless the text is one character that could be a stitch.
+pub fn lone_stitch(text: [u8]) -> Symbol? {
+  [character] = (try text.utf8()).char_list() else return none
+  if stands_alone(character) { Symbol.of(character) } else { none }
+}
+
 pub data Chart {
   name: Text,  // This is empty if the chart has none.
   line: Size,  // Where it starts in its file.

@@ -3,9 +3,10 @@ import cli
 import io
 import system
 import ./answer
-import ./charts { Chart }
+import ./charts { Chart, Symbol }
 import ./index
 import ./indexing
+import ./loose { Loose, OffCount }
 import ./sections
 
 // Finds a motif in colorwork charts, even when it's mirrored or knitted in other colors.
@@ -20,13 +21,18 @@ data IndexOptions {
 }
 
 data FindOptions {
-  margin: Size = 2,  // how many stitches to show around each find
-  list: Bool,        // only list the charts
+  margin: Size = 2,   // how many stitches to show around each find
+  list: Bool,         // only list the charts
+  any: Text?,         // a character that stands for any stitch in the motif
+  off: OffCount = 0,  // how many of the motif's other stitches may differ
 }
 
 Command is cli.Cli
 IndexOptions is cli.Cli { out as "-o --out" }
-FindOptions is cli.Cli { margin as "-m --margin N", list as "-l --list" }
+
+FindOptions is cli.Cli {
+  margin as "-m --margin N", list as "-l --list", any as "--any C", off as "--off N"
+}
 
 // A reason to stop, in words for the user.
 data Trouble { message: Text }
@@ -51,6 +57,24 @@ fn make_index(sources: [cli.File], out: cli.File) {
   io.with_stdout(print => print("Indexed {chart_count} with {stitch_count} from {file_count}.\n"))
 }
 
+// What to look for. Only an exact motif can be looked up in the index's lists.
+type Wanted = exact(Chart) | near(Loose)
+
+fn read_wanted(file: cli.FileOrDash, options: FindOptions) -> Wanted {
+  mark = if options.any is some(argument) { some(read_mark(argument)) } else { none }
+  motif = read_motif(file)
+  if options.off == 0 and not motif.palette.any(symbol => mark == symbol) { return :exact(motif) }
+
+  message = "{file.text()}: the motif has only the character that --any names"
+  :near(Loose.of(motif, mark, options.off) else fail Trouble { message })
+}
+
+fn read_mark(argument: Str) -> Symbol {
+  // A byte that isn't UTF-8 arrives as a character, so this goes back to what was typed.
+  charts.lone_stitch(system.raw_name_bytes(argument))
+    else fail Trouble { message: "--any must be one character that could be a stitch" }
+}
+
 fn read_motif(file: cli.FileOrDash) -> Chart {
   text = io.reader_or_stdin(file.path()).read_all()
   found = charts.parse(text) catch e {
@@ -63,7 +87,7 @@ fn read_motif(file: cli.FileOrDash) -> Chart {
 }
 
 // Prints the finds, and returns whether there were any.
-fn find_motif(index_file: cli.File, motif: Chart, options: FindOptions) -> Bool {
+fn find_motif(index_file: cli.File, wanted: Wanted, options: FindOptions) -> Bool {
   // Past its signature, the index is only read by the functions that compare checksums.
   claim never uses files except [
     sections.open,
@@ -73,10 +97,11 @@ fn find_motif(index_file: cli.File, motif: Chart, options: FindOptions) -> Bool 
   ]
 
   opened = index.open(index_file.path())
-  totals = if options.list {
-    answer.list(opened, motif)
-  } else {
-    answer.show(opened, motif, options.margin)
+  totals = match wanted {
+    :exact(motif) if options.list => answer.list(opened, motif)
+    :exact(motif) => answer.show(opened, motif, options.margin)
+    :near(motif) if options.list => answer.list_near(opened, motif)
+    :near(motif) => answer.show_near(opened, motif, options.margin)
   }
 
   totals.find_count > 0
@@ -93,7 +118,7 @@ fn run(command: Command) -> u8 {
     :find(index_file, motif_file, options) => {
       has_finds = find_motif(
         index_file,
-        read_motif(motif_file),
+        read_wanted(motif_file, options),
         options,
       ) catch sections.Unreadable(why) {
         fail Trouble { message: "{index_file.text()}: {why}" }

@@ -285,6 +285,184 @@ test "a bad motif, index or margin is refused" with scenarios {
   })
 }
 
+const stars = """
+  flat: Cuff
+  ..#..
+  .#.#.
+  ##.##
+  .###.
+  .x#..
+
+  flat: Hat
+  wwrww
+  wrrrw
+  rrwrw
+  wrrrw
+  wwrww
+
+  round: Mitten
+  wbgbbbwb
+  wwbbbbbw
+  bwwbbbww
+  wwbbbbbw
+  wbwbbbgb
+  """
+
+fn with_stars(scene: fn()) {
+  with_tool(() => {
+    write_file("a.chart", stars)
+    expect run_command("index a.chart --out db")
+      == CommandResult { stdout: "Indexed 3 charts with 90 stitches from 1 file.\n" }
+    scene()
+  })
+}
+
+const marked_star = "?.#.??\n.###.?\n##.##?\n.###.?\n?.#.??\n"
+
+test "a marked stitch matches anything, and a column of them at the edge is dropped"
+    with scenarios {
+  with_stars(() => {
+    expect run_command("find db - --any ? --margin 1", input: marked_star) == CommandResult {
+      stdout: """
+        Mitten (a.chart:15): 1 find
+          rows 1-5, stitches 6-2 across the side edge, as drawn, with . # knitted as b w
+            ┌─────────┐
+           b│w b w b g│b  5
+           b│b w w w b│b  4
+           b│w w b w w│b  3
+           b│b w w w b│b  2
+           b│g b w b w│b  1
+            └─────────┘
+
+        1 find in 1 of 3 charts.
+
+        """,
+    }
+  })
+}
+
+test "near finds name the stitches that are off, and the closest chart is first" with scenarios {
+  with_stars(() => {
+    expect run_command("find db - --any ? --off 2 --margin 0", input: marked_star)
+      == CommandResult {
+        stdout: """
+          Mitten (a.chart:15): 1 find
+            rows 1-5, stitches 6-2 across the side edge, as drawn, with . # knitted as b w
+            ┌─────────┐
+            │w b w b g│ 5
+            │b w w w b│ 4
+            │w w b w w│ 3
+            │b w w w b│ 2
+            │g b w b w│ 1
+            └─────────┘
+
+          Hat (a.chart:8): 1 find, at best 1 stitch off
+            rows 1-5, stitches 1-5, as drawn, with . # knitted as w r
+            1 stitch off: row 3 stitch 1
+            ┌─────────┐
+            │w w r w w│ 5
+            │w r r r w│ 4
+            │r r w r w│ 3
+            │w r r r w│ 2
+            │w w r w w│ 1
+            └─────────┘
+
+          Cuff (a.chart:1): 1 find, at best 2 stitches off
+            rows 1-5, stitches 1-5, as drawn, with . # knitted as . #
+            2 stitches off: row 4 stitch 3, row 1 stitch 4
+            ┌─────────┐
+            │. . # . .│ 5
+            │. # . # .│ 4
+            │# # . # #│ 3
+            │. # # # .│ 2
+            │. x # . .│ 1
+            └─────────┘
+
+          3 finds in 3 of 3 charts.
+
+          """,
+      }
+  })
+}
+
+test "a list says how close each chart is" with scenarios {
+  with_stars(() => {
+    star = "..#..\n.###.\n##.##\n.###.\n..#..\n"
+    expect run_command("find db - --off 2 --list", input: star) == CommandResult {
+      stdout: """
+        Hat (a.chart:8): 1 find, at best 1 stitch off
+        Cuff (a.chart:1): 1 find, at best 2 stitches off
+        2 finds in 2 of 3 charts.
+
+        """,
+    }
+  })
+}
+
+fn with_rows(scene: fn()) {
+  with_tool(() => {
+    write_file("b.chart", "flat: Plain\noooo\n\nflat: Stripes\nxcba\n\nflat: Dot\nooo?\n")
+    expect run_command("index b.chart --out db")
+      == CommandResult { stdout: "Indexed 3 charts with 12 stitches from 1 file.\n" }
+    scene()
+  })
+}
+
+test "each color keeps a stitch, and a tie goes to the first symbols" with scenarios {
+  with_rows(() => {
+    expect run_command("find db - --off 2 --margin 0", input: "#...\n") == CommandResult {
+      stdout: """
+        Dot (b.chart:7): 1 find
+          row 1, stitches 1-4, mirrored, with # . knitted as ? o
+          ┌───────┐
+          │o o o ?│ 1
+          └───────┘
+
+        Stripes (b.chart:4): 1 find, at best 2 stitches off
+          row 1, stitches 1-4, as drawn, with # . knitted as x a
+          2 stitches off: row 1 stitch 3, row 1 stitch 2
+          ┌───────┐
+          │x c b a│ 1
+          └───────┘
+
+        2 finds in 2 of 3 charts.
+
+        """,
+    }
+  })
+}
+
+test "no character is special unless --any names it, and that one needn't occur" with scenarios {
+  with_rows(() => {
+    options = each("", " --off 0", " --any -", " --any 🟥 --off 0")
+    expect run_command("find db - --list{options}", input: "?...\n")
+      == CommandResult { stdout: "Dot (b.chart:7): 1 find\n1 find in 1 of 3 charts.\n" }
+  })
+}
+
+test "a loose motif that's nowhere exits with 1" with scenarios {
+  with_rows(() => {
+    expect run_command(each("find db - --off 9", "find db - --any a -l"), input: "ab\nba")
+      == CommandResult { exit_code: 1, stdout: "0 finds in 0 of 3 charts.\n" }
+  })
+}
+
+test "a bad --any or --off is refused" with scenarios {
+  with_rows(() => {
+    expect run_command("find db - --any ?", input: "??\n??\n")
+      == trouble("motif: -: the motif has only the character that --any names\n")
+    for mark in ["", "??", "\u{a0}", "\u{ad}", "\u{301}", "\u{1b}", "a\u{308}", "🇫🇮"] {
+      expect run_command("find db - --any={mark}", input: "#.")
+        == trouble("motif: --any must be one character that could be a stitch\n")
+    }
+
+    for count in ["-1", "10", "1.5", "two", "99999999999999999999"] {
+      result = run_command("find db - --off {count}", input: "#.")
+      expect result.exit_code == 2 and result.stdout == "" and result.stderr.contains("--off")
+    }
+  })
+}
+
 // Unlike the vee, this is large enough to be looked up.
 const peak = ".......\n...#...\n..#.#..\n.#...#.\n......."
 
@@ -293,14 +471,15 @@ const damaged = trouble("motif: db: the index is damaged, so make it again\n")
 test "a damaged index gives the right answer or none" (at: u16, flipped: u8) with scenarios {
   with_index(() => {
     write_file("peak", peak)
-    right = run_command("find db peak")
+    command = each("find db peak", "find db peak --off 2")
+    right = run_command(command)
     expect right.exit_code == 0
 
     var file = read_file_bytes("db") else panic("there is no index")
     file[Int(at) % file.size] ^= flipped
     write_file("db", file)
     expect [right, damaged, trouble("motif: db: this isn't a motif index\n")].has(
-      run_command("find db peak")
+      run_command(command)
     )
   })
 }
@@ -329,6 +508,7 @@ test "damage to any byte of the charts or their table is noticed" with scenarios
       file[at] ^= 16
       write_file("db", file)
       expect run_command("find db vee") == damaged
+      expect run_command("find db vee --off 1") == damaged
     }
   })
 }
@@ -354,7 +534,9 @@ fn check_wrong_roots(whole: [u8], motifs: [Str]) {
 test "a wrong root with the right checksum doesn't crash the search" with scenarios {
   set_time_limit(120s)
   with_index(() => {
-    check_wrong_roots(read_file_bytes("db") else panic("there is no index"), ["vee", "peak"])
+    check_wrong_roots(read_file_bytes("db") else panic("there is no index"), [
+      "vee", "peak", "vee --off 1",
+    ])
   })
 }
 
@@ -367,11 +549,12 @@ test "an index from the first version gives the same answers, and can be replace
     write_file("version-1.chart", old_charts)
     write_file("db", old_file)
     motifs = ["ab\ncc\nba", "..#.#..\n..###..\n###.###\n.#...#.\n###.###"]
-    before = motifs.map(motif => run_command("find db - --margin 70", input: motif))
+    command = "find db - --margin 70" + each("", " --any c --off 1")
+    before = motifs.map(motif => run_command(command, input: motif))
     expect before.all(result => result.exit_code == 0)
 
     expect run_command("index version-1.chart -o db").exit_code == 0
-    expect motifs.map(motif => run_command("find db - --margin 70", input: motif)) == before
+    expect motifs.map(motif => run_command(command, input: motif)) == before
   })
 }
 

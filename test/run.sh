@@ -27,8 +27,15 @@ code=0
 printf 'abc\n' | "$PROGRAM" find db - > out || code=$?
 test "$code" = 1
 
+# A mark in another encoding isn't taken for a character.
+code=0
+printf '#.\n' | "$PROGRAM" find db - --any "$(printf '\344')" > out 2> err || code=$?
+test "$code" = 2
+test "$(cat out err)" = 'motif: --any must be one character that could be a stitch'
+
 # Output that's lost is trouble like any other.
-for command in 'index charts --out db' 'find db charts/cuff.chart' 'find db charts/cuff.chart -l'; do
+for command in 'index charts --out db' 'find db charts/cuff.chart' 'find db charts/cuff.chart -l' \
+  'find db charts/cuff.chart --off 1' 'find db charts/cuff.chart --off 1 -l'; do
   code=0
   "$PROGRAM" $command > /dev/full 2> err || code=$?
   test "$code" = 2
