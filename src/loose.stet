@@ -49,3 +49,9 @@ pub inline fn Loose.mirrored(self, stitch: Stitch, mirror: Mirror) -> Point {
     y: if mirror.flips_y { @height - 1 - stitch.y } else { stitch.y },
   }
 }
+
+// Returns how far that is from the top left corner, if a row starts every `stride` stitches.
+pub fn Loose.offset(self, stitch: Stitch, mirror: Mirror, stride: Size) -> Size {
+  at = @mirrored(stitch, mirror)
+  at.y * stride + at.x
+}

@@ -3,7 +3,8 @@ import ./loose { Loose, OffCount, Stitch }
 import ./motif { Mirror, Point }
 import ./pairing { Pairer }
 import ./report { Drawable }
-import ./sheet { Sheet }
+import ./sheet { Sheet, run_size }
+import ./sieve { Clashes, Couple }
 
 // (x, y) is the motif's top left corner in the chart.
 pub data Find { x: Size, y: Size, mirror: Mirror, off: OffCount }
@@ -11,19 +12,40 @@ pub data Find { x: Size, y: Size, mirror: Mirror, off: OffCount }
 // Looks for one motif, in any number of charts.
 pub type Matcher {
   pub readonly motif: Loose,
-  by_color: List<List<Stitch>>,
+  scattered: List<Stitch>,
+  layout: Layout,
 
   // Working space.
-  under: List<List<Char>>,  // The chart's symbol under each stitch of `by_color`.
+  under: List<List<Char>>,  // For each color, the chart's symbol under each of its stitches.
   pairer: Pairer,
 }
 
 pub fn Matcher.new(motif: Loose) -> Matcher {
-  var by_color = List.filled(motif.palette.size, List<Stitch>())
-  for stitch in motif.stitches { by_color[stitch.color].push(stitch) }
+  scattered = sieve.scatter(motif.stitches)
+  layout = Layout.new(motif, scattered, motif.width)
+  under = layout.images[0].by_color.map(offsets => List.filled(offsets.size, ' '))
+  Matcher { motif, scattered, layout, under, pairer: Pairer.new() }
+}
 
-  under = by_color.map(stitches => List.filled(stitches.size, ' '))
-  Matcher { motif, by_color, under, pairer: Pairer.new() }
+// Where each mirror image's stitches are, in a sheet with this stride.
+data Layout { stride: Size, images: List<Image> }
+data Image { by_color: List<List<Size>>, couples: List<Couple> }
+
+fn Layout.new(motif: Loose, scattered: [Stitch], stride: Size) -> Layout {
+  images = Mirror.all.map(mirror => {
+    var by_color = List.filled(motif.palette.size, List<Size>())
+    for stitch in motif.stitches {
+      by_color[stitch.color].push(motif.offset(stitch, mirror, stride))
+    }
+
+    Image { by_color, couples: sieve.couples(motif, scattered, mirror, stride) }
+  })
+
+  Layout { stride, images }
+}
+
+inline fn Matcher.lay_out(edit self, sheet: Sheet) {
+  if @layout.stride != sheet.stride { @layout = Layout.new(@motif, @scattered, sheet.stride) }
 }
 
 // Returns none if the chart is too small for the motif.
@@ -48,17 +70,31 @@ pub fn Matcher.count(edit self, sheet: Sheet) -> Tally? {
 }
 
 // Replaces `finds` with those whose top is in row y, from the left.
-pub fn Matcher.list_row(edit self, sheet: Sheet, y: Size, edit finds: List<Find>) {
+pub simd fn Matcher.list_row(edit self, sheet: Sheet, y: Size, edit finds: List<Find>) {
   finds.clear()
-  for x in 0..sheet.knitting.start_columns(sheet.width, @motif.width) {
-    if @find_at(sheet, x, y) is some(find) { finds.push(find) }
+  @lay_out(sheet)
+  columns = sheet.knitting.start_columns(sheet.width, @motif.width)
+  for left in 0..columns by run_size {
+    var clashes: [Clashes; 4] = [[0; 32]; 4], is_ruled_out = true
+    for number, image in @layout.images {
+      clashes[number] = sieve.clashes(image.couples, sheet.from(left, y), @motif.max_off)
+      is_ruled_out = is_ruled_out and sieve.are_over(clashes[number], @motif.max_off)
+    }
+
+    if is_ruled_out { continue }
+    for k in 0..min(columns - left, run_size) {
+      least = [clashes[0][k], clashes[1][k], clashes[2][k], clashes[3][k]]
+      if @find_at(sheet, left + k, y, least) is some(find) { finds.push(find) }
+    }
   }
 }
 
-// Picks the first of the mirror images that have the fewest stitches off.
-fn Matcher.find_at(edit self, sheet: Sheet, x: Size, y: Size) -> Find? {
+// Picks the first of the mirror images that have the fewest stitches off. Each is known to have
+// at least its number in `least`.
+inline fn Matcher.find_at(edit self, sheet: Sheet, x: Size, y: Size, least: [u32; 4]) -> Find? {
   var best: Find? = none, allowed = @motif.max_off
-  for mirror in Mirror.all {
+  for number, mirror in Mirror.all {
+    if least[number] > allowed { continue }
     off = @pair_at(sheet, x, y, mirror, allowed) else continue
     best = Find { x, y, mirror, off }
     if off == 0 { break }
@@ -77,12 +113,10 @@ fn Matcher.pair_at(
   mirror: Mirror,
   max_off: OffCount,
 ) -> OffCount? {
-  for color, stitches in @by_color {
-    edit symbols = @under[color]
-    for i, stitch in stitches {
-      at = @motif.mirrored(stitch, mirror)
-      symbols[i] = sheet.symbols[(y + at.y) * sheet.stride + x + at.x]
-    }
+  from_place = sheet.from(x, y)
+  for color, offsets in @layout.images[Int(mirror)].by_color {
+    edit symbols = @under[color][..offsets.size]
+    for i, offset in offsets { symbols[i] = from_place[offset] }
   }
 
   @pairer.pair(@under, max_off)
@@ -93,12 +127,12 @@ fn Matcher.pair_at(
 pub data Details { knitted_as: List<Char>, off: List<Point> }
 
 pub fn Matcher.details(edit self, sheet: Sheet, find: Find) -> Details {
+  @lay_out(sheet)
   _ = @pair_at(sheet, find.x, find.y, find.mirror, find.off) else panic("it was found there")
   var off = List<Point>()
   for stitch in @motif.stitches {
-    at = @motif.mirrored(stitch, find.mirror)
-    symbol = sheet.symbols[(find.y + at.y) * sheet.stride + find.x + at.x]
-    if symbol != @pairer.best[stitch.color] { off.push(at) }
+    symbol = sheet.from(find.x, find.y)[@motif.offset(stitch, find.mirror, sheet.stride)]
+    if symbol != @pairer.best[stitch.color] { off.push(@motif.mirrored(stitch, find.mirror)) }
   }
 
   off.sort_by(at => (at.y, at.x))

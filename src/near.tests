@@ -62,3 +62,17 @@ test "one matcher agrees with the model on chart after chart" (seed: u64) {
     expect matcher.places(chart) == model.near_places(motif, '?', max_off, chart)
   }
 }
+
+test "a star is found whichever two of its stitches are wrong" {
+  set_time_limit(120s)
+  star = chart_of("..#.. .###. ##.## .###. ..#..")
+  chart = chart_of("round: bwbbbbb wwwbbbb wbwwbbw wwwbbbb bwbbbbb")
+  for first in 0..25 {
+    for second in 0..first {
+      var motif = copy star
+      for at in [first, second] { motif.grid.stitches[at] ^= 1 }
+      var matcher = matcher_for(motif, 2)
+      expect matcher.places(chart).any(place => place.x == 6 and place.off.size == 2)
+    }
+  }
+}

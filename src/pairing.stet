@@ -24,8 +24,7 @@ pub fn Pairer.pair(edit self, under: [List<Char>], max_off: OffCount) -> OffCoun
   @choices.grow_to(under.size, [])
   var least = 0
   for color, symbols in under {
-    least += try list_choices(symbols, max_off, edit @choices[color])
-    if least > max_off { return none }
+    least += try list_choices(symbols, max_off - least, edit @choices[color])
   }
 
   // A color has at most one more choice than its fewest stitches off. So by now there are at most
@@ -41,14 +40,17 @@ pub fn Pairer.pair(edit self, under: [List<Char>], max_off: OffCount) -> OffCoun
 // fewest that any does.
 inline fn list_choices(symbols: [Char], max_off: OffCount, edit choices: List<Choice>) -> Size? {
   choices.clear()
-  var least: Size = max_off + 1
-
-  // The first few stitches can't all be off.
-  for at, symbol in symbols.first_items(max_off + 1) {
+  var least: Size = max_off + 1, counted = 0
+  for at, symbol in symbols {
     if symbols[..at].has(symbol) { continue }
-    off = symbols.count(other => other != symbol)
+    right = symbols.count(other => other == symbol)
+    off = symbols.size - right
     if off <= max_off { choices.push(Choice { symbol, off }) }
     least = min(least, off)
+
+    // With any other symbol, all the stitches that have been counted would be off.
+    counted += right
+    if counted > max_off or counted == symbols.size { break }
   }
 
   if least <= max_off { least } else { none }

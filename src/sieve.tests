@@ -1,0 +1,22 @@
+import ./charts
+
+// Returns the clashes at the first place, in a chart that's as wide as the motif.
+fn clashes_in(motif: Str, chart: Str) -> Int {
+  drawn = charts.parse(motif.replace(" ", "\n"))[0]
+  sought = Loose.of(drawn, '?', 9) else panic("it has a stitch that isn't marked")
+  all = couples(sought, scatter(sought.stitches), :as_drawn, sought.width)
+  clashes(all, (chart.replace(" ", "") + " ".repeat(run_size)).char_list(), 9)[0]
+}
+
+const star = "??#.#?? ?.###.? ###.### .#...#. ###.### ?.###.? ??#.#??"
+
+test "a stitch that's off makes at most one clash" {
+  expect clashes_in(star, star.replace("#", "x").replace("?", "x")) == 0
+  expect clashes_in(star, star.replace(".#...#.", ".#.#.#.")) <= 1
+}
+
+test "plain knitting and stripes are ruled out for a star" {
+  expect clashes_in(star, "o".repeat(49)) > 4
+  expect clashes_in(star, "ooooooo xxxxxxx ".repeat(4)) > 4
+  expect clashes_in(star, "oxoxoxo ".repeat(7)) > 4
+}
