@@ -1,8 +1,10 @@
 import random
+import ./blocks { block_size }
 import ./charts { Chart, Knitting }
 import ./model { NearPlace }
 import ./records
 import ./samples { any_chart, charted, half_remembered }
+import ./sections { Unreadable }
 
 // Returns the finds as the model gives them, once they've been compared with their tally.
 fn Matcher.places(edit self, chart: Chart) -> List<NearPlace> {
@@ -73,6 +75,31 @@ test "a star is found whichever two of its stitches are wrong" {
       for at in [first, second] { motif.grid.stitches[at] ^= 1 }
       var matcher = matcher_for(motif, 2)
       expect matcher.places(chart).any(place => place.x == 6 and place.off.size == 2)
+    }
+  }
+}
+
+// A checksum only catches accidents. This changes a record as a faulty writer might.
+test "a wrong record can't crash a search, or print what isn't safe" {
+  whole = records.pack(chart_of(each("round: abab bbcb aaaa", "abcä bbab")), "f")
+  var matcher = matcher_for(chart_of("a? bb"), 1), finds = List<Find>()
+  for at in 0..whole.size - block_size {
+    for bit in 0..8 {
+      var bytes = copy whole, text = ""
+      bytes[at] ^= u8(1) << bit
+      {
+        chart = Drawable.of(records.open(bytes) else continue)
+        sheet = unpack(matcher.motif, chart) else continue
+        for y, _ in (matcher.count(sheet) else continue).counts {
+          matcher.list_row(sheet, y, edit finds)
+          for find in finds {
+            details = matcher.details(sheet, find)
+            report.show_near(edit text, chart, matcher.motif, find, details, 2)
+          }
+        }
+      } catch Unreadable(_) {}
+
+      expect text.chars.all(c => c == '\n' or not c.is_unsafe_to_print())
     }
   }
 }

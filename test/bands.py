@@ -5,7 +5,8 @@ import os
 import random
 import subprocess
 
-MIRRORS = ["as drawn", "mirrored", "upside down", "mirrored and upside down"]
+from pictures import MIRRORS, picture
+
 rng = random.Random(1)
 tiles = [[rng.choices((0, 1), k=width) for _ in range(height)]
          for width, height in [(4, 2), (3, 3), (7, 7), (6, 5), (13, 9)]]
@@ -29,23 +30,6 @@ def pairing(motif, rows, x, y):
             if pairs.setdefault(color, knitted) != knitted:
                 return None
     return pairs if len(set(pairs.values())) == len(pairs) else None
-
-
-def picture(motif, rows, is_round, x, y, margin):
-    width, height, spare = len(motif[0]), len(motif), len(rows[0]) - len(motif[0])
-    room = (spare // 2, spare - spare // 2) if is_round else (x, spare - x)
-    before, after = (min(margin, side) for side in room)
-    rule = "  " * (before + 1) + "%s" + "─" * (2 * width - 1) + "%s\n"
-    text = ""
-    for row in range(max(y - margin, 0), min(y + height + margin, len(rows))):
-        line = [" "]
-        for column in range(x - before, x + width + after):
-            line += [rows[row][column % len(rows[0])], " "]
-        if y <= row < y + height:
-            line[2 * before] = line[2 * (before + width)] = "│"
-        text += rule % ("┌", "┐") * (row == y) + f"  {''.join(line)} {len(rows) - row}\n"
-        text += rule % ("└", "┘") * (row == y + height - 1)
-    return text
 
 
 def modeled(motif, margin):

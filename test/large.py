@@ -56,6 +56,13 @@ found = re.findall(r"Pattern (\d+) .*\n  rows \d+-(\d+), stitches \d+-(\d+)[^,]*
 assert found == planted
 assert output.endswith(f"\n{len(planted):,} finds in {len(planted):,} of 5,000 charts.\n")
 
+# It's found in the same places with its corners marked and two stitches wrong.
+rough = ["?abcbaa?", "abbcbbaa", "ccaaaccb", "abbcbbab", "aabcbacb", "caaaaabb", "?caabbb?"]
+output = motif("find", "index", "-", "--any", "?", "--off", "2", input="\n".join(rough))
+heading = r"Pattern (\d+) .*: 1 find, at best 2 stitches off\n"
+assert re.findall(heading + r"  rows \d+-(\d+), stitches \d+-(\d+)[^,]*, ([^,]+),", output) == planted
+assert output.endswith(f"\n{len(planted):,} finds in {len(planted):,} of 5,000 charts.\n")
+
 # This one is too small to index.
 output = motif("find", "index", "-", "--list", input="ab")
 assert output.endswith(f"\n{unlike_neighbors:,} finds in 5,000 of 5,000 charts.\n")
