@@ -17,6 +17,9 @@ pub type Loose {
   pub readonly stitches: List<Stitch>,  // Those that aren't marked.
   pub readonly max_off: OffCount,
 }
+  where every stitch in stitches {
+    stitch.x < width and stitch.y < height and stitch.color < palette.size
+  }
 
 // Drops the outer rows and columns that have only the mark. Returns none if that's all there is.
 pub fn Loose.of(drawn: Chart, mark: Symbol?, max_off: OffCount) -> Loose? {
@@ -52,6 +55,14 @@ pub inline fn Loose.mirrored(self, stitch: Stitch, mirror: Mirror) -> Point {
 
 // Returns how far that is from the top left corner, if a row starts every `stride` stitches.
 pub fn Loose.offset(self, stitch: Stitch, mirror: Mirror, stride: Size) -> Size {
+  claim result == @offset_of(stitch, mirror, stride)
+
   at = @mirrored(stitch, mirror)
   at.y * stride + at.x
+}
+
+pub spec fn Loose.offset_of(self, stitch: Stitch, mirror: Mirror, stride: Int) -> Int {
+  opaque
+  (if mirror.flips_y { @height - 1 - stitch.y } else { stitch.y }) * stride
+    + (if mirror.flips_x { @width - 1 - stitch.x } else { stitch.x })
 }

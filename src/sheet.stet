@@ -16,24 +16,86 @@ pub type Sheet {
   pub readonly stride: Size,
   pub readonly symbols: List<Char>,
 }
+  claim @width <= @stride and @is_unrolled()
+
+// A symbol that isn't there counts as a space.
+pub spec fn symbol_at(symbols: [Char], at: Int) -> Char {
+  if 0 <= at < symbols.size { symbols[at] } else { ' ' }
+}
+
+// A stitch's symbol. A column past the side edge is one of the first again.
+pub spec fn Sheet.symbol(self, x: Int, y: Int) -> Char {
+  symbol_at(@symbols, y * @stride + if x < @width { x } else { x - @width })
+}
+
+pub spec fn Sheet.is_unrolled(self) -> Bool {
+  opaque
+  every y in 0..@height {
+    every x in 0..@stride { symbol_at(@symbols, y * @stride + x) == @symbol(x, y) }
+  }
+}
+
+// Whether these are the chart's stitches.
+pub spec fn Sheet.shows(self, chart: Drawable) -> Bool {
+  @knitting == chart.knitting
+    and @width == chart.stitches.width
+    and @height == chart.stitches.height
+    and every y in 0..@height {
+      every x in 0..@width { @symbol(x, y) == symbol_in(chart, x, y) }
+    }
+}
+
+pub spec fn symbol_in(chart: Drawable, x: Int, y: Int) -> Char {
+  opaque
+  chart.palette.get(chart.stitches.color(chart.stitches.wrap(x), y)) else ' '
+}
 
 // Each row gets its first `again` stitches once more.
 pub fn Sheet.of(chart: Drawable, again: Size) -> Sheet {
   require again < chart.stitches.width
+  claim if succeeds {
+    result.shows(chart) and result.stride == result.width + again
+  }
 
   (width, height) = (chart.stitches.width, chart.stitches.height)
   stride = width + again
   var symbols = List.filled(height * stride + run_size, ' ')
   for y in 0..height {
-    edit row = symbols[y * stride..(y + 1) * stride]
-    for x in 0..width {
-      row[x] = chart.palette.get(chart.stitches.color_at(x, y)) else fail Unreadable.damaged
-    }
+    invariant has_rows(symbols, chart, stride, y)
 
-    for x in 0..again { row[width + x] = row[x] }
+    spec before = symbols
+    fill_row(chart, y, edit symbols[y * stride..(y + 1) * stride])
+    proof one_more_row(before, symbols, chart, stride, y)
   }
 
   Sheet { knitting: chart.knitting, width, height, stride, symbols }
+}
+
+inline fn fill_row(chart: Drawable, y: Size, edit row: [Char]) {
+  require chart.stitches.width <= row.size < 2 * chart.stitches.width
+  claim if succeeds {
+    every x in 0..row.size { row[x] == symbol_in(chart, x, y) }
+  }
+
+  width = chart.stitches.width
+  for x in 0..width {
+    row[x] = chart.palette.get(chart.stitches.color_at(x, y)) else fail Unreadable.damaged
+  }
+
+  for x in width..row.size { row[x] = row[x - width] }
+}
+
+spec fn has_rows(symbols: [Char], chart: Drawable, stride: Int, count: Int) -> Bool {
+  every y in 0..count {
+    every x in 0..stride { symbol_at(symbols, y * stride + x) == symbol_in(chart, x, y) }
+  }
+}
+
+proof fn one_more_row(before: [Char], after: [Char], chart: Drawable, stride: Int, y: Int) {
+  require y >= 0, stride >= 0, has_rows(before, chart, stride, y)
+  require every at in 0..y * stride { symbol_at(after, at) == symbol_at(before, at) }
+  require every x in 0..stride { symbol_at(after, y * stride + x) == symbol_in(chart, x, y) }
+  claim has_rows(after, chart, stride, y + 1)
 }
 
 // Returns the symbols from (x, y) on.

@@ -6,7 +6,10 @@
 import masks
 import ./loose { Loose, OffCount, Stitch }
 import ./motif { Mirror }
-import ./sheet { run_size }
+import ./near_places { Overlay }
+import ./sheet { run_size, symbol_at }
+
+part proofs/sieve
 
 // How many couples are checked between looks at whether any place is left.
 const couples_per_look = 4
@@ -17,6 +20,8 @@ pub type Clashes = [u32; 32]
 // Returns the stitches in an order that makes good couples. Neighbors mostly have the same color,
 // and so would say little. This spreads them out as a random order would.
 pub fn scatter(stitches: [Stitch]) -> List<Stitch> {
+  claim is_permutation(result, stitches)
+
   stitches.sorted_by(stitch => {
     mixed = (u64(stitch.x) +% (u64(stitch.y) <<% 32)) *% 0x9e37_79b9_7f4a_7c15
     (mixed ^ (mixed >> 31)) *% 0x9e37_79b9_7f4a_7c15
@@ -25,9 +30,11 @@ pub fn scatter(stitches: [Stitch]) -> List<Stitch> {
 
 // Where two stitches are in a sheet, from the place. `if_same` is 1 if they clash when the chart
 // has one color there, and 0 if they clash when it has two.
-pub data Couple { first: Size, second: Size, if_same: u32 }
+pub data Couple { first: Size, second: Size, if_same: u32 } where if_same <= 1
 
 pub fn couples(motif: Loose, scattered: [Stitch], mirror: Mirror, stride: Size) -> List<Couple> {
+  claim are_couples(result, motif, scattered, mirror, stride)
+
   List.filled_by(scattered.size / 2, i => {
     (first, second) = (scattered[2 * i], scattered[2 * i + 1])
     Couple {
@@ -40,8 +47,12 @@ pub fn couples(motif: Loose, scattered: [Stitch], mirror: Mirror, stride: Size) 
 
 // Counts the clashes at the first 32 places of `symbols`. It stops once they all have too many.
 pub inline fn clashes(couples: [Couple], symbols: [Char], max_off: OffCount) -> Clashes {
+  claim every k in 0..32 { result[k] <= clash_count(couples, symbols, k) }
+
   var counts: Clashes = [0; 32]
   for done, couple in couples {
+    invariant every k in 0..32 { counts[k] <= clash_count(couples[..done], symbols, k) }
+
     if done % couples_per_look == 0 and are_over(counts, max_off) { break }
 
     (first, second) = (load(symbols, couple.first), load(symbols, couple.second))
@@ -54,6 +65,8 @@ pub inline fn clashes(couples: [Couple], symbols: [Char], max_off: OffCount) -> 
 }
 
 inline fn load(symbols: [Char], at: Size) -> [u32; 32] {
+  claim every k in 0..32 { result[k] == Int(symbol_at(symbols, at + k)) }
+
   run = symbols[at..at + run_size]
   var codes = [u32(0); 32]
   for k in 0..32 { codes[k] = u32(Int(run[k])) }
@@ -61,5 +74,7 @@ inline fn load(symbols: [Char], at: Size) -> [u32; 32] {
 }
 
 pub inline fn are_over(counts: Clashes, max_off: OffCount) -> Bool {
+  claim result == every k in 0..32 { counts[k] > max_off }
+
   masks.bitmask_x32(k => counts[k] <= u32(max_off)) == 0
 }
