@@ -51,6 +51,13 @@ pub spec fn Overlay.has_at_least(self, off: Int) -> Bool {
   every pairing: List<Char> { not @allows(pairing) or @off(pairing) >= off }
 }
 
+// Whether this is an allowed pairing with that many off, and any other has more or comes later.
+pub spec fn Overlay.is_paired(self, pairing: [Char], off: Int) -> Bool {
+  @allows(pairing) and @off(pairing) == off and every rival: List<Char> {
+    not @allows(rival) or off < @off(rival) or (off == @off(rival) and not rival < pairing)
+  }
+}
+
 // Whether this mirror image has the fewest stitches off at its place, and is the first that does.
 pub spec fn Overlay.is_best(self, off: Int) -> Bool {
   @can_have(off) and every mirror: Mirror {
@@ -83,4 +90,9 @@ pub spec fn is_place(motif: Loose, sheet: Sheet, x: Int, y: Int) -> Bool {
 pub spec fn places_before(motif: Loose, sheet: Sheet, x: Int, y: Int) -> Int {
   if x <= 0 { return 0 }
   places_before(motif, sheet, x - 1, y) + Int(is_place(motif, sheet, x - 1, y))
+}
+
+pub proof fn at_least_less(overlay: Overlay, more: Int, fewer: Int) {
+  about overlay.has_at_least(more), overlay.has_at_least(fewer)
+  claim if overlay.has_at_least(more) and fewer <= more { overlay.has_at_least(fewer) }
 }
