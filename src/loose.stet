@@ -76,8 +76,6 @@ fn stitches_of(drawn: Grid, skipped: Size) -> List<Stitch> {
 
   var kept = List<Stitch>()
   for y in 0..drawn.height {
-    invariant are_kept(kept, drawn, skipped, 0, y)
-
     for x in 0..drawn.width {
       invariant are_kept(kept, drawn, skipped, x, y)
 

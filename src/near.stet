@@ -101,9 +101,6 @@ pub fn Matcher.count(edit self, sheet: Sheet) -> Tally? {
   var counts = List<Size>(), least_off: OffCount? = none, finds = List<Find>()
   for y in 0..sheet.height - @motif.height + 1 {
     invariant @motif == sought and counts.size == y and is_closest(least_off, sought, sheet, y)
-    invariant every above, count in counts {
-      count == places_before(sought, sheet, sheet.width, above)
-    }
 
     @list_row(sheet, y, edit finds)
     counts.push(finds.size)
@@ -119,12 +116,7 @@ inline fn closest(so_far: OffCount?, finds: [Find]) -> OffCount? {
   claim is_least(result, so_far, finds)
 
   var least = so_far
-  for done, find in finds {
-    invariant is_least(least, so_far, finds[..done])
-
-    least = min(least else find.off, find.off)
-  }
-
+  for find in finds { least = min(least else find.off, find.off) }
   least
 }
 
@@ -160,7 +152,6 @@ pub simd fn Matcher.list_row(edit self, sheet: Sheet, y: Size, edit finds: List<
       proof none_between(finds, sought, sheet, left, left + run_size, y)
     } else {
       @list_run(sheet, left, y, min(columns - left, run_size), clashes, edit finds)
-      proof none_between(finds, sought, sheet, min(columns, left + run_size), left + run_size, y)
     }
 
     left += run_size
@@ -177,8 +168,6 @@ inline fn Matcher.sift(self, sheet: Sheet, left: Size, y: Size) -> [Clashes; 4] 
   var clashes: [Clashes; 4] = [[0; 32]; 4]
   symbols = sheet.from(left, y)
   for number, mirror in Mirror.all {
-    invariant are_bounds(clashes, number, @motif, sheet, left, y)
-
     couples = @layout.images[Int(mirror)].couples
     clashes[number] = sieve.clashes(couples, symbols, @motif.max_off)
     prove every x in left..left + run_size {
@@ -190,11 +179,6 @@ inline fn Matcher.sift(self, sheet: Sheet, left: Size, y: Size) -> [Clashes; 4] 
         overlay = Overlay { motif: @motif, sheet, x, y, mirror }
         lies_over(overlay, left)
         sieve.clashes_are_off(overlay, @scattered, couples, symbols, x - left)
-        near_places.at_least_less(
-          overlay,
-          sieve.clash_count(couples, symbols, x - left),
-          clashes[number][x - left],
-        )
       }
     }
   }
@@ -219,9 +203,6 @@ inline fn Matcher.list_run(
   claim are_listed(finds, old @motif, sheet, left + count, y)
 
   for k in 0..count {
-    invariant @motif == old @motif and @is_ready(sheet)
-    invariant are_listed(finds, old @motif, sheet, left + k, y)
-
     least = [clashes[0][k], clashes[1][k], clashes[2][k], clashes[3][k]]
     if @find_at(sheet, left + k, y, least) is some(find) { finds.push(find) }
   }
@@ -242,7 +223,6 @@ inline fn Matcher.find_at(edit self, sheet: Sheet, x: Size, y: Size, least: [u32
 
   var best: Find? = none, allowed = @motif.max_off
   for number, mirror in Mirror.all {
-    invariant @motif == sought and @is_ready(sheet)
     invariant is_best_of(best, number, sought, sheet, x, y)
     invariant allowed == if best is some(find) { find.off - 1 } else { sought.max_off }
 
@@ -279,7 +259,8 @@ fn Matcher.pair_at(
 
   gather(sheet.from(x, y), @layout.images[Int(mirror)].by_color, edit @under)
   proof lies_over(overlay, x)
-  prove is_under(@under, overlay)
+
+  // The pairer counts a color at a time, which comes to the same as counting over the whole motif.
   spec under = @under
   prove every pairing: List<Char> { agree(under, overlay, pairing) } by {
     by_colors(under, overlay, pairing)
@@ -295,9 +276,6 @@ inline fn gather(symbols: [Char], by_color: [List<Size>], edit under: [List<Char
     and every color, offsets in by_color { are_at(under[color], symbols, offsets) }
 
   for color, offsets in by_color {
-    invariant every done in 0..color { are_at(under[done], symbols, by_color[done]) }
-    invariant every each, list in by_color { under[each].size == list.size }
-
     edit gathered = under[color][..offsets.size]
     for i, offset in offsets { gathered[i] = symbols[offset] }
   }

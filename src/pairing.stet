@@ -59,22 +59,10 @@ pub fn Pairer.pair(edit self, under: [List<Char>], max_off: OffCount) -> OffCoun
   @choices.grow_to(under.size, [])
   var least = 0
   for color, symbols in under {
-    invariant 0 <= least <= max_off and are_choices(@choices, under, color)
     invariant every rival: List<Char> {
       if is_within(under, rival, max_off) {
         least <= off_in(under, rival, color) and is_chosen(@choices, rival, color)
       }
-    }
-
-    prove every rival: List<Char> {
-      if is_within(under, rival, max_off) {
-        symbols.has(rival[color])
-          and off_in(under, rival, color + 1)
-            == off_in(under, rival, color) + unlike(symbols, rival[color])
-          and off_in(under, rival, color + 1) <= max_off
-      }
-    } by {
-      off_grows(under, rival, color + 1, under.size)
     }
 
     least += try list_choices(symbols, max_off - least, edit @choices[color])

@@ -63,9 +63,7 @@ pub fn Sheet.of(chart: Drawable, again: Size) -> Sheet {
   for y in 0..height {
     invariant has_rows(symbols, chart, stride, y)
 
-    spec before = symbols
     fill_row(chart, y, edit symbols[y * stride..(y + 1) * stride])
-    proof one_more_row(before, symbols, chart, stride, y)
   }
 
   Sheet { knitting: chart.knitting, width, height, stride, symbols }
@@ -89,13 +87,6 @@ spec fn has_rows(symbols: [Char], chart: Drawable, stride: Int, count: Int) -> B
   every y in 0..count {
     every x in 0..stride { symbol_at(symbols, y * stride + x) == symbol_in(chart, x, y) }
   }
-}
-
-proof fn one_more_row(before: [Char], after: [Char], chart: Drawable, stride: Int, y: Int) {
-  require y >= 0, stride >= 0, has_rows(before, chart, stride, y)
-  require every at in 0..y * stride { symbol_at(after, at) == symbol_at(before, at) }
-  require every x in 0..stride { symbol_at(after, y * stride + x) == symbol_in(chart, x, y) }
-  claim has_rows(after, chart, stride, y + 1)
 }
 
 // Returns the symbols from (x, y) on.

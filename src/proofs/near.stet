@@ -84,13 +84,6 @@ proof fn lies_over(overlay: Overlay, left: Int) {
   require sheet.stride == sheet.width + overlay.motif.width - 1, 0 <= start <= sheet.symbols.size
 
   claim sieve.is_over(overlay, sheet.symbols[start..], overlay.x - left)
-
-  prove every stitch in overlay.motif.stitches {
-    offset = overlay.motif.offset_of(stitch, overlay.mirror, sheet.stride)
-    offset >= 0
-      and start + offset + overlay.x - left
-        == (overlay.y + overlay.down(stitch)) * sheet.stride + overlay.x + overlay.across(stitch)
-  }
 }
 
 // The pairer takes the stitches a color at a time.
@@ -140,12 +133,6 @@ proof fn first_colors(under: [List<Char>], overlay: Overlay, colors: [Char], cou
   if count > 0 {
     first_colors(under, overlay, colors, count - 1)
     one_color(under[count - 1], overlay, overlay.motif.stitches, colors, count - 1)
-    pairing.counts_add(
-      overlay.motif.stitches,
-      stitch => stitch.color < count - 1 and overlay.is_off(stitch, colors),
-      stitch => stitch.color == count - 1 and overlay.is_off(stitch, colors),
-      stitch => stitch.color < count and overlay.is_off(stitch, colors),
-    )
   }
 }
 
@@ -162,8 +149,6 @@ proof fn one_color(
     == stitches.count(stitch => stitch.color == color and overlay.is_off(stitch, colors))
   claim symbols.has(colors[color])
     == any stitch in stitches { stitch.color == color and not overlay.is_off(stitch, colors) }
-
-  prove symbols == of_color(stitches, color).map(stitch => overlay.under(stitch))
 }
 
 // The mirror images at one place.
@@ -218,25 +203,16 @@ spec fn are_listed(finds: [Find], motif: Loose, sheet: Sheet, end: Int, y: Int) 
     and finds.size == places_before(motif, sheet, end, y)
 }
 
-proof fn same_count(motif: Loose, sheet: Sheet, from: Int, to: Int, y: Int) {
-  require 0 <= from <= to, every x in from..to { not is_place(motif, sheet, x, y) }
-  claim places_before(motif, sheet, to, y) == places_before(motif, sheet, from, y)
-}
-
 proof fn none_between(finds: [Find], motif: Loose, sheet: Sheet, from: Int, to: Int, y: Int) {
   require 0 <= from <= to, every x in from..to { not is_place(motif, sheet, x, y) }
   require are_listed(finds, motif, sheet, from, y)
   claim are_listed(finds, motif, sheet, to, y)
-
-  same_count(motif, sheet, from, to, y)
 }
 
 proof fn row_ends(finds: [Find], motif: Loose, sheet: Sheet, end: Int, y: Int) {
   require end >= 0, every x in end..sheet.width { not fits(motif, sheet, x, y) }
   require are_listed(finds, motif, sheet, end, y)
   claim are_listed(finds, motif, sheet, sheet.width, y)
-
-  same_count(motif, sheet, min(end, sheet.width), max(end, sheet.width), y)
 }
 
 // A chart's rows.

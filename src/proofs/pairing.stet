@@ -57,16 +57,6 @@ spec fn Pairer.improves_on(self, before: Pairer, under: [List<Char>]) -> Bool {
       and is_no_worse(@best_off, @best, before.best_off, before.best))
 }
 
-proof fn off_grows(under: [List<Char>], pairing: [Char], few: Int, more: Int) {
-  require 0 <= few <= more, more <= under.size, more <= pairing.size
-  claim off_in(under, pairing, few) <= off_in(under, pairing, more)
-}
-
-proof fn same_start(under: [List<Char>], start: [Char], pairing: [Char], count: Int) {
-  require start.is_prefix_of(pairing), 0 <= count <= start.size
-  claim off_in(under, start, count) == off_in(under, pairing, count)
-}
-
 proof fn one_more_color(
   choices: [List<Choice>],
   under: [List<Char>],
@@ -85,29 +75,11 @@ proof fn one_more_color(
         and not start.has(choice.symbol)
         and off <= off_in(under, rival, under.size)
     }
-  } by {
-    if is_way(choices, under, rival, start) {
-      same_start(under, start, rival, start.size)
-      off_grows(under, rival, start.size + 1, under.size)
-    }
   }
-
-  same_start(under, start, next, start.size)
 }
 
 spec fn count_among(symbols: [Char], some_symbols: [Char]) -> Int {
   symbols.count(symbol => some_symbols.has(symbol))
-}
-
-// Counts add up if no item is in both.
-pub proof fn counts_add<T: Exact>(
-  items: [T],
-  f: fn(T) -> Bool,
-  g: fn(T) -> Bool,
-  either: fn(T) -> Bool,
-) {
-  require every item in items { Int(either(item)) == Int(f(item)) + Int(g(item)) }
-  claim items.count(either) == items.count(f) + items.count(g)
 }
 
 proof fn one_more_symbol(symbols: [Char], at: Int) {
@@ -117,11 +89,6 @@ proof fn one_more_symbol(symbols: [Char], at: Int) {
   claim unlike(symbols, symbols[at]) == symbols.size - right
   claim count_among(symbols, symbols[..at + 1])
     == count_among(symbols, symbols[..at]) + if symbols[..at].has(symbols[at]) { 0 } else { right }
-
-  (before, symbol, after) = (symbols[..at], symbols[at], symbols[..at + 1])
-  if not before.has(symbol) {
-    counts_add(symbols, each => before.has(each), each => each == symbol, each => after.has(each))
-  }
 }
 
 proof fn others_are_off(symbols: [Char], counted: [Char], rival: Char) {

@@ -47,9 +47,6 @@ pub proof fn clashes_are_off(
   } by {
     if overlay.allows(pairing) {
       first_couples(overlay, scattered, couples, symbols, k, pairing, couples.size)
-      prove off_among(overlay, scattered[..2 * couples.size], pairing)
-        <= off_among(overlay, scattered, pairing)
-      prove off_among(overlay, scattered, pairing) == overlay.off(pairing)
     }
   }
 }
@@ -76,11 +73,8 @@ proof fn first_couples(
   if count > 0 {
     first_couples(overlay, scattered, couples, symbols, k, pairing, count - 1)
     (first, second) = (scattered[2 * count - 2], scattered[2 * count - 1])
-    prove overlay.motif.stitches.has(first) and overlay.motif.stitches.has(second)
     prove if couples[count - 1].clashes_at(symbols, k) {
       overlay.is_off(first, pairing) or overlay.is_off(second, pairing)
     }
-
-    prove scattered[..2 * count] == scattered[..2 * count - 2] + [first] + [second]
   }
 }
