@@ -11,14 +11,15 @@ None.
 5. A damaged index is refused. It never gives a wrong answer or crashes the search.
 6. Making an index never destroys one of my files, and if it fails, the old index is still there.
 7. The stitches that are named as off are exactly those that differ, and no allowed pairing or mirror image has fewer there.
-8. A search without `--any` or `--off` is no slower for their being there, and no character is special in it.
+8. A search without `--any` or `--off` finds only exact matches, as fast as if those options didn't exist. No character is special in it.
 
 ## Other rules
 - A place is where the motif's top left corner lies. Finds may overlap, and a motif as wide as a round chart has a place for each column that it can start in. So `#.#.` has four finds in the round chart `#.#.`.
 - A motif is sought as drawn, mirrored, upside down, and both. It isn't turned on its side, as stitches aren't square.
 - A place is reported under the mirror image and pairing with the fewest stitches off. A tie goes to the first mirror image in that order, and then to the pairing whose "knitted as" characters come first by code point, from left to right.
 - A motif never goes more than once around a round chart. If a chart is really one repeat, a wider motif is only found once the repeat is written out.
-- `--any C` first drops the outer rows and columns that have only C. What's left must fit the chart, marked stitches and all, and gives the place, the numbers and the frame.
+- Once `--any C` has dropped the outer rows and columns that have only C, what's left must fit the chart, marked stitches and all, and gives the place, the numbers and the frame.
+- The mark is mirrored with the motif, and is left out of "with … knitted as". It needn't occur in the motif, and is an ordinary color in a chart.
 - `find` exits with 2, and names the option, if C isn't one character that could be a stitch, if the motif has only C, or if N isn't 0 to 9.
 - The stitches that are off are named in reading order from the frame's top left, and the picture shows the chart as it is.
 - A motif that crosses the side edge stays on the same rows. The jog between rounds is ignored.

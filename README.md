@@ -30,6 +30,40 @@ Rows count from the bottom and stitches from the right, as a chart is knitted. T
 
 `index` takes files, and folders in which it looks for `.chart` files. A link to a folder is followed only if it's named on the command line. Run `index` again when the charts change. `find` exits with 1 if there are no finds, and both exit with 2 for any trouble.
 
+## A motif that's only half remembered
+With `--any C`, the character C stands for any stitch in the motif. With `--off N`, up to N of its other stitches may differ from the chart, where N is 0 to 9. examples/rough-star.motif has its corners marked, and its center wrong:
+
+    ??#.#??
+    ?.###.?
+    ###.###
+    .#.#.#.
+    ###.###
+    ?.###.?
+    ??#.#??
+
+The last find of
+
+    tmp/motif find tmp/patterns.index examples/rough-star.motif --any '?' --off 2 --margin 0
+
+is:
+
+    Night scarf (examples/charts/scarf.chart:1): 1 find, at best 1 stitch off
+      rows 3-9, stitches 4-10, as drawn, with # . knitted as w b
+      1 stitch off: row 6 stitch 7
+      ┌─────────────┐
+      │b b w b w b b│ 9
+      │b b w w w b b│ 8
+      │w w w b w w w│ 7
+      │b w b b b w b│ 6
+      │w w w b w w w│ 5
+      │b b w w w b b│ 4
+      │b b w b w b b│ 3
+      └─────────────┘
+
+    3 finds in 2 of 3 charts.
+
+The closest charts come first. Colors are still paired one to one, and each of the motif's has to keep a stitch that's right, so plain knitting isn't a dot with one stitch off. Outer rows and columns that have only C are dropped. Each option works alone too, and with any index that you already have.
+
 ## Charts
 A chart is UTF-8 text with one character for each stitch, and any visible character can be a color. A stitch is one code point, so a flag or an emoji with a skin tone is two stitches.
 
@@ -48,6 +82,8 @@ Each square of 4 by 4 stitches gets a 15-bit key, which says only which neighbor
 
 A search reads the list of the motif's rarest square, and thins it out with the next rarest (src/leads.stet). It then reads only the charts that are left, and checks 1,024 places at a time (src/matcher.stet). For a motif that's under 4 stitches wide or 5 rows high, it checks every chart. Once all the finds are counted, their pictures are made on every core (src/answer.stet).
 
+A stitch that's marked or wrong can spoil every key, so a search with `--any` or `--off` reads every chart. A quick count of stitches that must be off rules out most places, 32 at a time (src/sieve.stet). At the rest, it pairs the colors in the best way for each mirror image (src/pairing.stet, src/near.stet).
+
 An index from the first version can still be searched, but it's converted each time, which takes about 70 ms for the library below. Run `index` again to get the speed.
 
 ## Speed
@@ -60,22 +96,32 @@ These times are for the library that bench/make_load.py writes, 20,000 charts wi
 | A typical star or figure | 2 to 3 ms | under 9 MB |
 | A small border, listed | 5 ms | under 9 MB |
 | A small border, with a million finds drawn | 25 ms | 9 MB |
+| A 7 by 7 star with its corners marked and `--off 2`, listed | 0.35 s | under 13 MB |
+| The same with `--off 9` | 5.5 s | under 13 MB |
 
-A million pictures are 280 MB of text, so whatever reads them usually sets the pace. Charts are slower to index if a row has three colors, and slower to index and draw if a symbol isn't ASCII.
+A million pictures are 280 MB of text, so whatever reads them usually sets the pace. Charts are slower to index if a row has three colors, and slower to index and draw if a symbol isn't ASCII. A near search slows down as N gets closer to the motif's number of stitches, and takes nearly a second to draw a million finds.
 
     python3 bench/make_load.py tmp/load
     python3 bench/time_load.py tmp/motif tmp/load
 
 ## What's proved
-The rules are numbered as in NOTES.md. src/places.stet says what it means for a motif to be at a place, and the lemmas are in src/proofs/. A proof about a result covers the calls that return, so it doesn't rule out a crash.
+The rules are numbered as in NOTES.md. src/places.stet says what it means for a motif to be at a place, and src/near_places.stet does for one with marked or wrong stitches. The lemmas are in src/proofs/. A proof about a result covers the calls that return, so it doesn't rule out a crash.
 
-**Searching a chart (rules 1 to 4).** These are the claims on `Matcher.list` and `Matcher.count`. They're about one chart, and the strips of it that the matcher is told to search. That `find` prints all of those finds, for every chart, is only tested.
+**Searching a chart (rules 1 to 4).** These are the claims on `Matcher.list` and `Matcher.count` in src/matcher.stet, for a search without `--any` or `--off`. They're about one chart, and the strips of it that the matcher is told to search. That `find` prints all of those finds, for every chart, is only tested.
 - Every place where the motif is knitted is found, in any mirror image and any colors, and at any size. The count is exactly the number of those places.
 - Each find pairs the motif's colors one to one with the chart's, and is named for the first mirror image that fits.
 - A find lies between the top and the bottom, covers no stitch twice, and crosses the side edge only if the chart is round.
 - Finds come in reading order, and no place comes twice. Any range of them can be listed, and the strips that a count names have the same places that it counted.
 
 That listed finds fit their chart, are in order and don't repeat holds whatever bytes the chart has. The rest is for a chart that's packed as `index` packs it.
+
+**Searching a chart with `--any` or `--off` (rules 1 to 4, and 7).** These are the claims in src/near.stet and on `Loose.of`. They're about one chart that could be unpacked. That `find` prints all of those finds, for every chart and closest first, is only tested.
+- The motif that's sought has just the stitches that aren't marked, with their symbols, and each of its outer rows and columns has one. The chart that's searched has the stitches of the packed one.
+- Every place that's within N stitches is found, and no other. A row's finds come from the left, and none comes twice.
+- A find lies between the top and the bottom, covers no stitch twice, and crosses the side edge only if the chart is round.
+- Its pairing is one to one, and keeps a stitch of each color. No allowed pairing or mirror image has fewer stitches off there. A tie goes to the first mirror image, and then to the first pairing by code point.
+- The stitches that are listed as off are exactly those that differ, in reading order. Putting them in the chart's numbers is only tested.
+- Each row's count is the number of its places, and the chart's "at best" is the fewest stitches off at any of them.
 
 **Making the index.**
 - A packed chart reads back with its title, knitting, symbols and stitches, and is packed as the search expects.
@@ -97,9 +143,11 @@ That listed finds fit their chart, are in order and don't repeat holds whatever 
 Each part of the index is compared with its checksum when it's read. The proofs show that this isn't skipped, and not that a CRC-32C catches all damage.
 
 ## What's only tested
-The proofs stop at the index file, and at the code that joins their parts. The whole search is compared with a plain model on generated charts, and on every two-color motif of ten small sizes. One script plants a motif in 5,000 charts, and another compares all that's printed for 300 charts with a model.
+The proofs stop at the index file, and at the code that joins their parts. The whole search is compared with a plain model on generated charts, and on every two-color motif of ten small sizes. A near search is compared with a model that tries every pairing. One script plants a motif in 5,000 charts, and two more compare all that's printed with a model, without the options and with them.
 - That the index file gives back the charts and the lists that were put in it, with the strips numbered as they were.
 - That a search takes every chart that has leads to the matcher, adds up its counts, and prints each find once when the pictures are made in pieces.
+- That a near search unpacks every chart of a sound index, puts the closest first, and prints each find once. That a motif's colors are listed once each, in order and without the mark.
+- That a bad `--any` or `--off` is refused, and that no character is special without them (rule 8). Speed is only measured by hand, with bench/time_load.py.
 - That the chart files that are named, or are in a folder, are all indexed, once each, and that each bad one is reported.
 - That a damaged index gives the right answer or none, and never crashes the search.
 - That a failed write, a crash or a power cut leaves the old index or the new one.
