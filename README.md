@@ -121,7 +121,7 @@ That listed finds fit their chart, are in order and don't repeat holds whatever 
 - A find lies between the top and the bottom, covers no stitch twice, and crosses the side edge only if the chart is round.
 - Its pairing is one to one, and keeps a stitch of each color. No allowed pairing or mirror image has fewer stitches off there. A tie goes to the first mirror image, and then to the first pairing by code point.
 - The stitches that are listed as off are exactly those that differ, in reading order. Putting them in the chart's numbers is only tested.
-- Each row's count is the number of its places, and the chart's "at best" is the fewest stitches off at any of them.
+- Each row's count is the number of its places, and the chart's tally has the fewest stitches off at any of them. The printed totals and headings are only tested.
 
 **Making the index.**
 - A packed chart reads back with its title, knitting, symbols and stitches, and is packed as the search expects.
