@@ -1,7 +1,7 @@
 # Notes
 
 ## Open questions about the spec
-None.
+- With `--brief` and `--off`, are two finds repeats if different stitches are off in them? The ticket asks only for the same rows, mirror image and colors. But then a find with a mistake could be named under an exact one, or an exact one under a line of stitches that are off, against rule 7. So it's taken that they aren't, and each is drawn. Finds that are off at the same stitches of their frames are repeats, and only the leftmost's stitches are spelled out.
 
 ## Rules that must always hold
 1. Every place where my motif is knitted is found, mirrored or in other colors, however small the motif is. With `--any` or `--off N`, so is every place that's within N stitches of it, whichever stitches I marked or got wrong.
@@ -12,6 +12,8 @@ None.
 6. Making an index never destroys one of my files, and if it fails, the old index is still there.
 7. The stitches that are named as off are exactly those that differ, and no allowed pairing or mirror image has fewer there.
 8. A search without `--any` or `--off` finds only exact matches, as fast as if those options didn't exist. No character is special in it.
+9. With `--brief`, each find is either drawn or named as a repeat, once, however many a chart has.
+10. A search without `--brief` draws every find, as fast as if that option didn't exist.
 
 ## Other rules
 - A place is where the motif's top left corner lies. Finds may overlap, and a motif as wide as a round chart has a place for each column that it can start in. So `#.#.` has four finds in the round chart `#.#.`.
@@ -24,6 +26,10 @@ None.
 - The stitches that are off are named in reading order from the frame's top left, and the picture shows the chart as it is.
 - A motif that crosses the side edge stays on the same rows. The jog between rounds is ignored.
 - Charts are reported closest first, by the fewest stitches off in any of their finds. Otherwise they're in the order they were named, and a folder's by file name. A chart's finds come from the top left, and all the counts include near finds.
+- With `--brief`, a chart's finds are repeats if they have the same rows, mirror image and "knitted as" colors, and any stitches that are off are at the same spots in their frames. Their spacing, their surroundings and their marked stitches may differ.
+- The leftmost of them is drawn, in its usual turn. The others are named from the left, with their usual stitch numbers, in one line that's never wrapped or cut short. It's just above the picture, after any stitches that are off, and a find with no repeats has none. A find that crosses the side edge counts as being on the right, where it starts.
+- The line reads `again at stitch 8` for a single repeat that's one stitch wide, and otherwise `again at stitches …`.
+- `--brief` changes no heading, total or exit code, and nothing with `--list`.
 - A picture of a round chart goes on past the side edge, but shows no stitch twice.
 - A blank line ends a chart, and all of a chart's rows have the same width. Spaces around a row are ignored. Spaces inside one are refused, as are combining marks and the characters that Unicode lists as invisible, such as a soft hyphen.
 - Headings, `note:` and the extension `.chart` may be in any case. A motif's heading is ignored.
