@@ -40,10 +40,20 @@ fn Frame.of(sought: Chart, find: Find) -> Frame {
   Frame { x: find.x, y: find.y, width: sought.grid.width, height: sought.grid.height }
 }
 
-// Adds a find's description and picture, and a blank line.
-pub fn show(edit out: Text, chart: Drawable, sought: Chart, find: Find, margin: Size) {
+// Adds a find's description and picture, and a blank line. `again` has the column of each repeat
+// that's to be named with it.
+pub fn show(
+  edit out: Text,
+  chart: Drawable,
+  sought: Chart,
+  find: Find,
+  margin: Size,
+  again: [Size] = [],
+) {
+  frame = Frame.of(sought, find)
   describe(edit out, chart, sought, find)
-  draw(edit out, chart, Frame.of(sought, find), margin)
+  name_repeats(edit out, chart, frame, again)
+  draw(edit out, chart, frame, margin)
   out.add("\n")
 }
 
@@ -55,6 +65,7 @@ pub fn show_near(
   find: near.Find,
   details: near.Details,
   margin: Size,
+  again: [Size] = [],
 ) {
   frame = Frame { x: find.x, y: find.y, width: sought.width, height: sought.height }
   locate(edit out, chart, frame)
@@ -71,6 +82,7 @@ pub fn show_near(
     out.add("  {stitches_off(names.size)}: {names.join(", ")}\n")
   }
 
+  name_repeats(edit out, chart, frame, again)
   draw(edit out, chart, frame, margin)
   out.add("\n")
 }
@@ -94,10 +106,31 @@ fn describe(edit out: Text, chart: Drawable, sought: Chart, find: Find) {
 }
 
 fn locate(edit out: Text, chart: Drawable, frame: Frame) {
-  (width, height) = (chart.stitches.width, chart.stitches.height)
-  right = frame.x + frame.width - 1
-  out.add("  {span("row", "rows", height - frame.y - frame.height + 1, height - frame.y)}")
-  out.add(", {span("stitch", "stitches", width - right % width, width - frame.x)}")
+  top = chart.stitches.height - frame.y
+  out.add("  {span("row", "rows", top - frame.height + 1, top)}")
+  out.add(if frame.width == 1 { ", stitch " } else { ", stitches " })
+  number_stitches(edit out, chart, frame)
+}
+
+// Adds a line such as "  again at stitches 21-27, 14-20", unless there are no repeats.
+fn name_repeats(edit out: Text, chart: Drawable, frame: Frame, columns: [Size]) {
+  if columns.is_empty() { return }
+
+  is_one_stitch = frame.width == 1 and columns.size == 1
+  out.add(if is_one_stitch { "  again at stitch " } else { "  again at stitches " })
+  for i, x in columns {
+    if i > 0 { out.add(", ") }
+    number_stitches(edit out, chart, Frame { ..frame, x })
+  }
+
+  out.add("\n")
+}
+
+// Adds "8", "7-13" or "22-4 across the side edge".
+fn number_stitches(edit out: Text, chart: Drawable, frame: Frame) {
+  (width, right) = (chart.stitches.width, frame.x + frame.width - 1)
+  if frame.width > 1 { out.add("{width - right % width}-") }
+  out.add("{width - frame.x}")
   if right >= width { out.add(" across the side edge") }
 }
 

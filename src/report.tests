@@ -74,6 +74,24 @@ test "the stitches that are off are named in the chart's numbers, across its edg
     """
 }
 
+// The chart is round, and has 25 stitches.
+fn again_line(motif_width: Size, columns: [Size]) -> Text {
+  var out = ""
+  bytes = records.pack(chart_of("round:\n{".".repeat(25)}"), "file")
+  frame = Frame { x: 0, y: 0, width: motif_width, height: 1 }
+  name_repeats(edit out, Drawable.of(opened(bytes)), frame, columns)
+  out
+}
+
+test "repeats are named by their own stitch numbers" {
+  expect again_line(7, []) == ""
+  expect again_line(7, [7]) == "  again at stitches 12-18\n"
+  expect again_line(7, [4, 18, 21]) == "  again at stitches 15-21, 1-7, 23-4 across the side edge\n"
+  expect again_line(25, [1]) == "  again at stitches 25-24 across the side edge\n"
+  expect again_line(1, [17]) == "  again at stitch 8\n"
+  expect again_line(1, [17, 24]) == "  again at stitches 8, 1\n"
+}
+
 test "a heading says how close a chart is, unless it has an exact find" {
   bytes = records.pack(chart_of("#"), "f")
   expect heading(opened(bytes), 2, 0) == "f:1: 2 finds\n"
