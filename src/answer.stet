@@ -7,7 +7,8 @@ import ./loose { Loose }
 import ./matcher { Find, Matcher, Sought }
 import ./near
 import ./painter { Canvas, Painter, Style }
-import ./records
+import ./records { Record }
+import ./repeats
 import ./report { Drawable }
 import ./search { Candidate }
 
@@ -98,8 +99,15 @@ data Hit {
   tally: near.Tally? = none,  // Only for a loose motif.
 }
 
-// Prints each chart that has the motif, and its finds in their surroundings.
-pub fn show(index: Index, motif: Chart, margin: Size, sizes: Sizes = Sizes {}) -> Totals {
+// Prints each chart that has the motif, and its finds in their surroundings. A brief answer only
+// names those that are repeats.
+pub fn show(
+  index: Index,
+  motif: Chart,
+  margin: Size,
+  sizes: Sizes = Sizes {},
+  is_brief: Bool = false,
+) -> Totals {
   // A chart is only ever opened from bytes that match their checksum.
   claim never uses records.open except [search.open_record]
 
@@ -112,7 +120,13 @@ pub fn show(index: Index, motif: Chart, margin: Size, sizes: Sizes = Sizes {}) -
     hits.push(Hit { chart, find_count, find_size: style.find_size(record.stitches) })
   })
 
-  print_hits(index, parts, :exact(style, Painter.new(), Matcher.new(sought), []), sizes)
+  tools: Tools = if is_brief {
+    :brief(motif, Matcher.new(sought), margin)
+  } else {
+    :exact(style, Painter.new(), Matcher.new(sought), [])
+  }
+
+  print_hits(index, parts, tools, sizes)
 }
 
 // The same for a loose motif, with the closest charts first.
@@ -199,7 +213,10 @@ fn Cursor.next(edit self, parts: [List<Hit>], size: Size) -> Piece? {
 // All that it takes to paint a piece.
 data Easel { canvas: Canvas, tools: Tools }
 
-type Tools = exact(Style, Painter, Matcher, List<Find>) | near(near.Matcher, margin: Size)
+type Tools =
+  | exact(Style, Painter, Matcher, List<Find>)
+  | brief(motif: Chart, Matcher, margin: Size)
+  | near(near.Matcher, margin: Size)
 
 fn Easel.new(tools: Tools) -> Easel { Easel { canvas: Canvas.new(), tools } }
 
@@ -221,6 +238,13 @@ fn Easel.paint(edit self, index: Index, parts: [List<Hit>], piece: Piece) {
           matcher.list(chart.stitches, chart.knitting, hit.chart.strips, from, to, edit finds)
           painter.paint(style, chart, finds, edit @canvas)
         }
+        :brief(motif, matcher, margin) => {
+          if from == 0 { @canvas.add_heading(chart, hit.find_count) }
+          finds = whole_rows(edit matcher, chart, hit, from, to)
+          var text = ""
+          repeats.show(edit text, Drawable.of(chart), motif, finds, margin)
+          @canvas.add(text)
+        }
         :near(matcher, margin) => {
           tally = hit.tally else panic("a loose motif's hits have one")
           if from == 0 {
@@ -232,6 +256,29 @@ fn Easel.paint(edit self, index: Index, parts: [List<Hit>], piece: Piece) {
       }
     },
   )
+}
+
+// Returns all the finds of each row whose first is from number `from` up to number `to`. A piece
+// may end in the middle of a row, and this keeps the row's repeats together.
+fn whole_rows(edit matcher: Matcher, chart: Record, hit: Hit, from: Size, to: Size) -> List<Find> {
+  var finds = List<Find>()
+  first = row_start(edit matcher, chart, hit, from, limit: to)
+  if first == to { return finds }
+
+  // A row has at most one find for each column.
+  end = row_start(edit matcher, chart, hit, to, limit: to + chart.stitches.width)
+  matcher.list(chart.stitches, chart.knitting, hit.chart.strips, first, end, edit finds)
+  finds
+}
+
+// Returns the first number from `from` on at which a row's finds start, or all the finds end. It
+// looks no further than `limit`.
+fn row_start(edit matcher: Matcher, chart: Record, hit: Hit, from: Size, limit: Size) -> Size {
+  if from == 0 or from == hit.find_count { return from }
+
+  var finds = List<Find>()
+  matcher.list(chart.stitches, chart.knitting, hit.chart.strips, from - 1, limit, edit finds)
+  from - 1 + finds.count(find => find.y == finds[0].y)
 }
 
 // Adds a chart's finds from number `from` up to number `to`. Only their rows are searched again.

@@ -10,7 +10,7 @@ import ./sections { Unreadable }
 with Fs, Disk, FileInfo, FileControl = FakeDisk.new(), Stdout, Console = FakeStdout.new()
 
 // Returns what's printed, by the model's finds and the plain report. With no margin, it's the list.
-fn modeled(all: [Chart], motif: Chart, margin: Size?) -> Text {
+fn modeled(all: [Chart], motif: Chart, margin: Size?, is_brief: Bool = false) -> Text {
   var text = "", chart_count = 0, find_count = 0
   for chart in all {
     places = model.places(motif.grid, chart.grid, chart.knitting is :round)
@@ -21,9 +21,11 @@ fn modeled(all: [Chart], motif: Chart, margin: Size?) -> Text {
     bytes = records.pack(chart, "sample")
     record = records.open(bytes) else panic("it was just packed")
     text.add(report.heading(record, places.size))
-    for (x, y, mirror) in places {
-      find = Find { x, y, mirror: Mirror.all[mirror] }
-      report.show(edit text, report.Drawable.of(record), motif, find, margin else break)
+    colored = places.map(place => model.colored(motif, chart, place))
+    for place in colored {
+      find = Find { x: place.x, y: place.y, mirror: Mirror.all[place.mirror] }
+      again = if is_brief { model.again(place, colored) else continue } else { [] }
+      report.show(edit text, report.Drawable.of(record), motif, find, margin else break, again)
     }
   }
 
@@ -43,6 +45,19 @@ test "the answer is the model's, however it's cut into pieces" (seed: u64, on_co
   _ = show(index, motif, 1, sizes)
   _ = list(index, motif)
   expect Stdout.out.utf8() == modeled(all, motif, 1) + modeled(all, motif, none)
+}
+
+test "a brief answer is the model's, however it's cut" (seed: u64, on_cores: Bool) {
+  var rng = random.new(seed)
+  all = List.filled_by(3, _ => charted(any_chart(edit rng), Knitting.all[rng.below(2)], "x.ä#o"))
+  motif = charted(random_piece(edit rng, all[rng.below(3)].grid, 4), :flat, "abcdefgh")
+  sizes = Sizes {
+    piece: [1, 1000, 100_000][rng.below(3)],
+    for_cores: if on_cores { 0 } else { 1 << 40 },
+  }
+
+  _ = show(index_of_charts(all), motif, 1, sizes, is_brief: true)
+  expect Stdout.out.utf8() == modeled(all, motif, 1, is_brief: true)
 }
 
 // The same for a loose motif.

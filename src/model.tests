@@ -126,3 +126,24 @@ pub fn near_places(motif: Chart, mark: Char, max_off: Int, chart: Chart) -> List
 
   found
 }
+
+// Adds what each of the motif's colors is knitted as to one of `places`.
+pub fn colored(motif: Chart, chart: Chart, place: (Int, Int, Int)) -> NearPlace {
+  (x, y, mirror) = place
+  var knitted_as = List.filled(motif.palette.size, ' ')
+  for down, row in mirror_images(rows_of(motif.grid))[mirror] {
+    for across, color in row {
+      under = chart.grid.color_at((x + across) % chart.grid.width, y + down)
+      knitted_as[color] = chart.palette[under]
+    }
+  }
+
+  NearPlace { x, y, mirror, knitted_as, off: [] }
+}
+
+// Returns the column of each of a place's repeats, or none if it has one on its left.
+pub fn again(place: NearPlace, all: [NearPlace]) -> List<Size>? {
+  others = all.filter(other => other.x != place.x and NearPlace { ..other, x: place.x } == place)
+  if others.any(other => other.x < place.x) { return none }
+  others.map(other => Size(other.x)).sorted()
+}

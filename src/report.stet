@@ -196,7 +196,7 @@ fn draw(edit out: Text, chart: Drawable, frame: Frame, margin: Size) {
 }
 
 // The column may be past either side edge.
-fn symbol_at(chart: Drawable, x: Int, y: Int) -> Symbol {
+pub fn symbol_at(chart: Drawable, x: Int, y: Int) -> Symbol {
   color = chart.stitches.color_at(x.floor_mod(chart.stitches.width), y)
   chart.palette.get(color) else fail Unreadable.damaged
 }
