@@ -130,7 +130,13 @@ pub fn show(
 }
 
 // The same for a loose motif, with the closest charts first.
-pub fn show_near(index: Index, motif: Loose, margin: Size, sizes: Sizes = Sizes {}) -> Totals {
+pub fn show_near(
+  index: Index,
+  motif: Loose,
+  margin: Size,
+  sizes: Sizes = Sizes {},
+  is_brief: Bool = false,
+) -> Totals {
   // A chart is only ever opened from bytes that match their checksum.
   claim never uses records.open except [search.open_record]
 
@@ -143,7 +149,7 @@ pub fn show_near(index: Index, motif: Loose, margin: Size, sizes: Sizes = Sizes 
     Hit { chart, find_count: tally.counts.sum(), find_size, tally }
   })
 
-  print_hits(index, [hits], :near(near.Matcher.new(motif), margin), sizes)
+  print_hits(index, [hits], :near(near.Matcher.new(motif), margin, is_brief), sizes)
 }
 
 fn print_hits(index: Index, parts: [List<Hit>], tools: Tools, sizes: Sizes) -> Totals {
@@ -216,7 +222,7 @@ data Easel { canvas: Canvas, tools: Tools }
 type Tools =
   | exact(Style, Painter, Matcher, List<Find>)
   | brief(motif: Chart, Matcher, margin: Size)
-  | near(near.Matcher, margin: Size)
+  | near(near.Matcher, margin: Size, is_brief: Bool)
 
 fn Easel.new(tools: Tools) -> Easel { Easel { canvas: Canvas.new(), tools } }
 
@@ -245,13 +251,22 @@ fn Easel.paint(edit self, index: Index, parts: [List<Hit>], piece: Piece) {
           repeats.show(edit text, Drawable.of(chart), motif, finds, margin)
           @canvas.add(text)
         }
-        :near(matcher, margin) => {
+        :near(matcher, margin, is_brief) => {
           tally = hit.tally else panic("a loose motif's hits have one")
           if from == 0 {
             @canvas.add(report.heading(chart, hit.find_count, tally.least_off))
           }
 
-          paint_near(edit matcher, Drawable.of(chart), tally, from, to, margin, edit @canvas)
+          paint_near(
+            edit matcher,
+            Drawable.of(chart),
+            tally,
+            from,
+            to,
+            margin,
+            is_brief,
+            edit @canvas,
+          )
         }
       }
     },
@@ -282,6 +297,7 @@ fn row_start(edit matcher: Matcher, chart: Record, hit: Hit, from: Size, limit: 
 }
 
 // Adds a chart's finds from number `from` up to number `to`. Only their rows are searched again.
+// In a brief answer, all of a row's finds go with its first, as in `whole_rows`.
 fn paint_near(
   edit matcher: near.Matcher,
   chart: Drawable,
@@ -289,6 +305,7 @@ fn paint_near(
   from: Size,
   to: Size,
   margin: Size,
+  is_brief: Bool,
   edit canvas: Canvas,
 ) {
   sheet = near.unpack(matcher.motif, chart) else panic("the chart has finds")
@@ -296,9 +313,15 @@ fn paint_near(
   for y, count in tally.counts {
     (first, end) = (max(from - above, 0), min(to - above, count))
     above += count
-    if first >= end { continue }
+    if first >= end or (is_brief and first > 0) { continue }
 
     matcher.list_row(sheet, y, edit finds)
+    if is_brief {
+      detailed = finds.map(find => (find, matcher.details(sheet, find)))
+      repeats.show_near(edit text, chart, matcher.motif, detailed, margin)
+      continue
+    }
+
     for find in finds[first..end] {
       details = matcher.details(sheet, find)
       report.show_near(edit text, chart, matcher.motif, find, details, margin)

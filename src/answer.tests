@@ -61,7 +61,13 @@ test "a brief answer is the model's, however it's cut" (seed: u64, on_cores: Boo
 }
 
 // The same for a loose motif.
-fn modeled_near(all: [Chart], drawn: Chart, max_off: OffCount, margin: Size?) -> Text {
+fn modeled_near(
+  all: [Chart],
+  drawn: Chart,
+  max_off: OffCount,
+  margin: Size?,
+  is_brief: Bool = false,
+) -> Text {
   motif = Loose.of(drawn, '?', max_off) else panic("it has a stitch that isn't marked")
   places_in = all.map(chart => model.near_places(drawn, '?', max_off, chart))
   var text = "", chart_count = 0, find_count = 0
@@ -78,7 +84,9 @@ fn modeled_near(all: [Chart], drawn: Chart, max_off: OffCount, margin: Size?) ->
         off = place.off.map(((x, y)) => Point { x, y })
         find = near.Find { x: place.x, y: place.y, mirror: Mirror.all[place.mirror], off: off.size }
         details = near.Details { knitted_as: place.knitted_as, off }
-        report.show_near(edit text, Drawable.of(record), motif, find, details, margin else break)
+        again = if is_brief { model.again(place, places) else continue } else { [] }
+        chart = Drawable.of(record)
+        report.show_near(edit text, chart, motif, find, details, margin else break, again)
       }
     }
   }
@@ -106,6 +114,20 @@ test "a loose motif's answer is the model's, however it's cut" (seed: u64, on_co
     == modeled_near(all, drawn, max_off, 1) + modeled_near(all, drawn, max_off, none)
 }
 
+test "a loose motif's brief answer is the model's, however it's cut" (seed: u64, on_cores: Bool) {
+  var rng = random.new(seed)
+  all = List.filled_by(2, _ => charted(any_chart(edit rng), Knitting.all[rng.below(2)], "x.ä#o"))
+  (drawn, max_off) = (half_remembered(edit rng, all[rng.below(2)].grid, 4), rng.below(4))
+  (index, motif) = (index_of_charts(all), try Loose.of(drawn, '?', max_off))
+  sizes = Sizes {
+    piece: [1, 1000, 100_000][rng.below(3)],
+    for_cores: if on_cores { 0 } else { 1 << 40 },
+  }
+
+  _ = show_near(index, motif, 1, sizes, is_brief: true)
+  expect Stdout.out.utf8() == modeled_near(all, drawn, max_off, 1, is_brief: true)
+}
+
 test "charts that are as close stay in order, from one shelf to the next" {
   all = List.filled_by(12, number => {
     rows = ["abbc", "abcd", "abbb", "aaaa"][number % 4]
@@ -127,10 +149,12 @@ test "nothing is printed if the last chart is damaged" {
 
   opened = index.open("index")
   expect show(opened, chart, 1, Sizes { piece: 1 }) fails Unreadable.damaged
+  expect show(opened, chart, 1, Sizes { piece: 1 }, is_brief: true) fails Unreadable.damaged
   expect list(opened, chart) fails Unreadable.damaged
 
   motif = try Loose.of(chart, none, 1)
   expect show_near(opened, motif, 1, Sizes { piece: 1 }) fails Unreadable.damaged
+  expect show_near(opened, motif, 1, Sizes { piece: 1 }, is_brief: true) fails Unreadable.damaged
   expect list_near(opened, motif) fails Unreadable.damaged
   expect Stdout.out.is_empty()
 }
