@@ -23,6 +23,7 @@ data IndexOptions {
 data FindOptions {
   margin: Size = 2,   // how many stitches to show around each find
   list: Bool,         // only list the charts
+  brief: Bool,        // draw a band's repeats once, and name the others
   any: Text?,         // a character that stands for any stitch in the motif
   off: OffCount = 0,  // how many of the motif's other stitches may differ
 }
@@ -99,9 +100,9 @@ fn find_motif(index_file: cli.File, wanted: Wanted, options: FindOptions) -> Boo
   opened = index.open(index_file.path())
   totals = match wanted {
     :exact(motif) if options.list => answer.list(opened, motif)
-    :exact(motif) => answer.show(opened, motif, options.margin)
+    :exact(motif) => answer.show(opened, motif, options.margin, is_brief: options.brief)
     :near(motif) if options.list => answer.list_near(opened, motif)
-    :near(motif) => answer.show_near(opened, motif, options.margin)
+    :near(motif) => answer.show_near(opened, motif, options.margin, is_brief: options.brief)
   }
 
   totals.find_count > 0
