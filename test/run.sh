@@ -35,7 +35,8 @@ test "$(cat out err)" = 'motif: --any must be one character that could be a stit
 
 # Output that's lost is trouble like any other.
 for command in 'index charts --out db' 'find db charts/cuff.chart' 'find db charts/cuff.chart -l' \
-  'find db charts/cuff.chart --off 1' 'find db charts/cuff.chart --off 1 -l'; do
+  'find db charts/cuff.chart --off 1' 'find db charts/cuff.chart --off 1 -l' \
+  'find db charts/cuff.chart --brief'; do
   code=0
   "$PROGRAM" $command > /dev/full 2> err || code=$?
   test "$code" = 2
