@@ -12,14 +12,42 @@ data Look { y: Size, mirror: Mirror, knitted_as: List<Char>, off: List<Point> = 
 
 // Returns the positions of each look, in order of first appearance.
 fn group(looks: [Look]) -> List<List<Size>> {
+  // Each find is in one group, once, and there's nothing else in them.
+  claim every at in 0..looks.size { result.sum(alike => alike.count(each => each == at)) == 1 }
+  claim are_groups(result, looks, looks.size)
+
   var groups = List<List<Size>>(), numbers = Map<Look, Size>()
   for at, look in looks {
+    invariant are_groups(groups, looks, at)
+    invariant every n, alike in groups { numbers.get(looks[alike[0]]) == n }
+    invariant every key, n in numbers { n < groups.size and looks[groups[n][0]] == key }
+    invariant every i in 0..looks.size {
+      groups.sum(alike => alike.count(each => each == i)) == Int(i < at)
+    }
+
     number = numbers.get_or_insert(look, groups.size)
     if number == groups.size { groups.push([]) }
     groups[number].push(at)
   }
 
   groups
+}
+
+// Whether each group has some of the first `count` positions, in order, and they have one look that
+// no other group has. The groups are in the order of their first positions.
+spec fn are_groups(groups: [List<Size>], looks: [Look], count: Int) -> Bool {
+  count <= looks.size
+    and (every alike in groups {
+      alike.size > 0
+        and (every at in alike { at < count })
+        and (every at in alike { looks[at] == looks[alike[0]] })
+        and every i in 1..alike.size { alike[i - 1] < alike[i] }
+    })
+    and every n, alike in groups {
+      every earlier in groups[..n] {
+        earlier[0] < alike[0] and looks[earlier[0]] != looks[alike[0]]
+      }
+    }
 }
 
 // Adds all the finds of some rows, which are in reading order.
