@@ -777,7 +777,7 @@ const damaged = trouble("motif: db: the index is damaged, so make it again\n")
 test "a damaged index gives the right answer or none" (at: u16, flipped: u8) with scenarios {
   with_index(() => {
     write_file("peak", peak)
-    command = each("find db peak", "find db peak --off 2")
+    command = each("find db peak", "find db peak --off 2", "find db peak --brief")
     right = run_command(command)
     expect right.exit_code == 0
 
@@ -841,7 +841,7 @@ test "a wrong root with the right checksum doesn't crash the search" with scenar
   set_time_limit(120s)
   with_index(() => {
     check_wrong_roots(read_file_bytes("db") else panic("there is no index"), [
-      "vee", "peak", "vee --off 1",
+      "vee", "peak", "vee --off 1", "vee --brief",
     ])
   })
 }
@@ -855,7 +855,7 @@ test "an index from the first version gives the same answers, and can be replace
     write_file("version-1.chart", old_charts)
     write_file("db", old_file)
     motifs = ["ab\ncc\nba", "..#.#..\n..###..\n###.###\n.#...#.\n###.###"]
-    command = "find db - --margin 70" + each("", " --any c --off 1")
+    command = "find db - --margin 70" + each("", " --any c --off 1", " --brief")
     before = motifs.map(motif => run_command(command, input: motif))
     expect before.all(result => result.exit_code == 0)
 

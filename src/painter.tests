@@ -3,6 +3,7 @@ import random
 import ./blocks
 import ./charts { Knitting }
 import ./matcher { Matcher, Sought, every_strip }
+import ./repeats
 import ./samples { any_chart, charted, random_grid, random_piece }
 
 fn finds_in(chart: Record, motif: Chart) -> List<Find> {
@@ -118,6 +119,9 @@ test "a wrong record with the right checksum doesn't crash the search or its pic
       canvas.add_heading(record, tally.count)
       painter.paint(Style.new(motif, 2), record, finds.first_items(5), edit canvas)
       expect canvas.text().utf8() is not none
+
+      var text = ""
+      repeats.show(edit text, report.Drawable.of(record), motif, finds.first_items(5), 2)
     } catch why {
       expect why is :damaged
     }
