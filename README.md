@@ -30,6 +30,28 @@ Rows count from the bottom and stitches from the right, as a chart is knitted. T
 
 `index` takes files, and folders in which it looks for `.chart` files. A link to a folder is followed only if it's named on the command line. Run `index` again when the charts change. `find` exits with 1 if there are no finds, and both exit with 2 for any trouble.
 
+## A band's repeats
+With `--brief`, a band is drawn once. Finds are repeats if they're on the same rows, with the same mirror image and colors. The leftmost is drawn, and the others are named:
+
+    tmp/motif find tmp/patterns.index examples/star.motif --brief --margin 0
+
+starts with:
+
+    Aino's cuff (examples/charts/mittens.chart:1): 2 finds
+      rows 3-9, stitches 10-16, as drawn, with . # knitted as . #
+      again at stitches 22-4 across the side edge
+      ┌─────────────┐
+      │. . # . # . .│ 9
+      │. . # # # . .│ 8
+      │# # # . # # #│ 7
+      │. # . . . # .│ 6
+      │# # # . # # #│ 5
+      │. . # # # . .│ 4
+      │. . # . # . .│ 3
+      └─────────────┘
+
+The counts still include every find. `--brief` works with all the other options. With `--off`, repeats also have the same stitches of the motif off, so a star with a mistake is never named under one without.
+
 ## A motif that's only half remembered
 With `--any C`, the character C stands for any stitch in the motif. With `--off N`, up to N of its other stitches may differ from the chart, where N is 0 to 9. examples/rough-star.motif has its corners marked, and its center wrong:
 
@@ -99,7 +121,7 @@ These times are for the library that bench/make_load.py writes, 20,000 charts wi
 | A 7 by 7 star with its corners marked and `--off 2`, listed | 0.35 s | under 13 MB |
 | The same with `--off 9` | 5.5 s | under 13 MB |
 
-A million pictures are 280 MB of text, so whatever reads them usually sets the pace. Charts are slower to index if a row has three colors, and slower to index and draw if a symbol isn't ASCII. A near search slows down as N gets closer to the motif's number of stitches, and takes nearly a second to draw a million finds.
+A million pictures are 280 MB of text, so whatever reads them usually sets the pace. Charts are slower to index if a row has three colors, and slower to index and draw if a symbol isn't ASCII. A near search slows down as N gets closer to the motif's number of stitches, and takes nearly a second to draw a million finds. With `--brief`, a million exact finds take about 0.15 s, and make a seventh of the text.
 
     python3 bench/make_load.py tmp/load
     python3 bench/time_load.py tmp/motif tmp/load
@@ -123,6 +145,10 @@ That listed finds fit their chart, are in order and don't repeat holds whatever 
 - The stitches that are listed as off are exactly those that differ, in reading order. Putting them in the chart's numbers is only tested.
 - Each row's count is the number of its places, and the chart's tally has the fewest stitches off at any of them. The printed totals and headings are only tested.
 
+**Grouping repeats (rule 9).** These are the claims on `group` in src/repeats.stet. They're about the finds that it's given, each described by its row, mirror image, colors and stitches off. Describing them, giving it each row whole and once, and printing its groups are only tested.
+- Each find is in one group, once. Two are in the same group exactly if they're described alike.
+- A group keeps its finds in the order they came, and the groups are in the order of their first finds.
+
 **Making the index.**
 - A packed chart reads back with its title, knitting, symbols and stitches, and is packed as the search expects.
 - The quick chart reader gives the same charts as the plain one, or the same mistake. For a file with no mistakes whose stitches are ASCII, the plain one gives the charts that src/usual.stet describes.
@@ -143,10 +169,11 @@ That listed finds fit their chart, are in order and don't repeat holds whatever 
 Each part of the index is compared with its checksum when it's read. The proofs show that this isn't skipped, and not that a CRC-32C catches all damage.
 
 ## What's only tested
-The proofs stop at the index file, and at the code that joins their parts. The whole search is compared with a plain model on generated charts, and on every two-color motif of ten small sizes. A near search is compared with a model that tries every pairing. One script plants a motif in 5,000 charts, and two more compare all that's printed with a model, without the options and with them.
+The proofs stop at the index file, and at the code that joins their parts. The whole search is compared with a plain model on generated charts, and on every two-color motif of ten small sizes. A near search is compared with a model that tries every pairing. One script plants a motif in 5,000 charts, and two more compare all that's printed with a model, without `--any` and `--off` and with them. Another compares what `--brief` prints with the full answer.
 - That the index file gives back the charts and the lists that were put in it, with the strips numbered as they were.
 - That a search takes every chart that has leads to the matcher, adds up its counts, and prints each find once when the pictures are made in pieces.
 - That a near search unpacks every chart of a sound index, puts the closest first, and prints each find once. That a motif's colors are listed once each, in order and without the mark.
+- That `--brief` draws or names each find once, even where a piece ends in the middle of a row, and that every find is drawn without it (rules 9 and 10).
 - That a bad `--any` or `--off` is refused, and that no character is special without them (rule 8). Speed is only measured by hand, with bench/time_load.py.
 - That the chart files that are named, or are in a folder, are all indexed, once each, and that each bad one is reported.
 - That a damaged index gives the right answer or none, and never crashes the search.
