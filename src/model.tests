@@ -143,7 +143,8 @@ pub fn colored(motif: Chart, chart: Chart, place: (Int, Int, Int)) -> NearPlace 
 
 // Returns the column of each of a place's repeats, or none if it has one on its left.
 pub fn again(place: NearPlace, all: [NearPlace]) -> List<Size>? {
-  others = all.filter(other => other.x != place.x and NearPlace { ..other, x: place.x } == place)
+  in_row = all.filter(other => other.y == place.y and other.x != place.x)
+  others = in_row.filter(other => NearPlace { ..other, x: place.x } == place)
   if others.any(other => other.x < place.x) { return none }
   others.map(other => Size(other.x)).sorted()
 }
