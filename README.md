@@ -127,46 +127,53 @@ A million pictures are 280 MB of text, so whatever reads them usually sets the p
     python3 bench/time_load.py tmp/motif tmp/load
 
 ## What's proved
-The rules are numbered as in NOTES.md. src/places.stet says what it means for a motif to be at a place, and src/near_places.stet does for one with marked or wrong stitches. The lemmas are in src/proofs/. A proof about a result covers the calls that return, so it doesn't rule out a crash.
+The rules are numbered as in NOTES.md. A place is a spot in a chart where the motif is knitted: src/places.stet defines it, and src/near_places.stet does for a motif with marked or wrong stitches. The lemmas are in src/proofs/.
 
-**Searching a chart (rules 1 to 4).** These are the claims on `Matcher.list` and `Matcher.count` in src/matcher.stet, for a search without `--any` or `--off`. They're about one chart, and the strips of it that the matcher is told to search. That `find` prints all of those finds, for every chart, is only tested.
-- Every place where the motif is knitted is found, in any mirror image and any colors, and at any size. The count is exactly the number of those places.
+Two gaps apply throughout:
+- The proofs are about the parts of the program, such as the search of one chart. That `find` joins them up, and prints every find with the right totals, numbers and colors, is only tested.
+- A proof says that an answer is right if there is one. It doesn't rule out a crash, unless it says so.
+
+**Searching a chart (rules 1 to 4).** These hold without `--any` or `--off`, for a chart as `index` packs it, in whichever of its rows are searched (src/matcher.stet).
+- Every place is found, in any mirror image and any colors, however small the motif is. The count is exactly the number of places.
 - Each find pairs the motif's colors one to one with the chart's, and is named for the first mirror image that fits.
 - A find lies between the top and the bottom, covers no stitch twice, and crosses the side edge only if the chart is round.
-- Finds come in reading order, and no place comes twice. Any range of them can be listed, and the strips that a count names have the same places that it counted.
+- Finds come in reading order, and no place comes twice. Listing them a few at a time gives the same places that were counted.
 
-That listed finds fit their chart, are in order and don't repeat holds whatever bytes the chart has. The rest is for a chart that's packed as `index` packs it.
+**Choosing the rows to search (rule 1).** No row where the motif starts is skipped, as long as the index's lists of rows are complete (src/leads.stet).
 
-**Searching a chart with `--any` or `--off` (rules 1 to 4, and 7).** These are the claims in src/near.stet and on `Loose.of`. They're about one chart that could be unpacked. That `find` prints all of those finds, for every chart and closest first, is only tested.
-- The motif that's sought has just the stitches that aren't marked, with their symbols, and each of its outer rows and columns has one. The chart that's searched has the stitches of the packed one.
-- Every place that's within N stitches is found, and no other. A row's finds come from the left, and none comes twice.
+**Searching a chart with `--any` or `--off` (rules 1 to 4, and 7).** The claims are in src/near.stet and src/loose.stet.
+- The motif that's sought has just the stitches that aren't marked, and no outer row or column that's all marks.
+- The chart that's searched has the packed chart's stitches. That each color gets its right symbol back is only tested.
+- Every place with at most N stitches off is found, and no other. That's only where the colors pair one to one and each of the motif's keeps a stitch that's right, so a color that's wrong in all its stitches hides the place.
 - A find lies between the top and the bottom, covers no stitch twice, and crosses the side edge only if the chart is round.
-- Its pairing is one to one, and keeps a stitch of each color. No allowed pairing or mirror image has fewer stitches off there. A tie goes to the first mirror image, and then to the first pairing by code point.
-- The stitches that are listed as off are exactly those that differ, in reading order. Putting them in the chart's numbers is only tested.
-- Each row's count is the number of its places, and the chart's tally has the fewest stitches off at any of them. The printed totals and headings are only tested.
+- A row's finds come from the left, and none comes twice.
+- No other such pairing, in any mirror image, has fewer stitches off there. A tie goes to the first mirror image, and then to the first pairing by code point.
+- The stitches that are listed as off are exactly those that differ, in reading order.
+- The count of a chart's finds is exact, and so is how far off the closest one is.
 
-**Grouping repeats (rule 9).** These are the claims on `group` in src/repeats.stet. They're about the finds that it's given, each described by its row, mirror image, colors and stitches off. Describing them, giving it each row whole and once, and printing its groups are only tested.
-- Each find is in one group, once. Two are in the same group exactly if they're described alike.
+**Grouping repeats (rule 9).** The claims are in src/repeats.stet. Working out each find's colors, and handing over each row's finds whole and once, are only tested.
+- Each find is in one group, once. Two share a group exactly if they have the same rows, mirror image, colors and stitches off.
 - A group keeps its finds in the order they came, and the groups are in the order of their first finds.
 
 **Making the index.**
+- A chart file with no mistakes, whose stitches are ASCII, is read as src/usual.stet describes.
+- The program has a quick way to read a chart file and a plain one. They give the same charts, or the same mistake.
 - A packed chart reads back with its title, knitting, symbols and stitches, and is packed as the search expects.
-- The quick chart reader gives the same charts as the plain one, or the same mistake. For a file with no mistakes whose stitches are ASCII, the plain one gives the charts that src/usual.stet describes.
 - A square's key doesn't change when it's knitted in other colors, or mirrored from left to right.
 - Each square in a chart's even rows gets the key that a motif's square would, across the side edge too, and its row is added to that key's list.
 - A gap-coded list gives back the numbers that were put in. No bytes can crash its decoder, and what that returns is in order and in range.
 
-**Narrowing a search (rule 1).** The leads have every strip in which a place starts, as long as the lists that are read have the chart's rows.
-
-**Damage (rule 5).** A search opens a chart only from bytes that match that chart's checksum, and reads the rest of the index, past its signature, only through the functions that compare checksums. It prints nothing until it has read and counted all the charts that it's going to.
+**Damage (rule 5).**
+- A chart or a list of rows is used only if it matches its checksum. That the index's table of contents is checked too is only tested. An index from the first version keeps all its charts there.
+- Nothing is printed until the search has counted its finds. Charts are read and checked again to be drawn, so an index that's overwritten meanwhile, as by `cp`, can give part of an answer and then an error.
 
 **Your files (rule 6).**
 - The only way that the program changes files is by saving the index. `find` never does that.
 - `index` checks the file to be replaced before it starts, and again once the new index is written. It replaces that file only if both checks pass.
-- The old index stays if a file or a folder couldn't be read, if a chart had a mistake, or if the code that writes the new one reports a failure. That it reports every failed write is only tested. A subfolder that's removed during the run is passed over, and isn't a failure.
+- The old index stays if a file or a folder couldn't be read, if a mistake was found in a chart, or if writing the new index reported a failure. That every mistake is found, and every failed write reported, is only tested. A subfolder that's removed during the run is passed over.
 
 ## What's checked as it runs
-Each part of the index is compared with its checksum when it's read. The proofs show that this isn't skipped, and not that a CRC-32C catches all damage.
+Each part of the index is compared with its checksum when it's read. That's a CRC-32C, which catches nearly all accidental damage, but not every possible change.
 
 ## What's only tested
 The proofs stop at the index file, and at the code that joins their parts. The whole search is compared with a plain model on generated charts, and on every two-color motif of ten small sizes. A near search is compared with a model that tries every pairing. One script plants a motif in 5,000 charts, and two more compare all that's printed with a model, without `--any` and `--off` and with them. Another compares what `--brief` prints with the full answer.
@@ -180,5 +187,5 @@ The proofs stop at the index file, and at the code that joins their parts. The w
 - That a failed write, a crash or a power cut leaves the old index or the new one.
 - That the check before replacing a file tells an index from other files. A file that's saved in the instant after the last check is still replaced.
 - That an index from the first version gives the same answers as a new one.
-- Reading charts whose stitches aren't ASCII, and which mistake is reported. That the two readers' records are even the same bytes.
-- The wording, numbering and drawing of finds, and that the quick way of drawing gives what the plain one does.
+- Reading charts whose stitches aren't ASCII. That a mistake in a chart is noticed, and which one is reported. That the two readers' records are even the same bytes.
+- The wording, numbering and drawing of finds, the colors that they're said to be knitted as, and that the quick way of drawing gives what the plain one does.
