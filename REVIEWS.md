@@ -40,3 +40,38 @@ These follow NOTES.md or README.md, or neither rules them out, but each could hu
 
 ### What README.md calls proved
 In a scratch copy I made three slips, and every claim was still proved: the index's table of contents was read without its checksum, the chart reader took invisible characters as stitches, and a near search got a chart's symbols in the wrong order. The program as committed has none of them, but README.md read as if the proofs ruled them out.
+
+## 2027-01-07, a second look, of 194892e
+The code is the same as above, so those two bugs are still open. I found one more, which is also about speed, and no missed or false find, lost data or crash.
+
+### What I tried
+- 3,356 motifs cut from 6,000 noisy charts of up to 9 colors, often at an edge or across it. Unlike the bench's, many had three or more colors in a row, and some had up to 3,000 rows or columns. Each motif was found where it was cut, and the index and a scan of every chart printed the same bytes.
+- The order of 10,678 charts in a near search, nearly all of them tied.
+- 1,200 indexes that were spliced from two sound ones, doubled, padded, or had a block replaced or dropped. Each gave a sound index's answer, or was refused with nothing printed.
+- The time taken on mostly plain charts, a chart of 300 colors, a million tiny charts, a chart of a million rows, and 20,000 charts in one file.
+- One core, few open files, a limit on file size, closed input and output, a non-blocking pipe, very deep folders, dangling and looping links, and `--out` through a link.
+- Odd arguments, the largest margin, other line endings and encodings, and odd characters in names and rows.
+
+### Bugs
+**1. `--off N` takes minutes on plain knitting, if the motif has at most N stitches that aren't background.**
+
+    python3 -c "for n in range(5000): print('round: Sweater', *['#..' * 60] * 10, *['.' * 180] * 110, sep='\n')" > sweaters.chart
+    python3 -c "for y in range(41): print(('#' + '.' * 19) * 2 + '#' if y % 20 == 0 else '.' * 41)" > lice
+    motif index sweaters.chart --out db
+    motif find db lice --list --off 9
+
+These are sweaters with a yoke and a plain body, with as many stitches as the bench, and the motif is nine scattered dots. It should take seconds: there are no finds, plain knitting can't have one, and `--off 8` takes 5.5 s. It took 105 s on four cores, and printed the right answer. Smaller motifs and a smaller N do it too:
+
+| Motif | N | With `--off N` | With one less |
+|-|-|-|-|
+| 21 by 21, with nine dots | 9 | 36 s | 2.5 s |
+| 25 by 25, with a dot in each corner | 4 | 46 to 54 s | 2.5 s |
+| 13 by 13, with a dot in each corner | 4 | 17 s | 0.7 s |
+
+README.md warns only of an N that's close to the motif's number of stitches, and here it's 9 of 1,681, or 4 of 625. The bench has few plain rows, and the 25 by 25 search takes 0.4 s there.
+
+### For the owner to decide
+Each of these gives a misleading answer with no warning, though nothing in NOTES.md or README.md is broken.
+1. **A motif that's typed with spaces for its background can become another motif.** The slanting stripe `printf '##\n ##\n  ##\n'` is read as a plain block of 2 by 3, since spaces around a row are ignored. It has 80 finds in examples/charts, where the same stripe with dots for its background has none. A chart is read that way too.
+2. **A file with old Mac line endings is left out if it starts with a note.** All of `printf 'note: From Aino\rround: Cuff\r#.\r.#\r'` is taken as the note. Beside one good file, `index` says `Indexed 1 chart with 4 stitches from 2 files`, and exits with 0. Without the note, the file is refused.
+3. **Joining files with `cat` can join their charts.** If the second has no heading and is as wide as the first, its rows go on the end of that chart. `flat: A` `#.` `.#` followed by `##` `..` then has a find of `.#` `##`, which neither file has.
