@@ -285,6 +285,56 @@ test "a bad motif, index or margin is refused" with scenarios {
   })
 }
 
+const indented =
+  "this row is indented differently from the one above, and a space can't be a stitch"
+
+test "a background of spaces is refused, in a motif and in a chart" with scenarios {
+  with_index(() => {
+    expect run_command("find db -", input: "##\n ##\n  ##\n") == trouble("motif: -:2: {indented}\n")
+
+    before = read_file_bytes("db")
+    write_file("cross.chart", "flat: Cross\n #\n###\n #\n")
+    expect run_command("index cross.chart --out db")
+      == trouble("motif: cross.chart:3: {indented}\nmotif: no index was written\n")
+    expect read_file_bytes("db") == before
+  })
+}
+
+// Its headings, notes and blank lines are indented anyhow, and each chart has its own indent.
+fn with_indented_charts(scene: fn()) {
+  with_tool(() => {
+    write_file(
+      "good.chart",
+      "flat: Stripe\n    ww..\n  note: Worked flat.\n    .ww.  \n    ..ww\n  \n"
+        + "  flat: Crosses\r\n\t.#..#..#..#.\r\n\t####.###.#.#\r\n\t.#..#..#..#.\r\n\r\n"
+        + "round: Body\n{"oooooo\n".repeat(5)}\nflat: Fleck\n{"ooooo\n".repeat(4)}oooox\n",
+    )
+    expect run_command("index good.chart --out db")
+      == CommandResult { stdout: "Indexed 4 charts with 103 stitches from 1 file.\n" }
+    scene()
+  })
+}
+
+test "spaces all down one side are dropped" with scenarios {
+  with_indented_charts(() => {
+    expect run_command("find db - --margin 0", input: "  ##..\n  .##. \n  ..##\n")
+      == CommandResult {
+        stdout: """
+          Stripe (good.chart:1): 1 find
+            rows 1-3, stitches 1-4, as drawn, with # . knitted as w .
+            ┌───────┐
+            │w w . .│ 3
+            │. w w .│ 2
+            │. . w w│ 1
+            └───────┘
+
+          1 find in 1 of 4 charts.
+
+          """,
+      }
+  })
+}
+
 const stars = """
   flat: Cuff
   ..#..
