@@ -87,6 +87,9 @@ Problem is Shown {
 pub fn parse(file: [u8]) -> List<Chart> fails Mistake {
   claim if usual.sketches(file) is some(all) { succeeds and are_charts(all, result) }
 
+  // No row is shifted against the others, whatever its stitches are.
+  claim if succeeds { are_aligned(usual.lines_of(file)) }
+
   lines = (file.strip_prefix(byte_order_mark) else file).lines()
   var charts = List<Chart>(), draft: Draft? = none
   spec var outline = Outline {}

@@ -1,3 +1,5 @@
+import random
+
 test "a file may have several charts, and notes" {
   [cuff, scarf] = parse(
     "note: Aino's\nround: Selbu cuff\n.#.\nNote: thumb\n#o#\n\nFlat: Scarf\n\nab\n"
@@ -31,6 +33,35 @@ test "a stitch is a character, and not a byte" {
 
 test "what an editor adds around the rows is ignored" {
   expect parse("\u{feff}round: A\r\n  ab \r\n\tba\r\n") == parse("round: A\nab\nba")
+}
+
+test "indents change nothing, or the first row that's shifted is the mistake" (seed: u64) {
+  var rng = random.new(seed), text = "", bare = "", shifted: Size? = none
+  indents = ["", " ", "\t", "  ", " \t", "\t "]
+  for _ in 0..1 + rng.below(3) {
+    indent = indents[rng.below(6)]
+    var has_rows = false
+    others = List.filled_by(rng.below(5), _ => ["#ä", "..", "note: x"][rng.below(3)])
+    for line in ["flat: A", ""] + others + ["#.", ""] {
+      is_row = line.char_count() == 2
+      own = if is_row and (not has_rows or rng.below(6) > 0) {
+        indent
+      } else {
+        indents[rng.below(6)]
+      }
+
+      text.add("{own}{line}{indents[rng.below(6)]}\n")
+      bare.add("{line}\n")
+      if is_row and own != indent and shifted is none { shifted = bare.count("\n") }
+      has_rows = has_rows or is_row
+    }
+  }
+
+  if shifted is some(number) {
+    expect parse(text) fails Mistake { line: number, .. }
+  } else {
+    expect parse(text) == parse(bare)
+  }
 }
 
 test "any punctuation can be a stitch" { expect parse("#:\n//\n::")[0].grid.height == 3 }

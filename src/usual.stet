@@ -17,12 +17,11 @@ pub spec data Sketch {
 pub spec data Outline { done: List<Sketch> = [], open: Sketch? = none }
 
 // Returns a file's charts, or none if it isn't the usual kind.
-pub spec fn sketches(file: [u8]) -> List<Sketch>? {
+pub spec fn sketches(file: [u8]) -> List<Sketch>? { Outline {}.with_lines(lines_of(file), 1) }
+
+pub spec fn lines_of(file: [u8]) -> List<List<u8>> {
   mark = charts.byte_order_mark.bytes
-  Outline {}.with_lines(
-    (if mark.is_prefix_of(file) { file[mark.size..] } else { file }).line_list(),
-    1,
-  )
+  (if mark.is_prefix_of(file) { file[mark.size..] } else { file }).line_list()
 }
 
 // The first of the lines has this number.
@@ -92,6 +91,12 @@ pub spec fn knitting_of(line: [u8]) -> Knitting? {
 pub spec fn name_of(heading: [u8]) -> [u8] {
   opaque
   (heading.cut(':').1 else []).trim()
+}
+
+// The spaces and tabs that a line starts with.
+pub spec fn indent_of(raw_line: [u8]) -> [u8] {
+  opaque
+  raw_line[..raw_line.size - raw_line.trim_start().size].filter(byte => byte is ' ' | '\t')
 }
 
 pub spec fn is_visible(symbols: [u8]) -> Bool {

@@ -32,3 +32,29 @@ spec fn follows(outline: Outline, charts: [Chart], draft: Draft?) -> Bool {
       outline.open is none
     }
 }
+
+// Whether each row is indented as the one above it in its chart is.
+spec fn are_aligned(lines: [List<u8>]) -> Bool {
+  last = lines.last() else return true
+  above = lines[..lines.size - 1]
+  are_aligned(above) and may_follow(last_indent(above), last)
+}
+
+spec fn may_follow(indent: List<u8>?, raw_line: [u8]) -> Bool {
+  indent is none or not is_row(raw_line.trim()) or indent == usual.indent_of(raw_line)
+}
+
+spec fn is_row(line: [u8]) -> Bool {
+  not (line.is_empty() or usual.is_note(line)) and usual.knitting_of(line) is none
+}
+
+// Returns none unless the last line that isn't a note is a row.
+spec fn last_indent(lines: [List<u8>]) -> List<u8>? {
+  last = lines.last() else return none
+  indent_after(last_indent(lines[..lines.size - 1]), last)
+}
+
+spec fn indent_after(indent: List<u8>?, raw_line: [u8]) -> List<u8>? {
+  if usual.is_note(raw_line.trim()) { return indent }
+  if is_row(raw_line.trim()) { usual.indent_of(raw_line) } else { none }
+}
