@@ -14,6 +14,7 @@
 8. A search without `--any` or `--off` finds only exact matches, as fast as if those options didn't exist. No character is special in it.
 9. With `--brief`, each find is either drawn or named as a repeat, once, however many a chart has.
 10. A search without `--brief` draws every find, as fast as if that option didn't exist.
+11. No row of a chart or a motif is shifted against the others. They all start with the same spaces and tabs, or none.
 
 ## Other rules
 - A place is where the motif's top left corner lies. Finds may overlap, and a motif as wide as a round chart has a place for each column that it can start in. So `#.#.` has four finds in the round chart `#.#.`.
@@ -31,7 +32,8 @@
 - The line reads `again at stitch 8` for a single repeat that's one stitch wide, and otherwise `again at stitches …`.
 - `--brief` changes no heading, total or exit code, and nothing with `--list`.
 - A picture of a round chart goes on past the side edge, but shows no stitch twice.
-- A blank line ends a chart, and all of a chart's rows have the same width. Spaces around a row are ignored. Spaces inside one are refused, as are combining marks and the characters that Unicode lists as invisible, such as a soft hyphen.
+- A blank line ends a chart, and all of a chart's rows have the same width. Spaces inside a row are refused, as are combining marks and the characters that Unicode lists as invisible, such as a soft hyphen.
+- The first row that's indented differently from the one above is a mistake, whatever its width and its stitches. Only spaces and tabs count toward an indent. Headings, notes and blank lines may be indented anyhow, and spaces after a row are ignored.
 - Headings, `note:` and the extension `.chart` may be in any case. A motif's heading is ignored.
 - In a folder, hidden files and folders are passed over, and so are links to folders, with no warning. A `.chart` link that leads out of the folder is an error.
 - A file that's reached by several names is indexed once, under the first.

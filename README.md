@@ -97,6 +97,8 @@ A chart is UTF-8 text with one character for each stitch, and any visible charac
 
 Each chart in a file starts with `round: NAME` or `flat: NAME`. The first may go without, and is then flat. A motif is a file with one chart.
 
+A space can't be a stitch, so write the background with a character such as `.`. All the rows of a chart or a motif must start with the same spaces and tabs, or none. Spaces all down one side are dropped.
+
 A match pairs the motif's colors one to one with the chart's, and the background is a color like any other. It may cross the side edge only in a round chart. NOTES.md has the finer rules.
 
 ## How it works
@@ -157,6 +159,7 @@ Two gaps apply throughout:
 
 **Making the index.**
 - A chart file with no mistakes, whose stitches are ASCII, is read as src/usual.stet describes.
+- A chart or a motif is read only if all its rows have the same indent (rule 11).
 - The program has a quick way to read a chart file and a plain one. They give the same charts, or the same mistake.
 - A packed chart reads back with its title, knitting, symbols and stitches, and is packed as the search expects.
 - A square's key doesn't change when it's knitted in other colors, or mirrored from left to right.
@@ -187,5 +190,5 @@ The proofs stop at the index file, and at the code that joins their parts. The w
 - That a failed write, a crash or a power cut leaves the old index or the new one.
 - That the check before replacing a file tells an index from other files. A file that's saved in the instant after the last check is still replaced.
 - That an index from the first version gives the same answers as a new one.
-- Reading charts whose stitches aren't ASCII. That a mistake in a chart is noticed, and which one is reported. That the two readers' records are even the same bytes.
+- Reading charts whose stitches aren't ASCII. That any other mistake in a chart is noticed, and which one is reported. That the two readers' records are even the same bytes.
 - The wording, numbering and drawing of finds, the colors that they're said to be knitted as, and that the quick way of drawing gives what the plain one does.

@@ -6,7 +6,7 @@
 //     #.##.#
 //
 // A heading, `flat: NAME` or `round: NAME`, starts each chart. The first may go without, and is
-// then flat. A blank line ends a chart.
+// then flat. A blank line ends a chart. A chart's rows may be indented, if they all are alike.
 import unicode
 import ./grid { Color, Extent, Grid }
 import ./usual { Outline, Sketch, are_charts, is_visible, palette_of, spells }
@@ -64,6 +64,7 @@ pub data Chart {
 pub type Problem =
   | not_utf8
   | not_a_stitch(Char)
+  | uneven_indent
   | uneven_row(expected: Size, found: Size)
   | missing_heading
   | no_rows
@@ -76,6 +77,8 @@ Problem is Shown {
       :not_utf8 => "this line isn't UTF-8"
       :not_a_stitch(' ') => "a row can't have spaces, and a heading starts with flat: or round:"
       :not_a_stitch(symbol) => "U+{Int(symbol).hex(4).upper_ascii()} isn't a visible stitch"
+      :uneven_indent =>
+        "this row is indented differently from the one above, and a space can't be a stitch"
       :uneven_row(expected, found) =>
         "this row has {found.with_noun("stitch", "stitches")}, but the one above has {expected}"
       :missing_heading => "a chart after a blank line needs a heading, such as flat: NAME"
@@ -99,6 +102,8 @@ pub fn parse(file: [u8]) -> List<Chart> fails Mistake {
         and follows(outline, charts, draft)
     }
 
+    invariant are_aligned(lines[..index]) and last_indent(lines[..index]) == open_indent(draft)
+
     spec before = outline
     spec outline = outline.with_line(raw_line, index + 1) else outline
 
@@ -121,6 +126,11 @@ fn read_line(
     succeeds and follows(next, charts, draft)
   }
 
+  claim if succeeds {
+    may_follow(open_indent(old draft), raw_line)
+      and open_indent(draft) == indent_after(open_indent(old draft), raw_line)
+  }
+
   line = (raw_line.utf8() else fail Mistake { line: number, problem: :not_utf8 }).trim()
   if is_note(line) { return }
 
@@ -141,7 +151,20 @@ fn read_line(
   }
 
   edit current = draft else fail Mistake { line: number, problem: :missing_heading }
+  indent = indent_of(raw_line)
+  if current.height > 0 and indent != current.indent {
+    fail Mistake { line: number, problem: :uneven_indent }
+  }
+
+  current.indent = indent
   current.add_row(line) catch problem { fail Mistake { line: number, problem } }
+}
+
+// A carriage return or a form feed may come before a row too, but doesn't shift it.
+fn indent_of(raw_line: [u8]) -> List<u8> {
+  claim result == usual.indent_of(raw_line)
+
+  raw_line[..raw_line.size - raw_line.trim_start().size].filter(byte => byte is ' ' | '\t')
 }
 
 pub fn is_note(line: Str) -> Bool {
@@ -167,6 +190,7 @@ type Draft {
   name: Text,
   line: Size,
   knitting: Knitting,
+  indent: List<u8> = [],
   width: Size = 0,
   height: Size = 0,
   palette: List<Symbol> = [],

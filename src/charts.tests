@@ -32,7 +32,16 @@ test "a stitch is a character, and not a byte" {
 }
 
 test "what an editor adds around the rows is ignored" {
-  expect parse("\u{feff}round: A\r\n  ab \r\n\tba\r\n") == parse("round: A\nab\nba")
+  expect parse("\u{feff}round: A\r\n\tab \r\n\tba\r\n") == parse("round: A\nab\nba")
+}
+
+test "a shifted row is a mistake whatever its width" {
+  text = each("ab\n ab", "ab\n a", "ab\n abc", " ab\nabc", " ab\n\tab", "\u{feff} ab\nab")
+  expect parse(text) fails Mistake { line: 2, problem: :uneven_indent }
+}
+
+test "only spaces and tabs shift a row" {
+  expect parse("\r ab\n ba\n\u{c} ab") == parse("ab\nba\nab")
 }
 
 test "indents change nothing, or the first row that's shifted is the mistake" (seed: u64) {
@@ -58,7 +67,7 @@ test "indents change nothing, or the first row that's shifted is the mistake" (s
   }
 
   if shifted is some(number) {
-    expect parse(text) fails Mistake { line: number, .. }
+    expect parse(text) fails Mistake { line: number, problem: :uneven_indent }
   } else {
     expect parse(text) == parse(bare)
   }

@@ -8,6 +8,7 @@ pub spec data Sketch {
   name: List<u8>,
   line: Int,
   knitting: Knitting,
+  indent: List<u8> = [],
   width: Int = 0,
   height: Int = 0,
   symbols: List<u8> = [],
@@ -50,8 +51,10 @@ pub spec fn Outline.with_line(self, raw_line: [u8], number: Int) -> Outline? {
   }
 
   sketch = @begun(number) else return none
-  if not is_visible(line) or (sketch.height > 0 and line.size != sketch.width) { return none }
-  Outline { done: @done, open: sketch.with_row(line) }
+  indent = indent_of(raw_line)
+  if not is_visible(line) { return none }
+  if sketch.height > 0 and (indent != sketch.indent or line.size != sketch.width) { return none }
+  Outline { done: @done, open: Sketch { ..sketch, indent }.with_row(line) }
 }
 
 // The chart that a row on this line belongs to.

@@ -6,6 +6,7 @@ spec fn Draft.sketch(self) -> Sketch {
     name: @name.bytes,
     line: @line,
     knitting: @knitting,
+    indent: @indent,
     width: @width,
     height: @height,
     symbols: @symbols,
@@ -31,6 +32,10 @@ spec fn follows(outline: Outline, charts: [Chart], draft: Draft?) -> Bool {
     } else {
       outline.open is none
     }
+}
+
+spec fn open_indent(draft: Draft?) -> List<u8>? {
+  if draft is some(current) and current.height > 0 { current.indent } else { none }
 }
 
 // Whether each row is indented as the one above it in its chart is.

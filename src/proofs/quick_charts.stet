@@ -130,6 +130,7 @@ proof fn row_is_no_other_line(row: [u8]) {
   require row.size > 0, is_visible(row), has_two_symbols(row)
   claim is_utf8(row)
     and row.trim() == row
+    and usual.indent_of(row).is_empty()
     and not usual.is_note(row)
     and usual.knitting_of(row) is none
 }
@@ -154,6 +155,7 @@ proof fn rows_are_read(
   require every y in 0..rows.height { is_usual_row(rows, y) }
   require outline.begun(number) == empty,
     empty.height == 0,
+    empty.indent.is_empty(),
     empty.symbols.is_empty(),
     1 <= count <= rows.height
 
