@@ -146,6 +146,30 @@ test "an index needs a chart" with scenarios {
   })
 }
 
+const has_return =
+  "this line has a carriage return inside it, so save the file with LF or CR LF line endings"
+
+test "a file with old Mac line endings isn't left out" with scenarios {
+  with_tool(() => {
+    write_file("mac/a.chart", "#.\n")
+    write_file("mac/b.chart", "note: From Aino\rround: Cuff\r#.\r.#\r")
+    expect run_command("index mac --out db")
+      == trouble("motif: mac/b.chart:1: {has_return}\nmotif: no index was written\n")
+    expect read_file("db") is none
+  })
+}
+
+test "an empty file isn't left out" with scenarios {
+  with_tool(() => {
+    write_file("copied/a.chart", "#.\n")
+    write_file("copied/empty.chart", each("", "\u{feff}", "note: To do\n \r\n"))
+    expect run_command("index copied --out db") == trouble(
+      "motif: copied/empty.chart: this file has no charts\nmotif: no index was written\n"
+    )
+    expect read_file("db") is none
+  })
+}
+
 test "only an index is replaced" with scenarios {
   with_tool(() => {
     expect run_command("index -o charts/mittens.chart charts")
