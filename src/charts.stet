@@ -93,6 +93,11 @@ pub fn parse(file: [u8]) -> List<Chart> fails Mistake {
   // No row is shifted against the others, whatever its stitches are.
   claim if succeeds { are_aligned(usual.lines_of(file)) }
 
+  // No line hides others that only a carriage return sets apart.
+  claim if succeeds {
+    every line in usual.lines_of(file) { not line.trim().has('\r') }
+  }
+
   lines = (file.strip_prefix(byte_order_mark) else file).lines()
   var charts = List<Chart>(), draft: Draft? = none
   spec var outline = Outline {}

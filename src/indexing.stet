@@ -70,9 +70,11 @@ fn may_replace(path: Path) -> Bool {
   stat.kind is :file and (stat.size == 0 or sections.is_index(io.open(path)))
 }
 
-// No file so far was unreadable, or had a mistake in it.
+// No file so far was unreadable or had a mistake in it, and each gave a chart.
 spec fn has_read_well() -> Bool {
-  io.read never failed and quick_charts.records_of never failed
+  io.read never failed
+    and quick_charts.records_of never failed
+    and every quick_charts.records_of(_, _) returned found { found.size > 0 }
 }
 
 fn write(edit out: Writer, named: [cli.File], sources: [Source]) -> Summary {
@@ -161,7 +163,8 @@ fn batches(sources: [Source]) -> List<(Size, Size)> {
 data Batch { entries: List<Entry> = [], problems: List<Text> = [] }
 
 fn read(named: [cli.File], sources: [Source], range: (Size, Size)) -> Batch {
-  // Each file is read, and there's a problem exactly if one is unreadable or has a mistake.
+  // Each file is read, and there's a problem exactly if one is unreadable, has a mistake or has no
+  // charts.
   claim io.read.calls.size == range.1 - range.0
   claim result.problems.is_empty() == has_read_well()
 
