@@ -15,6 +15,7 @@
 9. With `--brief`, each find is either drawn or named as a repeat, once, however many a chart has.
 10. A search without `--brief` draws every find, as fast as if that option didn't exist.
 11. No row of a chart or a motif is shifted against the others. They all start with the same spaces and tabs, or none.
+12. Each file that a successful `index` counts gave a chart.
 
 ## Other rules
 - A place is where the motif's top left corner lies. Finds may overlap, and a motif as wide as a round chart has a place for each column that it can start in. So `#.#.` has four finds in the round chart `#.#.`.
@@ -34,10 +35,11 @@
 - A picture of a round chart goes on past the side edge, but shows no stitch twice.
 - A blank line ends a chart, and all of a chart's rows have the same width. Spaces inside a row are refused, as are combining marks and the characters that Unicode lists as invisible, such as a soft hyphen.
 - The first row that's indented differently from the one above is a mistake, whatever its width and its stitches. Only spaces and tabs count toward an indent. Headings, notes and blank lines may be indented anyhow, and spaces after a row are ignored.
+- A carriage return inside a note, a heading or a row is a mistake, in a motif too. Among the spaces at either end of a line, it's ignored.
 - Headings, `note:` and the extension `.chart` may be in any case. A motif's heading is ignored.
 - In a folder, hidden files and folders are passed over, and so are links to folders, with no warning. A `.chart` link that leads out of the folder is an error.
 - A file that's reached by several names is indexed once, under the first.
-- `index` reports the first mistake in each bad file, and then writes nothing. It also writes nothing if there are no charts.
+- `index` reports the first mistake in each bad file, and then writes nothing. A file that's empty, or has only notes and blank lines, is a bad one. It also writes nothing if there are no chart files.
 - `index` prints its summary last. If only that fails, it exits with 2, and the new index is in place.
 - `--out` replaces only an index or an empty file. A damaged index counts if its first line is whole, and a text file never does. That's checked at the start, and again just before the new index takes its place.
 - `find` needs only the index, so it shows the charts as they were when they were indexed. It notices damage only in the parts that it reads, and prints nothing until it has checked all of those.

@@ -95,7 +95,7 @@ A chart is UTF-8 text with one character for each stitch, and any visible charac
     x.x...x.x...
     x.....x.....
 
-Each chart in a file starts with `round: NAME` or `flat: NAME`. The first may go without, and is then flat. A motif is a file with one chart.
+Each chart in a file starts with `round: NAME` or `flat: NAME`. The first may go without, and is then flat. A motif is a file with one chart, and each file that's indexed needs at least one. Lines end with LF or CR LF.
 
 A space can't be a stitch, so write the background with a character such as `.`. All the rows of a chart or a motif must start with the same spaces and tabs, or none. Spaces all down one side are dropped.
 
@@ -159,7 +159,7 @@ Two gaps apply throughout:
 
 **Making the index.**
 - A chart file with no mistakes, whose stitches are ASCII, is read as src/usual.stet describes.
-- A chart or a motif is read only if all its rows have the same indent (rule 11).
+- A chart or a motif is read only if all its rows have the same indent (rule 11), and no line has a carriage return inside it.
 - The program has a quick way to read a chart file and a plain one. They give the same charts, or the same mistake.
 - A packed chart reads back with its title, knitting, symbols and stitches, and is packed as the search expects.
 - A square's key doesn't change when it's knitted in other colors, or mirrored from left to right.
@@ -173,7 +173,7 @@ Two gaps apply throughout:
 **Your files (rule 6).**
 - The only way that the program changes files is by saving the index. `find` never does that.
 - `index` checks the file to be replaced before it starts, and again once the new index is written. It replaces that file only if both checks pass.
-- The old index stays if a file or a folder couldn't be read, if a mistake was found in a chart, or if writing the new index reported a failure. That every mistake is found, and every failed write reported, is only tested. A subfolder that's removed during the run is passed over.
+- The old index stays if a file or a folder couldn't be read, if a mistake was found in a chart, if a file gave no chart (rule 12), or if writing the new index reported a failure. That every mistake is found, and every failed write reported, is only tested. A subfolder that's removed during the run is passed over.
 
 ## What's checked as it runs
 Each part of the index is compared with its checksum when it's read. That's a CRC-32C, which catches nearly all accidental damage, but not every possible change.

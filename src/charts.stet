@@ -63,6 +63,7 @@ pub data Chart {
 
 pub type Problem =
   | not_utf8
+  | inner_return
   | not_a_stitch(Char)
   | uneven_indent
   | uneven_row(expected: Size, found: Size)
@@ -75,6 +76,8 @@ Problem is Shown {
   fn text(self) -> Text {
     match self {
       :not_utf8 => "this line isn't UTF-8"
+      :inner_return =>
+        "this line has a carriage return inside it, so save the file with LF or CR LF line endings"
       :not_a_stitch(' ') => "a row can't have spaces, and a heading starts with flat: or round:"
       :not_a_stitch(symbol) => "U+{Int(symbol).hex(4).upper_ascii()} isn't a visible stitch"
       :uneven_indent =>
@@ -137,6 +140,7 @@ fn read_line(
   }
 
   line = (raw_line.utf8() else fail Mistake { line: number, problem: :not_utf8 }).trim()
+  if line.has('\r') { fail Mistake { line: number, problem: :inner_return } }
   if is_note(line) { return }
 
   heading = parse_heading(line)

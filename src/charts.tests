@@ -73,6 +73,17 @@ test "indents change nothing, or the first row that's shifted is the mistake" (s
   }
 }
 
+test "a carriage return is a mistake inside a line, and is ignored at its ends" {
+  line = each("note: Aino's", "round: Cuff", "ab")
+  expect parse("\r{line}\r \r\r\nba\r") == parse("{line}\nba")
+  for at in 1..line.size {
+    expect parse("ab\n{line[..at]}\r{line[at..]}\nba") fails Mistake {
+      line: 2,
+      problem: :inner_return,
+    }
+  }
+}
+
 test "any punctuation can be a stitch" { expect parse("#:\n//\n::")[0].grid.height == 3 }
 
 expect parse("") == []
@@ -106,7 +117,8 @@ fn characters(property: Str) -> List<Char> {
 test "no mark, space or invisible character is a stitch" {
   property = each("Mark", "White_Space", "Control", "Default_Ignorable_Code_Point")
   for character in characters(property).filter(it => it != '\n') {
-    expect parse("a{character}b") fails Mistake { line: 1, problem: :not_a_stitch(character) }
+    problem: Problem = if character == '\r' { :inner_return } else { :not_a_stitch(character) }
+    expect parse("a{character}b") fails Mistake { line: 1, problem }
   }
 }
 

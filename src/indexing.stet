@@ -181,6 +181,7 @@ fn read(named: [cli.File], sources: [Source], range: (Size, Size)) -> Batch {
       continue
     }
 
+    if found.is_empty() { batch.problems.push("{name}: this file has no charts") }
     for record in take found { batch.entries.push(Entry.of(record, edit lister)) }
   }
 

@@ -78,6 +78,7 @@ test "a bad link doesn't hide the other files' mistakes" with scenarios {
 
 table Flaw      | message: Str {
   mistake       | ":1: this chart has no rows"
+  empty_file    | ": this file has no charts"
   locked_file   | ": access is denied"
   locked_folder | ": access is denied"
   broken_link   | ": no such file or folder"
@@ -99,6 +100,7 @@ test "each bad file is reported once, whatever is wrong with it and the others" 
       shown = if is_named { name } else { "charts/old/{name}" }
       match flaw {
         :mistake => write_file(shown, "flat:")
+        :empty_file => write_file(shown, "")
         :locked_file => write_file(shown, "#")
         :locked_folder => write_file("{shown}/hat.chart", "#")
         :broken_link => file_details.make_symlink("nothing", path)
@@ -141,6 +143,9 @@ test "an index needs a chart" with scenarios {
   with_tool(() => {
     write_file("empty", "")
     expect run_command("index empty -o db")
+      == trouble("motif: empty: this file has no charts\nmotif: no index was written\n")
+    write_file("yarn/notes.txt", "buy more")
+    expect run_command("index yarn -o db")
       == trouble("motif: there are no charts, so no index was written\n")
     expect run_command("index -o db").exit_code == 2
   })

@@ -60,6 +60,7 @@ fn pack_usual(text: [u8], size: Size, file: Str) -> List<List<u8>>? {
 
     (raw_line, pitch) = line_at(text[..size], at)
     line = (try raw_line.utf8()).trim()
+    if line.has('\r') { return none }
     is_ignored = line.is_empty() or charts.is_note(line)
     if is_ignored or charts.parse_heading(line) is not none {
       if not is_ignored {

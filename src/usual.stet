@@ -40,6 +40,7 @@ pub spec fn Outline.with_lines(self, lines: [List<u8>], number: Int) -> List<Ske
 pub spec fn Outline.with_line(self, raw_line: [u8], number: Int) -> Outline? {
   if not is_utf8(raw_line) { return none }
   line = raw_line.trim()
+  if line.has('\r') { return none }
   if is_note(line) { return self }
   if line.is_empty() {
     return if @needs_rows() { self } else { Outline { done: @all() } }
