@@ -364,6 +364,29 @@ test "spaces all down one side are dropped" with scenarios {
   })
 }
 
+test "plain knitting has no find, but a fleck in it can be one" with scenarios {
+  with_indented_charts(() => {
+    expect run_command("find db - --off 4", input: "#...#\n.....\n.....\n.....\n#...#\n")
+      == CommandResult {
+        stdout: """
+          Fleck (good.chart:19): 1 find, at best 3 stitches off
+            rows 1-5, stitches 1-5, as drawn, with # . knitted as x o
+            3 stitches off: row 5 stitch 5, row 5 stitch 1, row 1 stitch 5
+            ┌─────────┐
+            │o o o o o│ 5
+            │o o o o o│ 4
+            │o o o o o│ 3
+            │o o o o o│ 2
+            │o o o o x│ 1
+            └─────────┘
+
+          1 find in 1 of 4 charts.
+
+          """,
+      }
+  })
+}
+
 const stars = """
   flat: Cuff
   ..#..
