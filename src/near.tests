@@ -1,6 +1,7 @@
 import random
 import ./blocks { block_size }
 import ./charts { Chart, Knitting }
+import ./grid { Color, Grid }
 import ./model { NearPlace }
 import ./records
 import ./samples { any_chart, charted, half_remembered }
@@ -63,6 +64,41 @@ test "one matcher agrees with the model on chart after chart" (seed: u64) {
   for chart in all {
     expect matcher.places(chart) == model.near_places(motif, '?', max_off, chart)
   }
+}
+
+// Returns plain knitting with up to `count` stitches in other colors.
+fn flecked(edit rng: random.Rng, width: Int, height: Int, count: Int) -> Grid {
+  var stitches = List.filled(width * height, Color(0))
+  colors = 1 + rng.below(2)
+  for _ in 0..count {
+    stitches[rng.below(stitches.size)] = Color(1 + rng.below(colors))
+  }
+
+  Grid { width, height, stitches }
+}
+
+// Pairing the colors at a place takes far longer than sifting it.
+test "plain knitting never gets past the sieve, unless the motif is plain" (seed: u64) {
+  var rng = random.new(seed)
+  (width, height) = (1 + rng.below(14), 1 + rng.below(14))
+  drawn = charted(flecked(edit rng, width, height, 1 + rng.below(20)), :flat, each(".#o", ".#?"))
+  var matcher = matcher_for(drawn, rng.below(10))
+  bytes = records.pack(charted(flecked(edit rng, 50, 14, 0), :round, "x"), "file")
+  sheet = try unpack(matcher.motif, Drawable.of(try records.open(bytes)))
+  matcher.lay_out(sheet)
+  for clashes in matcher.sift(sheet, 0, 0) {
+    expect sieve.are_over(clashes, matcher.motif.max_off) == (matcher.motif.palette.size > 1)
+  }
+}
+
+test "a few dots are found among a few flecks as the model says" (seed: u64) {
+  var rng = random.new(seed)
+  (width, height) = (1 + rng.below(6), 1 + rng.below(4))
+  drawn = charted(flecked(edit rng, width, height, 1 + rng.below(5)), :flat, each(".#o", ".#?"))
+  chart = charted(flecked(edit rng, 36, 5, rng.below(12)), Knitting.all[rng.below(2)], "xä.")
+  max_off = OffCount(rng.below(10))
+  var matcher = matcher_for(drawn, max_off)
+  expect matcher.places(chart) == model.near_places(drawn, '?', max_off, chart)
 }
 
 test "a star is found whichever two of its stitches are wrong" {
