@@ -106,7 +106,7 @@ Each square of 4 by 4 stitches gets a 15-bit key, which says only which neighbor
 
 A search reads the list of the motif's rarest square, and thins it out with the next rarest (src/leads.stet). It then reads only the charts that are left, and checks 1,024 places at a time (src/matcher.stet). For a motif that's under 4 stitches wide or 5 rows high, it checks every chart. Once all the finds are counted, their pictures are made on every core (src/answer.stet).
 
-A stitch that's marked or wrong can spoil every key, so a search with `--any` or `--off` reads every chart. A quick count of stitches that must be off rules out most places, 32 at a time (src/sieve.stet). At the rest, it pairs the colors in the best way for each mirror image (src/pairing.stet, src/near.stet).
+A stitch that's marked or wrong can spoil every key, so a search with `--any` or `--off` reads every chart. A quick count of stitches that must be off rules out most places, 32 at a time, and for a motif that's nearly all background, a look at its rarest color rules out plain knitting (src/sieve.stet). At the rest, it pairs the colors in the best way for each mirror image (src/pairing.stet, src/near.stet).
 
 An index from the first version can still be searched, but it's converted each time, which takes about 70 ms for the library below. Run `index` again to get the speed.
 
@@ -184,7 +184,8 @@ The proofs stop at the index file, and at the code that joins their parts. The w
 - That a search takes every chart that has leads to the matcher, adds up its counts, and prints each find once when the pictures are made in pieces.
 - That a near search unpacks every chart of a sound index, puts the closest first, and prints each find once. That a motif's colors are listed once each, in order and without the mark.
 - That `--brief` draws or names each find once, even where a piece ends in the middle of a row, and that every find is drawn without it (rules 9 and 10).
-- That a bad `--any` or `--off` is refused, and that no character is special without them (rule 8). Speed is only measured by hand, with bench/time_load.py.
+- That a bad `--any` or `--off` is refused, and that no character is special without them (rule 8). Their speed is only measured by hand, with bench/time_load.py.
+- That plain knitting is passed over quickly, however large N is.
 - That the chart files that are named, or are in a folder, are all indexed, once each, and that each bad one is reported.
 - That a damaged index gives the right answer or none, and never crashes the search.
 - That a failed write, a crash or a power cut leaves the old index or the new one.

@@ -19,36 +19,48 @@ pub data Find { x: Size, y: Size, mirror: Mirror, off: OffCount }
 pub type Matcher {
   pub readonly motif: Loose,
   scattered: List<Stitch>,
+  probe: List<Stitch>,
   layout: Layout,
 
   // Working space.
   under: List<List<Char>>,  // For each color, the chart's symbol under each of its stitches.
   pairer: Pairer,
 }
-  claim is_permutation(@scattered, @motif.stitches) and @layout.is_for(@motif, @scattered)
+  claim is_permutation(@scattered, @motif.stitches) and sieve.is_probe(@probe, @motif)
+  claim @layout.is_for(@motif, @scattered, @probe)
   claim has_room(@under, @motif)
 
 pub fn Matcher.new(motif: Loose) -> Matcher {
   claim result.motif == motif
 
   scattered = sieve.scatter(motif.stitches)
-  layout = Layout.new(motif, scattered, motif.width)
+  probe = sieve.probe(motif, scattered)
+  layout = Layout.new(motif, scattered, probe, motif.width)
   under = layout.images[0].by_color.map(offsets => List.filled(offsets.size, ' '))
-  Matcher { motif, scattered, layout, under, pairer: Pairer.new() }
+  Matcher { motif, scattered, probe, layout, under, pairer: Pairer.new() }
 }
 
 // Where each mirror image's stitches are, in a sheet with this stride.
 data Layout { stride: Size, images: List<Image> }
-data Image { by_color: List<List<Size>>, couples: List<Couple> }
+data Image { by_color: List<List<Size>>, couples: List<Couple>, probe: List<Size> }
 
-fn Layout.new(motif: Loose, scattered: [Stitch], stride: Size) -> Layout {
-  claim result.stride == stride and result.is_for(motif, scattered)
+fn Layout.new(motif: Loose, scattered: [Stitch], probe: [Stitch], stride: Size) -> Layout {
+  claim result.stride == stride and result.is_for(motif, scattered, probe)
 
-  Layout { stride, images: Mirror.all.map(mirror => Image.new(motif, scattered, mirror, stride)) }
+  Layout {
+    stride,
+    images: Mirror.all.map(mirror => Image.new(motif, scattered, probe, mirror, stride)),
+  }
 }
 
-fn Image.new(motif: Loose, scattered: [Stitch], mirror: Mirror, stride: Size) -> Image {
-  claim result.is_for(motif, scattered, mirror, stride)
+fn Image.new(
+  motif: Loose,
+  scattered: [Stitch],
+  probe: [Stitch],
+  mirror: Mirror,
+  stride: Size,
+) -> Image {
+  claim result.is_for(motif, scattered, probe, mirror, stride)
 
   var by_color = List.filled(motif.palette.size, List<Size>())
   for done, stitch in motif.stitches {
@@ -57,14 +69,20 @@ fn Image.new(motif: Loose, scattered: [Stitch], mirror: Mirror, stride: Size) ->
     by_color[stitch.color].push(motif.offset(stitch, mirror, stride))
   }
 
-  Image { by_color, couples: sieve.couples(motif, scattered, mirror, stride) }
+  Image {
+    by_color,
+    couples: sieve.couples(motif, scattered, mirror, stride),
+    probe: probe.map(stitch => motif.offset(stitch, mirror, stride)),
+  }
 }
 
 inline fn Matcher.lay_out(edit self, sheet: Sheet) {
   require sheet.stride == sheet.width + @motif.width - 1
   claim @is_ready(sheet) and @motif == old @motif
 
-  if @layout.stride != sheet.stride { @layout = Layout.new(@motif, @scattered, sheet.stride) }
+  if @layout.stride != sheet.stride {
+    @layout = Layout.new(@motif, @scattered, @probe, sheet.stride)
+  }
 }
 
 // Returns none if the chart is too small for the motif.
@@ -168,17 +186,18 @@ inline fn Matcher.sift(self, sheet: Sheet, left: Size, y: Size) -> [Clashes; 4] 
   var clashes: [Clashes; 4] = [[0; 32]; 4]
   symbols = sheet.from(left, y)
   for number, mirror in Mirror.all {
-    couples = @layout.images[Int(mirror)].couples
-    clashes[number] = sieve.clashes(couples, symbols, @motif.max_off)
+    Image { couples, probe, .. } = @layout.images[Int(mirror)]
+    clashes[number] = sieve.clashes(couples, probe, symbols, @motif.max_off)
     prove every x in left..left + run_size {
       if fits(@motif, sheet, x, y) {
-        Overlay { motif: @motif, sheet, x, y, mirror }.has_at_least(clashes[number][x - left])
+        is_bound(clashes[number][x - left], Overlay { motif: @motif, sheet, x, y, mirror })
       }
     } by {
       if fits(@motif, sheet, x, y) {
         overlay = Overlay { motif: @motif, sheet, x, y, mirror }
         lies_over(overlay, left)
         sieve.clashes_are_off(overlay, @scattered, couples, symbols, x - left)
+        sieve.plain_is_off(overlay, @probe, probe, symbols, x - left)
       }
     }
   }
@@ -209,12 +228,12 @@ inline fn Matcher.list_run(
 }
 
 // Picks the first of the mirror images that have the fewest stitches off. Each is known to have
-// at least its number in `least`.
+// at least its number in `least`, or too many.
 inline fn Matcher.find_at(edit self, sheet: Sheet, x: Size, y: Size, least: [u32; 4]) -> Find? {
   spec sought = old @motif
   proved require @is_ready(sheet), fits(@motif, sheet, x, y)
   proved require every mirror: Mirror {
-    Overlay { motif: @motif, sheet, x, y, mirror }.has_at_least(least[Int(mirror)])
+    is_bound(least[Int(mirror)], Overlay { motif: @motif, sheet, x, y, mirror })
   }
 
   claim @motif == sought and @is_ready(sheet)

@@ -5,7 +5,7 @@ fn clashes_in(motif: Str, chart: Str) -> Int {
   drawn = charts.parse(motif.replace(" ", "\n"))[0]
   sought = Loose.of(drawn, '?', 9) else panic("it has a stitch that isn't marked")
   all = couples(sought, scatter(sought.stitches), :as_drawn, sought.width)
-  clashes(all, (chart.replace(" ", "") + " ".repeat(run_size)).char_list(), 9)[0]
+  clashes(all, [], (chart.replace(" ", "") + " ".repeat(run_size)).char_list(), 9)[0]
 }
 
 const star = "??#.#?? ?.###.? ###.### .#...#. ###.### ?.###.? ??#.#??"

@@ -56,14 +56,22 @@ spec fn are_offsets(
   }
 }
 
-spec fn Image.is_for(self, motif: Loose, scattered: [Stitch], mirror: Mirror, stride: Int) -> Bool {
+spec fn Image.is_for(
+  self,
+  motif: Loose,
+  scattered: [Stitch],
+  probe: [Stitch],
+  mirror: Mirror,
+  stride: Int,
+) -> Bool {
   are_offsets(@by_color, motif.stitches, motif, mirror, stride)
     and sieve.are_couples(@couples, motif, scattered, mirror, stride)
+    and sieve.is_laid_out(@probe, motif, probe, mirror, stride)
 }
 
-spec fn Layout.is_for(self, motif: Loose, scattered: [Stitch]) -> Bool {
+spec fn Layout.is_for(self, motif: Loose, scattered: [Stitch], probe: [Stitch]) -> Bool {
   @images.size == 4 and every mirror: Mirror {
-    @images[Int(mirror)].is_for(motif, scattered, mirror, @stride)
+    @images[Int(mirror)].is_for(motif, scattered, probe, mirror, @stride)
   }
 }
 
@@ -174,6 +182,11 @@ spec fn is_best_of(best: Find?, count: Int, motif: Loose, sheet: Sheet, x: Int, 
 
 // A row of places.
 
+// Any count that's too many for a find says only that.
+spec fn is_bound(count: Int, overlay: Overlay) -> Bool {
+  overlay.has_at_least(min(count, overlay.motif.max_off + 1))
+}
+
 spec fn are_bounds(
   clashes: [Clashes; 4],
   count: Int,
@@ -185,7 +198,7 @@ spec fn are_bounds(
   every mirror: Mirror {
     every x in left..left + run_size {
       if Int(mirror) < count and fits(motif, sheet, x, y) {
-        Overlay { motif, sheet, x, y, mirror }.has_at_least(clashes[Int(mirror)][x - left])
+        is_bound(clashes[Int(mirror)][x - left], Overlay { motif, sheet, x, y, mirror })
       }
     }
   }

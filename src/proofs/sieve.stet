@@ -1,4 +1,4 @@
-// Why a place has at least as many stitches off as it has clashes.
+// Why a place has at least as many stitches off as it has clashes, and why the probe hides no find.
 part of sieve
 
 pub spec fn are_couples(
@@ -77,4 +77,92 @@ proof fn first_couples(
       overlay.is_off(first, pairing) or overlay.is_off(second, pairing)
     }
   }
+}
+
+// The probe.
+
+pub spec fn is_plain(probe: [Size], symbols: [Char], k: Int) -> Bool {
+  probe.size > 0 and every offset in probe {
+    symbol_at(symbols, offset + k) == symbol_at(symbols, probe[0] + k)
+  }
+}
+
+pub spec fn is_probe(probe: [Stitch], motif: Loose) -> Bool {
+  probe.is_empty() or any color in 0..motif.palette.size { is_probe_for(color, probe, motif) }
+}
+
+spec fn is_probe_for(color: Int, probe: [Stitch], motif: Loose) -> Bool {
+  others = motif.stitches.filter(stitch => stitch.color != color)
+  others.size > 0
+    and probe
+      == motif.stitches.filter(stitch => stitch.color == color)
+        + others[..min(others.size, motif.max_off + 1)]
+}
+
+pub spec fn is_laid_out(
+  offsets: [Size],
+  motif: Loose,
+  probe: [Stitch],
+  mirror: Mirror,
+  stride: Int,
+) -> Bool {
+  offsets.size == probe.size
+    and every i, stitch in probe { offsets[i] == motif.offset_of(stitch, mirror, stride) }
+}
+
+pub proof fn plain_is_off(
+  overlay: Overlay,
+  probe: [Stitch],
+  offsets: [Size],
+  symbols: [Char],
+  k: Int,
+) {
+  require is_probe(probe, overlay.motif), is_over(overlay, symbols, k)
+  require is_laid_out(offsets, overlay.motif, probe, overlay.mirror, overlay.sheet.stride)
+  claim if is_plain(offsets, symbols, k) { overlay.has_at_least(overlay.motif.max_off + 1) }
+
+  if is_plain(offsets, symbols, k) {
+    symbol = symbol_at(symbols, offsets[0] + k)
+    prove every i, stitch in probe { overlay.under(stitch) == symbol } by {
+      prove overlay.motif.stitches.has(stitch)
+    }
+
+    prove every color in 0..overlay.motif.palette.size {
+      every pairing: List<Char> {
+        if is_probe_for(color, probe, overlay.motif) and overlay.allows(pairing) {
+          overlay.off(pairing) > overlay.motif.max_off
+        }
+      }
+    } by {
+      if is_probe_for(color, probe, overlay.motif) and overlay.allows(pairing) {
+        others_are_off(overlay, probe, color, symbol, pairing)
+      }
+    }
+  }
+}
+
+proof fn others_are_off(
+  overlay: Overlay,
+  probe: [Stitch],
+  color: Int,
+  symbol: Char,
+  pairing: [Char],
+) {
+  spec motif = overlay.motif
+
+  require 0 <= color < motif.palette.size, is_probe_for(color, probe, motif)
+  require overlay.allows(pairing), every stitch in probe { overlay.under(stitch) == symbol }
+
+  claim overlay.off(pairing) > motif.max_off
+
+  others = motif.stitches.filter(stitch => stitch.color != color)
+  first = others[..min(others.size, motif.max_off + 1)]
+  prove every stitch in motif.stitches { stitch.color != color or probe.has(stitch) }
+  prove pairing[color] == symbol
+  prove every stitch in first { overlay.is_off(stitch, pairing) } by { prove probe.has(stitch) }
+  prove motif.stitches.has(others[0])
+  prove any stitch in others { not overlay.is_off(stitch, pairing) }
+  prove off_among(overlay, first, pairing) == motif.max_off + 1
+  prove off_among(overlay, others, pairing) > motif.max_off
+  prove off_among(overlay, others, pairing) <= overlay.off(pairing)
 }
