@@ -35,3 +35,29 @@ for motif in [dots(13, 12), dots(41, 20)]:
     seconds, output = find(motif, "--list", "--off", count)
     assert output == b"0 finds in 0 of 200 charts.\n", output
     assert seconds <= 3 * quick, f"--off {count} took {seconds:.2f} s, and one less took {quick:.2f} s"
+
+
+def blanket(width, height, knitting="flat"):
+    rows = ["....", "#...", "....", "..#."]
+    return "\n".join([f"{knitting}:"] + [rows[y % 4] * (width // 4) for y in range(height)])
+
+
+def added_by_margin(motif, *options):
+    """Returns the seconds with a narrow margin, how many a wide one adds, and what that prints."""
+    narrow, _ = find(motif, "--margin", 2, *options)
+    wide, output = find(motif, "--margin", 50, *options)
+    return narrow, wide - narrow, output
+
+
+def check_margin(charts, options, loose_searches):
+    index(charts)
+    _, exact, wanted = added_by_margin("...\n.#.\n...", *options)
+    for search in loose_searches:
+        narrow, added, output = added_by_margin(*search, *options)
+        assert output == wanted, search
+        assert added <= 2 * exact + narrow, f"{search}: the margin added {added:.2f} s, against {exact:.2f} s"
+
+
+# A wide margin adds about as much time for a loose motif as for an exact one.
+OFF, ANY = ["...\n.#.\n...", "--off", 1], ["?..\n.#.\n...", "--any", "?"]
+check_margin([blanket(800, 1000)], ["--brief"], [OFF, ANY])
