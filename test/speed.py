@@ -2,6 +2,7 @@
 # Compares the times of searches that should take about as long as each other. It counts the
 # processor's time and takes the best of a few runs, so that other work on the machine matters little.
 import os
+import random
 import resource
 import subprocess
 
@@ -49,15 +50,19 @@ def added_by_margin(motif, *options):
     return narrow, wide - narrow, output
 
 
-def check_margin(charts, options, loose_searches):
+# A wide margin adds about as much time for a loose motif as for an exact one. Past the first
+# blanket, there's a long scarf, a wide border and a library of charts in many sizes.
+rng = random.Random(1)
+knittings = ["flat", "round"]
+for charts in [
+    [blanket(800, 1000)],
+    [blanket(rng.randrange(150, 250), rng.randrange(3000, 4000), rng.choice(knittings))],
+    [blanket(rng.randrange(3000, 4000), rng.randrange(100, 150), rng.choice(knittings))],
+    [blanket(rng.randrange(4, 900), rng.randrange(4, 500), rng.choice(knittings)) for _ in range(6)],
+]:
     index(charts)
-    _, exact, wanted = added_by_margin("...\n.#.\n...", *options)
-    for search in loose_searches:
-        narrow, added, output = added_by_margin(*search, *options)
+    _, exact, wanted = added_by_margin("...\n.#.\n...", "--brief")
+    for search in [["...\n.#.\n...", "--off", 1], ["?..\n.#.\n...", "--any", "?"]]:
+        narrow, added, output = added_by_margin(*search, "--brief")
         assert output == wanted, search
         assert added <= 2 * exact + narrow, f"{search}: the margin added {added:.2f} s, against {exact:.2f} s"
-
-
-# A wide margin adds about as much time for a loose motif as for an exact one.
-OFF, ANY = ["...\n.#.\n...", "--off", 1], ["?..\n.#.\n...", "--any", "?"]
-check_margin([blanket(800, 1000)], ["--brief"], [OFF, ANY])
