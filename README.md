@@ -145,7 +145,7 @@ Two gaps apply throughout:
 
 **Searching a chart with `--any` or `--off` (rules 1 to 4, and 7).** The claims are in src/near.stet and src/loose.stet.
 - The motif that's sought has just the stitches that aren't marked, and no outer row or column that's all marks.
-- The chart that's searched has the packed chart's stitches. That each color gets its right symbol back is only tested.
+- The rows that are searched have the packed chart's stitches. That each color gets its right symbol back is only tested.
 - Every place with at most N stitches off is found, and no other. That's only where the colors pair one to one and each of the motif's keeps a stitch that's right, so a color that's wrong in all its stitches hides the place.
 - A find lies between the top and the bottom, covers no stitch twice, and crosses the side edge only if the chart is round.
 - A row's finds come from the left, and none comes twice.
@@ -185,7 +185,7 @@ The proofs stop at the index file, and at the code that joins their parts. The w
 - That a near search unpacks every chart of a sound index, puts the closest first, and prints each find once. That a motif's colors are listed once each, in order and without the mark.
 - That `--brief` draws or names each find once, even where a piece ends in the middle of a row, and that every find is drawn without it (rules 9 and 10).
 - That a bad `--any` or `--off` is refused, and that no character is special without them (rule 8). Their speed is only measured by hand, with bench/time_load.py.
-- That plain knitting is passed over quickly, however large N is.
+- That plain knitting is passed over quickly, however large N is, and that a wide margin adds about as much time to `--brief` with `--any` or `--off` as without.
 - That the chart files that are named, or are in a folder, are all indexed, once each, and that each bad one is reported.
 - That a damaged index gives the right answer or none, and never crashes the search.
 - That a failed write, a crash or a power cut leaves the old index or the new one.

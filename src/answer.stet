@@ -296,8 +296,9 @@ fn row_start(edit matcher: Matcher, chart: Record, hit: Hit, from: Size, limit: 
   from - 1 + finds.count(find => find.y == finds[0].y)
 }
 
-// Adds a chart's finds from number `from` up to number `to`. Only their rows are searched again.
-// In a brief answer, all of a row's finds go with its first, as in `whole_rows`.
+// Adds a chart's finds from number `from` up to number `to`. Only their rows are unpacked and
+// searched again, since a large chart may be cut into thousands of pieces. In a brief answer, all
+// of a row's finds go with its first, as in `whole_rows`.
 fn paint_near(
   edit matcher: near.Matcher,
   chart: Drawable,
@@ -308,23 +309,28 @@ fn paint_near(
   is_brief: Bool,
   edit canvas: Canvas,
 ) {
-  sheet = near.unpack(matcher.motif, chart) else panic("the chart has finds")
-  var above = 0, finds = List<near.Find>(), text = ""
+  var above = 0, rows = List<(Size, Size, Size)>()
   for y, count in tally.counts {
     (first, end) = (max(from - above, 0), min(to - above, count))
     above += count
     if first >= end or (is_brief and first > 0) { continue }
+    rows.push((y, first, end))
+  }
 
-    matcher.list_row(sheet, y, edit finds)
+  (top, _, _) = rows.first() else return
+  sheet = near.unpack_rows(matcher.motif, chart, top, rows[rows.size - 1].0)
+  var finds = List<near.Find>(), text = ""
+  for (y, first, end) in rows {
+    matcher.list_row(sheet, y - top, edit finds)
     if is_brief {
-      detailed = finds.map(find => (find, matcher.details(sheet, find)))
+      detailed = finds.map(find => (near.Find { ..find, y }, matcher.details(sheet, find)))
       repeats.show_near(edit text, chart, matcher.motif, detailed, margin)
       continue
     }
 
     for find in finds[first..end] {
       details = matcher.details(sheet, find)
-      report.show_near(edit text, chart, matcher.motif, find, details, margin)
+      report.show_near(edit text, chart, matcher.motif, near.Find { ..find, y }, details, margin)
     }
   }
 

@@ -860,6 +860,43 @@ test "a near find only repeats one that has the same stitches off" with scenario
   })
 }
 
+test "a margin may be wider than the chart, with --brief and --off too" with scenarios {
+  with_indented_charts(() => {
+    expect run_command("find db - --brief --off 1 --margin 1000", input: ".#.\n###\n.#.\n")
+      == CommandResult {
+        stdout: """
+          Crosses (good.chart:7): 4 finds
+            rows 1-3, stitches 10-12, as drawn, with . # knitted as . #
+            ┌─────┐
+            │. # .│. # . . # . . # .  3
+            │# # #│# . # # # . # . #  2
+            │. # .│. # . . # . . # .  1
+            └─────┘
+
+            rows 1-3, stitches 7-9, as drawn, with . # knitted as . #
+            1 stitch off: row 2 stitch 8
+            again at stitches 1-3
+                  ┌─────┐
+             . # .│. # .│. # . . # .  3
+             # # #│# . #│# # . # . #  2
+             . # .│. # .│. # . . # .  1
+                  └─────┘
+
+            rows 1-3, stitches 4-6, as drawn, with . # knitted as . #
+            1 stitch off: row 2 stitch 4
+                        ┌─────┐
+             . # . . # .│. # .│. # .  3
+             # # # # . #│# # .│# . #  2
+             . # . . # .│. # .│. # .  1
+                        └─────┘
+
+          4 finds in 1 of 4 charts.
+
+          """,
+      }
+  })
+}
+
 test "a brief search that finds nothing exits with 1" with scenarios {
   with_bands(() => {
     expect run_command("find db - --brief" + each("", " --off 1"), input: "abcde")

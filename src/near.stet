@@ -89,14 +89,26 @@ inline fn Matcher.lay_out(edit self, sheet: Sheet) {
 pub fn unpack(motif: Loose, chart: Drawable) -> Sheet? {
   claim if succeeds {
     if result is some(sheet) {
-      sheet.shows(chart) and sheet.stride == sheet.width + motif.width - 1
+      sheet.shows(chart, 0, chart.stitches.height) and sheet.stride == sheet.width + motif.width - 1
     } else {
       motif.width > chart.stitches.width or motif.height > chart.stitches.height
     }
   }
 
   if motif.width > chart.stitches.width or motif.height > chart.stitches.height { return none }
-  Sheet.of(chart, motif.width - 1)
+  unpack_rows(motif, chart, 0, chart.stitches.height - motif.height)
+}
+
+// Unpacks just enough to list the finds whose top is in the rows from `first` to `last`. In the
+// sheet, `first` is row 0.
+pub fn unpack_rows(motif: Loose, chart: Drawable, first: Size, last: Size) -> Sheet {
+  require first <= last
+  claim if succeeds {
+    result.shows(chart, first, last - first + motif.height)
+      and result.stride == result.width + motif.width - 1
+  }
+
+  Sheet.of(chart, first, last - first + motif.height, motif.width - 1)
 }
 
 // How many finds a chart has with their top in each row, and how far off the closest is.

@@ -1,4 +1,4 @@
-// A chart unpacked to the symbol of each stitch, for near.stet.
+// Some rows of a chart, unpacked to the symbol of each stitch, for near.stet.
 import ./charts { Knitting }
 import ./grid { Extent }
 import ./report { Drawable }
@@ -35,13 +35,13 @@ pub spec fn Sheet.is_unrolled(self) -> Bool {
   }
 }
 
-// Whether these are the chart's stitches.
-pub spec fn Sheet.shows(self, chart: Drawable) -> Bool {
+// Whether these are the chart's stitches, in `height` rows from row `top` down.
+pub spec fn Sheet.shows(self, chart: Drawable, top: Int, height: Int) -> Bool {
   @knitting == chart.knitting
     and @width == chart.stitches.width
-    and @height == chart.stitches.height
+    and @height == height
     and every y in 0..@height {
-      every x in 0..@width { @symbol(x, y) == symbol_in(chart, x, y) }
+      every x in 0..@width { @symbol(x, y) == symbol_in(chart, x, top + y) }
     }
 }
 
@@ -51,19 +51,19 @@ pub spec fn symbol_in(chart: Drawable, x: Int, y: Int) -> Char {
 }
 
 // Each row gets its first `again` stitches once more.
-pub fn Sheet.of(chart: Drawable, again: Size) -> Sheet {
-  require again < chart.stitches.width
+pub fn Sheet.of(chart: Drawable, top: Size, height: Extent, again: Size) -> Sheet {
+  require top + height <= chart.stitches.height, again < chart.stitches.width
   claim if succeeds {
-    result.shows(chart) and result.stride == result.width + again
+    result.shows(chart, top, height) and result.stride == result.width + again
   }
 
-  (width, height) = (chart.stitches.width, chart.stitches.height)
+  width = chart.stitches.width
   stride = width + again
   var symbols = List.filled(height * stride + run_size, ' ')
   for y in 0..height {
-    invariant has_rows(symbols, chart, stride, y)
+    invariant has_rows(symbols, chart, stride, top, y)
 
-    fill_row(chart, y, edit symbols[y * stride..(y + 1) * stride])
+    fill_row(chart, top + y, edit symbols[y * stride..(y + 1) * stride])
   }
 
   Sheet { knitting: chart.knitting, width, height, stride, symbols }
@@ -83,9 +83,11 @@ inline fn fill_row(chart: Drawable, y: Size, edit row: [Char]) {
   for x in width..row.size { row[x] = row[x - width] }
 }
 
-spec fn has_rows(symbols: [Char], chart: Drawable, stride: Int, count: Int) -> Bool {
+spec fn has_rows(symbols: [Char], chart: Drawable, stride: Int, top: Int, count: Int) -> Bool {
   every y in 0..count {
-    every x in 0..stride { symbol_at(symbols, y * stride + x) == symbol_in(chart, x, y) }
+    every x in 0..stride {
+      symbol_at(symbols, y * stride + x) == symbol_in(chart, x, top + y)
+    }
   }
 }
 
