@@ -76,6 +76,36 @@ test "a bad link doesn't hide the other files' mistakes" with scenarios {
   })
 }
 
+test "a link to a folder is passed over, whatever its name" with scenarios {
+  with_tool(() => {
+    file_details.make_symlink("old", "charts/{each("older", "older.chart")}")
+    expect run_command("index charts -o db") == indexed
+  })
+}
+
+test "a link that leads out of the folder is an error, even if it comes back in" with scenarios {
+  with_tool(() => {
+    targets: List<Path> = ["../vee", "..", "../charts/mittens.chart"]
+    file_details.make_symlink(targets[each(0..3)], "charts/out.chart")
+    expect run_command("index charts -o db") == trouble("""
+      motif: charts/out.chart: this link leads out of the folder
+      motif: no index was written
+
+      """)
+    expect read_file("db") is none
+  })
+}
+
+test "a link into a locked folder doesn't lead out" with scenarios {
+  with_tool(() => {
+    write_file("charts/.locked/hat.chart", "#")
+    file_details.make_symlink(".locked/hat.chart", "charts/hat.chart")
+    file_details.chmod("charts/.locked", 0)
+    expect run_command("index charts -o db")
+      == trouble("motif: charts/hat.chart: access is denied\nmotif: no index was written\n")
+  })
+}
+
 table Flaw      | message: Str {
   mistake       | ":1: this chart has no rows"
   empty_file    | ": this file has no charts"
