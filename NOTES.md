@@ -1,6 +1,7 @@
 # Notes
 
 ## Open questions about the spec
+- May the program look up the working folder's path? The ticket gives it no more access, so it's taken that it may not. That matters only if a folder is named by a relative path that's a link or has several parts, such as `knit/charts`, and has an absolute link with those parts in it, such as `/backup/knit/charts/a.chart`. If the folder has no a.chart, the link is said to lead out, though it may just be broken. If it has one, the link is tried, since it may stay inside. One that doesn't is still refused, but with the paragraph for programmers and `access is denied`.
 - With `--brief` and `--off`, are two finds repeats if different stitches are off in them? The ticket asks only for the same rows, mirror image and colors. But then a find with a mistake could be named under an exact one, or an exact one under a line of stitches that are off, against rule 7. So it's taken that they aren't, and each is drawn. Finds that are off at the same stitches of their frames are repeats, and only the leftmost's stitches are spelled out.
 
 ## Rules that must always hold
@@ -37,7 +38,7 @@
 - The first row that's indented differently from the one above is a mistake, whatever its width and its stitches. Only spaces and tabs count toward an indent. Headings, notes and blank lines may be indented anyhow, and spaces after a row are ignored.
 - A carriage return inside a note, a heading or a row is a mistake, in a motif too. Among the spaces at either end of a line, it's ignored.
 - Headings, `note:` and the extension `.chart` may be in any case. A motif's heading is ignored.
-- In a folder, hidden files and folders are passed over, and so are links to folders, with no warning. A `.chart` link that leads out of the folder is an error.
+- In a folder, hidden files and folders are passed over, and so are links to folders, with no warning. A `.chart` link that leads out of the folder that was named is an error, even if it comes back in or ends at a folder. An absolute link stays inside if it starts with that folder's real path, or with the path that was typed.
 - A file that's reached by several names is indexed once, under the first.
 - `index` reports the first mistake in each bad file, and then writes nothing. A file that's empty, or has only notes and blank lines, is a bad one. It also writes nothing if there are no chart files.
 - `index` prints its summary last. If only that fails, it exits with 2, and the new index is in place.

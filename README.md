@@ -28,7 +28,7 @@ Rows count from the bottom and stitches from the right, as a chart is knitted. T
 
     printf '###\n#.#\n..#\n' | tmp/motif find tmp/patterns.index - --list
 
-`index` takes files, and folders in which it looks for `.chart` files. A link to a folder is followed only if it's named on the command line. Run `index` again when the charts change. `find` exits with 1 if there are no finds, and both exit with 2 for any trouble.
+`index` takes files, and folders in which it looks for `.chart` files. A link to a folder is followed only if it's named on the command line, and a `.chart` link that leads out of its folder is an error. Run `index` again when the charts change. `find` exits with 1 if there are no finds, and both exit with 2 for any trouble.
 
 ## A band's repeats
 With `--brief`, a band is drawn once. Finds are repeats if they're on the same rows, with the same mirror image and colors. The leftmost is drawn, and the others are named:
@@ -187,6 +187,7 @@ The proofs stop at the index file, and at the code that joins their parts. The w
 - That a bad `--any` or `--off` is refused, and that no character is special without them (rule 8). Their speed is only measured by hand, with bench/time_load.py.
 - That plain knitting is passed over quickly, however large N is, and that a wide margin adds about as much time to `--brief` with `--any` or `--off` as without.
 - That the chart files that are named, or are in a folder, are all indexed, once each, and that each bad one is reported.
+- That a link to a folder is passed over, and that one that leads out is reported as such (src/links.stet). The runtime refuses to follow that in any case.
 - That a damaged index gives the right answer or none, and never crashes the search.
 - That a failed write, a crash or a power cut leaves the old index or the new one.
 - That the check before replacing a file tells an index from other files. A file that's saved in the instant after the last check is still replaced.

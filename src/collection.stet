@@ -2,6 +2,7 @@
 import cli
 import cores
 import io
+import ./links
 
 const extension = ".chart"
 
@@ -59,9 +60,13 @@ pub fn list(named: [cli.File]) -> Collection {
   all
 }
 
-// So far, each file could be looked up, and each folder could be listed unless it had gone.
+// So far, each file could be looked up, no link led out, and each folder could be listed unless it
+// had gone.
 pub spec fn has_listed_well() -> Bool {
-  io.stat never failed and every io.list(_) failed e { e.reason is :missing }
+  io.stat never failed
+    and every io.list(_) failed e { e.reason is :missing }
+    and links.leads_out never failed
+    and every links.leads_out(_, _, _) returned is_out { not is_out }
 }
 
 data Found { below: Text, size: Size, identity: (Int, Int)? }
@@ -123,12 +128,20 @@ fn list_folder(top: cli.File, folder: Str) -> Listing {
       stat = if entry.stat.kind is :file {
         some(entry.stat)
       } else {
-        io.stat(path_below(top, below)) catch e {
+        {
+          if links.leads_out(top, folder, entry.name) {
+            listing.problems.push("{name_below(top, below)}: this link leads out of the folder")
+            continue
+          }
+
+          io.stat(path_below(top, below))
+        } catch e {
           listing.problems.push("{name_below(top, below)}: {e.reason}")
           continue
         }
       }
 
+      if stat?.kind == :folder { continue }
       listing.files.push(Found.of(below, stat))
     }
   }

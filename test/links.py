@@ -23,6 +23,7 @@ ENDS = {
     "nothing": LEADS_OUT,
     "charts2/a.chart": LEADS_OUT,
     "backup/charts": LEADS_OUT,
+    "backup/here/charts/b.chart": LEADS_OUT,
     "backup/charts/sub/a.chart": LEADS_OUT,
 }
 
@@ -46,10 +47,11 @@ for number in range(600):
         os.makedirs(os.path.dirname(f"{home}/{file}"), exist_ok=True)
         with open(f"{home}/{file}", "w") as chart:
             chart.write("#.\n")
-    for target, link in [("..", "charts/sub/top"), ("charts", "alias"), ("charts", "other")]:
+    for target, link in [("..", "charts/sub/top"), ("charts", "alias"), ("charts", "other"), (".", "here")]:
         os.symlink(target, f"{home}/{link}")
 
-    named = rng.choice(["charts", "charts/", "./charts", f"{home}/charts", "alias", "alias/", f"{home}/alias"])
+    through_links = ["alias", "alias/", "here/charts"]
+    named = rng.choice(["charts", "charts/", "./charts", f"{home}/charts", f"{home}/alias", *through_links])
     target, wanted = rng.choice(list(ENDS.items()))
     chain = []
     for name in ["hop", "skip"][: rng.randrange(3)] + ["z.chart"]:
@@ -57,6 +59,10 @@ for number in range(600):
         text, goes_out = rng.choice(spellings(home, named, link, target))
         os.symlink(text, f"{home}/{link}")
         chain.append((link, text))
+
+        # Without the working folder's path, this can't be told from a link to another such folder.
+        if wanted == ENDS["charts/nothing"] and named in through_links and text.startswith(f"{home}/{named}"):
+            goes_out = True
         target, wanted = link, LEADS_OUT if goes_out else wanted
 
     if isinstance(wanted, str):
