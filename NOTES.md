@@ -2,10 +2,9 @@
 
 ## Open questions about the spec
 - May the program look up the working folder's path? The ticket gives it no more access, so it's taken that it may not. That matters only if a folder is named by a relative path that's a link or has several parts, such as `knit/charts`, and has an absolute link with those parts in it, such as `/backup/knit/charts/a.chart`. If the folder has no a.chart, the link is said to lead out, though it may just be broken. If it has one, the link is tried, since it may stay inside. One that doesn't is still refused, but with the paragraph for programmers and `access is denied`.
-- With `--brief` and `--off`, are two finds repeats if different stitches are off in them? The ticket asks only for the same rows, mirror image and colors. But then a find with a mistake could be named under an exact one, or an exact one under a line of stitches that are off, against rule 7. So it's taken that they aren't, and each is drawn. Finds that are off at the same stitches of their frames are repeats, and only the leftmost's stitches are spelled out.
 
 ## Rules that must always hold
-1. Every place where my motif is knitted is found, mirrored or in other colors, however small the motif is. With `--any` or `--off N`, so is every place that's within N stitches of it, whichever stitches I marked or got wrong.
+1. Every place where my motif is knitted is found, mirrored or in other colors, however small the motif is. With `--any` or `--off N`, so is every place that's within N stitches of it, whichever stitches I marked or got wrong, as long as each of its colors keeps a stitch that's right.
 2. What's found really is my motif: each of its colors is paired with one color of the chart, and no two with the same one. Apart from those I marked, at most N stitches differ, and each color has one that's right.
 3. A motif crosses the side edge only in a chart that's knitted in the round, and never the top or the bottom.
 4. A place is reported once, however symmetrical the motif is.

@@ -84,7 +84,7 @@ is:
 
     3 finds in 2 of 3 charts.
 
-The closest charts come first. Colors are still paired one to one, and each of the motif's has to keep a stitch that's right, so plain knitting isn't a dot with one stitch off. Outer rows and columns that have only C are dropped. Each option works alone too, and with any index that you already have.
+The closest charts come first. Colors are still paired one to one, and each of the motif's has to keep a stitch that's right, so plain knitting isn't a dot with one stitch off. So if you doubt a color, mark its stitches with `--any`: `--off` won't find a place where they're all wrong. Outer rows and columns that have only C are dropped. Each option works alone too, and with any index that you already have.
 
 ## Charts
 A chart is UTF-8 text with one character for each stitch, and any visible character can be a color. A stitch is one code point, so a flag or an emoji with a skin tone is two stitches.
@@ -96,6 +96,8 @@ A chart is UTF-8 text with one character for each stitch, and any visible charac
     x.....x.....
 
 Each chart in a file starts with `round: NAME` or `flat: NAME`. The first may go without, and is then flat. A motif is a file with one chart, and each file that's indexed needs at least one. Lines end with LF or CR LF.
+
+Give every chart a heading if its file will be joined to another, as by `cat`. Without one, its rows may be read as more of the chart above.
 
 A space can't be a stitch, so write the background with a character such as `.`. All the rows of a chart or a motif must start with the same spaces and tabs, or none. Spaces all down one side are dropped.
 
