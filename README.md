@@ -184,7 +184,7 @@ Each part of the index is compared with its checksum when it's read. That's a CR
 The proofs stop at the index file, and at the code that joins their parts. The whole search is compared with a plain model on generated charts, and on every two-color motif of ten small sizes. A near search is compared with a model that tries every pairing. One script plants a motif in 5,000 charts, and two more compare all that's printed with a model, without `--any` and `--off` and with them. Another compares what `--brief` prints with the full answer.
 - That the index file gives back the charts and the lists that were put in it, with the strips numbered as they were.
 - That a search takes every chart that has leads to the matcher, adds up its counts, and prints each find once when the pictures are made in pieces.
-- That a near search unpacks every chart of a sound index, puts the closest first, and prints each find once. That a motif's colors are listed once each, in order and without the mark.
+- That a near search unpacks every chart of a sound index, puts the closest first, and prints each find once, in its own rows. That a motif's colors are listed once each, in order and without the mark.
 - That `--brief` draws or names each find once, even where a piece ends in the middle of a row, and that every find is drawn without it (rules 9 and 10).
 - That a bad `--any` or `--off` is refused, and that no character is special without them (rule 8). Their speed is only measured by hand, with bench/time_load.py.
 - That plain knitting is passed over quickly, however large N is, and that a wide margin adds about as much time to `--brief` with `--any` or `--off` as without.

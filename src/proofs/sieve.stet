@@ -72,6 +72,8 @@ proof fn first_couples(
 
   if count > 0 {
     first_couples(overlay, scattered, couples, symbols, k, pairing, count - 1)
+
+    // A couple that clashes has a stitch that's off.
     (first, second) = (scattered[2 * count - 2], scattered[2 * count - 1])
     prove if couples[count - 1].clashes_at(symbols, k) {
       overlay.is_off(first, pairing) or overlay.is_off(second, pairing)
@@ -123,9 +125,7 @@ pub proof fn plain_is_off(
 
   if is_plain(offsets, symbols, k) {
     symbol = symbol_at(symbols, offsets[0] + k)
-    prove every i, stitch in probe { overlay.under(stitch) == symbol } by {
-      prove overlay.motif.stitches.has(stitch)
-    }
+    prove every i, stitch in probe { overlay.under(stitch) == symbol }
 
     prove every color in 0..overlay.motif.palette.size {
       every pairing: List<Char> {
@@ -157,12 +157,13 @@ proof fn others_are_off(
 
   others = motif.stitches.filter(stitch => stitch.color != color)
   first = others[..min(others.size, motif.max_off + 1)]
-  prove every stitch in motif.stitches { stitch.color != color or probe.has(stitch) }
+
+  // The rarest color takes the symbol, so the probe's other stitches are off.
   prove pairing[color] == symbol
   prove every stitch in first { overlay.is_off(stitch, pairing) } by { prove probe.has(stitch) }
+
+  // Another color keeps a stitch, so the probe can't have had them all.
   prove motif.stitches.has(others[0])
   prove any stitch in others { not overlay.is_off(stitch, pairing) }
   prove off_among(overlay, first, pairing) == motif.max_off + 1
-  prove off_among(overlay, others, pairing) > motif.max_off
-  prove off_among(overlay, others, pairing) <= overlay.off(pairing)
 }
