@@ -30,6 +30,8 @@ Rows count from the bottom and stitches from the right, as a chart is knitted. T
 
 `index` takes files, and folders in which it looks for `.chart` files. A link to a folder is followed only if it's named on the command line, and a `.chart` link that leads out of its folder is an error. Run `index` again when the charts change. `find` exits with 1 if there are no finds, and both exit with 2 for any trouble.
 
+The program may not look up the working folder's path, so if you name a folder by a relative path that's a link or has several parts, such as `knit/charts`, it can't always tell whether an absolute link in it leads out. A broken link may then be said to lead out, and one that does lead out may be refused with a message for programmers and `access is denied`. Naming the folder by its absolute path avoids both.
+
 ## A band's repeats
 With `--brief`, a band is drawn once. Finds are repeats if they're on the same rows, with the same mirror image and colors. The leftmost is drawn, and the others are named:
 
@@ -50,7 +52,7 @@ starts with:
       │. . # . # . .│ 3
       └─────────────┘
 
-The counts still include every find. `--brief` works with all the other options. With `--off`, repeats also have the same stitches of the motif off, so a star with a mistake is never named under one without.
+The counts still include every find. `--brief` works with all the other options, and changes nothing in a list. With `--off`, repeats also have the same stitches of the motif off, so a star with a mistake is never named under one without.
 
 ## A motif that's only half remembered
 With `--any C`, the character C stands for any stitch in the motif. With `--off N`, up to N of its other stitches may differ from the chart, where N is 0 to 9. examples/rough-star.motif has its corners marked, and its center wrong:
@@ -131,21 +133,21 @@ A million pictures are 280 MB of text, so whatever reads them usually sets the p
     python3 bench/time_load.py tmp/motif tmp/load
 
 ## What's proved
-The rules are numbered as in NOTES.md. A place is a spot in a chart where the motif is knitted: src/places.stet defines it, and src/near_places.stet does for a motif with marked or wrong stitches. The lemmas are in src/proofs/.
+A place is a spot in a chart where the motif is knitted: src/places.stet defines it, and src/near_places.stet does for a motif with marked or wrong stitches. The lemmas are in src/proofs/.
 
 Two gaps apply throughout:
 - The proofs are about the parts of the program, such as the search of one chart. That `find` joins them up, and prints every find with the right totals, numbers and colors, is only tested.
 - A proof says that an answer is right if there is one. It doesn't rule out a crash, unless it says so.
 
-**Searching a chart (rules 1 to 4).** These hold without `--any` or `--off`, for a chart as `index` packs it, in whichever of its rows are searched (src/matcher.stet).
+**Searching a chart.** These hold without `--any` or `--off`, for a chart as `index` packs it, in whichever of its rows are searched (src/matcher.stet).
 - Every place is found, in any mirror image and any colors, however small the motif is. The count is exactly the number of places.
 - Each find pairs the motif's colors one to one with the chart's, and is named for the first mirror image that fits.
 - A find lies between the top and the bottom, covers no stitch twice, and crosses the side edge only if the chart is round.
 - Finds come in reading order, and no place comes twice. Listing them a few at a time gives the same places that were counted.
 
-**Choosing the rows to search (rule 1).** No row where the motif starts is skipped, as long as the index's lists of rows are complete (src/leads.stet).
+**Choosing the rows to search.** No row where the motif starts is skipped, as long as the index's lists of rows are complete (src/leads.stet).
 
-**Searching a chart with `--any` or `--off` (rules 1 to 4, and 7).** The claims are in src/near.stet and src/loose.stet.
+**Searching a chart with `--any` or `--off`.** The claims are in src/near.stet and src/loose.stet.
 - The motif that's sought has just the stitches that aren't marked, and no outer row or column that's all marks.
 - The rows that are searched have the packed chart's stitches. That each color gets its right symbol back is only tested.
 - Every place with at most N stitches off is found, and no other. That's only where the colors pair one to one and each of the motif's keeps a stitch that's right, so a color that's wrong in all its stitches hides the place.
@@ -155,27 +157,27 @@ Two gaps apply throughout:
 - The stitches that are listed as off are exactly those that differ, in reading order.
 - The count of a chart's finds is exact, and so is how far off the closest one is.
 
-**Grouping repeats (rule 9).** The claims are in src/repeats.stet. Working out each find's colors, and handing over each row's finds whole and once, are only tested.
+**Grouping repeats.** The claims are in src/repeats.stet. Working out each find's colors, and handing over each row's finds whole and once, are only tested.
 - Each find is in one group, once. Two share a group exactly if they have the same rows, mirror image, colors and stitches off.
 - A group keeps its finds in the order they came, and the groups are in the order of their first finds.
 
 **Making the index.**
 - A chart file with no mistakes, whose stitches are ASCII, is read as src/usual.stet describes.
-- A chart or a motif is read only if all its rows have the same indent (rule 11), and no line has a carriage return inside it.
+- A chart or a motif is read only if all its rows have the same indent, and no line has a carriage return inside it.
 - The program has a quick way to read a chart file and a plain one. They give the same charts, or the same mistake.
 - A packed chart reads back with its title, knitting, symbols and stitches, and is packed as the search expects.
 - A square's key doesn't change when it's knitted in other colors, or mirrored from left to right.
 - Each square in a chart's even rows gets the key that a motif's square would, across the side edge too, and its row is added to that key's list.
 - A gap-coded list gives back the numbers that were put in. No bytes can crash its decoder, and what that returns is in order and in range.
 
-**Damage (rule 5).**
+**Damage.**
 - A chart or a list of rows is used only if it matches its checksum. That the index's table of contents is checked too is only tested. An index from the first version keeps all its charts there.
 - Nothing is printed until the search has counted its finds. Charts are read and checked again to be drawn, so an index that's overwritten meanwhile, as by `cp`, can give part of an answer and then an error.
 
-**Your files (rule 6).**
+**Your files.**
 - The only way that the program changes files is by saving the index. `find` never does that.
 - `index` checks the file to be replaced before it starts, and again once the new index is written. It replaces that file only if both checks pass.
-- The old index stays if a file or a folder couldn't be read, if a mistake was found in a chart, if a file gave no chart (rule 12), or if writing the new index reported a failure. That every mistake is found, and every failed write reported, is only tested. A subfolder that's removed during the run is passed over.
+- The old index stays if a file or a folder couldn't be read, if a mistake was found in a chart, if a file gave no chart, or if writing the new index reported a failure. That every mistake is found, and every failed write reported, is only tested. A subfolder that's removed during the run is passed over.
 
 ## What's checked as it runs
 Each part of the index is compared with its checksum when it's read. That's a CRC-32C, which catches nearly all accidental damage, but not every possible change.
@@ -185,8 +187,8 @@ The proofs stop at the index file, and at the code that joins their parts. The w
 - That the index file gives back the charts and the lists that were put in it, with the strips numbered as they were.
 - That a search takes every chart that has leads to the matcher, adds up its counts, and prints each find once when the pictures are made in pieces.
 - That a near search unpacks every chart of a sound index, puts the closest first, and prints each find once, in its own rows. That a motif's colors are listed once each, in order and without the mark.
-- That `--brief` draws or names each find once, even where a piece ends in the middle of a row, and that every find is drawn without it (rules 9 and 10).
-- That a bad `--any` or `--off` is refused, and that no character is special without them (rule 8). Their speed is only measured by hand, with bench/time_load.py.
+- That `--brief` draws or names each find once, even where a piece ends in the middle of a row, and that every find is drawn without it.
+- That a bad `--any` or `--off` is refused, and that no character is special without them. Their speed is only measured by hand, with bench/time_load.py.
 - That plain knitting is passed over quickly, however large N is, and that a wide margin adds about as much time to `--brief` with `--any` or `--off` as without.
 - That the chart files that are named, or are in a folder, are all indexed, once each, and that each bad one is reported.
 - That a link to a folder is passed over, and that one that leads out is reported as such (src/links.stet). The runtime refuses to follow that in any case.
