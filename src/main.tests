@@ -1037,3 +1037,136 @@ test "a wrong root from the first version doesn't crash the search" with scenari
   set_time_limit(120s)
   with_tool(() => check_wrong_roots(old_file, ["vee"]))
 }
+
+// A file is named before the folder that it's in, and the folder has some that aren't charts.
+fn with_yarn(scene: fn()) {
+  with_tool(() => {
+    write_file("yarn/socks/Toe.CHART", "round: Toe\n#.#.\n")
+    write_file("yarn/hat.chart", "note: From Aino\nFLAT: Tähti\n🟥🟥🟥.\n..🟥.\n....\n")
+    write_file("yarn/band.chart", "oxo\nxxx\nooo\n")
+    write_file("yarn/.old/hat.chart", "##\n")
+    write_file("yarn/list.txt", "buy more yarn\n")
+    expect run_command("index yarn/socks/Toe.CHART yarn --out db")
+      == CommandResult { stdout: "Indexed 3 charts with 25 stitches from 3 files.\n" }
+    scene()
+  })
+}
+
+test "charts are listed in the order that they were first named" with scenarios {
+  with_yarn(() => {
+    expect run_command("find db - --list", input: "ab\n") == CommandResult {
+      stdout: """
+        Toe (yarn/socks/Toe.CHART:1): 4 finds
+        yarn/band.chart:1: 2 finds
+        Tähti (yarn/hat.chart:2): 3 finds
+        9 finds in 3 of 3 charts.
+
+        """,
+    }
+  })
+}
+
+test "wide symbols are drawn in their columns" with scenarios {
+  with_yarn(() => {
+    expect run_command("find db - --margin 1", input: "abb\naaa\n") == CommandResult {
+      stdout: """
+        Tähti (yarn/hat.chart:2): 1 find
+          rows 2-3, stitches 2-4, mirrored and upside down, with a b knitted as 🟥 .
+          ┌────────┐
+          │🟥 🟥 🟥│.   3
+          │.  .  🟥│.   2
+          └────────┘
+           .  .  .  .   1
+
+        1 find in 1 of 3 charts.
+
+        """,
+    }
+  })
+}
+
+test "a motif as wide as a round chart has a find in each column, and repeats" with scenarios {
+  with_yarn(() => {
+    expect run_command("find db - --brief", input: "#.#.\n") == CommandResult {
+      stdout: """
+        Toe (yarn/socks/Toe.CHART:1): 4 finds
+          row 1, stitches 1-4, as drawn, with # . knitted as # .
+          again at stitches 3-2 across the side edge
+          ┌───────┐
+          │# . # .│ 1
+          └───────┘
+
+          row 1, stitches 4-3 across the side edge, as drawn, with # . knitted as . #
+          again at stitches 2-1 across the side edge
+          ┌───────┐
+          │. # . #│ 1
+          └───────┘
+
+        4 finds in 1 of 3 charts.
+
+        """,
+    }
+  })
+}
+
+test "near finds that are one stitch wide have repeats, in wide symbols too" with scenarios {
+  with_yarn(() => {
+    expect run_command("find db - --brief --off 1 --margin 0", input: "a\na\nb\n")
+      == CommandResult {
+        stdout: """
+          yarn/band.chart:1: 3 finds
+            rows 1-3, stitch 3, as drawn, with a b knitted as x o
+            1 stitch off: row 3 stitch 3
+            again at stitch 1
+            ┌─┐
+            │o│ 3
+            │x│ 2
+            │o│ 1
+            └─┘
+
+            rows 1-3, stitch 2, as drawn, with a b knitted as x o
+            ┌─┐
+            │x│ 3
+            │x│ 2
+            │o│ 1
+            └─┘
+
+          Tähti (yarn/hat.chart:2): 3 finds
+            rows 1-3, stitch 4, upside down, with a b knitted as . 🟥
+            again at stitch 3
+            ┌──┐
+            │🟥│ 3
+            │. │ 2
+            │. │ 1
+            └──┘
+
+            rows 1-3, stitch 2, as drawn, with a b knitted as 🟥 .
+            ┌──┐
+            │🟥│ 3
+            │🟥│ 2
+            │. │ 1
+            └──┘
+
+          6 finds in 2 of 3 charts.
+
+          """,
+      }
+  })
+}
+
+test "a run that's refused leaves the charts and the old index as they were" with scenarios {
+  with_yarn(() => {
+    expect run_command("index yarn --out yarn/band.chart")
+      == trouble("motif: yarn/band.chart: this isn't a motif index, so it won't be replaced\n")
+    expect read_file("yarn/band.chart") == "oxo\nxxx\nooo\n"
+
+    write_file("bad.chart", "flat: Cuff\n#.\n\n.#\n")
+    expect run_command("index yarn/band.chart bad.chart --out db") == trouble("""
+      motif: bad.chart:4: a chart after a blank line needs a heading, such as flat: NAME
+      motif: no index was written
+
+      """)
+    expect run_command("find db -", input: "#.#.#\n")
+      == CommandResult { exit_code: 1, stdout: "0 finds in 0 of 3 charts.\n" }
+  })
+}
