@@ -248,7 +248,9 @@ fn Easel.paint(edit self, index: Index, parts: [List<Hit>], piece: Piece) {
           if from == 0 { @canvas.add_heading(chart, hit.find_count) }
           finds = whole_rows(edit matcher, chart, hit, from, to)
           var text = ""
-          repeats.show(edit text, Drawable.of(chart), motif, finds, margin)
+          drawable = Drawable.of(chart)
+          described = report.describe(drawable, motif, finds)
+          repeats.show(edit text, drawable, motif.palette, described, margin)
           @canvas.add(text)
         }
         :near(matcher, margin, is_brief) => {
@@ -322,15 +324,17 @@ fn paint_near(
   var finds = List<near.Find>(), text = ""
   for (y, first, end) in rows {
     matcher.list_row(sheet, y - top, edit finds)
-    if is_brief {
-      detailed = finds.map(find => (near.Find { ..find, y }, matcher.details(sheet, find)))
-      repeats.show_near(edit text, chart, matcher.motif, detailed, margin)
-      continue
-    }
-
-    for find in finds[first..end] {
+    described = (if is_brief { finds[..] } else { finds[first..end] }).map(find => {
       details = matcher.details(sheet, find)
-      report.show_near(edit text, chart, matcher.motif, near.Find { ..find, y }, details, margin)
+      report.Description.of_near(matcher.motif, find, details, top)
+    })
+
+    if is_brief {
+      repeats.show(edit text, chart, matcher.motif.palette, described, margin)
+    } else {
+      for find in described {
+        report.show(edit text, chart, matcher.motif.palette, find, margin)
+      }
     }
   }
 

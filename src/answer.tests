@@ -25,7 +25,9 @@ fn modeled(all: [Chart], motif: Chart, margin: Size?, is_brief: Bool = false) ->
     for place in colored {
       find = Find { x: place.x, y: place.y, mirror: Mirror.all[place.mirror] }
       again = if is_brief { model.again(place, colored) else continue } else { [] }
-      report.show(edit text, report.Drawable.of(record), motif, find, margin else break, again)
+      drawable = Drawable.of(record)
+      described = report.describe(drawable, motif, [find])[0]
+      report.show(edit text, drawable, motif.palette, described, margin else break, again)
     }
   }
 
@@ -86,7 +88,8 @@ fn modeled_near(
         details = near.Details { knitted_as: place.knitted_as, off }
         again = if is_brief { model.again(place, places) else continue } else { [] }
         chart = Drawable.of(record)
-        report.show_near(edit text, chart, motif, find, details, margin else break, again)
+        described = report.Description.of_near(motif, find, details, 0)
+        report.show(edit text, chart, motif.palette, described, margin else break, again)
       }
     }
   }

@@ -127,9 +127,9 @@ pub fn Painter.paint(edit self, style: Style, chart: Record, finds: [Find], edit
 
   drawable = report.Drawable.of(chart)
   var text = ""
-  for find in finds {
+  for find in report.describe(drawable, style.motif, finds) {
     text.clear()
-    report.show(edit text, drawable, style.motif, find, style.margin)
+    report.show(edit text, drawable, style.motif.palette, find, style.margin)
     canvas.add(text)
   }
 }

@@ -16,8 +16,9 @@ fn Painter.agrees_with_report(edit self, chart: Record, motif: Chart, margin: Si
   var canvas = Canvas.new(), expected = ""
   style = Style.new(motif, margin)
   @paint(style, chart, finds, edit canvas)
-  for find in finds {
-    report.show(edit expected, report.Drawable.of(chart), motif, find, margin)
+  drawable = report.Drawable.of(chart)
+  for find in report.describe(drawable, motif, finds) {
+    report.show(edit expected, drawable, motif.palette, find, margin)
   }
 
   expect canvas.text().utf8() == expected
@@ -121,7 +122,9 @@ test "a wrong record with the right checksum doesn't crash the search or its pic
       expect canvas.text().utf8() is not none
 
       var text = ""
-      repeats.show(edit text, report.Drawable.of(record), motif, finds.first_items(5), 2)
+      drawable = report.Drawable.of(record)
+      described = report.describe(drawable, motif, finds.first_items(5))
+      repeats.show(edit text, drawable, motif.palette, described, 2)
     } catch why {
       expect why is :damaged
     }

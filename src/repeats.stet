@@ -1,14 +1,11 @@
 // Draws the leftmost of a band's repeats, and only names the others.
-import ./charts { Chart }
-import ./loose { Loose }
-import ./matcher { Find }
+import ./charts { Symbol }
 import ./motif { Mirror, Point }
-import ./near
-import ./report { Drawable }
+import ./report { Description, Drawable }
 
 // Finds in a chart are repeats of one another if they have the same look. That includes which
 // stitches of the frame are off, since those are only named for the find that's drawn.
-data Look { y: Size, mirror: Mirror, knitted_as: List<Char>, off: List<Point> = [] }
+data Look { y: Size, mirror: Mirror, knitted_as: [Char], off: [Point] }
 
 // Returns the positions of each look, in order of first appearance.
 fn group(looks: [Look]) -> List<List<Size>> {
@@ -50,38 +47,20 @@ spec fn are_groups(groups: [List<Size>], looks: [Look], count: Int) -> Bool {
     }
 }
 
-// Adds all the finds of some rows, which are in reading order.
-pub fn show(edit out: Text, chart: Drawable, sought: Chart, finds: [Find], margin: Size) {
-  anchors = Mirror.all.map(mirror => report.anchors(sought, mirror))
-  looks = finds.map(find => {
-    knitted_as = anchors[Int(find.mirror)].map(at => {
-      Char(report.symbol_at(chart, find.x + at.x, find.y + at.y))
-    })
-
-    Look { y: find.y, mirror: find.mirror, knitted_as }
-  })
-
-  for alike in group(looks) {
-    again = alike[1..].map(at => finds[at].x)
-    report.show(edit out, chart, sought, finds[alike[0]], margin, again)
-  }
-}
-
-// The same for a loose motif.
-pub fn show_near(
+// Adds all the finds of some rows, which are in reading order. `palette` is the motif's.
+pub fn show(
   edit out: Text,
   chart: Drawable,
-  sought: Loose,
-  finds: [(near.Find, near.Details)],
+  palette: [Symbol],
+  finds: [Description],
   margin: Size,
 ) {
-  looks = finds.map(((find, details)) => {
-    Look { y: find.y, mirror: find.mirror, knitted_as: details.knitted_as, off: details.off }
+  looks = finds.map(find => {
+    Look { y: find.frame.y, mirror: find.mirror, knitted_as: find.knitted_as, off: find.off }
   })
 
   for alike in group(looks) {
-    (first, details) = finds[alike[0]]
-    again = alike[1..].map(at => finds[at].0.x)
-    report.show_near(edit out, chart, sought, first, details, margin, again)
+    again = alike[1..].map(at => finds[at].frame.x)
+    report.show(edit out, chart, palette, finds[alike[0]], margin, again)
   }
 }

@@ -34,75 +34,76 @@ pub fn Drawable.of(chart: Record) -> Drawable {
 }
 
 // The stitches that a find covers. (x, y) is the top left one.
-data Frame { x: Size, y: Size, width: Size, height: Size }
+pub data Frame { x: Size, y: Size, width: Size, height: Size }
 
-fn Frame.of(sought: Chart, find: Find) -> Frame {
-  Frame { x: find.x, y: find.y, width: sought.grid.width, height: sought.grid.height }
+// All that's said about a find, whether its motif is exact or loose.
+pub data Description {
+  frame: Frame,
+  mirror: Mirror,
+  knitted_as: List<Char>,  // The chart's symbol for each of the motif's colors.
+  off: List<Point>,        // Counted from the frame's top left corner, and in reading order.
 }
 
-// Adds a find's description and picture, and a blank line. `again` has the column of each repeat
-// that's to be named with it.
+// Describes an exact motif's finds.
+pub fn describe(chart: Drawable, sought: Chart, finds: [Find]) -> List<Description> {
+  anchors_of = Mirror.all.map(mirror => anchors(sought, mirror))
+  finds.map(find => Description {
+    frame: Frame { x: find.x, y: find.y, width: sought.grid.width, height: sought.grid.height },
+    mirror: find.mirror,
+    knitted_as: anchors_of[Int(find.mirror)].map(at => {
+      Char(symbol_at(chart, find.x + at.x, find.y + at.y))
+    }),
+    off: [],
+  })
+}
+
+// Describes a loose motif's find. That counts its rows from the top of the sheet that it's in, and
+// `sheet_top` is which of the chart's rows that is.
+pub fn Description.of_near(
+  sought: Loose,
+  find: near.Find,
+  take details: near.Details,
+  sheet_top: Size,
+) -> Description {
+  near.Details { knitted_as, off } = take details
+  frame = Frame { x: find.x, y: sheet_top + find.y, width: sought.width, height: sought.height }
+  Description { frame, mirror: find.mirror, knitted_as, off }
+}
+
+// Adds a find's words and picture, and a blank line. `palette` is the motif's, and `again` has the
+// column of each repeat that's to be named with it.
 pub fn show(
   edit out: Text,
   chart: Drawable,
-  sought: Chart,
-  find: Find,
+  palette: [Symbol],
+  find: Description,
   margin: Size,
   again: [Size] = [],
 ) {
-  frame = Frame.of(sought, find)
-  describe(edit out, chart, sought, find)
-  name_repeats(edit out, chart, frame, again)
-  draw(edit out, chart, frame, margin)
+  locate(edit out, chart, find.frame)
+  out.add(mirror_words(palette, find.mirror))
+  for symbol in find.knitted_as { out.add(" {symbol}") }
+  out.add("\n")
+
+  name_stitches_off(edit out, chart, find.frame, find.off)
+  name_repeats(edit out, chart, find.frame, again)
+  draw(edit out, chart, find.frame, margin)
   out.add("\n")
 }
 
-// The same for a loose motif, with a line for any stitches that are off.
-pub fn show_near(
-  edit out: Text,
-  chart: Drawable,
-  sought: Loose,
-  find: near.Find,
-  details: near.Details,
-  margin: Size,
-  again: [Size] = [],
-) {
-  frame = Frame { x: find.x, y: find.y, width: sought.width, height: sought.height }
-  locate(edit out, chart, frame)
-  out.add(mirror_words(sought.palette, find.mirror))
-  for symbol in details.knitted_as { out.add(" {symbol}") }
-  out.add("\n")
-
-  if not details.off.is_empty() {
-    (width, height) = (chart.stitches.width, chart.stitches.height)
-    names = details.off.map(at => {
-      "row {height - frame.y - at.y} stitch {width - (frame.x + at.x) % width}"
-    })
-
-    out.add("  {stitches_off(names.size)}: {names.join(", ")}\n")
-  }
-
-  name_repeats(edit out, chart, frame, again)
-  draw(edit out, chart, frame, margin)
-  out.add("\n")
-}
-
-// Returns about how many bytes `show_near` adds.
+// Returns about how many bytes `show` adds for a loose motif's find. That only decides where an
+// answer is cut into pieces, so it needn't be exact.
 pub fn near_size(chart: Strips, sought: Loose, margin: Size) -> Size {
+  // Besides the picture's rows, there are the words, the frame's top and bottom and a blank line.
   lines = min(sought.height + 2 * margin, chart.height) + 4
-  columns = min(sought.width + 2 * margin, chart.width) + 8
-  2 * lines * columns + 8 * sought.width + 20 * sought.max_off
-}
 
-// Adds a line that says where and how the motif was found.
-fn describe(edit out: Text, chart: Drawable, sought: Chart, find: Find) {
-  locate(edit out, chart, Frame.of(sought, find))
-  out.add(mirror_words(sought.palette, find.mirror))
-  for anchor in anchors(sought, find.mirror) {
-    out.add(" {symbol_at(chart, find.x + anchor.x, find.y + anchor.y)}")
-  }
+  // A stitch and its gap take 2 bytes. The indent, the frame's sides and the row's number take
+  // about 16.
+  line_size = 2 * min(sought.width + 2 * margin, chart.width) + 16
 
-  out.add("\n")
+  // A "─" has 3 bytes, so the frame's top and bottom each take 4 more for each stitch.
+  rules_size = 2 * 4 * sought.width
+  lines * line_size + rules_size + sought.max_off * "row 100 stitch 100, ".size
 }
 
 fn locate(edit out: Text, chart: Drawable, frame: Frame) {
@@ -110,6 +111,15 @@ fn locate(edit out: Text, chart: Drawable, frame: Frame) {
   out.add("  {span("row", "rows", top - frame.height + 1, top)}")
   out.add(if frame.width == 1 { ", stitch " } else { ", stitches " })
   number_stitches(edit out, chart, frame)
+}
+
+// Adds a line such as "  1 stitch off: row 6 stitch 7", unless none is off.
+fn name_stitches_off(edit out: Text, chart: Drawable, frame: Frame, off: [Point]) {
+  if off.is_empty() { return }
+
+  (width, height) = (chart.stitches.width, chart.stitches.height)
+  names = off.map(at => "row {height - frame.y - at.y} stitch {width - (frame.x + at.x) % width}")
+  out.add("  {stitches_off(names.size)}: {names.join(", ")}\n")
 }
 
 // Adds a line such as "  again at stitches 21-27, 14-20", unless there are no repeats.

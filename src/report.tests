@@ -6,8 +6,8 @@ fn shown(chart: Str, sought: Str, find: Find, margin: Size) -> Text {
   var out = ""
   bytes = records.pack(chart_of(chart), "file")
   indexed = Drawable.of(opened(bytes))
-  describe(edit out, indexed, chart_of(sought), find)
-  draw(edit out, indexed, Frame.of(chart_of(sought), find), margin)
+  motif = chart_of(sought)
+  show(edit out, indexed, motif.palette, describe(indexed, motif, [find])[0], margin)
   out
 }
 
@@ -27,6 +27,7 @@ test "a find is framed among its neighbors, as far as a flat chart goes" {
         └───┘
        . . . . .  1
 
+
     """
 }
 
@@ -36,6 +37,7 @@ test "a round chart is drawn on across its edge, but no stitch twice" {
         ┌───┐
        d│e a│b c  1
         └───┘
+
 
     """
 }
@@ -47,6 +49,7 @@ test "wide symbols stay in their columns" {
       │🟥 . │ 2
       │.  🟥│ 1
       └─────┘
+
 
     """
 }
@@ -61,7 +64,8 @@ test "the stitches that are off are named in the chart's numbers, across its edg
 
   find = near.Find { x: 2, y: 1, mirror: :both, off: 2 }
   var out = ""
-  show_near(edit out, Drawable.of(opened(bytes)), sought, find, details, 0)
+  described = Description.of_near(sought, find, details, 0)
+  show(edit out, Drawable.of(opened(bytes)), sought.palette, described, 0)
   expect out == """
       rows 3-4, stitches 4-2 across the side edge, mirrored and upside down, with b a knitted as o x
       2 stitches off: row 4 stitch 4, row 3 stitch 2
