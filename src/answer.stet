@@ -4,13 +4,14 @@ import io
 import ./charts { Chart }
 import ./index { Index }
 import ./loose { Loose }
-import ./matcher { Find, Matcher, Sought }
+import ./matcher { Find, Matcher, Sought, StripSet }
 import ./near
 import ./painter { Canvas, Painter, Style }
 import ./records { Record }
 import ./repeats
 import ./report { Drawable }
-import ./search { Candidate }
+import ./search
+import ./sections { Section }
 
 // These count bytes of pictures. Only tests change them.
 pub data Sizes {
@@ -38,54 +39,54 @@ fn summary(index: Index, totals: Totals) -> Text {
   "{finds} in {totals.chart_count.with_commas()} of {searched}.\n"
 }
 
-data Headings { canvas: Canvas, totals: Totals }
+// What to look for. Only an exact motif can be looked up in the index's lists.
+pub type Wanted = exact(Chart) | loose(Loose)
 
-// Prints a line for each chart that has the motif.
-pub fn list(index: Index, motif: Chart) -> Totals {
+pub type Form =
+  | list                // A line for each chart that has the motif.
+  | pictures(Pictures)  // That, and its finds in their surroundings.
+
+// A brief answer only names the finds that are repeats.
+pub data Pictures { margin: Size, is_brief: Bool = false }
+
+pub fn print(index: Index, wanted: Wanted, form: Form, sizes: Sizes = Sizes {}) -> Totals {
   // A chart is only ever opened from bytes that match their checksum.
   claim never uses records.open except [search.open_record]
 
   // Nothing is printed until the search has read all its charts.
   claim never uses Stdout except [io.with_stdout]
-  claim before io.with_stdout(_) { search.search returned _ }
+  claim before io.with_stdout(_) {
+    if wanted is :exact(_) { search.search returned _ } else { search.search_near returned _ }
+  }
 
+  match form {
+    :list => list(index, wanted)
+    :pictures(pictures) => show(index, wanted, pictures, sizes)
+  }
+}
+
+data Headings { canvas: Canvas, totals: Totals }
+
+fn Headings.add<Rows>(edit self, chart: Record, take hit: search.Hit<Rows>) {
+  @canvas.add_heading(chart, hit.find_count, hit.least_off)
+  @totals.add(Totals { chart_count: 1, find_count: hit.find_count })
+}
+
+fn list(index: Index, wanted: Wanted) -> Totals {
   empty = Headings { canvas: Canvas.new(), totals: Totals {} }
-  parts = search.search(index, Sought.new(motif.grid), empty, (edit part, chart, _, find_count) => {
-    part.canvas.add_heading(chart, find_count)
-    part.totals.add(Totals { chart_count: 1, find_count })
-  })
+  parts = match wanted {
+    :exact(motif) => search.search(index, Sought.new(motif.grid), empty, Headings.add)
+    :loose(motif) => search.search_near(index, motif, empty, Headings.add)
+  }
 
   var totals = Totals {}
-  io.with_stdout(print => {
+  io.with_stdout(add => {
     for part in parts {
-      print(part.canvas.text())
+      add(part.canvas.text())
       totals.add(part.totals)
     }
 
-    print(summary(index, totals))
-  })
-
-  totals
-}
-
-// The same for a loose motif, with the closest charts first.
-pub fn list_near(index: Index, motif: Loose) -> Totals {
-  // A chart is only ever opened from bytes that match their checksum.
-  claim never uses records.open except [search.open_record]
-
-  // Nothing is printed until the search has read all its charts.
-  claim never uses Stdout except [io.with_stdout]
-  claim before io.with_stdout(_) { search.search_near returned _ }
-
-  hits = search.search_near(index, motif, (chart, _, tally) => {
-    find_count = Size(tally.counts.sum())
-    (report.heading(chart, find_count, tally.least_off), find_count)
-  })
-
-  totals = Totals { chart_count: hits.size, find_count: hits.sum(((_, find_count)) => find_count) }
-  io.with_stdout(print => {
-    for (heading, _) in hits { print(heading) }
-    print(summary(index, totals))
+    add(summary(index, totals))
   })
 
   totals
@@ -93,63 +94,46 @@ pub fn list_near(index: Index, motif: Loose) -> Totals {
 
 // A chart that has finds, and about how many bytes each takes to show.
 data Hit {
-  chart: Candidate,
+  section: Section,
   find_count: Size,
   find_size: Size,
+  strips: StripSet = 0,
   tally: near.Tally? = none,  // Only for a loose motif.
 }
 
-// Prints each chart that has the motif, and its finds in their surroundings. A brief answer only
-// names those that are repeats.
-pub fn show(
-  index: Index,
-  motif: Chart,
-  margin: Size,
-  sizes: Sizes = Sizes {},
-  is_brief: Bool = false,
-) -> Totals {
-  // A chart is only ever opened from bytes that match their checksum.
-  claim never uses records.open except [search.open_record]
+fn show(index: Index, wanted: Wanted, pictures: Pictures, sizes: Sizes) -> Totals {
+  Pictures { margin, is_brief } = pictures
+  match wanted {
+    :exact(motif) => {
+      (sought, style) = (Sought.new(motif.grid), Style.new(motif, margin))
+      parts = search.search(index, sought, List<Hit>(), (edit hits, chart, take hit) => {
+        find_size = style.find_size(chart.stitches)
+        hits.push(Hit {
+          section: hit.section,
+          find_count: hit.find_count,
+          find_size,
+          strips: hit.rows,
+        })
+      })
 
-  // Nothing is printed until the search has read all its charts.
-  claim never uses Stdout except [io.with_stdout]
-  claim before io.with_stdout(_) { search.search returned _ }
+      tools: Tools = if is_brief {
+        :brief(motif, Matcher.new(sought), margin)
+      } else {
+        :exact(style, Painter.new(), Matcher.new(sought), [])
+      }
 
-  (sought, style) = (Sought.new(motif.grid), Style.new(motif, margin))
-  parts = search.search(index, sought, List<Hit>(), (edit hits, record, chart, find_count) => {
-    hits.push(Hit { chart, find_count, find_size: style.find_size(record.stitches) })
-  })
+      print_hits(index, parts, tools, sizes)
+    }
+    :loose(motif) => {
+      parts = search.search_near(index, motif, List<Hit>(), (edit hits, chart, take hit) => {
+        find_size = report.near_size(chart.stitches, motif, margin)
+        tally = near.Tally { counts: hit.rows, least_off: hit.least_off }
+        hits.push(Hit { section: hit.section, find_count: hit.find_count, find_size, tally })
+      })
 
-  tools: Tools = if is_brief {
-    :brief(motif, Matcher.new(sought), margin)
-  } else {
-    :exact(style, Painter.new(), Matcher.new(sought), [])
+      print_hits(index, parts, :near(near.Matcher.new(motif), margin, is_brief), sizes)
+    }
   }
-
-  print_hits(index, parts, tools, sizes)
-}
-
-// The same for a loose motif, with the closest charts first.
-pub fn show_near(
-  index: Index,
-  motif: Loose,
-  margin: Size,
-  sizes: Sizes = Sizes {},
-  is_brief: Bool = false,
-) -> Totals {
-  // A chart is only ever opened from bytes that match their checksum.
-  claim never uses records.open except [search.open_record]
-
-  // Nothing is printed until the search has read all its charts.
-  claim never uses Stdout except [io.with_stdout]
-  claim before io.with_stdout(_) { search.search_near returned _ }
-
-  hits = search.search_near(index, motif, (record, chart, tally) => {
-    find_size = report.near_size(record.stitches, motif, margin)
-    Hit { chart, find_count: tally.counts.sum(), find_size, tally }
-  })
-
-  print_hits(index, [hits], :near(near.Matcher.new(motif), margin, is_brief), sizes)
 }
 
 fn print_hits(index: Index, parts: [List<Hit>], tools: Tools, sizes: Sizes) -> Totals {
@@ -165,7 +149,7 @@ fn print_hits(index: Index, parts: [List<Hit>], tools: Tools, sizes: Sizes) -> T
     var cursor = Cursor {}, easel = Easel.new(tools)
     while cursor.next(parts, sizes.piece) is some(piece) {
       easel.paint(index, parts, piece)
-      print(easel.canvas.text())
+      write(easel.canvas.text())
     }
   } else {
     with Easels = Rack {} {
@@ -180,18 +164,18 @@ fn print_hits(index: Index, parts: [List<Hit>], tools: Tools, sizes: Sizes) -> T
           easel
         },
         (edit _, take easel) => {
-          print(easel.canvas.text())
+          write(easel.canvas.text())
           Easels.give_back(easel)
         },
       )
     }
   }
 
-  print(summary(index, totals))
+  write(summary(index, totals))
   totals
 }
 
-fn print(text: [u8]) { io.with_stdout(add => add(text)) }
+fn write(text: [u8]) { io.with_stdout(add => add(text)) }
 
 // Some of one part's hits. It starts at find number `from` of the first, and ends before find
 // number `to` of the last.
@@ -205,7 +189,7 @@ fn Cursor.next(edit self, parts: [List<Hit>], size: Size) -> Piece? {
 
   hits = parts[@part]
   var piece = Piece { part: @part, first_hit: @hit, last_hit: @hit, from: @find, to: @find }
-  var room = max(size, piece_to_chart_ratio * hits[@hit].chart.section.size)
+  var room = max(size, piece_to_chart_ratio * hits[@hit].section.size)
   while room > 0 and hits.get(@hit) is some(hit) {
     count = min(hit.find_count - @find, room.ceil_div(hit.find_size))
     room -= count * hit.find_size
@@ -233,19 +217,19 @@ fn Easel.paint(edit self, index: Index, parts: [List<Hit>], piece: Piece) {
   search.each_record(
     index,
     hits,
-    hit => hit.chart.section,
+    hit => hit.section,
     (hit, chart) => {
       from = if done == 0 { piece.from } else { 0 }
       done += 1
       to = if done == hits.size { piece.to } else { hit.find_count }
       match edit @tools {
         :exact(style, painter, matcher, finds) => {
-          if from == 0 { @canvas.add_heading(chart, hit.find_count) }
-          matcher.list(chart.stitches, chart.knitting, hit.chart.strips, from, to, edit finds)
+          if from == 0 { @canvas.add_heading(chart, hit.find_count, 0) }
+          matcher.list(chart.stitches, chart.knitting, hit.strips, from, to, edit finds)
           painter.paint(style, chart, finds, edit @canvas)
         }
         :brief(motif, matcher, margin) => {
-          if from == 0 { @canvas.add_heading(chart, hit.find_count) }
+          if from == 0 { @canvas.add_heading(chart, hit.find_count, 0) }
           finds = whole_rows(edit matcher, chart, hit, from, to)
           var text = ""
           drawable = Drawable.of(chart)
@@ -284,7 +268,7 @@ fn whole_rows(edit matcher: Matcher, chart: Record, hit: Hit, from: Size, to: Si
 
   // A row has at most one find for each column.
   end = row_start(edit matcher, chart, hit, to, limit: to + chart.stitches.width)
-  matcher.list(chart.stitches, chart.knitting, hit.chart.strips, first, end, edit finds)
+  matcher.list(chart.stitches, chart.knitting, hit.strips, first, end, edit finds)
   finds
 }
 
@@ -294,7 +278,7 @@ fn row_start(edit matcher: Matcher, chart: Record, hit: Hit, from: Size, limit: 
   if from == 0 or from == hit.find_count { return from }
 
   var finds = List<Find>()
-  matcher.list(chart.stitches, chart.knitting, hit.chart.strips, from - 1, limit, edit finds)
+  matcher.list(chart.stitches, chart.knitting, hit.strips, from - 1, limit, edit finds)
   from - 1 + finds.count(find => find.y == finds[0].y)
 }
 

@@ -20,7 +20,7 @@ fn modeled(all: [Chart], motif: Chart, margin: Size?, is_brief: Bool = false) ->
 
     bytes = records.pack(chart, "sample")
     record = records.open(bytes) else panic("it was just packed")
-    text.add(report.heading(record, places.size))
+    text.add(report.heading(record, places.size, 0))
     colored = places.map(place => model.colored(motif, chart, place))
     for place in colored {
       find = Find { x: place.x, y: place.y, mirror: Mirror.all[place.mirror] }
@@ -44,8 +44,8 @@ test "the answer is the model's, however it's cut into pieces" (seed: u64, on_co
     for_cores: if on_cores { 0 } else { 1 << 40 },
   }
 
-  _ = show(index, motif, 1, sizes)
-  _ = list(index, motif)
+  _ = print(index, :exact(motif), :pictures(Pictures { margin: 1 }), sizes)
+  _ = print(index, :exact(motif), :list)
   expect Stdout.out.utf8() == modeled(all, motif, 1) + modeled(all, motif, none)
 }
 
@@ -58,7 +58,12 @@ test "a brief answer is the model's, however it's cut" (seed: u64, on_cores: Boo
     for_cores: if on_cores { 0 } else { 1 << 40 },
   }
 
-  _ = show(index_of_charts(all), motif, 1, sizes, is_brief: true)
+  _ = print(
+    index_of_charts(all),
+    :exact(motif),
+    :pictures(Pictures { margin: 1, is_brief: true }),
+    sizes,
+  )
   expect Stdout.out.utf8() == modeled(all, motif, 1, is_brief: true)
 }
 
@@ -111,8 +116,8 @@ test "a loose motif's answer is the model's, however it's cut" (seed: u64, on_co
     for_cores: if on_cores { 0 } else { 1 << 40 },
   }
 
-  _ = show_near(index, motif, 1, sizes)
-  _ = list_near(index, motif)
+  _ = print(index, :loose(motif), :pictures(Pictures { margin: 1 }), sizes)
+  _ = print(index, :loose(motif), :list)
   expect Stdout.out.utf8()
     == modeled_near(all, drawn, max_off, 1) + modeled_near(all, drawn, max_off, none)
 }
@@ -127,7 +132,7 @@ test "a loose motif's brief answer is the model's, however it's cut" (seed: u64,
     for_cores: if on_cores { 0 } else { 1 << 40 },
   }
 
-  _ = show_near(index, motif, 1, sizes, is_brief: true)
+  _ = print(index, :loose(motif), :pictures(Pictures { margin: 1, is_brief: true }), sizes)
   expect Stdout.out.utf8() == modeled_near(all, drawn, max_off, 1, is_brief: true)
 }
 
@@ -139,7 +144,7 @@ test "charts that are as close stay in order, from one shelf to the next" {
 
   (index, drawn) = (index_of_charts(all), charts.parse("#...")[0])
   expect index.shelves.size > 2
-  _ = show_near(index, try Loose.of(drawn, none, 2), 0)
+  _ = print(index, :loose(try Loose.of(drawn, none, 2)), :pictures(Pictures { margin: 0 }))
   expect Stdout.out.utf8() == modeled_near(all, drawn, 2, 0)
 }
 
@@ -151,13 +156,25 @@ test "nothing is printed if the last chart is damaged" {
   io.save("index", file)
 
   opened = index.open("index")
-  expect show(opened, chart, 1, Sizes { piece: 1 }) fails Unreadable.damaged
-  expect show(opened, chart, 1, Sizes { piece: 1 }, is_brief: true) fails Unreadable.damaged
-  expect list(opened, chart) fails Unreadable.damaged
+  expect print(opened, :exact(chart), :pictures(Pictures { margin: 1 }), Sizes {
+    piece: 1,
+  }) fails Unreadable.damaged
+
+  expect print(opened, :exact(chart), :pictures(Pictures { margin: 1, is_brief: true }), Sizes {
+    piece: 1,
+  }) fails Unreadable.damaged
+
+  expect print(opened, :exact(chart), :list) fails Unreadable.damaged
 
   motif = try Loose.of(chart, none, 1)
-  expect show_near(opened, motif, 1, Sizes { piece: 1 }) fails Unreadable.damaged
-  expect show_near(opened, motif, 1, Sizes { piece: 1 }, is_brief: true) fails Unreadable.damaged
-  expect list_near(opened, motif) fails Unreadable.damaged
+  expect print(opened, :loose(motif), :pictures(Pictures { margin: 1 }), Sizes {
+    piece: 1,
+  }) fails Unreadable.damaged
+
+  expect print(opened, :loose(motif), :pictures(Pictures { margin: 1, is_brief: true }), Sizes {
+    piece: 1,
+  }) fails Unreadable.damaged
+
+  expect print(opened, :loose(motif), :list) fails Unreadable.damaged
   expect Stdout.out.is_empty()
 }

@@ -2,7 +2,7 @@
 import cli
 import io
 import system
-import ./answer
+import ./answer { Form, Pictures, Wanted }
 import ./charts { Chart, Symbol }
 import ./index
 import ./indexing
@@ -58,16 +58,13 @@ fn make_index(sources: [cli.File], out: cli.File) {
   io.with_stdout(print => print("Indexed {chart_count} with {stitch_count} from {file_count}.\n"))
 }
 
-// What to look for. Only an exact motif can be looked up in the index's lists.
-type Wanted = exact(Chart) | near(Loose)
-
 fn read_wanted(file: cli.FileOrDash, options: FindOptions) -> Wanted {
   mark = if options.any is some(argument) { some(read_mark(argument)) } else { none }
   motif = read_motif(file)
   if options.off == 0 and not motif.palette.any(symbol => mark == symbol) { return :exact(motif) }
 
   message = "{file.text()}: the motif has only the character that --any names"
-  :near(Loose.of(motif, mark, options.off) else fail Trouble { message })
+  :loose(Loose.of(motif, mark, options.off) else fail Trouble { message })
 }
 
 fn read_mark(argument: Str) -> Symbol {
@@ -97,15 +94,9 @@ fn find_motif(index_file: cli.File, wanted: Wanted, options: FindOptions) -> Boo
     sections.Reader.read_each,
   ]
 
-  opened = index.open(index_file.path())
-  totals = match wanted {
-    :exact(motif) if options.list => answer.list(opened, motif)
-    :exact(motif) => answer.show(opened, motif, options.margin, is_brief: options.brief)
-    :near(motif) if options.list => answer.list_near(opened, motif)
-    :near(motif) => answer.show_near(opened, motif, options.margin, is_brief: options.brief)
-  }
-
-  totals.find_count > 0
+  pictures = Pictures { margin: options.margin, is_brief: options.brief }
+  form: Form = if options.list { :list } else { :pictures(pictures) }
+  answer.print(index.open(index_file.path()), wanted, form).find_count > 0
 }
 
 fn print_error(message: Str) { io.print_error("motif: {system.unquoted_line(message)}") }

@@ -4,6 +4,7 @@
 // is copied as whole vectors, and the next overwrites what went too far.
 import ./blocks { block_size, load }
 import ./charts { Chart, Knitting }
+import ./loose { OffCount }
 import ./matcher { Find }
 import ./motif { Mirror, Point }
 import ./records { Record }
@@ -34,9 +35,9 @@ pub fn Canvas.add(edit self, text: [u8]) {
   @size += text.size
 }
 
-pub simd fn Canvas.add_heading(edit self, chart: Record, find_count: Size) {
-  if find_count >= 1000 or not is_safe(chart.title) {
-    @add(report.heading(chart, find_count))
+pub simd fn Canvas.add_heading(edit self, chart: Record, find_count: Size, least_off: OffCount) {
+  if least_off > 0 or find_count >= 1000 or not is_safe(chart.title) {
+    @add(report.heading(chart, find_count, least_off))
     return
   }
 

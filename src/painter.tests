@@ -58,11 +58,11 @@ test "rows and stitches may be numbered past a thousand" {
 
 test "a heading is the plain report's" {
   name = each("", "Cuff ~", "Tähti", "A\u{1b}[2J", "A\u{7f}", "Long ".repeat(40))
-  find_count = each(1, 2, 10, 999, 1000, 1_234_567)
+  (find_count, least_off) = (each(1, 2, 10, 999, 1000, 1_234_567), each(0, 1, 9))
   bytes = records.pack(Chart { ..charts.parse("#")[0], name }, "file")
   var canvas = Canvas.new()
-  canvas.add_heading(try records.open(bytes), find_count)
-  expect canvas.text().utf8() == report.heading(try records.open(bytes), find_count)
+  canvas.add_heading(try records.open(bytes), find_count, least_off)
+  expect canvas.text().utf8() == report.heading(try records.open(bytes), find_count, least_off)
 }
 
 test "a title is printed as it is only if the plain report would leave it alone" {
@@ -86,7 +86,7 @@ test "a wrong record can't crash a search, or print what isn't safe" {
       record = records.open(bytes) else continue
       for motif in charts.parse("ab\nbb\nflat:\naa\nbb") {
         {
-          canvas.add_heading(record, 1)
+          canvas.add_heading(record, 1, 0)
           painter.paint(Style.new(motif, 2), record, finds_in(record, motif), edit canvas)
         } catch Unreadable(_) {}
       }
@@ -117,7 +117,7 @@ test "a wrong record with the right checksum doesn't crash the search or its pic
 
     var canvas = Canvas.new()
     {
-      canvas.add_heading(record, tally.count)
+      canvas.add_heading(record, tally.count, 0)
       painter.paint(Style.new(motif, 2), record, finds.first_items(5), edit canvas)
       expect canvas.text().utf8() is not none
 

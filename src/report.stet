@@ -13,7 +13,7 @@ import ./sections { Unreadable }
 import ./strips { Strips }
 
 // Returns a line such as "Cuff (mittens.chart:12): 2 finds, at best 1 stitch off".
-pub fn heading(chart: Record, find_count: Size, least_off: OffCount = 0) -> Text {
+pub fn heading(chart: Record, find_count: Size, least_off: OffCount) -> Text {
   title = chart.title.utf8() else fail Unreadable.damaged
   at_best = if least_off == 0 { "" } else { ", at best {stitches_off(least_off)}" }
   "{printf.replace_control_chars(title)}: {find_count.with_noun("find", "finds")}{at_best}\n"

@@ -104,9 +104,9 @@ test "a heading says how close a chart is, unless it has an exact find" {
 }
 
 test "a heading is safe to print" {
-  expect heading(opened(records.pack(chart_of("flat: A\u{1b}[2J\n#"), "f")), 2)
+  expect heading(opened(records.pack(chart_of("flat: A\u{1b}[2J\n#"), "f")), 2, 0)
     == "A\u{fffd}[2J (f:1): 2 finds\n"
-  expect heading(opened(records.pack(chart_of("#"), "f")), 1) == "f:1: 1 find\n"
+  expect heading(opened(records.pack(chart_of("#"), "f")), 1, 0) == "f:1: 1 find\n"
 }
 
 test "a color that has no symbol is damage" {

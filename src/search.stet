@@ -3,7 +3,7 @@ import cores
 import io
 import ./index { Index, Shelf }
 import ./leads { Leads }
-import ./loose { Loose }
+import ./loose { Loose, OffCount }
 import ./matcher { Matcher, Sought, StripSet, every_strip }
 import ./near
 import ./records { Record }
@@ -17,10 +17,13 @@ const min_leads_for_cores = 400
 const job_count = 32
 
 // A chart, by where its record is, and the strips to look at in it.
-pub data Candidate { section: Section, strips: StripSet }
+data Candidate { section: Section, strips: StripSet }
+
+// A chart that has finds. `rows` says where they are, so that they can be listed again quickly.
+pub data Hit<Rows> { section: Section, find_count: Size, least_off: OffCount, rows: Rows }
 
 // Counts the finds in every chart. The charts are divided into parts, each of which starts as
-// `empty`, and is passed to `add` with each of its charts that has finds. Returns them in order.
+// `empty`, and is passed to `add` with each of its hits. Returns them in order.
 //
 // By then, all that the answer needs has been read and compared with its checksum. So a caller
 // that prints nothing sooner gives no partial answer from a damaged index.
@@ -28,7 +31,7 @@ pub fn search<Part: Copy + Owned>(
   index: Index,
   sought: Sought,
   empty: Part,
-  add: concurrent fn(edit Part, Record, Candidate, Size) fails Unreadable,
+  add: concurrent fn(edit Part, Record, take Hit<StripSet>) fails Unreadable,
 ) -> List<Part> {
   found_leads = leads.find(index, sought)
   shelves =
@@ -45,7 +48,13 @@ pub fn search<Part: Copy + Owned>(
         (candidate, chart) => {
           tally = checker.count(chart.stitches, chart.knitting, candidate.strips)
           if tally.count == 0 { return }
-          add(edit part, chart, Candidate { ..candidate, strips: tally.strips }, tally.count)
+          section = candidate.section
+          add(edit part, chart, Hit {
+            section,
+            find_count: tally.count,
+            least_off: 0,
+            rows: tally.strips,
+          })
         },
       )
     }
@@ -54,40 +63,47 @@ pub fn search<Part: Copy + Owned>(
   })
 }
 
-// Does as `search` does for a loose motif, and returns what `describe` makes of each chart that
-// has finds. The closest come first, and they're otherwise in order.
+// Does as `search` does for a loose motif, with the closest charts first. A hit has the number of
+// finds in each row.
 //
 // A stitch that's marked or wrong spoils the key of each square that it's in, and that may be all
 // of them. So this reads every chart, and none of the lists.
-pub fn search_near<Hit: Copy + Owned>(
+pub fn search_near<Part: Copy + Owned>(
   index: Index,
   motif: Loose,
-  describe: concurrent fn(Record, Candidate, near.Tally) -> Hit fails Unreadable,
-) -> List<Hit> {
-  parts = cores.map(divide(index.shelves, job_count), job => {
-    var part = List<(Int, Hit)>(), checker = near.Matcher.new(motif)
+  empty: Part,
+  add: concurrent fn(edit Part, Record, take Hit<List<Size>>) fails Unreadable,
+) -> List<Part> {
+  // A job has a part for each number of stitches that a chart's closest find may have off.
+  jobs = cores.map(divide(index.shelves, job_count), job => {
+    var parts = List.filled(motif.max_off + 1, empty), checker = near.Matcher.new(motif)
     for shelf in job {
-      var all = List<Candidate>()
-      index.each_on_shelf(shelf, (section, _, _) => {
-        all.push(Candidate { section, strips: every_strip })
-      })
-
+      var all = List<Section>()
+      index.each_on_shelf(shelf, (section, _, _) => all.push(section))
       each_record(
         index,
         all,
-        each => each.section,
-        (candidate, chart) => {
+        section => section,
+        (section, chart) => {
           sheet = near.unpack(motif, Drawable.of(chart)) else return
-          tally = checker.count(sheet) else return
-          part.push((tally.least_off, describe(chart, candidate, tally)))
+          near.Tally { counts, least_off } = checker.count(sheet) else return
+          hit = Hit { section, find_count: counts.sum(), least_off, rows: counts }
+          add(edit parts[least_off], chart, hit)
         },
       )
     }
 
-    part
+    parts
   })
 
-  parts.flatten().sorted_by(((least_off, _)) => least_off).map(((_, hit)) => hit)
+  var by_off = List.filled(motif.max_off + 1, List<Part>())
+  for parts in take jobs {
+    for off, part in take parts { by_off[off].push(part) }
+  }
+
+  var closest_first = List<Part>()
+  for parts in take by_off { closest_first.append(parts) }
+  closest_first
 }
 
 fn divide(shelves: [Shelf], jobs: Int) -> List<List<Shelf>> {

@@ -11,10 +11,10 @@ with Fs, Disk, FileInfo, FileControl = FakeDisk.new()
 // Returns the finds in each chart that has any, as the model gives them.
 fn found(index: Index, sought: Grid) -> List<List<(Int, Int, Int)>> {
   motif = Sought.new(sought)
-  search(index, motif, List<List<(Int, Int, Int)>>(), (edit part, chart, hit, count) => {
+  search(index, motif, List<List<(Int, Int, Int)>>(), (edit part, chart, take hit) => {
     var checker = Matcher.new(motif), finds = List<matcher.Find>()
-    checker.list(chart.stitches, chart.knitting, hit.strips, 0, Size.largest(), edit finds)
-    if finds.size != count { panic("the finds were counted wrongly") }
+    checker.list(chart.stitches, chart.knitting, hit.rows, 0, Size.largest(), edit finds)
+    if finds.size != hit.find_count { panic("the finds were counted wrongly") }
     part.push(finds.map(find => (Int(find.x), Int(find.y), Int(find.mirror))))
   }).flatten()
 }
