@@ -2,16 +2,15 @@
 import cores
 import io
 import ./charts { Chart }
+import ./finders { ExactFinder, Finder, NearFinder }
 import ./index { Index }
 import ./loose { Loose }
-import ./matcher { Find, Matcher, Sought, StripSet }
-import ./near
-import ./painter { Canvas, Painter, Style }
+import ./matcher { Sought, StripSet }
+import ./painter { Canvas, Style }
 import ./records { Record }
 import ./repeats
 import ./report { Drawable }
-import ./search
-import ./sections { Section }
+import ./search { Hit, RowEnds }
 
 // These count bytes of pictures. Only tests change them.
 pub data Sizes {
@@ -67,7 +66,7 @@ pub fn print(index: Index, wanted: Wanted, form: Form, sizes: Sizes = Sizes {}) 
 
 data Headings { canvas: Canvas, totals: Totals }
 
-fn Headings.add<Rows>(edit self, chart: Record, take hit: search.Hit<Rows>) {
+fn Headings.add<Rows>(edit self, chart: Record, take hit: Hit<Rows>) {
   @canvas.add_heading(chart, hit.find_count, hit.least_off)
   @totals.add(Totals { chart_count: 1, find_count: hit.find_count })
 }
@@ -92,87 +91,95 @@ fn list(index: Index, wanted: Wanted) -> Totals {
   totals
 }
 
-// A chart that has finds, and about how many bytes each takes to show.
-data Hit {
-  section: Section,
-  find_count: Size,
-  find_size: Size,
-  strips: StripSet = 0,
-  tally: near.Tally? = none,  // Only for a loose motif.
-}
+// A hit, and about how many bytes each of its finds takes to show.
+data SizedHit<Rows> { hit: Hit<Rows>, find_size: Size }
 
 fn show(index: Index, wanted: Wanted, pictures: Pictures, sizes: Sizes) -> Totals {
-  Pictures { margin, is_brief } = pictures
-  match wanted {
+  totals = match wanted {
     :exact(motif) => {
-      (sought, style) = (Sought.new(motif.grid), Style.new(motif, margin))
-      parts = search.search(index, sought, List<Hit>(), (edit hits, chart, take hit) => {
-        find_size = style.find_size(chart.stitches)
-        hits.push(Hit {
-          section: hit.section,
-          find_count: hit.find_count,
-          find_size,
-          strips: hit.rows,
-        })
-      })
-
-      tools: Tools = if is_brief {
-        :brief(motif, Matcher.new(sought), margin)
-      } else {
-        :exact(style, Painter.new(), Matcher.new(sought), [])
-      }
-
-      print_hits(index, parts, tools, sizes)
-    }
-    :loose(motif) => {
-      parts = search.search_near(index, motif, List<Hit>(), (edit hits, chart, take hit) => {
-        find_size = report.near_size(chart.stitches, motif, margin)
-        tally = near.Tally { counts: hit.rows, least_off: hit.least_off }
-        hits.push(Hit { section: hit.section, find_count: hit.find_count, find_size, tally })
-      })
-
-      print_hits(index, parts, :near(near.Matcher.new(motif), margin, is_brief), sizes)
-    }
-  }
-}
-
-fn print_hits(index: Index, parts: [List<Hit>], tools: Tools, sizes: Sizes) -> Totals {
-  var totals = Totals {}, work = 0.0
-  for hits in parts {
-    for hit in hits {
-      totals.add(Totals { chart_count: 1, find_count: hit.find_count })
-      work += F64(hit.find_count) * F64(hit.find_size) + F64(bytes_per_chart_read)
-    }
-  }
-
-  if work < F64(sizes.for_cores) {
-    var cursor = Cursor {}, easel = Easel.new(tools)
-    while cursor.next(parts, sizes.piece) is some(piece) {
-      easel.paint(index, parts, piece)
-      write(easel.canvas.text())
-    }
-  } else {
-    with Easels = Rack {} {
-      _ = cores.fold_stream(
-        Cursor {},
-        (edit cursor) => cursor.next(parts, sizes.piece),
-        :in_order,
-        0,
-        piece => {
-          var easel = Easels.borrow() else Easel.new(tools)
-          easel.paint(index, parts, piece)
-          easel
-        },
-        (edit _, take easel) => {
-          write(easel.canvas.text())
-          Easels.give_back(easel)
+      (sought, style) = (Sought.new(motif.grid), Style.new(motif, pictures.margin))
+      parts = search.search(
+        index,
+        sought,
+        List<SizedHit<StripSet>>(),
+        (edit part, chart, take hit) => {
+          part.push(SizedHit { hit, find_size: style.find_size(chart.stitches) })
         },
       )
+
+      print_hits(index, parts, Easel.new(ExactFinder.new(sought, style), pictures), sizes)
+      totals_of(parts)
+    }
+    :loose(motif) => {
+      parts = search.search_near(
+        index,
+        motif,
+        List<SizedHit<RowEnds>>(),
+        (edit part, chart, take hit) => {
+          part.push(SizedHit {
+            hit,
+            find_size: report.near_size(chart.stitches, motif, pictures.margin),
+          })
+        },
+      )
+
+      print_hits(index, parts, Easel.new(NearFinder.new(motif, pictures.margin), pictures), sizes)
+      totals_of(parts)
     }
   }
 
   write(summary(index, totals))
   totals
+}
+
+fn totals_of<Rows>(parts: [List<SizedHit<Rows>>]) -> Totals {
+  Totals {
+    chart_count: parts.sum(part => part.size),
+    find_count: parts.sum(part => part.sum(sized => sized.hit.find_count)),
+  }
+}
+
+// Each core paints on a copy of the blank easel.
+fn print_hits<F: Finder>(
+  index: Index,
+  parts: [List<SizedHit<F.Rows>>],
+  blank: Easel<F>,
+  sizes: Sizes,
+) {
+  var work = 0.0
+  for part in parts {
+    for SizedHit { hit, find_size } in part {
+      work += F64(hit.find_count) * F64(find_size) + F64(bytes_per_chart_read)
+    }
+  }
+
+  if work < F64(sizes.for_cores) {
+    var cursor = Cursor {}, easel = copy blank
+    while cursor.next(parts, sizes.piece) is some(piece) {
+      easel.paint(index, parts, piece)
+      write(easel.canvas.text())
+    }
+
+    return
+  }
+
+  with Spares<Easel<F>> = Rack<Easel<F>> {} {
+    _ = cores.fold_stream(
+      Cursor {},
+      (edit cursor) => cursor.next(parts, sizes.piece),
+      :in_order,
+      0,
+      piece => {
+        var easel = Spares<Easel<F>>.borrow() else copy blank
+        easel.paint(index, parts, piece)
+        easel
+      },
+      (edit _, take easel) => {
+        write(easel.canvas.text())
+        Spares<Easel<F>>.give_back(easel)
+      },
+    )
+  }
 }
 
 fn write(text: [u8]) { io.with_stdout(add => add(text)) }
@@ -184,15 +191,15 @@ data Piece { part: Size, first_hit: Size, last_hit: Size, from: Size, to: Size }
 // Where the next piece starts.
 data Cursor { part: Size = 0, hit: Size = 0, find: Size = 0 }
 
-fn Cursor.next(edit self, parts: [List<Hit>], size: Size) -> Piece? {
+fn Cursor.next<Rows>(edit self, parts: [List<SizedHit<Rows>>], size: Size) -> Piece? {
   while @hit == (try parts.get(@part)).size { self = Cursor { part: @part + 1 } }
 
   hits = parts[@part]
   var piece = Piece { part: @part, first_hit: @hit, last_hit: @hit, from: @find, to: @find }
-  var room = max(size, piece_to_chart_ratio * hits[@hit].section.size)
-  while room > 0 and hits.get(@hit) is some(hit) {
-    count = min(hit.find_count - @find, room.ceil_div(hit.find_size))
-    room -= count * hit.find_size
+  var room = max(size, piece_to_chart_ratio * hits[@hit].hit.section.size)
+  while room > 0 and hits.get(@hit) is some(SizedHit { hit, find_size }) {
+    count = min(hit.find_count - @find, room.ceil_div(find_size))
+    room -= count * find_size
     (piece.last_hit, piece.to) = (@hit, @find + count)
     (@hit, @find) = if piece.to == hit.find_count { (@hit + 1, 0) } else { (@hit, piece.to) }
   }
@@ -201,134 +208,66 @@ fn Cursor.next(edit self, parts: [List<Hit>], size: Size) -> Piece? {
 }
 
 // All that it takes to paint a piece.
-data Easel { canvas: Canvas, tools: Tools }
+type Easel<F: Finder> { canvas: Canvas, finder: F, pictures: Pictures }
 
-type Tools =
-  | exact(Style, Painter, Matcher, List<Find>)
-  | brief(motif: Chart, Matcher, margin: Size)
-  | near(near.Matcher, margin: Size, is_brief: Bool)
+fn Easel.new<F: Finder>(take finder: F, pictures: Pictures) -> Easel<F> {
+  Easel { canvas: Canvas.new(), finder, pictures }
+}
 
-fn Easel.new(tools: Tools) -> Easel { Easel { canvas: Canvas.new(), tools } }
-
-fn Easel.paint(edit self, index: Index, parts: [List<Hit>], piece: Piece) {
+// Replaces what's on the canvas.
+fn Easel.paint(edit self, index: Index, parts: [List<SizedHit<F.Rows>>], piece: Piece) {
   @canvas.clear()
   hits = parts[piece.part][piece.first_hit..=piece.last_hit]
   var done = 0
   search.each_record(
     index,
     hits,
-    hit => hit.section,
-    (hit, chart) => {
+    sized => sized.hit.section,
+    (sized, chart) => {
       from = if done == 0 { piece.from } else { 0 }
       done += 1
-      to = if done == hits.size { piece.to } else { hit.find_count }
-      match edit @tools {
-        :exact(style, painter, matcher, finds) => {
-          if from == 0 { @canvas.add_heading(chart, hit.find_count, 0) }
-          matcher.list(chart.stitches, chart.knitting, hit.strips, from, to, edit finds)
-          painter.paint(style, chart, finds, edit @canvas)
-        }
-        :brief(motif, matcher, margin) => {
-          if from == 0 { @canvas.add_heading(chart, hit.find_count, 0) }
-          finds = whole_rows(edit matcher, chart, hit, from, to)
-          var text = ""
-          drawable = Drawable.of(chart)
-          described = report.describe(drawable, motif, finds)
-          repeats.show(edit text, drawable, motif.palette, described, margin)
-          @canvas.add(text)
-        }
-        :near(matcher, margin, is_brief) => {
-          tally = hit.tally else panic("a loose motif's hits have one")
-          if from == 0 {
-            @canvas.add(report.heading(chart, hit.find_count, tally.least_off))
-          }
-
-          paint_near(
-            edit matcher,
-            Drawable.of(chart),
-            tally,
-            from,
-            to,
-            margin,
-            is_brief,
-            edit @canvas,
-          )
-        }
-      }
+      to = if done == hits.size { piece.to } else { sized.hit.find_count }
+      @add_finds(chart, sized.hit, from, to)
     },
   )
 }
 
-// Returns all the finds of each row whose first is from number `from` up to number `to`. A piece
-// may end in the middle of a row, and this keeps the row's repeats together.
-fn whole_rows(edit matcher: Matcher, chart: Record, hit: Hit, from: Size, to: Size) -> List<Find> {
-  var finds = List<Find>()
-  first = row_start(edit matcher, chart, hit, from, limit: to)
-  if first == to { return finds }
+// Adds a chart's finds from number `from` up to number `to`. Its heading goes with the first.
+fn Easel.add_finds(edit self, chart: Record, hit: Hit<F.Rows>, from: Size, to: Size) {
+  if from == 0 { @canvas.add_heading(chart, hit.find_count, hit.least_off) }
+  if @pictures.is_brief {
+    @add_briefly(chart, hit, from, to)
+  } else {
+    @finder.draw(chart, hit, from, to, edit @canvas)
+  }
+}
+
+fn Easel.add_briefly(edit self, chart: Record, hit: Hit<F.Rows>, from: Size, to: Size) {
+  // A piece may end in the middle of a row, but a row's repeats have to be named together. So all
+  // of a row's finds go with the piece that has its first.
+  first = if from == 0 { from } else { @finder.row_end(chart, hit, from - 1, limit: to) }
+  if first == to { return }
 
   // A row has at most one find for each column.
-  end = row_start(edit matcher, chart, hit, to, limit: to + chart.stitches.width)
-  matcher.list(chart.stitches, chart.knitting, hit.strips, first, end, edit finds)
-  finds
-}
+  limit = to + chart.stitches.width
+  end = if to == hit.find_count { to } else { @finder.row_end(chart, hit, to - 1, limit) }
 
-// Returns the first number from `from` on at which a row's finds start, or all the finds end. It
-// looks no further than `limit`.
-fn row_start(edit matcher: Matcher, chart: Record, hit: Hit, from: Size, limit: Size) -> Size {
-  if from == 0 or from == hit.find_count { return from }
-
-  var finds = List<Find>()
-  matcher.list(chart.stitches, chart.knitting, hit.strips, from - 1, limit, edit finds)
-  from - 1 + finds.count(find => find.y == finds[0].y)
-}
-
-// Adds a chart's finds from number `from` up to number `to`. Only their rows are unpacked and
-// searched again, since a large chart may be cut into thousands of pieces. In a brief answer, all
-// of a row's finds go with its first, as in `whole_rows`.
-fn paint_near(
-  edit matcher: near.Matcher,
-  chart: Drawable,
-  tally: near.Tally,
-  from: Size,
-  to: Size,
-  margin: Size,
-  is_brief: Bool,
-  edit canvas: Canvas,
-) {
-  var above = 0, rows = List<(Size, Size, Size)>()
-  for y, count in tally.counts {
-    (first, end) = (max(from - above, 0), min(to - above, count))
-    above += count
-    if first >= end or (is_brief and first > 0) { continue }
-    rows.push((y, first, end))
-  }
-
-  (top, _, _) = rows.first() else return
-  sheet = near.unpack_rows(matcher.motif, chart, top, rows[rows.size - 1].0)
-  var finds = List<near.Find>(), text = ""
-  for (y, first, end) in rows {
-    matcher.list_row(sheet, y - top, edit finds)
-    described = (if is_brief { finds[..] } else { finds[first..end] }).map(find => {
-      details = matcher.details(sheet, find)
-      report.Description.of_near(matcher.motif, find, details, top)
-    })
-
-    if is_brief {
-      repeats.show(edit text, chart, matcher.motif.palette, described, margin)
-    } else {
-      for find in described {
-        report.show(edit text, chart, matcher.motif.palette, find, margin)
-      }
-    }
-  }
-
-  canvas.add(text)
+  drawable = Drawable.of(chart)
+  finds = @finder.describe(drawable, hit, first, end)
+  var text = ""
+  repeats.show(edit text, drawable, @finder.palette(), finds, @pictures.margin)
+  @canvas.add(text)
 }
 
 // The easels that aren't in use. New memory costs more than painting it does.
-type Rack { easels: List<Easel> = [] }
+port Spares<T: Owned> {
+  borrow() -> T?
+  give_back(take spare: T)
+}
 
-fn Rack.borrow(edit self) -> Easel? { @easels.pop() }
-fn Rack.give_back(edit self, take easel: Easel) { @easels.push(easel) }
+locked type Rack<T: Owned> { spares: List<T> = [] }
 
-locked port Easels = Rack { borrow, give_back }
+Rack<T> is Spares<T> {
+  fn borrow(edit self) -> T? { @spares.pop() }
+  fn give_back(edit self, take spare: T) { @spares.push(spare) }
+}

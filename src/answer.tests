@@ -2,10 +2,12 @@ import random
 import system { FakeDisk, FakeStdout }
 import ./charts { Knitting }
 import ./loose { OffCount }
+import ./matcher { Find }
 import ./model
 import ./motif { Mirror, Point }
 import ./samples { any_chart, charted, half_remembered, index_of_charts, random_piece }
 import ./sections { Unreadable }
+import ./near
 
 with Fs, Disk, FileInfo, FileControl = FakeDisk.new(), Stdout, Console = FakeStdout.new()
 

@@ -66,7 +66,7 @@ fn padded(text: Str) -> Padded {
 
 // What's the same in every find of a motif.
 pub type Style {
-  motif: Chart,
+  pub readonly motif: Chart,
   margin: Size,
   mirrors: List<MirrorStyle>,
   top_rule: Padded,  // With the indent of the next line.

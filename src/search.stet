@@ -22,6 +22,9 @@ data Candidate { section: Section, strips: StripSet }
 // A chart that has finds. `rows` says where they are, so that they can be listed again quickly.
 pub data Hit<Rows> { section: Section, find_count: Size, least_off: OffCount, rows: Rows }
 
+// For each row of a chart, how many finds have their top in it or above it.
+pub type RowEnds = List<Size>
+
 // Counts the finds in every chart. The charts are divided into parts, each of which starts as
 // `empty`, and is passed to `add` with each of its hits. Returns them in order.
 //
@@ -63,8 +66,7 @@ pub fn search<Part: Copy + Owned>(
   })
 }
 
-// Does as `search` does for a loose motif, with the closest charts first. A hit has the number of
-// finds in each row.
+// Does as `search` does for a loose motif, with the closest charts first.
 //
 // A stitch that's marked or wrong spoils the key of each square that it's in, and that may be all
 // of them. So this reads every chart, and none of the lists.
@@ -72,7 +74,7 @@ pub fn search_near<Part: Copy + Owned>(
   index: Index,
   motif: Loose,
   empty: Part,
-  add: concurrent fn(edit Part, Record, take Hit<List<Size>>) fails Unreadable,
+  add: concurrent fn(edit Part, Record, take Hit<RowEnds>) fails Unreadable,
 ) -> List<Part> {
   // A job has a part for each number of stitches that a chart's closest find may have off.
   jobs = cores.map(divide(index.shelves, job_count), job => {
@@ -86,9 +88,8 @@ pub fn search_near<Part: Copy + Owned>(
         section => section,
         (section, chart) => {
           sheet = near.unpack(motif, Drawable.of(chart)) else return
-          near.Tally { counts, least_off } = checker.count(sheet) else return
-          hit = Hit { section, find_count: counts.sum(), least_off, rows: counts }
-          add(edit parts[least_off], chart, hit)
+          tally = checker.count(sheet) else return
+          add(edit parts[tally.least_off], chart, near_hit(section, tally))
         },
       )
     }
@@ -104,6 +105,12 @@ pub fn search_near<Part: Copy + Owned>(
   var closest_first = List<Part>()
   for parts in take by_off { closest_first.append(parts) }
   closest_first
+}
+
+fn near_hit(section: Section, take tally: near.Tally) -> Hit<RowEnds> {
+  var ends = take tally.counts
+  for y in 1..ends.size { ends[y] += ends[y - 1] }
+  Hit { section, find_count: ends[ends.size - 1], least_off: tally.least_off, rows: ends }
 }
 
 fn divide(shelves: [Shelf], jobs: Int) -> List<List<Shelf>> {
