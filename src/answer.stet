@@ -255,7 +255,7 @@ fn Easel.add_briefly(edit self, chart: Record, hit: Hit<F.Rows>, from: Size, to:
   drawable = Drawable.of(chart)
   finds = @finder.describe(drawable, hit, first, end)
   var text = ""
-  repeats.show(edit text, drawable, @finder.palette(), finds, @pictures.margin)
+  repeats.show(edit text, drawable, @finder.shape(), finds, @pictures.margin)
   @canvas.add(text)
 }
 

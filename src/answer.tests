@@ -29,7 +29,7 @@ fn modeled(all: [Chart], motif: Chart, margin: Size?, is_brief: Bool = false) ->
       again = if is_brief { model.again(place, colored) else continue } else { [] }
       drawable = Drawable.of(record)
       described = report.describe(drawable, motif, [find])[0]
-      report.show(edit text, drawable, motif.palette, described, margin else break, again)
+      report.show(edit text, drawable, report.Shape.of(motif), described, margin else break, again)
     }
   }
 
@@ -95,8 +95,15 @@ fn modeled_near(
         details = near.Details { knitted_as: place.knitted_as, off }
         again = if is_brief { model.again(place, places) else continue } else { [] }
         chart = Drawable.of(record)
-        described = report.Description.of_near(motif, find, details, 0)
-        report.show(edit text, chart, motif.palette, described, margin else break, again)
+        described = report.Description.of_near(find, details, 0)
+        report.show(
+          edit text,
+          chart,
+          report.Shape.of_loose(motif),
+          described,
+          margin else break,
+          again,
+        )
       }
     }
   }

@@ -2,13 +2,12 @@
 // motif.
 //
 // A chart's finds are numbered from 0 in reading order, and `from` and `to` are such numbers.
-import ./charts { Chart, Symbol }
 import ./loose { Loose }
 import ./matcher { Find, Matcher, Sought, StripSet }
 import ./near
 import ./painter { Canvas, Painter, Style }
 import ./records { Record }
-import ./report { Description, Drawable }
+import ./report { Description, Drawable, Shape }
 import ./search { Hit, RowEnds }
 import ./sections { Unreadable }
 
@@ -16,8 +15,7 @@ pub trait Finder: Copy + Owned {
   // How its search says where a hit's finds are.
   type Rows: Copy + Owned
 
-  // The motif's colors.
-  palette(self) -> [Symbol]
+  shape(self) -> Shape
 
   // Returns the number at which the row of find `number` ends, or `limit` if that's less.
   row_end(edit self, chart: Record, hit: Hit<Self.Rows>, number: Size, limit: Size) -> Size
@@ -51,7 +49,7 @@ pub fn ExactFinder.new(sought: Sought, take style: Style) -> ExactFinder {
 pub ExactFinder is Finder {
   Rows = StripSet
 
-  fn palette(self) -> [Symbol] { @style.motif.palette }
+  fn shape(self) -> Shape { Shape.of(@style.motif) }
 
   fn row_end(edit self, chart: Record, hit: Hit<StripSet>, number: Size, limit: Size) -> Size {
     @matcher.list(chart.stitches, chart.knitting, hit.rows, number, limit, edit @finds)
@@ -84,7 +82,7 @@ pub fn NearFinder.new(motif: Loose, margin: Size) -> NearFinder {
 pub NearFinder is Finder {
   Rows = RowEnds
 
-  fn palette(self) -> [Symbol] { @matcher.motif.palette }
+  fn shape(self) -> Shape { Shape.of_loose(@matcher.motif) }
 
   fn row_end(edit self, _chart: Record, hit: Hit<RowEnds>, number: Size, limit: Size) -> Size {
     min(hit.rows[row_of(hit.rows, number)], limit)
@@ -110,7 +108,7 @@ pub NearFinder is Finder {
       row_start = hit.rows[y] - in_row.size
       for find in in_row[next - row_start..end - row_start] {
         details = @matcher.details(sheet, find)
-        described.push(Description.of_near(@matcher.motif, find, details, sheet_top: top))
+        described.push(Description.of_near(find, details, sheet_top: top))
       }
     }
 
@@ -121,7 +119,7 @@ pub NearFinder is Finder {
     drawable = Drawable.of(chart)
     var text = ""
     for find in @describe(drawable, hit, from, to) {
-      report.show(edit text, drawable, @palette(), find, @margin)
+      report.show(edit text, drawable, @shape(), find, @margin)
     }
 
     canvas.add(text)

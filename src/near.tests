@@ -130,8 +130,8 @@ test "a wrong record can't crash a search, or print what isn't safe" {
           matcher.list_row(sheet, y, edit finds)
           for find in finds {
             details = matcher.details(sheet, find)
-            described = report.Description.of_near(matcher.motif, find, details, 0)
-            report.show(edit text, chart, matcher.motif.palette, described, 2)
+            described = report.Description.of_near(find, details, 0)
+            report.show(edit text, chart, report.Shape.of_loose(matcher.motif), described, 2)
           }
         }
       } catch Unreadable(_) {}

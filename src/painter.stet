@@ -130,7 +130,7 @@ pub fn Painter.paint(edit self, style: Style, chart: Record, finds: [Find], edit
   var text = ""
   for find in report.describe(drawable, style.motif, finds) {
     text.clear()
-    report.show(edit text, drawable, style.motif.palette, find, style.margin)
+    report.show(edit text, drawable, report.Shape.of(style.motif), find, style.margin)
     canvas.add(text)
   }
 }

@@ -18,7 +18,7 @@ fn Painter.agrees_with_report(edit self, chart: Record, motif: Chart, margin: Si
   @paint(style, chart, finds, edit canvas)
   drawable = report.Drawable.of(chart)
   for find in report.describe(drawable, motif, finds) {
-    report.show(edit expected, drawable, motif.palette, find, margin)
+    report.show(edit expected, drawable, report.Shape.of(motif), find, margin)
   }
 
   expect canvas.text().utf8() == expected
@@ -124,7 +124,7 @@ test "a wrong record with the right checksum doesn't crash the search or its pic
       var text = ""
       drawable = report.Drawable.of(record)
       described = report.describe(drawable, motif, finds.first_items(5))
-      repeats.show(edit text, drawable, motif.palette, described, 2)
+      repeats.show(edit text, drawable, report.Shape.of(motif), described, 2)
     } catch why {
       expect why is :damaged
     }

@@ -34,11 +34,23 @@ pub fn Drawable.of(chart: Record) -> Drawable {
 }
 
 // The stitches that a find covers. (x, y) is the top left one.
-pub data Frame { x: Size, y: Size, width: Size, height: Size }
+data Frame { x: Size, y: Size, width: Size, height: Size }
 
-// All that's said about a find, whether its motif is exact or loose.
+// What's the same in all the finds of a motif, whether it's exact or loose.
+pub data Shape { width: Size, height: Size, palette: [Symbol] }
+
+pub fn Shape.of(sought: Chart) -> Shape {
+  Shape { width: sought.grid.width, height: sought.grid.height, palette: sought.palette }
+}
+
+pub fn Shape.of_loose(sought: Loose) -> Shape {
+  Shape { width: sought.width, height: sought.height, palette: sought.palette }
+}
+
+// All else that's said about a find. (x, y) is its top left stitch.
 pub data Description {
-  frame: Frame,
+  x: Size,
+  y: Size,
   mirror: Mirror,
   knitted_as: List<Char>,  // The chart's symbol for each of the motif's colors.
   off: List<Point>,        // Counted from the frame's top left corner, and in reading order.
@@ -48,7 +60,8 @@ pub data Description {
 pub fn describe(chart: Drawable, sought: Chart, finds: [Find]) -> List<Description> {
   anchors_of = Mirror.all.map(mirror => anchors(sought, mirror))
   finds.map(find => Description {
-    frame: Frame { x: find.x, y: find.y, width: sought.grid.width, height: sought.grid.height },
+    x: find.x,
+    y: find.y,
     mirror: find.mirror,
     knitted_as: anchors_of[Int(find.mirror)].map(at => {
       Char(symbol_at(chart, find.x + at.x, find.y + at.y))
@@ -60,34 +73,33 @@ pub fn describe(chart: Drawable, sought: Chart, finds: [Find]) -> List<Descripti
 // Describes a loose motif's find. That counts its rows from the top of the sheet that it's in, and
 // `sheet_top` is which of the chart's rows that is.
 pub fn Description.of_near(
-  sought: Loose,
   find: near.Find,
   take details: near.Details,
   sheet_top: Size,
 ) -> Description {
   near.Details { knitted_as, off } = take details
-  frame = Frame { x: find.x, y: sheet_top + find.y, width: sought.width, height: sought.height }
-  Description { frame, mirror: find.mirror, knitted_as, off }
+  Description { x: find.x, y: sheet_top + find.y, mirror: find.mirror, knitted_as, off }
 }
 
-// Adds a find's words and picture, and a blank line. `palette` is the motif's, and `again` has the
-// column of each repeat that's to be named with it.
+// Adds a find's words and picture, and a blank line. `again` has the column of each repeat that's
+// to be named with it.
 pub fn show(
   edit out: Text,
   chart: Drawable,
-  palette: [Symbol],
+  shape: Shape,
   find: Description,
   margin: Size,
   again: [Size] = [],
 ) {
-  locate(edit out, chart, find.frame)
-  out.add(mirror_words(palette, find.mirror))
+  frame = Frame { x: find.x, y: find.y, width: shape.width, height: shape.height }
+  locate(edit out, chart, frame)
+  out.add(mirror_words(shape.palette, find.mirror))
   for symbol in find.knitted_as { out.add(" {symbol}") }
   out.add("\n")
 
-  name_stitches_off(edit out, chart, find.frame, find.off)
-  name_repeats(edit out, chart, find.frame, again)
-  draw(edit out, chart, find.frame, margin)
+  name_stitches_off(edit out, chart, frame, find.off)
+  name_repeats(edit out, chart, frame, again)
+  draw(edit out, chart, frame, margin)
   out.add("\n")
 }
 

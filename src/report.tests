@@ -7,7 +7,7 @@ fn shown(chart: Str, sought: Str, find: Find, margin: Size) -> Text {
   bytes = records.pack(chart_of(chart), "file")
   indexed = Drawable.of(opened(bytes))
   motif = chart_of(sought)
-  show(edit out, indexed, motif.palette, describe(indexed, motif, [find])[0], margin)
+  show(edit out, indexed, Shape.of(motif), describe(indexed, motif, [find])[0], margin)
   out
 }
 
@@ -64,8 +64,8 @@ test "the stitches that are off are named in the chart's numbers, across its edg
 
   find = near.Find { x: 2, y: 1, mirror: :both, off: 2 }
   var out = ""
-  described = Description.of_near(sought, find, details, 0)
-  show(edit out, Drawable.of(opened(bytes)), sought.palette, described, 0)
+  described = Description.of_near(find, details, 0)
+  show(edit out, Drawable.of(opened(bytes)), Shape.of_loose(sought), described, 0)
   expect out == """
       rows 3-4, stitches 4-2 across the side edge, mirrored and upside down, with b a knitted as o x
       2 stitches off: row 4 stitch 4, row 3 stitch 2
