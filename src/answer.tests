@@ -6,6 +6,8 @@ import ./matcher { Find }
 import ./model
 import ./motif { Mirror, Point }
 import ./samples { any_chart, charted, half_remembered, index_of_charts, random_piece }
+import ./records
+import ./report { Drawable }
 import ./sections { Unreadable }
 import ./near
 

@@ -2,6 +2,7 @@
 // motif.
 //
 // A chart's finds are numbered from 0 in reading order, and `from` and `to` are such numbers.
+import ./charts { Chart }
 import ./loose { Loose }
 import ./matcher { Find, Matcher, Sought, StripSet }
 import ./near
@@ -10,6 +11,7 @@ import ./records { Record }
 import ./report { Description, Drawable, Shape }
 import ./search { Hit, RowEnds }
 import ./sections { Unreadable }
+import ./strips { Strips }
 
 pub trait Finder: Copy + Owned {
   // How its search says where a hit's finds are.
@@ -17,9 +19,13 @@ pub trait Finder: Copy + Owned {
 
   shape(self) -> Shape
 
+  // Returns about how many bytes `draw` adds for each find in a chart.
+  find_size(self, chart: Strips) -> Size
+
   // Returns the number at which the row of find `number` ends, or `limit` if that's less.
   row_end(edit self, chart: Record, hit: Hit<Self.Rows>, number: Size, limit: Size) -> Size
 
+  // There has to be at least one find in the range.
   describe(
     edit self,
     chart: Drawable,
@@ -42,7 +48,8 @@ pub type ExactFinder {
   finds: List<Find>,
 }
 
-pub fn ExactFinder.new(sought: Sought, take style: Style) -> ExactFinder {
+pub fn ExactFinder.new(motif: Chart, sought: Sought, margin: Size) -> ExactFinder {
+  style = Style.new(motif, margin)
   ExactFinder { style, matcher: Matcher.new(sought), painter: Painter.new(), finds: [] }
 }
 
@@ -50,6 +57,8 @@ pub ExactFinder is Finder {
   Rows = StripSet
 
   fn shape(self) -> Shape { Shape.of(@style.motif) }
+
+  fn find_size(self, chart: Strips) -> Size { @style.find_size(chart) }
 
   fn row_end(edit self, chart: Record, hit: Hit<StripSet>, number: Size, limit: Size) -> Size {
     @matcher.list(chart.stitches, chart.knitting, hit.rows, number, limit, edit @finds)
@@ -83,6 +92,8 @@ pub NearFinder is Finder {
   Rows = RowEnds
 
   fn shape(self) -> Shape { Shape.of_loose(@matcher.motif) }
+
+  fn find_size(self, chart: Strips) -> Size { report.near_size(chart, @matcher.motif, @margin) }
 
   fn row_end(edit self, _chart: Record, hit: Hit<RowEnds>, number: Size, limit: Size) -> Size {
     min(hit.rows[row_of(hit.rows, number)], limit)

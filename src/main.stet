@@ -2,8 +2,9 @@
 import cli
 import io
 import system
-import ./answer { Form, Pictures, Wanted }
+import ./answer { Form, Wanted }
 import ./charts { Chart, Symbol }
+import ./easel { Pictures }
 import ./index
 import ./indexing
 import ./loose { Loose, OffCount }
