@@ -279,6 +279,18 @@ fn with_index(scene: fn()) {
   })
 }
 
+// A file of charts, and what `index` should count in it.
+data Library { file: Text, text: Text, counts: Text }
+
+fn with_library(library: Library, scene: fn()) {
+  with_tool(() => {
+    write_file(library.file, library.text)
+    expect run_command("index {library.file} --out db")
+      == CommandResult { stdout: "Indexed {library.counts} from 1 file.\n" }
+    scene()
+  })
+}
+
 test "each find is shown in its surroundings" with scenarios {
   with_index(() => {
     expect run_command("find db vee --margin 1") == CommandResult {
@@ -360,22 +372,16 @@ test "a background of spaces is refused, in a motif and in a chart" with scenari
 }
 
 // Its headings, notes and blank lines are indented anyhow, and each chart has its own indent.
-fn with_indented_charts(scene: fn()) {
-  with_tool(() => {
-    write_file(
-      "good.chart",
-      "flat: Stripe\n    ww..\n  note: Worked flat.\n    .ww.  \n    ..ww\n  \n"
-        + "  flat: Crosses\r\n\t.#..#..#..#.\r\n\t####.###.#.#\r\n\t.#..#..#..#.\r\n\r\n"
-        + "round: Body\n{"oooooo\n".repeat(5)}\nflat: Fleck\n{"ooooo\n".repeat(4)}oooox\n",
-    )
-    expect run_command("index good.chart --out db")
-      == CommandResult { stdout: "Indexed 4 charts with 103 stitches from 1 file.\n" }
-    scene()
-  })
+const indented_charts = Library {
+  file: "good.chart",
+  text: "flat: Stripe\n    ww..\n  note: Worked flat.\n    .ww.  \n    ..ww\n  \n"
+    + "  flat: Crosses\r\n\t.#..#..#..#.\r\n\t####.###.#.#\r\n\t.#..#..#..#.\r\n\r\n"
+    + "round: Body\n{"oooooo\n".repeat(5)}\nflat: Fleck\n{"ooooo\n".repeat(4)}oooox\n",
+  counts: "4 charts with 103 stitches",
 }
 
 test "spaces all down one side are dropped" with scenarios {
-  with_indented_charts(() => {
+  with_library(indented_charts, () => {
     expect run_command("find db - --margin 0", input: "  ##..\n  .##. \n  ..##\n")
       == CommandResult {
         stdout: """
@@ -395,7 +401,7 @@ test "spaces all down one side are dropped" with scenarios {
 }
 
 test "plain knitting has no find, but a fleck in it can be one" with scenarios {
-  with_indented_charts(() => {
+  with_library(indented_charts, () => {
     expect run_command("find db - --off 4", input: "#...#\n.....\n.....\n.....\n#...#\n")
       == CommandResult {
         stdout: """
@@ -417,43 +423,38 @@ test "plain knitting has no find, but a fleck in it can be one" with scenarios {
   })
 }
 
-const stars = """
-  flat: Cuff
-  ..#..
-  .#.#.
-  ##.##
-  .###.
-  .x#..
+const stars = Library {
+  file: "a.chart",
+  text: """
+    flat: Cuff
+    ..#..
+    .#.#.
+    ##.##
+    .###.
+    .x#..
 
-  flat: Hat
-  wwrww
-  wrrrw
-  rrwrw
-  wrrrw
-  wwrww
+    flat: Hat
+    wwrww
+    wrrrw
+    rrwrw
+    wrrrw
+    wwrww
 
-  round: Mitten
-  wbgbbbwb
-  wwbbbbbw
-  bwwbbbww
-  wwbbbbbw
-  wbwbbbgb
-  """
-
-fn with_stars(scene: fn()) {
-  with_tool(() => {
-    write_file("a.chart", stars)
-    expect run_command("index a.chart --out db")
-      == CommandResult { stdout: "Indexed 3 charts with 90 stitches from 1 file.\n" }
-    scene()
-  })
+    round: Mitten
+    wbgbbbwb
+    wwbbbbbw
+    bwwbbbww
+    wwbbbbbw
+    wbwbbbgb
+    """,
+  counts: "3 charts with 90 stitches",
 }
 
 const marked_star = "?.#.??\n.###.?\n##.##?\n.###.?\n?.#.??\n"
 
 test "a marked stitch matches anything, and a column of them at the edge is dropped"
     with scenarios {
-  with_stars(() => {
+  with_library(stars, () => {
     expect run_command("find db - --any ? --margin 1", input: marked_star) == CommandResult {
       stdout: """
         Mitten (a.chart:15): 1 find
@@ -474,7 +475,7 @@ test "a marked stitch matches anything, and a column of them at the edge is drop
 }
 
 test "near finds name the stitches that are off, and the closest chart is first" with scenarios {
-  with_stars(() => {
+  with_library(stars, () => {
     expect run_command("find db - --any ? --off 2 --margin 0", input: marked_star)
       == CommandResult {
         stdout: """
@@ -518,7 +519,7 @@ test "near finds name the stitches that are off, and the closest chart is first"
 }
 
 test "a list says how close each chart is" with scenarios {
-  with_stars(() => {
+  with_library(stars, () => {
     star = "..#..\n.###.\n##.##\n.###.\n..#..\n"
     expect run_command("find db - --off 2 --list", input: star) == CommandResult {
       stdout: """
@@ -531,17 +532,14 @@ test "a list says how close each chart is" with scenarios {
   })
 }
 
-fn with_rows(scene: fn()) {
-  with_tool(() => {
-    write_file("b.chart", "flat: Plain\noooo\n\nflat: Stripes\nxcba\n\nflat: Dot\nooo?\n")
-    expect run_command("index b.chart --out db")
-      == CommandResult { stdout: "Indexed 3 charts with 12 stitches from 1 file.\n" }
-    scene()
-  })
+const single_rows = Library {
+  file: "b.chart",
+  text: "flat: Plain\noooo\n\nflat: Stripes\nxcba\n\nflat: Dot\nooo?\n",
+  counts: "3 charts with 12 stitches",
 }
 
 test "each color keeps a stitch, and a tie goes to the first symbols" with scenarios {
-  with_rows(() => {
+  with_library(single_rows, () => {
     expect run_command("find db - --off 2 --margin 0", input: "#...\n") == CommandResult {
       stdout: """
         Dot (b.chart:7): 1 find
@@ -565,7 +563,7 @@ test "each color keeps a stitch, and a tie goes to the first symbols" with scena
 }
 
 test "no character is special unless --any names it, and that one needn't occur" with scenarios {
-  with_rows(() => {
+  with_library(single_rows, () => {
     options = each("", " --off 0", " --any -", " --any 🟥 --off 0")
     expect run_command("find db - --list{options}", input: "?...\n")
       == CommandResult { stdout: "Dot (b.chart:7): 1 find\n1 find in 1 of 3 charts.\n" }
@@ -573,14 +571,14 @@ test "no character is special unless --any names it, and that one needn't occur"
 }
 
 test "a loose motif that's nowhere exits with 1" with scenarios {
-  with_rows(() => {
+  with_library(single_rows, () => {
     expect run_command(each("find db - --off 9", "find db - --any a -l"), input: "ab\nba")
       == CommandResult { exit_code: 1, stdout: "0 finds in 0 of 3 charts.\n" }
   })
 }
 
 test "a bad --any or --off is refused" with scenarios {
-  with_rows(() => {
+  with_library(single_rows, () => {
     expect run_command("find db - --any ?", input: "??\n??\n")
       == trouble("motif: -: the motif has only the character that --any names\n")
     for mark in ["", "??", "\u{a0}", "\u{ad}", "\u{301}", "\u{1b}", "a\u{308}", "🇫🇮"] {
@@ -595,35 +593,30 @@ test "a bad --any or --off is refused" with scenarios {
   })
 }
 
-const bands = """
-  round: Cuff
-  #...#...#...
-  ##.###.###.#
-  #...#...#...
+const bands = Library {
+  file: "bands.chart",
+  text: """
+    round: Cuff
+    #...#...#...
+    ##.###.###.#
+    #...#...#...
 
-  flat: Birds
-  x...x.x...x
-  xx.xx.xx.xx
-  ...........
-  x...x......
-  xx.xx......
+    flat: Birds
+    x...x.x...x
+    xx.xx.xx.xx
+    ...........
+    x...x......
+    xx.xx......
 
-  flat: Lice
-  .a..b..a..b..a.
-  ...............
-  """
-
-fn with_bands(scene: fn()) {
-  with_tool(() => {
-    write_file("bands.chart", bands)
-    expect run_command("index bands.chart --out db")
-      == CommandResult { stdout: "Indexed 3 charts with 121 stitches from 1 file.\n" }
-    scene()
-  })
+    flat: Lice
+    .a..b..a..b..a.
+    ...............
+    """,
+  counts: "3 charts with 121 stitches",
 }
 
 test "--brief draws the leftmost repeat, and names the others" with scenarios {
-  with_bands(() => {
+  with_library(bands, () => {
     expect run_command("find db - --brief", input: ".#.\n###\n.#.\n") == CommandResult {
       stdout: """
         Cuff (bands.chart:1): 3 finds
@@ -643,7 +636,7 @@ test "--brief draws the leftmost repeat, and names the others" with scenarios {
 }
 
 test "a mirror image isn't a repeat" with scenarios {
-  with_bands(() => {
+  with_library(bands, () => {
     expect run_command("find db - --brief --margin 0", input: "#..\n##.\n...\n") == CommandResult {
       stdout: """
         Birds (bands.chart:6): 4 finds
@@ -671,7 +664,7 @@ test "a mirror image isn't a repeat" with scenarios {
 }
 
 test "a find in other colors isn't a repeat, but one in other surroundings is" with scenarios {
-  with_bands(() => {
+  with_library(bands, () => {
     expect run_command("find db - --brief --margin 1", input: ".#.\n...\n") == CommandResult {
       stdout: """
         Birds (bands.chart:6): 1 find
@@ -706,7 +699,7 @@ test "a find in other colors isn't a repeat, but one in other surroundings is" w
 }
 
 test "--brief changes nothing in a list" with scenarios {
-  with_bands(() => {
+  with_library(bands, () => {
     expect run_command("find db - --brief --list", input: ".#.\n...\n") == CommandResult {
       stdout: """
         Birds (bands.chart:6): 1 find
@@ -719,7 +712,7 @@ test "--brief changes nothing in a list" with scenarios {
 }
 
 test "repeats may be one stitch wide, and on rows that overlap" with scenarios {
-  with_bands(() => {
+  with_library(bands, () => {
     expect run_command("find db - --brief --margin 0", input: "#\n#\n#\n") == CommandResult {
       stdout: """
         Cuff (bands.chart:1): 6 finds
@@ -772,7 +765,7 @@ test "repeats may be one stitch wide, and on rows that overlap" with scenarios {
 }
 
 test "a motif with marked stitches has repeats too" with scenarios {
-  with_bands(() => {
+  with_library(bands, () => {
     expect run_command("find db - --brief --any ? --margin 0", input: "#?#\n#.#\n")
       == CommandResult {
         stdout: """
@@ -812,7 +805,7 @@ test "a motif with marked stitches has repeats too" with scenarios {
 }
 
 test "without --brief, every repeat is drawn" with scenarios {
-  with_bands(() => {
+  with_library(bands, () => {
     expect run_command("find db - --margin 0", input: ".#.\n###\n.#.\n") == CommandResult {
       stdout: """
         Cuff (bands.chart:1): 3 finds
@@ -844,17 +837,18 @@ test "without --brief, every repeat is drawn" with scenarios {
   })
 }
 
+const crosses = Library {
+  file: "c.chart",
+  text: """
+    ...|.#.|.#.|.x.|.#.
+    ###|###|###|###|###
+    .#.|.#.|...|.#.|.#.
+    """,
+  counts: "1 chart with 57 stitches",
+}
+
 test "a near find only repeats one that has the same stitches off" with scenarios {
-  with_tool(() => {
-    write_file(
-      "c.chart",
-      """
-        ...|.#.|.#.|.x.|.#.
-        ###|###|###|###|###
-        .#.|.#.|...|.#.|.#.
-        """,
-    )
-    expect run_command("index c.chart --out db").exit_code == 0
+  with_library(crosses, () => {
     expect run_command("find db - --brief --off 1 -m 0", input: ".#.\n###\n.#.") == CommandResult {
       stdout: """
         c.chart:1: 5 finds
@@ -891,7 +885,7 @@ test "a near find only repeats one that has the same stitches off" with scenario
 }
 
 test "a margin may be wider than the chart, with --brief and --off too" with scenarios {
-  with_indented_charts(() => {
+  with_library(indented_charts, () => {
     expect run_command("find db - --brief --off 1 --margin 1000", input: ".#.\n###\n.#.\n")
       == CommandResult {
         stdout: """
@@ -928,7 +922,7 @@ test "a margin may be wider than the chart, with --brief and --off too" with sce
 }
 
 test "a brief search that finds nothing exits with 1" with scenarios {
-  with_bands(() => {
+  with_library(bands, () => {
     expect run_command("find db - --brief" + each("", " --off 1"), input: "abcde")
       == CommandResult { exit_code: 1, stdout: "0 finds in 0 of 3 charts.\n" }
   })
