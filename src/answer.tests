@@ -5,8 +5,7 @@ import ./loose { OffCount }
 import ./matcher { Find }
 import ./model
 import ./motif { Mirror, Point }
-import ./samples { any_chart, charted, half_remembered, index_of_charts, random_piece }
-import ./records
+import ./samples { any_chart, charted, half_remembered, index_of_charts, random_piece, stored }
 import ./report { Drawable }
 import ./sections { Unreadable }
 import ./near
@@ -22,8 +21,7 @@ fn modeled(all: [Chart], motif: Chart, margin: Size?, is_brief: Bool = false) ->
     chart_count += 1
     find_count += places.size
 
-    bytes = records.pack(chart, "sample")
-    record = records.open(bytes) else panic("it was just packed")
+    record = stored(chart).open()
     text.add(report.heading(record, places.size, 0))
     colored = places.map(place => model.colored(motif, chart, place))
     for place in colored {
@@ -88,8 +86,7 @@ fn modeled_near(
       chart_count += 1
       find_count += places.size
 
-      bytes = records.pack(all[number], "sample")
-      record = records.open(bytes) else panic("it was just packed")
+      record = stored(all[number]).open()
       text.add(report.heading(record, places.size, least_off))
       for place in places {
         off = place.off.map(((x, y)) => Point { x, y })

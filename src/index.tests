@@ -20,7 +20,7 @@ test "charts that are too small for a square are kept" {
   index.each_on_shelf(index.shelves[0], (section, _, _) => found.push(section))
   expect index.chart_count == 1 and found.size == 1
   expect (index.file.read(found[0]) + List.filled(block_size, u8(0))).ends_with(
-    packed(drawn("#. .#"))
+    packed(drawn("#. .#")).bytes
   )
   expect (try index.lists()).rows(0x7fff) == []
 }

@@ -25,9 +25,7 @@ fn Lister.agrees_with_squares(edit self, chart: Grid, knitting: Knitting) {
     }
   }
 
-  bytes = packed(chart)
-
-  expect listed(@keys_of(strips.open(bytes) else panic("it was just packed"), knitting)) == expected
+  expect listed(@keys_of(packed(chart).open(), knitting)) == expected
 }
 
 test "a chart's rows have the keys that their squares would have alone" (seed: u64) {

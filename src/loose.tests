@@ -1,6 +1,8 @@
+import ./samples { chart_of }
+
 // Returns the motif's rows, with an underscore for each stitch that's marked.
 fn trimmed(rows: Str, mark: Symbol?) -> Text? {
-  motif = try Loose.of(charts.parse(rows.replace(" ", "\n"))[0], mark, 0)
+  motif = try Loose.of(chart_of(rows), mark, 0)
   var symbols: List<List<Text>> = List.filled(motif.height, List.filled(motif.width, "_"))
   for stitch in motif.stitches {
     symbols[stitch.y][stitch.x] = "{motif.palette[stitch.color]}"
@@ -20,4 +22,4 @@ test trimmed {
   "?? ??", '?'               => none
 }
 
-expect Loose.of(charts.parse("b?a")[0], '?', 0)?.palette == ['b', 'a']
+expect Loose.of(chart_of("b?a"), '?', 0)?.palette == ['b', 'a']

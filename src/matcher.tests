@@ -4,8 +4,7 @@ import ./samples { any_chart, drawn, packed, random_bands, random_grid, random_p
 
 // Returns the finds as the model gives them, once they've been compared with their tally.
 fn Matcher.places(edit self, grid: Grid, knitting: Knitting) -> List<(Int, Int, Int)> {
-  bytes = packed(grid)
-  chart = strips.open(bytes) else panic("it was just packed")
+  chart = packed(grid).open()
   tally = @count(chart, knitting, every_strip)
   var finds = List<Find>()
   @list(chart, knitting, tally.strips, 0, Size.largest(), edit finds)
@@ -87,8 +86,8 @@ test "charts may be taller than a set of strips, and wider than the room for the
 
 test "any range of a chart's finds can be listed" (seed: u64) {
   var rng = random.new(seed)
-  bytes = packed(random_bands(edit rng))
-  (chart, sought) = (try strips.open(bytes), Sought.new(drawn("aab")))
+  chart = packed(random_bands(edit rng)).open()
+  sought = Sought.new(drawn("aab"))
   var matcher = Matcher.new(sought), all = List<Find>(), some_finds = List<Find>()
   matcher.list(chart, :round, every_strip, 0, Size.largest(), edit all)
   to = rng.below(all.size + 1)

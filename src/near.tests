@@ -4,14 +4,12 @@ import ./charts { Chart, Knitting }
 import ./grid { Color, Grid }
 import ./model { NearPlace }
 import ./records
-import ./samples { any_chart, charted, half_remembered }
+import ./samples { any_chart, chart_of, charted, half_remembered, stored }
 import ./sections { Unreadable }
 
 // Returns the finds as the model gives them, once they've been compared with their tally.
 fn Matcher.places(edit self, chart: Chart) -> List<NearPlace> {
-  bytes = records.pack(chart, "file")
-  record = records.open(bytes) else panic("it was just packed")
-  sheet = unpack(@motif, Drawable.of(record)) else return []
+  sheet = unpack(@motif, stored(chart).drawable()) else return []
   tally = @count(sheet) else return []
   var places = List<NearPlace>(), finds = List<Find>()
   for y, count in tally.counts {
@@ -28,8 +26,6 @@ fn Matcher.places(edit self, chart: Chart) -> List<NearPlace> {
   expect places.map(place => place.off.size).min() == tally.least_off
   places
 }
-
-fn chart_of(rows: Str) -> Chart { charts.parse(rows.replace(" ", "\n"))[0] }
 
 fn matcher_for(motif: Chart, max_off: OffCount) -> Matcher {
   Matcher.new(Loose.of(motif, '?', max_off) else panic("it has a stitch that isn't marked"))
@@ -83,8 +79,8 @@ test "plain knitting never gets past the sieve, unless the motif is plain" (seed
   (width, height) = (1 + rng.below(14), 1 + rng.below(14))
   drawn = charted(flecked(edit rng, width, height, 1 + rng.below(20)), :flat, each(".#o", ".#?"))
   var matcher = matcher_for(drawn, rng.below(10))
-  bytes = records.pack(charted(flecked(edit rng, 50, 14, 0), :round, "x"), "file")
-  sheet = try unpack(matcher.motif, Drawable.of(try records.open(bytes)))
+  plain = charted(flecked(edit rng, 50, 14, 0), :round, "x")
+  sheet = try unpack(matcher.motif, stored(plain).drawable())
   matcher.lay_out(sheet)
   for clashes in matcher.sift(sheet, 0, 0) {
     expect sieve.are_over(clashes, matcher.motif.max_off) == (matcher.motif.palette.size > 1)
@@ -117,7 +113,7 @@ test "a star is found whichever two of its stitches are wrong" {
 
 // A checksum only catches accidents. This changes a record as a faulty writer might.
 test "a wrong record can't crash a search, or print what isn't safe" {
-  whole = records.pack(chart_of(each("round: abab bbcb aaaa", "abcä bbab")), "f")
+  whole = stored(chart_of(each("round: abab bbcb aaaa", "abcä bbab"))).bytes
   var matcher = matcher_for(chart_of("a? bb"), 1), finds = List<Find>()
   for at in 0..whole.size - block_size {
     for bit in 0..8 {

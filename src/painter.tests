@@ -4,7 +4,7 @@ import ./blocks
 import ./charts { Knitting }
 import ./matcher { Matcher, Sought, every_strip }
 import ./repeats
-import ./samples { any_chart, charted, random_grid, random_piece }
+import ./samples { any_chart, chart_of, charted, random_grid, random_piece, stored }
 
 fn finds_in(chart: Record, motif: Chart) -> List<Find> {
   var matcher = Matcher.new(Sought.new(motif.grid)), finds = List<Find>()
@@ -33,8 +33,7 @@ test "a painter writes what the plain report does, for chart after chart" (seed:
     symbols = [".#ox+!~*", "ä#🟥x+!~*"][rng.below(4) / 3]
     chart = charted(any_chart(edit rng), Knitting.all[rng.below(2)], symbols)
     motif = charted(random_piece(edit rng, chart.grid, [2, 5, 40][rng.below(3)]), :flat, "a■cdefgh")
-    bytes = records.pack(chart, "file")
-    record = try records.open(bytes)
+    record = stored(chart).open()
     var finds = finds_in(record, motif)
     odds = finds.size / 8 + 1
     finds.retain(_ => rng.below(odds) == 0)
@@ -50,8 +49,8 @@ test "a painter writes what the plain report does, for chart after chart" (seed:
 test "rows and stitches may be numbered past a thousand" {
   var rng = random.new(1), painter = Painter.new()
   (width, height) = each((1010, 2), (2, 1010))
-  bytes = records.pack(charted(random_grid(edit rng, width, height, 2), :round, ".#"), "file")
-  (record, motif) = (try records.open(bytes), charts.parse("ab\naa")[0])
+  record = stored(charted(random_grid(edit rng, width, height, 2), :round, ".#")).open()
+  motif = chart_of("ab aa")
   finds = finds_in(record, motif)
   painter.agrees_with_report(record, motif, 2, finds.first_items(12) + finds.last_items(12))
 }
@@ -59,10 +58,10 @@ test "rows and stitches may be numbered past a thousand" {
 test "a heading is the plain report's" {
   name = each("", "Cuff ~", "Tähti", "A\u{1b}[2J", "A\u{7f}", "Long ".repeat(40))
   (find_count, least_off) = (each(1, 2, 10, 999, 1000, 1_234_567), each(0, 1, 9))
-  bytes = records.pack(Chart { ..charts.parse("#")[0], name }, "file")
+  record = stored(Chart { ..chart_of("#"), name }).open()
   var canvas = Canvas.new()
-  canvas.add_heading(try records.open(bytes), find_count, least_off)
-  expect canvas.text().utf8() == report.heading(try records.open(bytes), find_count, least_off)
+  canvas.add_heading(record, find_count, least_off)
+  expect canvas.text().utf8() == report.heading(record, find_count, least_off)
 }
 
 test "a title is printed as it is only if the plain report would leave it alone" {
@@ -74,11 +73,10 @@ test "a title is printed as it is only if the plain report would leave it alone"
   }
 }
 
-// A checksum only catches accidents. This changes a record as a faulty writer might.
-test "a wrong record can't crash a search, or print what isn't safe" {
+// A checksum only catches accidents. These two tests change a record as a faulty writer might.
+test "no flipped bit in a small record crashes the painter, or prints what isn't safe" {
   set_time_limit(120s)
-  whole =
-    records.pack(charts.parse(each("round: A\nabab\nbbcb\naaaa", "flat: B\nabca\nbbab"))[0], "f")
+  whole = stored(charts.parse(each("round: A\nabab\nbbcb\naaaa", "flat: B\nabca\nbbab"))[0]).bytes
   for at in 0..whole.size - block_size {
     for bit in 0..8 {
       var bytes = copy whole, canvas = Canvas.new(), painter = Painter.new()
@@ -96,13 +94,14 @@ test "a wrong record can't crash a search, or print what isn't safe" {
   }
 }
 
-// A checksum only catches accidents. This changes a record as a faulty writer might.
-test "a wrong record with the right checksum doesn't crash the search or its pictures" (seed: u64) {
+test "a generated record with a flipped bit lists what it counts, and is drawn or refused" (
+  seed: u64,
+) {
   var rng = random.new(seed)
   chart =
     charted(any_chart(edit rng), Knitting.all[rng.below(2)], [".#ox+", "ä#🟥x+"][rng.below(2)])
   motif = charted(random_piece(edit rng, chart.grid, 3), :flat, "abcdefgh")
-  whole = records.pack(chart, "f")
+  whole = stored(chart).bytes
   var matcher = Matcher.new(Sought.new(motif.grid)), painter = Painter.new(), finds = List<Find>()
   for _ in 0..20 {
     // Half of the changes are to the header or the first yarns.

@@ -1,11 +1,8 @@
-fn chart_of(text: Str) -> Chart { charts.parse(text)[0] }
-
-fn opened(bytes: [u8]) -> Record { records.open(bytes) else panic("it was just packed") }
+import ./samples { chart_of, stored }
 
 fn shown(chart: Str, sought: Str, find: Find, margin: Size) -> Text {
   var out = ""
-  bytes = records.pack(chart_of(chart), "file")
-  indexed = Drawable.of(opened(bytes))
+  indexed = stored(chart_of(chart)).drawable()
   motif = chart_of(sought)
   show(edit out, indexed, Shape.of(motif), describe(indexed, motif, [find])[0], margin)
   out
@@ -13,8 +10,8 @@ fn shown(chart: Str, sought: Str, find: Find, margin: Size) -> Text {
 
 test "a find is framed among its neighbors, as far as a flat chart goes" {
   expect shown(
-    "......\n......\n..#...\n.##...\n......",
-    "ab\naa",
+    "...... ...... ..#... .##... ......",
+    "ab aa",
     Find { x: 1, y: 2, mirror: :left_right },
     2,
   ) == """
@@ -32,7 +29,7 @@ test "a find is framed among its neighbors, as far as a flat chart goes" {
 }
 
 test "a round chart is drawn on across its edge, but no stitch twice" {
-  expect shown("round:\nabcde", "xy", Find { x: 4, y: 0, mirror: :as_drawn }, 9) == """
+  expect shown("round: abcde", "xy", Find { x: 4, y: 0, mirror: :as_drawn }, 9) == """
       row 1, stitches 5-1 across the side edge, as drawn, with x y knitted as e a
         ┌───┐
        d│e a│b c  1
@@ -43,7 +40,7 @@ test "a round chart is drawn on across its edge, but no stitch twice" {
 }
 
 test "wide symbols stay in their columns" {
-  expect shown("🟥.\n.🟥", "ab\nba", Find { x: 0, y: 0, mirror: :as_drawn }, 0) == """
+  expect shown("🟥. .🟥", "ab ba", Find { x: 0, y: 0, mirror: :as_drawn }, 0) == """
       rows 1-2, stitches 1-2, as drawn, with a b knitted as 🟥 .
       ┌─────┐
       │🟥 . │ 2
@@ -55,8 +52,8 @@ test "wide symbols stay in their columns" {
 }
 
 test "the stitches that are off are named in the chart's numbers, across its edge too" {
-  bytes = records.pack(chart_of("round:\n....\nx.xo\n..#o\n....\n...."), "file")
-  sought = try Loose.of(chart_of("?ba\nbba"), '?', 2)
+  chart = stored(chart_of("round: .... x.xo ..#o .... ....")).drawable()
+  sought = try Loose.of(chart_of("?ba bba"), '?', 2)
   details = near.Details {
     knitted_as: ['o', 'x'],
     off: [Point { x: 2, y: 0 }, Point { x: 0, y: 1 }],
@@ -65,7 +62,7 @@ test "the stitches that are off are named in the chart's numbers, across its edg
   find = near.Find { x: 2, y: 1, mirror: :both, off: 2 }
   var out = ""
   described = Description.of_near(find, details, 0)
-  show(edit out, Drawable.of(opened(bytes)), Shape.of_loose(sought), described, 0)
+  show(edit out, chart, Shape.of_loose(sought), described, 0)
   expect out == """
       rows 3-4, stitches 4-2 across the side edge, mirrored and upside down, with b a knitted as o x
       2 stitches off: row 4 stitch 4, row 3 stitch 2
@@ -81,9 +78,9 @@ test "the stitches that are off are named in the chart's numbers, across its edg
 // The chart is round, and has 25 stitches.
 fn again_line(motif_width: Size, columns: [Size]) -> Text {
   var out = ""
-  bytes = records.pack(chart_of("round:\n{".".repeat(25)}"), "file")
+  chart = stored(chart_of("round: {".".repeat(25)}")).drawable()
   frame = Frame { x: 0, y: 0, width: motif_width, height: 1 }
-  name_repeats(edit out, Drawable.of(opened(bytes)), frame, columns)
+  name_repeats(edit out, chart, frame, columns)
   out
 }
 
@@ -97,19 +94,19 @@ test "repeats are named by their own stitch numbers" {
 }
 
 test "a heading says how close a chart is, unless it has an exact find" {
-  bytes = records.pack(chart_of("#"), "f")
-  expect heading(opened(bytes), 2, 0) == "f:1: 2 finds\n"
-  expect heading(opened(bytes), 2, 1) == "f:1: 2 finds, at best 1 stitch off\n"
-  expect heading(opened(bytes), 1, 9) == "f:1: 1 find, at best 9 stitches off\n"
+  chart = stored(chart_of("#")).open()
+  expect heading(chart, 2, 0) == "f:1: 2 finds\n"
+  expect heading(chart, 2, 1) == "f:1: 2 finds, at best 1 stitch off\n"
+  expect heading(chart, 1, 9) == "f:1: 1 find, at best 9 stitches off\n"
 }
 
 test "a heading is safe to print" {
-  expect heading(opened(records.pack(chart_of("flat: A\u{1b}[2J\n#"), "f")), 2, 0)
+  expect heading(stored(charts.parse("flat: A\u{1b}[2J\n#")[0]).open(), 2, 0)
     == "A\u{fffd}[2J (f:1): 2 finds\n"
-  expect heading(opened(records.pack(chart_of("#"), "f")), 1, 0) == "f:1: 1 find\n"
+  expect heading(stored(chart_of("#")).open(), 1, 0) == "f:1: 1 find\n"
 }
 
 test "a color that has no symbol is damage" {
-  bytes = records.pack(Chart { ..chart_of("ab"), palette: ['a'] }, "f")
-  expect symbol_at(Drawable.of(opened(bytes)), 1, 0) fails Unreadable.damaged
+  chart = stored(Chart { ..chart_of("ab"), palette: ['a'] }).drawable()
+  expect symbol_at(chart, 1, 0) fails Unreadable.damaged
 }

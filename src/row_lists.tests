@@ -1,14 +1,13 @@
 import random
 import ./samples { packed, random_grid }
-import ./strips
 
 test "each key has its rows, through any number of installments" (seed: u64) {
   var rng = random.new(seed), file = List<u8>(), lister = keys.Lister.new(), builder = Builder.new()
   var writer = sections.start(piece => file.extend(piece))
   var expected = Map<Key, List<Size>>(), first_row = 0
   for _ in 0..3 {
-    bytes = packed(random_grid(edit rng, 8, 4 + rng.below(9), 1 + rng.below(2)))
-    chart = lister.keys_of(try strips.open(bytes), :round)
+    grid = random_grid(edit rng, 8, 4 + rng.below(9), 1 + rng.below(2))
+    chart = lister.keys_of(packed(grid).open(), :round)
     for (key, half_row) in samples.listed(chart) {
       expected.get_or_insert(key, []).push(first_row + half_row)
     }
@@ -55,9 +54,9 @@ test "damage to any byte of a list, its bucket or its place in the directory is 
   var file = List<u8>(), lister = keys.Lister.new(), builder = Builder.new()
   var writer = sections.start(piece => file.extend(piece))
   lists_at = writer.size
-  bytes = packed(samples.drawn("aaaa aaaa aaaa aaaa aaaa aaaa"))
+  plain = packed(samples.drawn("aaaa aaaa aaaa aaaa aaaa aaaa")).open()
   for first_row in [0, 1000] {
-    builder.add(lister.keys_of(try strips.open(bytes), :flat), first_row)
+    builder.add(lister.keys_of(plain, :flat), first_row)
     builder.write_installment(edit writer, piece => file.extend(piece))
   }
 

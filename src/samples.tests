@@ -1,23 +1,38 @@
-// Grids for the tests of every module.
+// Charts for the tests of every module.
 import io
 import random
 import ./charts { Chart, Knitting }
 import ./grid { Color, Grid }
 import ./index { Entry, Index }
 import ./keys
-import ./records
-import ./strips
+import ./records { Record }
+import ./report { Drawable }
+import ./strips { Strips }
 
-// Makes a grid from rows such as ".#. ###".
-pub fn drawn(rows: Str) -> Grid {
-  (charts.parse(rows.replace(" ", "\n")) catch e { panic("{e.problem}") })[0].grid
+// Reads rows that are split by spaces, such as ".#. ###" or "round: .#. ###".
+pub fn chart_of(rows: Str) -> Chart {
+  (charts.parse(rows.replace(" ", "\n")) catch e { panic("{e.problem}") })[0]
 }
 
-pub fn packed(grid: Grid) -> List<u8> {
+pub fn drawn(rows: Str) -> Grid { chart_of(rows).grid }
+
+// A grid as the index stores it.
+pub data Packed { bytes: List<u8> }
+
+pub fn packed(grid: Grid) -> Packed {
   var bytes = List<u8>()
   strips.pack(grid, edit bytes)
-  bytes
+  Packed { bytes }
 }
+
+pub fn Packed.open(self) -> Strips { strips.open(@bytes) else panic("it was just packed") }
+
+// A chart as the index stores it. Its file is named "f".
+pub data Stored { bytes: List<u8> }
+
+pub fn stored(chart: Chart) -> Stored { Stored { bytes: records.pack(chart, "f") } }
+pub fn Stored.open(self) -> Record { records.open(@bytes) else panic("it was just packed") }
+pub fn Stored.drawable(self) -> Drawable { Drawable.of(@open()) }
 
 // Returns each key with half the number of its row.
 pub fn listed(chart: keys.ChartKeys) -> List<(keys.Key, Int)> {
@@ -132,7 +147,7 @@ pub fn index_of_charts(all: [Chart]) -> Index {
   io.save_with("index", output => {
     var builder = index.Builder.start(output)
     for chart in all {
-      builder.add(Entry.of(records.pack(chart, "sample"), edit lister), output)
+      builder.add(Entry.of(stored(chart).bytes, edit lister), output)
     }
 
     builder.finish(output)

@@ -1,9 +1,8 @@
-import ./charts
+import ./samples { chart_of }
 
 // Returns the clashes at the first place, in a chart that's as wide as the motif.
 fn clashes_in(motif: Str, chart: Str) -> Int {
-  drawn = charts.parse(motif.replace(" ", "\n"))[0]
-  sought = Loose.of(drawn, '?', 9) else panic("it has a stitch that isn't marked")
+  sought = Loose.of(chart_of(motif), '?', 9) else panic("it has a stitch that isn't marked")
   all = couples(sought, scatter(sought.stitches), :as_drawn, sought.width)
   clashes(all, [], (chart.replace(" ", "") + " ".repeat(run_size)).char_list(), 9)[0]
 }

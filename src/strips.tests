@@ -1,7 +1,7 @@
 import random
-import ./samples { drawn, packed, random_bands, random_grid, random_width }
+import ./samples { Packed, drawn, packed, random_bands, random_grid, random_width }
 
-fn without_spare(bytes: [u8]) -> [u8] { bytes[..bytes.size - block_size] }
+fn without_spare(chart: Packed) -> [u8] { chart.bytes[..chart.bytes.size - block_size] }
 
 test "the layouts, worked by hand" {
   // Yarn 0 is a and then c, and yarn 1 stays b.
@@ -25,8 +25,7 @@ fn any_grid(edit rng: random.Rng) -> Grid {
 test "every stitch keeps its color" (seed: u64) {
   var rng = random.new(seed)
   grid = any_grid(edit rng)
-  bytes = packed(grid)
-  strips = try open(bytes)
+  strips = packed(grid).open()
   for y in 0..grid.height {
     for x in 0..grid.width { expect strips.color_at(x, y) == grid.color_at(x, y) }
   }
@@ -35,8 +34,7 @@ test "every stitch keeps its color" (seed: u64) {
 test "a color that's in two neighboring rows is the same yarn in both" (seed: u64) {
   var rng = random.new(seed)
   grid = random_bands(edit rng)
-  bytes = packed(grid)
-  strips = try open(bytes)
+  strips = packed(grid).open()
   expect strips.layout is :yarns
 
   var above = Map<Color, u8>()
@@ -54,8 +52,7 @@ test "a color that's in two neighboring rows is the same yarn in both" (seed: u6
 test "unrolled strips have the colors' bits, across the edge too" (seed: u64) {
   var rng = random.new(seed)
   grid = any_grid(edit rng)
-  bytes = packed(grid)
-  strips = try open(bytes)
+  strips = packed(grid).open()
   (bit, stride) = (rng.below(strips.color_bits), grid.width + rng.below(grid.width + 1))
   var out = List.filled(strips.count() * stride + block_size, u8(0))
   strips.unroll(:color(bit), 0, strips.count(), stride, edit out)
@@ -68,7 +65,7 @@ test "unrolled strips have the colors' bits, across the edge too" (seed: u64) {
 }
 
 test "bytes of the wrong size are refused" {
-  bytes = packed(drawn("abc bba"))
+  bytes = packed(drawn("abc bba")).bytes
   for size in 0..bytes.size { expect open(bytes[..size]) is none }
   expect open(bytes + [0]) is none
 }
