@@ -3,9 +3,9 @@
 # the tests in src/, this runs real vector instructions, on real cores.
 import os
 import random
-import subprocess
 
-from pictures import MIRRORS, picture
+from answers import MIRRORS, heading, shown_and_listed, shown_find
+from program import run
 
 rng = random.Random(1)
 tiles = [[rng.choices((0, 1), k=width) for _ in range(height)]
@@ -37,32 +37,19 @@ def modeled(motif, margin):
     mirrored = [row[::-1] for row in motif]
     images = [motif, mirrored, motif[::-1], mirrored[::-1]]
     width, height, colors = len(motif[0]), len(motif), list(dict.fromkeys("".join(motif)))
-    shown, listed, total = [], [], 0
+    hits = []
     for number, (is_round, rows) in enumerate(charts):
         finds, columns = [], len(rows[0])
         for y in range(len(rows) - height + 1 if width <= columns else 0):
             for x in range(columns if is_round else columns - width + 1):
                 for mirror, image in zip(MIRRORS, images):
                     if pairs := pairing(image, rows, x, y):
-                        finds.append(
-                            f"  rows {len(rows) - y - height + 1}-{len(rows) - y}, stitches "
-                            f"{columns - (x + width - 1) % columns}-{columns - x}"
-                            f"{' across the side edge' * (x + width > columns)}, {mirror}, with "
-                            f"{' '.join(colors)} knitted as {' '.join(map(pairs.get, colors))}\n"
-                            f"{picture(motif, rows, is_round, x, y, margin)}\n"
-                        )
+                        in_order = {color: pairs[color] for color in colors}
+                        finds.append(shown_find(motif, rows, is_round, x, y, margin, mirror, in_order))
                         break
         if finds:
-            listed.append(f"charts/{number:03}.chart:1: {len(finds)} find{'s' * (len(finds) > 1)}\n")
-            shown += [listed[-1], *finds]
-            total += len(finds)
-    summary = f"{total:,} finds in {len(listed)} of {len(charts)} charts.\n"
-    return "".join(shown) + summary, "".join(listed) + summary
-
-
-def run(*arguments, input=None):
-    command = [os.environ["PROGRAM"], *arguments]
-    return subprocess.run(command, input=input, capture_output=True, encoding="utf-8", check=True).stdout
+            hits.append((heading(f"charts/{number:03}.chart", len(finds)), finds))
+    return shown_and_listed(hits, len(charts))
 
 
 charts = [new_chart() for _ in range(300)]

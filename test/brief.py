@@ -1,10 +1,10 @@
 #!/usr/bin/env python3
 # Compares what the built program prints with --brief to what it prints without, in charts that have
 # so many finds that their rows are cut into pieces, and made on several cores.
-import os
 import random
 import re
-import subprocess
+
+from program import run
 
 FIND = re.compile(r"  (rows? [^,]*), stitch(?:es)? ((?:\d+-)?(\d+)[^,]*), (.*)\n(.* off: .*\n)?")
 
@@ -29,11 +29,6 @@ def modeled(full):
         heading, finds = chart.split("\n", 1)
         text += heading + "\n" + "".join(shortened(finds.split("\n\n")[:-1], int(heading.split()[0])))
     return text + summary
-
-
-def run(*arguments, input=None):
-    command = [os.environ["PROGRAM"], *arguments]
-    return subprocess.run(command, input=input, capture_output=True, encoding="utf-8", check=True).stdout
 
 
 rng = random.Random(1)

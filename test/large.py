@@ -3,7 +3,8 @@
 import os
 import random
 import re
-import subprocess
+
+from program import run
 
 WIDTH, HEIGHT, CHART_COUNT = 60, 80, 5000
 
@@ -15,12 +16,6 @@ MIRRORS = {
     "upside down": MOTIF[::-1],
     "mirrored and upside down": [row[::-1] for row in MOTIF[::-1]],
 }
-
-
-def motif(*arguments, input=None):
-    command = [os.environ["PROGRAM"], *arguments]
-    return subprocess.run(command, input=input, stdout=subprocess.PIPE, text=True, check=True).stdout
-
 
 rng = random.Random(1)
 planted = []
@@ -48,21 +43,21 @@ for number in range(CHART_COUNT):
         print(f"{'round' if is_round else 'flat'}: Pattern {number}", file=file)
         print("\n".join(map("".join, rows)), file=file)
 
-summary = motif("index", "charts", "--out", "index")
+summary = run("index", "charts", "--out", "index")
 assert summary == "Indexed 5,000 charts with 24,000,000 stitches from 5,000 files.\n", summary
 
-output = motif("find", "index", "-", input="\n".join(MOTIF))
+output = run("find", "index", "-", input="\n".join(MOTIF))
 found = re.findall(r"Pattern (\d+) .*\n  rows \d+-(\d+), stitches \d+-(\d+)[^,]*, ([^,]+),", output)
 assert found == planted
 assert output.endswith(f"\n{len(planted):,} finds in {len(planted):,} of 5,000 charts.\n")
 
 # It's found in the same places with its corners marked and two stitches wrong.
 rough = ["?abcbaa?", "abbcbbaa", "ccaaaccb", "abbcbbab", "aabcbacb", "caaaaabb", "?caabbb?"]
-output = motif("find", "index", "-", "--any", "?", "--off", "2", input="\n".join(rough))
+output = run("find", "index", "-", "--any", "?", "--off", "2", input="\n".join(rough))
 heading = r"Pattern (\d+) .*: 1 find, at best 2 stitches off\n"
 assert re.findall(heading + r"  rows \d+-(\d+), stitches \d+-(\d+)[^,]*, ([^,]+),", output) == planted
 assert output.endswith(f"\n{len(planted):,} finds in {len(planted):,} of 5,000 charts.\n")
 
 # This one is too small to index.
-output = motif("find", "index", "-", "--list", input="ab")
+output = run("find", "index", "-", "--list", input="ab")
 assert output.endswith(f"\n{unlike_neighbors:,} finds in 5,000 of 5,000 charts.\n")

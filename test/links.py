@@ -3,7 +3,8 @@
 # what the runtime prints when it's asked to follow one that leads out.
 import os
 import random
-import subprocess
+
+from program import attempt
 
 rng = random.Random(1)
 ONE_FILE = (0, "Indexed 1 chart with 2 stitches from 1 file.\n", "")
@@ -68,7 +69,6 @@ for number in range(600):
     if isinstance(wanted, str):
         shown = named.rstrip("/") + link.removeprefix("charts")
         wanted = (2, "", f"motif: {shown}: {wanted}\nmotif: no index was written\n")
-    command = [os.environ["PROGRAM"], "index", named, "--out", "db"]
-    done = subprocess.run(command, cwd=home, capture_output=True, text=True)
-    assert (done.returncode, done.stdout, done.stderr) == wanted, (named, chain, done)
-    assert os.path.exists(f"{home}/db") == (done.returncode == 0)
+    outcome = attempt("index", named, "--out", "db", cwd=home)
+    assert outcome == wanted, (named, chain, outcome)
+    assert os.path.exists(f"{home}/db") == (outcome[0] == 0)

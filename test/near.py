@@ -4,9 +4,9 @@
 import itertools
 import os
 import random
-import subprocess
 
-from pictures import MIRRORS, picture
+from answers import MIRRORS, heading, shown_and_listed, shown_find
+from program import run
 
 rng = random.Random(1)
 
@@ -58,14 +58,6 @@ def ways(images, colors, rows, x, y):
                 yield len(off), mirror, knitted, off
 
 
-def counted(count, one, many):
-    return f"{count:,} {one if count == 1 else many}"
-
-
-def span(one, many, first, last):
-    return f"{one} {first}" if first == last else f"{many} {first}-{last}"
-
-
 def modeled(motif, max_off, margin):
     """Returns what's printed with this margin, and what's printed with --list."""
     mirrored = [row[::-1] for row in motif]
@@ -82,31 +74,11 @@ def modeled(motif, max_off, margin):
                     continue
                 count, mirror, knitted, off = best
                 least = min(least, count)
-                names = ", ".join(f"row {len(rows) - row} stitch {columns - at}" for row, at in off)
-                finds.append(
-                    f"  {span('row', 'rows', len(rows) - y - height + 1, len(rows) - y)}, "
-                    f"{span('stitch', 'stitches', columns - (x + width - 1) % columns, columns - x)}"
-                    f"{' across the side edge' * (x + width > columns)}, {MIRRORS[mirror]}, "
-                    f"with {' '.join(colors)} knitted as {' '.join(knitted)}\n"
-                    + f"  {counted(count, 'stitch', 'stitches')} off: {names}\n" * (count > 0)
-                    + f"{picture(motif, rows, is_round, x, y, margin)}\n"
-                )
+                pairs = dict(zip(colors, knitted))
+                finds.append(shown_find(motif, rows, is_round, x, y, margin, MIRRORS[mirror], pairs, off))
         if finds:
-            at_best = f", at best {counted(least, 'stitch', 'stitches')} off" * (least > 0)
-            heading = f"charts/{number:02}.chart:1: {counted(len(finds), 'find', 'finds')}{at_best}\n"
-            hits.append((least, number, heading, finds))
-    hits.sort()
-    total = sum(len(finds) for *_, finds in hits)
-    summary = f"{counted(total, 'find', 'finds')} in {len(hits)} of {len(charts)} charts.\n"
-    shown = "".join(heading + "".join(finds) for *_, heading, finds in hits)
-    return shown + summary, "".join(heading for *_, heading, _ in hits) + summary
-
-
-def run(*arguments, input=None):
-    command = [os.environ["PROGRAM"], *arguments]
-    result = subprocess.run(command, input=input, capture_output=True, encoding="utf-8")
-    assert result.returncode == result.stdout.startswith("0 finds"), result
-    return result.stdout
+            hits.append((least, number, heading(f"charts/{number:02}.chart", len(finds), least), finds))
+    return shown_and_listed([hit[2:] for hit in sorted(hits)], len(charts))
 
 
 charts = [new_chart() for _ in range(24)]
@@ -120,5 +92,6 @@ for max_off in [0, 1, 2, 3] * 6 + list(range(4, 10)) * 2:
     motif, margin = new_motif(), rng.randint(0, 3)
     shown, listed = modeled(trimmed(motif), max_off, margin)
     command = ["find", "index", "-", "--any", "?", "--off", str(max_off)]
-    assert run(*command, "--margin", str(margin), input="\n".join(motif)) == shown, (motif, max_off)
-    assert run(*command, "--list", input="\n".join(motif)) == listed, (motif, max_off)
+    for options, wanted in [(["--margin", margin], shown), (["--list"], listed)]:
+        output = run(*command, *options, input="\n".join(motif), may_find_nothing=True)
+        assert output == wanted, (motif, max_off, options)

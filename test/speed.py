@@ -1,27 +1,25 @@
 #!/usr/bin/env python3
 # Compares the times of searches that should take about as long as each other. It counts the
 # processor's time and takes the best of a few runs, so that other work on the machine matters little.
-import os
 import random
 import resource
-import subprocess
 
-
-def run(*arguments, input=None):
-    """Returns the seconds that it took, and what was printed."""
-    command = [os.environ["PROGRAM"], *map(str, arguments)]
-    start = sum(resource.getrusage(resource.RUSAGE_CHILDREN)[:2])
-    done = subprocess.run(command, input=input, stdout=subprocess.PIPE)
-    assert done.returncode in (0, 1), arguments
-    return sum(resource.getrusage(resource.RUSAGE_CHILDREN)[:2]) - start, done.stdout
+from program import run
 
 
 def index(charts):
-    run("index", "/dev/stdin", "--out", "index", input="\n".join(charts).encode())
+    run("index", "/dev/stdin", "--out", "index", input="\n".join(charts))
+
+
+def find_once(motif, options):
+    start = sum(resource.getrusage(resource.RUSAGE_CHILDREN)[:2])
+    output = run("find", "index", "-", *options, input=motif, may_find_nothing=True)
+    return sum(resource.getrusage(resource.RUSAGE_CHILDREN)[:2]) - start, output
 
 
 def find(motif, *options):
-    return min(run("find", "index", "-", *options, input=motif.encode()) for _ in range(3))
+    """Returns the seconds that it took, and what was printed."""
+    return min(find_once(motif, options) for _ in range(3))
 
 
 def dots(side, spacing):
@@ -34,7 +32,7 @@ for motif in [dots(13, 12), dots(41, 20)]:
     count = motif.count("#")
     quick, _ = find(motif, "--list", "--off", count - 1)
     seconds, output = find(motif, "--list", "--off", count)
-    assert output == b"0 finds in 0 of 200 charts.\n", output
+    assert output == "0 finds in 0 of 200 charts.\n", output
     assert seconds <= 3 * quick, f"--off {count} took {seconds:.2f} s, and one less took {quick:.2f} s"
 
 
