@@ -8,7 +8,7 @@ import ./near_places { Overlay, fits, is_place, is_within, places_before }
 import ./pairing { Pairer }
 import ./report { Drawable }
 import ./sheet { Sheet, run_size }
-import ./sieve { Clashes, Couple }
+import ./sieve { Bounds, Mesh, Sieve, is_bound }
 
 part proofs/near
 
@@ -18,49 +18,38 @@ pub data Find { x: Size, y: Size, mirror: Mirror, off: OffCount }
 // Looks for one motif, in any number of charts.
 pub type Matcher {
   pub readonly motif: Loose,
-  scattered: List<Stitch>,
-  probe: List<Stitch>,
+  sieve: Sieve,
   layout: Layout,
 
   // Working space.
   under: List<List<Char>>,  // For each color, the chart's symbol under each of its stitches.
   pairer: Pairer,
 }
-  claim is_permutation(@scattered, @motif.stitches) and sieve.is_probe(@probe, @motif)
-  claim @layout.is_for(@motif, @scattered, @probe)
+  claim @sieve.is_for(@motif)
+  claim @layout.is_for(@motif, @sieve)
   claim has_room(@under, @motif)
 
 pub fn Matcher.new(motif: Loose) -> Matcher {
   claim result.motif == motif
 
-  scattered = sieve.scatter(motif.stitches)
-  probe = sieve.probe(motif, scattered)
-  layout = Layout.new(motif, scattered, probe, motif.width)
+  sieve = Sieve.new(motif)
+  layout = Layout.new(motif, sieve, motif.width)
   under = layout.images[0].by_color.map(offsets => List.filled(offsets.size, ' '))
-  Matcher { motif, scattered, probe, layout, under, pairer: Pairer.new() }
+  Matcher { motif, sieve, layout, under, pairer: Pairer.new() }
 }
 
 // Where each mirror image's stitches are, in a sheet with this stride.
 data Layout { stride: Size, images: List<Image> }
-data Image { by_color: List<List<Size>>, couples: List<Couple>, probe: List<Size> }
+data Image { by_color: List<List<Size>>, mesh: Mesh }
 
-fn Layout.new(motif: Loose, scattered: [Stitch], probe: [Stitch], stride: Size) -> Layout {
-  claim result.stride == stride and result.is_for(motif, scattered, probe)
+fn Layout.new(motif: Loose, sieve: Sieve, stride: Size) -> Layout {
+  claim result.stride == stride and result.is_for(motif, sieve)
 
-  Layout {
-    stride,
-    images: Mirror.all.map(mirror => Image.new(motif, scattered, probe, mirror, stride)),
-  }
+  Layout { stride, images: Mirror.all.map(mirror => Image.new(motif, sieve, mirror, stride)) }
 }
 
-fn Image.new(
-  motif: Loose,
-  scattered: [Stitch],
-  probe: [Stitch],
-  mirror: Mirror,
-  stride: Size,
-) -> Image {
-  claim result.is_for(motif, scattered, probe, mirror, stride)
+fn Image.new(motif: Loose, sieve: Sieve, mirror: Mirror, stride: Size) -> Image {
+  claim result.is_for(motif, sieve, mirror, stride)
 
   var by_color = List.filled(motif.palette.size, List<Size>())
   for done, stitch in motif.stitches {
@@ -69,20 +58,14 @@ fn Image.new(
     by_color[stitch.color].push(motif.offset(stitch, mirror, stride))
   }
 
-  Image {
-    by_color,
-    couples: sieve.couples(motif, scattered, mirror, stride),
-    probe: probe.map(stitch => motif.offset(stitch, mirror, stride)),
-  }
+  Image { by_color, mesh: sieve.mesh(motif, mirror, stride) }
 }
 
 inline fn Matcher.lay_out(edit self, sheet: Sheet) {
   require sheet.stride == sheet.width + @motif.width - 1
   claim @is_ready(sheet) and @motif == old @motif
 
-  if @layout.stride != sheet.stride {
-    @layout = Layout.new(@motif, @scattered, @probe, sheet.stride)
-  }
+  if @layout.stride != sheet.stride { @layout = Layout.new(@motif, @sieve, sheet.stride) }
 }
 
 // Returns none if the chart is too small for the motif.
@@ -176,12 +159,12 @@ pub simd fn Matcher.list_row(edit self, sheet: Sheet, y: Size, edit finds: List<
   while left < columns {
     invariant @motif == sought and @is_ready(sheet) and are_listed(finds, sought, sheet, left, y)
 
-    clashes = @sift(sheet, left, y)
-    if clashes.all(counts => sieve.are_over(counts, @motif.max_off)) {
+    bounds = @sift(sheet, left, y)
+    if bounds.all(each => sieve.are_ruled_out(each, @motif.max_off)) {
       prove every x in left..left + run_size { not is_place(sought, sheet, x, y) }
       proof none_between(finds, sought, sheet, left, left + run_size, y)
     } else {
-      @list_run(sheet, left, y, min(columns - left, run_size), clashes, edit finds)
+      @list_run(sheet, left, y, min(columns - left, run_size), bounds, edit finds)
     }
 
     left += run_size
@@ -190,31 +173,30 @@ pub simd fn Matcher.list_row(edit self, sheet: Sheet, y: Size, edit finds: List<
   proof row_ends(finds, sought, sheet, left, y)
 }
 
-// Returns each mirror image's clashes, at a run of places from (left, y) on.
-inline fn Matcher.sift(self, sheet: Sheet, left: Size, y: Size) -> [Clashes; 4] {
+// Returns each mirror image's bounds, at a run of places from (left, y) on.
+inline fn Matcher.sift(self, sheet: Sheet, left: Size, y: Size) -> [Bounds; 4] {
   proved require @is_ready(sheet)
   claim are_bounds(result, 4, @motif, sheet, left, y)
 
-  var clashes: [Clashes; 4] = [[0; 32]; 4]
+  var bounds: [Bounds; 4] = [[0; 32]; 4]
   symbols = sheet.from(left, y)
   for number, mirror in Mirror.all {
-    Image { couples, probe, .. } = @layout.images[Int(mirror)]
-    clashes[number] = sieve.clashes(couples, probe, symbols, @motif.max_off)
+    mesh = @layout.images[Int(mirror)].mesh
+    bounds[number] = mesh.bounds(symbols, @motif.max_off)
     prove every x in left..left + run_size {
       if fits(@motif, sheet, x, y) {
-        is_bound(clashes[number][x - left], Overlay { motif: @motif, sheet, x, y, mirror })
+        is_bound(bounds[number][x - left], Overlay { motif: @motif, sheet, x, y, mirror })
       }
     } by {
       if fits(@motif, sheet, x, y) {
         overlay = Overlay { motif: @motif, sheet, x, y, mirror }
         lies_over(overlay, left)
-        sieve.clashes_are_off(overlay, @scattered, couples, symbols, x - left)
-        sieve.plain_is_off(overlay, @probe, probe, symbols, x - left)
+        sieve.bound_holds(overlay, @sieve, mesh, symbols, x - left, bounds[number][x - left])
       }
     }
   }
 
-  clashes
+  bounds
 }
 
 // Adds the finds among the first `count` places of a run.
@@ -224,17 +206,17 @@ inline fn Matcher.list_run(
   left: Size,
   y: Size,
   count: Size,
-  clashes: [Clashes; 4],
+  bounds: [Bounds; 4],
   edit finds: List<Find>,
 ) {
-  proved require @is_ready(sheet), are_bounds(clashes, 4, @motif, sheet, left, y)
+  proved require @is_ready(sheet), are_bounds(bounds, 4, @motif, sheet, left, y)
   proved require count <= run_size, every x in left..left + count { fits(@motif, sheet, x, y) }
   proved require are_listed(finds, @motif, sheet, left, y)
   claim @motif == old @motif and @is_ready(sheet)
   claim are_listed(finds, old @motif, sheet, left + count, y)
 
   for k in 0..count {
-    least = [clashes[0][k], clashes[1][k], clashes[2][k], clashes[3][k]]
+    least = [bounds[0][k], bounds[1][k], bounds[2][k], bounds[3][k]]
     if @find_at(sheet, left + k, y, least) is some(find) { finds.push(find) }
   }
 }

@@ -82,8 +82,8 @@ test "plain knitting never gets past the sieve, unless the motif is plain" (seed
   plain = charted(flecked(edit rng, 50, 14, 0), :round, "x")
   sheet = try unpack(matcher.motif, stored(plain).drawable())
   matcher.lay_out(sheet)
-  for clashes in matcher.sift(sheet, 0, 0) {
-    expect sieve.are_over(clashes, matcher.motif.max_off) == (matcher.motif.palette.size > 1)
+  for bounds in matcher.sift(sheet, 0, 0) {
+    expect sieve.are_ruled_out(bounds, matcher.motif.max_off) == (matcher.motif.palette.size > 1)
   }
 }
 

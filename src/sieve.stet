@@ -20,12 +20,38 @@ const couples_per_look = 4
 // In patterned knitting this many couples mostly leave no place, and the probe would be wasted.
 const couples_before_probe = 48
 
-// A number of clashes for each of some neighboring places.
-pub type Clashes = [u32; 32]
+// For each of some neighboring places, how many stitches must be off there. Any number that's too
+// many for a find says only that the place is ruled out.
+pub type Bounds = [u32; 32]
+
+// Which of a motif's stitches are compared.
+pub type Sieve {
+  scattered: List<Stitch>,  // All of them, with each couple side by side.
+  probe: List<Stitch>,
+}
+
+pub fn Sieve.new(motif: Loose) -> Sieve {
+  claim result.is_for(motif)
+
+  scattered = scatter(motif.stitches)
+  Sieve { scattered, probe: choose_probe(motif, scattered) }
+}
+
+// Where a sieve's stitches are in a sheet, from the place, for one mirror image.
+pub type Mesh { couples: List<Couple>, probe_offsets: List<Size> }
+
+pub fn Sieve.mesh(self, motif: Loose, mirror: Mirror, stride: Size) -> Mesh {
+  claim result.is_for(self, motif, mirror, stride)
+
+  Mesh {
+    couples: couples(motif, @scattered, mirror, stride),
+    probe_offsets: @probe.map(stitch => motif.offset(stitch, mirror, stride)),
+  }
+}
 
 // Returns the stitches in an order that makes good couples. Neighbors mostly have the same color,
 // and so would say little. This spreads them out as a random order would.
-pub fn scatter(stitches: [Stitch]) -> List<Stitch> {
+fn scatter(stitches: [Stitch]) -> List<Stitch> {
   claim is_permutation(result, stitches)
 
   stitches.sorted_by(stitch => {
@@ -36,9 +62,9 @@ pub fn scatter(stitches: [Stitch]) -> List<Stitch> {
 
 // Where two stitches are in a sheet, from the place. `if_same` is 1 if they clash when the chart
 // has one color there, and 0 if they clash when it has two.
-pub data Couple { first: Size, second: Size, if_same: u32 } where if_same <= 1
+data Couple { first: Size, second: Size, if_same: u32 } where if_same <= 1
 
-pub fn couples(motif: Loose, scattered: [Stitch], mirror: Mirror, stride: Size) -> List<Couple> {
+fn couples(motif: Loose, scattered: [Stitch], mirror: Mirror, stride: Size) -> List<Couple> {
   claim are_couples(result, motif, scattered, mirror, stride)
 
   List.filled_by(scattered.size / 2, i => {
@@ -55,7 +81,7 @@ pub fn couples(motif: Loose, scattered: [Stitch], mirror: Mirror, stride: Size) 
 //
 // A probe has every stitch of the rarest color, which then has to be paired with what's under them.
 // So its other stitches are off, and either they're too many or some color has none that's right.
-pub fn probe(motif: Loose, scattered: [Stitch]) -> List<Stitch> {
+fn choose_probe(motif: Loose, scattered: [Stitch]) -> List<Stitch> {
   claim is_probe(result, motif)
 
   mixed = couples(motif, scattered, :as_drawn, motif.width).count(couple => couple.if_same == 1)
@@ -73,63 +99,64 @@ pub fn probe(motif: Loose, scattered: [Stitch]) -> List<Stitch> {
   stitches
 }
 
-// Counts the clashes at the first 32 places of `symbols`. It stops once they all have too many. A
-// place where the probe is on one color may be given too many, however few it has.
-pub inline fn clashes(
-  couples: [Couple],
-  probe: [Size],
-  symbols: [Char],
-  max_off: OffCount,
-) -> Clashes {
-  claim every k in 0..32 {
-    result[k] <= clash_count(couples, symbols, k) or is_plain(probe, symbols, k)
-  }
+// Returns the bounds at the first 32 places of `symbols`. A place's is its number of clashes, or
+// too many if the probe is on one color there. It stops counting once they're all ruled out.
+pub inline fn Mesh.bounds(self, symbols: [Char], max_off: OffCount) -> Bounds {
+  claim every k in 0..32 { @supports(result[k], symbols, k) }
 
-  var counts: Clashes = [0; 32]
-  first = if probe.is_empty() { couples } else { couples.first_items(couples_before_probe) }
-  add_clashes(first, symbols, max_off, edit counts)
-  if probe.is_empty() or are_over(counts, max_off) { return counts }
+  var bounds: Bounds = [0; 32]
+  has_probe = not @probe_offsets.is_empty()
+  first = if has_probe { @couples.first_items(couples_before_probe) } else { @couples[..] }
+  add_clashes(first, symbols, max_off, edit bounds)
+  if not has_probe or are_ruled_out(bounds, max_off) { return bounds }
 
-  mark_plain(probe, symbols, u32(max_off + 1), edit counts)
-  add_clashes(couples[first.size..], symbols, max_off, edit counts)
-  counts
+  rule_out_plain(@probe_offsets, symbols, max_off, edit bounds)
+  add_clashes(@couples[first.size..], symbols, max_off, edit bounds)
+  bounds
 }
 
-inline fn add_clashes(couples: [Couple], symbols: [Char], max_off: OffCount, edit counts: Clashes) {
+inline fn add_clashes(couples: [Couple], symbols: [Char], max_off: OffCount, edit bounds: Bounds) {
   claim every k in 0..32 {
-    counts[k] <= (old counts)[k] + clash_count(couples, symbols, k)
+    bounds[k] <= (old bounds)[k] + clash_count(couples, symbols, k)
   }
 
   for done, couple in couples {
     invariant every k in 0..32 {
-      counts[k] <= (old counts)[k] + clash_count(couples[..done], symbols, k)
+      bounds[k] <= (old bounds)[k] + clash_count(couples[..done], symbols, k)
     }
 
-    if done % couples_per_look == 0 and are_over(counts, max_off) { break }
+    if done % couples_per_look == 0 and are_ruled_out(bounds, max_off) { break }
 
     (first, second) = (load(symbols, couple.first), load(symbols, couple.second))
     for k in 0..32 {
-      counts[k] +%= if first[k] == second[k] { couple.if_same } else { couple.if_same ^ 1 }
+      bounds[k] +%= if first[k] == second[k] { couple.if_same } else { couple.if_same ^ 1 }
     }
   }
 }
 
-// Raises the count of each place where the probe is on one color.
-inline fn mark_plain(probe: [Size], symbols: [Char], count: u32, edit counts: Clashes) {
-  claim every k in 0..32 { counts[k] == (old counts)[k] or is_plain(probe, symbols, k) }
+// Rules out each place where the probe is on one color.
+inline fn rule_out_plain(
+  probe_offsets: [Size],
+  symbols: [Char],
+  max_off: OffCount,
+  edit bounds: Bounds,
+) {
+  claim every k in 0..32 {
+    bounds[k] == (old bounds)[k] or is_plain(probe_offsets, symbols, k)
+  }
 
-  first = load(symbols, probe[0])
-  var marks: Clashes = [count; 32]
-  for done in 1..probe.size {
-    invariant every k in 0..32 { marks[k] == 0 or is_plain(probe[..done], symbols, k) }
+  first = load(symbols, probe_offsets[0])
+  var marks: Bounds = [u32(max_off + 1); 32]
+  for done in 1..probe_offsets.size {
+    invariant every k in 0..32 { marks[k] == 0 or is_plain(probe_offsets[..done], symbols, k) }
 
-    other = load(symbols, probe[done])
+    other = load(symbols, probe_offsets[done])
     for k in 0..32 {
       marks[k] = if other[k] == first[k] { marks[k] } else { 0 }
     }
   }
 
-  for k in 0..32 { counts[k] = max(counts[k], marks[k]) }
+  for k in 0..32 { bounds[k] = max(bounds[k], marks[k]) }
 }
 
 inline fn load(symbols: [Char], at: Size) -> [u32; 32] {
@@ -141,8 +168,8 @@ inline fn load(symbols: [Char], at: Size) -> [u32; 32] {
   codes
 }
 
-pub inline fn are_over(counts: Clashes, max_off: OffCount) -> Bool {
-  claim result == every k in 0..32 { counts[k] > max_off }
+pub inline fn are_ruled_out(bounds: Bounds, max_off: OffCount) -> Bool {
+  claim result == every k in 0..32 { bounds[k] > max_off }
 
-  masks.bitmask_x32(k => counts[k] <= u32(max_off)) == 0
+  masks.bitmask_x32(k => bounds[k] <= u32(max_off)) == 0
 }

@@ -1,10 +1,11 @@
 import ./samples { chart_of }
 
-// Returns the clashes at the first place, in a chart that's as wide as the motif.
+// Returns the clashes at the first place, in a chart that's as wide as the motif. The probe is left
+// out.
 fn clashes_in(motif: Str, chart: Str) -> Int {
   sought = Loose.of(chart_of(motif), '?', 9) else panic("it has a stitch that isn't marked")
-  all = couples(sought, scatter(sought.stitches), :as_drawn, sought.width)
-  clashes(all, [], (chart.replace(" ", "") + " ".repeat(run_size)).char_list(), 9)[0]
+  mesh = Mesh { ..Sieve.new(sought).mesh(sought, :as_drawn, sought.width), probe_offsets: [] }
+  mesh.bounds((chart.replace(" ", "") + " ".repeat(run_size)).char_list(), 9)[0]
 }
 
 const star = "??#.#?? ?.###.? ###.### .#...#. ###.### ?.###.? ??#.#??"

@@ -56,23 +56,14 @@ spec fn are_offsets(
   }
 }
 
-spec fn Image.is_for(
-  self,
-  motif: Loose,
-  scattered: [Stitch],
-  probe: [Stitch],
-  mirror: Mirror,
-  stride: Int,
-) -> Bool {
+spec fn Image.is_for(self, motif: Loose, sieve: Sieve, mirror: Mirror, stride: Int) -> Bool {
   are_offsets(@by_color, motif.stitches, motif, mirror, stride)
-    and sieve.are_couples(@couples, motif, scattered, mirror, stride)
-    and sieve.is_laid_out(@probe, motif, probe, mirror, stride)
+    and @mesh.is_for(sieve, motif, mirror, stride)
 }
 
-spec fn Layout.is_for(self, motif: Loose, scattered: [Stitch], probe: [Stitch]) -> Bool {
-  @images.size == 4 and every mirror: Mirror {
-    @images[Int(mirror)].is_for(motif, scattered, probe, mirror, @stride)
-  }
+spec fn Layout.is_for(self, motif: Loose, sieve: Sieve) -> Bool {
+  @images.size == 4
+    and every mirror: Mirror { @images[Int(mirror)].is_for(motif, sieve, mirror, @stride) }
 }
 
 spec fn has_room(under: [List<Char>], motif: Loose) -> Bool {
@@ -182,13 +173,8 @@ spec fn is_best_of(best: Find?, count: Int, motif: Loose, sheet: Sheet, x: Int, 
 
 // A row of places.
 
-// Any count that's too many for a find says only that.
-spec fn is_bound(count: Int, overlay: Overlay) -> Bool {
-  overlay.has_at_least(min(count, overlay.motif.max_off + 1))
-}
-
 spec fn are_bounds(
-  clashes: [Clashes; 4],
+  bounds: [Bounds; 4],
   count: Int,
   motif: Loose,
   sheet: Sheet,
@@ -198,7 +184,7 @@ spec fn are_bounds(
   every mirror: Mirror {
     every x in left..left + run_size {
       if Int(mirror) < count and fits(motif, sheet, x, y) {
-        is_bound(clashes[Int(mirror)][x - left], Overlay { motif, sheet, x, y, mirror })
+        is_bound(bounds[Int(mirror)][x - left], Overlay { motif, sheet, x, y, mirror })
       }
     }
   }

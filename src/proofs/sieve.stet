@@ -1,7 +1,45 @@
 // Why a place has at least as many stitches off as it has clashes, and why the probe hides no find.
 part of sieve
 
-pub spec fn are_couples(
+pub spec fn Sieve.is_for(self, motif: Loose) -> Bool {
+  is_permutation(@scattered, motif.stitches) and is_probe(@probe, motif)
+}
+
+pub spec fn Mesh.is_for(self, sieve: Sieve, motif: Loose, mirror: Mirror, stride: Int) -> Bool {
+  are_couples(@couples, motif, sieve.scattered, mirror, stride)
+    and is_laid_out(@probe_offsets, motif, sieve.probe, mirror, stride)
+}
+
+// Whether place k of `symbols` has at least this many clashes, or has the probe on one color.
+pub spec fn Mesh.supports(self, bound: Int, symbols: [Char], k: Int) -> Bool {
+  bound <= clash_count(@couples, symbols, k) or is_plain(@probe_offsets, symbols, k)
+}
+
+// Any number that's too many for a find says only that.
+pub spec fn is_bound(count: Int, overlay: Overlay) -> Bool {
+  overlay.has_at_least(min(count, overlay.motif.max_off + 1))
+}
+
+pub proof fn bound_holds(
+  overlay: Overlay,
+  sieve: Sieve,
+  mesh: Mesh,
+  symbols: [Char],
+  k: Int,
+  bound: Int,
+) {
+  require sieve.is_for(overlay.motif), is_over(overlay, symbols, k)
+  require mesh.is_for(sieve, overlay.motif, overlay.mirror, overlay.sheet.stride)
+  require mesh.supports(bound, symbols, k)
+  claim is_bound(bound, overlay)
+
+  clashes_are_off(overlay, sieve.scattered, mesh.couples, symbols, k)
+  plain_is_off(overlay, sieve.probe, mesh.probe_offsets, symbols, k)
+}
+
+// The couples.
+
+spec fn are_couples(
   couples: [Couple],
   motif: Loose,
   scattered: [Stitch],
@@ -19,7 +57,7 @@ spec fn Couple.clashes_at(self, symbols: [Char], k: Int) -> Bool {
   (symbol_at(symbols, @first + k) == symbol_at(symbols, @second + k)) == (@if_same == 1)
 }
 
-pub spec fn clash_count(couples: [Couple], symbols: [Char], k: Int) -> Int {
+spec fn clash_count(couples: [Couple], symbols: [Char], k: Int) -> Int {
   couples.count(couple => couple.clashes_at(symbols, k))
 }
 
@@ -31,7 +69,7 @@ pub spec fn is_over(overlay: Overlay, symbols: [Char], k: Int) -> Bool {
   }
 }
 
-pub proof fn clashes_are_off(
+proof fn clashes_are_off(
   overlay: Overlay,
   scattered: [Stitch],
   couples: [Couple],
@@ -83,13 +121,13 @@ proof fn first_couples(
 
 // The probe.
 
-pub spec fn is_plain(probe: [Size], symbols: [Char], k: Int) -> Bool {
-  probe.size > 0 and every offset in probe {
-    symbol_at(symbols, offset + k) == symbol_at(symbols, probe[0] + k)
+spec fn is_plain(offsets: [Size], symbols: [Char], k: Int) -> Bool {
+  offsets.size > 0 and every offset in offsets {
+    symbol_at(symbols, offset + k) == symbol_at(symbols, offsets[0] + k)
   }
 }
 
-pub spec fn is_probe(probe: [Stitch], motif: Loose) -> Bool {
+spec fn is_probe(probe: [Stitch], motif: Loose) -> Bool {
   probe.is_empty() or any color in 0..motif.palette.size { is_probe_for(color, probe, motif) }
 }
 
@@ -101,7 +139,7 @@ spec fn is_probe_for(color: Int, probe: [Stitch], motif: Loose) -> Bool {
         + others[..min(others.size, motif.max_off + 1)]
 }
 
-pub spec fn is_laid_out(
+spec fn is_laid_out(
   offsets: [Size],
   motif: Loose,
   probe: [Stitch],
@@ -112,13 +150,7 @@ pub spec fn is_laid_out(
     and every i, stitch in probe { offsets[i] == motif.offset_of(stitch, mirror, stride) }
 }
 
-pub proof fn plain_is_off(
-  overlay: Overlay,
-  probe: [Stitch],
-  offsets: [Size],
-  symbols: [Char],
-  k: Int,
-) {
+proof fn plain_is_off(overlay: Overlay, probe: [Stitch], offsets: [Size], symbols: [Char], k: Int) {
   require is_probe(probe, overlay.motif), is_over(overlay, symbols, k)
   require is_laid_out(offsets, overlay.motif, probe, overlay.mirror, overlay.sheet.stride)
   claim if is_plain(offsets, symbols, k) { overlay.has_at_least(overlay.motif.max_off + 1) }
