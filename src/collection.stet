@@ -66,7 +66,7 @@ pub spec fn has_listed_well() -> Bool {
   io.stat never failed
     and every io.list(_) failed e { e.reason is :missing }
     and links.leads_out never failed
-    and every links.leads_out(_, _, _) returned is_out { not is_out }
+    and every links.leads_out(_, _) returned is_out { not is_out }
 }
 
 data Found { below: Text, size: Size, identity: (Int, Int)? }
@@ -111,40 +111,43 @@ fn list_level(top: cli.File, folders: [Text]) -> Listing {
 fn list_folder(top: cli.File, folder: Str) -> Listing {
   claim if result.problems.is_empty() { has_listed_well() }
 
-  var listing = Listing {}
-
   // A folder that has gone since it was listed is passed over.
   entries = io.list(path_below(top, folder)) catch e {
-    if e.reason is :missing and not folder.is_empty() { return listing }
+    if e.reason is :missing and not folder.is_empty() { return Listing {} }
     return Listing { problems: ["{name_below(top, folder)}: {e.reason}"] }
   }
 
+  var listing = Listing {}
   for entry in entries {
     if entry.name.starts_with(".") { continue }
     below = if folder.is_empty() { entry.name } else { "{folder}/{entry.name}" }
-    if entry.stat.kind is :folder {
-      listing.folders.push(below)
-    } else if entry.name.bytes.ends_with_no_case_ascii(extension) {
-      stat = if entry.stat.kind is :file {
-        some(entry.stat)
-      } else {
-        {
-          if links.leads_out(top, folder, entry.name) {
-            listing.problems.push("{name_below(top, below)}: this link leads out of the folder")
-            continue
-          }
-
-          io.stat(path_below(top, below))
-        } catch e {
-          listing.problems.push("{name_below(top, below)}: {e.reason}")
-          continue
-        }
-      }
-
-      if stat?.kind == :folder { continue }
-      listing.files.push(Found.of(below, stat))
+    is_chart = entry.name.bytes.ends_with_no_case_ascii(extension)
+    match entry.stat.kind {
+      :folder => listing.folders.push(below)
+      :file => if is_chart { listing.files.push(Found.of(below, entry.stat)) }
+      else => if is_chart { listing.add_link(top, below) }
     }
   }
 
   listing
+}
+
+// Adds the file that a link leads to, and passes over a folder. Anything else that's neither a file
+// nor a folder, such as a pipe, leads to itself.
+fn Listing.add_link(edit self, top: cli.File, take below: Text) {
+  claim if @problems.is_empty() { (old @problems).is_empty() and has_listed_well() }
+
+  stat = {
+    if links.leads_out(top, below) {
+      @problems.push("{name_below(top, below)}: this link leads out of the folder")
+      return
+    }
+
+    io.stat(path_below(top, below))
+  } catch e {
+    @problems.push("{name_below(top, below)}: {e.reason}")
+    return
+  }
+
+  if stat?.kind != :folder { @files.push(Found.of(below, stat)) }
 }

@@ -10,42 +10,64 @@ import system
 // The system gives up after this many, so a loop is left for it to report.
 const max_links = 40
 
-// Whether the way from an entry of `folder`, which is below `top`, leaves `top` at any point.
-pub fn leads_out(top: cli.File, folder: Str, entry: Str) -> Bool {
-  var reached = names_in(folder), ahead = names_in(entry), link_count = 0, is_guess = false
+// How the way from a link ends. Unless it leads out, the runtime is then asked to follow the link,
+// and so has the last word.
+table End     | leads_out: Bool {
+  inside      | false
+  outside     | true
+  nowhere     | false  // The link is broken, or is part of a loop.
+
+  // The way leads nowhere once an absolute link has been guessed to start at the folder. So that's
+  // taken to be some other folder, whose path has the same names in it.
+  wrong_guess | true
+  unknown     | false  // An absolute link could start at the folder in several ways.
+}
+
+// Whether the way from `link`, a path below `top`, leaves `top` at any point.
+pub fn leads_out(top: cli.File, link: Str) -> Bool { follow(top, link).leads_out }
+
+fn follow(top: cli.File, link: Str) -> End {
+  // Only the link's last name is left to look at, since the others are folders that were listed.
+  var reached = names_in(link), link_count = 0, dead_end = End.nowhere
+  var ahead = reached.split_off(reached.size - 1)
   while ahead.pop() is some(name) {
     if name == ".." {
-      if reached.pop() is none { return true }
+      if reached.pop() is none { return :outside }
       continue
     }
 
     reached.push(name)
     path = top.path().inside(reached.join("/")) else panic("these are plain names")
-    stat = io.stat_no_follow(path) else return is_guess
+    stat = io.stat_no_follow(path) else return dead_end
     if stat.kind is :folder { continue }
-    if stat.kind is not :link { return false }
-    if link_count == max_links { return is_guess }
+    if stat.kind is not :link { return :inside }
+    if link_count == max_links { return dead_end }
     link_count += 1
     _ = reached.pop()
 
     target = system.decode_file_name(file_details.link_target(path))
     var names = names_in(target)
     if target.starts_with("/") {
-      start = start_of(top, names)
-      (:known(size) | :guessed(size)) = start else return start is :outside
-      is_guess = is_guess or start is :guessed(_)
-      names.remove_range(0, size)
+      match start_of(top, names) {
+        :known(size) => names.remove_range(0, size)
+        :guessed(size) => {
+          names.remove_range(0, size)
+          dead_end = :wrong_guess
+        }
+        :several_guesses => return :unknown
+        :outside => return :outside
+      }
+
       reached.clear()
     }
 
     ahead.append(names.reversed())
   }
 
-  false
+  :inside
 }
 
-// How many of an absolute path's first names stand for the folder. A guess that leads to nothing is
-// taken to be wrong. If it leads to something, or there are several, the runtime has the last word.
+// How many of an absolute path's first names stand for the folder.
 type Start = known(Size) | guessed(Size) | several_guesses | outside
 
 // As the runtime does, this knows the folder by its real path, and by the path that was typed.
