@@ -43,7 +43,7 @@ pub fn save(path: Path, named: [cli.File]) -> Summary {
 
   Collection { sources, problems } = collection.list(named)
   if not problems.is_empty() {
-    fail Refusal.bad_files(problems + check(named, sources).problems)
+    fail Refusal.bad_files(problems + problems_in(named, sources))
   }
 
   var summary: Summary? = none, has_started = false
@@ -57,7 +57,7 @@ pub fn save(path: Path, named: [cli.File]) -> Summary {
     if not may_replace(path) { fail Refusal.not_an_index }
   }) catch io.Error(e) {
     // The charts' mistakes come first, even if there's nowhere to save their index.
-    if not has_started { refuse_if_bad(check(named, sources)) }
+    if not has_started { refuse_if_bad(sources, problems_in(named, sources)) }
     fail e
   }
 
@@ -83,10 +83,10 @@ fn write(edit out: Writer, named: [cli.File], sources: [Source]) -> Summary {
   claim if succeeds { has_read_well() }
 
   builder = Builder.start(bytes => out.add(bytes))
-  draft = read_all(Draft { out: out.take(), builder, findings: Findings {} }, named, sources)
-  Draft { out: written, builder: filled, findings } = take draft
+  draft = read_all(Draft { out: out.take(), builder, problems: [] }, named, sources)
+  Draft { out: written, builder: filled, problems } = take draft
   out = written
-  refuse_if_bad(findings)
+  refuse_if_bad(sources, problems)
 
   var finished = filled
   finished.finish(bytes => out.add(bytes))
@@ -97,41 +97,33 @@ fn write(edit out: Writer, named: [cli.File], sources: [Source]) -> Summary {
   }
 }
 
-// What reading the files has shown.
-data Findings { problems: List<Text> = [], has_charts: Bool = false }
+// A file that gives no chart is a problem, so there are no charts only if there are no files.
+fn refuse_if_bad(sources: [Source], problems: [Text]) {
+  claim succeeds == (problems.is_empty() and not sources.is_empty())
 
-fn Findings.add(edit self, batch: Batch) {
-  @problems.extend(batch.problems)
-  @has_charts = @has_charts or not batch.entries.is_empty()
+  if not problems.is_empty() { fail Refusal.bad_files(problems) }
+  if sources.is_empty() { fail Refusal.no_charts }
 }
 
-fn refuse_if_bad(findings: Findings) {
-  claim succeeds == (findings.problems.is_empty() and findings.has_charts)
-
-  if not findings.problems.is_empty() { fail Refusal.bad_files(findings.problems) }
-  if not findings.has_charts { fail Refusal.no_charts }
+// Reads the files only to report what's wrong with them.
+fn problems_in(named: [cli.File], sources: [Source]) -> List<Text> {
+  batches(sources).flat_map(batch => read(named, sources, batch).problems)
 }
 
-fn check(named: [cli.File], sources: [Source]) -> Findings {
-  var findings = Findings {}
-  for batch in batches(sources) { findings.add(read(named, sources, batch)) }
-  findings
-}
-
-type Draft { out: Writer, builder: Builder, findings: Findings }
+type Draft { out: Writer, builder: Builder, problems: List<Text> }
 
 fn read_all(take start: Draft, named: [cli.File], sources: [Source]) -> Draft {
   // Every problem gets on the list, whichever core meets it.
-  claim if succeeds and result.findings.problems.is_empty() { has_read_well() }
+  claim if succeeds and result.problems.is_empty() { has_read_well() }
 
   cores.fold(batches(sources), :in_order, start, batch => read(named, sources, batch), Draft.add)
 }
 
 fn Draft.add(edit self, take batch: Batch) {
-  claim @findings.problems == old @findings.problems + (old batch).problems
+  claim @problems == old @problems + (old batch).problems
 
-  @findings.add(batch)
-  if not @findings.problems.is_empty() { return }
+  @problems.extend(batch.problems)
+  if not @problems.is_empty() { return }
 
   // Once a write has failed, so does each later one. So the failure is reported when the index is
   // finished, and until then the charts can still be checked.
