@@ -1,6 +1,6 @@
-// Compares a view's stitches with the copies of a chart (matcher.stet), at a pair of blocks.
+// Compares a view's stitches with the copies of a chart (matcher.stet), a patch at a time.
 import ./blocks { byte_at, is_set }
-import ./pairs { Pair, both, either, filled, has_place, is_empty, pair_size, unlike, without }
+import ./patches { Patch, both, either, filled, has_place, is_empty, patch_size, unlike, without }
 
 // How many stitches are checked between looks at whether any place is left.
 const stitches_per_look = 16
@@ -29,10 +29,10 @@ pub inline fn match_yarns(
   stitches: [Stitch],
   copies: [u8],
   at: Int,
-  as_is: Pair,
-  opposite: Pair,
-) -> Pair {
-  claim every j in 0..pair_size {
+  as_is: Patch,
+  opposite: Patch,
+) -> Patch {
+  claim every j in 0..patch_size {
     every r in 0..8 {
       has_place(result, j, r)
         == ((has_place(as_is, j, r)
@@ -53,8 +53,8 @@ pub inline fn match_yarns(
       invariant have_yarns(same, as_is, stitches, done + i, copies, at, false)
       invariant have_yarns(different, opposite, stitches, done + i, copies, at, true)
 
-      wrong = unlike(pairs.load(bits, stitch.offset), filled(stitch.yarn))
-      prove every j in 0..pair_size {
+      wrong = unlike(patches.load(bits, stitch.offset), filled(stitch.yarn))
+      prove every j in 0..patch_size {
         every r in 0..8 {
           has_place(wrong, j, r)
             == (is_set(byte_at(copies, at + j + stitch.offset), r) != is_set(stitch.yarn, r))
@@ -72,15 +72,15 @@ pub inline fn match_yarns(
 }
 
 spec fn have_yarns(
-  left: Pair,
-  places: Pair,
+  left: Patch,
+  places: Patch,
   stitches: [Stitch],
   count: Int,
   copies: [u8],
   at: Int,
   is_opposite: Bool,
 ) -> Bool {
-  every j in 0..pair_size {
+  every j in 0..patch_size {
     every r in 0..8 {
       has_place(left, j, r)
         == (has_place(places, j, r) and has_yarns(stitches, count, copies, at + j, r, is_opposite))
@@ -138,8 +138,8 @@ pub spec fn Planes.are_steady(self, stitches: [Stitch], count: Int, at: Int, r: 
 }
 
 // Returns those of the places where no two of the view's colors share one of the chart's.
-pub inline fn Planes.keep_apart(self, anchors: [Size], at: Size, places: Pair) -> Pair {
-  claim every j in 0..pair_size {
+pub inline fn Planes.keep_apart(self, anchors: [Size], at: Size, places: Patch) -> Patch {
+  claim every j in 0..patch_size {
     every r in 0..8 {
       has_place(result, j, r)
         == (has_place(places, j, r) and @are_apart(anchors, anchors.size, at + j, r))
@@ -148,7 +148,7 @@ pub inline fn Planes.keep_apart(self, anchors: [Size], at: Size, places: Pair) -
 
   var left = places
   for color in 1..anchors.size {
-    invariant every j in 0..pair_size {
+    invariant every j in 0..patch_size {
       every r in 0..8 {
         has_place(left, j, r) == (has_place(places, j, r) and @are_apart(anchors, color, at + j, r))
       }
@@ -156,7 +156,7 @@ pub inline fn Planes.keep_apart(self, anchors: [Size], at: Size, places: Pair) -
 
     spec before = left
     for other, anchor in anchors[..color] {
-      invariant every j in 0..pair_size {
+      invariant every j in 0..patch_size {
         every r in 0..8 {
           has_place(left, j, r)
             == (has_place(before, j, r) and @is_apart(anchors, color, other, at + j, r))
@@ -173,8 +173,8 @@ pub inline fn Planes.keep_apart(self, anchors: [Size], at: Size, places: Pair) -
 }
 
 // Returns the places where the stitches at two offsets have different colors.
-inline fn Planes.compare(self, at: Size, first: Size, second: Size) -> Pair {
-  claim every j in 0..pair_size {
+inline fn Planes.compare(self, at: Size, first: Size, second: Size) -> Patch {
+  claim every j in 0..patch_size {
     every r in 0..8 {
       has_place(result, j, r) == not @agree(@count, at + j + first, at + j + second, r)
     }
@@ -182,7 +182,7 @@ inline fn Planes.compare(self, at: Size, first: Size, second: Size) -> Pair {
 
   var found = filled(0)
   for plane in 0..@count {
-    invariant every j in 0..pair_size {
+    invariant every j in 0..patch_size {
       every r in 0..8 {
         has_place(found, j, r) == not @agree(plane, at + j + first, at + j + second, r)
       }
@@ -194,20 +194,20 @@ inline fn Planes.compare(self, at: Size, first: Size, second: Size) -> Pair {
   found
 }
 
-inline fn Planes.compare_bit(self, plane: Int, at: Size, first: Size, second: Size) -> Pair {
-  claim every j in 0..pair_size {
+inline fn Planes.compare_bit(self, plane: Int, at: Size, first: Size, second: Size) -> Patch {
+  claim every j in 0..patch_size {
     every r in 0..8 {
       has_place(result, j, r) == (@bit(plane, at + j + first, r) != @bit(plane, at + j + second, r))
     }
   }
 
   bits = @bytes[plane * @size + at..]
-  unlike(pairs.load(bits, first), pairs.load(bits, second))
+  unlike(patches.load(bits, first), patches.load(bits, second))
 }
 
 // Returns those of the places where each of the view's colors is a single one of the chart's.
-pub inline fn Planes.keep_steady(self, stitches: [Stitch], at: Size, places: Pair) -> Pair {
-  claim every j in 0..pair_size {
+pub inline fn Planes.keep_steady(self, stitches: [Stitch], at: Size, places: Patch) -> Patch {
+  claim every j in 0..patch_size {
     every r in 0..8 {
       has_place(result, j, r)
         == (has_place(places, j, r) and @are_steady(stitches, @count, at + j, r))
@@ -238,14 +238,14 @@ pub inline fn Planes.keep_steady(self, stitches: [Stitch], at: Size, places: Pai
 
 spec fn Planes.have_steady(
   self,
-  left: Pair,
-  places: Pair,
+  left: Patch,
+  places: Patch,
   stitches: [Stitch],
   count: Int,
   plane: Int,
   at: Int,
 ) -> Bool {
-  every j in 0..pair_size {
+  every j in 0..patch_size {
     every r in 0..8 {
       has_place(left, j, r)
         == (has_place(places, j, r) and @is_steady(stitches, count, plane, at + j, r))

@@ -166,8 +166,8 @@ pub spec fn ChartKeys.has(self, key: Key, half_row: Int) -> Bool {
   is_among(@marked, @marked.size, key, half_row)
 }
 
-// The same, among those that `each` passes on first.
-pub spec fn ChartKeys.has_early(self, count: Int, key: Key, half_row: Int) -> Bool {
+// The same, among the first `count` keys, as `ChartKeys.key` numbers them.
+pub spec fn ChartKeys.has_among_first(self, count: Int, key: Key, half_row: Int) -> Bool {
   is_among(@marked, count, key, half_row)
 }
 
@@ -189,8 +189,8 @@ pub inline fn ChartKeys.key(self, i: Size, edit half_row: Int) -> Key {
   claim half_row == @half_row_before(i + 1)
   claim every key: Key {
     every row: Size {
-      @has_early(i + 1, key, row)
-        == (@has_early(i, key, row) or (key == result and row == half_row))
+      @has_among_first(i + 1, key, row)
+        == (@has_among_first(i, key, row) or (key == result and row == half_row))
     }
   }
 

@@ -1,10 +1,13 @@
 // A motif that's only half remembered. Some of its stitches may be marked as standing for any, and
 // some of the others may be wrong.
+//
+// "Loose" is the word for such a motif, as opposed to an exact one. "Near" is the word for the
+// search for it, and for the places and finds that come of that (near.stet).
 import ./charts { Chart, Symbol }
 import ./grid { Extent, Grid }
 import ./motif { Mirror, Point }
 
-// A number of stitches that are off. The limit comes from the ticket.
+// A number of stitches that are off. `--off` takes no more than this.
 pub type OffCount = Int where 0 <= it <= 9, "must be 0 to 9"
 
 // `color` is a position in the palette.

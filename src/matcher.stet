@@ -13,7 +13,7 @@ import ./charts { Knitting }
 import ./checks { Planes, Stitch }
 import ./grid { Extent, Grid }
 import ./motif { Mirror, Point, View }
-import ./pairs { Pair, has_place, look_up, merge, pair_size }
+import ./patches { Patch, has_place, look_up, merge, patch_size }
 import ./places { Search }
 import ./strips { Bit, Strips, strip_height }
 import ./yarn_rules { Tops, YarnRules }
@@ -504,7 +504,7 @@ inline fn Space.take_on(edit self, task: Task, first: Size) -> u64 {
 
   wanted = (task.strips >> (first % 64)) & 0xff
   if wanted == 0 { return 0 }
-  if task.stride + pair_size > @copy_size { @lay_out(task.sought, task.stride) }
+  if task.stride + patch_size > @copy_size { @lay_out(task.sought, task.stride) }
   @copies.grow_to(task.planes * @plane_size, 0)
   possible = choose_tops(task, first * strip_height, edit @tops)
   proof finds_have_tops(task, first, wanted, possible)
@@ -513,14 +513,14 @@ inline fn Space.take_on(edit self, task: Task, first: Size) -> u64 {
 
 // Takes the first of the wanted strips, with as many of its neighbors as there's room for.
 inline fn Progress.take_group(edit self, stride: Size, room: Size) -> Group {
-  proved require 0 < @wanted < 256, stride + pair_size <= room
-  claim @is_after(old self, result) and result.count * stride + pair_size <= room
+  proved require 0 < @wanted < 256, stride + patch_size <= room
+  claim @is_after(old self, result) and result.count * stride + patch_size <= room
 
   skipped = @wanted.trailing_zeros()
   var count = (~(@wanted >> skipped)).trailing_zeros()
   spec most = count
   proof lowest_run(@wanted, skipped, most)
-  while count * stride + pair_size > room {
+  while count * stride + patch_size > room {
     invariant 1 <= count <= most
 
     count -= 1
@@ -535,7 +535,7 @@ inline fn Progress.take_group(edit self, stride: Size, room: Size) -> Group {
 // Fills `@marks`, and returns a bit for each of the group's strips that has finds.
 inline fn Space.search(edit self, task: Task, group: Group, first: ProofOnly<Int>) -> u8 {
   proved require @is_for(task.sought), @is_ready(task, first), group.is_among(first)
-  proved require group.count * task.stride + pair_size <= @copy_size
+  proved require group.count * task.stride + patch_size <= @copy_size
   claim @is_for(task.sought) and @is_ready(task, first) and @copy_size == old @copy_size
   claim @has_finds(task, group) and task.finds_are_in(group, result)
 
@@ -560,7 +560,7 @@ inline fn copy_planes(
   plane_size: Size,
   edit copies: [u8],
 ) {
-  proved require group.count * task.stride + pair_size <= copy_size
+  proved require group.count * task.stride + patch_size <= copy_size
   proved require plane_size >= task.sought.height * copy_size
   claim every plane in 0..task.planes {
     task.is_copied(copies, plane * plane_size, group, plane, copy_size)
@@ -601,11 +601,11 @@ inline fn copy_planes(
 
 // Makes room for strips of this size, and works out where that puts the motif's stitches.
 fn Space.lay_out(edit self, sought: Sought, stride: Size) {
-  claim @copy_size >= stride + pair_size and @is_for(sought)
+  claim @copy_size >= stride + patch_size and @is_for(sought)
 
-  copy_size = max(copies_size / sought.height, 2 * stride + pair_size).round_up(block_size)
+  copy_size = max(copies_size / sought.height, 2 * stride + patch_size).round_up(block_size)
   @copy_size = copy_size
-  @owners.grow_to(copy_size + pair_size, 0)
+  @owners.grow_to(copy_size + patch_size, 0)
   @marks.found.grow_to(copy_size, 0)
   @marks.flipped_x.grow_to(copy_size, 0)
   @marks.flipped_y.grow_to(copy_size, 0)
@@ -698,7 +698,7 @@ inline fn strips_of(rows: u64) -> u64 {
 }
 
 inline fn make_copies(task: Task, group: Group, plane: Int, copy_size: Size, edit copies: [u8]) {
-  proved require 0 <= plane < task.planes, group.count * task.stride + pair_size <= copy_size
+  proved require 0 <= plane < task.planes, group.count * task.stride + patch_size <= copy_size
   claim copies.size == old copies.size
   claim task.is_copied(copies, 0, group, plane, copy_size)
 
@@ -767,7 +767,7 @@ inline fn move_word(upper: u64, lower: u64, shift: Int) -> u64 {
 
 inline fn mark_owners(task: Task, group: Group, edit owners: [u8]) {
   proved require task.top_count > 0, group.count <= 8
-  claim task.has_owners(owners, group, group.count * task.stride + pair_size)
+  claim task.has_owners(owners, group, group.count * task.stride + patch_size)
 
   for strip in 0..group.count {
     invariant task.has_owners(owners, group, strip * task.stride)
@@ -777,7 +777,7 @@ inline fn mark_owners(task: Task, group: Group, edit owners: [u8]) {
     fill(edit owners, start + task.columns, task.stride - task.columns, no_strip)
   }
 
-  fill(edit owners, group.count * task.stride, pair_size, no_strip)
+  fill(edit owners, group.count * task.stride, patch_size, no_strip)
 }
 
 // It goes on to the end of a block.
@@ -811,11 +811,11 @@ simd fn Marks.add_view(
   proof layout_flips(task, group, view, bench, copy_size)
   var at: Size = 0
   while at < group.count * task.stride {
-    invariant at % pair_size == 0 and @have_view(task, group, view, at)
+    invariant at % patch_size == 0 and @have_view(task, group, view, at)
 
-    owners = pairs.load(bench.owners, at)
+    owners = patches.load(bench.owners, at)
     matches = bench.match_at(task.is_by_yarn, at, look_up(as_is, owners), look_up(opposite, owners))
-    prove every j in 0..pair_size {
+    prove every j in 0..patch_size {
       every r in 0..8 {
         has_place(matches, j, r) == task.is_hit(group, view, at + j, r)
       }
@@ -827,26 +827,26 @@ simd fn Marks.add_view(
     merge(edit @found, at, earlier, matches, 0xff)
     merge(edit @flipped_x, at, earlier, matches, layout.flips_x)
     merge(edit @flipped_y, at, earlier, matches, layout.flips_y)
-    proof one_more_pair(task, group, view, at, matches, :found, 0xff, before.found, @found)
-    proof one_more_pair(
+    proof one_more_patch(task, group, view, at, matches, :found, 0xff, before.found, @found)
+    proof one_more_patch(
       task, group, view, at, matches, :flipped_x, layout.flips_x, before.flipped_x, @flipped_x,
     )
-    proof one_more_pair(
+    proof one_more_patch(
       task, group, view, at, matches, :flipped_y, layout.flips_y, before.flipped_y, @flipped_y,
     )
-    at += pair_size
+    at += patch_size
   }
 }
 
-inline fn Bench.match_at(self, is_by_yarn: Bool, at: Size, as_is: Pair, opposite: Pair) -> Pair {
-  claim every j in 0..pair_size {
+inline fn Bench.match_at(self, is_by_yarn: Bool, at: Size, as_is: Patch, opposite: Patch) -> Patch {
+  claim every j in 0..patch_size {
     every r in 0..8 {
       has_place(result, j, r) == @passes(
         is_by_yarn,
         at + j,
         r,
-        is_set(pairs.column_of(as_is, j), r),
-        is_set(pairs.column_of(opposite, j), r),
+        is_set(patches.column_of(as_is, j), r),
+        is_set(patches.column_of(opposite, j), r),
       )
     }
   }

@@ -1,4 +1,5 @@
-// Finds the places in a chart that are within a few stitches of a loose motif.
+// The near search of one chart. It finds the places that are within a few stitches of a loose motif
+// (loose.stet).
 //
 // The claims that matter are on `Matcher.count`, `Matcher.list_row` and `Matcher.details`, in the
 // terms of near_places.stet.

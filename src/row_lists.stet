@@ -42,7 +42,7 @@ pub spec fn Builder.has(self, key: Key, row: Int) -> Bool {
 pub spec fn Builder.has_keys(self, chart: ChartKeys, count: Int, first_row: Int) -> Bool {
   every key: Key {
     every half_row: Size {
-      not chart.has_early(count, key, half_row) or @has(key, first_row + half_row)
+      not chart.has_among_first(count, key, half_row) or @has(key, first_row + half_row)
     }
   }
 }

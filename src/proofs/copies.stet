@@ -245,7 +245,7 @@ proof fn one_more_copy(
   spec unmoved = (task.sought.height - 1) * copy_size
   spec to = unmoved - y * copy_size
 
-  require 1 <= y < task.sought.height, group.count * stride + pair_size <= copy_size
+  require 1 <= y < task.sought.height, group.count * stride + patch_size <= copy_size
   require before.size == unrolled.size, after.size == before.size
   require task.is_unrolled(unrolled, unmoved, group, plane)
   require every i in unmoved..before.size { before[i] == unrolled[i] }

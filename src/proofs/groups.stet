@@ -114,7 +114,7 @@ spec fn Bench.is_for(self, task: Task, group: Group, view: Int, copy_size: Int) 
     and @layout.is_for(task.sought.views[view], task.sought.plans[view], copy_size)
     and group.first % 8 + group.count <= 8
     and task.are_tops(@tops, view, 8 * (group.first - group.first % 8))
-    and task.has_owners(@owners, group, group.count * task.stride + pair_size)
+    and task.has_owners(@owners, group, group.count * task.stride + patch_size)
     and @copies.count == task.planes
     and every plane in 0..task.planes {
       task.is_copied(@copies.bytes, plane * @copies.size, group, plane, copy_size)
@@ -155,7 +155,7 @@ proof fn lane_is_hit(
   r: Int,
 ) {
   require bench.is_for(task, group, view, copy_size),
-    0 <= at < group.count * task.stride + pair_size,
+    0 <= at < group.count * task.stride + patch_size,
     0 <= r < 8
 
   spec owner = Int(byte_at(bench.owners, at) & 15)
@@ -397,12 +397,12 @@ proof fn plane_stays(
   claim task.is_copied(after, base, group, plane, copy_size)
 }
 
-proof fn one_more_pair(
+proof fn one_more_patch(
   task: Task,
   group: Group,
   view: Int,
   at: Int,
-  matches: Pair,
+  matches: Patch,
   mark: Mark,
   added: u8,
   before: [u8],
@@ -412,7 +412,7 @@ proof fn one_more_pair(
     at >= 0,
     added == mask(mark.is_for(task.sought.views[view].mirror))
   require task.has_marks(group, mark, view, at, before)
-  require every j in 0..pair_size {
+  require every j in 0..patch_size {
     every r in 0..8 {
       has_place(matches, j, r) == task.is_hit(group, view, at + j, r)
     }
@@ -420,20 +420,28 @@ proof fn one_more_pair(
 
   require every i: Int {
     byte_at(after, i)
-      == if at <= i < at + pair_size {
-        (byte_at(before, i) & mask(view > 0)) | (pairs.column_of(matches, i - at) & added)
+      == if at <= i < at + patch_size {
+        (byte_at(before, i) & mask(view > 0)) | (patches.column_of(matches, i - at) & added)
       } else {
         byte_at(before, i)
       }
   }
 
-  require at + pair_size <= 1 << 60, group.count * task.stride <= 1 << 60
-  claim task.has_marks(group, mark, view, at + pair_size, after)
+  require at + patch_size <= 1 << 60, group.count * task.stride <= 1 << 60
+  claim task.has_marks(group, mark, view, at + patch_size, after)
 
-  prove every i in at..min(at + pair_size, (group.count * task.stride + 127) / 128 * 128) {
+  prove every i in at..min(at + patch_size, (group.count * task.stride + 127) / 128 * 128) {
     task.is_marked(group, mark, view + 1, i, byte_at(after, i))
   } by {
-    one_more_view(task, group, view, mark, i, byte_at(before, i), pairs.column_of(matches, i - at))
+    one_more_view(
+      task,
+      group,
+      view,
+      mark,
+      i,
+      byte_at(before, i),
+      patches.column_of(matches, i - at),
+    )
   }
 }
 
@@ -504,7 +512,7 @@ proof fn owners_of_finds(task: Task, group: Group, found: [u8], owners: [u8], st
   spec size = group.count * task.stride
 
   require group.count <= 8, task.has_marks(group, :found, task.sought.views.size, 0, found)
-  require task.has_owners(owners, group, size + pair_size)
+  require task.has_owners(owners, group, size + patch_size)
   require every strip in 0..8 {
     is_set(strips, strip) == owns_find(found, owners, strip, (size + 63) / 64 * 64)
   }
@@ -544,7 +552,7 @@ spec fn Task.leaves(self, first: Int, done: Int, wanted: u64) -> Bool {
 
 spec fn Space.is_ready(self, task: Task, first: Int) -> Bool {
   task.top_count > 0
-    and task.stride + pair_size <= @copy_size
+    and task.stride + patch_size <= @copy_size
     and task.has_tops(@tops, task.sought.views.size, 8 * first)
 }
 

@@ -1,3 +1,5 @@
+// Why a packed chart reads back with the same stitches, in either layout, and why comparing the
+// bits of two stitches compares their colors.
 part of strips
 
 proof fn column_has_bit(
