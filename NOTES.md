@@ -37,8 +37,8 @@
 - Headings, `note:` and the extension `.chart` may be in any case. A motif's heading is ignored.
 
 ### Indexing
-- In a folder, hidden files and folders are passed over with no warning, as links to folders are.
-- A `.chart` link leads out if it ever leaves the folder that was named, even if it comes back in or ends at a folder. An absolute link stays inside if it starts with that folder's real path, or with the path that was typed.
+- In a folder, hidden files and folders are passed over.
+- A link to a folder is passed over with no warning. A `.chart` link leads out if it ever leaves the folder that was named, even if it comes back in or ends at a folder. An absolute link stays inside if it starts with that folder's real path, or with the path that was typed.
 - A file that's reached by several names is indexed once, under the first.
 - `index` reports the first mistake in each bad file, and then writes nothing. It also writes nothing if there are no chart files.
 - `index` prints its summary last. If only that fails, it exits with 2, and the new index is in place.
